@@ -1,0 +1,17 @@
+// The names and numbers by which things are told apart.
+import unicode
+
+pub fn is_same_name(a: Str, b: Str) -> Bool { unicode.name_key(a) == unicode.name_key(b) }
+
+// Returns the first number from 1 up that isn't taken.
+pub fn unused_number(taken: [Int]) -> Int {
+  claim not taken.has(result)
+
+  var number = 1
+  while taken.has(number) { number += 1 }
+  number
+}
+
+expect unused_number([]) == 1
+expect unused_number([4, 1, 2]) == 3
+expect is_same_name(" Éclair", "éCLAIR") and not is_same_name("Jump", "Jumps")
