@@ -1,0 +1,101 @@
+// What a game asks for: its modes, their actions, and which of those are needed together.
+import json { Json }
+import ./names { unused_number }
+import ./player { InputId }
+
+pub type ActionId = distinct Int
+pub ActionId is Json
+
+pub table Gesture | label: Str {
+  tap             | "Tap"
+  hold            | "Hold"
+  steer           | "Steer"
+}
+
+pub table Frequency | label: Str   | weight: Int {
+  constantly        | "Constantly" | 5
+  often             | "Often"      | 3
+  rarely            | "Rarely"     | 1
+}
+
+pub data Action {
+  name: Text,
+  gesture: Gesture = :tap,
+  frequency: Frequency = :often,
+  // Whether a held action may be turned on by one press and off by the next.
+  may_toggle: Bool = true,
+  is_on_every_layer: Bool = false,
+  // The habit to follow if the player has none by this action's own name, or else "".
+  feels_like: Text = "",
+}
+
+// What an input can be given to do. Pause and Next layer belong to every mode without being listed
+// in it, so nobody can forget or remove them.
+pub type Job = pause | next_layer | action(ActionId)
+
+pub const pause = Action { name: "Pause", frequency: :rarely, is_on_every_layer: true }
+pub const next_layer = Action { name: "Next layer", is_on_every_layer: true }
+
+// Actions that have to be performed at the same time.
+pub data Combination { actions: List<ActionId> }
+
+pub fn Combination.has(self, job: Job) -> Bool { job is :action(id) and @actions.has(id) }
+
+pub fn Combination.jobs(self) -> List<Job> { @actions.map(id => Job.action(id)) }
+
+pub data Mode {
+  name: Text,
+  actions: Map<ActionId, Action> = Map(),
+  combinations: List<Combination> = [],
+  pins: Map<Job, InputId> = Map(),
+}
+
+pub data Game { name: Text, modes: List<Mode> } where not modes.is_empty()
+
+// The mode's own actions, without Pause and Next layer.
+pub fn Mode.jobs(self) -> List<Job> { @actions.keys().map(id => Job.action(id)) }
+
+pub fn Mode.action(self, job: Job) -> Action? {
+  match job {
+    :pause => pause
+    :next_layer => next_layer
+    :action(id) => @actions.get(id)
+  }
+}
+
+pub fn Mode.name_of(self, job: Job) -> Text { @action(job)?.name else "a removed action" }
+
+pub fn Mode.title_of(self, combination: Combination) -> Text {
+  combination.jobs().map(job => @name_of(job)).join(" + ")
+}
+
+pub fn Mode.needs_together(self, a: Job, b: Job) -> Bool {
+  a != b and @combinations.any(combination => combination.has(a) and combination.has(b))
+}
+
+pub fn Mode.add_action(edit self, action: Action) -> ActionId {
+  id = ActionId(unused_number(@actions.keys().map(taken => Int(taken))))
+  @actions[id] = action
+  id
+}
+
+// The others in its combinations are still needed together.
+pub fn Mode.remove_action(edit self, id: ActionId) {
+  @actions.retain((other, _) => other != id)
+  @unpin(:action(id))
+  for combination in replace(edit @combinations, []) {
+    @add_combination(combination.actions.filter(other => other != id))
+  }
+}
+
+pub fn Mode.has_combination(self, actions: [ActionId]) -> Bool {
+  @combinations.any(combination => Set.of(combination.actions) == Set.of(actions))
+}
+
+// Does nothing if there's only one action, or if the mode already has this combination.
+pub fn Mode.add_combination(edit self, actions: [ActionId]) {
+  if actions.size < 2 or @has_combination(actions) { return }
+  @combinations.push(Combination { actions })
+}
+
+pub fn Mode.unpin(edit self, job: Job) { @pins.retain((other, _) => other != job) }
