@@ -1,0 +1,156 @@
+// The pairings for one mode. Every rule of the brief is a claim on Layout, and only this file can
+// make or change one, so no mistake in the planner or on the page can produce one that breaks them.
+import ./fit { fit_of, may_use }
+import ./game { Combination, Job, Mode }
+import ./player { InputId, Player }
+
+// Layers are counted from the main one, which is where play starts.
+pub const main_layer = 0
+
+// A job keeps the same input on all the layers where it works.
+pub data Pairing { job: Job, input: InputId, layers: List<Int> }
+
+pub type Layout {
+  pub readonly player: Player,
+  pub readonly mode: Mode,
+  pub readonly layer_count: Size,
+  pub readonly pairings: List<Pairing>,
+}
+  // Actions needed together are never assigned to inputs that he can't combine.
+  claim every a in @pairings {
+    every b in @pairings {
+      if @mode.needs_together(a.job, b.job) { @player.can_combine(a.input, b.input) }
+    }
+  }
+  // Nor are they split up by the layers: there's always one on which they all work.
+  claim every combination in @mode.combinations {
+    @layer_count == 0 or any layer in 0..@layer_count { is_whole_on(@pairings, combination, layer) }
+  }
+  // Within one layer, an input has only one job.
+  claim every a in @pairings {
+    every b in @pairings {
+      if a.input == b.input and a.job != b.job {
+        every layer in a.layers { not b.layers.has(layer) }
+      }
+    }
+  }
+  // Every layer has Pause. If there are several, each has Next layer, which is the way back.
+  claim every layer in 0..@layer_count {
+    any pairing in @pairings { pairing.job == :pause and pairing.layers.has(layer) }
+  }
+  claim every layer in 0..@layer_count {
+    @layer_count == 1
+      or any pairing in @pairings { pairing.job == :next_layer and pairing.layers.has(layer) }
+  }
+  // A job has one input, which fits it, is the one that it's pinned to, and works on a real layer.
+  claim every later in 0..@pairings.size {
+    every earlier in 0..later { @pairings[earlier].job != @pairings[later].job }
+  }
+  claim every pairing in @pairings { may_use(@player, @mode, pairing.job, pairing.input) }
+  claim every pairing in @pairings {
+    any layer in pairing.layers { 0 <= layer < @layer_count }
+  }
+
+// Whether all the actions of a combination that have an input work on this layer.
+fn is_whole_on(pairings: [Pairing], combination: Combination, layer: Int) -> Bool {
+  pairings.all(pairing => not combination.has(pairing.job) or pairing.layers.has(layer))
+}
+
+// A layout with no layers, for a player who has no input to pause with.
+pub fn Layout.empty(player: Player, mode: Mode) -> Layout {
+  Layout { player, mode, layer_count: 0, pairings: [] }
+}
+
+// One layer that has only Pause. It's none if Pause can't use that input.
+pub fn Layout.single(player: Player, mode: Mode, pause: InputId) -> Layout? {
+  claim (result is not none) == may_use(player, mode, :pause, pause)
+
+  if not may_use(player, mode, :pause, pause) { return none }
+  pairing = Pairing { job: :pause, input: pause, layers: [main_layer] }
+  Layout { player, mode, layer_count: 1, pairings: [pairing] }
+}
+
+// Several layers that have only Pause and Next layer. It's none if they can't use those inputs.
+pub fn Layout.layered(
+  player: Player,
+  mode: Mode,
+  layer_count: Size,
+  pause: InputId,
+  next_layer: InputId,
+) -> Layout? {
+  if pause == next_layer or not may_use(player, mode, :pause, pause) { return none }
+  if layer_count < 2 or not may_use(player, mode, :next_layer, next_layer) { return none }
+  layers = List.filled_by(layer_count, layer => Int(layer))
+  pairings: List<Pairing> = [
+    Pairing { job: :pause, input: pause, layers },
+    Pairing { job: :next_layer, input: next_layer, layers },
+  ]
+  Layout { player, mode, layer_count, pairings }
+}
+
+// Returns false, and changes nothing, if the pairing would break a rule.
+pub fn Layout.add(edit self, pairing: Pairing) -> Bool {
+  claim if result { @pairings == old @pairings + [pairing] } else { identical(self, old self) }
+
+  if not may_use(@player, @mode, pairing.job, pairing.input) { return false }
+  if not pairing.layers.any(layer => 0 <= layer < @layer_count) { return false }
+  if @pairings.any(other => @clash(pairing, other)) { return false }
+  pairings = @pairings + [pairing]
+  if @mode.combinations.any(it => first_whole_layer(pairings, it, @layer_count) is none) {
+    return false
+  }
+
+  @pairings = pairings
+  true
+}
+
+fn Layout.clash(self, a: Pairing, b: Pairing) -> Bool {
+  a.job == b.job
+    or (a.input == b.input and a.layers.any(layer => b.layers.has(layer)))
+    or (@mode.needs_together(a.job, b.job) and not @player.can_combine(a.input, b.input))
+}
+
+fn first_whole_layer(pairings: [Pairing], combination: Combination, layer_count: Size) -> Int? {
+  for layer in 0..layer_count {
+    if is_whole_on(pairings, combination, layer) { return layer }
+  }
+
+  none
+}
+
+pub fn Layout.pairing_of(self, job: Job) -> Pairing? {
+  @pairings.first_where(pairing => pairing.job == job)
+}
+
+// What an input does on a layer.
+pub fn Layout.job_at(self, layer: Int, input: InputId) -> Job? {
+  claim every pairing in @pairings {
+    (result == pairing.job) == (pairing.input == input and pairing.layers.has(layer))
+  }
+
+  @pairings.first_where(pairing => pairing.input == input and pairing.layers.has(layer))?.job
+}
+
+pub fn Layout.is_toggle(self, job: Job) -> Bool {
+  @pairing_of(job) is some(pairing) and fit_of(@player, @mode, job, pairing.input) == :toggle
+}
+
+// The first layer on which he can perform a combination. It's none if an action has no input.
+pub fn Layout.layer_for(self, combination: Combination) -> Int? {
+  if combination.jobs().any(job => @pairing_of(job) is none) { return none }
+  first_whole_layer(@pairings, combination, @layer_count)
+}
+
+// Lists exactly those of Pause and the mode's actions that have no input.
+pub fn Layout.unplaced(self) -> List<Job> {
+  claim every job: Job {
+    result.has(job) == (is_required(@mode, job) and every it in @pairings { it.job != job })
+  }
+
+  required: List<Job> = [:pause]
+  (required + @mode.jobs()).filter(job => @pairing_of(job) is none)
+}
+
+spec fn is_required(mode: Mode, job: Job) -> Bool {
+  job == :pause or (job is :action(id) and mode.actions.has(id))
+}

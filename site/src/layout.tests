@@ -1,0 +1,53 @@
+import ./fixtures { head, job, lip, mode_of, puff, sip, small_player, stick, taps }
+import ./game { Action }
+
+fn two_layers(mode: Mode) -> Layout {
+  Layout.layered(small_player(), mode, 2, lip, puff) else panic("both inputs are switches")
+}
+
+fn on(number: Int, input: InputId, layers: [Int]) -> Pairing {
+  Pairing { job: job(number), input, layers }
+}
+
+test "Pause and Next layer each need a switch of their own" {
+  (player, mode) = (small_player(), mode_of([]))
+  expect Layout.single(player, mode, stick) is none
+  expect Layout.layered(player, mode, 2, lip, lip) is none
+  expect Layout.layered(player, mode, 2, lip, stick) is none
+  expect two_layers(mode).job_at(1, lip) == :pause
+  expect two_layers(mode).job_at(1, puff) == :next_layer
+}
+
+test "an input takes a second action only on another layer" {
+  var layout = two_layers(mode_of(taps(["Jump", "Map"])))
+  expect layout.add(on(1, sip, [0]))
+  expect not layout.add(on(2, sip, [0, 1]))
+  expect not layout.add(on(2, lip, [1]))
+  expect not layout.add(on(2, sip, [2]))
+  expect layout.unplaced() == [job(2)]
+  expect layout.add(on(2, sip, [1]))
+  expect layout.unplaced().is_empty()
+}
+
+test "actions needed together get inputs that combine, on one layer" {
+  mode = mode_of(taps(["Aim", "Fire"]), together: [[1, 2]])
+  var layout = two_layers(mode)
+  expect layout.add(on(1, sip, [1]))
+  expect not layout.add(on(2, sip, [0]))
+  expect not layout.add(on(2, head, [0]))
+  expect layout.layer_for(mode.combinations[0]) is none
+  expect layout.add(on(2, head, [0, 1]))
+  expect layout.layer_for(mode.combinations[0]) == 1
+}
+
+test "a toggle doesn't excuse inputs that he can't combine" {
+  mode =
+    mode_of([Action { name: "Aim", gesture: :hold }, Action { name: "Fire" }], together: [[1, 2]])
+  var layout = Layout.single(small_player(), mode, lip) else panic("the lip is a switch")
+  expect layout.add(on(1, puff, [0])) and layout.is_toggle(job(1))
+  expect not layout.add(on(2, sip, [0]))
+}
+
+test "with no layers, even Pause is listed as unplaced" {
+  expect Layout.empty(Player {}, mode_of(taps(["Jump"]))).unplaced() == [:pause, job(1)]
+}
