@@ -1,0 +1,81 @@
+// What makes one pairing better than another. The costs only matter beside each other: a habit
+// counts for most, then avoiding a toggle, then matching the game's other modes, and then effort.
+import ./fit { fit_of, may_use }
+import ./game { Action, Job, Mode }
+import ./layering { Group }
+import ./player { Habit, InputId, Player, usual_input }
+
+const broken_habit_cost = 300
+const broken_habit_cost_by_use = 40
+const toggle_cost = 150
+const differs_between_modes_cost = 120
+const effort_cost = 6
+const layer_cost = 25
+
+const pinned_importance = 1_000
+const pause_importance = 1_000_000
+
+pub data Choice { input: InputId, cost: Int }
+
+// A job, as the search sees it.
+pub data Need {
+  job: Job,
+  // The inputs that it may use, from the best to the worst.
+  choices: List<Choice>,
+  // How much is lost if it gets none of them.
+  importance: Int,
+  frequency: Int,
+  is_on_every_layer: Bool,
+}
+
+// The input that he'd reach for without thinking, if there is one.
+pub fn habit_for(player: Player, action: Action) -> InputId? {
+  if usual_input(player.habits, action.name) is some(input) { return input }
+  usual_input(player.habits, action.feels_like)
+}
+
+// `elsewhere` has the pairings of the game's earlier modes.
+pub fn need_of(player: Player, mode: Mode, elsewhere: [Habit], job: Job) -> Need {
+  action = mode.action(job) else panic("the job comes from this mode")
+  frequency = action.frequency.weight
+  (habit, earlier) = (habit_for(player, action), usual_input(elsewhere, action.name))
+  var choices = List<Choice>()
+  for id, input in player.inputs {
+    if not may_use(player, mode, job, id) { continue }
+    var cost = effort_cost * input.effort.weight * frequency
+    if habit is not none and habit != id {
+      cost += broken_habit_cost + broken_habit_cost_by_use * frequency
+    }
+
+    if habit != id and fit_of(player, mode, job, id) == :toggle { cost += toggle_cost }
+    if earlier is not none and earlier != id { cost += differs_between_modes_cost }
+    choices.push(Choice { input: id, cost })
+  }
+
+  choices.sort_by(choice => choice.cost)
+  importance = if job is not :action(_) {
+    pause_importance
+  } else if mode.pins.has(job) {
+    pinned_importance + frequency
+  } else {
+    frequency
+  }
+
+  Need { job, choices, importance, frequency, is_on_every_layer: action.is_on_every_layer }
+}
+
+// Each combination has to be on one layer, and so does each job. The busiest come first.
+pub fn groups_of(mode: Mode, needs: [Need]) -> List<Group> {
+  positions = List.filled_by(needs.size, at => Int(at))
+  combined = mode.combinations.map(it => positions.filter(at => it.has(needs[at].job)))
+  var groups = combined.map(jobs => group_of(needs, jobs))
+  for at in positions { groups.push(group_of(needs, [at])) }
+
+  groups.sorted_by(group => -group.cost)
+}
+
+// The square makes it worth breaking a habit to keep a constant action on the main layer.
+fn group_of(needs: [Need], jobs: [Int]) -> Group {
+  frequency = jobs.map(at => needs[at].frequency).min() else 0
+  Group { jobs, cost: layer_cost * frequency * frequency }
+}

@@ -1,0 +1,83 @@
+import ./fixtures { head, job, lip, mode_of, puff, sip, small_player, stick, taps }
+import ./game { Action }
+
+// Gives a line such as "Sip Jump, Lip Pause" for each layer.
+fn described(layout: Layout) -> List<Text> {
+  List.filled_by(layout.layer_count, layer => {
+    var parts = List<Text>()
+    for id, input in layout.player.inputs {
+      if layout.job_at(layer, id) is some(found) {
+        parts.push("{input.name} {layout.mode.name_of(found)}")
+      }
+    }
+
+    parts.join(", ")
+  })
+}
+
+test "the busiest actions get the easiest inputs" {
+  var player = small_player()
+  player.remove_input(puff)
+  mode = mode_of([Action { name: "Use" }, Action { name: "Fire", frequency: :constantly }])
+  expect described(propose(player, mode)) == ["Sip Fire, Head Use, Lip Pause"]
+}
+
+test "a habit outweighs effort, and a pin outweighs a habit" {
+  var player = small_player()
+  player.set_habit("jump", lip)
+  var mode = mode_of([Action { name: "Vault", frequency: :constantly, feels_like: "Jump" }])
+  expect described(propose(player, mode)) == ["Sip Pause, Lip Vault"]
+  mode.pins[job(1)] = head
+  expect described(propose(player, mode)) == ["Sip Pause, Head Vault"]
+}
+
+test "a habit gives way to a combination, even the habit for Pause" {
+  var player = small_player()
+  player.set_habit("Pause", head)
+  player.set_habit("Aim", sip)
+  player.set_habit("Fire", puff)
+  layout = propose(player, mode_of(taps(["Aim", "Fire"]), together: [[1, 2]]))
+  expect described(layout) == ["Sip Aim, Puff Pause, Head Fire"]
+}
+
+test "a held action becomes a toggle only when the inputs that he can hold run out" {
+  holds =
+    ["Aim", "Run", "Duck"].map(name => Action { name, gesture: :hold, may_toggle: name == "Run" })
+  var mode = mode_of(holds[..2])
+  mode.pins[:pause] = lip
+  expect not propose(small_player(), mode).is_toggle(job(2))
+  _ = mode.add_action(holds[2])
+  layout = propose(small_player(), mode)
+  expect described(layout) == ["Sip Aim, Puff Run, Head Duck, Lip Pause"]
+  expect mode.jobs().filter(it => layout.is_toggle(it)) == [job(2)]
+}
+
+test "when the inputs run out, the rare actions go on a second layer" {
+  rare = ["Map", "Bag"].map(name => Action { name, frequency: :rarely })
+  mode = mode_of(rare + taps(["Jump", "Use"]) + [Action { name: "Move", gesture: :steer }])
+  var player = small_player()
+  player.set_habit("Next layer", head)
+  expect described(propose(player, mode)) == [
+    "Stick Move, Sip Jump, Puff Use, Head Next layer, Lip Pause",
+    "Stick Move, Sip Map, Puff Bag, Head Next layer, Lip Pause",
+  ]
+  player.layer_limit = 1
+  expect propose(player, mode).unplaced() == [job(2)]
+}
+
+test "Pause gets the only switch, even from an action that's pinned to it" {
+  var player = small_player(), mode = mode_of(taps(["Jump"]))
+  for id in [puff, head, lip] { player.remove_input(id) }
+  mode.pins[job(1)] = sip
+  expect described(propose(player, mode)) == ["Sip Pause"]
+  player.remove_input(sip)
+  expect propose(player, mode).unplaced() == [:pause, job(1)]
+}
+
+test "an action keeps its input from one mode to the next" {
+  var first = mode_of(taps(["Horn"]))
+  first.pins[job(1)] = lip
+  layouts =
+    propose_all(small_player(), Game { name: "Test", modes: [first, mode_of(taps(["Horn"]))] })
+  expect described(layouts[1]) == ["Sip Pause, Lip Horn"]
+}
