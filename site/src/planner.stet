@@ -34,16 +34,31 @@ pub fn propose(player: Player, mode: Mode, elsewhere: [Habit] = []) -> Layout {
   layout_of(player, mode, answer) else Layout.empty(player, mode)
 }
 
-// Pause and Next layer choose first, so that they're sure of an input. They may take one that a
-// combination needed, so if anything is left out, the combinations get a turn at choosing first.
+// The search favors whatever it decides first, so if it leaves anything out, it gets other orders.
 fn best_answer(player: Player, mode: Mode, needs: [Need], layer_limit: Int) -> Answer {
-  combined_first =
-    needs.sorted_by(need => (-mode.combinations.count(it => it.has(need.job)), -need.frequency))
+  combined_first = needs.sorted_by(need => (-combination_count(mode, need), -need.frequency))
   pause_first = combined_first.sorted_by(need => need.job is :action(_))
-  first = search(player, mode, pause_first, layer_limit)
-  if first.loss == 0 { return first }
-  second = search(player, mode, combined_first, layer_limit)
-  if second.loss < first.loss { second } else { first }
+  modest_first = needs.sorted_by(
+    need => (
+      -need.importance,
+      need.is_on_every_layer,
+      combination_count(mode, need),
+      need.choices.size,
+    )
+  )
+
+  var best = search(player, mode, pause_first, layer_limit)
+  for order in [combined_first, modest_first] {
+    if best.loss == 0 { break }
+    answer = search(player, mode, order, layer_limit)
+    if answer.loss < best.loss { best = answer }
+  }
+
+  best
+}
+
+fn combination_count(mode: Mode, need: Need) -> Int {
+  mode.combinations.count(it => it.has(need.job))
 }
 
 fn layout_of(player: Player, mode: Mode, answer: Answer) -> Layout? {
