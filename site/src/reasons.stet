@@ -1,0 +1,113 @@
+// Explains a layout in the player's terms.
+import ./fit { fit_of, may_use }
+import ./game { Action, Job, Mode }
+import ./layout { Layout, Pairing }
+import ./needs { habit_for }
+import ./player { InputId, Player }
+import ./wording { listed }
+
+pub type Familiarity = usual | moved_from(InputId) | no_habit
+
+pub fn familiarity(layout: Layout, pairing: Pairing) -> Familiarity {
+  action = layout.mode.action(pairing.job) else return :no_habit
+  habit = habit_for(layout.player, action) else return :no_habit
+  if habit == pairing.input { :usual } else { :moved_from(habit) }
+}
+
+// `placed` and `required` count Pause with the mode's actions.
+pub data Summary { placed: Int, required: Int, habits_kept: Int, habits: Int, toggles: Int }
+
+pub fn summary_of(layout: Layout) -> Summary {
+  unplaced = layout.unplaced()
+  required = layout.mode.actions.size + 1
+  actions =
+    (layout.pairings.map(it => it.job) + unplaced).filter_map(job => layout.mode.action(job))
+  Summary {
+    placed: required - unplaced.size,
+    required,
+    habits_kept: layout.pairings.count(it => familiarity(layout, it) == :usual),
+    habits: actions.count(action => habit_for(layout.player, action) is not none),
+    toggles: layout.pairings.count(it => layout.is_toggle(it.job)),
+  }
+}
+
+pub fn why_unplaced(layout: Layout, job: Job) -> Text {
+  player = layout.player
+  mode = layout.mode
+  action = mode.action(job) else panic("the job comes from this layout")
+  pin = mode.pins.get(job).map(input => player.input_name(input))
+  usable = player.inputs.keys().filter(input => may_use(player, mode, job, input))
+  if usable.is_empty() {
+    lack = if pin is some(name) {
+      "but it's pinned to {name}"
+    } else {
+      "and you haven't listed one"
+    }
+
+    return "It needs {what_it_needs(action)}, {lack}."
+  }
+
+  if layout.layer_count == 0 { return "Nothing is placed until Pause has an input." }
+  partners = layout.pairings.filter(it => mode.needs_together(job, it.job))
+  if not usable.any(input => partners.all(it => player.can_combine(input, it.input))) {
+    actions = listed(partners.map(it => mode.name_of(it.job)))
+    inputs = listed(
+      player.inputs.keys()
+        .filter(id => partners.any(it => it.input == id))
+        .map(id => player.input_name(id))
+    )
+    subject = if pin is some(name) {
+      "its pin, {name}, doesn't combine"
+    } else {
+      "no input that suits it combines"
+    }
+
+    return "It's needed with {actions}, and {subject} with {inputs}."
+  }
+
+  if pin is some(name) { return "It's pinned to {name}, which is taken." }
+  "Every input that could do it is taken. Another input, or a higher limit on layers, may make room."
+}
+
+fn what_it_needs(action: Action) -> Str {
+  match action.gesture {
+    :steer => "a joystick"
+    :hold if not action.may_toggle => "a switch that you can hold"
+    else => "a switch"
+  }
+}
+
+// Says why a job can't be pinned to an input, or gives none if it can. Only other pins can be in
+// the way, since everything else can move.
+pub fn pin_obstacle(player: Player, mode: Mode, job: Job, input: InputId) -> Text? {
+  action = try mode.action(job)
+  if fit_of(player, mode, job, input) == :unfit { return "Needs {what_it_needs(action)}" }
+  for other_job, pinned in mode.pins {
+    if other_job == job { continue }
+    other = mode.action(other_job) else continue
+    is_partner = mode.needs_together(job, other_job)
+    can_share = player.layer_limit > 1
+      and not (is_partner or action.is_on_every_layer or other.is_on_every_layer)
+    if pinned == input and not can_share { return "{other.name} is pinned here" }
+    if is_partner and not player.can_combine(input, pinned) {
+      return "Doesn't combine with {player.input_name(pinned)}, where {other.name} is pinned"
+    }
+  }
+
+  none
+}
+
+// Tells what else a change to one job's pin did, in sentences.
+pub fn side_effects(before: Layout, after: Layout, job: Job) -> List<Text> {
+  var sentences = List<Text>()
+  for was in before.pairings {
+    name = before.mode.name_of(was.job)
+    if after.unplaced().has(was.job) {
+      sentences.push("{name} is now unplaced.")
+    } else if was.job != job and after.pairing_of(was.job) is some(now) and now.input != was.input {
+      sentences.push("{name} moved to {after.player.input_name(now.input)}.")
+    }
+  }
+
+  sentences
+}

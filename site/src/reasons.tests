@@ -1,0 +1,71 @@
+import ./fixtures { head, job, lip, mode_of, puff, sip, small_player, stick, taps }
+import ./planner { propose }
+
+fn reasons(player: Player, mode: Mode) -> List<Text> {
+  layout = propose(player, mode)
+  layout.unplaced().map(it => why_unplaced(layout, it))
+}
+
+test "an action that no input suits says what it needs" {
+  var player = small_player()
+  for id in [stick, sip, head, lip] { player.remove_input(id) }
+  mode = mode_of([
+    Action { name: "Move", gesture: :steer },
+    Action { name: "Brake", gesture: :hold, may_toggle: false },
+  ])
+  expect reasons(player, mode) == [
+    "It needs a joystick, and you haven't listed one.",
+    "It needs a switch that you can hold, and you haven't listed one.",
+  ]
+}
+
+test "without Pause, nothing is placed" {
+  var mode = mode_of(taps(["Jump"]))
+  mode.pins[:pause] = stick
+  expect reasons(small_player(), mode) == [
+    "It needs a switch, but it's pinned to Stick.",
+    "Nothing is placed until Pause has an input.",
+  ]
+}
+
+test "pins that have come to clash leave one action unplaced" {
+  var mode = mode_of(taps(["Aim", "Fire"]), together: [[1, 2]])
+  mode.pins[job(1)] = sip
+  mode.pins[job(2)] = lip
+  expect reasons(small_player(), mode)
+    == ["It's needed with Aim, and its pin, Lip, doesn't combine with Sip."]
+}
+
+test "an unplaced action's habit counts as one that wasn't kept" {
+  var player = Player { ..small_player(), layer_limit: 1 }
+  player.set_habit("A", sip)
+  player.set_habit("Map", lip)
+  mode = mode_of(taps(["A", "B", "C"]) + [Action { name: "Map", frequency: :rarely }])
+  expect reasons(player, mode) is [only]
+    and only.starts_with("Every input that could do it is taken.")
+  expect summary_of(propose(player, mode))
+    == Summary { placed: 4, required: 5, habits_kept: 1, habits: 2, toggles: 0 }
+}
+
+test "only an unsuitable input or another pin stands in a pin's way" {
+  player = small_player()
+  var mode = mode_of(taps(["Aim", "Fire", "Map"]), together: [[1, 2]])
+  mode.pins[job(1)] = sip
+  mode.pins[:pause] = lip
+  expect pin_obstacle(player, mode, job(2), stick) == "Needs a switch"
+  expect pin_obstacle(player, mode, job(2), sip) == "Aim is pinned here"
+  expect pin_obstacle(player, mode, job(2), puff) == "Doesn't combine with Sip, where Aim is pinned"
+  expect pin_obstacle(player, mode, job(2), head) is none
+  expect pin_obstacle(player, mode, job(3), sip) is none
+  expect pin_obstacle(player, mode, job(3), lip) == "Pause is pinned here"
+}
+
+test "a pin's side effects are told" {
+  var mode = mode_of(taps(["Aim", "Fire"]), together: [[1, 2]])
+  before = propose(small_player(), mode)
+  mode.pins[job(1)] = head
+  expect side_effects(before, propose(small_player(), mode), job(1)) == ["Fire moved to Sip."]
+  mode.pins[job(1)] = puff
+  expect side_effects(before, propose(small_player(), mode), job(1))
+    == ["Pause moved to Sip.", "Fire is now unplaced."]
+}
