@@ -1,0 +1,118 @@
+// The player's inputs beside the mode's actions, with a wire for each pairing.
+import ../game { Job }
+import ../layout { Pairing, main_layer }
+import ../player { Input }
+import ../reasons { familiarity }
+import ../state
+import ../wording { layer_name, layers_text }
+import ./chips { InputChip, SourceIcon }
+
+pub view Board() {
+  var chosen_layer: Int? = none
+  live layer = if @chosen_layer is some(chosen) and chosen < state.layout.layer_count {
+    some(chosen)
+  } else {
+    none
+  }
+
+  live jobs = state.mode.jobs()
+    + [Job.pause]
+    + (if state.layout.layer_count > 1 { [Job.next_layer] } else { [] })
+
+  fn is_dimmed(job: Job) -> Bool {
+    @layer is some(layer) and state.layout.pairing_of(job) is some(it) and not it.layers.has(layer)
+  }
+
+  <section class="panel">
+    <header>
+      <h2>"Proposed pairings"</h2>
+      if state.layout.layer_count > 1 {
+        <div class="segmented" role="group" aria-label="Layer to show">
+          <button aria-pressed={@layer is none} on.click={@chosen_layer = none}>
+            "All layers"
+          </button>
+          for each_layer in 0..state.layout.layer_count {
+            <button aria-pressed={@layer == each_layer} on.click={@chosen_layer = each_layer}>
+              {layer_name(each_layer)}
+            </button>
+          }
+        </div>
+      }
+    </header>
+    <div class="board">
+      <ul class="bare inputs" aria-label="My inputs">
+        for id, input in state.player.inputs key id { <InputRow input={input}/> }
+      </ul>
+      <div class="wires">
+        <svg viewBox="0 0 100 100" preserveAspectRatio="none" aria-hidden="true">
+          for row, job in @jobs key row {
+            pairing = state.layout.pairing_of(job) else continue
+            <Wire pairing={pairing} end={middle_of(row, @jobs.size)} is_dimmed={is_dimmed(job)}/>
+          }
+        </svg>
+      </div>
+      <ul class="bare jobs" aria-label="The game's actions">
+        for row, job in @jobs key row { <JobRow job={job} is_dimmed={is_dimmed(job)}/> }
+      </ul>
+    </div>
+  </section>
+}
+
+// The rows of each list share the board's height equally, so a wire needs no measuring.
+fn middle_of(row: Int, row_count: Int) -> F64 { (F64(row) + 0.5) * 100.0 / F64(row_count) }
+
+view Wire(pairing: Pairing, end: F64, is_dimmed: Bool) {
+  inputs = state.player.inputs
+  input = inputs.get(pairing.input) else return
+  from = middle_of(inputs.keys().find(pairing.input) else return, inputs.size).to_fixed(2)
+  to = end.to_fixed(2)
+
+  <path
+    class="from-{input.source.name}"
+    class.layered={not pairing.layers.has(main_layer)}
+    class.dimmed={is_dimmed}
+    d="M0 {from} C55 {from} 45 {to} 100 {to}"
+  />
+}
+
+view InputRow(input: Input) {
+  <li class="from-{input.source.name}">
+    <span class="emblem"><SourceIcon source={input.source}/></span>
+    <div>
+      <strong>{input.name}</strong>
+      <small>
+        {input.effort.label} if not input.can_hold { ", taps only" }
+      </small>
+    </div>
+  </li>
+}
+
+view JobRow(job: Job, is_dimmed: Bool) {
+  action = state.mode.action(job) else return
+  found = state.layout.pairing_of(job)
+  source = if found is some(it) { state.player.inputs.get(it.input)?.source } else { none }
+
+  <li class="from-{source?.name else "nothing"}" class.dimmed={is_dimmed}>
+    <div class="what">
+      <strong>{action.name}</strong>
+      if state.layout.is_toggle(job) { " " <span class="badge">"Toggle"</span> }
+      if found is some(pairing) { <Note pairing={pairing}/> }
+    </div>
+    if found is some(pairing) {
+      <InputChip id={pairing.input}/>
+    } else {
+      <span class="badge warning">"Unplaced"</span>
+    }
+  </li>
+}
+
+view Note(pairing: Pairing) {
+  <small>
+    if state.layout.layer_count > 1 { "{layers_text(state.layout, pairing)} · " }
+    match familiarity(state.layout, pairing) {
+      :usual => <span class="success">"As usual"</span>
+      :moved_from(habit) => <span class="warning">"Usually {state.player.input_name(habit)}"</span>
+      :no_habit => "New to you"
+    }
+  </small>
+}

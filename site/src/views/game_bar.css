@@ -1,0 +1,1 @@
+select { width: auto; max-width: 100%; font-size: 1.15rem; font-weight: 700 }

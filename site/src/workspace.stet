@@ -1,0 +1,33 @@
+// Everything that the page remembers.
+import json { Json }
+import ./game { Game, Mode }
+import ./player { Player }
+import ./samples { sample_games, sample_player }
+
+// Which game and mode are open is kept here too, so that Undo shows the place that it changes.
+pub data Workspace {
+  player: Player,
+  games: List<Game>,
+  chosen_game: Size = 0,
+  chosen_mode: Size = 0,
+} where not games.is_empty()
+
+pub Workspace is Json
+
+pub fn Workspace.sample() -> Workspace {
+  Workspace { player: sample_player(), games: sample_games() }
+}
+
+// If the chosen game or mode was the last and has been removed, the one before it is open.
+pub fn Workspace.game_index(self) -> Size { min(@chosen_game, @games.size - 1) }
+
+pub fn Workspace.mode_index(self) -> Size { min(@chosen_mode, @game().modes.size - 1) }
+
+pub fn Workspace.game(self) -> edit Game { @games[@game_index()] }
+
+pub fn Workspace.mode(self) -> read Mode { @game().modes[@mode_index()] }
+
+pub fn Workspace.open_game(edit self, index: Size) {
+  @chosen_game = index
+  @chosen_mode = 0
+}
