@@ -25,4 +25,8 @@ hgroup p { margin: 0; color: #b4d3cf; font-size: 0.9rem }
   font-size: 1.4rem;
 }
 
+.masthead button { border-color: #5b8a85; background: transparent; color: inherit }
+.masthead button:hover:enabled { background: #1d4744 }
+.masthead button:focus-visible { outline-color: #7fe0cf }
+
 main { padding-block: 1rem 5rem }

@@ -48,7 +48,13 @@ pub fn why_unplaced(layout: Layout, job: Job) -> Text {
   }
 
   if layout.layer_count == 0 { return "Nothing is placed until Pause has an input." }
-  partners = layout.pairings.filter(it => mode.needs_together(job, it.job))
+
+  // A partner whose input combines with all the usable ones isn't in the way.
+  partners = layout.pairings.filter(it => {
+    mode.needs_together(job, it.job)
+      and not usable.all(input => player.can_combine(input, it.input))
+  })
+
   if not usable.any(input => partners.all(it => player.can_combine(input, it.input))) {
     actions = listed(partners.map(it => mode.name_of(it.job)))
     inputs = listed(
@@ -95,6 +101,13 @@ pub fn pin_obstacle(player: Player, mode: Mode, job: Job, input: InputId) -> Tex
   }
 
   none
+}
+
+// The actions needed with this job that no input could do if the job were on `input`.
+pub fn stranded_by(player: Player, mode: Mode, job: Job, input: InputId) -> List<Job> {
+  combinable = player.inputs.keys().filter(other => player.can_combine(input, other))
+  partners = mode.jobs().filter(other => mode.needs_together(job, other))
+  partners.filter(partner => not combinable.any(other => may_use(player, mode, partner, other)))
 }
 
 // Tells what else a change to one job's pin did, in sentences.

@@ -1,9 +1,23 @@
 // The page's state. The layouts aren't saved, but proposed again whenever anything changes.
 import storage
+import extra/undo
+import ./game { Mode }
 import ./planner { propose_all }
 import ./workspace { Workspace }
 
-live saved = storage.slot("workspace", Workspace.sample(), area: :unsent)
+live saved =
+  storage.slot("workspace", Workspace.sample(), area: :unsent, on.outside_change: hear_other_tab())
+
+var history = undo.History<Workspace>.new(max_steps: 200)
+
+// The workspace as the history last saw it. Opening another game or mode isn't a step.
+var last_step = Workspace.sample()
+
+// The screen starts over when this changes, since a dialog may be about something that has gone.
+pub var outside_changes = 0
+
+pub live can_undo = @history.can_undo()
+pub live can_redo = @history.can_redo()
 
 pub live workspace = @saved.value
 pub live player = @workspace.player
@@ -15,3 +29,30 @@ pub live layout = @layouts[@workspace.mode_index()]
 pub fn open_game(index: Size) { @saved.change(it => it.open_game(index)) }
 
 pub fn open_mode(index: Size) { @saved.change(it => it.chosen_mode = index) }
+
+// Makes a change as one step of Undo, and saves it.
+pub fn change(make_change: fn(edit Workspace)) {
+  @last_step = @workspace
+  @history.change(edit @last_step, make_change)
+  @saved.set(@last_step)
+}
+
+pub fn change_mode(make_change: fn(edit Mode)) { change(it => it.change_mode(make_change)) }
+
+pub fn undo_change() {
+  if @history.undo(edit @last_step) { @saved.set(@last_step) }
+}
+
+// Opens the game and the mode where the change was made.
+pub fn redo_change() {
+  (chosen_game, chosen_mode) = (@last_step.chosen_game, @last_step.chosen_mode)
+  if @history.redo(edit @last_step) {
+    @saved.set(Workspace { ..@last_step, chosen_game, chosen_mode })
+  }
+}
+
+// Undo would otherwise erase the other tab's work.
+fn hear_other_tab() {
+  @history.clear()
+  @outside_changes += 1
+}

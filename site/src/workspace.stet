@@ -27,6 +27,13 @@ pub fn Workspace.game(self) -> edit Game { @games[@game_index()] }
 
 pub fn Workspace.mode(self) -> read Mode { @game().modes[@mode_index()] }
 
+pub fn Workspace.change_mode(edit self, make_change: fn(edit Mode)) {
+  var mode: Mode = copy @mode()
+  make_change(edit mode)
+  index = @mode_index()
+  @game().modes[index] = mode
+}
+
 pub fn Workspace.open_game(edit self, index: Size) {
   @chosen_game = index
   @chosen_mode = 0

@@ -15,7 +15,8 @@
 }
 
 small { display: block; color: var(--muted-foreground); font-size: 0.8125rem }
-.what { flex: 1 }
+.what { flex: 1 0 35% }
+.choose { flex: 0 1 auto; gap: 0.15rem; padding-inline: 0.3rem; white-space: normal }
 
 .board .inputs li {
   align-self: center;

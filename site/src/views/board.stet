@@ -1,4 +1,5 @@
 // The player's inputs beside the mode's actions, with a wire for each pairing.
+import icons { Icon }
 import ../game { Job }
 import ../layout { Pairing, main_layer }
 import ../player { Input }
@@ -6,6 +7,7 @@ import ../reasons { familiarity }
 import ../state
 import ../wording { layer_name, layers_text }
 import ./chips { InputChip, SourceIcon }
+import ./pins { PinButton, PinDialog }
 
 pub view Board() {
   var chosen_layer: Int? = none
@@ -15,9 +17,13 @@ pub view Board() {
     none
   }
 
-  live jobs = state.mode.jobs()
-    + [Job.pause]
-    + (if state.layout.layer_count > 1 { [Job.next_layer] } else { [] })
+  var choosing_for: Job? = none
+
+  // Next layer stays listed while it's pinned, so that it can be unpinned.
+  live lists_next_layer = state.layout.layer_count > 1 or state.mode.pins.has(:next_layer)
+  live jobs = (state.mode.jobs() + [Job.pause, Job.next_layer]).filter(
+    job => job != :next_layer or @lists_next_layer
+  )
 
   fn is_dimmed(job: Job) -> Bool {
     @layer is some(layer) and state.layout.pairing_of(job) is some(it) and not it.layers.has(layer)
@@ -52,10 +58,13 @@ pub view Board() {
         </svg>
       </div>
       <ul class="bare jobs" aria-label="The game's actions">
-        for row, job in @jobs key row { <JobRow job={job} is_dimmed={is_dimmed(job)}/> }
+        for row, job in @jobs key row {
+          <JobRow job={job} is_dimmed={is_dimmed(job)} on.choose={@choosing_for = job}/>
+        }
       </ul>
     </div>
   </section>
+  if @choosing_for is some(job) { <PinDialog job={job} on.close={@choosing_for = none}/> }
 }
 
 // The rows of each list share the board's height equally, so a wire needs no measuring.
@@ -87,22 +96,33 @@ view InputRow(input: Input) {
   </li>
 }
 
-view JobRow(job: Job, is_dimmed: Bool) {
+view JobRow(job: Job, is_dimmed: Bool, on.choose) {
   action = state.mode.action(job) else return
   found = state.layout.pairing_of(job)
-  source = if found is some(it) { state.player.inputs.get(it.input)?.source } else { none }
+  input = if found is some(it) { state.player.inputs.get(it.input) } else { none }
 
-  <li class="from-{source?.name else "nothing"}" class.dimmed={is_dimmed}>
+  <li class="from-{input?.source.name else "nothing"}" class.dimmed={is_dimmed}>
     <div class="what">
       <strong>{action.name}</strong>
       if state.layout.is_toggle(job) { " " <span class="badge">"Toggle"</span> }
       if found is some(pairing) { <Note pairing={pairing}/> }
     </div>
-    if found is some(pairing) {
-      <InputChip id={pairing.input}/>
-    } else {
-      <span class="badge warning">"Unplaced"</span>
-    }
+    <button
+      class="ghost choose"
+      aria-label="Choose an input for {action.name}"
+      aria-description={input?.name}
+      on.click={on.choose()}
+    >
+      if found is some(pairing) {
+        <InputChip id={pairing.input}/>
+      } else if job == :next_layer {
+        <span class="badge">"Not needed"</span>
+      } else {
+        <span class="badge warning">"Unplaced"</span>
+      }
+      <Icon name={icons.chevron_down}/>
+    </button>
+    <PinButton job={job}/>
   </li>
 }
 
