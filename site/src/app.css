@@ -1,4 +1,4 @@
-.masthead, main { padding-inline: max(var(--gutter), (100% - var(--page-width)) / 2) }
+.masthead, nav, main { padding-inline: max(var(--gutter), (100% - var(--page-width)) / 2) }
 
 .masthead {
   display: flex;
@@ -29,4 +29,16 @@ hgroup p { margin: 0; color: #b4d3cf; font-size: 0.9rem }
 .masthead button:hover:enabled { background: #1d4744 }
 .masthead button:focus-visible { outline-color: #7fe0cf }
 
+/* The steps stay in reach, since scrolling is hard work with a mouth joystick. */
+nav { position: sticky; z-index: 20; top: 0; border-bottom: 1px solid var(--border); background: var(--card) }
+nav :global([role="tablist"]) { gap: 0; border: 0; box-shadow: none }
+nav :global([role="tab"]) { min-height: 3.25rem; padding-inline: 1.25rem; font-weight: 600 }
+
+@media (max-width: 46rem) {
+  nav { padding-inline: 0 }
+  nav :global([role="tab"]) { flex: 1; flex-direction: column; gap: 0.2rem; padding-inline: 0; font-size: 0.72rem }
+  nav :global(svg) { font-size: 1.1rem }
+}
+
 main { padding-block: 1rem 5rem }
+.screen { margin: 0; padding: 0 }

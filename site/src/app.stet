@@ -1,11 +1,39 @@
 import icons { Icon }
+import widgets/tabs
 import widgets/toasts
 import ./state
+import ./steps { Step }
 import ./views/game_bar { GameBar }
+import ./views/inputs { InputsScreen }
 import ./views/pairings { PairingsScreen }
 
 view Page() {
-  <header class="masthead">
+  <Masthead/>
+  <nav>
+    <tabs.Tabs
+      id="steps"
+      aria-label="Steps"
+      items={Step.all}
+      selected={steps.current}
+      on.select={steps.go_to(value)}
+    >
+      view label(step) { <StepIcon step={step}/> {step.label} }
+    </tabs.Tabs>
+  </nav>
+  <main key={state.outside_changes}>
+    <tabs.Panel id="steps" class="stack screen">
+      if steps.current != :inputs { <GameBar/> }
+      match steps.current {
+        :inputs => <InputsScreen/>
+        :pairings => <PairingsScreen/>
+      }
+    </tabs.Panel>
+  </main>
+  <toasts.ToastList/>
+}
+
+view Masthead() {
+  <header id="top" class="masthead">
     <span class="logo"><Icon name={icons.cable}/></span>
     <hgroup>
       <h1>"Game Controls Against Mine"</h1>
@@ -20,9 +48,11 @@ view Page() {
       <Icon name={icons.redo_2}/><span class="wide-only">"Redo"</span>
     </button>
   </header>
-  <main class="stack" key={state.outside_changes}>
-    <GameBar/>
-    <PairingsScreen/>
-  </main>
-  <toasts.ToastList/>
+}
+
+view StepIcon(step: Step) {
+  match step {
+    :inputs => <Icon name={icons.joystick}/>
+    :pairings => <Icon name={icons.cable}/>
+  }
 }

@@ -3,6 +3,12 @@ import unicode
 
 pub fn is_same_name(a: Str, b: Str) -> Bool { unicode.name_key(a) == unicode.name_key(b) }
 
+// Says why a name can't be given to something, when the others of its kind have those in `taken`.
+pub fn name_problem(name: Str, taken: [Text]) -> Text? {
+  if unicode.trim(name).is_empty() { return "Give it a name." }
+  "There's already one called {try taken.first_where(other => is_same_name(other, name))}."
+}
+
 // Returns the first number from 1 up that isn't taken.
 pub fn unused_number(taken: [Int]) -> Int {
   claim not taken.has(result)

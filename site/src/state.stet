@@ -3,6 +3,7 @@ import storage
 import extra/undo
 import ./game { Mode }
 import ./planner { propose_all }
+import ./player { Player }
 import ./workspace { Workspace }
 
 live saved =
@@ -36,6 +37,8 @@ pub fn change(make_change: fn(edit Workspace)) {
   @history.change(edit @last_step, make_change)
   @saved.set(@last_step)
 }
+
+pub fn change_player(make_change: fn(edit Player)) { change(it => make_change(edit it.player)) }
 
 pub fn change_mode(make_change: fn(edit Mode)) { change(it => it.change_mode(make_change)) }
 

@@ -1,7 +1,7 @@
 // Everything that the page remembers.
 import json { Json }
 import ./game { Game, Mode }
-import ./player { Player }
+import ./player { InputId, Player }
 import ./samples { sample_games, sample_player }
 
 // Which game and mode are open is kept here too, so that Undo shows the place that it changes.
@@ -37,4 +37,12 @@ pub fn Workspace.change_mode(edit self, make_change: fn(edit Mode)) {
 pub fn Workspace.open_game(edit self, index: Size) {
   @chosen_game = index
   @chosen_mode = 0
+}
+
+// The input's pins go too, in every game, or they'd hold to the next input that gets its id.
+pub fn Workspace.remove_input(edit self, id: InputId) {
+  @player.remove_input(id)
+  for edit game in @games {
+    for edit mode in game.modes { mode.pins.retain((_, input) => input != id) }
+  }
 }

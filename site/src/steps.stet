@@ -1,0 +1,13 @@
+// Which of the page's screens is showing.
+
+pub table Step | label: Str {
+  inputs       | "My inputs"
+  pairings     | "Pairings"
+}
+
+pub var current = Step.pairings
+
+pub fn go_to(step: Step) {
+  @current = step
+  Window.scroll_to("top")
+}

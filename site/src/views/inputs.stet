@@ -1,0 +1,151 @@
+// The screen on which the player describes himself.
+import fields
+import unicode
+import extra/data_table { actions_column, column }
+import ../names { name_problem }
+import ../player { Effort, Input, InputId, LayerLimit, Source }
+import ../state
+import ./chips { InputChip, SourceIcon }
+import ./combinable { Combinable }
+import ./editing { AddButton, EditButton, EditDialog, NameField, OneOf, Tick }
+
+const layer_limits: List<LayerLimit> = [1, 2, 3, 4]
+
+pub view InputsScreen() {
+  <div class="with-aside">
+    <div class="stack">
+      <InputList/>
+      if state.player.inputs.size > 1 { <Combinable/> }
+    </div>
+    <aside class="stack">
+      <section class="panel">
+        <hgroup>
+          <h2>"Layers"</h2>
+          <p>
+            "When inputs run out, one of them steps through layers that give the others new jobs."
+          </p>
+        </hgroup>
+        <OneOf
+          legend="The most I want to keep track of"
+          options={layer_limits}
+          chosen={state.player.layer_limit}
+          on.choose={state.change_player(it => it.layer_limit = value)}
+        >
+          view label(limit) { "{limit}" }
+        </OneOf>
+      </section>
+    </aside>
+  </div>
+}
+
+data Row { id: Int, name: Text, effort: Text, holding: Text }
+pub Row is fields.Fields
+
+fn row_of(id: InputId, input: Input) -> Row {
+  holding = if input.is_joystick() {
+    "Steering"
+  } else if input.can_hold {
+    "Taps and holds"
+  } else {
+    "Taps only"
+  }
+
+  Row { id: Int(id), name: input.name, effort: input.effort.label, holding }
+}
+
+view InputList() {
+  var is_adding = false
+  var editing: InputId? = none
+  live columns = [
+    column("name", "Input", sortable: false),
+    column("effort", "Effort", sortable: false),
+    column("holding", "Good for", sortable: false),
+    actions_column("Edit", width: 68),
+  ]
+  live table =
+    data_table.table(state.player.inputs.map(row_of), row => "{row.id}", @columns, is_paged: false)
+
+  <section class="panel">
+    <header>
+      <hgroup>
+        <h2>"What I play with"</h2><p>"Easy inputs get the actions that you need most."</p>
+      </hgroup>
+      <AddButton label="Add an input" on.click={@is_adding = true}/>
+    </header>
+    <data_table.Table
+      table={@table}
+      label="Inputs"
+      class="input-list"
+      empty="Add each joystick, sensor and switch that you use."
+    >
+      view cell(row, field) {
+        match field {
+          "name" => <InputChip id={InputId(row.id)}/>
+          "actions" => <EditButton subject={row.name} on.click={@editing = InputId(row.id)}/>
+          else => "{@table.cell_text(row, field)}"
+        }
+      }
+    </data_table.Table>
+  </section>
+  if @is_adding { <InputDialog id={none} on.close={@is_adding = false}/> }
+  if @editing is some(id) { <InputDialog id={id} on.close={@editing = none}/> }
+}
+
+// `id` is none for a new input.
+view InputDialog(id: InputId?, on.close) {
+  var draft: Input = if id is some(it) {
+    state.player.inputs[it]
+  } else {
+    Input { name: "", source: :sip }
+  }
+
+  live taken = state.player.inputs.filter((other, _) => other != id).map((_, input) => input.name)
+
+  fn save() {
+    input = Input {
+      ..@draft,
+      name: unicode.trim(@draft.name),
+      can_hold: @draft.can_hold or @draft.is_joystick(),
+    }
+
+    state.change_player(player => if id is some(it) {
+      player.inputs[it] = input
+    } else {
+      _ = player.add_input(input)
+    })
+  }
+
+  <EditDialog
+    title={if id is none { "New input" } else { "Edit input" }}
+    problem={name_problem(@draft.name, @taken)}
+    can_remove={id is not none}
+    on.save={save()}
+    on.remove={if id is some(removed) { state.change(it => it.remove_input(removed)) }}
+    on.close={on.close()}
+  >
+    <NameField name={edit @draft.name}/>
+    <OneOf
+      legend="Kind"
+      options={Source.all}
+      chosen={@draft.source}
+      on.choose={@draft.source = value}
+    >
+      view label(source) { <SourceIcon source={source}/> {source.label} }
+    </OneOf>
+    <OneOf
+      legend="Effort"
+      options={Effort.all}
+      chosen={@draft.effort}
+      on.choose={@draft.effort = value}
+    >
+      view label(effort) { {effort.label} }
+    </OneOf>
+    if not @draft.is_joystick() {
+      <Tick
+        label="I can hold it"
+        hint="If not, a held action on it becomes a toggle."
+        is_on={edit @draft.can_hold}
+      />
+    }
+  </EditDialog>
+}

@@ -1,0 +1,66 @@
+import test_tabs { css, open_tab }
+
+with test_tabs
+
+test "a new input is listed, combines with nothing, and is offered to the game" {
+  tab = open_tab("/")
+  tab.click("My inputs")
+  tab.click("Add an input")
+  tab.type("Name", " Chin switch ")
+  tab.click("Other switch")
+  tab.click("Moderate")
+  tab.click("I can hold it")
+  tab.click("Save")
+  expect tab.texts(css(".input-list tr:has(.from-other) td"))[..3]
+    == ["Chin switch", "Moderate", "Taps only"]
+  expect tab.attribute("Chin switch with Mouth joystick", "aria-pressed") == "false"
+  tab.click("Pairings")
+  expect tab.texts(css(".inputs strong")).last() == "Chin switch"
+}
+
+test "a blank or repeated name is refused, and Cancel changes nothing" {
+  tab = open_tab("/")
+  tab.click("My inputs")
+  tab.click("Edit Soft sip")
+  tab.type("Name", "  ")
+  tab.click("Save")
+  expect tab.is_visible("Give it a name.")
+  tab.type("Name", "hard SIP")
+  tab.click("Save")
+  expect tab.is_visible("There's already one called Hard sip.")
+  tab.click("Cancel")
+  tab.click("Edit Soft sip")
+  expect tab.value("Name") == "Soft sip"
+  tab.click("Save")
+  expect tab.is_disabled("Undo")
+}
+
+test "unticking a pair clears both of its cells, and the proposal stops using it" {
+  tab = open_tab("/")
+  tab.click("My inputs")
+  tab.click("Hard puff with Mouth joystick")
+  expect tab.attribute("Mouth joystick with Hard puff", "aria-pressed") == "false"
+  tab.click("Pairings")
+  expect tab.texts(css(".figures dd"))[..2] == ["10 of 10", "7 of 8"]
+  expect not tab.texts(css(".together .input-chip")).has("Hard puff")
+}
+
+test "removing an input frees what was pinned to it" {
+  tab = open_tab("/")
+  tab.click("Pin Pause")
+  tab.click("My inputs")
+  tab.click("Edit Side puff")
+  tab.click("Remove")
+  tab.click("Pairings")
+  expect tab.attribute("Pin Pause", "aria-pressed") == "false"
+  expect tab.texts(css(".figures dd"))[..2] == ["10 of 10", "6 of 7"]
+}
+
+test "with one layer, seven switches leave two of nine jobs unplaced" {
+  tab = open_tab("/")
+  tab.click("My inputs")
+  tab.click("1")
+  tab.click("Pairings")
+  expect tab.texts(css(".figures dd"))[0] == "8 of 10"
+  expect tab.count(css(".unplaced li")) == 2
+}
