@@ -15,7 +15,7 @@
 body { background: var(--page) }
 button, select, input:not([type="checkbox"], [type="radio"]) { min-height: var(--target) }
 button { min-width: var(--target) }
-button.small { min-height: var(--target) }
+[role="option"] { min-height: var(--target) }
 h2 { font-size: 1.15rem }
 h3 { font-size: 1rem }
 hgroup p { max-width: 46rem }

@@ -9,6 +9,16 @@ pub fn name_problem(name: Str, taken: [Text]) -> Text? {
   "There's already one called {try taken.first_where(other => is_same_name(other, name))}."
 }
 
+// Those of `names` that aren't taken, each once.
+pub fn free_names(names: [Text], taken: [Text]) -> List<Text> {
+  var free = List<Text>()
+  for name in names {
+    if name_problem(name, taken + free) is none { free.push(name) }
+  }
+
+  free
+}
+
 // Returns the first number from 1 up that isn't taken.
 pub fn unused_number(taken: [Int]) -> Int {
   claim not taken.has(result)
@@ -21,3 +31,4 @@ pub fn unused_number(taken: [Int]) -> Int {
 expect unused_number([]) == 1
 expect unused_number([4, 1, 2]) == 3
 expect is_same_name(" Éclair", "éCLAIR") and not is_same_name("Jump", "Jumps")
+expect free_names(["Jump", "Aim", "jump", "Map"], ["aim"]) == ["Jump", "Map"]

@@ -2,6 +2,11 @@
 import ./game { Action, Game, Mode }
 import ./player { Input, Player }
 
+pub const common_actions: List<Text> = [
+  "Move", "Look", "Jump", "Attack", "Aim", "Use", "Sprint", "Crouch", "Dodge", "Block", "Reload",
+  "Heal", "Map", "Inventory", "Confirm", "Back", "Accelerate", "Brake",
+]
+
 pub fn sample_player() -> Player {
   var player = Player {}
   stick = player.add_input(Input { name: "Mouth joystick", source: :joystick })

@@ -1,6 +1,8 @@
 footer { justify-content: end }
 .remove { margin-inline-end: auto; color: var(--destructive) }
 
+.suggested { display: grid; gap: 0.35rem }
+
 .options { display: flex; flex-wrap: wrap; gap: 0.4rem }
 
 .options [aria-pressed="true"] {

@@ -1,5 +1,7 @@
 // The parts that every form is made of.
 import icons { Icon }
+import text_search
+import widgets/combobox
 import widgets/dialog
 
 // A click outside doesn't close it, since a stray sip shouldn't throw away what was typed.
@@ -49,11 +51,31 @@ pub view NameField(edit name: Text) {
   <label>"Name" <input autocomplete="off" maxlength="40" value={edit @name}/></label>
 }
 
+// Typing is slow with a mouth joystick, so a likely name can be picked instead.
+pub view SuggestedNameField(edit name: Text, suggestions: [Text]) {
+  live matches = suggestions.filter(it => it != @name and text_search.contains(it, @name))
+
+  <div class="suggested">
+    <label for="suggested-name">"Name"</label>
+    <combobox.Combobox
+      id="suggested-name"
+      maxlength="40"
+      text={@name}
+      options={@matches}
+      no_options=""
+      on.input={@name = value}
+      on.pick={@name = value}
+    >
+      view row(suggestion) { {suggestion} }
+    </combobox.Combobox>
+  </div>
+}
+
 // All the options show at once, so that choosing one takes a single click.
 pub view OneOf<T: Equal + Owned + Copy>(
   legend: Str,
   options: [T],
-  chosen: T,
+  chosen: T?,
   on.choose: T,
   label: view(T),
 ) {

@@ -8,6 +8,7 @@ import ../state
 import ./chips { InputChip, SourceIcon }
 import ./combinable { Combinable }
 import ./editing { AddButton, EditButton, EditDialog, NameField, OneOf, Tick }
+import ./habits { Habits }
 
 const layer_limits: List<LayerLimit> = [1, 2, 3, 4]
 
@@ -18,6 +19,7 @@ pub view InputsScreen() {
       if state.player.inputs.size > 1 { <Combinable/> }
     </div>
     <aside class="stack">
+      <Habits/>
       <section class="panel">
         <hgroup>
           <h2>"Layers"</h2>

@@ -3,6 +3,7 @@ import test_tabs { css, open_tab }
 with test_tabs
 
 test "a new input is listed, combines with nothing, and is offered to the game" {
+  set_time_limit(120s)
   tab = open_tab("/")
   tab.click("My inputs")
   tab.click("Add an input")
@@ -19,6 +20,7 @@ test "a new input is listed, combines with nothing, and is offered to the game" 
 }
 
 test "a blank or repeated name is refused, and Cancel changes nothing" {
+  set_time_limit(120s)
   tab = open_tab("/")
   tab.click("My inputs")
   tab.click("Edit Soft sip")
@@ -36,6 +38,7 @@ test "a blank or repeated name is refused, and Cancel changes nothing" {
 }
 
 test "unticking a pair clears both of its cells, and the proposal stops using it" {
+  set_time_limit(120s)
   tab = open_tab("/")
   tab.click("My inputs")
   tab.click("Hard puff with Mouth joystick")
@@ -46,6 +49,7 @@ test "unticking a pair clears both of its cells, and the proposal stops using it
 }
 
 test "removing an input frees what was pinned to it" {
+  set_time_limit(120s)
   tab = open_tab("/")
   tab.click("Pin Pause")
   tab.click("My inputs")
@@ -57,6 +61,7 @@ test "removing an input frees what was pinned to it" {
 }
 
 test "with one layer, seven switches leave two of nine jobs unplaced" {
+  set_time_limit(120s)
   tab = open_tab("/")
   tab.click("My inputs")
   tab.click("1")

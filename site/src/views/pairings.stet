@@ -6,6 +6,7 @@ import ../state
 import ../wording { layer_name }
 import ./board { Board }
 import ./chips { InputChip }
+import ./habits { AdoptButton }
 
 pub view PairingsScreen() {
   <Unplaced/>
@@ -54,6 +55,7 @@ view Figures() {
       <div><dt>"Layers"</dt><dd>"{state.layout.layer_count}"</dd></div>
       <div><dt>"Toggles"</dt><dd>"{summary.toggles}"</dd></div>
     </dl>
+    <AdoptButton/>
   </section>
 }
 

@@ -1,0 +1,44 @@
+import test_tabs { css, open_tab, role }
+
+with test_tabs
+
+test "a new habit needs an input, and then steers the proposal" {
+  set_time_limit(120s)
+  tab = open_tab("/")
+  tab.click("My inputs")
+  tab.click("Add a habit")
+  tab.type("Name", "ma")
+  tab.click(role(:option, "Map"))
+  tab.click("Save")
+  expect tab.is_visible("Choose its input.")
+  tab.click(role(:button, "Hard sip"))
+  tab.click("Save")
+  tab.click("Pairings")
+  expect tab.attribute("Choose an input for Map", "aria-description") == "Hard sip"
+  expect tab.texts(css(".figures dd"))[1] == "9 of 9"
+}
+
+test "a habit can be renamed or forgotten" {
+  set_time_limit(120s)
+  tab = open_tab("/")
+  tab.click("My inputs")
+  tab.click("Edit the habit Attack")
+  tab.type("Name", "Fire")
+  tab.click("Save")
+  tab.click("Edit the habit Jump")
+  tab.click("Remove")
+  expect tab.texts(css(".habits button"))[..4] == ["Move", "Confirm", "Fire", "Back"]
+}
+
+test "a proposal that's made the usual one carries over to another game" {
+  tab = open_tab("/")
+  tab.click("Menus")
+  tab.click("Choose an input for Next page")
+  tab.click("Pin to Side sip")
+  tab.click("Make this my usual")
+  expect tab.is_visible("Saved 1 habit to your usual setup.")
+    and tab.is_disabled("Make this my usual")
+  tab.type("Game", "Switchback Rally")
+  tab.click("Menus")
+  expect tab.attribute("Choose an input for Next page", "aria-description") == "Side sip"
+}
