@@ -28,6 +28,7 @@ hgroup p { max-width: 46rem }
 .from-other { --tone: light-dark(#b0266f, #ff93c8) }
 
 .panel {
+  --background: var(--card);
   display: flex;
   flex-direction: column;
   gap: 0.9rem;

@@ -5,6 +5,7 @@ import extra/data_table { Column, column }
 import ../player { InputId, Player }
 import ../state
 import ./chips { InputChip }
+import ./tables { all_rows }
 
 data Row { id: Int, name: Text }
 pub Row is fields.Fields
@@ -17,7 +18,7 @@ fn columns_of(player: Player) -> List<Column> {
 
 pub view Combinable() {
   live rows = state.player.inputs.map((id, input) => Row { id: Int(id), name: input.name })
-  live table = data_table.table(@rows, row => "{row.id}", columns_of(state.player), is_paged: false)
+  live table = data_table.table(@rows, row => "{row.id}", columns_of(state.player), query: all_rows)
 
   <section class="panel">
     <hgroup>

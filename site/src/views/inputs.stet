@@ -9,6 +9,7 @@ import ./chips { InputChip, SourceIcon }
 import ./combinable { Combinable }
 import ./editing { AddButton, EditButton, EditDialog, NameField, OneOf, Tick }
 import ./habits { Habits }
+import ./tables { all_rows }
 
 const layer_limits: List<LayerLimit> = [1, 2, 3, 4]
 
@@ -65,7 +66,7 @@ view InputList() {
     actions_column("Edit", width: 68),
   ]
   live table =
-    data_table.table(state.player.inputs.map(row_of), row => "{row.id}", @columns, is_paged: false)
+    data_table.table(state.player.inputs.map(row_of), row => "{row.id}", @columns, query: all_rows)
 
   <section class="panel">
     <header>
