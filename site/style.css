@@ -28,7 +28,6 @@ hgroup p { max-width: 46rem }
 .from-other { --tone: light-dark(#b0266f, #ff93c8) }
 
 .panel {
-  --background: var(--card);
   display: flex;
   flex-direction: column;
   gap: 0.9rem;
@@ -47,6 +46,9 @@ hgroup p { max-width: 46rem }
   justify-content: space-between;
 }
 
+.panel h2 { margin: 0 }
+.panel tr { --row-background: var(--card) }
+.panel th { background: var(--card) }
 .panel > header > hgroup { flex: 1 1 14rem }
 
 .with-aside { display: grid; grid-template-columns: minmax(0, 1fr); gap: 1rem; align-items: start }
@@ -59,4 +61,3 @@ hgroup p { max-width: 46rem }
 .bare > li { margin: 0 }
 .segmented { flex-wrap: wrap; height: auto }
 .segmented > * { flex: 0 1 auto }
-.panel h2 { margin: 0 }

@@ -3,6 +3,7 @@ import widgets/tabs
 import widgets/toasts
 import ./state
 import ./steps { Step }
+import ./views/actions { GameScreen }
 import ./views/game_bar { GameBar }
 import ./views/inputs { InputsScreen }
 import ./views/pairings { PairingsScreen }
@@ -25,6 +26,7 @@ view Page() {
       if steps.current != :inputs { <GameBar/> }
       match steps.current {
         :inputs => <InputsScreen/>
+        :game => <GameScreen/>
         :pairings => <PairingsScreen/>
       }
     </tabs.Panel>
@@ -53,6 +55,7 @@ view Masthead() {
 view StepIcon(step: Step) {
   match step {
     :inputs => <Icon name={icons.joystick}/>
+    :game => <Icon name={icons.gamepad_2}/>
     :pairings => <Icon name={icons.cable}/>
   }
 }

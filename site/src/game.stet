@@ -88,13 +88,13 @@ pub fn Mode.remove_action(edit self, id: ActionId) {
   }
 }
 
-pub fn Mode.has_combination(self, actions: [ActionId]) -> Bool {
-  @combinations.any(combination => Set.of(combination.actions) == Set.of(actions))
+pub fn Mode.find_combination(self, actions: [ActionId]) -> Int? {
+  @combinations.find_where(combination => Set.of(combination.actions) == Set.of(actions))
 }
 
 // Does nothing if there's only one action, or if the mode already has this combination.
 pub fn Mode.add_combination(edit self, actions: [ActionId]) {
-  if actions.size < 2 or @has_combination(actions) { return }
+  if actions.size < 2 or @find_combination(actions) is not none { return }
   @combinations.push(Combination { actions })
 }
 

@@ -2,6 +2,7 @@
 
 pub table Step | label: Str {
   inputs       | "My inputs"
+  game         | "The game"
   pairings     | "Pairings"
 }
 
