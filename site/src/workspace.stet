@@ -18,7 +18,7 @@ pub fn Workspace.sample() -> Workspace {
   Workspace { player: sample_player(), games: sample_games() }
 }
 
-// If the chosen game or mode was the last and has been removed, the one before it is open.
+// If the chosen game or mode is past the end, as it may be after a removal, the last one is open.
 pub fn Workspace.game_index(self) -> Size { min(@chosen_game, @games.size - 1) }
 
 pub fn Workspace.mode_index(self) -> Size { min(@chosen_mode, @game().modes.size - 1) }
@@ -37,6 +37,31 @@ pub fn Workspace.change_mode(edit self, make_change: fn(edit Mode)) {
 pub fn Workspace.open_game(edit self, index: Size) {
   @chosen_game = index
   @chosen_mode = 0
+}
+
+pub fn Workspace.add_game(edit self, name: Str) {
+  @games.push(Game { name, modes: [Mode { name: "Playing" }] })
+  @open_game(@games.size - 1)
+}
+
+pub fn Workspace.remove_game(edit self) {
+  require @games.size > 1
+
+  index = @game_index()
+  _ = @games.remove(index)
+  @open_game(0)
+}
+
+pub fn Workspace.add_mode(edit self, mode: Mode) {
+  @game().modes.push(mode)
+  @chosen_mode = @game().modes.size - 1
+}
+
+pub fn Workspace.remove_mode(edit self) {
+  require @game().modes.size > 1
+
+  index = @mode_index()
+  _ = @game().modes.remove(index)
 }
 
 // The input's pins go too, in every game, or they'd hold to the next input that gets its id.
