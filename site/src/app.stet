@@ -1,37 +1,46 @@
 import icons { Icon }
 import widgets/tabs
 import widgets/toasts
+import ./practice
 import ./state
 import ./steps { Step }
 import ./views/actions { GameScreen }
 import ./views/game_bar { GameBar }
 import ./views/inputs { InputsScreen }
 import ./views/pairings { PairingsScreen }
+import ./views/rehearse { RehearseScreen }
 
 view Page() {
-  <Masthead/>
-  <nav>
-    <tabs.Tabs
-      id="steps"
-      aria-label="Steps"
-      items={Step.all}
-      selected={steps.current}
-      on.select={steps.go_to(value)}
-    >
-      view label(step) { <StepIcon step={step}/> {step.label} }
-    </tabs.Tabs>
-  </nav>
-  <main key={state.outside_changes}>
-    <tabs.Panel id="steps" class="stack screen">
-      if steps.current != :inputs { <GameBar/> }
-      match steps.current {
-        :inputs => <InputsScreen/>
-        :game => <GameScreen/>
-        :pairings => <PairingsScreen/>
-      }
-    </tabs.Panel>
-  </main>
-  <toasts.ToastList/>
+  // Only the outermost element hears keys while nothing has the focus.
+  <div
+    on.keydown={if steps.current == :rehearse { practice.key_down(event) }}
+    on.keyup={practice.key_up(event)}
+  >
+    <Masthead/>
+    <nav>
+      <tabs.Tabs
+        id="steps"
+        aria-label="Steps"
+        items={Step.all}
+        selected={steps.current}
+        on.select={steps.go_to(value)}
+      >
+        view label(step) { <StepIcon step={step}/> {step.label} }
+      </tabs.Tabs>
+    </nav>
+    <main key={state.outside_changes}>
+      <tabs.Panel id="steps" class="stack screen">
+        if steps.current != :inputs { <GameBar/> }
+        match steps.current {
+          :inputs => <InputsScreen/>
+          :game => <GameScreen/>
+          :pairings => <PairingsScreen/>
+          :rehearse => <RehearseScreen/>
+        }
+      </tabs.Panel>
+    </main>
+    <toasts.ToastList/>
+  </div>
 }
 
 view Masthead() {
@@ -57,5 +66,6 @@ view StepIcon(step: Step) {
     :inputs => <Icon name={icons.joystick}/>
     :game => <Icon name={icons.gamepad_2}/>
     :pairings => <Icon name={icons.cable}/>
+    :rehearse => <Icon name={icons.play}/>
   }
 }

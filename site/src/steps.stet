@@ -4,6 +4,7 @@ pub table Step | label: Str {
   inputs       | "My inputs"
   game         | "The game"
   pairings     | "Pairings"
+  rehearse     | "Rehearse"
 }
 
 pub var current = Step.pairings

@@ -1,0 +1,74 @@
+import test_tabs { BrowserTab, css, open_tab }
+
+with test_tabs
+
+fn rehearsing() -> BrowserTab {
+  tab = open_tab("/")
+  tab.click("Rehearse")
+  tab
+}
+
+fn coaching(tab: BrowserTab) -> Text { tab.texts(css(".coach p")).join("") }
+
+fn lit(tab: BrowserTab) -> List<Text> { tab.texts(css(".lamps .lit")) }
+
+test "a combination is rehearsed one click at a time, and a wrong move is explained" {
+  tab = rehearsing()
+  expect coaching(tab) == "Use Mouth joystick for Move."
+  for pad in ["Mouth joystick", "Soft sip"] { tab.click(pad) }
+
+  expect coaching(tab) == "Let go of Soft sip." and lit(tab) == ["Move", "Jump"]
+  tab.click("Soft puff")
+  expect coaching(tab) == "You can't combine Soft puff with Soft sip. Let go of that first."
+  for pad in ["Soft sip", "Soft puff"] { tab.click(pad) }
+
+  expect tab.is_visible("0 of 8 done")
+  tab.click("Head switch")
+  expect lit(tab) == ["Move", "Lock on", "Attack"] and tab.is_visible("1 of 8 done")
+  tab.click("Next drill")
+  expect lit(tab).is_empty() and tab.texts(css(".stage h2")) == ["Move + Jump"]
+}
+
+test "following the highlighted pad finishes every drill" {
+  tab = rehearsing()
+  for drill in 0..8 {
+    if drill > 0 { tab.click("Next drill") }
+    while tab.count(css(".hinted")) > 0 { tab.click(css(".hinted")) }
+  }
+
+  expect coaching(tab) == "That's every drill in this mode." and tab.is_visible("8 of 8 done")
+  tab.click("Menus")
+  expect tab.is_visible("0 of 2 done")
+}
+
+test "the pads show the jobs of the layer that he's on" {
+  tab = rehearsing()
+  tab.click("Get back from Layer 2")
+  expect tab.texts(css(".layers [aria-current=true]")) == ["Layer 2"]
+  expect tab.texts(css(".pad strong"))
+    == ["Move", "Sneak", "Heal", "Map", "Sprint (toggle)", "Use", "Next layer", "Pause"]
+  expect coaching(tab) == "Use Side sip to go to Main layer."
+}
+
+test "a number key holds its input until it's let go, but only on this screen" {
+  tab = open_tab("/")
+  tab.press("8")
+  tab.click("Rehearse")
+  tab.click("Move + Sprint")
+  tab.press("5")
+  tab.key_down("1")
+  expect lit(tab) == ["Move", "Sprint"]
+  tab.key_up("1")
+  expect lit(tab) == ["Sprint"] and coaching(tab) == "That's it."
+}
+
+test "a pair that's too hard is unticked, and the rehearsal starts over on the new layout" {
+  tab = rehearsing()
+  tab.click("Move + Sprint")
+  for pad in ["Hard puff", "Mouth joystick"] { tab.click(pad) }
+
+  tab.click("I can't do Mouth joystick with Hard puff")
+  expect lit(tab).is_empty() and tab.count(css(".passed")) == 0
+  tab.click("My inputs")
+  expect tab.attribute("Hard puff with Mouth joystick", "aria-pressed") == "false"
+}
