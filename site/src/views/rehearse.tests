@@ -72,3 +72,11 @@ test "a pair that's too hard is unticked, and the rehearsal starts over on the n
   tab.click("My inputs")
   expect tab.attribute("Hard puff with Mouth joystick", "aria-pressed") == "false"
 }
+
+test "the portrait lights up just what he's holding" {
+  tab = rehearsing()
+  for pad in ["Head switch", "Soft sip"] { tab.click(pad) }
+
+  parts = ["joystick", "sip", "puff", "head"]
+  expect parts.map(part => tab.count(css(".scene .on.from-{part}"))) == [0, 1, 0, 1]
+}

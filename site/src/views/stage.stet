@@ -8,6 +8,7 @@ import ../rehearsal { Refusal, layer_after }
 import ../state
 import ../wording { layer_name }
 import ./chips { SourceIcon }
+import ./portrait { Portrait }
 
 live now = practice.session.rehearsal
 live active = @now.active_jobs(state.layout)
@@ -15,6 +16,7 @@ live active = @now.active_jobs(state.layout)
 pub view Stage(drill: Drill) {
   <section class="panel stage dark">
     <div class="scene">
+      <Portrait in_use={@now.held.filter_map(id => state.player.inputs.get(id)?.source)}/>
       <GameView drill={drill}/>
     </div>
     <Coach/>
