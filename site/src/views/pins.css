@@ -10,13 +10,22 @@
   justify-content: start;
   height: auto;
   padding: 0.65rem;
+  border: 1px solid var(--input);
+  background: var(--card);
   font-weight: 400;
   text-align: start;
   white-space: normal;
 }
 
+.choice:hover:enabled { background: var(--selected) }
 .choice[aria-current="true"] { border-color: var(--ring); box-shadow: 0 0 0 1px var(--ring) }
 
 /* The reason has to stay readable. */
-.choice:disabled { border-style: dashed; background: var(--muted); box-shadow: none; opacity: 1 }
+.choice:disabled {
+  border-color: transparent;
+  background: var(--muted);
+  color: var(--muted-foreground);
+  opacity: 1;
+}
+
 .choice:disabled :global(.input-chip) { filter: grayscale(1) }

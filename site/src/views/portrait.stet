@@ -47,7 +47,7 @@ view Head() {
   />
   <path
     class="hair"
-    d="M198 70C200 40 172 24 140 25C96 26 64 56 68 112C69 134 78 152 92 164C100 150 104 136 106 118C112 100 128 100 134 112C146 98 148 84 150 72C166 76 184 76 198 70Z"
+    d="M198 70C200 40 172 24 140 25C96 26 64 56 68 112C68 142 80 164 97 176C102 156 104 136 106 118C112 100 128 100 134 112C146 98 148 84 150 72C166 76 184 76 198 70Z"
   />
   <path class="feature" d="M127 116C116 106 110 126 124 138 M172 92Q182 87 191 91"/>
   <circle class="hair" cx="183" cy="105" r="3.5"/>

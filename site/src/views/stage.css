@@ -37,6 +37,8 @@ h2 { color: inherit; font-size: clamp(1.3rem, 3vw, 2rem) }
 }
 
 .coach p { flex: 1; margin: 0; font-size: 1.1rem; font-weight: 600 }
+.coach button { flex: none; background: #ffffff1f; color: #fff }
+.done button { background: var(--glow); color: var(--ink) }
 .done p { color: var(--glow) }
 .refused p { color: #ffd479 }
 
@@ -60,7 +62,7 @@ h2 { color: inherit; font-size: clamp(1.3rem, 3vw, 2rem) }
 
 .pad span { color: var(--tone); font-size: 0.9rem }
 .pad strong { font-size: 1.2rem }
-.pad kbd { position: absolute; top: 0.4rem; right: 0.4rem }
+.pad kbd { position: absolute; top: 0.4rem; right: 0.4rem; border: 0; box-shadow: none; color: inherit }
 .idle strong { color: #b4d3cf; font-weight: 400 }
 .pad.hinted { border-color: #fff; box-shadow: 0 0 0 2px #fff, 0 0 1.5rem var(--tone) }
 .pad[aria-pressed="true"] { background: var(--tone); color: var(--ink) }

@@ -70,10 +70,7 @@ view Coach() {
         "That's it."
       }
     </p>
-    <button
-      class.primary={session.is_done}
-      on.click={practice.begin(if is_last { 0 } else { session.drill_index + 1 })}
-    >
+    <button on.click={practice.begin(if is_last { 0 } else { session.drill_index + 1 })}>
       if is_last { "First drill" } else { "Next drill" }
       <Icon name={icons.arrow_right}/>
     </button>
