@@ -61,3 +61,8 @@ hgroup p { max-width: 46rem }
 .bare > li { margin: 0 }
 .segmented { flex-wrap: wrap; height: auto }
 .segmented > * { flex: 0 1 auto }
+
+@media print {
+  body { background: none }
+  .screen-only { display: none }
+}

@@ -42,3 +42,8 @@ nav :global([role="tab"]) { min-height: 3.25rem; padding-inline: 1.25rem; font-w
 
 main { padding-block: 1rem 5rem }
 .screen { margin: 0; padding: 0 }
+
+@media print {
+  .masthead, nav { display: none }
+  main { padding: 0 }
+}

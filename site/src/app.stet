@@ -9,6 +9,7 @@ import ./views/game_bar { GameBar }
 import ./views/inputs { InputsScreen }
 import ./views/pairings { PairingsScreen }
 import ./views/rehearse { RehearseScreen }
+import ./views/setup_sheet { SheetScreen }
 
 view Page() {
   // Only the outermost element hears keys while nothing has the focus.
@@ -36,6 +37,7 @@ view Page() {
           :game => <GameScreen/>
           :pairings => <PairingsScreen/>
           :rehearse => <RehearseScreen/>
+          :sheet => <SheetScreen/>
         }
       </tabs.Panel>
     </main>
@@ -67,5 +69,6 @@ view StepIcon(step: Step) {
     :game => <Icon name={icons.gamepad_2}/>
     :pairings => <Icon name={icons.cable}/>
     :rehearse => <Icon name={icons.play}/>
+    :sheet => <Icon name={icons.file_text}/>
   }
 }

@@ -5,6 +5,7 @@ pub table Step | label: Str {
   game         | "The game"
   pairings     | "Pairings"
   rehearse     | "Rehearse"
+  sheet        | "Setup sheet"
 }
 
 pub var current = Step.pairings

@@ -9,7 +9,7 @@ import ./editing { AddButton, EditDialog, NameField, Tick }
 type Form = new_game | edit_game | new_mode | edit_mode
 
 pub view GameBar() {
-  <div class="row game-bar">
+  <div class="row game-bar screen-only">
     <select
       aria-label="Game"
       value={state.workspace.game_index()}
@@ -19,19 +19,23 @@ pub view GameBar() {
         <option value={index}>{game.name}</option>
       }
     </select>
-    <div class="segmented" role="group" aria-label="Mode">
-      for index, mode in state.game.modes key index {
-        <button
-          aria-pressed={index == state.workspace.mode_index()}
-          on.click={state.open_mode(index)}
-        >
-          {mode.name}
-          unplaced = state.layouts.get(index)?.unplaced().size else 0
-          if unplaced > 0 { " " <span class="badge warning">"{unplaced} unplaced"</span> }
-        </button>
-      }
-    </div>
+    if steps.current != :sheet { <Modes/> }
     <GameButtons/>
+  </div>
+}
+
+view Modes() {
+  <div class="segmented" role="group" aria-label="Mode">
+    for index, mode in state.game.modes key index {
+      <button
+        aria-pressed={index == state.workspace.mode_index()}
+        on.click={state.open_mode(index)}
+      >
+        {mode.name}
+        unplaced = state.layouts.get(index)?.unplaced().size else 0
+        if unplaced > 0 { " " <span class="badge warning">"{unplaced} unplaced"</span> }
+      </button>
+    }
   </div>
 }
 
