@@ -13,7 +13,7 @@ pub fn name_problem(name: Str, taken: [Text]) -> Text? {
 pub fn free_names(names: [Text], taken: [Text]) -> List<Text> {
   var free = List<Text>()
   for name in names {
-    if name_problem(name, taken + free) is none { free.push(name) }
+    if name_problem(name, taken) is none and name_problem(name, free) is none { free.push(name) }
   }
 
   free

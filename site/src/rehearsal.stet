@@ -22,7 +22,7 @@ pub fn Rehearsal.refusal(self, layout: Layout, input: InputId) -> Refusal? {
   :clashes_with(clash)
 }
 
-pub fn Rehearsal.after_press(self, layout: Layout, input: InputId) -> Rehearsal {
+pub fn Rehearsal.after_press(take self, layout: Layout, input: InputId) -> Rehearsal {
   if @refusal(layout, input) is not none { return self }
   job = layout.job_at(@layer, input) else return self
   match job {

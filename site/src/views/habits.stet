@@ -11,6 +11,8 @@ import ../state
 import ./chips { InputChip }
 import ./editing { AddButton, EditDialog, OneOf, SuggestedNameField }
 
+const likely_names = common_actions + [pause.name, next_layer.name]
+
 pub view Habits() {
   var is_adding = false
   var editing: Habit? = none
@@ -76,10 +78,7 @@ view HabitDialog(habit: Habit?, on.close) {
     on.remove={state.change_player(it => it.forget_habit(@old_name))}
     on.close={on.close()}
   >
-    <SuggestedNameField
-      name={edit @name}
-      suggestions={free_names(common_actions + [pause.name, next_layer.name], @taken)}
-    />
+    <SuggestedNameField name={edit @name} suggestions={free_names(likely_names, @taken)}/>
     <OneOf
       legend="I usually put it on"
       options={state.player.inputs.keys()}
