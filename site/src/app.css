@@ -1,4 +1,6 @@
-.masthead, nav, main { padding-inline: max(var(--gutter), (100% - var(--page-width)) / 2) }
+.masthead, nav, main, footer {
+  padding-inline: max(var(--gutter), (100% - var(--page-width)) / 2);
+}
 
 .masthead {
   display: flex;
@@ -40,7 +42,8 @@ nav :global([role="tab"]) { min-height: 3.25rem; padding-inline: 1.25rem; font-w
   nav :global(svg) { font-size: 1.1rem }
 }
 
-main { padding-block: 1rem 5rem }
+main { padding-block: 1rem }
+footer { padding-block: 0 2rem }
 .screen { margin: 0; padding: 0 }
 
 @media print {

@@ -1,10 +1,12 @@
 import icons { Icon }
+import widgets/dialog
 import widgets/tabs
 import widgets/toasts
 import ./practice
 import ./state
 import ./steps { Step }
 import ./views/actions { GameScreen }
+import ./views/backup { BackupButtons, SampleNotice, UnreadableNotice }
 import ./views/game_bar { GameBar }
 import ./views/inputs { InputsScreen }
 import ./views/pairings { PairingsScreen }
@@ -31,6 +33,8 @@ view Page() {
     </nav>
     <main key={state.outside_changes}>
       <tabs.Panel id="steps" class="stack screen">
+        <UnreadableNotice/>
+        if steps.current == :pairings { <SampleNotice/> }
         if steps.current != :inputs { <GameBar/> }
         match steps.current {
           :inputs => <InputsScreen/>
@@ -41,6 +45,8 @@ view Page() {
         }
       </tabs.Panel>
     </main>
+    <footer class="screen-only"><BackupButtons/></footer>
+    <dialog.ConfirmDialog/>
     <toasts.ToastList/>
   </div>
 }

@@ -17,6 +17,7 @@ var last_step = Workspace.sample()
 // The screen starts over when this changes, since a dialog may be about something that has gone.
 pub var outside_changes = 0
 
+pub live is_unreadable = @saved.is_unreadable
 pub live can_undo = @history.can_undo()
 pub live can_redo = @history.can_redo()
 

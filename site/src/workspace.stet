@@ -18,6 +18,14 @@ pub fn Workspace.sample() -> Workspace {
   Workspace { player: sample_player(), games: sample_games() }
 }
 
+pub fn Workspace.empty() -> Workspace {
+  Workspace { player: Player {}, games: [blank_game("My game")] }
+}
+
+fn blank_game(name: Str) -> Game { Game { name, modes: [Mode { name: "Playing" }] } }
+
+pub fn Workspace.is_sample(self) -> Bool { @player == sample_player() and @games == sample_games() }
+
 // If the chosen game or mode is past the end, as it may be after a removal, the last one is open.
 pub fn Workspace.game_index(self) -> Size { min(@chosen_game, @games.size - 1) }
 
@@ -40,7 +48,7 @@ pub fn Workspace.open_game(edit self, index: Size) {
 }
 
 pub fn Workspace.add_game(edit self, name: Str) {
-  @games.push(Game { name, modes: [Mode { name: "Playing" }] })
+  @games.push(blank_game(name))
   @open_game(@games.size - 1)
 }
 

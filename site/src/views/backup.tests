@@ -1,0 +1,66 @@
+import test_tabs { css, open_tab, role }
+
+with test_tabs
+
+const file_field = "input[type=file]"
+
+test "a backup carries everything to another browser" {
+  home = open_tab("/")
+  home.click("Choose an input for Map")
+  home.click("Pin to Hard sip")
+  home.click("Save a backup")
+  away = open_tab("/", browser: "laptop")
+  away.add_file("mine.json", "application/json", home.downloads()[0].body)
+  away.type(css(file_field), "mine.json")
+  expect away.attribute("Pin Map", "aria-pressed") == "true"
+  expect away.texts(css(".jobs li")) == home.texts(css(".jobs li"))
+}
+
+test "a file that isn't a backup changes nothing" {
+  tab = open_tab("/")
+  text = each(
+    "hello",
+    `{}`,
+    `{"player":{},"games":[]}`,
+    `{"player":{},"games":[{"name":"A","modes":[]}]}`,
+  )
+  tab.add_file("other.json", "application/json", text.bytes)
+  tab.type(css(file_field), "other.json")
+  expect tab.is_visible("That isn't a backup from this page, so nothing was changed.")
+  expect tab.is_disabled("Undo")
+}
+
+test "his own work is replaced only after he agrees, and Undo brings it back" {
+  tab = open_tab("/")
+  tab.click("Pin Map")
+  tab.click("Load the example")
+  tab.click("Cancel")
+  expect tab.attribute("Pin Map", "aria-pressed") == "true"
+  tab.click("Load the example")
+  tab.click("Replace")
+  expect tab.attribute("Pin Map", "aria-pressed") == "false"
+  tab.click("Undo")
+  expect tab.attribute("Pin Map", "aria-pressed") == "true"
+}
+
+test "with nothing entered, each screen says what's missing" {
+  tab = open_tab("/")
+  expect tab.is_visible("Set up my inputs")
+  tab.click("Start from nothing")
+  expect tab.is_visible("Add each joystick, sensor and switch that you use.")
+  tab.click("The game")
+  expect tab.is_visible("Add the actions from the game's controls screen.")
+  tab.click("Pairings")
+  expect tab.texts(css(".unplaced li")) == ["Pause. It needs a switch, and you haven't listed one."]
+  expect not tab.is_visible("Set up my inputs")
+  tab.click("Rehearse")
+  expect tab.screen().contains("There's nothing to rehearse until Pause has an input.")
+  tab.click("Setup sheet")
+  expect tab.texts(css(".notes li")) == ["Pause: It needs a switch, and you haven't listed one."]
+}
+
+test "he's told if what was saved can't be read" {
+  tab = open_tab("/")
+  tab.store(:unsent, "workspace", "damaged")
+  expect tab.has_text(css("main .alert"), "couldn't be read")
+}
