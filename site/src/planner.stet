@@ -48,13 +48,28 @@ fn best_answer(player: Player, mode: Mode, needs: [Need], layer_limit: Int) -> A
   )
 
   var best = search(player, mode, pause_first, layer_limit)
-  for order in [combined_first, modest_first] {
+  for attempt in 0..3 {
     if best.loss == 0 { break }
+    order = match attempt {
+      0 => combined_first
+      1 => modest_first
+      else => left_out_first(mode, best)
+    }
+
     answer = search(player, mode, order, layer_limit)
     if answer.loss < best.loss { best = answer }
   }
 
   best
+}
+
+// Puts what was left out, and all that's needed with it, ahead of the other actions.
+fn left_out_first(mode: Mode, answer: Answer) -> List<Need> {
+  left_out = answer.needs.map(it => it.job).filter(job => input_for(answer, job) is none)
+  answer.needs.sorted_by(need => {
+    is_involved = left_out.any(job => job == need.job or mode.needs_together(job, need.job))
+    (need.job is :action(_), not is_involved)
+  })
 }
 
 fn combination_count(mode: Mode, need: Need) -> Int {

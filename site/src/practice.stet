@@ -47,7 +47,7 @@ pub fn click(input: InputId) {
 }
 
 fn press(input: InputId) {
-  var next = @session
+  var next = copy @session
   next.refused = next.rehearsal.refusal(state.layout, input).map(why => (input, why))
   next.rehearsal = next.rehearsal.after_press(state.layout, input)
   if @drill?.is_met(state.layout, next.rehearsal) == true {

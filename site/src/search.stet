@@ -5,106 +5,134 @@ import ./layering { Group, Layering, spread }
 import ./needs { Need, groups_of }
 import ./player { InputId, Player }
 
-const drafts_kept = 60
+// These are shared among the jobs, so a small mode is searched more widely than a large one.
+const drafts_in_all = 1_200
 
-// `inputs` has one for each of `needs`, or none where it was left out. `loss` is the importance of
-// all that were left out, and matters before any `cost`.
+// `inputs` has one for each of `needs`, or none where it was left out.
 pub data Answer { needs: List<Need>, inputs: List<InputId?>, layering: Layering, loss: Int }
 
-// The inputs chosen for the first few needs.
-data Draft { inputs: List<InputId?> = [], loss: Int = 0, cost: Int = 0 }
+// Lower is better. `loss` is the importance of all that's left out, and matters before any cost.
+data Score { loss: Int = 0, cost: Int = 0 }
 
-// The loss and the cost that a draft would end with, if each need that's left got its best choice.
-// Ties go by the inputs alone, so that pinning an action where it is doesn't shuffle the others.
-data Outlook { loss: Int, cost: Int, tie_break: List<Int> }
-Outlook is Ordered
+fn Score.plus(self, other: Score) -> Score {
+  Score { loss: @loss + other.loss, cost: @cost + other.cost }
+}
+
+// The inputs chosen for the first few needs, and their `score`. The `outlook` adds what their
+// layers cost, and the best that's still open to each need after the next.
+data Draft { inputs: List<InputId?> = [], score: Score = Score {}, outlook: Score = Score {} }
+
+// One way to decide the next need of the draft at a position.
+data Extension { draft: Int, input: InputId?, score: Score }
 
 data Search {
-  player: Player,
   needs: List<Need>,
   groups: List<Group>,
   // For each need, the positions of those that are needed together with it.
   partners: List<List<Int>>,
+  combinable: Map<InputId, List<InputId>>,
   layer_limit: Int,
 }
 
 // Decides the needs in the order that they're given.
 pub fn search(player: Player, mode: Mode, needs: [Need], layer_limit: Int) -> Answer {
-  positions = List.filled_by(needs.size, at => Int(at))
-  partners = needs.map(need => positions.filter(at => mode.needs_together(need.job, needs[at].job)))
-  problem = Search { player, needs, groups: groups_of(mode, needs), partners, layer_limit }
-  var drafts: List<Draft> = [Draft {}]
-  for _ in needs {
-    drafts = problem.most_promising(drafts.flat_map(draft => problem.next_drafts(draft)))
+  (positions, ids) = (List.filled_by(needs.size, at => Int(at)), player.inputs.keys())
+  problem = Search {
+    needs,
+    groups: groups_of(mode, needs),
+    partners: needs.map(
+      need => positions.filter(at => mode.needs_together(need.job, needs[at].job))
+    ),
+    combinable: Map.of(ids, id => (id, ids.filter(other => player.can_combine(id, other)))),
+    layer_limit,
   }
 
-  best = drafts.first() else panic("a need can always be left out")
+  var drafts: List<Draft> = [Draft {}]
+  for _ in needs { drafts = problem.next_drafts(drafts) }
+
+  best =
+    drafts.min_by(it => (it.outlook.loss, it.outlook.cost)) else panic("a need can be left out")
   Answer {
     needs,
     inputs: best.inputs,
     layering: spread(problem.groups, best.inputs),
-    loss: best.loss,
+    loss: best.score.loss,
   }
 }
 
-// Every way to decide the next need, which includes leaving it out.
-fn Search.next_drafts(self, draft: Draft) -> List<Draft> {
-  at = draft.inputs.size
-  var next = List<Draft>()
-  for choice in @needs[at].choices {
-    if @allows(draft, at, choice.input) {
-      next.push(draft.followed_by(choice.input, cost: choice.cost))
+// An outlook is slow to work out, so the extensions are ranked by the one that they start from.
+fn Search.next_drafts(self, drafts: [Draft]) -> List<Draft> {
+  ranked = @extensions(drafts).sorted_by(it => {
+    hoped_for = drafts[it.draft].outlook.plus(it.score)
+    (hoped_for.loss, hoped_for.cost)
+  })
+
+  var kept = List<Draft>()
+  for extension in ranked {
+    if kept.size > drafts_in_all / @needs.size { break }
+    if @extended(drafts[extension.draft], extension) is some(draft) { kept.push(draft) }
+  }
+
+  // Later ties go by the inputs alone, so pinning an action where it is won't shuffle the others.
+  kept.sorted_by(draft => draft.inputs.map(input => input.map(id => Int(id)) else Int.max_value()))
+}
+
+fn Search.extensions(self, drafts: [Draft]) -> List<Extension> {
+  var found = List<Extension>()
+  for position, draft in drafts {
+    at = draft.inputs.size
+    for choice in @needs[at].choices {
+      if not @allows(draft.inputs, at, choice.input) { continue }
+      found.push(Extension {
+        draft: position,
+        input: choice.input,
+        score: Score { cost: choice.cost },
+      })
     }
+
+    found.push(Extension {
+      draft: position,
+      input: none,
+      score: Score { loss: @needs[at].importance },
+    })
   }
 
-  next.push(draft.followed_by(none, loss: @needs[at].importance))
-  next
+  found
 }
 
-fn Draft.followed_by(self, input: InputId?, loss: Int = 0, cost: Int = 0) -> Draft {
-  Draft { inputs: @inputs + [input], loss: @loss + loss, cost: @cost + cost }
+// It's none if that would take too many layers.
+fn Search.extended(self, draft: Draft, extension: Extension) -> Draft? {
+  inputs = draft.inputs + [extension.input]
+  layering = spread(@groups, inputs)
+  if layering.layers.size > @layer_limit { return none }
+  score = draft.score.plus(extension.score)
+  var outlook = score.plus(Score { cost: layering.cost })
+  for at in inputs.size + 1..@needs.size { outlook = outlook.plus(@best_open_to(at, inputs)) }
+
+  Draft { inputs, score, outlook }
 }
 
-fn Search.allows(self, draft: Draft, at: Int, input: InputId) -> Bool {
-  for other, taken in draft.inputs {
+fn Search.best_open_to(self, at: Int, inputs: [InputId?]) -> Score {
+  match @needs[at].choices.first_where(choice => @allows(inputs, at, choice.input)) {
+    some(choice) => Score { cost: choice.cost }
+    none => Score { loss: @needs[at].importance }
+  }
+}
+
+fn Search.allows(self, inputs: [InputId?], at: Int, input: InputId) -> Bool {
+  for other, taken in inputs {
     if taken == input and not @may_share(at, other) { return false }
   }
 
-  @partners[at].all(
-    other => draft.inputs.get(other) is not some(some(taken)) or @player.can_combine(input, taken)
-  )
+  for other in @partners[at] {
+    if other < inputs.size and inputs[other] is some(taken) and not @combinable[input].has(taken) {
+      return false
+    }
+  }
+
+  true
 }
 
 fn Search.may_share(self, a: Int, b: Int) -> Bool {
   @layer_limit > 1 and not @needs[a].is_on_every_layer and not @needs[b].is_on_every_layer
-}
-
-fn Search.most_promising(self, take drafts: List<Draft>) -> List<Draft> {
-  var ranked = List<(Outlook, Draft)>()
-  for draft in take drafts {
-    if @outlook(draft) is some(outlook) { ranked.push((outlook, draft)) }
-  }
-
-  ranked.sort_with((a, b) => a.0 < b.0)
-  ranked.truncate(min(ranked.size, drafts_kept))
-  ranked.map(entry => entry.1)
-}
-
-// It's none if the draft already takes too many layers.
-fn Search.outlook(self, draft: Draft) -> Outlook? {
-  layering = spread(@groups, draft.inputs)
-  if layering.layers.size > @layer_limit { return none }
-  var loss = draft.loss, cost = draft.cost + layering.cost
-  for at in draft.inputs.size..@needs.size {
-    match @needs[at].choices.first_where(choice => @allows(draft, at, choice.input)) {
-      some(choice) => cost += choice.cost
-      none => loss += @needs[at].importance
-    }
-  }
-
-  Outlook {
-    loss,
-    cost,
-    tie_break: draft.inputs.map(input => input.map(id => Int(id)) else Int.max_value()),
-  }
 }
