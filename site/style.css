@@ -12,7 +12,8 @@
   --gutter: clamp(0.75rem, 2.5vw, 2rem);
 }
 
-body { background: var(--page) }
+body { background: var(--page); overflow-wrap: anywhere }
+th { overflow-wrap: normal }
 button, select, input:not([type="checkbox"], [type="radio"]) { min-height: var(--target) }
 button { min-width: var(--target) }
 [role="option"] { min-height: var(--target) }
@@ -63,6 +64,7 @@ hgroup p { max-width: 46rem }
 .segmented > * { flex: 0 1 auto }
 
 @media print {
+  :root { color-scheme: light }
   body { background: none }
   .screen-only { display: none }
 }

@@ -1,4 +1,5 @@
-import test_tabs { open_tab }
+import test_tabs { css, open_tab }
+import ./steps { Step }
 
 with test_tabs
 
@@ -33,4 +34,44 @@ test "two tabs share one workspace, and neither undoes or overwrites the other's
   for name in ["Heal", "Map", "Use"] {
     expect second.attribute("Pin {name}", "aria-pressed") == "true"
   }
+}
+
+test "every screen fits a phone, even with a long name" {
+  set_time_limit(120s)
+  tab = open_tab("/")
+  tab.resize(390, 800)
+  for (step, button) in [
+    ("My inputs", "Edit Soft puff"), ("The game", "Edit Attack"), ("The game", "Edit mode"),
+  ] {
+    tab.click(step)
+    tab.click(button)
+    tab.type("Name", "W".repeat(40))
+    tab.click("Save")
+  }
+
+  for step in Step.all {
+    tab.click(step.label)
+    expect not tab.overflows_horizontally(css("html"))
+  }
+}
+
+test "the smallest buttons are still 44 pixels each way" {
+  set_time_limit(120s)
+  tab = open_tab("/")
+  for (step, button) in [
+    ("Pairings", "Pin Map"),
+    ("My inputs", "Edit Soft sip"),
+    ("My inputs", "Soft sip with Soft puff"),
+  ] {
+    tab.click(step)
+    box = tab.bounding_box(button)
+    expect box.width >= 44.0 and box.height >= 44.0
+  }
+}
+
+test "clicking and typing at random never breaks the page" {
+  set_time_limit(300s)
+  tab = open_tab("/")
+  tab.click(each("My inputs", "The game", "Pairings", "Rehearse"))
+  tab.run_random_steps(40)
 }

@@ -77,6 +77,7 @@ li.dimmed { opacity: 0.4 }
 /* Each action names its input, so a narrow screen loses nothing with the wires. */
 @media (max-width: 46rem) {
   .board { display: block }
-  .board .inputs, .wires { display: none }
+  .board .inputs, .wires, .legend, .board li::after, .choose > :global(svg) { display: none }
+  .board li { gap: 0; padding-inline-start: 0.6rem }
   .board ul { grid-auto-rows: auto }
 }

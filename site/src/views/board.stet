@@ -63,6 +63,11 @@ pub view Board() {
         }
       </ul>
     </div>
+    if state.layout.pairing_of(:next_layer) is some(next) {
+      <small class="legend">
+        "A dotted wire works only on a later layer. {state.player.input_name(next.input)} steps through the layers, and back to the main one."
+      </small>
+    }
   </section>
   if @choosing_for is some(job) { <PinDialog job={job} on.close={@choosing_for = none}/> }
 }

@@ -7,6 +7,7 @@ h3 { grid-column: 1 / -1; margin: 0; padding-top: 0.75rem; border-top: 3px solid
 h4 { margin: 0.5rem 0 0.25rem; font-size: 0.95rem }
 .notes ul { margin-bottom: 1rem }
 .notes li { margin-block: 0.3rem; font-size: 0.95rem }
+.settings :global(table) { table-layout: fixed }
 .settings :global(td) { white-space: normal }
 
 @media print, (min-width: 56rem) {
