@@ -154,3 +154,37 @@ pub fn Layout.unplaced(self) -> List<Job> {
 spec fn is_required(mode: Mode, job: Job) -> Bool {
   job == :pause or (job is :action(id) and mode.actions.has(id))
 }
+
+// The harms that must never happen, in terms of what he entered and what his inputs end up doing.
+// These use none of the helpers that `add` decides by, so a slip in one of those can't hide.
+pub proof fn asks_only_what_he_can_do(layout: Layout, combination: Combination) {
+  require layout.mode.combinations.has(combination)
+
+  // He never needs one input for two things at once, nor two inputs that he hasn't ticked.
+  claim every a in layout.pairings {
+    every b in layout.pairings {
+      if a.job != b.job and is_member(a.job, combination) and is_member(b.job, combination) {
+        a.input != b.input
+          and (layout.player.pairs.has((a.input, b.input))
+            or layout.player.pairs.has((b.input, a.input)))
+      }
+    }
+  }
+
+  // He never has to change layers in the middle of a combination.
+  claim layout.layer_count == 0 or any layer in 0..layout.layer_count {
+    every it in layout.pairings {
+      if is_member(it.job, combination) { layout.job_at(layer, it.input) == it.job }
+    }
+  }
+}
+
+pub proof fn never_moves_a_pin(layout: Layout, layer: Int, input: InputId) {
+  claim if layout.job_at(layer, input) is some(job) and layout.mode.pins.get(job) is some(pin) {
+    input == pin
+  }
+}
+
+spec fn is_member(job: Job, combination: Combination) -> Bool {
+  any id in combination.actions { job == Job.action(id) }
+}

@@ -80,3 +80,12 @@ test "the portrait lights up just what he's holding" {
   parts = ["joystick", "sip", "puff", "head"]
   expect parts.map(part => tab.count(css(".scene .on.from-{part}"))) == [0, 1, 0, 1]
 }
+
+test "a key that's held when he leaves the window doesn't stick" {
+  tab = rehearsing()
+  tab.key_down("1")
+  expect lit(tab) == ["Move"]
+  tab.hide()
+  tab.show()
+  expect lit(tab).is_empty()
+}
