@@ -48,19 +48,17 @@ fn best_answer(player: Player, mode: Mode, needs: [Need], layer_limit: Int) -> A
   )
 
   var best = search(player, mode, pause_first, layer_limit)
-  for attempt in 0..3 {
-    if best.loss == 0 { break }
-    order = match attempt {
-      0 => combined_first
-      1 => modest_first
-      else => left_out_first(mode, best)
-    }
-
-    answer = search(player, mode, order, layer_limit)
-    if answer.loss < best.loss { best = answer }
-  }
-
+  try_order(edit best, player, mode, combined_first, layer_limit)
+  try_order(edit best, player, mode, modest_first, layer_limit)
+  last_order = left_out_first(mode, best)
+  try_order(edit best, player, mode, last_order, layer_limit)
   best
+}
+
+fn try_order(edit best: Answer, player: Player, mode: Mode, order: [Need], layer_limit: Int) {
+  if best.loss == 0 { return }
+  answer = search(player, mode, order, layer_limit)
+  if answer.loss < best.loss { best = answer }
 }
 
 // Puts what was left out, and all that's needed with it, ahead of the other actions.
