@@ -3,11 +3,12 @@ import ./samples { sample_games, sample_player }
 
 type SampleInput = Int where 1 <= it <= 8
 
-const sample_layouts: List<Layout> =
+fn sample_layouts() -> List<Layout> {
   sample_games().flat_map(game => propose_all(sample_player(), game))
+}
 
 test "the drills are the combinations, the unfamiliar actions and the ways out" {
-  expect drills_for(sample_layouts[0]).map(it => it.title) == [
+  expect drills_for(sample_layouts()[0]).map(it => it.title) == [
     "Move + Lock on + Attack",
     "Move + Jump",
     "Move + Sprint",
@@ -39,7 +40,8 @@ fn follow_hints(layout: Layout, drill: Drill, take start: Rehearsal) -> Rehearsa
 }
 
 test "after any fumbling, the hints still lead to the goal" (fumbles: List<SampleInput>) {
-  for layout in sample_layouts {
+  set_time_limit(120s)
+  for layout in sample_layouts() {
     for drill in drills_for(layout) {
       var rehearsal = drill.start()
       for number in fumbles { rehearsal = rehearsal.after_press(layout, InputId(number)) }
@@ -47,4 +49,11 @@ test "after any fumbling, the hints still lead to the goal" (fumbles: List<Sampl
       expect drill.is_met(layout, follow_hints(layout, drill, rehearsal))
     }
   }
+}
+
+test "the hints turn a toggle on before anything has to be held" {
+  layout = sample_layouts()[0]
+  move_and_sprint = drills_for(layout)[2]
+  expect move_and_sprint.next_move(layout, Rehearsal {}) is some(:press(input))
+    and layout.player.input_name(input) == "Hard puff"
 }

@@ -44,3 +44,17 @@ test "an action can be kept on every layer, or removed along with its combinatio
   tab.click("Pairings")
   expect tab.texts(css(".jobs small"))[2] == "Every layer · As usual"
 }
+
+test "a pinned action that may no longer be a toggle is unplaced until it's unpinned" {
+  tab = open_tab("/")
+  tab.click("Pin Sprint")
+  tab.click("The game")
+  tab.click("Edit Sprint")
+  tab.click("It may be a toggle")
+  tab.click("Save")
+  tab.click("Pairings")
+  expect tab.texts(css(".unplaced li"))
+    == ["Sprint. It needs a switch that you can hold, but it's pinned to Hard puff."]
+  tab.click("Pin Sprint")
+  expect tab.texts(css(".figures dd")) is ["10 of 10", "7 of 8", _, "0"]
+}

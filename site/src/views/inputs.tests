@@ -69,3 +69,27 @@ test "with one layer, seven switches leave two of nine jobs unplaced" {
   expect tab.texts(css(".figures dd"))[0] == "8 of 10"
   expect tab.count(css(".unplaced li")) == 2
 }
+
+test "once he can hold an input, its toggle becomes a hold" {
+  tab = open_tab("/")
+  expect tab.texts(css(".inputs small"))[4] == "Moderate, taps only" and tab.is_visible("Toggle")
+  tab.click("My inputs")
+  tab.click("Edit Hard puff")
+  tab.click("I can hold it")
+  tab.click("Save")
+  tab.click("Pairings")
+  expect tab.texts(css(".inputs small"))[4] == "Moderate" and not tab.is_visible("Toggle")
+}
+
+test "removing an input frees its pins in a game that isn't open" {
+  tab = open_tab("/")
+  tab.type("Game", "Switchback Rally")
+  tab.click("Pin Reset car")
+  tab.type("Game", "Emberfall")
+  tab.click("My inputs")
+  tab.click("Edit Hard sip")
+  tab.click("Remove")
+  tab.click("Pairings")
+  tab.type("Game", "Switchback Rally")
+  expect tab.attribute("Pin Reset car", "aria-pressed") == "false"
+}
