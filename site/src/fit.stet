@@ -29,5 +29,7 @@ pub fn fit_of(player: Player, mode: Mode, job: Job, id: InputId) -> Fit {
 
 // Whether the input fits, and the job isn't pinned to another.
 pub fn may_use(player: Player, mode: Mode, job: Job, input: InputId) -> Bool {
+  claim if result { fit_of(player, mode, job, input) != :unfit }
+
   fit_of(player, mode, job, input) != :unfit and (mode.pins.get(job) else input) == input
 }
