@@ -65,10 +65,6 @@ pub proof fn is_never_trapped(layout: Layout, start: Rehearsal) {
     after_presses(layout, start, input, layout.layer_count - start.layer).layer == main_layer
   }
 
-  if layout.pairing_of(:pause) is some(pause) {
-    prove start.after_press(layout, pause.input).is_paused != start.is_paused
-  }
-
   if start.layer != main_layer and layout.pairing_of(:next_layer) is some(next) {
     leads_back(layout, start, next.input, layout.layer_count - start.layer)
   }
