@@ -1,4 +1,4 @@
-// Small players and modes for the tests of the rules.
+// Players and modes for the tests.
 import ./game { Action, ActionId, Job, Mode }
 import ./player { Input, InputId, Player }
 
@@ -35,3 +35,24 @@ pub fn mode_of(actions: [Action], together: [List<Int>] = []) -> Mode {
 pub fn job(number: Int) -> Job { :action(ActionId(number)) }
 
 pub fn taps(names: [Str]) -> List<Action> { names.map(name => Action { name }) }
+
+fn ordinary_action(name: Str) -> Action {
+  match name {
+    "Move" => Action { name, gesture: :steer, frequency: :constantly }
+    "Attack" => Action { name, frequency: :constantly }
+    "Aim" | "Sprint" | "Crouch" => Action { name, gesture: :hold }
+    "Heal" | "Map" | "Inventory" | "Grenade" | "Torch" => Action { name, frequency: :rarely }
+    else => Action { name }
+  }
+}
+
+// A mode of an action game, from names such as "Move, Jump" and combinations such as "Move + Jump".
+pub fn ordinary_mode(actions: Str, together: [Str]) -> Mode {
+  var mode = Mode { name: "Playing" }, ids = Map<Text, ActionId>()
+  for name in actions.split_text(", ") { ids[name] = mode.add_action(ordinary_action(name)) }
+  for title in together {
+    mode.add_combination(title.split_text(" + ").list().map(it => ids[it]))
+  }
+
+  mode
+}

@@ -1,4 +1,6 @@
-import test_tabs { css, open_tab }
+import test_tabs { BrowserTab, css, open_tab }
+import ../fixtures { ordinary_mode }
+import ./visits { open_game }
 
 with test_tabs
 
@@ -40,4 +42,80 @@ test "a pin that strands the action's partner warns of that, and then lists it a
   tab.click("Pin to Hard sip")
   expect tab.texts(css(".unplaced li"))
     == ["Move. It's needed with Jump, and no input that suits it combines with Hard sip."]
+}
+
+// Reads the setup sheet, and goes back to the pairings.
+fn sheet(tab: BrowserTab) -> List<Text> {
+  tab.click("Setup sheet")
+  lines = tab.texts(css(".mode td, .mode li"))
+  expect not lines.is_empty()
+  tab.click("Pairings")
+  lines
+}
+
+fn is_pinned(tab: BrowserTab, name: Str) -> Bool {
+  tab.attribute("Pin {name}", "aria-pressed") == "true"
+}
+
+fn open_two_layer_game() -> BrowserTab {
+  actions = "Move, Use, Sprint, Crouch, Dodge, Reload, Heal, Grenade, Swap weapon, Torch"
+  open_game(ordinary_mode(actions, ["Move + Sprint"]))
+}
+
+test "a pin in place swaps no inputs, and nor does taking it off" {
+  actions = "Move, Attack, Use, Dodge, Heal, Map, Grenade, Torch"
+  tab = open_game(ordinary_mode(actions, ["Move + Dodge"]))
+  before = sheet(tab)
+  tab.click("Pin Map")
+  expect sheet(tab) == before and is_pinned(tab, "Map")
+  tab.click("Pin Map")
+  expect sheet(tab) == before and not is_pinned(tab, "Map")
+}
+
+test "a pin in place adds no layer, even after a reload" {
+  tab = open_two_layer_game()
+  before = sheet(tab)
+  tab.click("Pin Crouch")
+  expect tab.texts(css(".figures dd")) is ["11 of 11", _, "2", _]
+  expect sheet(tab) == before
+  tab.reload()
+  expect sheet(tab) == before and is_pinned(tab, "Crouch")
+}
+
+test "in a game that doesn't fit, a pin in place leaves the same actions unplaced" {
+  set_time_limit(120s)
+  mode = ordinary_mode(
+    "Move, Attack, Jump, Aim, Use, Sprint, Crouch, Dodge, Reload, Map, Inventory, Grenade, Melee, Torch",
+    [
+      "Move + Jump", "Move + Dodge", "Move + Melee", "Move + Reload", "Move + Aim + Attack",
+      "Move + Sprint + Jump", "Jump + Attack",
+    ],
+  )
+  tab = open_game(mode, layer_limit: 2)
+  before = sheet(tab)
+  names = mode.jobs().map(job => mode.name_of(job)) + ["Pause", "Next layer"]
+  for name in names.filter(it => not tab.is_disabled("Pin {it}")) {
+    tab.click("Pin {name}")
+    expect sheet(tab) == before and is_pinned(tab, name)
+    tab.click("Pin {name}")
+  }
+}
+
+test "after a move, pinning all the rest changes nothing, here or from a backup" {
+  set_time_limit(120s)
+  home = open_two_layer_game()
+  home.click("Choose an input for Torch")
+  home.click("Pin to Hard sip")
+  expect home.attribute("Choose an input for Torch", "aria-description") == "Hard sip"
+  (before, names) = (sheet(home), home.texts(css(".jobs strong")))
+  for name in reverse names.filter(it => it != "Torch") {
+    home.click("Pin {name}")
+    expect sheet(home) == before
+  }
+
+  home.click("Save a backup")
+  away = open_tab("/", browser: "laptop")
+  away.add_file("mine.json", "application/json", home.downloads()[0].body)
+  away.type(css("input[type=file]"), "mine.json")
+  expect sheet(away) == before and names.all(name => is_pinned(away, name))
 }

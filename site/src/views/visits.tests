@@ -1,0 +1,18 @@
+// Opens the page on a game that a test has made up.
+import json
+import test_tabs { BrowserTab, open_tab }
+import ../game { Game, Mode }
+import ../player { LayerLimit, Player }
+import ../samples { sample_player }
+import ../workspace { Workspace }
+
+pub fn open_game(mode: Mode, layer_limit: LayerLimit = 3) -> BrowserTab {
+  workspace = Workspace {
+    player: Player { ..sample_player(), layer_limit },
+    games: [Game { name: "Test", modes: [mode] }],
+  }
+
+  tab = open_tab("/")
+  tab.store(:unsent, "workspace", json.encode(workspace))
+  tab
+}
