@@ -1,6 +1,7 @@
 // Players and modes for the tests.
-import ./game { Action, ActionId, Job, Mode }
-import ./player { Input, InputId, Player }
+import random
+import ./game { Action, ActionId, Gesture, Job, Mode }
+import ./player { Effort, Input, InputId, Player }
 
 pub const stick = InputId(1)
 pub const sip = InputId(2)
@@ -55,4 +56,56 @@ pub fn ordinary_mode(actions: Str, together: [Str]) -> Mode {
   }
 
   mode
+}
+
+// Has 8 to 15 actions, which is about where the sample player runs out of inputs and layers.
+pub fn random_ordinary_mode(edit rng: random.Rng) -> Mode {
+  var names: List<Text> = [
+    "Attack", "Jump", "Aim", "Use", "Sprint", "Crouch", "Dodge", "Reload", "Heal", "Map",
+    "Inventory", "Grenade", "Melee", "Swap weapon", "Torch",
+  ]
+  rng.shuffle(edit names)
+  names.truncate(7 + rng.below(8))
+  var together = List<Text>()
+  for at in 0..rng.below(6) {
+    together.push("Move + {names[at..at + 1 + rng.below(2)].join(" + ")}")
+  }
+
+  rng.shuffle(edit names)
+  ordinary_mode("Move, {names.join(", ")}", together)
+}
+
+pub fn random_player(edit rng: random.Rng, input_count: Int) -> Player {
+  var player = Player {}
+  for number in 1..=input_count {
+    id = player.add_input(Input {
+      name: "Input {number}",
+      source: if number == 1 { :joystick } else { :sip },
+      effort: Effort.all[rng.below(3)],
+      can_hold: rng.below(2) == 0,
+    })
+
+    for other in 1..number { player.set_combinable(id, InputId(other), rng.below(2) == 0) }
+    player.set_habit(if rng.below(5) == 0 { "Pause" } else { "Action {rng.below(6)}" }, id)
+  }
+
+  player
+}
+
+// Every action is needed equally often, so the best answer is the one that places the most.
+pub fn random_mode(edit rng: random.Rng, action_count: Size) -> Mode {
+  actions = List.filled_by(action_count, at => Action {
+    name: "Action {at}",
+    gesture: if at == 0 { :steer } else { Gesture.all[rng.below(2)] },
+    may_toggle: rng.below(3) > 0,
+    is_on_every_layer: rng.below(12) == 0,
+  })
+
+  var numbers = List.filled_by(action_count, at => Int(at) + 1), together = List<List<Int>>()
+  for _ in 0..rng.below(action_count) {
+    rng.shuffle(edit numbers)
+    together.push(numbers[..2 + rng.below(2)])
+  }
+
+  mode_of(actions, together: together)
 }

@@ -1,47 +1,11 @@
 // The search may miss the best answer, so these compare it with trying every one.
 import random
 import ./fit { may_use }
-import ./fixtures { mode_of }
-import ./game { Action, Frequency, Gesture, Job }
+import ./fixtures { random_mode, random_player }
+import ./game { Job }
 import ./needs { need_of }
 import ./planner { propose, propose_all }
-import ./player { Effort, Input }
 import ./samples { sample_games, sample_player }
-
-fn random_player(edit rng: random.Rng, input_count: Int) -> Player {
-  var player = Player {}
-  for number in 1..=input_count {
-    id = player.add_input(Input {
-      name: "Input {number}",
-      source: if number == 1 { :joystick } else { :sip },
-      effort: Effort.all[rng.below(3)],
-      can_hold: rng.below(2) == 0,
-    })
-
-    for other in 1..number { player.set_combinable(id, InputId(other), rng.below(2) == 0) }
-    player.set_habit(if rng.below(5) == 0 { "Pause" } else { "Action {rng.below(6)}" }, id)
-  }
-
-  player
-}
-
-// Every action is needed equally often, so the best answer is the one that places the most.
-fn random_mode(edit rng: random.Rng, action_count: Size) -> Mode {
-  actions = List.filled_by(action_count, at => Action {
-    name: "Action {at}",
-    gesture: if at == 0 { :steer } else { Gesture.all[rng.below(2)] },
-    may_toggle: rng.below(3) > 0,
-    is_on_every_layer: rng.below(12) == 0,
-  })
-
-  var numbers = List.filled_by(action_count, at => Int(at) + 1), together = List<List<Int>>()
-  for _ in 0..rng.below(action_count) {
-    rng.shuffle(edit numbers)
-    together.push(numbers[..2 + rng.below(2)])
-  }
-
-  mode_of(actions, together: together)
-}
 
 // The most of `jobs` that fit on one layer beside those in `placed`. Pause comes first, and has to.
 fn most_placed(player: Player, mode: Mode, jobs: [Job], placed: [(Job, InputId)]) -> Int {

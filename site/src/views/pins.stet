@@ -5,6 +5,7 @@ import widgets/toasts
 import ../fit { fit_of }
 import ../game { Job }
 import ../needs { habit_for }
+import ../pinning { with_pin }
 import ../player { InputId }
 import ../reasons { pin_obstacle, side_effects, stranded_by }
 import ../state
@@ -13,7 +14,12 @@ import ./chips { InputChip }
 
 fn set_pin(job: Job, input: InputId?) {
   before = copy state.layout
-  state.change_mode(mode => if input is some(id) { mode.pins[job] = id } else { mode.unpin(job) })
+  state.change_mode(mode => if input is some(id) {
+    mode = with_pin(before, job, id)
+  } else {
+    mode.unpin(job)
+  })
+
   effects = side_effects(before, state.layout, job)
   if not effects.is_empty() { toasts.show(effects.join(" "), duration: 10s) }
 }
