@@ -48,6 +48,8 @@ pub data Mode {
   actions: Map<ActionId, Action> = Map(),
   combinations: List<Combination> = [],
   pins: Map<Job, InputId> = Map(),
+  // The jobs in `pins` that he pinned to the input that they already had.
+  pinned_in_place: List<Job> = [],
 }
 
 pub data Game { name: Text, modes: List<Mode> } where not modes.is_empty()
@@ -98,4 +100,15 @@ pub fn Mode.add_combination(edit self, actions: [ActionId]) {
   @combinations.push(Combination { actions })
 }
 
-pub fn Mode.unpin(edit self, job: Job) { @pins.retain((other, _) => other != job) }
+pub fn Mode.unpin(edit self, job: Job) {
+  @pins.retain((other, _) => other != job)
+  @pinned_in_place.retain(other => other != job)
+}
+
+pub fn Mode.without_pins_in_place(self) -> Mode {
+  Mode {
+    ..self,
+    pins: @pins.filter((job, _) => not @pinned_in_place.has(job)),
+    pinned_in_place: [],
+  }
+}

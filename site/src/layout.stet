@@ -104,6 +104,15 @@ pub fn Layout.add(edit self, pairing: Pairing) -> Bool {
   true
 }
 
+// The same pairings under the pins of `pinned`. It's none if they'd move a pinned job, or leave out
+// one that was pinned in place.
+pub fn Layout.under_pins_of(take self, pinned: Mode) -> Layout? {
+  mode = Mode { ..@mode, pins: pinned.pins, pinned_in_place: pinned.pinned_in_place }
+  if not @pairings.all(it => may_use(@player, mode, it.job, it.input)) { return none }
+  if mode.pinned_in_place.any(job => @pairing_of(job) is none) { return none }
+  Layout { ..self, mode }
+}
+
 fn Layout.clash(self, a: Pairing, b: Pairing) -> Bool {
   a.job == b.job
     or (a.input == b.input and a.layers.any(layer => b.layers.has(layer)))

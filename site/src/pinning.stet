@@ -1,12 +1,23 @@
 // What pinning a job does to its mode.
+import ./fit { may_use }
 import ./game { Job, Mode }
 import ./layout { Layout }
-import ./planner { propose }
+import ./planner { propose, same_search_same_layout }
 import ./player { Habit, InputId, Player }
 
-// The mode that he gets by pinning a job while `shown` is its layout.
+part proofs/pinning
+
+// The mode that he gets by pinning a job while `shown` is its layout. It starts from the layout's
+// own copy of the mode, since that says which pins the search was told of.
 pub fn with_pin(shown: Layout, job: Job, input: InputId) -> Mode {
   var mode = shown.mode
+  if mode.pins.get(job) == input { return mode }
+  if shown.pairing_of(job)?.input == input {
+    mode.pinned_in_place.push(job)
+  } else {
+    mode.unpin(job)
+  }
+
   mode.pins[job] = input
   mode
 }
@@ -26,5 +37,15 @@ pub proof fn pin_in_place_moves_nothing(
     after.mode.pins.get(job) == input
       and after.pairings == before.pairings
       and after.layer_count == before.layer_count
+  }
+
+  if propose(player, mode, elsewhere: elsewhere) returns before
+      and before.pairing_of(job)?.input == input
+      and with_pin(before, job, input) returns pinned
+      and propose(player, pinned, elsewhere: elsewhere) returns _ {
+    hides_the_new_pin(before, job, input)
+    prove every other in pinned.pinned_in_place { before.pairing_of(other) is not none }
+    prove every it in before.pairings { may_use(before.player, pinned, it.job, it.input) }
+    same_search_same_layout(player, mode, elsewhere, pinned)
   }
 }

@@ -1,7 +1,9 @@
 import json
 import random
-import ./fixtures { random_mode, random_ordinary_mode, random_player }
-import ./game { Game }
+import ./fixtures {
+  lip, mode_of, puff, random_mode, random_ordinary_mode, random_player, sip, small_player, taps,
+}
+import ./game { Action, Game }
 import ./planner { propose_all }
 import ./samples { sample_player }
 import ./sheet { sheet_text }
@@ -64,4 +66,31 @@ fn disturb(edit workspace: Workspace, shown: Layout, edit rng: random.Rng) {
     2 => workspace.change_mode(mode => mode.unpin(job))
     else => workspace.change_mode(mode => mode = with_pin(shown, job, input))
   }
+}
+
+const jump = fixtures.job(1)
+
+fn jump_pinned_in_place() -> Mode {
+  shown = propose(small_player(), mode_of(taps(["Jump"])))
+  expect shown.pairing_of(jump)?.input == puff
+  with_pin(shown, jump, puff)
+}
+
+test "a pin in place holds against a new habit" {
+  var player = small_player()
+  player.set_habit("Jump", lip)
+  expect propose(player, jump_pinned_in_place()).pairing_of(jump)?.input == puff
+}
+
+test "a pin in place holds when busier actions want all the inputs" {
+  var mode = jump_pinned_in_place()
+  for name in ["A", "B", "C"] { _ = mode.add_action(Action { name, frequency: :constantly }) }
+  layout = propose(Player { ..small_player(), layer_limit: 1 }, mode)
+  expect layout.pairing_of(jump)?.input == puff and layout.unplaced().size == 1
+}
+
+test "an action that's pinned in place can still be moved" {
+  moved = with_pin(propose(small_player(), jump_pinned_in_place()), jump, sip)
+  expect propose(small_player(), moved).pairing_of(jump)?.input == sip
+  expect moved.pinned_in_place.is_empty()
 }

@@ -1,9 +1,12 @@
 // Proposes a layout for each mode of a game.
+import ./fit { may_use }
 import ./game { Game, Job, Mode }
 import ./layout { Layout, Pairing }
 import ./needs { Need, need_of }
 import ./player { Habit, InputId, Player }
 import ./search { Answer, search }
+
+part proofs/planner
 
 // An action tends to stay on the input that it had in an earlier mode.
 pub fn propose_all(player: Player, game: Game) -> List<Layout> {
@@ -20,8 +23,21 @@ pub fn propose_all(player: Player, game: Game) -> List<Layout> {
   layouts
 }
 
-// Layers are used only if they find room for more than a single one can.
+// Any pin that the search is told of can change its whole answer. So it isn't told of those that
+// were made in place, for as long as it keeps them anyway. Once it doesn't, they're ordinary pins.
 pub fn propose(player: Player, mode: Mode, elsewhere: [Habit] = []) -> Layout {
+  // So Layout's claims cover every pin, whether or not the search was told of it.
+  claim identical(result.mode, Mode { ..mode, pinned_in_place: result.mode.pinned_in_place })
+  claim every job in result.mode.pinned_in_place { result.pairing_of(job) is not none }
+
+  plan(player, mode.without_pins_in_place(), elsewhere).under_pins_of(mode)
+    else plan(player, Mode { ..mode, pinned_in_place: [] }, elsewhere)
+}
+
+// Layers are used only if they find room for more than a single one can.
+fn plan(player: Player, mode: Mode, elsewhere: [Habit]) -> Layout {
+  claim identical(result.mode, mode)
+
   jobs: List<Job> = [:pause]
   needs = (jobs + mode.jobs()).map(job => need_of(player, mode, elsewhere, job))
   var answer = best_answer(player, mode, needs, 1)
@@ -75,6 +91,8 @@ fn combination_count(mode: Mode, need: Need) -> Int {
 }
 
 fn layout_of(player: Player, mode: Mode, answer: Answer) -> Layout? {
+  claim if result is some(made) { identical(made.mode, mode) }
+
   pause = try input_for(answer, :pause)
   layer_count = answer.layering.layers.size
   var layout = if layer_count == 1 {

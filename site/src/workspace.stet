@@ -76,6 +76,8 @@ pub fn Workspace.remove_mode(edit self) {
 pub fn Workspace.remove_input(edit self, id: InputId) {
   @player.remove_input(id)
   for edit game in @games {
-    for edit mode in game.modes { mode.pins.retain((_, input) => input != id) }
+    for edit mode in game.modes {
+      for job, _ in mode.pins.filter((_, input) => input == id) { mode.unpin(job) }
+    }
   }
 }

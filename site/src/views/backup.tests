@@ -64,3 +64,19 @@ test "he's told if what was saved can't be read" {
   tab.store(:unsent, "workspace", "damaged")
   expect tab.has_text(css("main .alert"), "couldn't be read")
 }
+
+// The page's first release wrote this.
+const first_release_backup: [u8] = embed "first_release_backup.json"
+
+test "work and backups from the first release still open, with their pins" {
+  tab = open_tab("/")
+  if each(true, false) {
+    tab.store(:unsent, "workspace", first_release_backup.utf8_lossy())
+  } else {
+    tab.add_file("old.json", "application/json", first_release_backup)
+    tab.type(css(file_field), "old.json")
+  }
+
+  expect tab.texts(css(".jobs .input-chip")) == ["Sip", "Lip"]
+  expect tab.count(css(".pin[aria-pressed=true]")) == 2
+}
