@@ -89,3 +89,13 @@ test "a key that's held when he leaves the window doesn't stick" {
   tab.show()
   expect lit(tab).is_empty()
 }
+
+test "a pin in place leaves a finished drill done" {
+  tab = rehearsing()
+  for pad in ["Mouth joystick", "Head switch", "Soft puff"] { tab.click(pad) }
+
+  expect tab.is_visible("1 of 8 done")
+  for button in ["Pairings", "Pin Attack", "Rehearse"] { tab.click(button) }
+
+  expect tab.is_visible("1 of 8 done")
+}
