@@ -99,3 +99,39 @@ test "a pin in place leaves a finished drill done" {
 
   expect tab.is_visible("1 of 8 done")
 }
+
+test "whichever pin goes on or comes off in place, the rehearsal is just as he left it" {
+  set_time_limit(120s)
+  tab = rehearsing()
+  (game, mode) = each(
+    ("Emberfall", "On foot"),
+    ("Emberfall", "Menus"),
+    ("Switchback Rally", "Driving 1 unplaced"),
+  )
+  tab.type("Game", game)
+  tab.click(mode)
+  while tab.count(css(".hinted")) > 0 { tab.click(css(".hinted")) }
+
+  tab.click("Next drill")
+  tab.click("Mouth joystick")
+  before = tab.texts(css("main"))
+  expect tab.count(css(".passed")) == 1 and lit(tab).size == 1
+  tab.click("Pairings")
+  names = tab.texts(css(".jobs strong"))
+  for name in names + names.reversed() {
+    for button in ["Pairings", "Pin {name}", "Rehearse"] { tab.click(button) }
+
+    expect tab.texts(css("main")) == before
+  }
+}
+
+test "a pin that moves an action starts the drills over" {
+  tab = rehearsing()
+  for pad in ["Mouth joystick", "Head switch", "Soft puff"] { tab.click(pad) }
+
+  for button in ["Pairings", "Choose an input for Attack", "Pin to Soft sip", "Rehearse"] {
+    tab.click(button)
+  }
+
+  expect lit(tab).is_empty() and tab.count(css(".passed")) == 0
+}
