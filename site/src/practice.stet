@@ -20,8 +20,9 @@ pub data Session {
 
 var last_session: Session? = none
 
-// What he has rehearsed only counts for the layout that he rehearsed it on.
-pub live session = if @last_session is some(last) and last.layout == state.layout {
+// What he has rehearsed only counts for the layout that he rehearsed it on, whatever is pinned.
+pub live session = if @last_session is some(last)
+    and last.layout.under_pins_of(state.layout.mode) == state.layout {
   last
 } else {
   Session { layout: state.layout }

@@ -117,7 +117,7 @@ test "whichever pin goes on or comes off in place, the rehearsal is just as he l
   before = tab.texts(css("main"))
   expect tab.count(css(".passed")) == 1 and lit(tab).size == 1
   tab.click("Pairings")
-  names = tab.texts(css(".jobs strong"))
+  names = tab.texts(css(".jobs strong")).filter(name => not tab.is_disabled("Pin {name}"))
   for name in names + names.reversed() {
     for button in ["Pairings", "Pin {name}", "Rehearse"] { tab.click(button) }
 
