@@ -1,4 +1,6 @@
 import test_tabs { css, open_tab }
+import ../fixtures { ordinary_mode }
+import ./visits { open_game }
 
 with test_tabs
 
@@ -27,4 +29,18 @@ test "an unplaced action is listed with its reason" {
   ]
   expect tab.texts(css(".figures dd"))[0] == "6 of 7"
   expect tab.texts(css(".together .badge")) == ["Main layer", "Main layer", "Incomplete"]
+}
+
+const ten_actions = "Move, Jump, Use, Crouch, Dodge, Map, Inventory, Grenade, Swap weapon, Torch"
+
+test "a game that fits on two layers gets two, however high his limit" {
+  mode = ordinary_mode(ten_actions, ["Move + Crouch", "Move + Dodge"])
+  tab = open_game(mode, layer_limit: each(2, 3, 4))
+  expect tab.texts(css(".figures dd"))[..3] == ["11 of 11", "5 of 5", "2"]
+}
+
+test "a game with one action too many for two layers gets three" {
+  mode = ordinary_mode("{ten_actions}, Heal, Reload", ["Move + Crouch", "Move + Dodge"])
+  tab = open_game(mode, layer_limit: each(3, 4))
+  expect tab.texts(css(".figures dd")) is ["13 of 13", _, "3", _]
 }
