@@ -1,5 +1,10 @@
-import ./fixtures { head, job, lip, mode_of, puff, sip, small_player, stick, taps }
+import random
+import ./fixtures {
+  head, job, lip, mode_of, puff, random_mode, random_ordinary_mode, random_player, sip,
+  small_player, stick, taps,
+}
 import ./game { Action }
+import ./samples { sample_player }
 
 // Gives a line such as "Sip Jump, Lip Pause" for each layer.
 fn described(layout: Layout) -> List<Text> {
@@ -80,4 +85,33 @@ test "an action keeps its input from one mode to the next" {
   layouts =
     propose_all(small_player(), Game { name: "Test", modes: [first, mode_of(taps(["Horn"]))] })
   expect described(layouts[1]) == ["Sip Pause, Lip Horn"]
+}
+
+test "a higher limit gives more layers only if they place more actions" {
+  set_time_limit(300s)
+  var rng = random.new(each(0..120))
+  var (player, mode) = if rng.below(3) > 0 {
+    (sample_player(), random_ordinary_mode(edit rng))
+  } else {
+    (random_player(edit rng, 4 + rng.below(4)), random_mode(edit rng, 4 + rng.below(8)))
+  }
+
+  // A third of the modes have pins, and a third follow an earlier mode.
+  var elsewhere = List<Habit>()
+  kind = rng.below(3)
+  for chosen in mode.jobs()[1..4] {
+    input = player.inputs.key_at(1 + rng.below(player.inputs.size - 1))
+    if kind == 0 { mode.pins[chosen] = input }
+    if kind == 1 { elsewhere.push(Habit { name: mode.name_of(chosen), input }) }
+  }
+
+  layouts = [1, 2, 3, 4].map(
+    limit => propose(Player { ..player, layer_limit: limit }, mode, elsewhere: elsewhere)
+  )
+  for at, lower in layouts {
+    for higher in layouts[at + 1..] {
+      expect higher.layer_count <= lower.layer_count
+        or higher.unplaced().size < lower.unplaced().size
+    }
+  }
 }
