@@ -3,7 +3,7 @@ import ./fit { may_use }
 import ./game { Game, Job, Mode }
 import ./layout { Layout, Pairing }
 import ./needs { Need, need_of }
-import ./player { Habit, InputId, Player }
+import ./player { Habit, InputId, LayerLimit, Player }
 import ./search { Answer, search }
 
 part proofs/planner
@@ -34,20 +34,59 @@ pub fn propose(player: Player, mode: Mode, elsewhere: [Habit] = []) -> Layout {
     else plan(player, Mode { ..mode, pinned_in_place: [] }, elsewhere)
 }
 
-// Layers are used only if they find room for more than a single one can.
 fn plan(player: Player, mode: Mode, elsewhere: [Habit]) -> Layout {
   claim identical(result.mode, mode)
 
-  jobs: List<Job> = [:pause]
-  needs = (jobs + mode.jobs()).map(job => need_of(player, mode, elsewhere, job))
-  var answer = best_answer(player, mode, needs, 1)
-  if answer.loss > 0 and player.layer_limit > 1 {
-    next_layer = need_of(player, mode, elsewhere, :next_layer)
-    layered = best_answer(player, mode, needs + [next_layer], player.layer_limit)
-    if layered.loss < answer.loss { answer = layered }
-  }
-
+  answer = fewest_layers(player, mode, elsewhere, player.layer_limit)
   layout_of(player, mode, answer) else Layout.empty(player, mode)
+}
+
+// A search will spend a layer to save a little effort, so its answer has to beat the lower limits'.
+fn fewest_layers(player: Player, mode: Mode, elsewhere: [Habit], limit: LayerLimit) -> Answer {
+  var jobs = [Job.pause] + mode.jobs()
+  if limit > 1 { jobs.push(:next_layer) }
+  needs = jobs.map(job => need_of(player, mode, elsewhere, job))
+  if limit == 1 { return best_answer(player, mode, needs, limit) }
+
+  // Searches are slow, so the likelier winner goes first, and the other is skipped if it can't win.
+  surplus = crowded_out(player, mode, needs, limit - 1)
+  if surplus.is_empty() {
+    lower = fewest_layers(player, mode, elsewhere, limit - 1)
+    if lower.loss == 0 { return lower }
+    better_of(mode, lower, best_answer(player, mode, needs, limit))
+  } else {
+    higher = best_answer(player, mode, needs, limit)
+    if left_out(higher).size < surplus.size and higher.loss <= surplus.sum(it => it.importance) {
+      return higher
+    }
+
+    better_of(mode, fewest_layers(player, mode, elsewhere, limit - 1), higher)
+  }
+}
+
+// The least that any answer on so many layers leaves out, since the switches are too few.
+fn crowded_out(player: Player, mode: Mode, needs: [Need], layer_count: Int) -> List<Need> {
+  switches = player.inputs.count((_, input) => not input.is_joystick())
+
+  // Pause has a switch to itself, and so does Next layer.
+  room = if layer_count == 1 { switches - 1 } else { (switches - 2) * layer_count }
+  pressed = needs.filter(it => it.job is :action(_) and mode.action(it.job)?.gesture != :steer)
+  pressed.sorted_by(it => -it.importance)[room.clamp(0, pressed.size)..]
+}
+
+// Chooses between the answers under a lower and a higher limit. Habits and effort have no say.
+fn better_of(mode: Mode, take lower: Answer, take higher: Answer) -> Answer {
+  if higher.loss <= lower.loss and rank(mode, higher) < rank(mode, lower) { higher } else { lower }
+}
+
+// Lower is better, so a layer has to find room for more pins, or else for more actions.
+fn rank(mode: Mode, answer: Answer) -> (Int, Int, Int, Int) {
+  jobs = left_out(answer)
+  (jobs.count(job => mode.pins.has(job)), jobs.size, answer.layering.layers.size, answer.loss)
+}
+
+fn left_out(answer: Answer) -> List<Job> {
+  answer.needs.map(it => it.job).filter(job => input_for(answer, job) is none)
 }
 
 // The search favors whatever it decides first, so if it leaves anything out, it gets other orders.
@@ -79,9 +118,9 @@ fn try_order(edit best: Answer, player: Player, mode: Mode, order: [Need], layer
 
 // Puts what was left out, and all that's needed with it, ahead of the other actions.
 fn left_out_first(mode: Mode, answer: Answer) -> List<Need> {
-  left_out = answer.needs.map(it => it.job).filter(job => input_for(answer, job) is none)
+  jobs = left_out(answer)
   answer.needs.sorted_by(need => {
-    is_involved = left_out.any(job => job == need.job or mode.needs_together(job, need.job))
+    is_involved = jobs.any(job => job == need.job or mode.needs_together(job, need.job))
     (need.job is :action(_), not is_involved)
   })
 }

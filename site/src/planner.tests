@@ -87,7 +87,9 @@ test "an action keeps its input from one mode to the next" {
   expect described(layouts[1]) == ["Sip Pause, Lip Horn"]
 }
 
-test "a higher limit gives more layers only if they place more actions" {
+fn unplaced_pins(layout: Layout) -> Int { layout.unplaced().count(it => layout.mode.pins.has(it)) }
+
+test "a higher limit gives more layers only if they place more actions, or more pinned ones" {
   set_time_limit(300s)
   var rng = random.new(each(0..120))
   var (player, mode) = if rng.below(3) > 0 {
@@ -112,6 +114,15 @@ test "a higher limit gives more layers only if they place more actions" {
     for higher in layouts[at + 1..] {
       expect higher.layer_count <= lower.layer_count
         or higher.unplaced().size < lower.unplaced().size
+        or unplaced_pins(higher) < unplaced_pins(lower)
     }
   }
+}
+
+test "a habit is broken to save a layer" {
+  var player = small_player()
+  names = ["A", "B", "C", "D"]
+  for name in names { player.set_habit(name, sip) }
+  layout = propose(Player { ..player, layer_limit: each(2, 3, 4) }, mode_of(taps(names)))
+  expect layout.layer_count == 2 and layout.unplaced().is_empty()
 }

@@ -119,3 +119,13 @@ test "after a move, pinning all the rest changes nothing, here or from a backup"
   away.type(css("input[type=file]"), "mine.json")
   expect sheet(away) == before and names.all(name => is_pinned(away, name))
 }
+
+test "two pins on one input get a second layer, even if that places no more in all" {
+  tab = open_tab("/")
+  for button in ["On horseback", "Pin Dismount", "Choose an input for Jump"] { tab.click(button) }
+
+  expect tab.is_visible("Now Dismount · Would leave Ride unplaced")
+  tab.click("Pin to Hard sip")
+  expect tab.texts(css(".unplaced li strong")) == ["Ride."]
+  expect tab.texts(css(".figures dd"))[2] == "2"
+}
