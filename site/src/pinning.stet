@@ -44,7 +44,6 @@ pub proof fn pin_in_place_moves_nothing(
       and with_pin(before, job, input) returns pinned
       and propose(player, pinned, elsewhere: elsewhere) returns _ {
     hides_the_new_pin(before, job, input)
-    prove every other in pinned.pinned_in_place { before.pairing_of(other) is not none }
     prove every it in before.pairings { may_use(before.player, pinned, it.job, it.input) }
     same_search_same_layout(player, mode, elsewhere, pinned)
   }

@@ -11,21 +11,13 @@ proof fn hides_the_new_pin(shown: Layout, job: Job, input: InputId) {
     spec earlier = shown.mode.pins.entry_list()
     spec added = [MapEntry { key: job, value: input }]
     spec hidden = pinned.pinned_in_place
-    prove not shown.mode.pins.has(job)
     prove identical(pinned.pins.entry_list(), earlier + added)
     filter_same(
       earlier,
       it => not hidden.has(it.key),
       it => not shown.mode.pinned_in_place.has(it.key),
     )
-    filter_join(earlier, added, it => not hidden.has(it.key))
-    filter_none(added, it => not hidden.has(it.key))
     spec told = pinned.without_pins_in_place().pins.entry_list()
     prove identical(told, pinned.pins.entry_list().filter(it => not hidden.has(it.key)))
-    prove identical(
-      shown.mode.without_pins_in_place().pins.entry_list(),
-      earlier.filter(it => not shown.mode.pinned_in_place.has(it.key)),
-    )
-    prove identical(told, shown.mode.without_pins_in_place().pins.entry_list())
   }
 }

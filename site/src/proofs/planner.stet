@@ -21,12 +21,6 @@ pub proof fn same_search_same_layout(player: Player, mode: Mode, elsewhere: [Hab
     prove identical(searched.pairings, before.pairings)
       and identical(searched.player, before.player)
     prove searched.layer_count == before.layer_count
-    prove every job in pinned.pinned_in_place { searched.pairing_of(job) is not none }
-    prove identical(pinned, Mode {
-      ..searched.mode,
-      pins: pinned.pins,
-      pinned_in_place: pinned.pinned_in_place,
-    })
 
     prove searched.under_pins_of(pinned) is not none
   }
@@ -43,5 +37,4 @@ proof fn hides_no_ordinary_pin(mode: Mode) {
   claim identical(mode.without_pins_in_place(), mode)
 
   maps_go_by_entries()
-  filter_all(mode.pins.entry_list(), it => not mode.pinned_in_place.has(it.key))
 }
