@@ -10,6 +10,9 @@ part proofs/planner
 
 // An action tends to stay on the input that it had in an earlier mode.
 pub fn propose_all(player: Player, game: Game) -> List<Layout> {
+  claim result.size == game.modes.size
+  claim every at, layout in result { is_for(layout, player, game.modes[at]) }
+
   var layouts = List<Layout>(), elsewhere = List<Habit>()
   for mode in game.modes {
     layout = propose(player, mode, elsewhere: elsewhere)
@@ -26,16 +29,22 @@ pub fn propose_all(player: Player, game: Game) -> List<Layout> {
 // Any pin that the search is told of can change its whole answer. So it isn't told of those that
 // were made in place, for as long as it keeps them anyway. Once it doesn't, they're ordinary pins.
 pub fn propose(player: Player, mode: Mode, elsewhere: [Habit] = []) -> Layout {
-  // So Layout's claims cover every pin, whether or not the search was told of it.
-  claim identical(result.mode, Mode { ..mode, pinned_in_place: result.mode.pinned_in_place })
+  claim is_for(result, player, mode)
   claim every job in result.mode.pinned_in_place { result.pairing_of(job) is not none }
 
   plan(player, mode.without_pins_in_place(), elsewhere).under_pins_of(mode)
     else plan(player, Mode { ..mode, pinned_in_place: [] }, elsewhere)
 }
 
+// Layout's claims speak of its own copies of the player and the mode. This says that those are what
+// he entered, with every pin, whether or not the search was told of it.
+spec fn is_for(layout: Layout, player: Player, mode: Mode) -> Bool {
+  identical(layout.player, player)
+    and identical(layout.mode, Mode { ..mode, pinned_in_place: layout.mode.pinned_in_place })
+}
+
 fn plan(player: Player, mode: Mode, elsewhere: [Habit]) -> Layout {
-  claim identical(result.mode, mode)
+  claim identical(result.player, player) and identical(result.mode, mode)
 
   answer = fewest_layers(player, mode, elsewhere, player.layer_limit)
   layout_of(player, mode, answer) else Layout.empty(player, mode)
@@ -130,7 +139,9 @@ fn combination_count(mode: Mode, need: Need) -> Int {
 }
 
 fn layout_of(player: Player, mode: Mode, answer: Answer) -> Layout? {
-  claim if result is some(made) { identical(made.mode, mode) }
+  claim if result is some(made) {
+    identical(made.player, player) and identical(made.mode, mode)
+  }
 
   pause = try input_for(answer, :pause)
   layer_count = answer.layering.layers.size
