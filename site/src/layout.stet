@@ -1,7 +1,7 @@
 // The pairings for one mode. Every rule of the brief is a claim on Layout, and only this file can
 // make or change one, so no mistake in the planner or on the page can produce one that breaks them.
 import ./fit { fit_of, may_use }
-import ./game { Combination, Job, Mode }
+import ./game { ActionId, Combination, Job, Mode }
 import ./player { InputId, Player }
 
 // Layers are counted from the main one, which is where play starts.
@@ -42,6 +42,14 @@ pub type Layout {
     @layer_count == 1
       or any pairing in @pairings { pairing.job == :next_layer and pairing.layers.has(layer) }
   }
+  // There are no more layers than he's willing to keep track of.
+  claim @layer_count <= @player.layer_limit
+  // An action that he keeps on every layer works on them all.
+  claim every pairing in @pairings {
+    if @mode.action(pairing.job)?.is_on_every_layer == true {
+      every layer in 0..@layer_count { pairing.layers.has(layer) }
+    }
+  }
   // A job has one input, which fits it, is the one that it's pinned to, and works on a real layer.
   claim every later in 0..@pairings.size {
     every earlier in 0..later { @pairings[earlier].job != @pairings[later].job }
@@ -50,6 +58,10 @@ pub type Layout {
   claim every pairing in @pairings {
     any layer in pairing.layers { 0 <= layer < @layer_count }
   }
+
+pub fn every_layer(layer_count: Size) -> List<Int> {
+  List.filled_by(layer_count, layer => Int(layer))
+}
 
 // Whether all the actions of a combination that have an input work on this layer.
 fn is_whole_on(pairings: [Pairing], combination: Combination, layer: Int) -> Bool {
@@ -70,7 +82,8 @@ pub fn Layout.single(player: Player, mode: Mode, pause: InputId) -> Layout? {
   Layout { player, mode, layer_count: 1, pairings: [pairing] }
 }
 
-// Several layers that have only Pause and Next layer. It's none if they can't use those inputs.
+// Several layers that have only Pause and Next layer. It's none if they can't use those inputs,
+// or if that's more layers than he allows.
 pub fn Layout.layered(
   player: Player,
   mode: Mode,
@@ -79,8 +92,9 @@ pub fn Layout.layered(
   next_layer: InputId,
 ) -> Layout? {
   if pause == next_layer or not may_use(player, mode, :pause, pause) { return none }
-  if layer_count < 2 or not may_use(player, mode, :next_layer, next_layer) { return none }
-  layers = List.filled_by(layer_count, layer => Int(layer))
+  if not may_use(player, mode, :next_layer, next_layer) { return none }
+  if layer_count < 2 or layer_count > player.layer_limit { return none }
+  layers = every_layer(layer_count)
   pairings: List<Pairing> = [
     Pairing { job: :pause, input: pause, layers },
     Pairing { job: :next_layer, input: next_layer, layers },
@@ -94,6 +108,10 @@ pub fn Layout.add(edit self, pairing: Pairing) -> Bool {
 
   if not may_use(@player, @mode, pairing.job, pairing.input) { return false }
   if not pairing.layers.any(layer => 0 <= layer < @layer_count) { return false }
+  if @mode.action(pairing.job)?.is_on_every_layer == true {
+    if not every_layer(@layer_count).all(layer => pairing.layers.has(layer)) { return false }
+  }
+
   if @pairings.any(other => @clash(pairing, other)) { return false }
   pairings = @pairings + [pairing]
   if @mode.combinations.any(it => first_whole_layer(pairings, it, @layer_count) is none) {
@@ -185,6 +203,16 @@ pub proof fn asks_only_what_he_can_do(layout: Layout, combination: Combination) 
     every it in layout.pairings {
       if is_member(it.job, combination) { layout.job_at(layer, it.input) == it.job }
     }
+  }
+}
+
+// An action that he keeps on every layer, such as a game's own Back, has its input to itself. So
+// whatever layer he's on, that input does that action.
+pub proof fn keeps_in_reach(layout: Layout, id: ActionId) {
+  require layout.mode.actions.get(id)?.is_on_every_layer == true
+
+  claim layout.unplaced().has(:action(id)) or any input, _ in layout.player.inputs {
+    every layer in 0..layout.layer_count { layout.job_at(layer, input) == Job.action(id) }
   }
 }
 

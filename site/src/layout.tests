@@ -29,6 +29,19 @@ test "an input takes a second action only on another layer" {
   expect layout.unplaced().is_empty()
 }
 
+test "a layout may have as many layers as he allows, and no more" {
+  player = Player { ..small_player(), layer_limit: 2 }
+  expect Layout.layered(player, mode_of([]), 2, lip, puff) is not none
+  expect Layout.layered(player, mode_of([]), 3, lip, puff) is none
+}
+
+test "an action that's kept on every layer can't be put on just some" {
+  var layout = two_layers(mode_of([Action { name: "Back", is_on_every_layer: true }]))
+  expect not layout.add(on(1, sip, [0]))
+  expect not layout.add(on(1, sip, [1, 1]))
+  expect layout.add(on(1, sip, [0, 1]))
+}
+
 test "actions needed together get inputs that combine, on one layer" {
   mode = mode_of(taps(["Aim", "Fire"]), together: [[1, 2]])
   var layout = two_layers(mode)
