@@ -92,7 +92,8 @@ pub fn random_player(edit rng: random.Rng, input_count: Int) -> Player {
   player
 }
 
-// Every action is needed equally often, so the best answer is the one that places the most.
+// Every action is needed equally often, so the best answer places the most of those that are kept
+// on every layer, and then the most of the rest.
 pub fn random_mode(edit rng: random.Rng, action_count: Size) -> Mode {
   actions = List.filled_by(action_count, at => Action {
     name: "Action {at}",

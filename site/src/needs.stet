@@ -12,6 +12,7 @@ const differs_between_modes_cost = 120
 const effort_cost = 6
 const layer_cost = 25
 
+const every_layer_importance = 100
 const pinned_importance = 1_000
 const pause_importance = 1_000_000
 
@@ -53,15 +54,19 @@ pub fn need_of(player: Player, mode: Mode, elsewhere: [Habit], job: Job) -> Need
   }
 
   choices.sort_by(choice => choice.cost)
-  importance = if job is not :action(_) {
-    pause_importance
-  } else if mode.pins.has(job) {
-    pinned_importance + frequency
-  } else {
-    frequency
-  }
-
+  importance = importance_of(mode, job)
   Need { job, choices, importance, frequency, is_on_every_layer: action.is_on_every_layer }
+}
+
+// How much is lost if a job gets no input.
+pub fn importance_of(mode: Mode, job: Job) -> Int {
+  :action(id) = job else return pause_importance
+  action = mode.actions[id]
+  if mode.pins.has(job) { return pinned_importance + action.frequency.weight }
+
+  // It takes the room of one action on each layer, so by its frequency it would be the first to go.
+  if action.is_on_every_layer { return every_layer_importance + action.frequency.weight }
+  action.frequency.weight
 }
 
 // Each combination has to be on one layer, and so does each job. The busiest come first.

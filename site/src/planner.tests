@@ -3,7 +3,7 @@ import ./fixtures {
   head, job, lip, mode_of, puff, random_mode, random_ordinary_mode, random_player, sip,
   small_player, stick, taps,
 }
-import ./game { Action }
+import ./game { Action, Frequency }
 import ./samples { sample_player }
 
 // Gives a line such as "Sip Jump, Lip Pause" for each layer.
@@ -125,4 +125,26 @@ test "a habit is broken to save a layer" {
   for name in names { player.set_habit(name, sip) }
   layout = propose(Player { ..player, layer_limit: each(2, 3, 4) }, mode_of(taps(names)))
   expect layout.layer_count == 2 and layout.unplaced().is_empty()
+}
+
+test "in a crowded mode, a Back that's kept on every layer isn't dropped to make room" {
+  set_time_limit(300s)
+  var rng = random.new(each(0..40))
+  var mode = random_ordinary_mode(edit rng)
+  frequency = Frequency.all[rng.below(3)]
+  back = Job.action(mode.add_action(Action { name: "Back", frequency, is_on_every_layer: true }))
+  layout = propose(Player { ..sample_player(), layer_limit: each(1, 2, 3) }, mode)
+  expect layout.pairing_of(back)?.layers.size == layout.layer_count
+}
+
+test "an action that's kept on every layer outweighs busier ones, but not a pin" {
+  var player = small_player()
+  for id in [puff, head] { player.remove_input(id) }
+  var mode = mode_of([
+    Action { name: "Fire", frequency: :constantly },
+    Action { name: "Back", is_on_every_layer: true },
+  ])
+  expect described(propose(player, mode)) == ["Sip Back, Lip Pause"]
+  mode.pins[job(1)] = sip
+  expect described(propose(player, mode)) == ["Sip Fire, Lip Pause"]
 }

@@ -3,7 +3,7 @@ import random
 import ./fit { may_use }
 import ./fixtures { random_mode, random_player }
 import ./game { Job }
-import ./needs { need_of }
+import ./needs { importance_of, need_of }
 import ./planner { propose, propose_all }
 import ./samples { sample_games, sample_player }
 
@@ -39,8 +39,8 @@ test "with layers, the layout takes all that the search placed, within his limit
   needs = ([Job.pause, Job.next_layer] + mode.jobs()).map(job => need_of(player, mode, [], job))
   layout = propose(player, mode)
   expect 1 <= layout.layer_count <= player.layer_limit
-  expect layout.unplaced().size
-    <= search(player, mode, needs, player.layer_limit).inputs.count(it => it is none)
+  expect layout.unplaced().sum(job => importance_of(mode, job))
+    <= search(player, mode, needs, player.layer_limit).loss
   for pairing in layout.pairings {
     if mode.action(pairing.job)?.is_on_every_layer == true {
       expect pairing.layers.size == layout.layer_count
