@@ -30,6 +30,19 @@ pub fn fit_of(player: Player, mode: Mode, job: Job, id: InputId) -> Fit {
 // Whether the input fits, and the job isn't pinned to another.
 pub fn may_use(player: Player, mode: Mode, job: Job, input: InputId) -> Bool {
   claim if result { fit_of(player, mode, job, input) != :unfit }
+  claim result == suits(player, mode, job, input)
 
   fit_of(player, mode, job, input) != :unfit and (mode.pins.get(job) else input) == input
+}
+
+// The same in the brief's words, so that an input that suits a job is never passed over.
+pub spec fn suits(player: Player, mode: Mode, job: Job, input: InputId) -> Bool {
+  wanted = mode.action(job) else return false
+  offered = player.inputs.get(input) else return false
+  if mode.pins.get(job) is some(pin) and pin != input { return false }
+  match wanted.gesture {
+    :steer => offered.source == :joystick
+    :tap => offered.source != :joystick
+    :hold => offered.source != :joystick and (offered.can_hold or wanted.may_toggle)
+  }
 }

@@ -34,6 +34,9 @@ pub type Layout {
       }
     }
   }
+  // A layout is empty only if no input suits Pause.
+  claim @layer_count > 0
+    or every input, _ in @player.inputs { not may_use(@player, @mode, :pause, input) }
   // Every layer has Pause. If there are several, each has Next layer, which is the way back.
   claim every layer in 0..@layer_count {
     any pairing in @pairings { pairing.job == :pause and pairing.layers.has(layer) }
@@ -68,8 +71,12 @@ fn is_whole_on(pairings: [Pairing], combination: Combination, layer: Int) -> Boo
   pairings.all(pairing => not combination.has(pairing.job) or pairing.layers.has(layer))
 }
 
-// A layout with no layers, for a player who has no input to pause with.
-pub fn Layout.empty(player: Player, mode: Mode) -> Layout {
+// Only Pause, on the first input that suits it. If none does, the layout has no layers.
+pub fn Layout.bare(player: Player, mode: Mode) -> Layout {
+  for input, _ in player.inputs {
+    if Layout.single(player, mode, input) is some(layout) { return layout }
+  }
+
   Layout { player, mode, layer_count: 0, pairings: [] }
 }
 
@@ -123,11 +130,12 @@ pub fn Layout.add(edit self, pairing: Pairing) -> Bool {
 }
 
 // The same pairings under the pins of `pinned`. It's none if they'd move a pinned job, or leave out
-// one that was pinned in place.
+// one that was pinned in place, or a Pause that could now be placed.
 pub fn Layout.under_pins_of(take self, pinned: Mode) -> Layout? {
   mode = Mode { ..@mode, pins: pinned.pins, pinned_in_place: pinned.pinned_in_place }
   if not @pairings.all(it => may_use(@player, mode, it.job, it.input)) { return none }
   if mode.pinned_in_place.any(job => @pairing_of(job) is none) { return none }
+  if @layer_count == 0 and Layout.bare(@player, mode).layer_count > 0 { return none }
   Layout { ..self, mode }
 }
 
@@ -204,6 +212,14 @@ pub proof fn asks_only_what_he_can_do(layout: Layout, combination: Combination) 
       if is_member(it.job, combination) { layout.job_at(layer, it.input) == it.job }
     }
   }
+}
+
+// He's left without Pause only if he has no switch, or has pinned Pause to something else.
+pub proof fn has_pause_if_he_can(layout: Layout, input: InputId) {
+  require layout.player.inputs.get(input) is some(offered) and offered.source != :joystick
+  require not layout.mode.pins.has(:pause) or layout.mode.pins.get(:pause) == input
+
+  claim layout.layer_count > 0 and not layout.unplaced().has(:pause)
 }
 
 // An action that he keeps on every layer, such as a game's own Back, has its input to itself. So

@@ -62,5 +62,17 @@ test "a toggle doesn't excuse inputs that he can't combine" {
 }
 
 test "with no layers, even Pause is listed as unplaced" {
-  expect Layout.empty(Player {}, mode_of(taps(["Jump"]))).unplaced() == [:pause, job(1)]
+  expect Layout.bare(Player {}, mode_of(taps(["Jump"]))).unplaced() == [:pause, job(1)]
+}
+
+test "a bare layout has Pause wherever it can go, and is empty only while it can't" {
+  var mode = mode_of(taps(["Jump"]))
+  expect Layout.bare(small_player(), mode).job_at(0, sip) == :pause
+  mode.pins[:pause] = head
+  expect Layout.bare(small_player(), mode).job_at(0, head) == :pause
+  mode.pins[:pause] = stick
+  empty = Layout.bare(small_player(), mode)
+  expect empty.layer_count == 0
+  mode.unpin(:pause)
+  expect empty.under_pins_of(mode) is none
 }

@@ -47,7 +47,7 @@ fn plan(player: Player, mode: Mode, elsewhere: [Habit]) -> Layout {
   claim identical(result.player, player) and identical(result.mode, mode)
 
   answer = fewest_layers(player, mode, elsewhere, player.layer_limit)
-  layout_of(player, mode, answer) else Layout.empty(player, mode)
+  layout_of(player, mode, answer) else Layout.bare(player, mode)
 }
 
 // A search will spend a layer to save a little effort, so its answer has to beat the lower limits'.

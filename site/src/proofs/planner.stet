@@ -28,6 +28,7 @@ pub proof fn same_search_same_layout(player: Player, mode: Mode, elsewhere: [Hab
 
 spec fn is_hidden_and_kept(pinned: Mode, layout: Layout) -> Bool {
   identical(pinned.without_pins_in_place(), layout.mode.without_pins_in_place())
+    and layout.layer_count > 0
     and every it in layout.pairings { may_use(layout.player, pinned, it.job, it.input) }
     and every job in pinned.pinned_in_place { layout.pairing_of(job) is not none }
 }
