@@ -1,6 +1,6 @@
 // The pairings for one mode. Every rule of the brief is a claim on Layout, and only this file can
 // make or change one, so no mistake in the planner or on the page can produce one that breaks them.
-import ./fit { fit_of, may_use }
+import ./fit { fit_of, may_use, suits }
 import ./game { ActionId, Combination, Job, Mode }
 import ./player { InputId, Player }
 
@@ -113,6 +113,11 @@ pub fn Layout.layered(
 pub fn Layout.add(edit self, pairing: Pairing) -> Bool {
   claim if result { @pairings == old @pairings + [pairing] } else { identical(self, old self) }
 
+  // It refuses no pairing that's on every layer, unless the input is ruled out.
+  claim if @layer_count > 0 and every layer in 0..@layer_count { pairing.layers.has(layer) } {
+    result or is_ruled_out(old self, pairing.job, pairing.input)
+  }
+
   if not may_use(@player, @mode, pairing.job, pairing.input) { return false }
   if not pairing.layers.any(layer => 0 <= layer < @layer_count) { return false }
   if @mode.action(pairing.job)?.is_on_every_layer == true {
@@ -127,6 +132,59 @@ pub fn Layout.add(edit self, pairing: Pairing) -> Bool {
 
   @pairings = pairings
   true
+}
+
+// Gives each unplaced action the first spare input that can take it, if there is one.
+pub fn Layout.use_spare_inputs(edit self) {
+  claim extends(self, old self) and wastes_no_input(self)
+
+  jobs = @unplaced()
+  for at, job in jobs {
+    invariant extends(self, old self)
+    invariant every done in jobs[..at] { has_no_spare_input(self, done) }
+
+    @use_spare_input(job)
+  }
+}
+
+fn Layout.use_spare_input(edit self, job: Job) {
+  claim extends(self, old self) and has_no_spare_input(self, job)
+
+  inputs = @player.inputs.keys()
+  for at, input in inputs {
+    invariant identical(self, old self)
+    invariant @layer_count == 0 or every tried in inputs[..at] { is_ruled_out(self, job, tried) }
+
+    if @pairings.any(it => it.input == input) { continue }
+    if @add(Pairing { job, input, layers: every_layer(@layer_count) }) { return }
+  }
+}
+
+spec fn extends(layout: Layout, earlier: Layout) -> Bool {
+  identical(layout.player, earlier.player)
+    and identical(layout.mode, earlier.mode)
+    and layout.layer_count == earlier.layer_count
+    and every it in earlier.pairings { layout.pairings.has(it) }
+}
+
+// Once Pause is placed, an action is left out only if each input that suits it is taken, or doesn't
+// combine with that of an action that's needed with it.
+pub spec fn wastes_no_input(layout: Layout) -> Bool {
+  every id, _ in layout.mode.actions { has_no_spare_input(layout, :action(id)) }
+}
+
+spec fn has_no_spare_input(layout: Layout, job: Job) -> Bool {
+  layout.layer_count == 0
+    or every input, _ in layout.player.inputs { is_ruled_out(layout, job, input) }
+}
+
+spec fn is_ruled_out(layout: Layout, job: Job, input: InputId) -> Bool {
+  not suits(layout.player, layout.mode, job, input) or any it in layout.pairings {
+    it.job == job
+      or it.input == input
+      or (layout.mode.needs_together(job, it.job)
+        and not layout.player.can_combine(input, it.input))
+  }
 }
 
 // The same pairings under the pins of `pinned`. It's none if they'd move a pinned job, or leave out

@@ -76,3 +76,12 @@ test "a bare layout has Pause wherever it can go, and is empty only while it can
   mode.unpin(:pause)
   expect empty.under_pins_of(mode) is none
 }
+
+test "spare inputs go to unplaced actions on every layer, but only where they combine" {
+  mode = mode_of(taps(["Aim", "Fire", "Map"]), together: [[1, 2]])
+  var player = small_player()
+  player.set_combinable(sip, head, false)
+  var layout = Layout.layered(player, mode, 2, lip, puff) else panic("both are switches")
+  layout.use_spare_inputs()
+  expect layout.pairings[2..] == [on(1, sip, [0, 1]), on(3, head, [0, 1])]
+}

@@ -1,7 +1,7 @@
 // Proposes a layout for each mode of a game.
 import ./fit { may_use }
 import ./game { Game, Job, Mode }
-import ./layout { Layout, Pairing }
+import ./layout { Layout, Pairing, wastes_no_input }
 import ./needs { Need, need_of }
 import ./player { Habit, InputId, LayerLimit, Player }
 import ./search { Answer, search }
@@ -12,6 +12,7 @@ part proofs/planner
 pub fn propose_all(player: Player, game: Game) -> List<Layout> {
   claim result.size == game.modes.size
   claim every at, layout in result { is_for(layout, player, game.modes[at]) }
+  claim every layout in result { wastes_no_input(layout) }
 
   var layouts = List<Layout>(), elsewhere = List<Habit>()
   for mode in game.modes {
@@ -30,6 +31,7 @@ pub fn propose_all(player: Player, game: Game) -> List<Layout> {
 // were made in place, for as long as it keeps them anyway. Once it doesn't, they're ordinary pins.
 pub fn propose(player: Player, mode: Mode, elsewhere: [Habit] = []) -> Layout {
   claim is_for(result, player, mode)
+  claim wastes_no_input(result)
   claim every job in result.mode.pinned_in_place { result.pairing_of(job) is not none }
 
   plan(player, mode.without_pins_in_place(), elsewhere).under_pins_of(mode)
@@ -45,9 +47,14 @@ spec fn is_for(layout: Layout, player: Player, mode: Mode) -> Bool {
 
 fn plan(player: Player, mode: Mode, elsewhere: [Habit]) -> Layout {
   claim identical(result.player, player) and identical(result.mode, mode)
+  claim wastes_no_input(result)
 
   answer = fewest_layers(player, mode, elsewhere, player.layer_limit)
-  layout_of(player, mode, answer) else Layout.bare(player, mode)
+  var layout = layout_of(player, mode, answer) else Layout.bare(player, mode)
+
+  // The search hasn't been seen to miss a spare input, but nothing proves that it can't.
+  layout.use_spare_inputs()
+  layout
 }
 
 // A search will spend a layer to save a little effort, so its answer has to beat the lower limits'.
