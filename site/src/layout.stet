@@ -2,7 +2,7 @@
 // make or change one, so no mistake in the planner or on the page can produce one that breaks them.
 import ./fit { fit_of, may_use, suits }
 import ./game { ActionId, Combination, Job, Mode }
-import ./player { InputId, Player }
+import ./player { InputId, LayerLimit, Player }
 
 // Layers are counted from the main one, which is where play starts.
 pub const main_layer = 0
@@ -195,6 +195,13 @@ pub fn Layout.under_pins_of(take self, pinned: Mode) -> Layout? {
   if mode.pinned_in_place.any(job => @pairing_of(job) is none) { return none }
   if @layer_count == 0 and Layout.bare(@player, mode).layer_count > 0 { return none }
   Layout { ..self, mode }
+}
+
+// The same pairings, once he has changed his limit to one that still allows them.
+pub fn Layout.under_limit(take self, layer_limit: LayerLimit) -> Layout {
+  require @layer_count <= layer_limit
+
+  Layout { ..self, player: Player { ..@player, layer_limit } }
 }
 
 fn Layout.clash(self, a: Pairing, b: Pairing) -> Bool {

@@ -2,7 +2,7 @@
 import ./fit { may_use }
 import ./game { Game, Job, Mode }
 import ./layout { Layout, Pairing, wastes_no_input }
-import ./needs { Need, need_of }
+import ./needs { Need, importance_of, need_of }
 import ./player { Habit, InputId, LayerLimit, Player }
 import ./search { Answer, search }
 
@@ -45,64 +45,73 @@ spec fn is_for(layout: Layout, player: Player, mode: Mode) -> Bool {
     and identical(layout.mode, Mode { ..mode, pinned_in_place: layout.mode.pinned_in_place })
 }
 
+// A search will spend a layer to save a little effort, so its answer has to beat the lower limits'.
 fn plan(player: Player, mode: Mode, elsewhere: [Habit]) -> Layout {
   claim identical(result.player, player) and identical(result.mode, mode)
   claim wastes_no_input(result)
 
-  answer = fewest_layers(player, mode, elsewhere, player.layer_limit)
+  if player.layer_limit == 1 { return searched(player, mode, elsewhere) }
+  stricter = Player { ..player, layer_limit: player.layer_limit - 1 }
+
+  // Searches are slow, so the likelier winner goes first, and the other is skipped if it can't win.
+  surplus = crowded_out(stricter, mode)
+  if surplus.is_empty() {
+    lower = plan(stricter, mode, elsewhere).under_limit(player.layer_limit)
+    if lower.unplaced().is_empty() { return lower }
+    better_of(lower, searched(player, mode, elsewhere))
+  } else {
+    higher = searched(player, mode, elsewhere)
+    if is_sure_to_win(higher, surplus) { return higher }
+    better_of(plan(stricter, mode, elsewhere).under_limit(player.layer_limit), higher)
+  }
+}
+
+// The importance of each action in the least that any layout leaves out, for want of switches.
+fn crowded_out(player: Player, mode: Mode) -> List<Int> {
+  switches = player.inputs.count((_, input) => not input.is_joystick())
+
+  // Pause has a switch to itself, and if there are several layers, so does Next layer.
+  room = max(switches - 1, (switches - 2) * player.layer_limit)
+  pressed = mode.jobs().filter(job => mode.action(job)?.gesture != :steer)
+  importances = pressed.map(job => importance_of(mode, job)).sorted()
+  importances[..pressed.size - room.clamp(0, pressed.size)]
+}
+
+// Whether `better_of` would choose this over any layout that leaves out as much as `surplus`.
+fn is_sure_to_win(layout: Layout, surplus: [Int]) -> Bool {
+  (pins, actions, _, loss) = rank(layout)
+  pins == 0 and actions < surplus.size and loss <= surplus.sum()
+}
+
+// Chooses between the layouts under a lower and a higher limit. Habits and effort have no say.
+fn better_of(take lower: Layout, take higher: Layout) -> Layout {
+  if loss_of(higher) <= loss_of(lower) and rank(higher) < rank(lower) { higher } else { lower }
+}
+
+// Lower is better, so a layer has to find room for more pins, or else for more actions.
+fn rank(layout: Layout) -> (Int, Int, Int, Int) {
+  jobs = layout.unplaced()
+  (jobs.count(job => layout.mode.pins.has(job)), jobs.size, layout.layer_count, loss_of(layout))
+}
+
+fn loss_of(layout: Layout) -> Int {
+  layout.unplaced().sum(job => importance_of(layout.mode, job))
+}
+
+// What the search makes of all the layers that he allows.
+fn searched(player: Player, mode: Mode, elsewhere: [Habit]) -> Layout {
+  claim identical(result.player, player) and identical(result.mode, mode)
+  claim wastes_no_input(result)
+
+  var jobs = [Job.pause] + mode.jobs()
+  if player.layer_limit > 1 { jobs.push(:next_layer) }
+  needs = jobs.map(job => need_of(player, mode, elsewhere, job))
+  answer = best_answer(player, mode, needs, player.layer_limit)
   var layout = layout_of(player, mode, answer) else Layout.bare(player, mode)
 
   // The search hasn't been seen to miss a spare input, but nothing proves that it can't.
   layout.use_spare_inputs()
   layout
-}
-
-// A search will spend a layer to save a little effort, so its answer has to beat the lower limits'.
-fn fewest_layers(player: Player, mode: Mode, elsewhere: [Habit], limit: LayerLimit) -> Answer {
-  var jobs = [Job.pause] + mode.jobs()
-  if limit > 1 { jobs.push(:next_layer) }
-  needs = jobs.map(job => need_of(player, mode, elsewhere, job))
-  if limit == 1 { return best_answer(player, mode, needs, limit) }
-
-  // Searches are slow, so the likelier winner goes first, and the other is skipped if it can't win.
-  surplus = crowded_out(player, mode, needs, limit - 1)
-  if surplus.is_empty() {
-    lower = fewest_layers(player, mode, elsewhere, limit - 1)
-    if lower.loss == 0 { return lower }
-    better_of(mode, lower, best_answer(player, mode, needs, limit))
-  } else {
-    higher = best_answer(player, mode, needs, limit)
-    if left_out(higher).size < surplus.size and higher.loss <= surplus.sum(it => it.importance) {
-      return higher
-    }
-
-    better_of(mode, fewest_layers(player, mode, elsewhere, limit - 1), higher)
-  }
-}
-
-// The least that any answer on so many layers leaves out, since the switches are too few.
-fn crowded_out(player: Player, mode: Mode, needs: [Need], layer_count: Int) -> List<Need> {
-  switches = player.inputs.count((_, input) => not input.is_joystick())
-
-  // Pause has a switch to itself, and so does Next layer.
-  room = if layer_count == 1 { switches - 1 } else { (switches - 2) * layer_count }
-  pressed = needs.filter(it => it.job is :action(_) and mode.action(it.job)?.gesture != :steer)
-  pressed.sorted_by(it => -it.importance)[room.clamp(0, pressed.size)..]
-}
-
-// Chooses between the answers under a lower and a higher limit. Habits and effort have no say.
-fn better_of(mode: Mode, take lower: Answer, take higher: Answer) -> Answer {
-  if higher.loss <= lower.loss and rank(mode, higher) < rank(mode, lower) { higher } else { lower }
-}
-
-// Lower is better, so a layer has to find room for more pins, or else for more actions.
-fn rank(mode: Mode, answer: Answer) -> (Int, Int, Int, Int) {
-  jobs = left_out(answer)
-  (jobs.count(job => mode.pins.has(job)), jobs.size, answer.layering.layers.size, answer.loss)
-}
-
-fn left_out(answer: Answer) -> List<Job> {
-  answer.needs.map(it => it.job).filter(job => input_for(answer, job) is none)
 }
 
 // The search favors whatever it decides first, so if it leaves anything out, it gets other orders.
@@ -134,7 +143,7 @@ fn try_order(edit best: Answer, player: Player, mode: Mode, order: [Need], layer
 
 // Puts what was left out, and all that's needed with it, ahead of the other actions.
 fn left_out_first(mode: Mode, answer: Answer) -> List<Need> {
-  jobs = left_out(answer)
+  jobs = answer.needs.map(it => it.job).filter(job => input_for(answer, job) is none)
   answer.needs.sorted_by(need => {
     is_involved = jobs.any(job => job == need.job or mode.needs_together(job, need.job))
     (need.job is :action(_), not is_involved)

@@ -17,12 +17,11 @@ pub proof fn same_search_same_layout(player: Player, mode: Mode, elsewhere: [Hab
     prove before.mode.without_pins_in_place() returns _
     prove pinned.without_pins_in_place() returns _
     prove plan(player, pinned.without_pins_in_place(), elsewhere) returns _
-    spec searched = plan(player, pinned.without_pins_in_place(), elsewhere)
-    prove identical(searched.pairings, before.pairings)
-      and identical(searched.player, before.player)
-    prove searched.layer_count == before.layer_count
+    spec planned = plan(player, pinned.without_pins_in_place(), elsewhere)
+    prove identical(planned.pairings, before.pairings) and identical(planned.player, before.player)
+    prove planned.layer_count == before.layer_count
 
-    prove searched.under_pins_of(pinned) is not none
+    prove planned.under_pins_of(pinned) is not none
   }
 }
 
