@@ -1,7 +1,8 @@
 import json
 import random
 import ./fixtures {
-  lip, mode_of, puff, random_mode, random_ordinary_mode, random_player, sip, small_player, taps,
+  lip, mode_of, ordinary_mode, puff, random_mode, random_ordinary_mode, random_player, sip,
+  small_player, taps,
 }
 import ./game { Action, Game }
 import ./planner { propose_all }
@@ -93,4 +94,25 @@ test "an action that's pinned in place can still be moved" {
   moved = with_pin(propose(small_player(), jump_pinned_in_place()), jump, sip)
   expect propose(small_player(), moved).pairing_of(jump)?.input == sip
   expect moved.pinned_in_place.is_empty()
+}
+
+// Two rules pull apart here. The pins help the search to fit everything on two layers, which it had
+// missed without them, but he made them on three.
+test "a pin in place keeps the layers that it was made on, even if a lower limit then needs fewer" {
+  mode = ordinary_mode(
+    "Move, Inventory, Attack, Map, Jump, Dodge, Swap weapon, Heal, Reload, Aim, Sprint",
+    [
+      "Move + Heal",
+      "Move + Reload",
+      "Move + Jump",
+      "Move + Inventory + Sprint",
+      "Move + Sprint + Aim",
+    ],
+  )
+  before = propose(sample_player(), mode)
+  heal = before.pairings.first_where(it => mode.name_of(it.job) == "Heal") else panic("it fits")
+  pinned = with_pin(before, heal.job, heal.input)
+  after = propose(sample_player(), pinned)
+  expect after.pairings == before.pairings and after.layer_count == 3
+  expect propose(Player { ..sample_player(), layer_limit: 2 }, pinned).unplaced().is_empty()
 }

@@ -1,4 +1,5 @@
 // Proposes a layout for each mode of a game.
+import ./crowding { crowded_out, is_always_crowded_out }
 import ./fit { may_use }
 import ./game { Game, Job, Mode }
 import ./layout { Layout, Pairing, wastes_no_input }
@@ -38,6 +39,42 @@ pub fn propose(player: Player, mode: Mode, elsewhere: [Habit] = []) -> Layout {
     else plan(player, Mode { ..mode, pinned_in_place: [] }, elsewhere)
 }
 
+// A higher limit gives more layers only if they place more actions, or more of the pinned ones.
+// This leaves out the case where just one of the two limits would displace a pin in place.
+pub proof fn adds_a_layer_only_for_more(
+  player: Player,
+  mode: Mode,
+  elsewhere: [Habit],
+  layer_limit: LayerLimit,
+) {
+  require layer_limit < player.layer_limit
+
+  claim if propose(player, mode, elsewhere: elsewhere) returns higher
+      and propose(Player { ..player, layer_limit }, mode, elsewhere: elsewhere) returns lower
+      and higher.mode.pinned_in_place == lower.mode.pinned_in_place {
+    higher.layer_count <= lower.layer_count
+      or left_out(higher) < left_out(lower)
+      or pins_left_out(higher) < pins_left_out(lower)
+  }
+
+  ranks_as_its_plan(player, mode, elsewhere)
+  ranks_as_its_plan(Player { ..player, layer_limit }, mode, elsewhere)
+  if propose(player, mode, elsewhere: elsewhere) returns higher
+      and higher.mode.without_pins_in_place() returns told {
+    beats_each_lower_limit(player, told, elsewhere, layer_limit)
+  }
+}
+
+spec fn left_out(layout: Layout) -> Int { layout.unplaced().size }
+
+spec fn pins_left_out(layout: Layout) -> Int {
+  layout.unplaced().count(job => layout.mode.pins.has(job))
+}
+
+spec fn is_no_worse(a: Layout, b: Layout) -> Bool {
+  (pins_left_out(a), left_out(a), a.layer_count) <= (pins_left_out(b), left_out(b), b.layer_count)
+}
+
 // Layout's claims speak of its own copies of the player and the mode. This says that those are what
 // he entered, with every pin, whether or not the search was told of it.
 spec fn is_for(layout: Layout, player: Player, mode: Mode) -> Bool {
@@ -66,25 +103,20 @@ fn plan(player: Player, mode: Mode, elsewhere: [Habit]) -> Layout {
   }
 }
 
-// The importance of each action in the least that any layout leaves out, for want of switches.
-fn crowded_out(player: Player, mode: Mode) -> List<Int> {
-  switches = player.inputs.count((_, input) => not input.is_joystick())
-
-  // Pause has a switch to itself, and if there are several layers, so does Next layer.
-  room = max(switches - 1, (switches - 2) * player.layer_limit)
-  pressed = mode.jobs().filter(job => mode.action(job)?.gesture != :steer)
-  importances = pressed.map(job => importance_of(mode, job)).sorted()
-  importances[..pressed.size - room.clamp(0, pressed.size)]
-}
-
 // Whether `better_of` would choose this over any layout that leaves out as much as `surplus`.
 fn is_sure_to_win(layout: Layout, surplus: [Int]) -> Bool {
+  claim if result {
+    pins_left_out(layout) == 0 and left_out(layout) < surplus.size
+  }
+
   (pins, actions, _, loss) = rank(layout)
   pins == 0 and actions < surplus.size and loss <= surplus.sum()
 }
 
 // Chooses between the layouts under a lower and a higher limit. Habits and effort have no say.
 fn better_of(take lower: Layout, take higher: Layout) -> Layout {
+  claim is_no_worse(result, old lower)
+
   if loss_of(higher) <= loss_of(lower) and rank(higher) < rank(lower) { higher } else { lower }
 }
 

@@ -38,3 +38,121 @@ proof fn hides_no_ordinary_pin(mode: Mode) {
 
   maps_go_by_entries()
 }
+
+// A proposal leaves out just what the plan does for the pins that the search was told of.
+proof fn ranks_as_its_plan(player: Player, mode: Mode, elsewhere: [Habit]) {
+  claim if propose(player, mode, elsewhere: elsewhere) returns proposed {
+    proposed.mode.without_pins_in_place() returns _
+      and plan(player, proposed.mode.without_pins_in_place(), elsewhere) returns _
+      and ranks_the_same(proposed, plan(player, proposed.mode.without_pins_in_place(), elsewhere))
+  }
+
+  spec ordinary = Mode { ..mode, pinned_in_place: [] }
+  prove ordinary.without_pins_in_place() returns _
+  hides_no_ordinary_pin(ordinary)
+  if propose(player, mode, elsewhere: elsewhere) returns proposed
+      and mode.without_pins_in_place() returns told
+      and plan(player, told, elsewhere) returns planned
+      and planned.under_pins_of(mode) returns kept {
+    if kept is some(pinned) {
+      pins_in_place_keep_the_rank(planned, mode)
+      prove identical(proposed, pinned)
+      prove identical(proposed.mode, mode)
+      prove ranks_the_same(proposed, planned)
+    } else {
+      prove identical(proposed.mode, ordinary)
+      prove plan(player, ordinary, elsewhere) returns _
+      prove identical(proposed, plan(player, ordinary, elsewhere))
+    }
+  }
+}
+
+proof fn pins_in_place_keep_the_rank(planned: Layout, mode: Mode) {
+  require identical(planned.mode, mode.without_pins_in_place())
+  claim if planned.under_pins_of(mode) returns some(pinned) { ranks_the_same(pinned, planned) }
+
+  if planned.under_pins_of(mode) returns some(pinned) {
+    prove identical(pinned.unplaced(), planned.unplaced())
+    count_same(
+      planned.unplaced(),
+      job => pinned.mode.pins.has(job),
+      job => planned.mode.pins.has(job),
+    )
+  }
+}
+
+spec fn ranks_the_same(a: Layout, b: Layout) -> Bool {
+  pins_left_out(a) == pins_left_out(b)
+    and left_out(a) == left_out(b)
+    and a.layer_count == b.layer_count
+}
+
+proof fn beats_each_lower_limit(
+  player: Player,
+  mode: Mode,
+  elsewhere: [Habit],
+  layer_limit: LayerLimit,
+) {
+  require layer_limit < player.layer_limit
+  claim if plan(player, mode, elsewhere) returns higher
+      and plan(Player { ..player, layer_limit }, mode, elsewhere) returns lower {
+    is_no_worse(higher, lower)
+  }
+
+  decreases player.layer_limit
+
+  spec stricter = Player { ..player, layer_limit: player.layer_limit - 1 }
+  if plan(player, mode, elsewhere) returns _
+      and plan(Player { ..player, layer_limit }, mode, elsewhere) returns lower {
+    if crowded_out(stricter, mode) returns surplus {
+      is_always_crowded_out(stricter, lower)
+      prove left_out(lower) >= surplus.size
+    }
+
+    if plan(stricter, mode, elsewhere) returns next {
+      if layer_limit < stricter.layer_limit {
+        beats_each_lower_limit(stricter, mode, elsewhere, layer_limit)
+      }
+
+      prove is_no_worse(next, lower)
+    }
+
+    beats_the_next_limit(player, mode, elsewhere, stricter)
+  }
+}
+
+// Either the plan was compared with the one for a layer less, or it was sure to win.
+proof fn beats_the_next_limit(player: Player, mode: Mode, elsewhere: [Habit], stricter: Player) {
+  require player.layer_limit > 1
+  require identical(stricter, Player { ..player, layer_limit: player.layer_limit - 1 })
+  claim if plan(player, mode, elsewhere) returns higher {
+    (plan(stricter, mode, elsewhere) returns _
+        and is_no_worse(higher, plan(stricter, mode, elsewhere)))
+      or (crowded_out(stricter, mode) returns _
+        and pins_left_out(higher) == 0
+        and left_out(higher) < crowded_out(stricter, mode).size)
+  }
+
+  if plan(player, mode, elsewhere) returns higher and crowded_out(stricter, mode) returns surplus {
+    if not surplus.is_empty()
+        and searched(player, mode, elsewhere) returns found
+        and is_sure_to_win(found, surplus) returns true {
+      prove identical(higher, found)
+      prove pins_left_out(higher) == 0 and left_out(higher) < surplus.size
+    }
+
+    if plan(stricter, mode, elsewhere) returns next
+        and next.under_limit(player.layer_limit) returns lower {
+      keeps_its_rank(next, player.layer_limit)
+      prove is_no_worse(lower, next)
+      prove is_no_worse(higher, lower)
+        or (pins_left_out(higher) == 0 and left_out(higher) < surplus.size)
+    }
+  }
+}
+
+proof fn keeps_its_rank(layout: Layout, layer_limit: LayerLimit) {
+  require layout.layer_count <= layer_limit
+  claim left_out(layout.under_limit(layer_limit)) == left_out(layout)
+  claim pins_left_out(layout.under_limit(layer_limit)) == pins_left_out(layout)
+}
