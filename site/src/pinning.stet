@@ -1,8 +1,10 @@
 // What pinning a job does to its mode.
 import ./fit { may_use }
-import ./game { Job, Mode }
+import ./game { Game, Job, Mode }
 import ./layout { Layout }
-import ./planner { propose, same_search_same_layout }
+import ./planner {
+  habits_from, habits_in, is_proposed, propose, propose_all, same_search_same_layout,
+}
 import ./player { Habit, InputId, Player }
 
 part proofs/pinning
@@ -47,4 +49,39 @@ pub proof fn pin_in_place_moves_nothing(
     prove every it in before.pairings { may_use(before.player, pinned, it.job, it.input) }
     same_search_same_layout(player, mode, elsewhere, pinned)
   }
+}
+
+// Nor does it change any of the game's other modes. `pinned` is the game with the new pin.
+pub proof fn pin_in_place_leaves_every_mode(
+  player: Player,
+  game: Game,
+  pinned: Game,
+  at: Int,
+  job: Job,
+  input: InputId,
+) {
+  require 0 <= at < game.modes.size
+
+  claim if propose_all(player, game) returns before
+      and before[at].pairing_of(job)?.input == input
+      and with_pin(before[at], job, input) returns mode
+      and identical(pinned.modes, game.modes.with_item_at(at, mode))
+      and propose_all(player, pinned) returns after {
+    after[at].mode.pins.get(job) == input
+      and every index, layout in before { plays_the_same(after[index], layout) }
+  }
+
+  if propose_all(player, game) returns before
+      and before[at].pairing_of(job)?.input == input
+      and with_pin(before[at], job, input) returns mode
+      and identical(pinned.modes, game.modes.with_item_at(at, mode))
+      and propose_all(player, pinned) returns after {
+    modes_stay(player, game.modes, pinned.modes, before, after, at, job, input, before.size)
+  }
+}
+
+spec fn plays_the_same(a: Layout, b: Layout) -> Bool {
+  a.pairings == b.pairings
+    and a.layer_count == b.layer_count
+    and identical(a.mode.actions, b.mode.actions)
 }

@@ -13,19 +13,33 @@ part proofs/planner
 pub fn propose_all(player: Player, game: Game) -> List<Layout> {
   claim result.size == game.modes.size
   claim every at, layout in result { is_for(layout, player, game.modes[at]) }
+  claim every at, mode in game.modes { is_proposed(result, at, player, mode) }
   claim every layout in result { wastes_no_input(layout) }
 
-  var layouts = List<Layout>(), elsewhere = List<Habit>()
+  var layouts = List<Layout>()
   for mode in game.modes {
-    layout = propose(player, mode, elsewhere: elsewhere)
-    for pairing in layout.pairings {
-      elsewhere.push(Habit { name: mode.name_of(pairing.job), input: pairing.input })
-    }
-
-    layouts.push(layout)
+    layouts.push(propose(player, mode, elsewhere: habits_from(layouts)))
   }
 
   layouts
+}
+
+// Where each action is in these layouts, by name.
+pub fn habits_from(layouts: [Layout]) -> List<Habit> {
+  layouts.flat_map(layout => habits_in(layout))
+}
+
+pub fn habits_in(layout: Layout) -> List<Habit> {
+  layout.pairings.map(it => Habit { name: layout.mode.name_of(it.job), input: it.input })
+}
+
+// Whether the layout at a position is what's proposed for a mode after the ones before it.
+pub spec fn is_proposed(layouts: [Layout], at: Int, player: Player, mode: Mode) -> Bool {
+  require 0 <= at < layouts.size
+
+  habits_from(layouts[..at]) returns _
+    and propose(player, mode, elsewhere: habits_from(layouts[..at])) returns _
+    and identical(layouts[at], propose(player, mode, elsewhere: habits_from(layouts[..at])))
 }
 
 // Any pin that the search is told of can change its whole answer. So it isn't told of those that

@@ -21,3 +21,51 @@ proof fn hides_the_new_pin(shown: Layout, job: Job, input: InputId) {
     prove identical(told, pinned.pins.entry_list().filter(it => not hidden.has(it.key)))
   }
 }
+
+// The first `count` modes stay as they were, so the next one is told of the same pairings
+// elsewhere.
+proof fn modes_stay(
+  player: Player,
+  modes: [Mode],
+  pinned: [Mode],
+  before: [Layout],
+  after: [Layout],
+  at: Int,
+  job: Job,
+  input: InputId,
+  count: Int,
+) {
+  require modes.size == pinned.size == before.size == after.size
+  require 0 <= at < modes.size and 0 <= count <= modes.size
+  require every index, mode in modes { is_proposed(before, index, player, mode) }
+  require every index, mode in pinned { is_proposed(after, index, player, mode) }
+  require before[at].pairing_of(job)?.input == input
+  require with_pin(before[at], job, input) returns _
+  require identical(pinned, modes.with_item_at(at, with_pin(before[at], job, input)))
+  claim every index in 0..count { plays_the_same(after[index], before[index]) }
+  claim count <= at or after[at].mode.pins.get(job) == input
+
+  if count > 0 {
+    spec last = count - 1
+    modes_stay(player, modes, pinned, before, after, at, job, input, last)
+    prove is_proposed(before, last, player, modes[last])
+    prove is_proposed(after, last, player, pinned[last])
+    same_habits(after[..last], before[..last])
+    if last == at {
+      pin_in_place_moves_nothing(player, modes[at], habits_from(before[..at]), job, input)
+    }
+
+    prove plays_the_same(after[last], before[last])
+  }
+}
+
+proof fn same_habits(a: [Layout], b: [Layout]) {
+  require a.size == b.size and every index, layout in a { plays_the_same(layout, b[index]) }
+  claim if habits_from(a) returns first and habits_from(b) returns second {
+    identical(first, second)
+  }
+
+  if habits_from(a) returns _ and habits_from(b) returns _ {
+    flat_map_same(a, layout => habits_in(layout), b, layout => habits_in(layout))
+  }
+}
