@@ -1,6 +1,6 @@
 // The words of the setup sheet, which are the same on the screen, on paper and in the file.
 import ./game { Combination }
-import ./layout { Layout }
+import ./layout { Layout, Pairing }
 import ./player { InputId }
 import ./reasons { familiarity, why_unplaced }
 import ./rehearsal { layer_after }
@@ -8,11 +8,45 @@ import ./wording { layer_name }
 
 // What to set an input to on a layer, or none if it does nothing there.
 pub fn setting(layout: Layout, layer: Int, input: InputId) -> Text? {
+  require 0 <= layer < layout.layer_count
+  claim match pairing_at(layout, layer, input) {
+    some(pairing) => result is some(words) and words == words_for(layout, pairing, layer)
+    none => result is none
+  }
+
   job = try layout.job_at(layer, input)
   action = try layout.mode.action(job)
   if job == :next_layer { return "Go to {layer_name(layer_after(layout, layer))}" }
   if layout.is_toggle(job) { return "{action.name} (toggle)" }
   if action.gesture == :hold { "{action.name} (hold)" } else { action.name }
+}
+
+spec fn pairing_at(layout: Layout, layer: Int, input: InputId) -> Pairing? {
+  layout.pairings.first_where(it => it.input == input and it.layers.has(layer))
+}
+
+// What the sheet has to say, from what he entered. This shares no helper with the code.
+spec fn words_for(layout: Layout, pairing: Pairing, layer: Int) -> [u8] {
+  match pairing.job {
+    :pause => "Pause"
+    :next_layer if layer == layout.layer_count - 1 => "Go to Main layer"
+    :next_layer => "Go to Layer {layer + 2}"
+    :action(id) => {
+      action = layout.mode.actions.get(id) else return ""
+      if action.gesture != :hold { return action.name }
+      can_hold = layout.player.inputs.get(pairing.input)?.can_hold == true
+      if can_hold { "{action.name} (hold)" } else { "{action.name} (toggle)" }
+    }
+  }
+}
+
+// The inputs that get a row on the screen and on paper, which are all those that do something.
+pub fn used_inputs(layout: Layout) -> List<InputId> {
+  claim every input: InputId {
+    result.has(input) == any it in layout.pairings { it.input == input }
+  }
+
+  layout.player.inputs.keys().filter(id => layout.pairings.any(it => it.input == id))
 }
 
 pub data Notes { heading: Text, lines: List<Text> }
@@ -55,23 +89,69 @@ pub const legend =
   "A toggle turns on with one press and off with the next. A layer stays on until you change it."
 
 pub fn sheet_text(game_name: Str, layouts: [Layout]) -> Text {
+  claim result
+    == "Setup sheet for {game_name}\n{legend}\n".bytes
+      + layouts.flat_map(layout => mode_text(layout).bytes)
+
   var text = "Setup sheet for {game_name}\n{legend}\n"
-  for layout in layouts {
-    text.add("\n== {layout.mode.name} ==\n")
-    for layer in 0..layout.layer_count { text.add(layer_notes(layout, layer).as_text()) }
-    for notes in notes_for(layout) { text.add(notes.as_text()) }
+  for layout in layouts { text.add(mode_text(layout)) }
+
+  text
+}
+
+fn mode_text(layout: Layout) -> Text {
+  claim result
+    == "\n== {layout.mode.name} ==\n".bytes
+      + range_list(0, layout.layer_count).flat_map(layer => written_layer(layout, layer))
+      + notes_for(layout).flat_map(notes => written_notes(notes))
+
+  var text = "\n== {layout.mode.name} ==\n"
+  for layer in 0..layout.layer_count { text.add(layer_text(layout, layer)) }
+  for notes in notes_for(layout) { text.add(notes.as_text()) }
+
+  text
+}
+
+fn layer_text(layout: Layout, layer: Int) -> Text {
+  require 0 <= layer < layout.layer_count
+  claim result == written_layer(layout, layer)
+
+  var text = "\n{layer_name(layer)}\n"
+  for id in layout.player.inputs.keys() {
+    words = setting(layout, layer, id) else continue
+    text.add("  {layout.player.input_name(id)}: {words}\n")
   }
 
   text
 }
 
-fn layer_notes(layout: Layout, layer: Int) -> Notes {
-  var lines = List<Text>()
-  for id, input in layout.player.inputs {
-    if setting(layout, layer, id) is some(job) { lines.push("{input.name}: {job}") }
-  }
+fn Notes.as_text(self) -> Text {
+  claim result == written_notes(self)
 
-  Notes { heading: layer_name(layer), lines }
+  var text = "\n{@heading}\n"
+  for line in @lines { text.add("  {line}\n") }
+
+  text
 }
 
-fn Notes.as_text(self) -> Text { "\n{@heading}\n{@lines.map(line => "  {line}\n").join("")}" }
+// In the file, a layer has a line for each input that does something on it, and no other lines.
+spec fn written_layer(layout: Layout, layer: Int) -> [u8] {
+  "\n".bytes
+    + title_of_layer(layer)
+    + "\n".bytes
+    + layout.player.inputs.keys().flat_map(input => written_setting(layout, layer, input))
+}
+
+spec fn title_of_layer(layer: Int) -> [u8] {
+  if layer == 0 { "Main layer" } else { "Layer {layer + 1}" }
+}
+
+spec fn written_setting(layout: Layout, layer: Int, id: InputId) -> [u8] {
+  pairing = pairing_at(layout, layer, id) else return ""
+  input = layout.player.inputs.get(id) else return ""
+  "  {input.name}: ".bytes + words_for(layout, pairing, layer) + "\n".bytes
+}
+
+spec fn written_notes(notes: Notes) -> [u8] {
+  "\n{notes.heading}\n".bytes + notes.lines.flat_map(line => "  {line}\n".bytes)
+}

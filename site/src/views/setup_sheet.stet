@@ -5,7 +5,7 @@ import icons { Icon }
 import extra/data_table { Column, column }
 import ../layout { Layout }
 import ../player { InputId }
-import ../sheet { legend, notes_for, setting, sheet_text }
+import ../sheet { legend, notes_for, setting, sheet_text, used_inputs }
 import ../state
 import ../wording { layer_name }
 import ./chips { InputChip }
@@ -55,8 +55,7 @@ fn columns_of(layout: Layout) -> List<Column> {
 }
 
 view Settings(layout: Layout) {
-  live used = layout.player.inputs.filter((id, _) => layout.pairings.any(it => it.input == id))
-  live rows = @used.map((id, input) => Row { id: Int(id), name: input.name })
+  live rows = used_inputs(layout).map(id => Row { id: Int(id), name: layout.player.input_name(id) })
   live table = data_table.table(@rows, row => "{row.id}", columns_of(layout), query: all_rows)
 
   <data_table.Table
