@@ -237,6 +237,16 @@ pub fn Layout.is_toggle(self, job: Job) -> Bool {
 
 // The first layer on which he can perform a combination. It's none if an action has no input.
 pub fn Layout.layer_for(self, combination: Combination) -> Int? {
+  claim if result is some(layer) {
+    0 <= layer < @layer_count and every id in combination.actions {
+      @pairing_of(:action(id)) is some(it) and @job_at(layer, it.input) == Job.action(id)
+    }
+  }
+
+  claim if result is none and @layer_count > 0 and @mode.combinations.has(combination) {
+    any id in combination.actions { @pairing_of(:action(id)) is none }
+  }
+
   if combination.jobs().any(job => @pairing_of(job) is none) { return none }
   first_whole_layer(@pairings, combination, @layer_count)
 }

@@ -1,5 +1,5 @@
 // The words of the setup sheet, which are the same on the screen, on paper and in the file.
-import ./game { Combination }
+import ./game { ActionId, Combination }
 import ./layout { Layout, Pairing }
 import ./player { InputId }
 import ./reasons { familiarity, why_unplaced }
@@ -52,6 +52,17 @@ pub fn used_inputs(layout: Layout) -> List<InputId> {
 pub data Notes { heading: Text, lines: List<Text> }
 
 pub fn notes_for(layout: Layout) -> List<Notes> {
+  // Each unplaced action has a line that begins with its name, and nothing else is called unplaced.
+  claim lines_under(result, "Unplaced").size == layout.unplaced().size
+  claim every at, job in layout.unplaced() {
+    "{layout.mode.name_of(job)}: ".bytes.is_prefix_of(lines_under(result, "Unplaced")[at].bytes)
+  }
+
+  claim lines_under(result, "Needed together").size == layout.mode.combinations.size
+  claim every at, combination in layout.mode.combinations {
+    lines_under(result, "Needed together")[at] == combination_line(layout, combination)
+  }
+
   unplaced = layout.unplaced().map(job => "{layout.mode.name_of(job)}: {why_unplaced(layout, job)}")
   together = layout.mode.combinations.map(it => combination_line(layout, it))
   notes = [
@@ -62,7 +73,15 @@ pub fn notes_for(layout: Layout) -> List<Notes> {
   notes.filter(it => not it.lines.is_empty())
 }
 
+spec fn lines_under(notes: [Notes], heading: Str) -> [Text] {
+  found = notes.first_where(it => it.heading == heading) else return []
+  found.lines
+}
+
+// The actions, then their inputs in the same order, and then a layer on which they all work.
 fn combination_line(layout: Layout, combination: Combination) -> Text {
+  claim result == written_combination(layout, combination)
+
   title = layout.mode.title_of(combination)
   layer = layout.layer_for(combination) else return "{title}: incomplete"
   pairings = combination.jobs().filter_map(job => layout.pairing_of(job))
@@ -154,4 +173,22 @@ spec fn written_setting(layout: Layout, layer: Int, id: InputId) -> [u8] {
 
 spec fn written_notes(notes: Notes) -> [u8] {
   "\n{notes.heading}\n".bytes + notes.lines.flat_map(line => "  {line}\n".bytes)
+}
+
+spec fn written_combination(layout: Layout, combination: Combination) -> [u8] {
+  title = combination.actions.map(id => layout.mode.name_of(:action(id))).join(" + ")
+  layer = layout.layer_for(combination) else return title + ": incomplete".bytes
+  inputs = combination.actions.map(id => input_name_for(layout, id)).join(" + ")
+  place = if layout.layer_count == 1 {
+    "".bytes
+  } else {
+    " (".bytes + title_of_layer(layer) + ")".bytes
+  }
+
+  title + ": ".bytes + inputs + place
+}
+
+spec fn input_name_for(layout: Layout, id: ActionId) -> Text {
+  pairing = layout.pairing_of(:action(id)) else return ""
+  layout.player.input_name(pairing.input)
 }

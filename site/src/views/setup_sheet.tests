@@ -1,4 +1,7 @@
-import test_tabs { css, open_tab }
+import random
+import test_tabs { BrowserTab, css, open_tab }
+import ../fixtures { ordinary_mode, random_ordinary_mode }
+import ./visits { open_game }
 
 with test_tabs
 
@@ -27,4 +30,44 @@ test "the open game's sheet lists what's unplaced, on the screen and in the file
   tab.click("Save as text")
   expect tab.downloads() is [file] and file.name == "Switchback Rally setup.txt"
   expect tab.downloads()[0].body.contains("Unplaced\n  Boost: ")
+}
+
+// Copies out the one mode on the screen, in the form that the file has.
+fn copied_from_screen(tab: BrowserTab) -> Text {
+  layers = tab.texts(css(".mode th"))[1..]
+  rows = tab.texts(css(".mode td")).chunks(layers.size + 1).list()
+  var text = "\n== {tab.texts(css(".mode h3")).join("")} ==\n"
+  for at, layer in layers {
+    text.add("\n{layer}\n")
+    for row in rows { text.add("  {row[0]}: {row[at + 1]}\n") }
+  }
+
+  for at, heading in tab.texts(css(".mode h4")) {
+    text.add("\n{heading}\n")
+    for line in tab.texts(css(".notes ul:nth-of-type({at + 1}) li")) { text.add("  {line}\n") }
+  }
+
+  text
+}
+
+// The file's words are proved, and no claim can say what a view draws.
+test "the screen says just what the file does" {
+  set_time_limit(120s)
+  var rng = random.new(each(0..12))
+  tab = open_game(random_ordinary_mode(edit rng), layer_limit: 1 + rng.below(4))
+  tab.click("Setup sheet")
+  tab.click("Save as text")
+  expect tab.downloads()[0].body
+    == "Setup sheet for Test\n{legend}\n{copied_from_screen(tab)}".bytes
+}
+
+test "ticking \"Keep it on every layer\" puts a crowded game's Back on every layer of the sheet" {
+  actions = "Move, Attack, Jump, Aim, Use, Sprint, Crouch, Dodge, Reload, Melee, Back"
+  tab = open_game(ordinary_mode(actions, []), layer_limit: 2)
+  for button in ["The game", "Edit Back", "Keep it on every layer", "Save", "Setup sheet"] {
+    tab.click(button)
+  }
+
+  expect tab.texts(css(".mode th")) == ["Input", "Main layer", "Layer 2"]
+  expect tab.texts(css(".mode td")).chunks(3).list().any(row => row is [_, "Back", "Back"])
 }
