@@ -1,0 +1,85 @@
+// Finds the best answer by trying every one. It's written from the brief, and on purpose shares no
+// code with the planner or with Layout.
+import ./game { ActionId, Mode }
+import ./player { InputId, Player }
+
+// `kept` counts those of the placed actions that are kept on every layer, which matter most.
+pub data Outcome { kept: Int, placed: Int, layer_count: Int }
+
+data Placement { action: ActionId, input: InputId }
+
+// One number of layers, with the inputs that Pause and Next layer leave over.
+data Trial { player: Player, mode: Mode, layer_count: Int, inputs: List<InputId> }
+
+// The most that can be placed within his limit, and the fewest layers that hold that much.
+pub fn best_outcome(player: Player, mode: Mode) -> Outcome {
+  var best = Outcome { kept: -1, placed: -1, layer_count: 0 }
+  ids = player.inputs.keys()
+  switches = ids.filter(id => player.inputs[id].source != :joystick)
+  for layer_count in 1..=player.layer_limit {
+    for at, pause in switches {
+      // Swapping the inputs of Pause and Next layer leaves the same ones over.
+      for next in switches[at..].filter(it => (it == pause) == (layer_count == 1)) {
+        inputs = ids.filter(id => id != pause and id != next)
+        Trial { player, mode, layer_count, inputs }.improve(edit best, [], mode.actions.keys())
+      }
+    }
+  }
+
+  best
+}
+
+// Tries each input for the first of `rest`, and then leaving it out.
+fn Trial.improve(self, edit best: Outcome, placed: [Placement], rest: [ActionId]) {
+  at_most = placed.map(it => it.action) + rest
+  kept = at_most.count(id => @mode.actions[id].is_on_every_layer)
+  if (kept, at_most.size) <= (best.kept, best.placed) { return }
+  action = rest.first() else {
+    best = Outcome { kept, placed: placed.size, layer_count: @layer_count }
+    return
+  }
+
+  for input in @inputs {
+    added = Placement { action, input }
+    if not @suits(added) or placed.any(other => @clash(added, other)) { continue }
+    if @can_layer(placed + [added]) { @improve(edit best, placed + [added], rest[1..]) }
+  }
+
+  @improve(edit best, placed, rest[1..])
+}
+
+fn Trial.suits(self, placement: Placement) -> Bool {
+  action = @mode.actions[placement.action]
+  input = @player.inputs[placement.input]
+  (action.gesture == :steer) == (input.source == :joystick)
+    and (action.gesture != :hold or input.can_hold or action.may_toggle)
+}
+
+fn Trial.clash(self, a: Placement, b: Placement) -> Bool {
+  is_together = @mode.combinations.any(it => it.actions.has(a.action) and it.actions.has(b.action))
+  if a.input == b.input {
+    is_together or [a, b].any(it => @mode.actions[it.action].is_on_every_layer)
+  } else {
+    is_together and not (@player.pairs.has((a.input, b.input)) or @player.pairs.has((b.input, a.input)))
+  }
+}
+
+// Whether each combination, and each action, can be given a layer.
+fn Trial.can_layer(self, placed: [Placement]) -> Bool {
+  if placed.any(a => placed.count(b => b.input == a.input) > @layer_count) { return false }
+  together = @mode.combinations.map(it => placed.filter(one => it.actions.has(one.action)))
+  alone = placed.map(one => placed.filter(other => other == one))
+  can_add(together + alone, List.filled(@layer_count, List<Placement>()))
+}
+
+fn can_add(groups: [List<Placement>], layers: [List<Placement>]) -> Bool {
+  group = groups.first() else return true
+  for at, layer in layers {
+    if group.any(a => layer.any(b => a.input == b.input and a.action != b.action)) { continue }
+    var grown: List<List<Placement>> = copy layers
+    grown[at].extend(group)
+    if can_add(groups[1..], grown) { return true }
+  }
+
+  false
+}
