@@ -60,7 +60,8 @@ fn Trial.clash(self, a: Placement, b: Placement) -> Bool {
   if a.input == b.input {
     is_together or [a, b].any(it => @mode.actions[it.action].is_on_every_layer)
   } else {
-    is_together and not (@player.pairs.has((a.input, b.input)) or @player.pairs.has((b.input, a.input)))
+    is_together
+      and not (@player.pairs.has((a.input, b.input)) or @player.pairs.has((b.input, a.input)))
   }
 }
 

@@ -65,17 +65,31 @@ pub fn Mode.action(self, job: Job) -> Action? {
   }
 }
 
-pub fn Mode.name_of(self, job: Job) -> Text { @action(job)?.name else "a removed action" }
+pub fn Mode.name_of(self, job: Job) -> Text {
+  claim job != :pause or result == "Pause"
+  claim if job is :action(id) and @actions.get(id) is some(action) { result == action.name }
+
+  @action(job)?.name else "a removed action"
+}
 
 pub fn Mode.title_of(self, combination: Combination) -> Text {
   combination.jobs().map(job => @name_of(job)).join(" + ")
 }
 
 pub fn Mode.needs_together(self, a: Job, b: Job) -> Bool {
+  claim result
+    == (a is :action(first) and b is :action(second) and are_together(@combinations, first, second))
+
   a != b and @combinations.any(combination => combination.has(a) and combination.has(b))
 }
 
+spec fn are_together(combinations: [Combination], a: ActionId, b: ActionId) -> Bool {
+  a != b and any it in combinations { it.actions.has(a) and it.actions.has(b) }
+}
+
 pub fn Mode.add_action(edit self, action: Action) -> ActionId {
+  claim not (old @actions).has(result)
+
   id = ActionId(unused_number(@actions.keys().map(taken => Int(taken))))
   @actions[id] = action
   id
@@ -83,6 +97,13 @@ pub fn Mode.add_action(edit self, action: Action) -> ActionId {
 
 // The others in its combinations are still needed together.
 pub fn Mode.remove_action(edit self, id: ActionId) {
+  claim every a: ActionId {
+    every b: ActionId {
+      are_together(@combinations, a, b)
+        == (a != id and b != id and are_together(old @combinations, a, b))
+    }
+  }
+
   @actions.retain((other, _) => other != id)
   @unpin(:action(id))
   for combination in replace(edit @combinations, []) {
@@ -96,6 +117,13 @@ pub fn Mode.find_combination(self, actions: [ActionId]) -> Int? {
 
 // Does nothing if there's only one action, or if the mode already has this combination.
 pub fn Mode.add_combination(edit self, actions: [ActionId]) {
+  claim every a: ActionId {
+    every b: ActionId {
+      are_together(@combinations, a, b)
+        == (are_together(old @combinations, a, b) or (a != b and actions.has(a) and actions.has(b)))
+    }
+  }
+
   if actions.size < 2 or @find_combination(actions) is not none { return }
   @combinations.push(Combination { actions })
 }

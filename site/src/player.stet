@@ -67,12 +67,22 @@ pub fn Player.add_input(edit self, input: Input) -> InputId {
 }
 
 pub fn Player.remove_input(edit self, id: InputId) {
+  claim every a: InputId {
+    every b: InputId {
+      @can_combine(a, b) == (a != id and b != id and old @can_combine(a, b))
+    }
+  }
+
   @inputs.retain((other, _) => other != id)
   @pairs.retain(pair => pair.0 != id and pair.1 != id)
   @habits.retain(habit => habit.input != id)
 }
 
-pub fn Player.input_name(self, id: InputId) -> Text { @inputs.get(id)?.name else "a removed input" }
+pub fn Player.input_name(self, id: InputId) -> Text {
+  claim if @inputs.get(id) is some(input) { result == input.name }
+
+  @inputs.get(id)?.name else "a removed input"
+}
 
 pub fn usual_input(habits: [Habit], name: Str) -> InputId? {
   habits.first_where(habit => is_same_name(habit.name, name))?.input
