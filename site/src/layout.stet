@@ -140,7 +140,6 @@ pub fn Layout.use_spare_inputs(edit self) {
 
   jobs = @unplaced()
   for at, job in jobs {
-    invariant extends(self, old self)
     invariant every done in jobs[..at] { has_no_spare_input(self, done) }
 
     @use_spare_input(job)

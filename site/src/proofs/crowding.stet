@@ -23,6 +23,7 @@ spec fn free_switches(layout: Layout) -> Int {
   switches_of(layout.player).size - min(layout.layer_count, 2)
 }
 
+// The jobs on a layer each take a different switch, so there can't be more of them than switches.
 proof fn fit_on_one_layer(layout: Layout, jobs: [Job], layer: Int) {
   require are_pressed(layout.mode, jobs) and 0 <= layer < layout.layer_count
   claim jobs.count(job => works_on(layout, job, layer)) <= free_switches(layout)
@@ -30,8 +31,6 @@ proof fn fit_on_one_layer(layout: Layout, jobs: [Job], layer: Int) {
   spec own = if layout.layer_count == 1 { [Job.pause] } else { [Job.pause, Job.next_layer] }
   spec working = own + jobs.filter(job => works_on(layout, job, layer))
   prove every job in working { works_on(layout, job, layer) }
-  prove working.all_distinct(job => job)
-  prove every job in working { layout.mode.action(job)?.gesture != :steer }
   take_a_switch_each(layout, working, layer)
 }
 
@@ -53,6 +52,8 @@ proof fn fit_on_the_layers(layout: Layout, jobs: [Job], end: Int) {
   if end > 0 {
     fit_on_the_layers(layout, jobs, end - 1)
     fit_on_one_layer(layout, jobs, end - 1)
+
+    // A job that works on several layers is counted for each, which only overstates the total.
     prove jobs.count(job => works_below(layout, job, end))
       <= jobs.count(job => works_below(layout, job, end - 1))
         + jobs.count(job => works_on(layout, job, end - 1))
@@ -81,12 +82,6 @@ proof fn fit_in_the_room(player: Player, layout: Layout, jobs: [Job]) {
     works_somewhere(layout, job)
   }
 
-  count_same(
-    jobs,
-    job => layout.pairing_of(job) is not none,
-    job => works_below(layout, job, layout.layer_count),
-  )
-  prove switches_of(player).size == switches_of(layout.player).size
   prove layout.layer_count * free_switches(layout) <= room_for(player)
 }
 

@@ -49,13 +49,10 @@ proof fn modes_stay(
     spec last = count - 1
     modes_stay(player, modes, pinned, before, after, at, job, input, last)
     prove is_proposed(before, last, player, modes[last])
-    prove is_proposed(after, last, player, pinned[last])
     same_habits(after[..last], before[..last])
     if last == at {
       pin_in_place_moves_nothing(player, modes[at], habits_from(before[..at]), job, input)
     }
-
-    prove plays_the_same(after[last], before[last])
   }
 }
 

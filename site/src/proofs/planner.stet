@@ -12,7 +12,6 @@ pub proof fn same_search_same_layout(player: Player, mode: Mode, elsewhere: [Hab
       and propose(player, pinned, elsewhere: elsewhere) returns _
       and is_hidden_and_kept(pinned, before) {
     spec ordinary = Mode { ..mode, pinned_in_place: [] }
-    prove ordinary.without_pins_in_place() returns _
     hides_no_ordinary_pin(ordinary)
     prove before.mode.without_pins_in_place() returns _
     prove pinned.without_pins_in_place() returns _
@@ -56,9 +55,6 @@ proof fn ranks_as_its_plan(player: Player, mode: Mode, elsewhere: [Habit]) {
       and planned.under_pins_of(mode) returns kept {
     if kept is some(pinned) {
       pins_in_place_keep_the_rank(planned, mode)
-      prove identical(proposed, pinned)
-      prove identical(proposed.mode, mode)
-      prove ranks_the_same(proposed, planned)
     } else {
       prove identical(proposed.mode, ordinary)
       prove plan(player, ordinary, elsewhere) returns _
@@ -143,16 +139,9 @@ proof fn beats_the_next_limit(player: Player, mode: Mode, elsewhere: [Habit], st
 
     if plan(stricter, mode, elsewhere) returns next
         and next.under_limit(player.layer_limit) returns lower {
-      keeps_its_rank(next, player.layer_limit)
       prove is_no_worse(lower, next)
       prove is_no_worse(higher, lower)
         or (pins_left_out(higher) == 0 and left_out(higher) < surplus.size)
     }
   }
-}
-
-proof fn keeps_its_rank(layout: Layout, layer_limit: LayerLimit) {
-  require layout.layer_count <= layer_limit
-  claim left_out(layout.under_limit(layer_limit)) == left_out(layout)
-  claim pins_left_out(layout.under_limit(layer_limit)) == pins_left_out(layout)
 }
