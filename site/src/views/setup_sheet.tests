@@ -62,7 +62,7 @@ test "the screen says just what the file does" {
 }
 
 test "ticking \"Keep it on every layer\" puts a crowded game's Back on every layer of the sheet" {
-  actions = "Move, Attack, Jump, Aim, Use, Sprint, Crouch, Dodge, Reload, Melee, Back"
+  actions = "Move, Attack, Jump, Aim, Use, Sprint, Crouch, Dodge, Reload, Melee, Swap weapon, Back"
   tab = open_game(ordinary_mode(actions, []), layer_limit: 2)
   for button in ["The game", "Edit Back", "Keep it on every layer", "Save", "Setup sheet"] {
     tab.click(button)
