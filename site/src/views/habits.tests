@@ -1,4 +1,7 @@
 import test_tabs { css, open_tab, role }
+import ../fixtures { mode_of }
+import ../game { Action }
+import ./visits { open_game }
 
 with test_tabs
 
@@ -41,4 +44,14 @@ test "a proposal that's made the usual one carries over to another game" {
   tab.type("Game", "Switchback Rally")
   tab.click("Menus")
   expect tab.attribute("Choose an input for Next page", "aria-description") == "Side sip"
+}
+
+test "an action that feels like another stays where it is when both are made usual" {
+  dodge = Action { name: "Dodge", frequency: :constantly, feels_like: "Jump" }
+  tab = open_game(mode_of([dodge, Action { name: "Jump" }]))
+  inputs: List<Text> = ["Soft sip", "Soft puff", "Side puff"]
+  expect tab.texts(css(".jobs .input-chip")) == inputs
+  tab.click("Make this my usual")
+  expect tab.texts(css(".jobs .input-chip")) == inputs
+  expect tab.texts(css(".figures dd"))[1] == "3 of 3" and tab.is_disabled("Make this my usual")
 }
