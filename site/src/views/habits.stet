@@ -2,10 +2,10 @@
 import icons { Icon }
 import unicode
 import widgets/toasts
+import ../adopting { adopted, missing_habits }
 import ../game { next_layer, pause }
 import ../names { free_names, name_problem }
 import ../player { Habit, InputId }
-import ../reasons { familiarity }
 import ../samples { common_actions }
 import ../state
 import ./chips { InputChip }
@@ -92,18 +92,15 @@ view HabitDialog(habit: Habit?, on.close) {
 
 // Turns the open mode's pairings into habits, which saves typing them in.
 pub view AdoptButton() {
-  live unfamiliar = state.layout.pairings.filter(it => familiarity(state.layout, it) != :usual)
+  live missing = missing_habits(state.layout).size
 
   fn adopt() {
-    habits = @unfamiliar.map(it => Habit { name: state.mode.name_of(it.job), input: it.input })
-    state.change_player(player => for habit in habits { player.set_habit(habit.name, habit.input) })
-    toasts.show(
-      "Saved {habits.size.with_noun("habit", "habits")} to your usual setup.",
-      kind: :success,
-    )
+    (count, player) = (@missing, adopted(state.layout))
+    state.change_player(it => it = copy player)
+    toasts.show("Saved {count.with_noun("habit", "habits")} to your usual setup.", kind: :success)
   }
 
-  <button disabled={@unfamiliar.is_empty()} on.click={adopt()}>
+  <button disabled={@missing == 0} on.click={adopt()}>
     <Icon name={icons.heart}/>"Make this my usual"
   </button>
 }
