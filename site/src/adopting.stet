@@ -1,12 +1,23 @@
 // Turns a layout's pairings into the player's habits.
-import ./layout { Layout }
-import ./player { Habit, Player }
+import ./layout { Layout, Pairing }
+import ./names { is_same_name }
+import ./player { Habit, Player, usual_input }
 import ./reasons { familiarity }
 
 // The habits that he lacks, if this layout is to be his usual one.
 pub fn missing_habits(layout: Layout) -> List<Habit> {
-  unfamiliar = layout.pairings.filter(it => familiarity(layout, it) != :usual)
-  unfamiliar.map(it => Habit { name: layout.mode.name_of(it.job), input: it.input })
+  lacking = layout.pairings.filter(it => needs_a_habit(layout, it))
+  lacking.map(it => Habit { name: layout.mode.name_of(it.job), input: it.input })
+}
+
+// An action that only feels like a habit needs one of its own if that habit is about to move.
+fn needs_a_habit(layout: Layout, pairing: Pairing) -> Bool {
+  if familiarity(layout, pairing) != :usual { return true }
+  action = layout.mode.action(pairing.job) else panic("the job comes from this layout")
+  usual_input(layout.player.habits, action.name) is none and layout.pairings.any(other => {
+    is_same_name(layout.mode.name_of(other.job), action.feels_like)
+      and familiarity(layout, other) != :usual
+  })
 }
 
 pub fn adopted(layout: Layout) -> Player {
