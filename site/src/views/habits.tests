@@ -1,5 +1,5 @@
 import test_tabs { css, open_tab, role }
-import ../fixtures { mode_of }
+import ../fixtures { mode_of, ordinary_mode }
 import ../game { Action }
 import ./visits { open_game }
 
@@ -54,4 +54,22 @@ test "an action that feels like another stays where it is when both are made usu
   tab.click("Make this my usual")
   expect tab.texts(css(".jobs .input-chip")) == inputs
   expect tab.texts(css(".figures dd"))[1] == "3 of 3" and tab.is_disabled("Make this my usual")
+}
+
+// New habits start a new search, which now and then ends somewhere else.
+test "if making a proposal usual changes it, he's told what moved" {
+  mode = ordinary_mode(
+    "Move, Map, Crouch, Dodge, Heal, Grenade, Melee, Swap weapon, Reload, Aim, Torch, Jump",
+    [
+      "Move + Crouch + Torch",
+      "Move + Torch",
+      "Move + Dodge + Map",
+      "Move + Map + Grenade",
+      "Move + Grenade",
+    ],
+  )
+  tab = open_game(mode, layer_limit: 2)
+  tab.click("Make this my usual")
+  expect tab.texts(css(".unplaced li strong")) == ["Heal."]
+  expect tab.is_visible("Aim moved to Hard sip (Layer 2). Heal is now unplaced.")
 }

@@ -129,3 +129,13 @@ test "two pins on one input get a second layer, even if that places no more in a
   expect tab.texts(css(".unplaced li strong")) == ["Ride."]
   expect tab.texts(css(".figures dd"))[2] == "2"
 }
+
+test "a move says when it sends another action to a later layer" {
+  tab = open_tab("/")
+  for button in ["Choose an input for Attack", "Pin to Soft sip"] { tab.click(button) }
+
+  expect tab.texts(css(".jobs small"))[2] == "Layer 2 · As usual"
+  expect tab.is_visible(
+    "Jump moved to Layer 2. Sneak moved to Main layer. Heal moved to Soft puff."
+  )
+}
