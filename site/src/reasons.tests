@@ -1,5 +1,10 @@
-import ./fixtures { head, job, lip, mode_of, puff, sip, small_player, stick, taps }
+import random
+import ./fixtures {
+  head, job, lip, mode_of, puff, random_ordinary_mode, sip, small_player, stick, taps,
+}
+import ./pinning { with_pin }
 import ./planner { propose }
+import ./samples { sample_player }
 
 fn reasons(player: Player, mode: Mode) -> List<Text> {
   layout = propose(player, mode)
@@ -68,4 +73,29 @@ test "a pin's side effects are told" {
   mode.pins[job(1)] = puff
   expect side_effects(before, propose(small_player(), mode), job(1))
     == ["Pause moved to Sip.", "Fire is now unplaced."]
+}
+
+// How he performs a job: so many presses of Next layer, and then an input.
+fn way_to(layout: Layout, wanted: Job) -> (Int, InputId)? {
+  for layer in 0..layout.layer_count {
+    for input, _ in layout.player.inputs {
+      if layout.job_at(layer, input) == wanted { return (layer, input) }
+    }
+  }
+
+  none
+}
+
+test "the side effects name just the other actions that he can't perform as he did" {
+  set_time_limit(120s)
+  var rng = random.new(each(0..60))
+  mode = random_ordinary_mode(edit rng)
+  before = propose(sample_player(), mode)
+  moved = job(2 + rng.below(mode.actions.size - 1))
+  after = propose(sample_player(), with_pin(before, moved, InputId(2 + rng.below(7))))
+  sentences = side_effects(before, after, moved)
+  for other in mode.jobs().filter(it => it != moved) {
+    is_told = sentences.any(it => it.starts_with("{mode.name_of(other)} "))
+    expect is_told == (way_to(before, other) is some(way) and way_to(after, other) != way)
+  }
 }
