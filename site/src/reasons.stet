@@ -4,7 +4,7 @@ import ./game { Action, Job, Mode }
 import ./layout { Layout, Pairing }
 import ./needs { habit_for }
 import ./player { InputId, Player }
-import ./wording { listed }
+import ./wording { layer_name, listed }
 
 pub type Familiarity = usual | moved_from(InputId) | no_habit
 
@@ -110,17 +110,29 @@ pub fn stranded_by(player: Player, mode: Mode, job: Job, input: InputId) -> List
   partners.filter(partner => not combinable.any(other => may_use(player, mode, partner, other)))
 }
 
-// Tells what else a change to one job's pin did, in sentences.
-pub fn side_effects(before: Layout, after: Layout, job: Job) -> List<Text> {
+// Tells what a change did to the pairings, in sentences. `except` is a job that he moved himself.
+pub fn side_effects(before: Layout, after: Layout, except: Job? = none) -> List<Text> {
   var sentences = List<Text>()
   for was in before.pairings {
     name = before.mode.name_of(was.job)
     if after.unplaced().has(was.job) {
       sentences.push("{name} is now unplaced.")
-    } else if was.job != job and after.pairing_of(was.job) is some(now) and now.input != was.input {
-      sentences.push("{name} moved to {after.player.input_name(now.input)}.")
+    } else if was.job != except and new_place(was, after) is some(place) {
+      sentences.push("{name} moved to {place}.")
     }
   }
 
   sentences
+}
+
+// A job's new input, the new layer that he first finds it on, or both.
+fn new_place(was: Pairing, after: Layout) -> Text? {
+  now = try after.pairing_of(was.job)
+  (input, layer) = (after.player.input_name(now.input), layer_name(try now.layers.min()))
+  match (now.input != was.input, now.layers.min() != was.layers.min()) {
+    (true, true) => "{input} ({layer})"
+    (true, false) => input
+    (false, true) => layer
+    (false, false) => none
+  }
 }

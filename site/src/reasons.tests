@@ -69,9 +69,10 @@ test "a pin's side effects are told" {
   var mode = mode_of(taps(["Aim", "Fire"]), together: [[1, 2]])
   before = propose(small_player(), mode)
   mode.pins[job(1)] = head
-  expect side_effects(before, propose(small_player(), mode), job(1)) == ["Fire moved to Sip."]
+  expect side_effects(before, propose(small_player(), mode), except: job(1))
+    == ["Fire moved to Sip."]
   mode.pins[job(1)] = puff
-  expect side_effects(before, propose(small_player(), mode), job(1))
+  expect side_effects(before, propose(small_player(), mode), except: job(1))
     == ["Pause moved to Sip.", "Fire is now unplaced."]
 }
 
@@ -93,7 +94,7 @@ test "the side effects name just the other actions that he can't perform as he d
   before = propose(sample_player(), mode)
   moved = job(2 + rng.below(mode.actions.size - 1))
   after = propose(sample_player(), with_pin(before, moved, InputId(2 + rng.below(7))))
-  sentences = side_effects(before, after, moved)
+  sentences = side_effects(before, after, except: moved)
   for other in mode.jobs().filter(it => it != moved) {
     is_told = sentences.any(it => it.starts_with("{mode.name_of(other)} "))
     expect is_told == (way_to(before, other) is some(way) and way_to(after, other) != way)

@@ -10,6 +10,7 @@ import ../samples { common_actions }
 import ../state
 import ./chips { InputChip }
 import ./editing { AddButton, EditDialog, OneOf, SuggestedNameField }
+import ./pins { tell_what_moved }
 
 const likely_names = common_actions + [pause.name, next_layer.name]
 
@@ -95,9 +96,12 @@ pub view AdoptButton() {
   live missing = missing_habits(state.layout).size
 
   fn adopt() {
-    (count, player) = (@missing, adopted(state.layout))
-    state.change_player(it => it = copy player)
+    (count, before) = (@missing, copy state.layout)
+    state.change_player(it => it = adopted(before))
     toasts.show("Saved {count.with_noun("habit", "habits")} to your usual setup.", kind: :success)
+
+    // New habits start a new search, which now and then ends somewhere else.
+    tell_what_moved(before)
   }
 
   <button disabled={@missing == 0} on.click={adopt()}>

@@ -56,7 +56,6 @@ test "an action that feels like another stays where it is when both are made usu
   expect tab.texts(css(".figures dd"))[1] == "3 of 3" and tab.is_disabled("Make this my usual")
 }
 
-// New habits start a new search, which now and then ends somewhere else.
 test "if making a proposal usual changes it, he's told what moved" {
   mode = ordinary_mode(
     "Move, Map, Crouch, Dodge, Heal, Grenade, Melee, Swap weapon, Reload, Aim, Torch, Jump",

@@ -4,6 +4,7 @@ import widgets/dialog
 import widgets/toasts
 import ../fit { fit_of }
 import ../game { Job }
+import ../layout { Layout }
 import ../needs { habit_for }
 import ../pinning { with_pin }
 import ../player { InputId }
@@ -20,7 +21,11 @@ fn set_pin(job: Job, input: InputId?) {
     mode.unpin(job)
   })
 
-  effects = side_effects(before, state.layout, job)
+  tell_what_moved(before, except: job)
+}
+
+pub fn tell_what_moved(before: Layout, except: Job? = none) {
+  effects = side_effects(before, state.layout, except: except)
   if not effects.is_empty() { toasts.show(effects.join(" "), duration: 10s) }
 }
 
