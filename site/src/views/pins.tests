@@ -139,3 +139,16 @@ test "a move says when it sends another action to a later layer" {
     "Jump moved to Layer 2. Sneak moved to Main layer. Heal moved to Soft puff."
   )
 }
+
+test "an input that has a pin on each layer that he allows can't take another" {
+  tab = open_tab("/")
+  for button in ["Pin Jump", "Pin Heal", "Choose an input for Attack"] { tab.click(button) }
+
+  expect not tab.is_disabled("Pin to Soft sip")
+  for button in ["Cancel", "My inputs", "2", "Pairings", "Choose an input for Attack"] {
+    tab.click(button)
+  }
+
+  expect tab.is_disabled("Pin to Soft sip") and not tab.is_disabled("Pin to Head switch")
+  expect tab.attribute("Pin to Soft sip", "aria-description") == "The pins wouldn't all fit"
+}
