@@ -65,6 +65,21 @@ test "only an unsuitable input or another pin stands in a pin's way" {
   expect pin_obstacle(player, mode, job(3), lip) == "Pause is pinned here"
 }
 
+test "a pin is offered just when it can be kept along with all the others" {
+  set_time_limit(300s)
+  var rng = random.new(each(0..100))
+  player = Player { ..sample_player(), layer_limit: 1 + rng.below(3) }
+  var shown = propose(player, random_ordinary_mode(edit rng))
+  jobs = shown.mode.jobs() + [Job.pause]
+  for _ in 0..12 {
+    (chosen, input) = (jobs[rng.below(jobs.size)], InputId(1 + rng.below(8)))
+    after = propose(player, with_pin(shown, chosen, input))
+    keeps_all = not after.unplaced().any(it => after.mode.pins.has(it))
+    expect (pin_obstacle(player, shown.mode, chosen, input) is none) == keeps_all
+    if keeps_all { shown = after }
+  }
+}
+
 test "a pin's side effects are told" {
   var mode = mode_of(taps(["Aim", "Fire"]), together: [[1, 2]])
   before = propose(small_player(), mode)
