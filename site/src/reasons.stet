@@ -3,6 +3,7 @@ import ./fit { fit_of, may_use }
 import ./game { Action, Job, Mode }
 import ./layout { Layout, Pairing }
 import ./needs { habit_for }
+import ./planner { propose }
 import ./player { InputId, Player }
 import ./wording { layer_name, listed }
 
@@ -100,7 +101,23 @@ pub fn pin_obstacle(player: Player, mode: Mode, job: Job, input: InputId) -> Tex
     }
   }
 
-  none
+  if overfills(player, mode, job, input) { "The pins wouldn't all fit" } else { none }
+}
+
+// Pins that get along in pairs may still need more layers than he allows, or leave no switch for
+// Pause or Next layer.
+fn overfills(player: Player, mode: Mode, job: Job, input: InputId) -> Bool {
+  var with_it = copy mode, without_it = copy mode
+  with_it.pins[job] = input
+  without_it.unpin(job)
+  lost = lost_pin_count(player, with_it)
+  lost > 0 and lost > lost_pin_count(player, without_it)
+}
+
+// This is asked for every input, so it saves time by planning the pinned actions alone.
+fn lost_pin_count(player: Player, mode: Mode) -> Int {
+  actions = mode.actions.filter((id, _) => mode.pins.has(:action(id)))
+  propose(player, Mode { ..mode, actions, pinned_in_place: [] }).unplaced().size
 }
 
 // The actions needed with this job that no input could do if the job were on `input`.
