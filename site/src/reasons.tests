@@ -52,6 +52,12 @@ test "an unplaced action's habit counts as one that wasn't kept" {
     == Summary { placed: 4, required: 5, habits_kept: 1, habits: 2, toggles: 0 }
 }
 
+test "at the highest limit on layers, he isn't told to raise it" {
+  mode = mode_of(List.filled_by(9, at => Action { name: "Action {at}" }))
+  expect reasons(Player { ..small_player(), layer_limit: 4 }, mode)
+    == ["Every input that could do it is taken. Another input may make room."]
+}
+
 test "only an unsuitable input or another pin stands in a pin's way" {
   player = small_player()
   var mode = mode_of(taps(["Aim", "Fire", "Map"]), together: [[1, 2]])

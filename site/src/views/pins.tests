@@ -152,3 +152,18 @@ test "an input that has a pin on each layer that he allows can't take another" {
   expect tab.is_disabled("Pin to Soft sip") and not tab.is_disabled("Pin to Head switch")
   expect tab.attribute("Pin to Soft sip", "aria-description") == "The pins wouldn't all fit"
 }
+
+test "if Next layer's pin can't be kept, the actions that needed a layer say so" {
+  tab = open_tab("/")
+  for button in ["Pin Next layer", "My inputs", "Edit Side sip", "Joystick", "Save", "Pairings"] {
+    tab.click(button)
+  }
+
+  expect tab.texts(css(".unplaced li")) == ["Heal", "Sneak", "Map"].map(name => {
+    "{name}. Every input that could do it is taken, and there can't be more layers while Next layer is pinned to Side sip."
+  })
+
+  expect tab.texts(css(".jobs li")).last() == "Next layer Not used"
+  tab.click("Pin Next layer")
+  expect tab.texts(css(".figures dd"))[0] == "10 of 10"
+}
