@@ -58,6 +58,21 @@ test "at the highest limit on layers, he isn't told to raise it" {
     == ["Every input that could do it is taken. Another input may make room."]
 }
 
+test "a crowded mode blames the limit only if it can go up, and Next layer only if that's stuck" {
+  set_time_limit(120s)
+  var rng = random.new(each(0..120))
+  player = Player { ..small_player(), layer_limit: 1 + rng.below(4) }
+  var mode = mode_of(List.filled_by(4 + rng.below(7), at => Action { name: "Action {at}" }))
+  (next, other) = (InputId(1 + rng.below(5)), InputId(2 + rng.below(4)))
+  mode.pins[:next_layer] = next
+  mode.pins[if rng.below(2) == 0 { Job.pause } else { job(1) }] = other
+  is_stuck = next == stick or next == other
+  for reason in reasons(player, mode) {
+    expect reason.contains("Next layer is pinned") == is_stuck
+    expect reason.contains("higher limit") == (player.layer_limit < 4 and not is_stuck)
+  }
+}
+
 test "only an unsuitable input or another pin stands in a pin's way" {
   player = small_player()
   var mode = mode_of(taps(["Aim", "Fire", "Map"]), together: [[1, 2]])
