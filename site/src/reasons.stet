@@ -4,7 +4,7 @@ import ./game { Action, Job, Mode }
 import ./layout { Layout, Pairing }
 import ./needs { habit_for }
 import ./planner { propose }
-import ./player { InputId, Player }
+import ./player { InputId, LayerLimit, Player }
 import ./wording { layer_name, listed }
 
 pub type Familiarity = usual | moved_from(InputId) | no_habit
@@ -73,7 +73,21 @@ pub fn why_unplaced(layout: Layout, job: Job) -> Text {
   }
 
   if pin is some(name) { return "It's pinned to {name}, which is taken." }
-  "Every input that could do it is taken. Another input, or a higher limit on layers, may make room."
+  taken = "Every input that could do it is taken"
+  if stuck_next_layer(layout) is some(input) {
+    "{taken}, and there can't be more layers while Next layer is pinned to {player.input_name(input)}."
+  } else if LayerLimit.of(player.layer_limit + 1) is none {
+    "{taken}. Another input may make room."
+  } else {
+    "{taken}. Another input, or a higher limit on layers, may make room."
+  }
+}
+
+// The input that Next layer is pinned to, if it can't have that one.
+fn stuck_next_layer(layout: Layout) -> InputId? {
+  pin = try layout.mode.pins.get(:next_layer)
+  is_blocked = pin_obstacle(layout.player, layout.mode, :next_layer, pin) is not none
+  if is_blocked and layout.layer_count == 1 { pin } else { none }
 }
 
 fn what_it_needs(action: Action) -> Str {

@@ -121,7 +121,7 @@ view JobRow(job: Job, is_dimmed: Bool, on.choose) {
       if found is some(pairing) {
         <InputChip id={pairing.input}/>
       } else if job == :next_layer {
-        <span class="badge">"Not needed"</span>
+        <span class="badge">"Not used"</span>
       } else {
         <span class="badge warning">"Unplaced"</span>
       }
