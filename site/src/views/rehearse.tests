@@ -1,4 +1,6 @@
 import test_tabs { BrowserTab, css, open_tab }
+import ../fixtures { ordinary_mode }
+import ./visits { open_game }
 
 with test_tabs
 
@@ -134,4 +136,12 @@ test "a pin that moves an action starts the drills over" {
   }
 
   expect lit(tab).is_empty() and tab.count(css(".passed")) == 0
+}
+
+test "a first drill that's on Layer 2 starts there" {
+  tab = open_game(ordinary_mode("Move, Attack, Jump, Aim, Use, Sprint, Crouch, Dodge, Map", []))
+  for button in ["Make this my usual", "Rehearse"] { tab.click(button) }
+
+  expect tab.texts(css(".stage h2")) == ["Pause from Layer 2"]
+  expect tab.texts(css(".layers [aria-current=true]")) == ["Layer 2"]
 }
