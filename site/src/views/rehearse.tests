@@ -1,5 +1,6 @@
+import random
 import test_tabs { BrowserTab, css, open_tab }
-import ../fixtures { ordinary_mode }
+import ../fixtures { ordinary_mode, random_ordinary_mode }
 import ./visits { open_game }
 
 with test_tabs
@@ -144,4 +145,26 @@ test "a first drill that's on Layer 2 starts there" {
 
   expect tab.texts(css(".stage h2")) == ["Pause from Layer 2"]
   expect tab.texts(css(".layers [aria-current=true]")) == ["Layer 2"]
+}
+
+test "however he comes to a drill, it starts on the layer that it names, and the hints finish it" {
+  set_time_limit(300s)
+  var rng = random.new(each(0..6))
+  var mode = random_ordinary_mode(edit rng)
+  mode.combinations.truncate(rng.below(2))
+  tab = open_game(mode, layer_limit: 2 + rng.below(3))
+  for button in ["Make this my usual", "Rehearse"] { tab.click(button) }
+
+  titles = tab.texts(css(".drills button"))
+  for at, title in titles {
+    if at > 0 {
+      tab.click(if rng.below(2) == 0 { "Next drill" } else { title })
+    }
+
+    (_, named) = title.cut_text(" from ")
+    expect tab.texts(css(".layers [aria-current=true]")) == [named else "Main layer"]
+    while tab.count(css(".hinted")) > 0 { tab.click(css(".hinted")) }
+
+    expect tab.is_visible("{at + 1} of {titles.size} done")
+  }
 }
