@@ -11,7 +11,7 @@ pub const keys: List<Text> = ["1", "2", "3", "4", "5", "6", "7", "8", "9", "0"]
 pub data Session {
   layout: Layout,
   drill_index: Int = 0,
-  rehearsal: Rehearsal = Rehearsal {},
+  rehearsal: Rehearsal,
   refused: (InputId, Refusal)? = none,
   // This stays true after he lets go.
   is_done: Bool = false,
@@ -25,7 +25,7 @@ pub live session = if @last_session is some(last)
     and last.layout.under_pins_of(state.layout.mode) == state.layout {
   last
 } else {
-  Session { layout: state.layout }
+  Session { layout: state.layout, rehearsal: @drills.first()?.start() else Rehearsal {} }
 }
 
 pub live drills = drills_for(state.layout)
