@@ -168,3 +168,12 @@ test "however he comes to a drill, it starts on the layer that it names, and the
     expect tab.is_visible("{at + 1} of {titles.size} done")
   }
 }
+
+test "a finished drill stays done while he rehearses another mode" {
+  tab = rehearsing()
+  for pad in ["Mouth joystick", "Head switch", "Soft puff"] { tab.click(pad) }
+
+  for button in ["Menus", "Soft puff", "On foot"] { tab.click(button) }
+
+  expect tab.is_visible("1 of 8 done")
+}
