@@ -177,3 +177,39 @@ test "a finished drill stays done while he rehearses another mode" {
 
   expect tab.is_visible("1 of 8 done")
 }
+
+const places: List<(Text, Text)> = [
+  ("Emberfall", "On foot"),
+  ("Emberfall", "On horseback"),
+  ("Emberfall", "Menus"),
+  ("Switchback Rally", "Driving 1 unplaced"),
+]
+
+test "whatever he rehearses in between, each mode is as he left it" {
+  set_time_limit(300s)
+  var rng = random.new(each(0..3))
+  tab = rehearsing()
+  var left = Map<Text, List<Text>>()
+  for _ in 0..10 {
+    (game, mode) = places[rng.below(places.size)]
+    tab.type("Game", game)
+    tab.click(mode)
+    if left.get(mode) is some(screen) { expect tab.texts(css("main")) == screen }
+
+    for _ in 0..1 + rng.below(4) {
+      tab.click(css(if tab.count(css(".hinted")) > 0 { ".hinted" } else { ".coach button" }))
+    }
+
+    left[mode] = tab.texts(css("main"))
+  }
+}
+
+test "a key that's let go in another mode doesn't stick" {
+  tab = rehearsing()
+  tab.key_down("1")
+  expect lit(tab) == ["Move"]
+  tab.click("Menus")
+  tab.key_up("1")
+  tab.click("On foot")
+  expect lit(tab).is_empty()
+}
