@@ -18,14 +18,18 @@ pub data Session {
   passed: Set<Int> = Set(),
 }
 
-var last_session: Session? = none
+// There's one for each layout that he has rehearsed.
+var sessions: List<Session> = []
 
 // What he has rehearsed only counts for the layout that he rehearsed it on, whatever is pinned.
-pub live session = if @last_session is some(last)
-    and last.layout.under_pins_of(state.layout.mode) == state.layout {
-  last
-} else {
-  Session { layout: state.layout, rehearsal: @drills.first()?.start() else Rehearsal {} }
+fn Session.is_for(self, layout: Layout) -> Bool { @layout.under_pins_of(layout.mode) == layout }
+
+pub live session = @sessions.first_where(it => it.is_for(state.layout))
+  else Session { layout: state.layout, rehearsal: @drills.first()?.start() else Rehearsal {} }
+
+fn keep(take next: Session) {
+  @sessions.retain(it => not it.is_for(state.layout))
+  @sessions.push(next)
 }
 
 pub live drills = drills_for(state.layout)
@@ -39,12 +43,15 @@ pub live hint = if @session.is_done {
 
 pub fn begin(drill_index: Int) {
   rehearsal = @drills[drill_index].start()
-  @last_session = Session { layout: state.layout, drill_index, rehearsal, passed: @session.passed }
+  keep(Session { layout: state.layout, drill_index, rehearsal, passed: @session.passed })
 }
 
 // He has one pointer, so a click holds an input down, and a second click lets it go.
 pub fn click(input: InputId) {
-  if @session.rehearsal.held.has(input) { release(input) } else { press(input) }
+  if not @session.rehearsal.held.has(input) { return press(input) }
+  var next = copy @session
+  next.release(input)
+  keep(next)
 }
 
 fn press(input: InputId) {
@@ -56,16 +63,13 @@ fn press(input: InputId) {
     next.passed.add(next.drill_index)
   }
 
-  @last_session = next
+  keep(next)
 }
 
-fn release(input: InputId) {
-  if not @session.rehearsal.held.has(input) { return }
-  @last_session = Session {
-    ..@session,
-    rehearsal: @session.rehearsal.after_release(input),
-    refused: none,
-  }
+fn Session.release(edit self, input: InputId) {
+  if not @rehearsal.held.has(input) { return }
+  @rehearsal = @rehearsal.after_release(input)
+  @refused = none
 }
 
 // This goes by the key's place, since what it types depends on Shift and on the keyboard's layout.
@@ -78,12 +82,17 @@ pub fn key_down(key: KeyEvent) {
   press(input_for(key) else return)
 }
 
-pub fn key_up(key: KeyEvent) { release(input_for(key) else return) }
+pub fn key_up(key: KeyEvent) { release_everywhere(input_for(key) else return) }
+
+// He may have opened another mode since the key went down.
+fn release_everywhere(input: InputId) {
+  for edit it in @sessions { it.release(input) }
+}
 
 // A key that's let go in another window is never reported.
 task release_on_blur {
   loop {
     await Window.wait_for(["blur"])
-    for input in copy @session.rehearsal.held { release(input) }
+    for input in state.player.inputs.keys() { release_everywhere(input) }
   }
 }
