@@ -72,3 +72,13 @@ test "if making a proposal usual changes it, he's told what moved" {
   expect tab.texts(css(".unplaced li strong")) == ["Heal."]
   expect tab.is_visible("Aim moved to Hard sip (Layer 2). Heal is now unplaced.")
 }
+
+test "an action still feels like a habit that has been renamed" {
+  tab = open_tab("/")
+  for button in ["My inputs", "Edit the habit Aim"] { tab.click(button) }
+
+  tab.type("Name", "Aim down sights")
+  for button in ["Save", "Pairings"] { tab.click(button) }
+
+  expect tab.texts(css(".jobs li"))[3] == "Lock on Main layer · As usual Head switch"
+}
