@@ -1,7 +1,7 @@
 // Everything that the page remembers.
 import json { Json }
 import ./game { Game, Mode }
-import ./player { InputId, Player }
+import ./player { Habit, InputId, Player }
 import ./samples { sample_games, sample_player }
 
 // Which game and mode are open is kept here too, so that Undo shows the place that it changes.
@@ -80,4 +80,9 @@ pub fn Workspace.remove_input(edit self, id: InputId) {
       for job, _ in mode.pins.filter((_, input) => input == id) { mode.unpin(job) }
     }
   }
+}
+
+pub fn Workspace.change_habit(edit self, old_name: Str, habit: Habit) {
+  if habit.name != old_name { @player.forget_habit(old_name) }
+  @player.set_habit(habit.name, habit.input)
 }

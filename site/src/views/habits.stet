@@ -64,10 +64,10 @@ view HabitDialog(habit: Habit?, on.close) {
   }
 
   fn save() {
-    (new_name, chosen) = (unicode.trim(@name), @input else return)
-    state.change_player(player => {
-      if new_name != @old_name { player.forget_habit(@old_name) }
-      player.set_habit(new_name, chosen)
+    saved = Habit { name: unicode.trim(@name), input: @input else return }
+    state.change(it => match habit {
+      some(before) => it.change_habit(before.name, saved)
+      none => it.player.set_habit(saved.name, saved.input)
     })
   }
 

@@ -1,0 +1,34 @@
+import random
+import ./game { Action }
+import ./needs { habit_for }
+
+fn actions_of(workspace: Workspace) -> List<Action> {
+  workspace.games.flat_map(game => game.modes.flat_map(mode => mode.actions.values()))
+}
+
+test "in every game, a habit that's changed takes with it just the actions that feel like it" {
+  var rng = random.new(each(0..50))
+  var workspace = Workspace.sample()
+  habits = copy workspace.player.habits
+  names = ["", "Lost"] + habits.map(it => it.name) + habits.map(it => it.name.upper_ascii())
+  for edit game in workspace.games {
+    for edit mode in game.modes {
+      for id in mode.actions.keys() {
+        mode.actions[id] = Action {
+          name: "Action {Int(id)}",
+          feels_like: names[rng.below(names.size)],
+        }
+      }
+    }
+  }
+
+  (before, habit) = (copy workspace, habits[rng.below(habits.size)])
+  name = [habit.name, habit.name.upper_ascii(), "Renamed"][rng.below(3)]
+  input = InputId(1 + rng.below(8))
+  workspace.change_habit(habit.name, Habit { name, input })
+  for at, was in actions_of(before) {
+    follows = was.feels_like.equals_no_case_ascii(habit.name)
+    expect habit_for(workspace.player, actions_of(workspace)[at])
+      == if follows { some(input) } else { habit_for(before.player, was) }
+  }
+}
