@@ -1,6 +1,7 @@
 // Everything that the page remembers.
 import json { Json }
 import ./game { Game, Mode }
+import ./names { is_same_name }
 import ./player { Habit, InputId, Player }
 import ./samples { sample_games, sample_player }
 
@@ -82,7 +83,15 @@ pub fn Workspace.remove_input(edit self, id: InputId) {
   }
 }
 
+// Actions that feel like the habit know it by its name, so they learn the new one, in every game.
 pub fn Workspace.change_habit(edit self, old_name: Str, habit: Habit) {
   if habit.name != old_name { @player.forget_habit(old_name) }
   @player.set_habit(habit.name, habit.input)
+  for edit game in @games {
+    for edit mode in game.modes {
+      for id, _ in mode.actions.filter((_, it) => is_same_name(it.feels_like, old_name)) {
+        mode.actions[id].feels_like = habit.name
+      }
+    }
+  }
 }
