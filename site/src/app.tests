@@ -36,6 +36,16 @@ test "two tabs share one workspace, and neither undoes or overwrites the other's
   }
 }
 
+test "a removed game can still be brought back after a look round in another tab" {
+  (first, second) = (open_tab("/"), open_tab("/"))
+  for button in ["The game", "Edit game", "Remove"] { first.click(button) }
+
+  second.click("Menus")
+  expect not first.is_disabled("Undo")
+  first.click("Undo")
+  expect second.texts(css(".game-bar option")) == ["Emberfall", "Switchback Rally"]
+}
+
 test "every screen fits a phone, even with a long name" {
   set_time_limit(120s)
   tab = open_tab("/")
