@@ -1,3 +1,4 @@
+import random
 import test_tabs { css, open_tab }
 import ./steps { Step }
 
@@ -44,6 +45,41 @@ test "a removed game can still be brought back after a look round in another tab
   expect not first.is_disabled("Undo")
   first.click("Undo")
   expect second.texts(css(".game-bar option")) == ["Emberfall", "Switchback Rally"]
+}
+
+test "in two tabs, Undo takes back just the changes that a tab has made since the other's last" {
+  set_time_limit(300s)
+  var rng = random.new(each(0..4))
+  tabs = [open_tab("/"), open_tab("/")]
+
+  // Whether Pause is pinned in each mode, and the modes in which each tab has a change to undo.
+  var is_pinned = [false, false, false], open = 0
+  var to_undo = List.filled(2, List<Int>())
+  for _ in 0..20 {
+    at = rng.below(2)
+    match rng.below(4) {
+      0 => {
+        tabs[at].click("Pin Pause")
+        is_pinned[open] = not is_pinned[open]
+        to_undo[at].push(open)
+        to_undo[1 - at].clear()
+      }
+      1 => {
+        open = to_undo[at].pop() else continue
+        tabs[at].click("Undo")
+        is_pinned[open] = not is_pinned[open]
+      }
+      else => {
+        open = rng.below(3)
+        tabs[at].click(["On foot", "On horseback", "Menus"][open])
+      }
+    }
+
+    for index, tab in tabs {
+      expect tab.is_disabled("Undo") == to_undo[index].is_empty()
+      expect tab.attribute("Pin Pause", "aria-pressed") == "{is_pinned[open]}"
+    }
+  }
 }
 
 test "every screen fits a phone, even with a long name" {
