@@ -55,8 +55,11 @@ pub fn redo_change() {
   }
 }
 
-// Undo would otherwise erase the other tab's work.
 fn hear_other_tab() {
-  @history.clear()
+  // Undo would erase the other tab's work, unless all that it did was to open another game or mode.
+  if @workspace.player != @last_step.player or @workspace.games != @last_step.games {
+    @history.clear()
+  }
+
   @outside_changes += 1
 }
