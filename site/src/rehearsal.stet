@@ -36,7 +36,7 @@ pub fn Rehearsal.after_press(take self, layout: Layout, input: InputId) -> Rehea
   }
 }
 
-pub fn Rehearsal.after_release(self, input: InputId) -> Rehearsal {
+pub fn Rehearsal.after_release(take self, input: InputId) -> Rehearsal {
   Rehearsal { ..self, held: @held.filter(other => other != input) }
 }
 
