@@ -71,3 +71,18 @@ test "ticking \"Keep it on every layer\" puts a crowded game's Back on every lay
   expect tab.texts(css(".mode th")) == ["Input", "Main layer", "Layer 2"]
   expect tab.texts(css(".mode td")).chunks(3).list().any(row => row is [_, "Back", "Back"])
 }
+
+const many_actions = "Move, Attack, Jump, Aim, Use, Sprint, Crouch, Dodge, Reload, Heal, Map, Inventory, Grenade, Melee, Swap weapon, Torch, Accelerate"
+
+// The name has two words, and a chip of two lines is 44 pixels high.
+fn breaks_a_word(tab: BrowserTab) -> Bool {
+  tab.bounding_box(css(".mode .input-chip", text: "Mouth joystick")).height > 50.0
+}
+
+test "on four layers, an input's name isn't broken in the middle of a word" {
+  set_time_limit(120s)
+  tab = open_game(ordinary_mode(many_actions, ["Move + Jump"]), layer_limit: 4)
+  tab.resize(900, 800)
+  tab.click("Setup sheet")
+  expect tab.count(css(".mode th")) == 5 and not breaks_a_word(tab)
+}
