@@ -1,6 +1,7 @@
 import random
 import test_tabs { BrowserTab, css, open_tab }
 import ../fixtures { ordinary_mode, random_ordinary_mode }
+import ../player { LayerLimit }
 import ./visits { open_game }
 
 with test_tabs
@@ -85,4 +86,20 @@ test "on four layers, an input's name isn't broken in the middle of a word" {
   tab.resize(900, 800)
   tab.click("Setup sheet")
   expect tab.count(css(".mode th")) == 5 and not breaks_a_word(tab)
+}
+
+test "on any number of layers and in any window, the sheet fits and keeps its words whole" {
+  set_time_limit(300s)
+  layer_limit: LayerLimit = each(1, 2, 3, 4)
+  tab = open_game(ordinary_mode(many_actions, ["Move + Jump"]), layer_limit: layer_limit)
+  tab.click("Setup sheet")
+  expect tab.count(css(".mode th")) == layer_limit + 1
+  for width in [390, 720, 900, 1280] {
+    tab.resize(width, 800)
+    expect not breaks_a_word(tab) and not tab.overflows_horizontally(css("html"))
+
+    // On a phone the table may scroll, but paper is about 720 pixels wide, and can't.
+    table = tab.bounding_box(css(".mode table"))
+    expect width < 720 or table.width <= tab.bounding_box(css(".settings")).width
+  }
 }
