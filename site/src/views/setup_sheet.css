@@ -10,8 +10,13 @@ h4 { margin: 0.5rem 0 0.25rem; font-size: 0.95rem }
 .settings :global(table) { table-layout: fixed }
 .settings :global(td) { white-space: normal }
 
+/* A column under 7rem would break its words. So a table of many layers has its notes below it, and
+   scrolls on a phone. */
+.layers-3 :global(table) { min-width: 28rem }
+.layers-4 :global(table) { min-width: 35rem }
+
 @media print, (min-width: 56rem) {
-  .mode { grid-template-columns: minmax(0, 3fr) minmax(0, 2fr) }
+  .mode:not(.layers-3, .layers-4) { grid-template-columns: minmax(0, 3fr) minmax(0, 2fr) }
 }
 
 @media print {

@@ -27,7 +27,7 @@ pub view SheetScreen() {
       </div>
     </header>
     for at, layout in state.layouts key at {
-      <section class="mode">
+      <section class="mode layers-{layout.layer_count}">
         <h3>{layout.mode.name}</h3>
         if layout.layer_count > 0 { <Settings layout={layout}/> }
         <div class="notes">
