@@ -85,9 +85,9 @@ pub fn why_unplaced(layout: Layout, job: Job) -> Text {
 
 // The input that Next layer is pinned to, if it can't have that one.
 fn stuck_next_layer(layout: Layout) -> InputId? {
+  if layout.layer_count > 1 { return none }
   pin = try layout.mode.pins.get(:next_layer)
-  is_blocked = pin_obstacle(layout.player, layout.mode, :next_layer, pin) is not none
-  if is_blocked and layout.layer_count == 1 { pin } else { none }
+  if pin_obstacle(layout.player, layout.mode, :next_layer, pin) is none { none } else { pin }
 }
 
 fn what_it_needs(action: Action) -> Str {
