@@ -83,11 +83,13 @@ pub fn why_unplaced(layout: Layout, job: Job) -> Text {
   }
 }
 
-// The input that Next layer is pinned to, if it can't have that one.
+// The input that Next layer is pinned to, if it can't have that one. Pins in place aren't what kept
+// it from there, since the search wasn't told of them.
 fn stuck_next_layer(layout: Layout) -> InputId? {
   if layout.layer_count > 1 { return none }
   pin = try layout.mode.pins.get(:next_layer)
-  if pin_obstacle(layout.player, layout.mode, :next_layer, pin) is none { none } else { pin }
+  clash = pin_clash(layout.player, layout.mode.without_pins_in_place(), :next_layer, pin)
+  if clash is none { none } else { pin }
 }
 
 fn what_it_needs(action: Action) -> Str {
@@ -101,6 +103,12 @@ fn what_it_needs(action: Action) -> Str {
 // Says why a job can't be pinned to an input, or gives none if it can. Only other pins can be in
 // the way, since everything else can move.
 pub fn pin_obstacle(player: Player, mode: Mode, job: Job, input: InputId) -> Text? {
+  if pin_clash(player, mode, job, input) is some(clash) { return clash }
+  if overfills(player, mode, job, input) { "The pins wouldn't all fit" } else { none }
+}
+
+// The same, for an input that doesn't suit the job, or one other pin that rules it out.
+fn pin_clash(player: Player, mode: Mode, job: Job, input: InputId) -> Text? {
   action = try mode.action(job)
   if fit_of(player, mode, job, input) == :unfit { return "Needs {what_it_needs(action)}" }
   for other_job, pinned in mode.pins {
@@ -115,7 +123,7 @@ pub fn pin_obstacle(player: Player, mode: Mode, job: Job, input: InputId) -> Tex
     }
   }
 
-  if overfills(player, mode, job, input) { "The pins wouldn't all fit" } else { none }
+  none
 }
 
 // Pins that get along in pairs may still need more layers than he allows, or leave no switch for
