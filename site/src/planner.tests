@@ -1,9 +1,9 @@
 import random
 import ./fixtures {
-  head, job, lip, mode_of, puff, random_mode, random_ordinary_mode, random_player, sip,
-  small_player, stick, taps,
+  head, job, lip, mode_of, ordinary_mode, puff, random_mode, random_ordinary_mode, random_player,
+  sip, small_player, stick, taps,
 }
-import ./game { Action, Frequency }
+import ./game { Action, ActionId, Frequency }
 import ./samples { sample_player }
 
 // Gives a line such as "Sip Jump, Lip Pause" for each layer.
@@ -147,4 +147,55 @@ test "an action that's kept on every layer outweighs busier ones, but not a pin"
   expect described(propose(player, mode)) == ["Sip Back, Lip Pause"]
   mode.pins[job(1)] = sip
   expect described(propose(player, mode)) == ["Sip Fire, Lip Pause"]
+}
+
+fn unplaced_names(layout: Layout) -> List<Text> {
+  layout.unplaced().map(it => layout.mode.name_of(it))
+}
+
+// He has ticked no pairs, so Move can't be placed along with either of the others.
+fn steering_or_the_rest() -> (Player, Mode) {
+  var player = Player { ..small_player(), pairs: [] }
+  player.remove_input(lip)
+  (player, ordinary_mode("Move, Jump, Attack", ["Move + Jump", "Move + Attack"]))
+}
+
+test "steering is placed, even if two actions give way to it" {
+  (player, mode) = steering_or_the_rest()
+  layout = propose(player, mode)
+  expect described(layout) == ["Stick Move, Sip Pause"]
+  expect unplaced_names(layout) == ["Jump", "Attack"]
+}
+
+test "steering gives way to a pin, to an action that's kept on every layer, or if it's rare" {
+  var (player, mode) = steering_or_the_rest()
+  match each("pinned", "kept", "rare") {
+    "pinned" => mode.pins[job(2)] = sip
+    "kept" => mode.actions[ActionId(2)].is_on_every_layer = true
+    else => mode.actions[ActionId(1)].frequency = :rarely
+  }
+
+  layout = propose(player, mode)
+  expect unplaced_names(layout) == ["Move"]
+  if mode.pins.has(job(2)) { expect layout.pairing_of(job(2))?.input == sip }
+}
+
+test "on one layer, steering is placed with as many of its partners as combine with it" {
+  names = "Attack, Jump, Dodge, Melee, Reload, Use"
+  together: List<Text> = names.split_text(", ").list().map(it => "Move + {it}")
+  mode = ordinary_mode("Move, {names}", together)
+  layout = propose(Player { ..sample_player(), layer_limit: 1 }, mode)
+  inputs = mode.jobs().filter_map(it => layout.pairing_of(it)?.input)
+  expect inputs.map(it => layout.player.input_name(it)).sorted()
+    == ["Hard puff", "Head switch", "Mouth joystick", "Soft puff", "Soft sip"]
+  expect layout.unplaced().size == 2
+}
+
+test "a layer is added for a second steering action, even if fewer actions are then placed" {
+  player = Player { ..small_player(), pairs: [] }
+  steering = ["Move", "Look"].map(name => Action { name, gesture: :steer })
+  mode = mode_of(steering + taps(["Jump", "Use"]), together: [[2, 3], [2, 4]])
+  expect unplaced_names(propose(Player { ..player, layer_limit: 1 }, mode)) == ["Look"]
+  layout = propose(player, mode)
+  expect layout.layer_count == 2 and unplaced_names(layout) == ["Jump", "Use"]
 }

@@ -44,3 +44,22 @@ test "a game with one action too many for two layers gets three" {
   tab = open_game(mode, layer_limit: each(3, 4))
   expect tab.texts(css(".figures dd")) is ["13 of 13", _, "3", _]
 }
+
+test "with no pairs ticked he can still move, and what gave way says why" {
+  set_time_limit(120s)
+  tab = open_tab("/")
+  tab.click("My inputs")
+  for other in ["Soft puff", "Soft sip", "Hard puff", "Head switch"] {
+    tab.click("Mouth joystick with {other}")
+  }
+
+  for other in ["Soft puff", "Soft sip", "Hard puff", "Hard sip"] {
+    tab.click("Head switch with {other}")
+  }
+
+  tab.click("Pairings")
+  expect tab.attribute("Choose an input for Move", "aria-description") == "Mouth joystick"
+  expect tab.texts(css(".unplaced li")) == ["Attack", "Jump", "Lock on", "Sprint", "Sneak"].map(
+    name => "{name}. It's needed with Move, and no input that suits it combines with Mouth joystick."
+  )
+}
