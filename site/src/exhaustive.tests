@@ -3,8 +3,19 @@
 import ./game { ActionId, Mode }
 import ./player { InputId, Player }
 
-// `kept` counts those of the placed actions that are kept on every layer, which matter most.
-pub data Outcome { kept: Int, placed: Int, layer_count: Int }
+// Of the placed actions, those that are `kept` on every layer matter most, and then `steering`
+// that's needed more than rarely.
+pub data Outcome { kept: Int, steering: Int, placed: Int, layer_count: Int }
+
+pub fn outcome_for(mode: Mode, placed: [ActionId], layer_count: Int) -> Outcome {
+  actions = placed.map(id => mode.actions[id])
+  Outcome {
+    kept: actions.count(it => it.is_on_every_layer),
+    steering: actions.count(it => it.gesture == :steer and it.frequency != :rarely),
+    placed: placed.size,
+    layer_count,
+  }
+}
 
 data Placement { action: ActionId, input: InputId }
 
@@ -13,7 +24,7 @@ data Trial { player: Player, mode: Mode, layer_count: Int, inputs: List<InputId>
 
 // The most that can be placed within his limit, and the fewest layers that hold that much.
 pub fn best_outcome(player: Player, mode: Mode) -> Outcome {
-  var best = Outcome { kept: -1, placed: -1, layer_count: 0 }
+  var best = Outcome { kept: -1, steering: -1, placed: -1, layer_count: 0 }
   ids = player.inputs.keys()
   switches = ids.filter(id => player.inputs[id].source != :joystick)
   for layer_count in 1..=player.layer_limit {
@@ -31,11 +42,13 @@ pub fn best_outcome(player: Player, mode: Mode) -> Outcome {
 
 // Tries each input for the first of `rest`, and then leaving it out.
 fn Trial.improve(self, edit best: Outcome, placed: [Placement], rest: [ActionId]) {
-  at_most = placed.map(it => it.action) + rest
-  kept = at_most.count(id => @mode.actions[id].is_on_every_layer)
-  if (kept, at_most.size) <= (best.kept, best.placed) { return }
+  at_most = outcome_for(@mode, placed.map(it => it.action) + rest, @layer_count)
+  if (at_most.kept, at_most.steering, at_most.placed) <= (best.kept, best.steering, best.placed) {
+    return
+  }
+
   action = rest.first() else {
-    best = Outcome { kept, placed: placed.size, layer_count: @layer_count }
+    best = at_most
     return
   }
 

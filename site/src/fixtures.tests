@@ -93,7 +93,7 @@ pub fn random_player(edit rng: random.Rng, input_count: Int) -> Player {
 }
 
 // Every action is needed equally often, so the best answer places the most of those that are kept
-// on every layer, and then the most of the rest.
+// on every layer, then the first, which steers, and then the most of the rest.
 pub fn random_mode(edit rng: random.Rng, action_count: Size) -> Mode {
   actions = List.filled_by(action_count, at => Action {
     name: "Action {at}",

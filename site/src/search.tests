@@ -1,9 +1,9 @@
 // The search may miss the best answer, so these compare it with trying every one.
 import random
-import ./exhaustive { Outcome, best_outcome }
+import ./exhaustive { Outcome, best_outcome, outcome_for }
 import ./fit { may_use }
 import ./fixtures { random_mode, random_player }
-import ./game { Job }
+import ./game { Action, ActionId, Frequency, Job }
 import ./needs { importance_of, need_of }
 import ./planner { propose, propose_all }
 import ./samples { sample_games, sample_player }
@@ -64,12 +64,8 @@ test "pinning a sample's action where it is changes nothing else" {
 
 fn outcome_of(player: Player, mode: Mode) -> Outcome {
   layout = propose(player, mode)
-  placed = mode.actions.filter((id, _) => layout.pairing_of(:action(id)) is not none)
-  Outcome {
-    kept: placed.count((_, it) => it.is_on_every_layer),
-    placed: placed.size,
-    layer_count: layout.layer_count,
-  }
+  placed = mode.actions.keys().filter(id => layout.pairing_of(:action(id)) is not none)
+  outcome_for(mode, placed, layout.layer_count)
 }
 
 test "with layers, as many actions are placed as could be, on as few layers as could be" {
@@ -89,4 +85,45 @@ test "with layers, as many actions are placed as could be, on as few layers as c
   }
 
   expect outcome_of(player, mode) == expected
+}
+
+test "as much steering is placed as could be, after what's kept on every layer" {
+  set_time_limit(300s)
+  var rng = random.new(each(0..300))
+  var player = Player { ..random_player(edit rng, 5 + rng.below(2)), layer_limit: 1 + rng.below(4) }
+  if rng.below(3) == 0 { player.inputs[InputId(2)].source = :joystick }
+  var mode = random_mode(edit rng, 5 + rng.below(3))
+  steering = mode.actions.keys()[..1 + rng.below(3)]
+  for id in mode.actions.keys() {
+    if steering.has(id) {
+      frequency = Frequency.all[rng.below(3)]
+      mode.actions[id] = Action { name: "Steer {Int(id)}", gesture: :steer, frequency }
+    } else {
+      mode.add_combination([steering[rng.below(steering.size)], id])
+    }
+  }
+
+  (found, best) = (outcome_of(player, mode), best_outcome(player, mode))
+  expect (found.kept, found.steering) == (best.kept, best.steering)
+}
+
+test "however many ordinary actions are needed with steering, it keeps the joystick" {
+  set_time_limit(300s)
+  var rng = random.new(each(0..30))
+  var player = Player {
+    ..random_player(edit rng, 3 + rng.below(10)),
+    layer_limit: 1 + rng.below(4),
+  }
+
+  if rng.below(2) == 0 { player.pairs.clear() }
+  var mode = Mode { name: "Test" }
+  for at in 0..2 + rng.below(40) {
+    _ = mode.add_action(Action { name: "Action {at}", frequency: :constantly })
+  }
+
+  others = mode.actions.keys()
+  move = mode.add_action(Action { name: "Move", gesture: :steer })
+  for other in others { mode.add_combination([move, other]) }
+
+  expect propose(player, mode).pairing_of(:action(move))?.input == InputId(1)
 }
