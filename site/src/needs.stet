@@ -1,7 +1,7 @@
 // What makes one pairing better than another. The costs only matter beside each other: a habit
 // counts for most, then avoiding a toggle, then matching the game's other modes, and then effort.
 import ./fit { fit_of, may_use }
-import ./game { Action, Job, Mode }
+import ./game { Action, Frequency, Job, Mode }
 import ./layering { Group }
 import ./player { Habit, InputId, Player, usual_input }
 
@@ -11,10 +11,6 @@ const toggle_cost = 150
 const differs_between_modes_cost = 120
 const effort_cost = 6
 const layer_cost = 25
-
-const every_layer_importance = 100
-const pinned_importance = 1_000
-const pause_importance = 1_000_000
 
 pub data Choice { input: InputId, cost: Int }
 
@@ -58,15 +54,23 @@ pub fn need_of(player: Player, mode: Mode, elsewhere: [Habit], job: Job) -> Need
   Need { job, choices, importance, frequency, is_on_every_layer: action.is_on_every_layer }
 }
 
-// How much is lost if a job gets no input.
+// How much is lost if a job gets no input. Each power of `step` outweighs all that's below it in
+// the whole mode: Pause, then a pin, then an action that's kept on every layer, and then steering.
 pub fn importance_of(mode: Mode, job: Job) -> Int {
-  :action(id) = job else return pause_importance
+  step = Frequency.constantly.weight * mode.actions.size + 1
+  :action(id) = job else return step.pow(4)
   action = mode.actions[id]
-  if mode.pins.has(job) { return pinned_importance + action.frequency.weight }
+  own = action.frequency.weight + (if is_main_steering(mode, job) { step } else { 0 })
+  if mode.pins.has(job) { return step.pow(3) + own }
 
   // It takes the room of one action on each layer, so by its frequency it would be the first to go.
-  if action.is_on_every_layer { return every_layer_importance + action.frequency.weight }
-  action.frequency.weight
+  if action.is_on_every_layer { return step.pow(2) + own }
+  own
+}
+
+// He can't play a game that he can't move in. Steering that's rarely needed is an ordinary action.
+pub fn is_main_steering(mode: Mode, job: Job) -> Bool {
+  mode.action(job) is some(action) and action.gesture == :steer and action.frequency != :rarely
 }
 
 // Each combination has to be on one layer, and so does each job. The busiest come first.

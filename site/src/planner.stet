@@ -3,7 +3,7 @@ import ./crowding { crowded_out, is_always_crowded_out }
 import ./fit { may_use }
 import ./game { Game, Job, Mode }
 import ./layout { Layout, Pairing, wastes_no_input }
-import ./needs { Need, importance_of, need_of }
+import ./needs { Need, importance_of, is_main_steering, need_of }
 import ./player { Habit, InputId, LayerLimit, Player }
 import ./search { Answer, search }
 
@@ -53,7 +53,7 @@ pub fn propose(player: Player, mode: Mode, elsewhere: [Habit] = []) -> Layout {
     else plan(player, Mode { ..mode, pinned_in_place: [] }, elsewhere)
 }
 
-// A higher limit gives more layers only if they place more actions, or more of the pinned ones.
+// A higher limit gives more layers only if they place more actions, more pins or more steering.
 // This leaves out the case where just one of the two limits would displace a pin in place.
 pub proof fn adds_a_layer_only_for_more(
   player: Player,
@@ -69,6 +69,7 @@ pub proof fn adds_a_layer_only_for_more(
     higher.layer_count <= lower.layer_count
       or left_out(higher) < left_out(lower)
       or pins_left_out(higher) < pins_left_out(lower)
+      or steering_left_out(higher) < steering_left_out(lower)
   }
 
   ranks_as_its_plan(player, mode, elsewhere)
@@ -85,8 +86,13 @@ spec fn pins_left_out(layout: Layout) -> Int {
   layout.unplaced().count(job => layout.mode.pins.has(job))
 }
 
+spec fn steering_left_out(layout: Layout) -> Int {
+  layout.unplaced().count(job => is_main_steering(layout.mode, job))
+}
+
 spec fn is_no_worse(a: Layout, b: Layout) -> Bool {
-  (pins_left_out(a), left_out(a), a.layer_count) <= (pins_left_out(b), left_out(b), b.layer_count)
+  (pins_left_out(a), steering_left_out(a), left_out(a), a.layer_count)
+    <= (pins_left_out(b), steering_left_out(b), left_out(b), b.layer_count)
 }
 
 // Layout's claims speak of its own copies of the player and the mode. This says that those are what
@@ -119,12 +125,14 @@ fn plan(player: Player, mode: Mode, elsewhere: [Habit]) -> Layout {
 
 // Whether `better_of` would choose this over any layout that leaves out as much as `surplus`.
 fn is_sure_to_win(layout: Layout, surplus: [Int]) -> Bool {
-  claim if result {
-    pins_left_out(layout) == 0 and left_out(layout) < surplus.size
-  }
+  claim if result { leaves_out_less(layout, surplus) }
 
-  (pins, actions, _, loss) = rank(layout)
-  pins == 0 and actions < surplus.size and loss <= surplus.sum()
+  (pins, steering, actions, _, loss) = rank(layout)
+  pins == 0 and steering == 0 and actions < surplus.size and loss <= surplus.sum()
+}
+
+spec fn leaves_out_less(layout: Layout, surplus: [Int]) -> Bool {
+  pins_left_out(layout) == 0 and steering_left_out(layout) == 0 and left_out(layout) < surplus.size
 }
 
 // Chooses between the layouts under a lower and a higher limit. Habits and effort have no say.
@@ -134,10 +142,12 @@ fn better_of(take lower: Layout, take higher: Layout) -> Layout {
   if loss_of(higher) <= loss_of(lower) and rank(higher) < rank(lower) { higher } else { lower }
 }
 
-// Lower is better, so a layer has to find room for more pins, or else for more actions.
-fn rank(layout: Layout) -> (Int, Int, Int, Int) {
+// Lower is better, so a layer has to find room for more pins, or else more steering or actions.
+fn rank(layout: Layout) -> (Int, Int, Int, Int, Int) {
   jobs = layout.unplaced()
-  (jobs.count(job => layout.mode.pins.has(job)), jobs.size, layout.layer_count, loss_of(layout))
+  pins = jobs.count(job => layout.mode.pins.has(job))
+  steering = jobs.count(job => is_main_steering(layout.mode, job))
+  (pins, steering, jobs.size, layout.layer_count, loss_of(layout))
 }
 
 fn loss_of(layout: Layout) -> Int {

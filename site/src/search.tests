@@ -8,10 +8,21 @@ import ./needs { importance_of, need_of }
 import ./planner { propose, propose_all }
 import ./samples { sample_games, sample_player }
 
+// How many of `jobs` are kept on every layer, which matters most, how many steer, and their number.
+fn tally(mode: Mode, jobs: [Job]) -> (Int, Int, Int) {
+  actions = jobs.filter_map(job => mode.action(job))
+  (actions.count(it => it.is_on_every_layer), actions.count(it => it.gesture == :steer), jobs.size)
+}
+
 // The most of `jobs` that fit on one layer beside those in `placed`. Pause comes first, and has to.
-fn most_placed(player: Player, mode: Mode, jobs: [Job], placed: [(Job, InputId)]) -> Int {
-  job = jobs.first() else return placed.size
-  var most = if job == :pause { 0 } else { most_placed(player, mode, jobs[1..], placed) }
+fn most_placed(
+  player: Player,
+  mode: Mode,
+  jobs: [Job],
+  placed: [(Job, InputId)],
+) -> (Int, Int, Int) {
+  job = jobs.first() else return tally(mode, placed.map(it => it.0))
+  var most = if job == :pause { (0, 0, 0) } else { most_placed(player, mode, jobs[1..], placed) }
   for input, _ in player.inputs {
     fits = may_use(player, mode, job, input) and placed.all(((other, taken)) => {
       taken != input and (not mode.needs_together(job, other) or player.can_combine(input, taken))
@@ -25,12 +36,13 @@ fn most_placed(player: Player, mode: Mode, jobs: [Job], placed: [(Job, InputId)]
   most
 }
 
-test "on one layer, as many actions are placed as could be" {
+test "on one layer, as many actions are placed as could be, with those that weigh most first" {
   var rng = random.new(each(0..150))
   player = Player { ..random_player(edit rng, 7), layer_limit: 1 }
   mode = random_mode(edit rng, 6)
   jobs = [Job.pause] + mode.jobs()
-  expect propose(player, mode).pairings.size == most_placed(player, mode, jobs, [])
+  placed = propose(player, mode).pairings.map(it => it.job)
+  expect tally(mode, placed) == most_placed(player, mode, jobs, [])
 }
 
 test "with layers, the layout takes all that the search placed, within his limit" {

@@ -74,11 +74,17 @@ proof fn pins_in_place_keep_the_rank(planned: Layout, mode: Mode) {
       job => pinned.mode.pins.has(job),
       job => planned.mode.pins.has(job),
     )
+    count_same(
+      planned.unplaced(),
+      job => is_main_steering(pinned.mode, job),
+      job => is_main_steering(planned.mode, job),
+    )
   }
 }
 
 spec fn ranks_the_same(a: Layout, b: Layout) -> Bool {
   pins_left_out(a) == pins_left_out(b)
+    and steering_left_out(a) == steering_left_out(b)
     and left_out(a) == left_out(b)
     and a.layer_count == b.layer_count
 }
@@ -125,8 +131,7 @@ proof fn beats_the_next_limit(player: Player, mode: Mode, elsewhere: [Habit], st
     (plan(stricter, mode, elsewhere) returns _
         and is_no_worse(higher, plan(stricter, mode, elsewhere)))
       or (crowded_out(stricter, mode) returns _
-        and pins_left_out(higher) == 0
-        and left_out(higher) < crowded_out(stricter, mode).size)
+        and leaves_out_less(higher, crowded_out(stricter, mode)))
   }
 
   if plan(player, mode, elsewhere) returns higher and crowded_out(stricter, mode) returns surplus {
@@ -134,14 +139,13 @@ proof fn beats_the_next_limit(player: Player, mode: Mode, elsewhere: [Habit], st
         and searched(player, mode, elsewhere) returns found
         and is_sure_to_win(found, surplus) returns true {
       prove identical(higher, found)
-      prove pins_left_out(higher) == 0 and left_out(higher) < surplus.size
+      prove leaves_out_less(higher, surplus)
     }
 
     if plan(stricter, mode, elsewhere) returns next
         and next.under_limit(player.layer_limit) returns lower {
       prove is_no_worse(lower, next)
-      prove is_no_worse(higher, lower)
-        or (pins_left_out(higher) == 0 and left_out(higher) < surplus.size)
+      prove is_no_worse(higher, lower) or leaves_out_less(higher, surplus)
     }
   }
 }
