@@ -1,4 +1,4 @@
-import test_tabs { css, open_tab, role }
+import test_tabs { BrowserTab, css, open_tab, role }
 import ../fixtures { mode_of, ordinary_mode }
 import ../game { Action }
 import ./visits { open_game }
@@ -81,4 +81,40 @@ test "an action still feels like a habit that has been renamed" {
   for button in ["Save", "Pairings"] { tab.click(button) }
 
   expect tab.texts(css(".jobs li"))[3] == "Lock on Main layer · As usual Head switch"
+}
+
+// New habits alone would lead the search to two layers here, with Attack and Aim swapped.
+fn open_three_layer_game() -> BrowserTab {
+  open_game(
+    ordinary_mode(
+      "Move, Attack, Aim, Use, Crouch, Dodge, Heal, Map, Inventory, Swap weapon, Torch",
+      ["Move + Aim + Attack", "Crouch + Attack"],
+    )
+  )
+}
+
+// Each job's input, and then each job's layers.
+fn places(tab: BrowserTab) -> List<Text> {
+  layers: List<Text> = tab.texts(css(".jobs small")).map(it => it.cut_text(" · ").0)
+  tab.texts(css(".jobs .input-chip")) + layers
+}
+
+test "making a layout usual leaves it as it is, through a reload, a backup and a pin in place" {
+  set_time_limit(120s)
+  home = open_three_layer_game()
+  before = places(home)
+  expect before[1..3] == ["Soft puff", "Head switch"] and home.texts(css(".figures dd"))[2] == "3"
+  home.click("Make this my usual")
+  expect places(home) == before
+  home.reload()
+  home.click("Save a backup")
+  away = open_tab("/", browser: "laptop")
+  away.add_file("mine.json", "application/json", home.downloads()[0].body)
+  away.type(css("input[type=file]"), "mine.json")
+  for tab in [home, away] {
+    expect places(tab) == before and tab.count(css(".pin[aria-pressed=true]")) == 0
+    expect tab.texts(css(".jobs small")).count(it => it.ends_with("As usual")) == 13
+    tab.click("Pin Attack")
+    expect places(tab) == before and tab.count(css(".pin[aria-pressed=true]")) == 1
+  }
 }
