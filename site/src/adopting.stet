@@ -1,8 +1,10 @@
 // Turns a layout's pairings into the player's habits.
 import ./layout { Layout, Pairing }
 import ./names { is_same_name }
+import ./planner { propose_all }
 import ./player { Habit, Player, usual_input }
 import ./reasons { familiarity }
+import ./workspace { Workspace }
 
 // The habits that he lacks, if this layout is to be his usual one.
 pub fn missing_habits(layout: Layout) -> List<Habit> {
@@ -25,4 +27,23 @@ pub fn adopted(layout: Layout) -> Player {
   for habit in missing_habits(layout) { player.set_habit(habit.name, habit.input) }
 
   player
+}
+
+// What he has after "Make this my usual", while `shown` is the open mode's layout.
+pub fn with_usual(take workspace: Workspace, shown: Layout) -> Workspace {
+  Workspace { ..workspace, player: adopted(shown) }
+}
+
+// The click changes no pairing, layer or pin in the mode that he's looking at.
+pub proof fn adopting_moves_nothing(workspace: Workspace) {
+  spec at = workspace.mode_index()
+  claim if propose_all(workspace.player, workspace.game()) returns before
+      and with_usual(workspace, before[at]) returns usual
+      and propose_all(usual.player, usual.game()) returns after {
+    usual.mode_index() == at
+      and after[at].pairings == before[at].pairings
+      and after[at].layer_count == before[at].layer_count
+      and identical(after[at].mode.actions, before[at].mode.actions)
+      and identical(after[at].mode.pins, before[at].mode.pins)
+  }
 }

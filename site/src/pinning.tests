@@ -1,31 +1,9 @@
-import json
 import random
-import ./fixtures {
-  lip, mode_of, ordinary_mode, puff, random_mode, random_ordinary_mode, random_player, sip,
-  small_player, taps,
-}
-import ./game { Action, Game }
-import ./planner { propose_all }
+import ./fixtures { lip, mode_of, ordinary_mode, puff, sip, small_player, taps }
+import ./game { Action }
 import ./samples { sample_player }
 import ./sheet { sheet_text }
-import ./workspace { Workspace }
-
-fn random_workspace(edit rng: random.Rng) -> Workspace {
-  is_ordinary = rng.below(2) == 0
-  player = if is_ordinary { sample_player() } else { random_player(edit rng, 4 + rng.below(4)) }
-  var modes = List<Mode>()
-  for _ in 0..1 + rng.below(2) {
-    modes.push(if is_ordinary { random_ordinary_mode(edit rng) } else { random_mode(edit rng, 7) })
-  }
-
-  Workspace { player, games: [Game { name: "Test", modes }] }
-}
-
-// What he'd be shown after a reload, or from a backup.
-fn reopened(workspace: Workspace) -> List<Layout> {
-  opened = json.try_decode<Workspace>(json.encode(workspace)) else panic("it was just saved")
-  propose_all(opened.player, opened.game())
-}
+import ./workspaces { disturb, random_workspace, reopened }
 
 test "whatever came before, a pin in place changes no mode's sheet, and nor does taking it off" {
   set_time_limit(300s)
@@ -54,18 +32,6 @@ test "whatever came before, a pin in place changes no mode's sheet, and nor does
       disturb(edit workspace, layouts[workspace.chosen_mode], edit rng)
       layouts = reopened(workspace)
     }
-  }
-}
-
-// Makes one of the changes that may move whatever isn't pinned.
-fn disturb(edit workspace: Workspace, shown: Layout, edit rng: random.Rng) {
-  job = shown.pairings[rng.below(shown.pairings.size)].job
-  input = shown.player.inputs.key_at(1 + rng.below(shown.player.inputs.size - 1))
-  match rng.below(6) {
-    0 => workspace.player.layer_limit = 1 + rng.below(4)
-    1 => workspace.player.set_habit(shown.mode.name_of(job), input)
-    2 => workspace.change_mode(mode => mode.unpin(job))
-    else => workspace.change_mode(mode => mode = with_pin(shown, job, input))
   }
 }
 

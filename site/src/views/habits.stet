@@ -2,7 +2,7 @@
 import icons { Icon }
 import unicode
 import widgets/toasts
-import ../adopting { adopted, missing_habits }
+import ../adopting { missing_habits, with_usual }
 import ../game { next_layer, pause }
 import ../names { free_names, name_problem }
 import ../player { Habit, InputId }
@@ -97,7 +97,7 @@ pub view AdoptButton() {
 
   fn adopt() {
     (count, before) = (@missing, copy state.layout)
-    state.change_player(it => it = adopted(before))
+    state.change(it => it = with_usual(it, before))
     toasts.show("Saved {count.with_noun("habit", "habits")} to your usual setup.", kind: :success)
 
     // New habits start a new search, which now and then ends somewhere else.
