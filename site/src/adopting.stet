@@ -1,4 +1,5 @@
 // Turns a layout's pairings into the player's habits.
+import ./game { Adoption, Mode }
 import ./layout { Layout, Pairing }
 import ./names { is_same_name }
 import ./planner { propose_all }
@@ -31,7 +32,24 @@ pub fn adopted(layout: Layout) -> Player {
 
 // What he has after "Make this my usual", while `shown` is the open mode's layout.
 pub fn with_usual(take workspace: Workspace, shown: Layout) -> Workspace {
-  Workspace { ..workspace, player: adopted(shown) }
+  workspace.player = adopted(shown)
+  held = held_mode(shown, workspace.player)
+  workspace.change_mode(mode => mode = copy held)
+  workspace
+}
+
+// It starts from the layout's own copy of the mode, which says what the search was told of.
+fn held_mode(shown: Layout, player: Player) -> Mode {
+  adoption = Adoption {
+    player,
+    actions: shown.mode.actions,
+    combinations: shown.mode.combinations,
+    pins: shown.mode.without_pins_in_place().pins,
+    layer_count: shown.layer_count,
+    pairings: shown.pairings,
+  }
+
+  Mode { ..shown.mode, adoption }
 }
 
 // The click changes no pairing, layer or pin in the mode that he's looking at.

@@ -1,6 +1,6 @@
 import random
-import ./fixtures { random_mode, random_player }
-import ./game { Action }
+import ./fixtures { head, job, lip, mode_of, puff, random_mode, random_player, small_player, taps }
+import ./game { Action, Game }
 import ./needs { habit_for }
 import ./pinning { with_pin }
 import ./planner { propose }
@@ -66,4 +66,43 @@ test "whatever came before, an adopted layout stays until he changes what it was
 fn pin_in_place(edit workspace: Workspace, shown: Layout, edit rng: random.Rng) {
   pairing = shown.pairings[rng.below(shown.pairings.size)]
   workspace.change_mode(mode => mode = with_pin(shown, pairing.job, pairing.input))
+}
+
+// Returns a workspace whose first mode he has made his usual one.
+fn adopting_first(player: Player, modes: [Mode]) -> Workspace {
+  workspace = Workspace { player, games: [Game { name: "Test", modes }] }
+  with_usual(workspace, reopened(workspace)[0])
+}
+
+test "a new habit moves an adopted action, and so does adopting another mode" {
+  var other = mode_of(taps(["Jump"]))
+  other.pins[job(1)] = head
+  var workspace = adopting_first(small_player(), [mode_of(taps(["Jump"])), other])
+  expect reopened(workspace)[0].pairing_of(job(1))?.input == puff
+  if each(true, false) {
+    workspace.player.set_habit("Jump", head)
+  } else {
+    workspace.chosen_mode = 1
+    workspace = with_usual(workspace, reopened(workspace)[1])
+  }
+
+  expect reopened(workspace)[0].pairing_of(job(1))?.input == head
+}
+
+test "an adopted layout that was edited by hand to break a rule is proposed afresh" {
+  var workspace =
+    adopting_first(small_player(), [mode_of(taps(["Aim", "Fire"]), together: [[1, 2]])])
+  before = reopened(workspace)[0]
+  var adoption = copy workspace.mode().adoption else panic("it was just adopted")
+  match each(0..6) {
+    0 => adoption.layer_count = each(0, 2, 9)
+    1 => adoption.pairings.retain(it => it.job != :pause)
+    2 => adoption.pairings[1].input = lip
+    3 => adoption.pairings[1].layers = [1]
+    4 => adoption.pairings.push(Pairing { job: job(3), input: lip, layers: [0] })
+    else => adoption.pairings.truncate(2)
+  }
+
+  workspace.change_mode(mode => mode.adoption = copy adoption)
+  expect reopened(workspace)[0].pairings == before.pairings
 }

@@ -1,7 +1,8 @@
 // What a game asks for: its modes, their actions, and which of those are needed together.
 import json { Json }
+import ./layout { Pairing }
 import ./names { unused_number }
-import ./player { InputId }
+import ./player { InputId, Player }
 
 pub type ActionId = distinct Int
 pub ActionId is Json
@@ -50,6 +51,25 @@ pub data Mode {
   pins: Map<Job, InputId> = Map(),
   // The jobs in `pins` that he pinned to the input that they already had.
   pinned_in_place: List<Job> = [],
+  adoption: Adoption? = none,
+}
+
+// A layout that he made his usual one. It stands for as long as all that it was made for does: the
+// player with his new habits, and the mode with the pins that the search was told of.
+pub data Adoption {
+  player: Player,
+  actions: Map<ActionId, Action>,
+  combinations: List<Combination>,
+  pins: Map<Job, InputId>,
+  layer_count: Size,
+  pairings: List<Pairing>,
+}
+
+pub fn Adoption.is_for(self, player: Player, mode: Mode) -> Bool {
+  @player == player
+    and @actions == mode.actions
+    and @combinations == mode.combinations
+    and @pins == mode.pins
 }
 
 pub data Game { name: Text, modes: List<Mode> } where not modes.is_empty()

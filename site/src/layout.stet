@@ -109,6 +109,28 @@ pub fn Layout.layered(
   Layout { player, mode, layer_count, pairings }
 }
 
+// A layout that was saved. It's none if it breaks a rule, as one that was edited by hand may.
+pub fn Layout.restored(
+  player: Player,
+  mode: Mode,
+  layer_count: Size,
+  pairings: [Pairing],
+) -> Layout? {
+  if layer_count < 1 or layer_count > player.layer_limit { return none }
+  if not pairings.any(it => it.job == :pause) { return none }
+  if layer_count > 1 and not pairings.any(it => it.job == :next_layer) { return none }
+  if not pairings.all(it => is_allowed(player, mode, layer_count, it)) { return none }
+  if mode.combinations.any(it => first_whole_layer(pairings, it, layer_count) is none) {
+    return none
+  }
+
+  for at, pairing in pairings {
+    if pairings[..at].any(other => clash(player, mode, pairing, other)) { return none }
+  }
+
+  Layout { player, mode, layer_count, pairings }
+}
+
 // Returns false, and changes nothing, if the pairing would break a rule.
 pub fn Layout.add(edit self, pairing: Pairing) -> Bool {
   claim if result { @pairings == old @pairings + [pairing] } else { identical(self, old self) }
@@ -118,13 +140,8 @@ pub fn Layout.add(edit self, pairing: Pairing) -> Bool {
     result or is_ruled_out(old self, pairing.job, pairing.input)
   }
 
-  if not may_use(@player, @mode, pairing.job, pairing.input) { return false }
-  if not pairing.layers.any(layer => 0 <= layer < @layer_count) { return false }
-  if @mode.action(pairing.job)?.is_on_every_layer == true {
-    if not every_layer(@layer_count).all(layer => pairing.layers.has(layer)) { return false }
-  }
-
-  if @pairings.any(other => @clash(pairing, other)) { return false }
+  if not is_allowed(@player, @mode, @layer_count, pairing) { return false }
+  if @pairings.any(other => clash(@player, @mode, pairing, other)) { return false }
   pairings = @pairings + [pairing]
   if @mode.combinations.any(it => first_whole_layer(pairings, it, @layer_count) is none) {
     return false
@@ -137,6 +154,7 @@ pub fn Layout.add(edit self, pairing: Pairing) -> Bool {
 // Gives each unplaced action the first spare input that can take it, if there is one.
 pub fn Layout.use_spare_inputs(edit self) {
   claim extends(self, old self) and wastes_no_input(self)
+  claim if wastes_no_input(old self) { identical(self, old self) }
 
   jobs = @unplaced()
   for at, job in jobs {
@@ -148,6 +166,7 @@ pub fn Layout.use_spare_inputs(edit self) {
 
 fn Layout.use_spare_input(edit self, job: Job) {
   claim extends(self, old self) and has_no_spare_input(self, job)
+  claim if has_no_spare_input(old self, job) { identical(self, old self) }
 
   inputs = @player.inputs.keys()
   for at, input in inputs {
@@ -203,10 +222,18 @@ pub fn Layout.under_limit(take self, layer_limit: LayerLimit) -> Layout {
   Layout { ..self, player: Player { ..@player, layer_limit } }
 }
 
-fn Layout.clash(self, a: Pairing, b: Pairing) -> Bool {
+// Whether a pairing keeps the rules, leaving aside all the others.
+fn is_allowed(player: Player, mode: Mode, layer_count: Size, pairing: Pairing) -> Bool {
+  may_use(player, mode, pairing.job, pairing.input)
+    and pairing.layers.any(layer => 0 <= layer < layer_count)
+    and (mode.action(pairing.job)?.is_on_every_layer != true
+      or every_layer(layer_count).all(layer => pairing.layers.has(layer)))
+}
+
+fn clash(player: Player, mode: Mode, a: Pairing, b: Pairing) -> Bool {
   a.job == b.job
     or (a.input == b.input and a.layers.any(layer => b.layers.has(layer)))
-    or (@mode.needs_together(a.job, b.job) and not @player.can_combine(a.input, b.input))
+    or (mode.needs_together(a.job, b.job) and not player.can_combine(a.input, b.input))
 }
 
 fn first_whole_layer(pairings: [Pairing], combination: Combination, layer_count: Size) -> Int? {

@@ -54,7 +54,8 @@ pub fn propose(player: Player, mode: Mode, elsewhere: [Habit] = []) -> Layout {
 }
 
 // A higher limit gives more layers only if they place more actions, more pins or more steering.
-// This leaves out the case where just one of the two limits would displace a pin in place.
+// This leaves out the case where just one of the two limits would displace a pin in place, and a
+// layout that he adopted under a limit above the lower one.
 pub proof fn adds_a_layer_only_for_more(
   player: Player,
   mode: Mode,
@@ -65,7 +66,8 @@ pub proof fn adds_a_layer_only_for_more(
 
   claim if propose(player, mode, elsewhere: elsewhere) returns higher
       and propose(Player { ..player, layer_limit }, mode, elsewhere: elsewhere) returns lower
-      and higher.mode.pinned_in_place == lower.mode.pinned_in_place {
+      and higher.mode.pinned_in_place == lower.mode.pinned_in_place
+      and not is_adopted_above(player, higher.mode.without_pins_in_place(), layer_limit) {
     higher.layer_count <= lower.layer_count
       or left_out(higher) < left_out(lower)
       or pins_left_out(higher) < pins_left_out(lower)
@@ -75,9 +77,16 @@ pub proof fn adds_a_layer_only_for_more(
   ranks_as_its_plan(player, mode, elsewhere)
   ranks_as_its_plan(Player { ..player, layer_limit }, mode, elsewhere)
   if propose(player, mode, elsewhere: elsewhere) returns higher
-      and higher.mode.without_pins_in_place() returns told {
+      and higher.mode.without_pins_in_place() returns told
+      and not is_adopted_above(player, told, layer_limit) {
     beats_each_lower_limit(player, told, elsewhere, layer_limit)
   }
+}
+
+spec fn is_adopted_above(player: Player, mode: Mode, lower_limit: LayerLimit) -> Bool {
+  mode.adoption is some(adoption)
+    and lower_limit < adoption.player.layer_limit <= player.layer_limit
+    and adoption.is_for(Player { ..player, layer_limit: adoption.player.layer_limit }, mode)
 }
 
 spec fn left_out(layout: Layout) -> Int { layout.unplaced().size }
@@ -107,6 +116,7 @@ fn plan(player: Player, mode: Mode, elsewhere: [Habit]) -> Layout {
   claim identical(result.player, player) and identical(result.mode, mode)
   claim wastes_no_input(result)
 
+  if adopted_layout(player, mode) is some(layout) { return layout }
   if player.layer_limit == 1 { return searched(player, mode, elsewhere) }
   stricter = Player { ..player, layer_limit: player.layer_limit - 1 }
 
@@ -121,6 +131,21 @@ fn plan(player: Player, mode: Mode, elsewhere: [Habit]) -> Layout {
     if is_sure_to_win(higher, surplus) { return higher }
     better_of(plan(stricter, mode, elsewhere).under_limit(player.layer_limit), higher)
   }
+}
+
+// New habits can lead a search somewhere else, so a layout that he has adopted takes its place.
+fn adopted_layout(player: Player, mode: Mode) -> Layout? {
+  claim if result is some(layout) {
+    identical(layout.player, player) and identical(layout.mode, mode) and wastes_no_input(layout)
+  }
+
+  adoption = try mode.adoption
+  if not adoption.is_for(player, mode) { return none }
+  var layout = try Layout.restored(player, mode, adoption.layer_count, adoption.pairings)
+
+  // There are none to use, unless a backup was edited by hand.
+  layout.use_spare_inputs()
+  layout
 }
 
 // Whether `better_of` would choose this over any layout that leaves out as much as `surplus`.

@@ -1,4 +1,5 @@
-// The page's state. The layouts aren't saved, but proposed again whenever anything changes.
+// The page's state. The layouts are proposed again whenever anything changes, and only one that he
+// has adopted is saved.
 import storage
 import extra/undo
 import ./game { Mode }

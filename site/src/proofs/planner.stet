@@ -95,7 +95,7 @@ proof fn beats_each_lower_limit(
   elsewhere: [Habit],
   layer_limit: LayerLimit,
 ) {
-  require layer_limit < player.layer_limit
+  require layer_limit < player.layer_limit and not is_adopted_above(player, mode, layer_limit)
   claim if plan(player, mode, elsewhere) returns higher
       and plan(Player { ..player, layer_limit }, mode, elsewhere) returns lower {
     is_no_worse(higher, lower)
@@ -125,7 +125,7 @@ proof fn beats_each_lower_limit(
 
 // Either the plan was compared with the one for a layer less, or it was sure to win.
 proof fn beats_the_next_limit(player: Player, mode: Mode, elsewhere: [Habit], stricter: Player) {
-  require player.layer_limit > 1
+  require player.layer_limit > 1 and mode.adoption?.is_for(player, mode) != true
   require identical(stricter, Player { ..player, layer_limit: player.layer_limit - 1 })
   claim if plan(player, mode, elsewhere) returns higher {
     (plan(stricter, mode, elsewhere) returns _

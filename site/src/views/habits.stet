@@ -10,7 +10,6 @@ import ../samples { common_actions }
 import ../state
 import ./chips { InputChip }
 import ./editing { AddButton, EditDialog, OneOf, SuggestedNameField }
-import ./pins { tell_what_moved }
 
 const likely_names = common_actions + [pause.name, next_layer.name]
 
@@ -99,9 +98,6 @@ pub view AdoptButton() {
     (count, before) = (@missing, copy state.layout)
     state.change(it => it = with_usual(it, before))
     toasts.show("Saved {count.with_noun("habit", "habits")} to your usual setup.", kind: :success)
-
-    // New habits start a new search, which now and then ends somewhere else.
-    tell_what_moved(before)
   }
 
   <button disabled={@missing == 0} on.click={adopt()}>

@@ -56,7 +56,7 @@ test "an action that feels like another stays where it is when both are made usu
   expect tab.texts(css(".figures dd"))[1] == "3 of 3" and tab.is_disabled("Make this my usual")
 }
 
-test "if making a proposal usual changes it, he's told what moved" {
+test "making a crowded layout usual leaves the same action unplaced" {
   mode = ordinary_mode(
     "Move, Map, Crouch, Dodge, Heal, Grenade, Melee, Swap weapon, Reload, Aim, Torch, Jump",
     [
@@ -68,9 +68,10 @@ test "if making a proposal usual changes it, he's told what moved" {
     ],
   )
   tab = open_game(mode, layer_limit: 2)
+  (before, unplaced) = (places(tab), tab.texts(css(".unplaced li strong")))
   tab.click("Make this my usual")
-  expect tab.texts(css(".unplaced li strong")) == ["Heal."]
-  expect tab.is_visible("Aim moved to Hard sip (Layer 2). Heal is now unplaced.")
+  expect places(tab) == before and tab.texts(css(".unplaced li strong")) == unplaced
+  expect unplaced.size == 1 and unplaced != ["Heal."] and tab.is_disabled("Make this my usual")
 }
 
 test "an action still feels like a habit that has been renamed" {
@@ -117,4 +118,30 @@ test "making a layout usual leaves it as it is, through a reload, a backup and a
     tab.click("Pin Attack")
     expect places(tab) == before and tab.count(css(".pin[aria-pressed=true]")) == 1
   }
+}
+
+test "an adopted layout that places everything stays under a higher limit" {
+  set_time_limit(120s)
+  tab = open_three_layer_game()
+  before = places(tab)
+  for button in ["Make this my usual", "My inputs", "4", "Pairings"] { tab.click(button) }
+
+  expect places(tab) == before
+}
+
+test "an adopted layout still gives way to a move or a lower limit, and Undo takes it back" {
+  set_time_limit(120s)
+  tab = open_three_layer_game()
+  before = places(tab)
+  for button in ["Make this my usual", "Choose an input for Torch", "Pin to Soft sip"] {
+    tab.click(button)
+  }
+
+  expect tab.attribute("Choose an input for Torch", "aria-description") == "Soft sip"
+  for button in ["Undo", "My inputs", "2", "Pairings"] { tab.click(button) }
+
+  expect tab.texts(css(".figures dd"))[2] == "2"
+  for button in ["Undo", "Undo"] { tab.click(button) }
+
+  expect places(tab) == before and not tab.is_disabled("Make this my usual")
 }

@@ -4,7 +4,6 @@ import widgets/dialog
 import widgets/toasts
 import ../fit { fit_of }
 import ../game { Job }
-import ../layout { Layout }
 import ../needs { habit_for }
 import ../pinning { with_pin }
 import ../player { InputId }
@@ -21,11 +20,7 @@ fn set_pin(job: Job, input: InputId?) {
     mode.unpin(job)
   })
 
-  tell_what_moved(before, except: job)
-}
-
-pub fn tell_what_moved(before: Layout, except: Job? = none) {
-  effects = side_effects(before, state.layout, except: except)
+  effects = side_effects(before, state.layout, except: job)
   if not effects.is_empty() { toasts.show(effects.join(" "), duration: 10s) }
 }
 
