@@ -80,3 +80,26 @@ test "work and backups from the first release still open, with their pins" {
   expect tab.texts(css(".jobs .input-chip")) == ["Sip", "Lip"]
   expect tab.count(css(".pin[aria-pressed=true]")) == 2
 }
+
+// The page wrote this while Pause could stay pinned to Side puff, once that was made a joystick.
+const stale_pin_backup: [u8] = embed "stale_pin_backup.json"
+
+test "work and backups with Pause pinned to a joystick open as if it had no pin" {
+  set_time_limit(120s)
+  tab = open_tab("/")
+  if each(true, false) {
+    tab.store(:unsent, "workspace", stale_pin_backup.utf8_lossy())
+  } else {
+    tab.add_file("old.json", "application/json", stale_pin_backup)
+    tab.type(css(file_field), "old.json")
+  }
+
+  expect tab.count(css(".inputs .from-joystick")) == 2
+  expect tab.texts(css(".figures dd"))[0] == "10 of 10"
+  expect tab.attribute("Pin Pause", "aria-pressed") == "false"
+
+  // Nor does the pin come back with the switch.
+  for button in ["My inputs", "Edit Side puff", "Puff", "Save", "Pairings"] { tab.click(button) }
+
+  expect tab.attribute("Pin Pause", "aria-pressed") == "false"
+}

@@ -93,3 +93,31 @@ test "removing an input frees its pins in a game that isn't open" {
   tab.type("Game", "Switchback Rally")
   expect tab.attribute("Pin Reset car", "aria-pressed") == "false"
 }
+
+test "when an input becomes a joystick, its pin of Pause or Next layer comes off, until Undo" {
+  set_time_limit(120s)
+  (job, input) = each(("Pause", "Side puff"), ("Next layer", "Side sip"))
+  tab = open_tab("/")
+  for button in ["Pin {job}", "My inputs", "Edit {input}", "Joystick", "Save", "Pairings"] {
+    tab.click(button)
+  }
+
+  expect tab.texts(css(".figures dd")) is ["10 of 10", _, "2", _]
+  expect tab.attribute("Pin {job}", "aria-pressed") == "false"
+  expect tab.is_visible("{job}'s pin came off {input}, which is now a joystick.")
+  tab.click("Undo")
+  expect tab.attribute("Pin {job}", "aria-pressed") == "true"
+  expect tab.attribute("Choose an input for {job}", "aria-description") == input
+  expect tab.count(css(".inputs .from-joystick")) == 1
+}
+
+test "an ordinary action stays pinned to an input that becomes a joystick, and says so" {
+  set_time_limit(120s)
+  tab = open_tab("/")
+  for button in ["Pin Use", "My inputs", "Edit Hard sip", "Joystick", "Save", "Pairings"] {
+    tab.click(button)
+  }
+
+  expect tab.texts(css(".unplaced li")) == ["Use. It needs a switch, but it's pinned to Hard sip."]
+  expect not tab.screen().contains("came off")
+}
