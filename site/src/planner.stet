@@ -15,6 +15,7 @@ pub fn propose_all(player: Player, game: Game) -> List<Layout> {
   claim every at, layout in result { is_for(layout, player, game.modes[at]) }
   claim every at, mode in game.modes { is_proposed(result, at, player, mode) }
   claim every layout in result { wastes_no_input(layout) }
+  claim every layout in result { has_pause_if_he_has_a_switch(layout) }
 
   var layouts = List<Layout>()
   for mode in game.modes {
@@ -47,10 +48,17 @@ pub spec fn is_proposed(layouts: [Layout], at: Int, player: Player, mode: Mode) 
 pub fn propose(player: Player, mode: Mode, elsewhere: [Habit] = []) -> Layout {
   claim is_for(result, player, mode)
   claim wastes_no_input(result)
+  claim has_pause_if_he_has_a_switch(result)
   claim every job in result.mode.pinned_in_place { result.pairing_of(job) is not none }
 
   plan(player, mode.without_pins_in_place(), elsewhere).under_pins_of(mode)
     else plan(player, Mode { ..mode, pinned_in_place: [] }, elsewhere)
+}
+
+spec fn has_pause_if_he_has_a_switch(layout: Layout) -> Bool {
+  every _, input in layout.player.inputs {
+    input.source == :joystick or (layout.layer_count > 0 and layout.pairing_of(:pause) is not none)
+  }
 }
 
 // A higher limit gives more layers only if they place more actions, more pins or more steering.

@@ -199,3 +199,22 @@ test "a layer is added for a second steering action, even if fewer actions are t
   layout = propose(player, mode)
   expect layout.layer_count == 2 and unplaced_names(layout) == ["Jump", "Use"]
 }
+
+test "a pin of Pause or Next layer on anything but a switch counts for nothing" {
+  set_time_limit(120s)
+  var rng = random.new(each(0..100))
+  var player = random_player(edit rng, 4 + rng.below(4))
+  player.inputs[InputId(2)].source = :joystick
+  var mode = random_mode(edit rng, 4 + rng.below(6))
+  var expected = copy mode
+  for pinned in [Job.pause, Job.next_layer, job(2)] {
+    // Inputs 1 and 2 are joysticks, and he has no input 0.
+    input = InputId(rng.below(5))
+    mode.pins[pinned] = input
+    if Int(input) > 2 or pinned == job(2) { expected.pins[pinned] = input }
+  }
+
+  layout = propose(player, mode)
+  expect layout.pairing_of(:pause) is not none
+  expect layout == propose(player, expected)
+}
