@@ -160,3 +160,18 @@ pub fn Mode.without_pins_in_place(self) -> Mode {
     pinned_in_place: [],
   }
 }
+
+// Those of Pause and Next layer that are pinned to something other than a switch. Such a pin would
+// cost him the whole mode, or its layers.
+pub fn Mode.stale_pins(self, player: Player) -> List<Job> {
+  [Job.pause, Job.next_layer].filter(job => {
+    @pins.get(job) is some(id) and player.inputs.get(id)?.is_joystick() != false
+  })
+}
+
+pub fn Mode.without_stale_pins(take self, player: Player) -> Mode {
+  stale = @stale_pins(player)
+  if stale.has(:pause) { @unpin(:pause) }
+  if stale.has(:next_layer) { @unpin(:next_layer) }
+  self
+}

@@ -51,8 +51,9 @@ pub fn propose(player: Player, mode: Mode, elsewhere: [Habit] = []) -> Layout {
   claim has_pause_if_he_has_a_switch(result)
   claim every job in result.mode.pinned_in_place { result.pairing_of(job) is not none }
 
-  plan(player, mode.without_pins_in_place(), elsewhere).under_pins_of(mode)
-    else plan(player, Mode { ..mode, pinned_in_place: [] }, elsewhere)
+  wanted = mode.without_stale_pins(player)
+  plan(player, wanted.without_pins_in_place(), elsewhere).under_pins_of(wanted)
+    else plan(player, Mode { ..wanted, pinned_in_place: [] }, elsewhere)
 }
 
 spec fn has_pause_if_he_has_a_switch(layout: Layout) -> Bool {
@@ -113,10 +114,11 @@ spec fn is_no_worse(a: Layout, b: Layout) -> Bool {
 }
 
 // Layout's claims speak of its own copies of the player and the mode. This says that those are what
-// he entered, with every pin, whether or not the search was told of it.
+// he entered, with every pin that isn't stale, whether or not the search was told of it.
 spec fn is_for(layout: Layout, player: Player, mode: Mode) -> Bool {
+  wanted = mode.without_stale_pins(player)
   identical(layout.player, player)
-    and identical(layout.mode, Mode { ..mode, pinned_in_place: layout.mode.pinned_in_place })
+    and identical(layout.mode, Mode { ..wanted, pinned_in_place: layout.mode.pinned_in_place })
 }
 
 // A search will spend a layer to save a little effort, so its answer has to beat the lower limits'.

@@ -25,10 +25,10 @@ test "an action that no input suits says what it needs" {
 }
 
 test "without Pause, nothing is placed" {
-  var mode = mode_of(taps(["Jump"]))
-  mode.pins[:pause] = stick
-  expect reasons(small_player(), mode) == [
-    "It needs a switch, but it's pinned to Stick.",
+  var player = small_player()
+  for id in [sip, puff, head, lip] { player.remove_input(id) }
+  expect reasons(player, mode_of([Action { name: "Move", gesture: :steer }])) == [
+    "It needs a switch, and you haven't listed one.",
     "Nothing is placed until Pause has an input.",
   ]
 }
@@ -66,7 +66,7 @@ test "a crowded mode blames the limit only if it can go up, and Next layer only 
   (next, other) = (InputId(1 + rng.below(5)), InputId(2 + rng.below(4)))
   mode.pins[:next_layer] = next
   mode.pins[if rng.below(2) == 0 { Job.pause } else { job(1) }] = other
-  is_stuck = next == stick or next == other
+  is_stuck = next == other
   for reason in reasons(player, mode) {
     expect reason.contains("Next layer is pinned") == is_stuck
     expect reason.contains("higher limit") == (player.layer_limit < 4 and not is_stuck)
@@ -95,7 +95,8 @@ test "a pin is offered just when it can be kept along with all the others" {
   for _ in 0..12 {
     (chosen, input) = (jobs[rng.below(jobs.size)], InputId(1 + rng.below(8)))
     after = propose(player, with_pin(shown, chosen, input))
-    keeps_all = not after.unplaced().any(it => after.mode.pins.has(it))
+    keeps_all = after.pairing_of(chosen)?.input == input
+      and not after.unplaced().any(it => after.mode.pins.has(it))
     expect (pin_obstacle(player, shown.mode, chosen, input) is none) == keeps_all
     if keeps_all { shown = after }
   }

@@ -5,10 +5,10 @@ import extra/undo
 import ./game { Mode }
 import ./planner { propose_all }
 import ./player { Player }
-import ./workspace { Workspace }
+import ./workspace { Workspace, read_workspace }
 
 live saved =
-  storage.slot("workspace", Workspace.sample(), area: :unsent, on.outside_change: hear_other_tab())
+  storage.slot("workspace", Workspace.sample(), from_text: read_workspace, area: :unsent, on.outside_change: hear_other_tab())
 
 var history = undo.History<Workspace>.new(max_steps: 200)
 

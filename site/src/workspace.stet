@@ -1,8 +1,8 @@
 // Everything that the page remembers.
 import json { Json }
-import ./game { Game, Mode }
+import ./game { Game, Job, Mode }
 import ./names { is_same_name }
-import ./player { Habit, InputId, Player }
+import ./player { Habit, Input, InputId, Player }
 import ./samples { sample_games, sample_player }
 
 // Which game and mode are open is kept here too, so that Undo shows the place that it changes.
@@ -14,6 +14,13 @@ pub data Workspace {
 } where not games.is_empty()
 
 pub Workspace is Json
+
+// Reads saved work or a backup, which may have been written while stale pins were still kept.
+pub fn read_workspace(text: Str) -> Workspace? {
+  var workspace = try json.try_decode<Workspace>(text)
+  _ = workspace.drop_stale_pins()
+  workspace
+}
 
 pub fn Workspace.sample() -> Workspace {
   Workspace { player: sample_player(), games: sample_games() }
@@ -71,6 +78,26 @@ pub fn Workspace.remove_mode(edit self) {
 
   index = @mode_index()
   _ = @game().modes.remove(index)
+}
+
+// Returns those of Pause and Next layer that lost a pin, in any game, because it's now a joystick.
+pub fn Workspace.change_input(edit self, id: InputId, input: Input) -> List<Job> {
+  @player.inputs[id] = input
+  @drop_stale_pins()
+}
+
+fn Workspace.drop_stale_pins(edit self) -> List<Job> {
+  var unpinned = List<Job>()
+  for edit game in @games {
+    for edit mode in game.modes {
+      for job in mode.stale_pins(@player) {
+        mode.unpin(job)
+        if not unpinned.has(job) { unpinned.push(job) }
+      }
+    }
+  }
+
+  unpinned
 }
 
 // The input's pins go too, in every game, or they'd hold to the next input that gets its id.

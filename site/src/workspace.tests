@@ -32,3 +32,26 @@ test "in every game, a habit that's changed takes with it just the actions that 
       == if follows { some(input) } else { habit_for(before.player, was) }
   }
 }
+
+test "in every game, a new joystick loses just its pins of Pause and Next layer" {
+  var rng = random.new(each(0..50))
+  var workspace = Workspace.sample(), expected = Workspace.sample(), lost = Set<Job>()
+  changed = InputId(2 + rng.below(4))
+  for game_at, game in Workspace.sample().games {
+    for at, mode in game.modes {
+      for job in [Job.pause, Job.next_layer, mode.jobs()[1]] {
+        input = InputId(2 + rng.below(7))
+        workspace.games[game_at].modes[at].pins[job] = input
+        if input == changed and job is not :action(_) {
+          lost.add(job)
+        } else {
+          expected.games[game_at].modes[at].pins[job] = input
+        }
+      }
+    }
+  }
+
+  expect workspace.change_input(changed, Input { name: "Chin", source: :other }).is_empty()
+  expect Set.of(workspace.change_input(changed, Input { name: "Chin", source: :joystick })) == lost
+  expect workspace.games == expected.games
+}

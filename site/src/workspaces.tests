@@ -7,7 +7,7 @@ import ./layout { Layout }
 import ./pinning { with_pin }
 import ./planner { propose_all }
 import ./samples { sample_player }
-import ./workspace { Workspace }
+import ./workspace { Workspace, read_workspace }
 
 pub fn random_workspace(edit rng: random.Rng) -> Workspace {
   is_ordinary = rng.below(2) == 0
@@ -22,7 +22,7 @@ pub fn random_workspace(edit rng: random.Rng) -> Workspace {
 
 // What he'd be shown after a reload, or from a backup.
 pub fn reopened(workspace: Workspace) -> List<Layout> {
-  opened = json.try_decode<Workspace>(json.encode(workspace)) else panic("it was just saved")
+  opened = read_workspace(json.encode(workspace)) else panic("it was just saved")
   propose_all(opened.player, opened.game())
 }
 

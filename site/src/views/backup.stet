@@ -8,7 +8,7 @@ import widgets/toasts
 import ../samples { sample_player }
 import ../state
 import ../steps
-import ../workspace { Workspace }
+import ../workspace { Workspace, read_workspace }
 
 const sample_inputs = sample_player().inputs
 
@@ -35,7 +35,7 @@ action restore(file: File) {
   queue if running
 
   text = await Files.read_text(file)
-  workspace = json.try_decode<Workspace>(text else "") else return toasts.show(
+  workspace = read_workspace(text else "") else return toasts.show(
     "That isn't a backup from this page, so nothing was changed.",
     kind: :error,
     duration: 0s,

@@ -101,5 +101,7 @@ test "work and backups with Pause pinned to a joystick open as if it had no pin"
   // Nor does the pin come back with the switch.
   for button in ["My inputs", "Edit Side puff", "Puff", "Save", "Pairings"] { tab.click(button) }
 
+  tab.reload()
+  expect tab.count(css(".inputs .from-joystick")) == 1
   expect tab.attribute("Pin Pause", "aria-pressed") == "false"
 }

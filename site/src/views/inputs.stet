@@ -1,7 +1,9 @@
 // The screen on which the player describes himself.
 import fields
 import unicode
+import widgets/toasts
 import extra/data_table { actions_column, column }
+import ../game { Job }
 import ../names { name_problem }
 import ../player { Effort, Input, InputId, LayerLimit, Source }
 import ../state
@@ -111,11 +113,13 @@ view InputDialog(id: InputId?, on.close) {
       can_hold: @draft.can_hold or @draft.is_joystick(),
     }
 
-    state.change_player(player => if id is some(it) {
-      player.inputs[it] = input
-    } else {
-      _ = player.add_input(input)
-    })
+    changed = id else return state.change_player(it => _ = it.add_input(input))
+    var unpinned = List<Job>()
+    state.change(it => unpinned = it.change_input(changed, input))
+    for job in unpinned {
+      name = state.mode.name_of(job)
+      toasts.show("{name}'s pin came off {input.name}, which is now a joystick.", duration: 10s)
+    }
   }
 
   <EditDialog

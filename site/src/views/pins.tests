@@ -1,5 +1,8 @@
 import test_tabs { BrowserTab, css, open_tab }
 import ../fixtures { ordinary_mode }
+import ../game { Job }
+import ../player { InputId }
+import ../samples { sample_games }
 import ./visits { open_game }
 
 with test_tabs
@@ -154,12 +157,10 @@ test "an input that has a pin on each layer that he allows can't take another" {
 }
 
 test "if Next layer's pin can't be kept, the actions that needed a layer say so" {
-  tab = open_tab("/")
-  for button in ["Pin Next layer", "My inputs", "Edit Side sip", "Joystick", "Save", "Pairings"] {
-    tab.click(button)
-  }
-
-  expect tab.texts(css(".unplaced li")) == ["Heal", "Sneak", "Map"].map(name => {
+  var mode = copy sample_games()[0].modes[0]
+  for job in [Job.pause, Job.next_layer] { mode.pins[job] = InputId(7) }
+  tab = open_game(mode)
+  expect tab.texts(css(".unplaced li")) == ["Sneak", "Map"].map(name => {
     "{name}. Every input that could do it is taken, and there can't be more layers while Next layer is pinned to Side sip."
   })
 
