@@ -1,4 +1,4 @@
-import test_tabs { css, open_tab, role }
+import test_tabs { BrowserTab, css, open_tab, role }
 
 with test_tabs
 
@@ -104,4 +104,53 @@ test "work and backups with Pause pinned to a joystick open as if it had no pin"
   tab.reload()
   expect tab.count(css(".inputs .from-joystick")) == 1
   expect tab.attribute("Pin Pause", "aria-pressed") == "false"
+}
+
+const warning = "main .alert"
+
+fn open_on(text: Str) -> BrowserTab {
+  tab = open_tab("/")
+  tab.store(:unsent, "workspace", text, is_heard: false)
+  tab.reload()
+  tab
+}
+
+// He has gone on working since the warning, and reloaded.
+fn open_after_more_work() -> BrowserTab {
+  tab = open_on("damaged")
+  expect tab.has_text(css(warning), "couldn't be read, so this is the example")
+  for button in ["On horseback", "Pin Jump"] { tab.click(button) }
+
+  tab.reload()
+  tab
+}
+
+test "unread text is kept and offered, whatever he does next" {
+  set_time_limit(120s)
+  tab = open_after_more_work()
+  expect tab.attribute("Pin Jump", "aria-pressed") == "true"
+  expect tab.has_text(css(warning), "couldn't be read")
+    and not tab.has_text(css(warning), "example")
+  tab.click("Save a backup")
+  tab.add_file("mine.json", "application/json", tab.downloads()[0].body)
+  for button in ["Start from nothing", "Replace"] { tab.click(button) }
+
+  expect tab.has_text(css(warning), "couldn't be read")
+  tab.type(css(file_field), "mine.json")
+  for button in ["Replace", "Save the unread text"] { tab.click(button) }
+
+  expect tab.downloads()[1].text() == "damaged"
+}
+
+test "unread text is discarded only once he agrees, and his newer work stays" {
+  set_time_limit(120s)
+  tab = open_after_more_work()
+  for button in ["Discard it", "Cancel"] { tab.click(button) }
+
+  expect tab.count(css(warning)) == 1
+  for button in ["Discard it", "Discard"] { tab.click(button) }
+
+  expect tab.count(css(warning)) == 0
+  tab.reload()
+  expect tab.count(css(warning)) == 0 and tab.attribute("Pin Jump", "aria-pressed") == "true"
 }
