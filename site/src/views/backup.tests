@@ -1,4 +1,5 @@
-import test_tabs { BrowserTab, css, open_tab, role }
+import random
+import test_tabs { BrowserTab, css, open_tab, role, wait }
 
 with test_tabs
 
@@ -153,4 +154,54 @@ test "unread text is discarded only once he agrees, and his newer work stays" {
   expect tab.count(css(warning)) == 0
   tab.reload()
   expect tab.count(css(warning)) == 0 and tab.attribute("Pin Jump", "aria-pressed") == "true"
+}
+
+fn warning_button(at: Int, label: Str) -> Text {
+  css("{warning} li:nth-child({at + 1}) button", text: label)
+}
+
+// Downloads each text that the warning offers.
+fn offered(tab: BrowserTab) -> List<Text> {
+  earlier = tab.downloads().size
+  for at in 0..tab.count(css("{warning} li")) {
+    tab.click(warning_button(at, "Save the unread text"))
+  }
+
+  // Only ten downloads begin at a time.
+  wait(2s)
+  tab.downloads()[earlier..].map(it => it.text())
+}
+
+test "in two tabs, the texts on offer are just those that couldn't be read and weren't discarded" {
+  set_time_limit(300s)
+  var rng = random.new(each(0..8))
+  texts: List<Text> = ["damaged", "", ` {"player":{},"games":[]}`, "é\r\n\"\\ 🎮\n"]
+  tabs = [open_on(texts[0]), open_tab("/")]
+  var kept: Set<Text> = Set.of(texts[..1])
+  for _ in 0..14 {
+    tab = tabs[rng.below(2)]
+    match rng.below(8) {
+      0 | 1 => {
+        text = texts[rng.below(texts.size)]
+        tab.store(:unsent, "workspace", text)
+        kept.add(text)
+      }
+      2 => tab.reload()
+      3 => tab.click("Pin Pause")
+      4 => tab.click(["On foot", "On horseback", "Menus"][rng.below(3)])
+      5 => if not tab.is_disabled("Undo") { tab.click("Undo") }
+      else => if not kept.is_empty() {
+        at = rng.below(kept.size)
+        _ = kept.swap_remove(offered(tab)[at])
+        tab.click(warning_button(at, "Discard it"))
+        tab.click("Discard")
+      }
+    }
+
+    for it in tabs {
+      found = offered(it)
+      expect Set.of(found) == kept and found.size == kept.size
+      expect it.count(css(warning)) == min(kept.size, 1)
+    }
+  }
 }
