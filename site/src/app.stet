@@ -5,6 +5,7 @@ import widgets/toasts
 import ./practice
 import ./state
 import ./steps { Step }
+import ./unread
 import ./views/actions { GameScreen }
 import ./views/backup { BackupButtons, SampleNotice, UnreadableNotice }
 import ./views/game_bar { GameBar }
@@ -12,6 +13,10 @@ import ./views/inputs { InputsScreen }
 import ./views/pairings { PairingsScreen }
 import ./views/rehearse { RehearseScreen }
 import ./views/setup_sheet { SheetScreen }
+
+// Text that couldn't be read has no Undo, so it goes only once he has agreed.
+claim before unread.discard(_) { dialog.confirm returned true }
+claim before state.save_afresh() { dialog.confirm returned true }
 
 view Page() {
   // Only the outermost element hears keys while nothing has the focus.

@@ -7,8 +7,10 @@ import ./planner { propose_all }
 import ./player { Player }
 import ./workspace { Workspace, read_workspace }
 
+pub const workspace_key = "workspace"
+
 live saved =
-  storage.slot("workspace", Workspace.sample(), from_text: read_workspace, area: :unsent, on.outside_change: hear_other_tab())
+  storage.slot(workspace_key, Workspace.sample(), from_text: read_workspace, area: :unsent, on.outside_change: hear_other_tab())
 
 var history = undo.History<Workspace>.new(max_steps: 200)
 
@@ -43,6 +45,13 @@ pub fn change(make_change: fn(edit Workspace)) {
 pub fn change_player(make_change: fn(edit Player)) { change(it => make_change(edit it.player)) }
 
 pub fn change_mode(make_change: fn(edit Mode)) { change(it => it.change_mode(make_change)) }
+
+// Saves what's on the screen in place of a text that can't be read, and keeps no copy of that.
+pub fn save_afresh() {
+  shown = copy @workspace
+  _ = Storage.set(:unsent, workspace_key, none)
+  @saved.set(shown)
+}
 
 pub fn undo_change() {
   if @history.undo(edit @last_step) { @saved.set(@last_step) }

@@ -8,6 +8,7 @@ import widgets/toasts
 import ../samples { sample_player }
 import ../state
 import ../steps
+import ../unread
 import ../workspace { Workspace, read_workspace }
 
 const sample_inputs = sample_player().inputs
@@ -85,10 +86,40 @@ pub view SampleNotice() {
   </div>
 }
 
-pub view UnreadableNotice() {
-  if state.is_unreadable {
-    <p class="alert danger" role="alert">
-      "What was saved here couldn't be read, so this is the example. If you have a backup, open it at the foot of the page."
-    </p>
+action ask_to_discard(text: Text) {
+  skip if running
+
+  question = "Discard the unread text?"
+  detail = "This can't be undone. The work that you see now stays."
+  if await dialog.confirm(question, detail: detail, accept: "Discard", is_destructive: true) {
+    unread.discard(text)
   }
+}
+
+pub view UnreadableNotice() {
+  if unread.texts.is_empty() { return }
+  <div class="alert danger unread" role="alert">
+    <p>
+      if state.is_unreadable and state.workspace.is_sample() {
+        "What was saved here couldn't be read, so this is the example. If you have a backup, open it at the foot of the page. "
+      } else {
+        "Something that was saved here earlier couldn't be read. "
+      }
+      "The text is kept until you discard it, and a helper may be able to rescue it."
+    </p>
+    <ul class="bare">
+      for at, text in unread.texts key text {
+        title = if unread.texts.size == 1 { "Unread text" } else { "Unread text {at + 1}" }
+        <li class="row">
+          <span>
+            <strong>{title}</strong>", {text.char_count().with_noun("character", "characters")}"
+          </span>
+          <button aria-description={title} on.click={Files.download(File([text], "{title}.txt"))}>
+            <Icon name={icons.download}/>"Save the unread text"
+          </button>
+          <button aria-description={title} on.click={ask_to_discard(text)}>"Discard it"</button>
+        </li>
+      }
+    </ul>
+  </div>
 }

@@ -172,6 +172,48 @@ fn offered(tab: BrowserTab) -> List<Text> {
   tab.downloads()[earlier..].map(it => it.text())
 }
 
+test "a second unread text is offered too, and so is one that an earlier visit left behind" {
+  set_time_limit(120s)
+  tab = open_tab("/")
+  tab.store(:unsent, "workspace.unread", "left behind", is_heard: false)
+  tab.reload()
+  expect offered(tab) == ["left behind"] and not tab.has_text(css(warning), "example")
+
+  // A tab that's frozen doesn't hear of this until it saves.
+  tab.store(:unsent, "workspace", "second", is_heard: false)
+  tab.click("Pin Heal")
+  expect offered(tab) == ["left behind", "second"]
+}
+
+test "if saved work is damaged while it's on the screen, discarding the text keeps that work" {
+  set_time_limit(120s)
+  tab = open_tab("/")
+  tab.click("Pin Heal")
+  tab.store(:unsent, "workspace", "damaged")
+  expect not tab.has_text(css(warning), "example")
+  for button in ["Discard it", "Discard"] { tab.click(button) }
+
+  tab.reload()
+  expect tab.count(css(warning)) == 0 and tab.attribute("Pin Heal", "aria-pressed") == "true"
+}
+
+test "with no room for a copy, unread text isn't saved over, and discarding it lets him save" {
+  set_time_limit(120s)
+  tab = open_tab("/")
+  tab.store(:unsent, "workspace", "damaged", is_heard: false)
+  tab.set_storage_full(true)
+  tab.reload()
+  tab.click("Pin Heal")
+  expect offered(tab) == ["damaged"] and tab.stored(:unsent, "workspace") == "damaged"
+  tab.set_storage_full(false)
+  for button in ["Discard it", "Discard", "Menus"] { tab.click(button) }
+
+  tab.reload()
+  expect tab.count(css(warning)) == 0 and tab.attribute("Menus", "aria-pressed") == "true"
+  tab.click("On foot")
+  expect tab.attribute("Pin Heal", "aria-pressed") == "true"
+}
+
 test "in two tabs, the texts on offer are just those that couldn't be read and weren't discarded" {
   set_time_limit(300s)
   var rng = random.new(each(0..8))
