@@ -2,10 +2,12 @@
 import ./game { Adoption, Mode }
 import ./layout { Layout, Pairing }
 import ./names { is_same_name }
-import ./planner { propose_all }
+import ./planner { habits_from, is_proposed, propose, propose_all, proposes_what_was_adopted }
 import ./player { Habit, Player, usual_input }
 import ./reasons { familiarity }
 import ./workspace { Workspace }
+
+part proofs/adopting
 
 // The habits that he lacks, if this layout is to be his usual one.
 pub fn missing_habits(layout: Layout) -> List<Habit> {
@@ -24,6 +26,8 @@ fn needs_a_habit(layout: Layout, pairing: Pairing) -> Bool {
 }
 
 pub fn adopted(layout: Layout) -> Player {
+  claim identical(result, Player { ..layout.player, habits: result.habits })
+
   var player = layout.player
   for habit in missing_habits(layout) { player.set_habit(habit.name, habit.input) }
 
@@ -63,5 +67,20 @@ pub proof fn adopting_moves_nothing(workspace: Workspace) {
       and after[at].layer_count == before[at].layer_count
       and identical(after[at].mode.actions, before[at].mode.actions)
       and identical(after[at].mode.pins, before[at].mode.pins)
+  }
+
+  if propose_all(workspace.player, workspace.game()) returns before
+      and with_usual(workspace, before[at]) returns usual
+      and propose_all(usual.player, usual.game()) returns after {
+    prove usual.mode_index() == at
+    prove is_proposed(before, at, workspace.player, workspace.game().modes[at])
+    prove is_proposed(after, at, usual.player, usual.game().modes[at])
+    holds_the_layout(
+      workspace.player,
+      workspace.game().modes[at],
+      habits_from(before[..at]),
+      usual.player,
+      habits_from(after[..at]),
+    )
   }
 }

@@ -170,6 +170,24 @@ pub fn Mode.stale_pins(self, player: Player) -> List<Job> {
 }
 
 pub fn Mode.without_stale_pins(take self, player: Player) -> Mode {
+  // Nothing else changes, and every other pin stays.
+  claim identical(result, Mode {
+    ..old self,
+    pins: result.pins,
+    pinned_in_place: result.pinned_in_place,
+  })
+
+  claim every job: Job {
+    result.pins.get(job)
+      == if (old @pins).get(job) is some(id)
+          and (job is :action(_)
+            or (player.inputs.get(id) is some(input) and input.source != :joystick)) {
+              some(id)
+            } else {
+              none
+            }
+  }
+
   stale = @stale_pins(player)
   if stale.has(:pause) { @unpin(:pause) }
   if stale.has(:next_layer) { @unpin(:next_layer) }

@@ -131,6 +131,18 @@ pub fn Layout.restored(
   Layout { player, mode, layer_count, pairings }
 }
 
+// A layout can always be restored, whatever his habits are, under any pins that it keeps.
+pub proof fn restores_a_layout(layout: Layout, player: Player, mode: Mode) {
+  require identical(player, Player { ..layout.player, habits: player.habits })
+  require identical(mode.actions, layout.mode.actions)
+  require identical(mode.combinations, layout.mode.combinations)
+  require layout.layer_count > 0
+  require every it in layout.pairings { may_use(player, mode, it.job, it.input) }
+  claim if Layout.restored(player, mode, layout.layer_count, layout.pairings) returns found {
+    found is not none
+  }
+}
+
 // Returns false, and changes nothing, if the pairing would break a rule.
 pub fn Layout.add(edit self, pairing: Pairing) -> Bool {
   claim if result { @pairings == old @pairings + [pairing] } else { identical(self, old self) }
@@ -159,6 +171,7 @@ pub fn Layout.use_spare_inputs(edit self) {
   jobs = @unplaced()
   for at, job in jobs {
     invariant every done in jobs[..at] { has_no_spare_input(self, done) }
+    invariant if wastes_no_input(old self) { identical(self, old self) }
 
     @use_spare_input(job)
   }

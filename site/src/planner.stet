@@ -2,7 +2,7 @@
 import ./crowding { crowded_out, is_always_crowded_out }
 import ./fit { may_use }
 import ./game { Game, Job, Mode }
-import ./layout { Layout, Pairing, wastes_no_input }
+import ./layout { Layout, Pairing, restores_a_layout, wastes_no_input }
 import ./needs { Need, importance_of, is_main_steering, need_of }
 import ./player { Habit, InputId, LayerLimit, Player }
 import ./search { Answer, search }
@@ -49,6 +49,7 @@ pub fn propose(player: Player, mode: Mode, elsewhere: [Habit] = []) -> Layout {
   claim is_for(result, player, mode)
   claim wastes_no_input(result)
   claim has_pause_if_he_has_a_switch(result)
+  claim result.mode.stale_pins(player).is_empty()
   claim every job in result.mode.pinned_in_place { result.pairing_of(job) is not none }
 
   wanted = mode.without_stale_pins(player)

@@ -9,8 +9,13 @@ import ./workspace { Workspace, read_workspace }
 
 pub const workspace_key = "workspace"
 
-live saved =
-  storage.slot(workspace_key, Workspace.sample(), from_text: read_workspace, area: :unsent, on.outside_change: hear_other_tab())
+live saved = storage.slot(
+  workspace_key,
+  Workspace.sample(),
+  from_text: read_workspace,
+  area: :unsent,
+  on.outside_change: hear_other_tab(),
+)
 
 var history = undo.History<Workspace>.new(max_steps: 200)
 

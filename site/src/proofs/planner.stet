@@ -11,8 +11,9 @@ pub proof fn same_search_same_layout(player: Player, mode: Mode, elsewhere: [Hab
   if propose(player, mode, elsewhere: elsewhere) returns before
       and propose(player, pinned, elsewhere: elsewhere) returns _
       and is_hidden_and_kept(pinned, before) {
-    spec ordinary = Mode { ..mode, pinned_in_place: [] }
+    spec ordinary = Mode { ..mode.without_stale_pins(player), pinned_in_place: [] }
     hides_no_ordinary_pin(ordinary)
+    prove identical(pinned.without_stale_pins(player), pinned)
     prove before.mode.without_pins_in_place() returns _
     prove pinned.without_pins_in_place() returns _
     prove plan(player, pinned.without_pins_in_place(), elsewhere) returns _
@@ -26,6 +27,7 @@ pub proof fn same_search_same_layout(player: Player, mode: Mode, elsewhere: [Hab
 
 spec fn is_hidden_and_kept(pinned: Mode, layout: Layout) -> Bool {
   identical(pinned.without_pins_in_place(), layout.mode.without_pins_in_place())
+    and pinned.stale_pins(layout.player).is_empty()
     and layout.layer_count > 0
     and every it in layout.pairings { may_use(layout.player, pinned, it.job, it.input) }
     and every job in pinned.pinned_in_place { layout.pairing_of(job) is not none }
@@ -46,19 +48,22 @@ proof fn ranks_as_its_plan(player: Player, mode: Mode, elsewhere: [Habit]) {
       and ranks_the_same(proposed, plan(player, proposed.mode.without_pins_in_place(), elsewhere))
   }
 
-  spec ordinary = Mode { ..mode, pinned_in_place: [] }
+  spec ordinary = Mode { ..mode.without_stale_pins(player), pinned_in_place: [] }
   prove ordinary.without_pins_in_place() returns _
   hides_no_ordinary_pin(ordinary)
   if propose(player, mode, elsewhere: elsewhere) returns proposed
-      and mode.without_pins_in_place() returns told
+      and mode.without_stale_pins(player) returns wanted
+      and wanted.without_pins_in_place() returns told
       and plan(player, told, elsewhere) returns planned
-      and planned.under_pins_of(mode) returns kept {
+      and planned.under_pins_of(wanted) returns kept {
     if kept is some(pinned) {
-      pins_in_place_keep_the_rank(planned, mode)
+      pins_in_place_keep_the_rank(planned, wanted)
     } else {
       prove identical(proposed.mode, ordinary)
       prove plan(player, ordinary, elsewhere) returns _
       prove identical(proposed, plan(player, ordinary, elsewhere))
+      prove identical(proposed.mode.without_pins_in_place(), ordinary)
+      prove plan(player, proposed.mode.without_pins_in_place(), elsewhere) returns _
     }
   }
 }
@@ -148,4 +153,50 @@ proof fn beats_the_next_limit(player: Player, mode: Mode, elsewhere: [Habit], st
       prove is_no_worse(higher, lower) or leaves_out_less(higher, surplus)
     }
   }
+}
+
+// If a mode's adoption has the pairings of a sound layout, those are what's proposed for it.
+pub proof fn proposes_what_was_adopted(
+  player: Player,
+  mode: Mode,
+  elsewhere: [Habit],
+  shown: Layout,
+) {
+  require is_adoption_of(shown, player, mode) and wastes_no_input(shown) and shown.layer_count > 0
+  require mode.stale_pins(player).is_empty()
+  require every job in mode.pinned_in_place { shown.pairing_of(job) is not none }
+  claim if propose(player, mode, elsewhere: elsewhere) returns after {
+    after.pairings == shown.pairings and after.layer_count == shown.layer_count
+  }
+
+  if propose(player, mode, elsewhere: elsewhere) returns _
+      and mode.without_pins_in_place() returns told {
+    prove identical(mode.without_stale_pins(player), mode)
+    prove every it in shown.pairings { may_use(player, told, it.job, it.input) }
+    restores_a_layout(shown, player, told)
+    if Layout.restored(player, told, shown.layer_count, shown.pairings) returns some(restored) {
+      prove wastes_no_input(restored)
+    }
+
+    if adopted_layout(player, told) returns found {
+      prove found is some(it)
+        and it.pairings == shown.pairings
+        and it.layer_count == shown.layer_count
+    }
+
+    if plan(player, told, elsewhere) returns planned {
+      prove planned.pairings == shown.pairings and planned.layer_count == shown.layer_count
+      prove planned.under_pins_of(mode) is not none
+    }
+  }
+}
+
+// Only his habits and the mode's adoption differ from the layout's own.
+spec fn is_adoption_of(shown: Layout, player: Player, mode: Mode) -> Bool {
+  identical(player, Player { ..shown.player, habits: player.habits })
+    and identical(mode, Mode { ..shown.mode, adoption: mode.adoption })
+    and mode.adoption is some(adoption)
+    and adoption.is_for(player, mode.without_pins_in_place())
+    and adoption.layer_count == shown.layer_count
+    and identical(adoption.pairings, shown.pairings)
 }

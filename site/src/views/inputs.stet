@@ -1,8 +1,8 @@
 // The screen on which the player describes himself.
 import fields
 import unicode
-import widgets/toasts
 import extra/data_table { actions_column, column }
+import widgets/toasts
 import ../game { Job }
 import ../names { name_problem }
 import ../player { Effort, Input, InputId, LayerLimit, Source }
