@@ -72,7 +72,6 @@ pub proof fn adopting_moves_nothing(workspace: Workspace) {
   if propose_all(workspace.player, workspace.game()) returns before
       and with_usual(workspace, before[at]) returns usual
       and propose_all(usual.player, usual.game()) returns after {
-    prove usual.mode_index() == at
     prove is_proposed(before, at, workspace.player, workspace.game().modes[at])
     prove is_proposed(after, at, usual.player, usual.game().modes[at])
     holds_the_layout(

@@ -36,8 +36,4 @@ proof fn holds_the_layout(
 proof fn places_nothing(layout: Layout) {
   require layout.layer_count == 0
   claim layout.pairings.is_empty()
-
-  if layout.pairings.first() is some(it) {
-    prove any layer in it.layers { 0 <= layer < 0 }
-  }
 }

@@ -49,7 +49,6 @@ proof fn ranks_as_its_plan(player: Player, mode: Mode, elsewhere: [Habit]) {
   }
 
   spec ordinary = Mode { ..mode.without_stale_pins(player), pinned_in_place: [] }
-  prove ordinary.without_pins_in_place() returns _
   hides_no_ordinary_pin(ordinary)
   if propose(player, mode, elsewhere: elsewhere) returns proposed
       and mode.without_stale_pins(player) returns wanted
@@ -60,9 +59,6 @@ proof fn ranks_as_its_plan(player: Player, mode: Mode, elsewhere: [Habit]) {
       pins_in_place_keep_the_rank(planned, wanted)
     } else {
       prove identical(proposed.mode, ordinary)
-      prove plan(player, ordinary, elsewhere) returns _
-      prove identical(proposed, plan(player, ordinary, elsewhere))
-      prove identical(proposed.mode.without_pins_in_place(), ordinary)
       prove plan(player, proposed.mode.without_pins_in_place(), elsewhere) returns _
     }
   }
@@ -78,11 +74,6 @@ proof fn pins_in_place_keep_the_rank(planned: Layout, mode: Mode) {
       planned.unplaced(),
       job => pinned.mode.pins.has(job),
       job => planned.mode.pins.has(job),
-    )
-    count_same(
-      planned.unplaced(),
-      job => is_main_steering(pinned.mode, job),
-      job => is_main_steering(planned.mode, job),
     )
   }
 }
@@ -140,6 +131,7 @@ proof fn beats_the_next_limit(player: Player, mode: Mode, elsewhere: [Habit], st
   }
 
   if plan(player, mode, elsewhere) returns higher and crowded_out(stricter, mode) returns surplus {
+    // The lower limit was skipped.
     if not surplus.is_empty()
         and searched(player, mode, elsewhere) returns found
         and is_sure_to_win(found, surplus) returns true {
@@ -149,7 +141,6 @@ proof fn beats_the_next_limit(player: Player, mode: Mode, elsewhere: [Habit], st
 
     if plan(stricter, mode, elsewhere) returns next
         and next.under_limit(player.layer_limit) returns lower {
-      prove is_no_worse(lower, next)
       prove is_no_worse(higher, lower) or leaves_out_less(higher, surplus)
     }
   }
