@@ -143,6 +143,14 @@ test "a move says when it sends another action to a later layer" {
   )
 }
 
+test "a pin holds its input and not its layer, and he's told when that changes" {
+  tab = open_tab("/")
+  for button in ["Pin Jump", "Choose an input for Attack", "Pin to Soft sip"] { tab.click(button) }
+
+  expect tab.texts(css(".jobs li"))[2] == "Jump Layer 2 · As usual Soft sip"
+  expect is_pinned(tab, "Jump") and tab.screen().contains("Jump moved to Layer 2.")
+}
+
 test "an input that has a pin on each layer that he allows can't take another" {
   tab = open_tab("/")
   for button in ["Pin Jump", "Pin Heal", "Choose an input for Attack"] { tab.click(button) }
