@@ -328,7 +328,8 @@ pub proof fn asks_only_what_he_can_do(layout: Layout, combination: Combination) 
   }
 }
 
-// He's left without Pause only if he has no switch, or has pinned Pause to something else.
+// He's left without Pause only if he has no switch, or has pinned Pause to something else. The
+// planner takes such a pin off first.
 pub proof fn has_pause_if_he_can(layout: Layout, input: InputId) {
   require layout.player.inputs.get(input) is some(offered) and offered.source != :joystick
   require not layout.mode.pins.has(:pause) or layout.mode.pins.get(:pause) == input
