@@ -177,19 +177,18 @@ pub fn Mode.without_stale_pins(take self, player: Player) -> Mode {
     pinned_in_place: result.pinned_in_place,
   })
 
-  claim every job: Job {
-    result.pins.get(job)
-      == if (old @pins).get(job) is some(id)
-          and (job is :action(_)
-            or (player.inputs.get(id) is some(input) and input.source != :joystick)) {
-              some(id)
-            } else {
-              none
-            }
-  }
+  claim every job: Job { result.pins.get(job) == lasting_pin(player, old self, job) }
+  claim result.stale_pins(player).is_empty()
 
   stale = @stale_pins(player)
   if stale.has(:pause) { @unpin(:pause) }
   if stale.has(:next_layer) { @unpin(:next_layer) }
   self
+}
+
+spec fn lasting_pin(player: Player, mode: Mode, job: Job) -> InputId? {
+  id = try mode.pins.get(job)
+  if job is :action(_) { return id }
+  input = try player.inputs.get(id)
+  if input.source == :joystick { none } else { id }
 }

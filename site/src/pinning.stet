@@ -47,6 +47,8 @@ pub proof fn pin_in_place_moves_nothing(
       and propose(player, pinned, elsewhere: elsewhere) returns _ {
     hides_the_new_pin(before, job, input)
     prove every it in before.pairings { may_use(before.player, pinned, it.job, it.input) }
+    prove pinned.stale_pins(player).is_empty()
+    prove identical(pinned.without_stale_pins(player), pinned)
     same_search_same_layout(player, mode, elsewhere, pinned)
   }
 }

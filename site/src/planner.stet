@@ -2,7 +2,7 @@
 import ./crowding { crowded_out, is_always_crowded_out }
 import ./fit { may_use }
 import ./game { Game, Job, Mode }
-import ./layout { Layout, Pairing, restores_a_layout, wastes_no_input }
+import ./layout { Layout, Pairing, has_pause_if_he_can, restores_a_layout, wastes_no_input }
 import ./needs { Need, importance_of, is_main_steering, need_of }
 import ./player { Habit, InputId, LayerLimit, Player }
 import ./search { Answer, search }
@@ -53,8 +53,10 @@ pub fn propose(player: Player, mode: Mode, elsewhere: [Habit] = []) -> Layout {
   claim every job in result.mode.pinned_in_place { result.pairing_of(job) is not none }
 
   wanted = mode.without_stale_pins(player)
-  plan(player, wanted.without_pins_in_place(), elsewhere).under_pins_of(wanted)
+  layout = plan(player, wanted.without_pins_in_place(), elsewhere).under_pins_of(wanted)
     else plan(player, Mode { ..wanted, pinned_in_place: [] }, elsewhere)
+  proof only_a_stale_pin_costs_pause(layout)
+  layout
 }
 
 spec fn has_pause_if_he_has_a_switch(layout: Layout) -> Bool {

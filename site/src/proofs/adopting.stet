@@ -26,10 +26,20 @@ proof fn holds_the_layout(
       proposes_what_was_adopted(usual, held, now_elsewhere, before)
     } else {
       // He has no switch, so nothing is placed either time.
-      prove after.layer_count == 0
+      prove every _, input in player.inputs { input.source == :joystick }
+      has_no_layer_without_a_switch(after)
       places_nothing(before)
       places_nothing(after)
     }
+  }
+}
+
+proof fn has_no_layer_without_a_switch(layout: Layout) {
+  require every _, input in layout.player.inputs { input.source == :joystick }
+  claim layout.layer_count == 0
+
+  if layout.layer_count > 0 {
+    prove any it in layout.pairings { it.job == :pause and it.layers.has(0) }
   }
 }
 

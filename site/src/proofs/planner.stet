@@ -1,5 +1,12 @@
 part of planner
 
+proof fn only_a_stale_pin_costs_pause(layout: Layout) {
+  require layout.mode.stale_pins(layout.player).is_empty()
+  claim has_pause_if_he_has_a_switch(layout)
+
+  if layout.mode.pins.get(:pause) is some(pin) { has_pause_if_he_can(layout, pin) }
+}
+
 // A layout stays as it is under other pins, if it keeps them and the search isn't told of them.
 pub proof fn same_search_same_layout(player: Player, mode: Mode, elsewhere: [Habit], pinned: Mode) {
   claim if propose(player, mode, elsewhere: elsewhere) returns before
