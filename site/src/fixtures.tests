@@ -22,6 +22,15 @@ pub fn small_player() -> Player {
   player
 }
 
+pub fn with_long_presses(take player: Player, switches: [InputId]) -> Player {
+  for id in switches { player.set_input(id, copy player.inputs[id], true) }
+  player
+}
+
+pub fn long(player: Player, switch: InputId) -> InputId {
+  player.long_press_on(switch) else panic("the test has ticked it")
+}
+
 // The actions get the numbers 1, 2, 3 and so on, by which `together` and `job` know them.
 pub fn mode_of(actions: [Action], together: [List<Int>] = []) -> Mode {
   var mode = Mode { name: "Test" }

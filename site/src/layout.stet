@@ -1,6 +1,6 @@
 // The pairings for one mode. Every rule of the brief is a claim on Layout, and only this file can
 // make or change one, so no mistake in the planner or on the page can produce one that breaks them.
-import ./fit { fit_of, may_use, suits }
+import ./fit { fit_of, may_use, sets_off, suits }
 import ./game { ActionId, Combination, Job, Mode }
 import ./player { InputId, LayerLimit, Player }
 
@@ -30,6 +30,14 @@ pub type Layout {
   claim every a in @pairings {
     every b in @pairings {
       if a.input == b.input and a.job != b.job {
+        every layer in a.layers { not b.layers.has(layer) }
+      }
+    }
+  }
+  // An action that has to be held shares no layer with a job on its switch's long press.
+  claim every a in @pairings {
+    every b in @pairings {
+      if sets_off(@player, @mode, a.job, a.input, b.input) {
         every layer in a.layers { not b.layers.has(layer) }
       }
     }
@@ -199,7 +207,7 @@ spec fn extends(layout: Layout, earlier: Layout) -> Bool {
 }
 
 // Once Pause is placed, an action is left out only if each input that suits it is taken, or doesn't
-// combine with that of an action that's needed with it.
+// combine with that of an action that's needed with it, or would have a hold set off a long press.
 pub spec fn wastes_no_input(layout: Layout) -> Bool {
   every id, _ in layout.mode.actions { has_no_spare_input(layout, :action(id)) }
 }
@@ -213,6 +221,8 @@ spec fn is_ruled_out(layout: Layout, job: Job, input: InputId) -> Bool {
   not suits(layout.player, layout.mode, job, input) or any it in layout.pairings {
     it.job == job
       or it.input == input
+      or sets_off(layout.player, layout.mode, job, input, it.input)
+      or sets_off(layout.player, layout.mode, it.job, it.input, input)
       or (layout.mode.needs_together(job, it.job)
         and not layout.player.can_combine(input, it.input))
   }
@@ -244,10 +254,15 @@ fn is_allowed(player: Player, mode: Mode, layer_count: Size, pairing: Pairing) -
 }
 
 fn clash(player: Player, mode: Mode, a: Pairing, b: Pairing) -> Bool {
+  need_other_layers = a.input == b.input
+    or sets_off(player, mode, a.job, a.input, b.input)
+    or sets_off(player, mode, b.job, b.input, a.input)
   a.job == b.job
-    or (a.input == b.input and a.layers.any(layer => b.layers.has(layer)))
+    or (need_other_layers and share_a_layer(a, b))
     or (mode.needs_together(a.job, b.job) and not player.can_combine(a.input, b.input))
 }
+
+fn share_a_layer(a: Pairing, b: Pairing) -> Bool { a.layers.any(layer => b.layers.has(layer)) }
 
 fn first_whole_layer(pairings: [Pairing], combination: Combination, layer_count: Size) -> Int? {
   for layer in 0..layer_count {
@@ -270,9 +285,17 @@ pub fn Layout.job_at(self, layer: Int, input: InputId) -> Job? {
   @pairings.first_where(pairing => pairing.input == input and pairing.layers.has(layer))?.job
 }
 
+// A held action is a toggle if he can't hold its input, or if that would set off a long press.
 pub fn Layout.is_toggle(self, job: Job) -> Bool {
-  @pairing_of(job) is some(pairing) and fit_of(@player, @mode, job, pairing.input) == :toggle
+  pairing = @pairing_of(job) else return false
+  if fit_of(@player, @mode, job, pairing.input) == :toggle { return true }
+  @mode.action(job)?.gesture == :hold and @pairings.any(other => {
+    @player.inputs.get(other.input)?.long_press_of == pairing.input
+      and share_a_layer(pairing, other)
+  })
 }
+
+pub fn Layout.uses_long_press(self) -> Bool { @pairings.any(it => @player.is_long_press(it.input)) }
 
 // The first layer on which he can perform a combination. It's none if an action has no input.
 pub fn Layout.layer_for(self, combination: Combination) -> Int? {
@@ -309,13 +332,11 @@ spec fn is_required(mode: Mode, job: Job) -> Bool {
 pub proof fn asks_only_what_he_can_do(layout: Layout, combination: Combination) {
   require layout.mode.combinations.has(combination)
 
-  // He never needs one input for two things at once, nor two inputs that he hasn't ticked.
+  // He never needs one switch for two things at once, nor two that he hasn't ticked as a pair.
   claim every a in layout.pairings {
     every b in layout.pairings {
       if a.job != b.job and is_member(a.job, combination) and is_member(b.job, combination) {
-        a.input != b.input
-          and (layout.player.pairs.has((a.input, b.input))
-            or layout.player.pairs.has((b.input, a.input)))
+        are_a_ticked_pair(layout.player, a.input, b.input)
       }
     }
   }
@@ -324,6 +345,31 @@ pub proof fn asks_only_what_he_can_do(layout: Layout, combination: Combination) 
   claim layout.layer_count == 0 or any layer in 0..layout.layer_count {
     every it in layout.pairings {
       if is_member(it.job, combination) { layout.job_at(layer, it.input) == it.job }
+    }
+  }
+}
+
+spec fn are_a_ticked_pair(player: Player, a: InputId, b: InputId) -> Bool {
+  first = player.inputs.get(a)?.long_press_of else a
+  second = player.inputs.get(b)?.long_press_of else b
+  a != b
+    and first != second
+    and (player.pairs.has((first, second)) or player.pairs.has((second, first)))
+}
+
+// What he's asked to hold is never a long press, nor a switch whose long press does something on
+// that layer. Nor does he get out of that by a toggle that the game doesn't allow.
+pub proof fn never_holds_into_a_long_press(layout: Layout, layer: Int, input: InputId) {
+  claim if layout.job_at(layer, input) is some(job)
+      and layout.mode.action(job) is some(action)
+      and action.gesture == :hold {
+    if layout.is_toggle(job) {
+      action.may_toggle
+    } else {
+      layout.player.inputs.get(input)?.long_press_of is none
+        and every long, offered in layout.player.inputs {
+          offered.long_press_of != input or layout.job_at(layer, long) is none
+        }
     }
   }
 }

@@ -1,4 +1,6 @@
-import ./fixtures { head, job, lip, mode_of, puff, sip, small_player, stick, taps }
+import ./fixtures {
+  head, job, lip, long, mode_of, puff, sip, small_player, stick, taps, with_long_presses,
+}
 import ./game { Action }
 
 fn two_layers(mode: Mode) -> Layout {
@@ -84,4 +86,51 @@ test "spare inputs go to unplaced actions on every layer, but only where they co
   var layout = Layout.layered(player, mode, 2, lip, puff) else panic("both are switches")
   layout.use_spare_inputs()
   expect layout.pairings[2..] == [on(1, sip, [0, 1]), on(3, head, [0, 1])]
+}
+
+const long_sipper = with_long_presses(small_player(), [sip])
+const long_sip = long(long_sipper, sip)
+
+fn with_long_sip(actions: [Action], together: [List<Int>] = []) -> Layout {
+  Layout.layered(long_sipper, mode_of(actions, together: together), 2, lip, puff)
+    else panic("both inputs are switches")
+}
+
+test "a long press takes a tap or a toggle, but no hold, steering or constant action" {
+  var layout = with_long_sip([
+    Action { name: "Block", gesture: :hold, may_toggle: false },
+    Action { name: "Look", gesture: :steer },
+    Action { name: "Fire", frequency: :constantly },
+    Action { name: "Run", gesture: :hold },
+    Action { name: "Map" },
+  ])
+  for number in 1..=3 { expect not layout.add(on(number, long_sip, [0])) }
+
+  expect layout.add(on(4, long_sip, [0])) and layout.is_toggle(job(4))
+  expect layout.add(on(5, long_sip, [1])) and not layout.is_toggle(job(5))
+}
+
+test "a held action is a toggle just if it shares a layer with its switch's long press" {
+  var layout = with_long_sip([Action { name: "Run", gesture: :hold }, Action { name: "Map" }])
+  shares = each(true, false)
+  expect layout.add(on(1, sip, if shares { [0, 1][..] } else { [0][..] }))
+  expect layout.add(on(2, long_sip, [1]))
+  expect layout.is_toggle(job(1)) == shares
+}
+
+test "one that may not be a toggle shares no layer with it, whichever comes first" {
+  var layout = with_long_sip([
+    Action { name: "Block", gesture: :hold, may_toggle: false },
+    Action { name: "Map" },
+  ])
+  (block, map) = (on(1, sip, [0]), on(2, long_sip, [0]))
+  (first, second) = each((block, map), (map, block))
+  expect layout.add(first) and not layout.add(second)
+  expect layout.add(Pairing { ..second, layers: [1] }) and not layout.is_toggle(job(1))
+}
+
+test "actions needed together can't have a switch and its long press" {
+  var layout = with_long_sip(taps(["Aim", "Fire"]), together: [[1, 2]])
+  expect layout.add(on(1, long_sip, [0]))
+  expect not layout.add(on(2, sip, [0])) and layout.add(on(2, head, [0]))
 }

@@ -20,9 +20,22 @@ pub table Effort | label: Str | weight: Int {
   tiring         | "Tiring"   | 4
 }
 
-pub data Input { name: Text, source: Source, effort: Effort = :easy, can_hold: Bool = true }
+// A long press is an input of its own, which `Player.set_input` makes from its switch.
+pub data Input {
+  name: Text,
+  source: Source,
+  effort: Effort = :easy,
+  can_hold: Bool = true,
+  long_press_of: InputId? = none,
+} where long_press_of is none or (source != :joystick and not can_hold)
 
 pub fn Input.is_joystick(self) -> Bool { @source == :joystick }
+
+pub fn Input.is_long_press(self) -> Bool { @long_press_of is not none }
+
+pub fn Input.offers_long_press(self) -> Bool { @can_hold and not @is_joystick() }
+
+pub fn long_press_name(switch: Str) -> Text { "{switch} (long press)" }
 
 // In his usual setup, an action of this name is on this input.
 pub data Habit { name: Text, input: InputId }
@@ -38,25 +51,48 @@ pub data Player {
   layer_limit: LayerLimit = 3,
 }
 
+pub fn Player.is_long_press(self, id: InputId) -> Bool {
+  @inputs.get(id) is some(input) and input.is_long_press()
+}
+
+pub fn Player.has_long_press(self) -> Bool { @inputs.any((_, input) => input.is_long_press()) }
+
+pub fn Player.long_press_on(self, switch: InputId) -> InputId? {
+  @inputs.keys().first_where(id => @inputs[id].long_press_of == switch)
+}
+
+// What he works for an input: the switch of a long press, or else the input itself.
+pub fn Player.switch_of(self, id: InputId) -> InputId { @inputs.get(id)?.long_press_of else id }
+
+// His joysticks and switches, without their long presses.
+pub fn Player.equipment(self) -> Map<InputId, Input> {
+  @inputs.filter((_, input) => not input.is_long_press())
+}
+
+// A long press has its switch's pairs.
 pub fn Player.can_combine(self, a: InputId, b: InputId) -> Bool {
-  a != b and (@pairs.has((a, b)) or @pairs.has((b, a)))
+  (first, second) = (@switch_of(a), @switch_of(b))
+  first != second and (@pairs.has((first, second)) or @pairs.has((second, first)))
 }
 
 pub fn Player.set_combinable(edit self, a: InputId, b: InputId, can_combine: Bool) {
-  claim @can_combine(a, b) == (can_combine and a != b)
+  claim @can_combine(a, b) == (can_combine and @switch_of(a) != @switch_of(b))
   claim @can_combine(b, a) == @can_combine(a, b)
   claim every c: InputId {
     every d: InputId {
-      if c != a and c != b { @can_combine(c, d) == old @can_combine(c, d) }
+      if @switch_of(c) != @switch_of(a) and @switch_of(c) != @switch_of(b) {
+        @can_combine(c, d) == old @can_combine(c, d)
+      }
     }
   }
 
-  @pairs.retain(pair => pair != (a, b) and pair != (b, a))
-  if can_combine and a != b { @pairs.push((a, b)) }
+  (first, second) = (@switch_of(a), @switch_of(b))
+  @pairs.retain(pair => pair != (first, second) and pair != (second, first))
+  if can_combine and first != second { @pairs.push((first, second)) }
 }
 
 pub fn Player.add_input(edit self, input: Input) -> InputId {
-  claim every other: InputId { not @can_combine(result, other) }
+  claim input.is_long_press() or every other: InputId { not @can_combine(result, other) }
 
   id = InputId(unused_number(@inputs.keys().map(taken => Int(taken))))
 
@@ -66,16 +102,39 @@ pub fn Player.add_input(edit self, input: Input) -> InputId {
   id
 }
 
+// Its long press follows it, and is listed right after it. One that he no longer has is removed.
+pub fn Player.set_input(edit self, id: InputId, input: Input, can_long_press: Bool) {
+  @inputs[id] = input
+  found = @long_press_on(id)
+  if not (can_long_press and input.offers_long_press()) {
+    if found is some(long) { @remove_input(long) }
+    return
+  }
+
+  press = Input { ..input, name: long_press_name(input.name), can_hold: false, long_press_of: id }
+  long = found else @add_input(press)
+  var listed = Map<InputId, Input>()
+  for other, kept in @inputs {
+    if other != long { listed[other] = kept }
+    if other == id { listed[long] = press }
+  }
+
+  @inputs = listed
+}
+
+// Its long press goes with it.
 pub fn Player.remove_input(edit self, id: InputId) {
   claim every a: InputId {
     every b: InputId {
-      @can_combine(a, b) == (a != id and b != id and old @can_combine(a, b))
+      if (old @inputs).get(a)?.long_press_of != id and (old @inputs).get(b)?.long_press_of != id {
+        @can_combine(a, b) == (a != id and b != id and old @can_combine(a, b))
+      }
     }
   }
 
-  @inputs.retain((other, _) => other != id)
+  @habits = @habits.filter(habit => habit.input != id and @switch_of(habit.input) != id)
+  @inputs.retain((other, input) => other != id and input.long_press_of != id)
   @pairs.retain(pair => pair.0 != id and pair.1 != id)
-  @habits.retain(habit => habit.input != id)
 }
 
 pub fn Player.input_name(self, id: InputId) -> Text {
