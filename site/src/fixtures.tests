@@ -101,6 +101,17 @@ pub fn random_player(edit rng: random.Rng, input_count: Int) -> Player {
   player
 }
 
+// Has a joystick, and two or three switches. He can long-press most of those that he can hold.
+pub fn random_long_presser(edit rng: random.Rng) -> Player {
+  var player = random_player(edit rng, 3 + rng.below(2))
+  for id, input in copy player.inputs {
+    player.set_input(id, Input { ..input, can_hold: id == stick or rng.below(5) > 0 }, rng.below(4) > 0)
+  }
+
+  player.layer_limit = 1 + rng.below(3)
+  player
+}
+
 // Every action is needed equally often, so the best answer places the most of those that are kept
 // on every layer, then the first, which steers, and then the most of the rest.
 pub fn random_mode(edit rng: random.Rng, action_count: Size) -> Mode {

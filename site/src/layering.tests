@@ -23,3 +23,12 @@ test "the main layer's jobs carry over to wherever their input is free" {
 test "a job that's left out, or not yet decided, takes no room" {
   expect spread([group([0, 1, 2])], [none, sip]).layers == [[1]]
 }
+
+test "a hold and its switch's long press go on different layers, and neither carries over" {
+  (inputs, apart) = ([some(sip), head, stick], [Overlap { held: 0, long: 1 }])
+  (first, second) = each((0, 1), (1, 0))
+  layering = spread([group([first]), group([second]), group([2])], inputs, apart: apart)
+  expect layering.layers_of(first, inputs, apart: apart) == [0]
+  expect layering.layers_of(second, inputs, apart: apart) == [1]
+  expect layering.layers_of(2, inputs, apart: apart) == [0, 1]
+}

@@ -1,5 +1,6 @@
 // What makes one pairing better than another. The costs only matter beside each other: a habit
 // counts for most, then avoiding a toggle, then matching the game's other modes, and then effort.
+// A long press costs more than any effort, and more than a later layer would.
 import ./fit { fit_of, may_use }
 import ./game { Action, Frequency, Job, Mode }
 import ./layering { Group }
@@ -7,10 +8,11 @@ import ./player { Habit, InputId, Player, usual_input }
 
 const broken_habit_cost = 300
 const broken_habit_cost_by_use = 40
-const toggle_cost = 150
+pub const toggle_cost = 150
 const differs_between_modes_cost = 120
 const effort_cost = 6
 const layer_cost = 25
+const long_press_cost = 30
 
 pub data Choice { input: InputId, cost: Int }
 
@@ -23,6 +25,8 @@ pub data Need {
   importance: Int,
   frequency: Int,
   is_on_every_layer: Bool,
+  is_held: Bool,
+  may_toggle: Bool,
 }
 
 // The input that he'd reach for without thinking, if there is one.
@@ -45,13 +49,21 @@ pub fn need_of(player: Player, mode: Mode, elsewhere: [Habit], job: Job) -> Need
     }
 
     if habit != id and fit_of(player, mode, job, id) == :toggle { cost += toggle_cost }
+    if habit != id and input.is_long_press() { cost += long_press_cost * frequency * frequency }
     if earlier is not none and earlier != id { cost += differs_between_modes_cost }
     choices.push(Choice { input: id, cost })
   }
 
   choices.sort_by(choice => choice.cost)
-  importance = importance_of(mode, job)
-  Need { job, choices, importance, frequency, is_on_every_layer: action.is_on_every_layer }
+  Need {
+    job,
+    choices,
+    importance: importance_of(mode, job),
+    frequency,
+    is_on_every_layer: action.is_on_every_layer,
+    is_held: action.gesture == :hold,
+    may_toggle: action.may_toggle,
+  }
 }
 
 // How much is lost if a job gets no input. Each power of `step` outweighs all that's below it in

@@ -269,7 +269,7 @@ fn layout_of(player: Player, mode: Mode, answer: Answer) -> Layout? {
     _ = layout.add(Pairing {
       job: need.job,
       input,
-      layers: answer.layering.layers_of(at, answer.inputs),
+      layers: answer.layering.layers_of(at, answer.inputs, apart: answer.holds),
     })
   }
 

@@ -2,7 +2,7 @@
 import random
 import ./exhaustive { Outcome, best_outcome, outcome_for }
 import ./fit { may_use }
-import ./fixtures { random_mode, random_player }
+import ./fixtures { random_long_presser, random_mode, random_player }
 import ./game { Action, ActionId, Frequency, Job }
 import ./needs { importance_of, need_of }
 import ./planner { propose, propose_all }
@@ -138,4 +138,12 @@ test "however many ordinary actions are needed with steering, it keeps the joyst
   for other in others { mode.add_combination([move, other]) }
 
   expect propose(player, mode).pairing_of(:action(move))?.input == InputId(1)
+}
+
+test "with long presses, as many actions are placed as could be, on as few layers as could be" {
+  set_time_limit(300s)
+  var rng = random.new(each(0..300))
+  player = random_long_presser(edit rng)
+  mode = random_mode(edit rng, 4 + rng.below(4))
+  expect outcome_of(player, mode) == best_outcome(player, mode)
 }
