@@ -1,8 +1,11 @@
 // Turns a layout's pairings into the player's habits.
-import ./game { Adoption, Mode }
+import ./game { Mode }
 import ./layout { Layout, Pairing }
 import ./names { is_same_name }
-import ./planner { habits_from, is_proposed, propose, propose_all, proposes_what_was_adopted }
+import ./planner {
+  Elsewhere, elsewhere_from, is_proposed, proposals_for, propose, propose_all,
+  proposes_what_was_adopted,
+}
 import ./player { Habit, Player, usual_input }
 import ./reasons { familiarity }
 import ./workspace { Workspace }
@@ -44,16 +47,7 @@ pub fn with_usual(take workspace: Workspace, shown: Layout) -> Workspace {
 
 // It starts from the layout's own copy of the mode, which says what the search was told of.
 fn held_mode(shown: Layout, player: Player) -> Mode {
-  adoption = Adoption {
-    player,
-    actions: shown.mode.actions,
-    combinations: shown.mode.combinations,
-    pins: shown.mode.without_pins_in_place().pins,
-    layer_count: shown.layer_count,
-    pairings: shown.pairings,
-  }
-
-  Mode { ..shown.mode, adoption }
+  Mode { ..shown.mode, adoption: shown.adoption(player, shown.mode.without_pins_in_place().pins) }
 }
 
 // The click changes no pairing, layer or pin in the mode that he's looking at.
@@ -69,17 +63,19 @@ pub proof fn adopting_moves_nothing(workspace: Workspace) {
       and identical(after[at].mode.pins, before[at].mode.pins)
   }
 
-  if propose_all(workspace.player, workspace.game()) returns before
-      and with_usual(workspace, before[at]) returns usual
-      and propose_all(usual.player, usual.game()) returns after {
+  if propose_all(workspace.player, workspace.game()) returns shown
+      and proposals_for(workspace.player, workspace.game()) returns before
+      and with_usual(workspace, shown[at]) returns usual
+      and propose_all(usual.player, usual.game()) returns _
+      and proposals_for(usual.player, usual.game()) returns after {
     prove is_proposed(before, at, workspace.player, workspace.game().modes[at])
     prove is_proposed(after, at, usual.player, usual.game().modes[at])
     holds_the_layout(
       workspace.player,
       workspace.game().modes[at],
-      habits_from(before[..at]),
+      elsewhere_from(before[..at]),
       usual.player,
-      habits_from(after[..at]),
+      elsewhere_from(after[..at]),
     )
   }
 }

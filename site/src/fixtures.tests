@@ -31,6 +31,35 @@ pub fn long(player: Player, switch: InputId) -> InputId {
   player.long_press_on(switch) else panic("the test has ticked it")
 }
 
+// Has only a joystick and three switches, with the same ids as the small player's.
+pub fn three_switch_player(long_presses: [InputId] = [sip, puff, head]) -> Player {
+  var player = Player {}
+  _ = player.add_input(Input { name: "Mouth joystick", source: :joystick })
+  _ = player.add_input(Input { name: "Sip", source: :sip })
+  _ = player.add_input(Input { name: "Puff", source: :puff })
+  _ = player.add_input(Input { name: "Head switch", source: :head, effort: :moderate })
+  for other in [sip, puff, head] { player.set_combinable(stick, other, true) }
+  for other in [sip, puff] { player.set_combinable(head, other, true) }
+  for (name, id) in [("Move", stick), ("Attack", puff), ("Jump", sip)] { player.set_habit(name, id) }
+
+  with_long_presses(player, long_presses)
+}
+
+// Has only a joystick and a puff, which he can long-press.
+pub fn one_switch_player() -> Player {
+  var player = Player { ..three_switch_player(), habits: [] }
+  for id in [sip, head] { player.remove_input(id) }
+  player
+}
+
+// Has only a sip and a puff, and can long-press both.
+pub fn two_switch_player(are_paired: Bool) -> Player {
+  var player = Player { ..three_switch_player(), habits: [] }
+  for id in [stick, head] { player.remove_input(id) }
+  player.set_combinable(sip, puff, are_paired)
+  player
+}
+
 // The actions get the numbers 1, 2, 3 and so on, by which `together` and `job` know them.
 pub fn mode_of(actions: [Action], together: [List<Int>] = []) -> Mode {
   var mode = Mode { name: "Test" }
@@ -66,6 +95,15 @@ pub fn ordinary_mode(actions: Str, together: [Str]) -> Mode {
 
   mode
 }
+
+pub fn adventure() -> Mode {
+  ordinary_mode(
+    "Move, Attack, Jump, Sprint, Use, Dodge, Map",
+    ["Move + Attack", "Move + Sprint + Jump", "Move + Dodge"],
+  )
+}
+
+pub fn move_and_attack() -> Mode { ordinary_mode("Move, Attack", ["Move + Attack"]) }
 
 // Has 8 to 15 actions, which is about where the sample player runs out of inputs and layers.
 pub fn random_ordinary_mode(edit rng: random.Rng) -> Mode {

@@ -65,8 +65,10 @@ pub data Adoption {
   pairings: List<Pairing>,
 }
 
+// One that uses no long press is also his layout with none ticked.
 pub fn Adoption.is_for(self, player: Player, mode: Mode) -> Bool {
-  @player == player
+  is_plain = not @pairings.any(it => @player.is_long_press(it.input))
+  (@player == player or (is_plain and @player.without_long_presses() == player))
     and @actions == mode.actions
     and @combinations == mode.combinations
     and @pins == mode.pins
@@ -151,6 +153,10 @@ pub fn Mode.add_combination(edit self, actions: [ActionId]) {
 pub fn Mode.unpin(edit self, job: Job) {
   @pins.retain((other, _) => other != job)
   @pinned_in_place.retain(other => other != job)
+}
+
+pub fn Mode.pins_a_long_press(self, player: Player) -> Bool {
+  @pins.any((_, input) => player.is_long_press(input))
 }
 
 pub fn Mode.without_pins_in_place(self) -> Mode {

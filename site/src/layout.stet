@@ -1,7 +1,7 @@
 // The pairings for one mode. Every rule of the brief is a claim on Layout, and only this file can
 // make or change one, so no mistake in the planner or on the page can produce one that breaks them.
 import ./fit { fit_of, may_use, sets_off, suits }
-import ./game { ActionId, Combination, Job, Mode }
+import ./game { ActionId, Adoption, Combination, Job, Mode }
 import ./player { InputId, LayerLimit, Player }
 
 // Layers are counted from the main one, which is where play starts.
@@ -243,6 +243,25 @@ pub fn Layout.under_limit(take self, layer_limit: LayerLimit) -> Layout {
   require @layer_count <= layer_limit
 
   Layout { ..self, player: Player { ..@player, layer_limit } }
+}
+
+// The same pairings, once he has ticked the long presses of `player`.
+pub fn Layout.with_long_presses_of(take self, player: Player) -> Layout {
+  proved require identical(@player, player.without_long_presses())
+
+  if @layer_count == 0 { Layout.bare(player, @mode) } else { Layout { ..self, player } }
+}
+
+// What's saved of it, for `restored` to bring back for this player and these pins.
+pub fn Layout.adoption(self, player: Player, pins: Map<Job, InputId>) -> Adoption {
+  Adoption {
+    player,
+    actions: @mode.actions,
+    combinations: @mode.combinations,
+    pins,
+    layer_count: @layer_count,
+    pairings: @pairings,
+  }
 }
 
 // Whether a pairing keeps the rules, leaving aside all the others.

@@ -3,9 +3,10 @@ import ./fit { may_use }
 import ./game { Game, Job, Mode }
 import ./layout { Layout }
 import ./planner {
-  habits_from, habits_in, is_proposed, propose, propose_all, same_search_same_layout,
+  Elsewhere, Proposal, elsewhere_from, habits_in, is_proposed, proposals_for, propose, propose_all,
+  same_search_same_layout,
 }
-import ./player { Habit, InputId, Player }
+import ./player { InputId, Player }
 
 part proofs/pinning
 
@@ -28,7 +29,7 @@ pub fn with_pin(shown: Layout, job: Job, input: InputId) -> Mode {
 pub proof fn pin_in_place_moves_nothing(
   player: Player,
   mode: Mode,
-  elsewhere: [Habit],
+  elsewhere: Elsewhere,
   job: Job,
   input: InputId,
 ) {
@@ -73,11 +74,11 @@ pub proof fn pin_in_place_leaves_every_mode(
       and every index, layout in before { plays_the_same(after[index], layout) }
   }
 
-  if propose_all(player, game) returns before
-      and before[at].pairing_of(job)?.input == input
-      and with_pin(before[at], job, input) returns mode
+  if proposals_for(player, game) returns before
+      and before[at].layout.pairing_of(job)?.input == input
+      and with_pin(before[at].layout, job, input) returns mode
       and identical(pinned.modes, game.modes.with_item_at(at, mode))
-      and propose_all(player, pinned) returns after {
+      and proposals_for(player, pinned) returns after {
     modes_stay(player, game.modes, pinned.modes, before, after, at, job, input, before.size)
   }
 }

@@ -3,49 +3,74 @@ import ./crowding { crowded_out, is_always_crowded_out }
 import ./fit { may_use }
 import ./game { Game, Job, Mode }
 import ./layout { Layout, Pairing, has_pause_if_he_can, restores_a_layout, wastes_no_input }
-import ./needs { Need, importance_of, is_main_steering, need_of }
+import ./needs { Need, habit_for, importance_of, is_main_steering, need_of }
 import ./player { Habit, InputId, LayerLimit, Player }
 import ./search { Answer, search }
 
+part long_presses
 part proofs/planner
 
-// An action tends to stay on the input that it had in an earlier mode.
+// Where each action is in the game's earlier modes, and where it would be with no long press
+// ticked. A mode that uses none follows the second, so that it's laid out just as it would be then.
+pub data Elsewhere { shown: List<Habit> = [], unticked: List<Habit> = [] }
+
+pub data Proposal { layout: Layout, unticked: List<Habit> }
+
 pub fn propose_all(player: Player, game: Game) -> List<Layout> {
   claim result.size == game.modes.size
   claim every at, layout in result { is_for(layout, player, game.modes[at]) }
-  claim every at, mode in game.modes { is_proposed(result, at, player, mode) }
   claim every layout in result { wastes_no_input(layout) }
   claim every layout in result { has_pause_if_he_has_a_switch(layout) }
 
-  var layouts = List<Layout>()
+  proposals_for(player, game).map(it => it.layout)
+}
+
+// An action tends to stay on the input that it had in an earlier mode.
+pub fn proposals_for(player: Player, game: Game) -> List<Proposal> {
+  claim result.size == game.modes.size
+  claim every at, it in result { is_for(it.layout, player, game.modes[at]) }
+  claim every at, mode in game.modes { is_proposed(result, at, player, mode) }
+  claim every it in result { wastes_no_input(it.layout) }
+  claim every it in result { has_pause_if_he_has_a_switch(it.layout) }
+
+  var proposals = List<Proposal>()
   for mode in game.modes {
-    layouts.push(propose(player, mode, elsewhere: habits_from(layouts)))
+    proposals.push(proposal_for(player, mode, elsewhere_from(proposals)))
   }
 
-  layouts
+  proposals
 }
 
-// Where each action is in these layouts, by name.
-pub fn habits_from(layouts: [Layout]) -> List<Habit> {
-  layouts.flat_map(layout => habits_in(layout))
+pub fn proposal_for(player: Player, mode: Mode, elsewhere: Elsewhere) -> Proposal {
+  layout = propose(player, mode, elsewhere: elsewhere)
+  unticked = unticked_habits(layout, elsewhere)
+  Proposal { layout, unticked }
 }
 
+pub fn elsewhere_from(proposals: [Proposal]) -> Elsewhere {
+  Elsewhere {
+    shown: proposals.flat_map(it => habits_in(it.layout)),
+    unticked: proposals.flat_map(it => it.unticked),
+  }
+}
+
+// Where each action is in a layout, by name.
 pub fn habits_in(layout: Layout) -> List<Habit> {
   layout.pairings.map(it => Habit { name: layout.mode.name_of(it.job), input: it.input })
 }
 
-// Whether the layout at a position is what's proposed for a mode after the ones before it.
-pub spec fn is_proposed(layouts: [Layout], at: Int, player: Player, mode: Mode) -> Bool {
-  require 0 <= at < layouts.size
+// Whether the proposal at a position is the one for a mode after those before it.
+pub spec fn is_proposed(proposals: [Proposal], at: Int, player: Player, mode: Mode) -> Bool {
+  require 0 <= at < proposals.size
 
-  habits_from(layouts[..at]) returns _
-    and propose(player, mode, elsewhere: habits_from(layouts[..at])) returns _
-    and identical(layouts[at], propose(player, mode, elsewhere: habits_from(layouts[..at])))
+  elsewhere_from(proposals[..at]) returns _
+    and proposal_for(player, mode, elsewhere_from(proposals[..at])) returns _
+    and identical(proposals[at], proposal_for(player, mode, elsewhere_from(proposals[..at])))
 }
 
 // Any pin that the search is told of can change its whole answer. So it isn't told of those that
 // were made in place, for as long as it keeps them anyway. Once it doesn't, they're ordinary pins.
-pub fn propose(player: Player, mode: Mode, elsewhere: [Habit] = []) -> Layout {
+pub fn propose(player: Player, mode: Mode, elsewhere: Elsewhere = Elsewhere {}) -> Layout {
   claim is_for(result, player, mode)
   claim wastes_no_input(result)
   claim has_pause_if_he_has_a_switch(result)
@@ -53,8 +78,8 @@ pub fn propose(player: Player, mode: Mode, elsewhere: [Habit] = []) -> Layout {
   claim every job in result.mode.pinned_in_place { result.pairing_of(job) is not none }
 
   wanted = mode.without_stale_pins(player)
-  layout = plan(player, wanted.without_pins_in_place(), elsewhere).under_pins_of(wanted)
-    else plan(player, Mode { ..wanted, pinned_in_place: [] }, elsewhere)
+  layout = choose(player, wanted.without_pins_in_place(), elsewhere).under_pins_of(wanted)
+    else choose(player, with_ordinary_pins(player, wanted, elsewhere), elsewhere)
   proof only_a_stale_pin_costs_pause(layout)
   layout
 }
@@ -71,7 +96,7 @@ spec fn has_pause_if_he_has_a_switch(layout: Layout) -> Bool {
 pub proof fn adds_a_layer_only_for_more(
   player: Player,
   mode: Mode,
-  elsewhere: [Habit],
+  elsewhere: Elsewhere,
   layer_limit: LayerLimit,
 ) {
   require layer_limit < player.layer_limit
@@ -91,7 +116,7 @@ pub proof fn adds_a_layer_only_for_more(
   if propose(player, mode, elsewhere: elsewhere) returns higher
       and higher.mode.without_pins_in_place() returns told
       and not is_adopted_above(player, told, layer_limit) {
-    beats_each_lower_limit(player, told, elsewhere, layer_limit)
+    beats_each_lower_limit(player, told, elsewhere.unticked, layer_limit)
   }
 }
 
@@ -120,8 +145,12 @@ spec fn is_no_worse(a: Layout, b: Layout) -> Bool {
 // he entered, with every pin that isn't stale, whether or not the search was told of it.
 spec fn is_for(layout: Layout, player: Player, mode: Mode) -> Bool {
   wanted = mode.without_stale_pins(player)
-  identical(layout.player, player)
-    and identical(layout.mode, Mode { ..wanted, pinned_in_place: layout.mode.pinned_in_place })
+  adoption = if player.has_long_press() { layout.mode.adoption } else { wanted.adoption }
+  identical(layout.player, player) and identical(layout.mode, Mode {
+    ..wanted,
+    pinned_in_place: layout.mode.pinned_in_place,
+    adoption,
+  })
 }
 
 // A search will spend a layer to save a little effort, so its answer has to beat the lower limits'.

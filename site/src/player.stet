@@ -69,6 +69,10 @@ pub fn Player.equipment(self) -> Map<InputId, Input> {
   @inputs.filter((_, input) => not input.is_long_press())
 }
 
+pub fn Player.without_long_presses(self) -> Player {
+  Player { ..self, inputs: @equipment(), habits: @habits.filter(it => not @is_long_press(it.input)) }
+}
+
 // A long press has its switch's pairs.
 pub fn Player.can_combine(self, a: InputId, b: InputId) -> Bool {
   (first, second) = (@switch_of(a), @switch_of(b))

@@ -4,9 +4,9 @@ part of adopting
 proof fn holds_the_layout(
   player: Player,
   mode: Mode,
-  elsewhere: [Habit],
+  elsewhere: Elsewhere,
   usual: Player,
-  now_elsewhere: [Habit],
+  now_elsewhere: Elsewhere,
 ) {
   require identical(usual, Player { ..player, habits: usual.habits })
   claim if propose(player, mode, elsewhere: elsewhere) returns before

@@ -28,8 +28,8 @@ proof fn modes_stay(
   player: Player,
   modes: [Mode],
   pinned: [Mode],
-  before: [Layout],
-  after: [Layout],
+  before: [Proposal],
+  after: [Proposal],
   at: Int,
   job: Job,
   input: InputId,
@@ -39,11 +39,11 @@ proof fn modes_stay(
   require 0 <= at < modes.size and 0 <= count <= modes.size
   require every index, mode in modes { is_proposed(before, index, player, mode) }
   require every index, mode in pinned { is_proposed(after, index, player, mode) }
-  require before[at].pairing_of(job)?.input == input
-  require with_pin(before[at], job, input) returns _
-  require identical(pinned, modes.with_item_at(at, with_pin(before[at], job, input)))
-  claim every index in 0..count { plays_the_same(after[index], before[index]) }
-  claim count <= at or after[at].mode.pins.get(job) == input
+  require before[at].layout.pairing_of(job)?.input == input
+  require with_pin(before[at].layout, job, input) returns _
+  require identical(pinned, modes.with_item_at(at, with_pin(before[at].layout, job, input)))
+  claim every index in 0..count { tells_the_same(after[index], before[index]) }
+  claim count <= at or after[at].layout.mode.pins.get(job) == input
 
   if count > 0 {
     spec last = count - 1
@@ -51,18 +51,23 @@ proof fn modes_stay(
     prove is_proposed(before, last, player, modes[last])
     same_habits(after[..last], before[..last])
     if last == at {
-      pin_in_place_moves_nothing(player, modes[at], habits_from(before[..at]), job, input)
+      pin_in_place_moves_nothing(player, modes[at], elsewhere_from(before[..at]), job, input)
     }
   }
 }
 
-proof fn same_habits(a: [Layout], b: [Layout]) {
-  require a.size == b.size and every index, layout in a { plays_the_same(layout, b[index]) }
-  claim if habits_from(a) returns first and habits_from(b) returns second {
+spec fn tells_the_same(a: Proposal, b: Proposal) -> Bool {
+  plays_the_same(a.layout, b.layout) and identical(a.unticked, b.unticked)
+}
+
+proof fn same_habits(a: [Proposal], b: [Proposal]) {
+  require a.size == b.size and every index, it in a { tells_the_same(it, b[index]) }
+  claim if elsewhere_from(a) returns first and elsewhere_from(b) returns second {
     identical(first, second)
   }
 
-  if habits_from(a) returns _ and habits_from(b) returns _ {
-    flat_map_same(a, layout => habits_in(layout), b, layout => habits_in(layout))
+  if elsewhere_from(a) returns _ and elsewhere_from(b) returns _ {
+    flat_map_same(a, it => habits_in(it.layout), b, it => habits_in(it.layout))
+    flat_map_same(a, it => it.unticked, b, it => it.unticked)
   }
 }

@@ -8,7 +8,12 @@ proof fn only_a_stale_pin_costs_pause(layout: Layout) {
 }
 
 // A layout stays as it is under other pins, if it keeps them and the search isn't told of them.
-pub proof fn same_search_same_layout(player: Player, mode: Mode, elsewhere: [Habit], pinned: Mode) {
+pub proof fn same_search_same_layout(
+  player: Player,
+  mode: Mode,
+  elsewhere: Elsewhere,
+  pinned: Mode,
+) {
   claim if propose(player, mode, elsewhere: elsewhere) returns before
       and propose(player, pinned, elsewhere: elsewhere) returns after
       and is_hidden_and_kept(pinned, before) {
@@ -23,8 +28,8 @@ pub proof fn same_search_same_layout(player: Player, mode: Mode, elsewhere: [Hab
     prove identical(pinned.without_stale_pins(player), pinned)
     prove before.mode.without_pins_in_place() returns _
     prove pinned.without_pins_in_place() returns _
-    prove plan(player, pinned.without_pins_in_place(), elsewhere) returns _
-    spec planned = plan(player, pinned.without_pins_in_place(), elsewhere)
+    prove choose(player, pinned.without_pins_in_place(), elsewhere) returns _
+    spec planned = choose(player, pinned.without_pins_in_place(), elsewhere)
     prove identical(planned.pairings, before.pairings) and identical(planned.player, before.player)
     prove planned.layer_count == before.layer_count
 
@@ -48,11 +53,11 @@ proof fn hides_no_ordinary_pin(mode: Mode) {
 }
 
 // A proposal leaves out just what the plan does for the pins that the search was told of.
-proof fn ranks_as_its_plan(player: Player, mode: Mode, elsewhere: [Habit]) {
+proof fn ranks_as_its_plan(player: Player, mode: Mode, elsewhere: Elsewhere) {
   claim if propose(player, mode, elsewhere: elsewhere) returns proposed {
     proposed.mode.without_pins_in_place() returns _
-      and plan(player, proposed.mode.without_pins_in_place(), elsewhere) returns _
-      and ranks_the_same(proposed, plan(player, proposed.mode.without_pins_in_place(), elsewhere))
+      and choose(player, proposed.mode.without_pins_in_place(), elsewhere) returns _
+      and ranks_the_same(proposed, choose(player, proposed.mode.without_pins_in_place(), elsewhere))
   }
 
   spec ordinary = Mode { ..mode.without_stale_pins(player), pinned_in_place: [] }
@@ -60,13 +65,13 @@ proof fn ranks_as_its_plan(player: Player, mode: Mode, elsewhere: [Habit]) {
   if propose(player, mode, elsewhere: elsewhere) returns proposed
       and mode.without_stale_pins(player) returns wanted
       and wanted.without_pins_in_place() returns told
-      and plan(player, told, elsewhere) returns planned
+      and choose(player, told, elsewhere) returns planned
       and planned.under_pins_of(wanted) returns kept {
     if kept is some(pinned) {
       pins_in_place_keep_the_rank(planned, wanted)
     } else {
       prove identical(proposed.mode, ordinary)
-      prove plan(player, proposed.mode.without_pins_in_place(), elsewhere) returns _
+      prove choose(player, proposed.mode.without_pins_in_place(), elsewhere) returns _
     }
   }
 }
@@ -157,7 +162,7 @@ proof fn beats_the_next_limit(player: Player, mode: Mode, elsewhere: [Habit], st
 pub proof fn proposes_what_was_adopted(
   player: Player,
   mode: Mode,
-  elsewhere: [Habit],
+  elsewhere: Elsewhere,
   shown: Layout,
 ) {
   require is_adoption_of(shown, player, mode) and wastes_no_input(shown) and shown.layer_count > 0
@@ -182,7 +187,7 @@ pub proof fn proposes_what_was_adopted(
         and it.layer_count == shown.layer_count
     }
 
-    if plan(player, told, elsewhere) returns planned {
+    if choose(player, told, elsewhere) returns planned {
       prove planned.pairings == shown.pairings and planned.layer_count == shown.layer_count
       prove planned.under_pins_of(mode) is not none
     }

@@ -1,0 +1,112 @@
+// Which modes use long presses, and how.
+import ./fixtures {
+  adventure, head, job, long, mode_of, move_and_attack, one_switch_player, ordinary_mode, puff, sip,
+  taps, three_switch_player, two_switch_player, with_long_presses,
+}
+import ./game { Action, ActionId, Job, Mode }
+import ./layout { Layout, Pairing }
+import ./planner { propose, propose_all }
+import ./player { InputId, Player }
+import ./samples { sample_games, sample_player }
+
+fn unplaced(layout: Layout) -> List<Text> { layout.unplaced().map(it => layout.mode.name_of(it)) }
+
+fn pairing(layout: Layout, wanted: Job) -> Pairing {
+  layout.pairing_of(wanted) else panic("{layout.mode.name_of(wanted)} is unplaced")
+}
+
+fn on_long_presses(layout: Layout) -> List<Text> {
+  found = layout.pairings.filter(it => layout.player.is_long_press(it.input))
+  found.map(it => layout.mode.name_of(it.job)).sorted()
+}
+
+test "three long presses make room for all of a small adventure" {
+  layout = propose(three_switch_player(), adventure())
+  expect unplaced(layout).is_empty() and layout.layer_count == 2
+  expect not on_long_presses(layout).has("Attack")
+  expect unplaced(propose(three_switch_player(long_presses: []), adventure()))
+    == ["Jump", "Dodge", "Map"]
+}
+
+test "a hold becomes a toggle to save a layer, or else keeps away from its long press" {
+  var mode = adventure()
+  mode.remove_action(ActionId(7))
+  (player, sprint) = (three_switch_player(), job(4))
+  toggled = propose(player, mode)
+  expect unplaced(toggled).is_empty() and toggled.layer_count == 1 and toggled.is_toggle(sprint)
+
+  mode.actions[ActionId(4)].may_toggle = false
+  layout = propose(player, mode)
+  expect unplaced(layout).is_empty() and layout.layer_count == 2 and not layout.is_toggle(sprint)
+  held = pairing(layout, sprint)
+  expect held.layers.all(layer => layout.job_at(layer, long(player, held.input)) is none)
+  expect unplaced(propose(Player { ..player, layer_limit: 1 }, mode)).size == 1
+}
+
+test "with one switch, Pause takes its long press, unless Attack has to be held" {
+  var mode = move_and_attack()
+  player = one_switch_player()
+  for gesture in [game.Gesture.tap, :hold] {
+    mode.actions[ActionId(2)].gesture = gesture
+    layout = propose(player, mode)
+    expect pairing(layout, job(2)).input == puff and on_long_presses(layout) == ["Pause"]
+    expect layout.is_toggle(job(2)) == (gesture == :hold)
+  }
+
+  mode.actions[ActionId(2)].may_toggle = false
+  expect pairing(propose(player, mode), :pause).input == puff
+  expect unplaced(propose(player, mode)) == ["Attack"]
+}
+
+test "actions needed together still need two switches that he has paired" {
+  mode = mode_of(taps(["Jump", "Dodge"]), together: [[1, 2]])
+  expect unplaced(propose(two_switch_player(false), mode)).size == 1
+  layout = propose(two_switch_player(true), mode)
+  expect unplaced(layout).is_empty() and layout.layer_count == 1
+  switches = mode.jobs().map(it => layout.player.switch_of(pairing(layout, it).input))
+  expect Set.of(switches) == Set.of([sip, puff])
+}
+
+test "in the example, one long press changes nothing, and two save a layer" {
+  game = sample_games()[0]
+  before = propose_all(sample_player(), game)
+  with_one = propose_all(with_long_presses(sample_player(), [InputId(4)]), game)
+  expect with_one.map(it => (it.pairings, it.layer_count))
+    == before.map(it => (it.pairings, it.layer_count))
+
+  with_two = propose_all(with_long_presses(sample_player(), [InputId(4), InputId(3)]), game)
+  expect unplaced(with_two[0]).is_empty() and with_two[0].layer_count == 1
+  expect with_two[1..].map(it => it.pairings) == before[1..].map(it => it.pairings)
+}
+
+test "long presses go to what's needed least" {
+  layout = propose(three_switch_player(), ordinary_mode("Move, Map, Use, Attack, Dodge", []))
+  expect layout.layer_count == 1 and on_long_presses(layout) == ["Map", "Pause"]
+}
+
+test "a pin or a habit gets a long press that isn't needed, but a habit never costs a layer" {
+  var player = three_switch_player(), mode = ordinary_mode("Move, Use", [])
+  expect on_long_presses(propose(player, mode)).is_empty()
+  if each(true, false) {
+    mode.pins[job(2)] = long(player, head)
+  } else {
+    player.set_habit("Use", long(player, head))
+  }
+
+  expect pairing(propose(player, mode), job(2)).input == long(player, head)
+  player.set_habit("Dodge", long(player, head))
+  _ = mode.add_action(Action { name: "Dodge" })
+  expect propose(player, mode).layer_count == 1
+}
+
+test "a long press doesn't keep its main job on a layer where its switch is held" {
+  player = three_switch_player()
+  var mode = ordinary_mode("Attack, Sprint, Map", [])
+  for (number, input) in [(1, head), (2, head), (3, long(player, head))] {
+    mode.pins[job(number)] = input
+  }
+
+  layout = propose(player, mode)
+  expect mode.jobs().map(it => pairing(layout, it).layers) == [[0], [1], [0]]
+  expect not layout.is_toggle(job(2))
+}
