@@ -37,6 +37,12 @@ pub fn Input.offers_long_press(self) -> Bool { @can_hold and not @is_joystick() 
 
 pub fn long_press_name(switch: Str) -> Text { "{switch} (long press)" }
 
+pub table LongPressTime | label: Str | duration: Duration {
+  half_second | "0.5 seconds" | 500ms
+  one_second | "1 second" | 1s
+  two_seconds | "2 seconds" | 2s
+}
+
 // In his usual setup, an action of this name is on this input.
 pub data Habit { name: Text, input: InputId }
 

@@ -72,9 +72,6 @@ pub fn redo_change() {
 
 fn hear_other_tab() {
   // Undo would erase the other tab's work, unless all that it did was to open another game or mode.
-  if @workspace.player != @last_step.player or @workspace.games != @last_step.games {
-    @history.clear()
-  }
-
+  if not @workspace.has_same_work(@last_step) { @history.clear() }
   @outside_changes += 1
 }

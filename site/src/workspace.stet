@@ -1,9 +1,10 @@
 // Everything that the page remembers.
 import json { Json }
 import ./game { Game, Job, Mode }
-import ./names { is_same_name }
-import ./player { Habit, Input, InputId, Player }
+import ./names { free_names, is_same_name }
+import ./player { Habit, Input, InputId, LongPressTime, Player }
 import ./samples { sample_games, sample_player }
+import ./wording { listed }
 
 // Which game and mode are open is kept here too, so that Undo shows the place that it changes.
 pub data Workspace {
@@ -11,6 +12,8 @@ pub data Workspace {
   games: List<Game>,
   chosen_game: Size = 0,
   chosen_mode: Size = 0,
+  // This isn't part of the player, so that no layout can depend on it.
+  long_press_time: LongPressTime = :one_second,
 } where not games.is_empty()
 
 pub Workspace is Json
@@ -32,7 +35,12 @@ pub fn Workspace.empty() -> Workspace {
 
 fn blank_game(name: Str) -> Game { Game { name, modes: [Mode { name: "Playing" }] } }
 
-pub fn Workspace.is_sample(self) -> Bool { @player == sample_player() and @games == sample_games() }
+pub fn Workspace.is_sample(self) -> Bool { @has_same_work(Workspace.sample()) }
+
+// Whether the two differ at most in which game and mode are open.
+pub fn Workspace.has_same_work(self, other: Workspace) -> Bool {
+  @player == other.player and @games == other.games and @long_press_time == other.long_press_time
+}
 
 // If the chosen game or mode is past the end, as it may be after a removal, the last one is open.
 pub fn Workspace.game_index(self) -> Size { min(@chosen_game, @games.size - 1) }
@@ -81,9 +89,20 @@ pub fn Workspace.remove_mode(edit self) {
 }
 
 // Returns those of Pause and Next layer that lost a pin, in any game, because it's now a joystick.
-pub fn Workspace.change_input(edit self, id: InputId, input: Input) -> List<Job> {
-  @player.inputs[id] = input
+pub fn Workspace.change_input(
+  edit self,
+  id: InputId,
+  input: Input,
+  can_long_press: Bool = false,
+) -> List<Job> {
+  had = @player.long_press_on(id)
+  @player.set_input(id, input, can_long_press)
+  if had is some(long) and not @player.inputs.has(long) { @unpin_from(long) }
   @drop_stale_pins()
+}
+
+pub fn Workspace.untick_long_press(edit self, switch: InputId) {
+  @remove_input(@player.long_press_on(switch) else return)
 }
 
 fn Workspace.drop_stale_pins(edit self) -> List<Job> {
@@ -102,12 +121,37 @@ fn Workspace.drop_stale_pins(edit self) -> List<Job> {
 
 // The input's pins go too, in every game, or they'd hold to the next input that gets its id.
 pub fn Workspace.remove_input(edit self, id: InputId) {
+  if @player.long_press_on(id) is some(long) { @unpin_from(long) }
+  @unpin_from(id)
   @player.remove_input(id)
+}
+
+fn Workspace.unpin_from(edit self, id: InputId) {
   for edit game in @games {
     for edit mode in game.modes {
       for job, _ in mode.pins.filter((_, input) => input == id) { mode.unpin(job) }
     }
   }
+}
+
+// Tells what came off each long press that he had `before`, and has no longer.
+pub fn lost_long_presses(before: Workspace, after: Workspace) -> List<Text> {
+  lost =
+    before.player.inputs.filter((id, it) => it.is_long_press() and not after.player.inputs.has(id))
+  modes = before.games.flat_map(game => game.modes)
+  lost.map((id, input) => {
+    pins = modes.flat_map(mode => {
+      mode.pins.filter((_, pin) => pin == id).map((job, _) => mode.name_of(job))
+    })
+
+    habits = before.player.habits.filter(it => it.input == id).map(it => it.name)
+    "{input.name} is gone.{came_off("pin", free_names(pins, []))}{came_off("habit", habits)}"
+  })
+}
+
+fn came_off(noun: Str, names: [Text]) -> Text {
+  if names.is_empty() { return "" }
+  " The {noun}{if names.size > 1 { "s" } else { "" }} for {listed(names)} came off."
 }
 
 // Actions that feel like the habit know it by its name, so they learn the new one, in every game.

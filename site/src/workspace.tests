@@ -1,4 +1,5 @@
 import random
+import ./fixtures { long, with_long_presses }
 import ./game { Action }
 import ./needs { habit_for }
 
@@ -54,4 +55,29 @@ test "in every game, a new joystick loses just its pins of Pause and Next layer"
   expect workspace.change_input(changed, Input { name: "Chin", source: :other }).is_empty()
   expect Set.of(workspace.change_input(changed, Input { name: "Chin", source: :joystick })) == lost
   expect workspace.games == expected.games
+}
+
+test "in every game, a long press that's taken away loses its pins, and nothing else does" {
+  (sip, head) = (InputId(3), InputId(4))
+  var workspace = Workspace.sample()
+  workspace.player = with_long_presses(workspace.player, [sip, head])
+  for edit game in workspace.games {
+    for edit mode in game.modes { mode.pins[:pause] = long(workspace.player, head) }
+  }
+
+  expected = copy workspace.games
+  for edit game in workspace.games {
+    for edit mode in game.modes { mode.pins[mode.jobs()[2]] = long(workspace.player, sip) }
+  }
+
+  before = copy workspace
+  match each(0..3) {
+    0 => workspace.untick_long_press(sip)
+    1 => workspace.remove_input(sip)
+    else => _ = workspace.change_input(sip, Input { name: "Sip", source: :sip })
+  }
+
+  expect workspace.games == expected
+  expect lost_long_presses(before, workspace)
+    == ["Soft sip (long press) is gone. The pins for Jump, Back and Brake came off."]
 }

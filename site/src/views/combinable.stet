@@ -13,11 +13,11 @@ pub Row is fields.Fields
 // Each input's column has its id as its field.
 fn columns_of(player: Player) -> List<Column> {
   [column("name", "Input", sortable: false)]
-    + player.inputs.map((id, input) => column("{Int(id)}", input.name, has_data: false))
+    + player.equipment().map((id, input) => column("{Int(id)}", input.name, has_data: false))
 }
 
 pub view Combinable() {
-  live rows = state.player.inputs.map((id, input) => Row { id: Int(id), name: input.name })
+  live rows = state.player.equipment().map((id, input) => Row { id: Int(id), name: input.name })
   live table = data_table.table(@rows, row => "{row.id}", columns_of(state.player), query: all_rows)
 
   <section class="panel">

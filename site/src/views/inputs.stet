@@ -5,12 +5,13 @@ import extra/data_table { actions_column, column }
 import widgets/toasts
 import ../game { Job }
 import ../names { name_problem }
-import ../player { Effort, Input, InputId, LayerLimit, Source }
+import ../player { Effort, Input, InputId, LayerLimit, Source, long_press_name }
 import ../state
 import ./chips { InputChip, SourceIcon }
 import ./combinable { Combinable }
 import ./editing { AddButton, EditButton, EditDialog, NameField, OneOf, Tick }
 import ./habits { Habits }
+import ./long_presses { LongPressTimes, change_inputs }
 import ./tables { all_rows }
 
 const layer_limits: List<LayerLimit> = [1, 2, 3, 4]
@@ -19,7 +20,7 @@ pub view InputsScreen() {
   <div class="with-aside">
     <div class="stack">
       <InputList/>
-      if state.player.inputs.size > 1 { <Combinable/> }
+      if state.player.equipment().size > 1 { <Combinable/> }
     </div>
     <aside class="stack">
       <Habits/>
@@ -39,6 +40,7 @@ pub view InputsScreen() {
           view label(limit) { "{limit}" }
         </OneOf>
       </section>
+      <LongPressTimes/>
     </aside>
   </div>
 }
@@ -49,6 +51,8 @@ pub Row is fields.Fields
 fn row_of(id: InputId, input: Input) -> Row {
   holding = if input.is_joystick() {
     "Steering"
+  } else if state.player.long_press_on(id) is not none {
+    "Taps, holds and long presses"
   } else if input.can_hold {
     "Taps and holds"
   } else {
@@ -67,8 +71,12 @@ view InputList() {
     column("holding", "Good for", sortable: false),
     actions_column("Edit", width: 68),
   ]
-  live table =
-    data_table.table(state.player.inputs.map(row_of), row => "{row.id}", @columns, query: all_rows)
+  live table = data_table.table(
+    state.player.equipment().map(row_of),
+    row => "{row.id}",
+    @columns,
+    query: all_rows,
+  )
 
   <section class="panel">
     <header>
@@ -104,7 +112,15 @@ view InputDialog(id: InputId?, on.close) {
     Input { name: "", source: :sip }
   }
 
-  live taken = state.player.inputs.filter((other, _) => other != id).map((_, input) => input.name)
+  var can_long_press = id is some(it) and state.player.long_press_on(it) is not none
+  live others = state.player.inputs.filter((other, _) => state.player.switch_of(other) != id)
+  live taken = @others.map((_, input) => input.name)
+
+  fn problem() -> Text? {
+    if name_problem(@draft.name, @taken) is some(found) { return found }
+    if not (@can_long_press and @draft.offers_long_press()) { return none }
+    name_problem(long_press_name(unicode.trim(@draft.name)), @taken)
+  }
 
   fn save() {
     input = Input {
@@ -113,9 +129,12 @@ view InputDialog(id: InputId?, on.close) {
       can_hold: @draft.can_hold or @draft.is_joystick(),
     }
 
-    changed = id else return state.change_player(it => _ = it.add_input(input))
     var unpinned = List<Job>()
-    state.change(it => unpinned = it.change_input(changed, input))
+    change_inputs(it => {
+      changed = id else it.player.add_input(input)
+      unpinned = it.change_input(changed, input, can_long_press: @can_long_press)
+    })
+
     for job in unpinned {
       name = state.mode.name_of(job)
       toasts.show("{name}'s pin came off {input.name}, which is now a joystick.", duration: 10s)
@@ -124,10 +143,10 @@ view InputDialog(id: InputId?, on.close) {
 
   <EditDialog
     title={if id is none { "New input" } else { "Edit input" }}
-    problem={name_problem(@draft.name, @taken)}
+    problem={problem()}
     can_remove={id is not none}
     on.save={save()}
-    on.remove={if id is some(removed) { state.change(it => it.remove_input(removed)) }}
+    on.remove={if id is some(removed) { change_inputs(it => it.remove_input(removed)) }}
     on.close={on.close()}
   >
     <NameField name={edit @draft.name}/>
@@ -152,6 +171,13 @@ view InputDialog(id: InputId?, on.close) {
         label="I can hold it"
         hint="If not, a held action on it becomes a toggle."
         is_on={edit @draft.can_hold}
+      />
+    }
+    if @draft.offers_long_press() {
+      <Tick
+        label="I can long-press it"
+        hint="A long press can take a second action. Your adapter has to tell it from a short one."
+        is_on={edit @can_long_press}
       />
     }
   </EditDialog>

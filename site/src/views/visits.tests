@@ -7,11 +7,11 @@ import ../samples { sample_player }
 import ../workspace { Workspace }
 
 pub fn open_game(mode: Mode, layer_limit: LayerLimit = 3) -> BrowserTab {
-  workspace = Workspace {
-    player: Player { ..sample_player(), layer_limit },
-    games: [Game { name: "Test", modes: [mode] }],
-  }
+  open_game_as(Player { ..sample_player(), layer_limit }, mode)
+}
 
+pub fn open_game_as(player: Player, mode: Mode) -> BrowserTab {
+  workspace = Workspace { player, games: [Game { name: "Test", modes: [mode] }] }
   tab = open_tab("/")
   tab.store(:unsent, "workspace", json.encode(workspace))
   tab

@@ -1,0 +1,30 @@
+// What the screens say of long presses.
+import widgets/toasts
+import ../player { LongPressTime }
+import ../state
+import ../workspace { Workspace, lost_long_presses }
+import ./editing { OneOf }
+
+// Makes a change as one step of Undo, and tells him of any long press that it takes away.
+pub fn change_inputs(make_change: fn(edit Workspace)) {
+  before = copy state.workspace
+  state.change(make_change)
+  for notice in lost_long_presses(before, state.workspace) { toasts.show(notice, duration: 10s) }
+}
+
+pub view LongPressTimes() {
+  <section class="panel">
+    <hgroup>
+      <h2>"Long presses"</h2>
+      <p>"A switch that you can hold can take a second action. Edit it to turn that on."</p>
+    </hgroup>
+    <OneOf
+      legend="A long press takes"
+      options={LongPressTime.all}
+      chosen={state.workspace.long_press_time}
+      on.choose={state.change(it => it.long_press_time = value)}
+    >
+      view label(time) { {time.label} }
+    </OneOf>
+  </section>
+}
