@@ -35,7 +35,8 @@ pub fn is_too_late(action: Action, input: Input) -> Bool {
   input.is_long_press() and action.frequency == :constantly
 }
 
-// Whether a job has to be held on `input`, which would set off `other`, since that's its long press.
+// Whether a job has to be held on `input`, which would set off `other`, since that's its long
+// press.
 pub fn sets_off(player: Player, mode: Mode, job: Job, input: InputId, other: InputId) -> Bool {
   player.inputs.get(other)?.long_press_of == input and must_be_held(mode, job)
 }

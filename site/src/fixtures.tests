@@ -40,7 +40,9 @@ pub fn three_switch_player(long_presses: [InputId] = [sip, puff, head]) -> Playe
   _ = player.add_input(Input { name: "Head switch", source: :head, effort: :moderate })
   for other in [sip, puff, head] { player.set_combinable(stick, other, true) }
   for other in [sip, puff] { player.set_combinable(head, other, true) }
-  for (name, id) in [("Move", stick), ("Attack", puff), ("Jump", sip)] { player.set_habit(name, id) }
+  for (name, id) in [("Move", stick), ("Attack", puff), ("Jump", sip)] {
+    player.set_habit(name, id)
+  }
 
   with_long_presses(player, long_presses)
 }
@@ -97,10 +99,11 @@ pub fn ordinary_mode(actions: Str, together: [Str]) -> Mode {
 }
 
 pub fn adventure() -> Mode {
-  ordinary_mode(
-    "Move, Attack, Jump, Sprint, Use, Dodge, Map",
-    ["Move + Attack", "Move + Sprint + Jump", "Move + Dodge"],
-  )
+  ordinary_mode("Move, Attack, Jump, Sprint, Use, Dodge, Map", [
+    "Move + Attack",
+    "Move + Sprint + Jump",
+    "Move + Dodge",
+  ])
 }
 
 pub fn move_and_attack() -> Mode { ordinary_mode("Move, Attack", ["Move + Attack"]) }
@@ -143,7 +146,11 @@ pub fn random_player(edit rng: random.Rng, input_count: Int) -> Player {
 pub fn random_long_presser(edit rng: random.Rng) -> Player {
   var player = random_player(edit rng, 3 + rng.below(2))
   for id, input in copy player.inputs {
-    player.set_input(id, Input { ..input, can_hold: id == stick or rng.below(5) > 0 }, rng.below(4) > 0)
+    player.set_input(
+      id,
+      Input { ..input, can_hold: id == stick or rng.below(5) > 0 },
+      rng.below(4) > 0,
+    )
   }
 
   player.layer_limit = 1 + rng.below(3)

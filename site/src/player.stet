@@ -37,10 +37,10 @@ pub fn Input.offers_long_press(self) -> Bool { @can_hold and not @is_joystick() 
 
 pub fn long_press_name(switch: Str) -> Text { "{switch} (long press)" }
 
-pub table LongPressTime | label: Str | duration: Duration {
-  half_second | "0.5 seconds" | 500ms
-  one_second | "1 second" | 1s
-  two_seconds | "2 seconds" | 2s
+pub table LongPressTime | label: Str    | duration: Duration {
+  half_second           | "0.5 seconds" | 500ms
+  one_second            | "1 second"    | 1s
+  two_seconds           | "2 seconds"   | 2s
 }
 
 // In his usual setup, an action of this name is on this input.
@@ -76,7 +76,11 @@ pub fn Player.equipment(self) -> Map<InputId, Input> {
 }
 
 pub fn Player.without_long_presses(self) -> Player {
-  Player { ..self, inputs: @equipment(), habits: @habits.filter(it => not @is_long_press(it.input)) }
+  Player {
+    ..self,
+    inputs: @equipment(),
+    habits: @habits.filter(it => not @is_long_press(it.input)),
+  }
 }
 
 // A long press has its switch's pairs.

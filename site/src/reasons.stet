@@ -1,10 +1,10 @@
 // Explains a layout in the player's terms.
-import ./fit { fit_of, may_use }
+import ./fit { fit_of, is_too_late, may_use, must_be_held, sets_off }
 import ./game { Action, Job, Mode }
 import ./layout { Layout, Pairing }
 import ./needs { habit_for }
 import ./planner { propose }
-import ./player { InputId, LayerLimit, Player }
+import ./player { Input, InputId, LayerLimit, Player }
 import ./wording { layer_name, listed }
 
 pub type Familiarity = usual | moved_from(InputId) | no_habit
@@ -45,7 +45,8 @@ pub fn why_unplaced(layout: Layout, job: Job) -> Text {
       "and you haven't listed one"
     }
 
-    return "It needs {what_it_needs(action)}, {lack}."
+    pinned = if mode.pins.get(job) is some(id) { player.inputs.get(id) } else { none }
+    return "It needs {what_it_needs(action, pinned)}, {lack}."
   }
 
   if layout.layer_count == 0 { return "Nothing is placed until Pause has an input." }
@@ -56,7 +57,8 @@ pub fn why_unplaced(layout: Layout, job: Job) -> Text {
       and not usable.all(input => player.can_combine(input, it.input))
   })
 
-  if not usable.any(input => partners.all(it => player.can_combine(input, it.input))) {
+  open = open_inputs(layout, job)
+  if open.is_empty() {
     actions = listed(partners.map(it => mode.name_of(it.job)))
     inputs = listed(
       player.inputs.keys()
@@ -72,7 +74,48 @@ pub fn why_unplaced(layout: Layout, job: Job) -> Text {
     return "It's needed with {actions}, and {subject} with {inputs}."
   }
 
+  // An unpinned action that's on its pin isn't what kept it from there.
+  free = open.filter(input => pin is not none or layout.pairings.all(it => it.input != input))
+  if free.filter_map(input => hold_in_the_way(layout, job, input)).first() is some(hold) {
+    lead = if pin is some(name) { "It's pinned to {name}" } else { "Every other input is taken" }
+    return "{lead}, and holding {hold}."
+  }
+
   if pin is some(name) { return "It's pinned to {name}, which is taken." }
+  if must_be_held(mode, job) and open.all(input => player.long_press_on(input) is not none) {
+    return "{no_room(layout)} A switch that's held can't have a long press on that layer."
+  }
+
+  no_room(layout)
+}
+
+// The inputs that suit a job, and combine with those of all that's needed with it.
+fn open_inputs(layout: Layout, job: Job) -> List<InputId> {
+  partners = layout.pairings.filter(it => layout.mode.needs_together(job, it.job))
+  layout.player.inputs.keys().filter(input => {
+    may_use(layout.player, layout.mode, job, input)
+      and partners.all(it => layout.player.can_combine(input, it.input))
+  })
+}
+
+fn hold_in_the_way(layout: Layout, job: Job, input: InputId) -> Text? {
+  layout.pairings
+    .filter_map(it => hold_clash(layout.player, layout.mode, (job, input), (it.job, it.input)))
+    .first()
+}
+
+// Says what can't be held, if one of two jobs would set off the other's long press.
+fn hold_clash(player: Player, mode: Mode, a: (Job, InputId), b: (Job, InputId)) -> Text? {
+  for ((held, switch), (other, long)) in [(a, b), (b, a)] {
+    if not sets_off(player, mode, held, switch, long) { continue }
+    return "{player.input_name(switch)} for {mode.name_of(held)} would set off {mode.name_of(other)} on its long press"
+  }
+
+  none
+}
+
+fn no_room(layout: Layout) -> Text {
+  player = layout.player
   taken = "Every input that could do it is taken"
   if stuck_next_layer(layout) is some(input) {
     "{taken}, and there can't be more layers while Next layer is pinned to {player.input_name(input)}."
@@ -92,12 +135,25 @@ fn stuck_next_layer(layout: Layout) -> InputId? {
   if clash is none { none } else { pin }
 }
 
-fn what_it_needs(action: Action) -> Str {
+fn what_it_needs(action: Action, offered: Input?) -> Str {
   match action.gesture {
     :steer => "a joystick"
     :hold if not action.may_toggle => "a switch that you can hold"
+    _ if offered is some(input) and is_too_late(action, input) =>
+      "a short press, since it's needed constantly"
     else => "a switch"
   }
+}
+
+// The switches whose long presses he might tick, if his inputs have run out. They have if a switch
+// has jobs on different layers, or if an action is left out that one of his switches could do.
+pub fn long_presses_to_suggest(layout: Layout) -> List<InputId> {
+  player = layout.player
+  switches = player.inputs.keys().filter(id => not player.inputs[id].is_joystick())
+  has_run_out = switches.any(id => layout.pairings.count(it => it.input == id) > 1)
+    or layout.unplaced().any(job => open_inputs(layout, job).any(id => switches.has(id)))
+  if not has_run_out { return [] }
+  switches.filter(id => player.inputs[id].offers_long_press() and player.long_press_on(id) is none)
 }
 
 // Says why a job can't be pinned to an input, or gives none if it can. Only other pins can be in
@@ -110,7 +166,10 @@ pub fn pin_obstacle(player: Player, mode: Mode, job: Job, input: InputId) -> Tex
 // The same, for an input that doesn't suit the job, or one other pin that rules it out.
 fn pin_clash(player: Player, mode: Mode, job: Job, input: InputId) -> Text? {
   action = try mode.action(job)
-  if fit_of(player, mode, job, input) == :unfit { return "Needs {what_it_needs(action)}" }
+  if fit_of(player, mode, job, input) == :unfit {
+    return "Needs {what_it_needs(action, player.inputs.get(input))}"
+  }
+
   for other_job, pinned in mode.pins {
     if other_job == job { continue }
     other = mode.action(other_job) else continue
@@ -118,6 +177,10 @@ fn pin_clash(player: Player, mode: Mode, job: Job, input: InputId) -> Text? {
     can_share = player.layer_limit > 1
       and not (is_partner or action.is_on_every_layer or other.is_on_every_layer)
     if pinned == input and not can_share { return "{other.name} is pinned here" }
+    if not can_share and hold_clash(player, mode, (job, input), (other_job, pinned)) is some(hold) {
+      return "Holding {hold}"
+    }
+
     if is_partner and not player.can_combine(input, pinned) {
       return "Doesn't combine with {player.input_name(pinned)}, where {other.name} is pinned"
     }
@@ -158,6 +221,12 @@ pub fn side_effects(before: Layout, after: Layout, except: Job? = none) -> List<
       sentences.push("{name} is now unplaced.")
     } else if was.job != except and new_place(was, after) is some(place) {
       sentences.push("{name} moved to {place}.")
+    }
+
+    // A long press can make a toggle of an action that stays where it is.
+    stays = after.pairing_of(was.job)?.input == was.input
+    if stays and after.is_toggle(was.job) != before.is_toggle(was.job) {
+      sentences.push("{name} is now {if after.is_toggle(was.job) { "a toggle" } else { "held" }}.")
     }
   }
 

@@ -1,6 +1,7 @@
 import random
 import ./fixtures {
-  head, job, lip, mode_of, puff, random_ordinary_mode, sip, small_player, stick, taps,
+  adventure, head, job, lip, long, mode_of, move_and_attack, one_switch_player, ordinary_mode, puff,
+  random_ordinary_mode, sip, small_player, stick, taps, three_switch_player, two_switch_player,
 }
 import ./pinning { with_pin }
 import ./planner { propose }
@@ -135,5 +136,56 @@ test "the side effects name just the other actions that he can't perform as he d
   for other in mode.jobs().filter(it => it != moved) {
     is_told = sentences.any(it => it.starts_with("{mode.name_of(other)} "))
     expect is_told == (way_to(before, other) is some(way) and way_to(after, other) != way)
+  }
+}
+
+const block = Action { name: "Block", gesture: :hold, may_toggle: false }
+
+test "what a hold keeps from a long press says so, and so does the hold" {
+  player = Player { ..three_switch_player(), layer_limit: 1 }
+  var mode = mode_of([block] + taps(["A", "B", "C", "D"]))
+  mode.pins[job(1)] = head
+  expect reasons(player, mode) == [
+    "Every other input is taken, and holding Head switch for Block would set off D on its long press.",
+  ]
+  mode.pins[:pause] = long(player, head)
+  expect reasons(player, mode) == [
+    "It's pinned to Head switch, and holding Head switch for Block would set off Pause on its long press.",
+  ]
+  expect reasons(one_switch_player(), mode_of([block])) is [only]
+    and only.ends_with("A switch that's held can't have a long press on that layer.")
+}
+
+test "an action that's needed constantly says why its pin on a long press can't be kept" {
+  var mode = move_and_attack()
+  mode.pins[job(2)] = long(one_switch_player(), puff)
+  expect reasons(one_switch_player(), mode) == [
+    "It needs a short press, since it's needed constantly, but it's pinned to Puff (long press).",
+  ]
+}
+
+test "a pin that makes a toggle of a hold says so" {
+  player = three_switch_player()
+  var mode = ordinary_mode("Sprint", [])
+  mode.pins[job(1)] = head
+  before = propose(player, mode)
+  after = propose(player, with_pin(before, :pause, long(player, head)))
+  expect side_effects(before, after, except: Job.pause) == ["Sprint is now a toggle."]
+  expect side_effects(after, before, except: Job.pause) == ["Sprint is now held."]
+}
+
+test "an unticked long press is suggested only when the switches have run out" {
+  player = three_switch_player(long_presses: [])
+  expect long_presses_to_suggest(propose(player, adventure())) == [sip, puff, head]
+  expect long_presses_to_suggest(propose(three_switch_player(long_presses: [sip]), adventure()))
+    == [puff, head]
+  expect long_presses_to_suggest(propose(three_switch_player(), adventure())).is_empty()
+  expect long_presses_to_suggest(propose(player, move_and_attack())).is_empty()
+
+  // Here it's a pair that he lacks.
+  together = mode_of(taps(["Jump", "Dodge"]), together: [[1, 2]])
+  for are_paired in [true, false] {
+    layout = propose(two_switch_player(are_paired).without_long_presses(), together)
+    expect long_presses_to_suggest(layout).is_empty() != are_paired
   }
 }

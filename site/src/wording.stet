@@ -1,9 +1,9 @@
 // Small phrases that several screens share.
 import ./layout { Layout, Pairing, main_layer }
 
-pub fn listed(names: [Text]) -> Text {
+pub fn listed(names: [Text], word: Str = "and") -> Text {
   last = names.last() else return ""
-  if names.size == 1 { last } else { "{names[..names.size - 1].join(", ")} and {last}" }
+  if names.size == 1 { last } else { "{names[..names.size - 1].join(", ")} {word} {last}" }
 }
 
 expect listed(["a"]) == "a" and listed(["a", "b", "c"]) == "a, b and c"

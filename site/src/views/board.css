@@ -25,6 +25,11 @@ small { display: block; color: var(--muted-foreground); font-size: 0.8125rem }
   background: color-mix(in srgb, var(--tone) 7%, var(--card));
 }
 
+/* A long press hangs under its switch. */
+.board .inputs .long { margin-left: 1.25rem; border-style: dashed; color: var(--tone); font-size: 0.875rem }
+.long::before { content: "↳" / ""; position: absolute; left: -1.1rem; font-size: 1rem }
+.board:has(.long) { grid-template-columns: 14rem minmax(4rem, 1fr) minmax(0, 31rem) }
+
 .emblem {
   display: grid;
   flex: none;

@@ -90,14 +90,18 @@ view Wire(pairing: Pairing, end: F64, is_dimmed: Bool) {
 }
 
 view InputRow(input: Input) {
-  <li class="from-{input.source.name}">
-    <span class="emblem"><SourceIcon source={input.source}/></span>
-    <div>
+  <li class="from-{input.source.name}" class.long={input.is_long_press()}>
+    if input.is_long_press() {
       <strong>{input.name}</strong>
-      <small>
-        {input.effort.label} if not input.can_hold { ", taps only" }
-      </small>
-    </div>
+    } else {
+      <span class="emblem"><SourceIcon source={input.source}/></span>
+      <div>
+        <strong>{input.name}</strong>
+        <small>
+          {input.effort.label} if not input.can_hold { ", taps only" }
+        </small>
+      </div>
+    }
   </li>
 }
 

@@ -1,7 +1,9 @@
 // What the screens say of long presses.
 import widgets/toasts
 import ../player { LongPressTime }
+import ../reasons { long_presses_to_suggest }
 import ../state
+import ../wording { listed }
 import ../workspace { Workspace, lost_long_presses }
 import ./editing { OneOf }
 
@@ -27,4 +29,13 @@ pub view LongPressTimes() {
       view label(time) { {time.label} }
     </OneOf>
   </section>
+}
+
+pub view LongPressTip() {
+  names = long_presses_to_suggest(state.layout).map(id => state.player.input_name(id))
+
+  if names.is_empty() { return }
+  <p class="tip">
+    "A long press may make room. In My inputs, edit {listed(names, word: "or")}, and tick “I can long-press it”."
+  </p>
 }

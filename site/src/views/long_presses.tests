@@ -1,5 +1,7 @@
 import test_tabs { BrowserTab, css, open_tab }
-import ../fixtures { adventure, three_switch_player }
+import ../fixtures { adventure, mode_of, three_switch_player }
+import ../game { Action }
+import ../player { Player }
 import ./visits { open_game_as }
 
 with test_tabs
@@ -113,4 +115,53 @@ test "Undo doesn't erase a time that was chosen in another tab" {
   first.click("Pin Heal")
   click_all(second, ["My inputs", "2 seconds"])
   expect first.is_disabled("Undo")
+}
+
+test "Pairings suggests a long press when inputs run out, and lists each after its switch" {
+  set_time_limit(120s)
+  tab = open_game_as(three_switch_player(long_presses: []), adventure())
+  expect tab.texts(css(".unplaced li strong")) == ["Jump.", "Dodge.", "Map."]
+  expect tab.texts(css(".tip")) == [
+    "A long press may make room. In My inputs, edit Sip, Puff or Head switch, and tick “I can long-press it”.",
+  ]
+  tab.click("My inputs")
+  for name in ["Head switch", "Sip", "Puff"] { click_all(tab, ["Edit {name}", tick, "Save"]) }
+
+  tab.click("Pairings")
+  expect tab.texts(css(".figures dd")) is ["8 of 8", _, "2", _] and tab.count(css(".tip")) == 0
+  expect tab.texts(css(".inputs strong")) == [
+    "Mouth joystick",
+    "Sip",
+    "Sip (long press)",
+    "Puff",
+    "Puff (long press)",
+    "Head switch",
+    "Head switch (long press)",
+  ]
+}
+
+test "the long press of a switch that's pinned to a hold is offered only for another layer" {
+  set_time_limit(120s)
+  mode = mode_of([
+    Action { name: "Move", gesture: :steer, frequency: :constantly },
+    Action { name: "Block", gesture: :hold, may_toggle: false },
+    Action { name: "Map", frequency: :rarely },
+  ])
+  has_layers = each(true, false)
+  tab = open_game_as(
+    Player { ..three_switch_player(), layer_limit: if has_layers { 3 } else { 1 } },
+    mode,
+  )
+  long_head = "Pin to Head switch (long press)"
+  click_all(tab, ["Choose an input for Block", "Pin to Head switch", "Choose an input for Pause"])
+  expect tab.is_disabled(long_head)
+  expect tab.is_visible("Holding Head switch for Block would set off Pause on its long press")
+  click_all(tab, ["Cancel", "Choose an input for Map"])
+  expect tab.is_disabled(long_head) != has_layers
+  if not has_layers { return }
+  tab.click(long_head)
+  expect pairings(tab)[1..3] == [
+    "Block Main layer · New to you Head switch",
+    "Map Layer 2 · New to you Head switch (long press)",
+  ]
 }

@@ -7,6 +7,7 @@ import ../wording { layer_name }
 import ./board { Board }
 import ./chips { InputChip }
 import ./habits { AdoptButton }
+import ./long_presses { LongPressTip }
 
 pub view PairingsScreen() {
   <Unplaced/>
@@ -42,6 +43,7 @@ view Unplaced() {
         <li><strong>"{state.mode.name_of(job)}. "</strong>{why_unplaced(state.layout, job)}</li>
       }
     </ul>
+    <LongPressTip/>
   </section>
 }
 
@@ -56,6 +58,7 @@ view Figures() {
       <div><dt>"Toggles"</dt><dd>"{summary.toggles}"</dd></div>
     </dl>
     <AdoptButton/>
+    if summary.placed == summary.required { <LongPressTip/> }
   </section>
 }
 

@@ -1,0 +1,1 @@
+.tip { margin: 0; font-size: 0.9rem }
