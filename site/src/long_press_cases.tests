@@ -82,6 +82,13 @@ test "in the example, one long press changes nothing, and two save a layer" {
 test "long presses go to what's needed least" {
   layout = propose(three_switch_player(), ordinary_mode("Move, Map, Use, Attack, Dodge", []))
   expect layout.layer_count == 1 and on_long_presses(layout) == ["Map", "Pause"]
+  expect on_long_presses(propose(three_switch_player(), adventure())) == ["Next layer", "Pause"]
+}
+
+test "a rare action keeps its habit, even if a busier one then takes a long press" {
+  var player = Player { ..one_switch_player(), layer_limit: 1 }
+  player.set_habit("Pause", puff)
+  expect on_long_presses(propose(player, mode_of(taps(["Use"])))) == ["Use"]
 }
 
 test "a pin or a habit gets a long press that isn't needed, but a habit never costs a layer" {

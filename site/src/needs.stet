@@ -12,7 +12,7 @@ pub const toggle_cost = 150
 const differs_between_modes_cost = 120
 const effort_cost = 6
 const layer_cost = 25
-const long_press_cost = 30
+const long_press_cost = 60
 
 pub data Choice { input: InputId, cost: Int }
 
@@ -40,6 +40,9 @@ pub fn need_of(player: Player, mode: Mode, elsewhere: [Habit], job: Job) -> Need
   action = mode.action(job) else panic("the job comes from this mode")
   frequency = action.frequency.weight
   (habit, earlier) = (habit_for(player, action), usual_input(elsewhere, action.name))
+
+  // An action that has a habit isn't sent to a long press just because it's needed less.
+  lateness = if habit is none { frequency } else { Frequency.often.weight }
   var choices = List<Choice>()
   for id, input in player.inputs {
     if not may_use(player, mode, job, id) { continue }
@@ -49,7 +52,7 @@ pub fn need_of(player: Player, mode: Mode, elsewhere: [Habit], job: Job) -> Need
     }
 
     if habit != id and fit_of(player, mode, job, id) == :toggle { cost += toggle_cost }
-    if habit != id and input.is_long_press() { cost += long_press_cost * frequency * frequency }
+    if habit != id and input.is_long_press() { cost += long_press_cost * lateness * lateness }
     if earlier is not none and earlier != id { cost += differs_between_modes_cost }
     choices.push(Choice { input: id, cost })
   }
