@@ -12,12 +12,12 @@ test "whatever came before, a pin in place changes no mode's sheet, and nor does
   var layouts = reopened(workspace)
   for _ in 0..8 {
     workspace.chosen_mode = rng.below(layouts.size)
-    (shown, sheet) = (copy layouts[workspace.chosen_mode], sheet_text("Test", layouts))
+    (shown, sheet) = (copy layouts[workspace.chosen_mode], sheet_text("Test", layouts, :one_second))
     if shown.pairings.is_empty() { continue }
     pairing = shown.pairings[rng.below(shown.pairings.size)]
     workspace.change_mode(mode => mode = with_pin(shown, pairing.job, pairing.input))
     layouts = reopened(workspace)
-    expect sheet_text("Test", layouts) == sheet
+    expect sheet_text("Test", layouts, :one_second) == sheet
 
     var pins = copy shown.mode.pins
     pins[pairing.job] = pairing.input
@@ -25,7 +25,7 @@ test "whatever came before, a pin in place changes no mode's sheet, and nor does
     if not shown.mode.pins.has(pairing.job) {
       var unpinned = copy workspace
       unpinned.change_mode(mode => mode.unpin(pairing.job))
-      expect sheet_text("Test", reopened(unpinned)) == sheet
+      expect sheet_text("Test", reopened(unpinned), :one_second) == sheet
     }
 
     if rng.below(2) == 0 {

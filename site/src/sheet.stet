@@ -1,7 +1,7 @@
 // The words of the setup sheet, which are the same on the screen, on paper and in the file.
 import ./game { ActionId, Combination }
 import ./layout { Layout, Pairing }
-import ./player { InputId }
+import ./player { InputId, LongPressTime }
 import ./reasons { familiarity, why_unplaced }
 import ./rehearsal { layer_after }
 import ./wording { layer_name }
@@ -35,8 +35,16 @@ spec fn words_for(layout: Layout, pairing: Pairing, layer: Int) -> [u8] {
       action = layout.mode.actions.get(id) else return ""
       if action.gesture != :hold { return action.name }
       can_hold = layout.player.inputs.get(pairing.input)?.can_hold == true
+        and not meets_its_long_press(layout, pairing)
       if can_hold { "{action.name} (hold)" } else { "{action.name} (toggle)" }
     }
+  }
+}
+
+spec fn meets_its_long_press(layout: Layout, pairing: Pairing) -> Bool {
+  any it in layout.pairings {
+    layout.player.inputs.get(it.input)?.long_press_of == pairing.input
+      and any layer in pairing.layers { it.layers.has(layer) }
   }
 }
 
@@ -107,12 +115,37 @@ fn changed_habits(layout: Layout) -> List<Text> {
 pub const legend =
   "A toggle turns on with one press and off with the next. A layer stays on until you change it."
 
-pub fn sheet_text(game_name: Str, layouts: [Layout]) -> Text {
+// What goes under the title. It gives the time if any mode uses a long press.
+pub fn introduction(layouts: [Layout], time: LongPressTime) -> Text {
+  claim result == written_introduction(layouts, time)
+
+  if not layouts.any(it => it.uses_long_press()) { return legend }
+  "{legend} A long press takes {time.label}."
+}
+
+spec fn written_introduction(layouts: [Layout], time: LongPressTime) -> [u8] {
+  has_any = any layout in layouts {
+    any it in layout.pairings {
+      layout.player.inputs.get(it.input)?.long_press_of is not none
+    }
+  }
+
+  if not has_any { return legend.bytes }
+  match time {
+    :half_second => legend.bytes + " A long press takes 0.5 seconds.".bytes
+    :one_second => legend.bytes + " A long press takes 1 second.".bytes
+    :two_seconds => legend.bytes + " A long press takes 2 seconds.".bytes
+  }
+}
+
+pub fn sheet_text(game_name: Str, layouts: [Layout], time: LongPressTime) -> Text {
   claim result
-    == "Setup sheet for {game_name}\n{legend}\n".bytes
+    == "Setup sheet for {game_name}\n".bytes
+      + written_introduction(layouts, time)
+      + "\n".bytes
       + layouts.flat_map(layout => mode_text(layout).bytes)
 
-  var text = "Setup sheet for {game_name}\n{legend}\n"
+  var text = "Setup sheet for {game_name}\n{introduction(layouts, time)}\n"
   for layout in layouts { text.add(mode_text(layout)) }
 
   text

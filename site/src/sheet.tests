@@ -11,7 +11,7 @@ test "the file has each layer, what's unplaced, the combinations and the broken 
   _ = layout.add(Pairing { job: job(1), input: head, layers: [0] })
   _ = layout.add(Pairing { job: job(2), input: sip, layers: [0] })
   _ = layout.add(Pairing { job: job(3), input: sip, layers: [1] })
-  expect sheet_text("Archery", [layout]) == """
+  expect sheet_text("Archery", [layout], :one_second) == """
     Setup sheet for Archery
     {legend}
 

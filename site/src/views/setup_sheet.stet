@@ -5,20 +5,24 @@ import icons { Icon }
 import extra/data_table { Column, column }
 import ../layout { Layout }
 import ../player { InputId }
-import ../sheet { legend, notes_for, setting, sheet_text, used_inputs }
+import ../sheet { introduction, notes_for, setting, sheet_text, used_inputs }
 import ../state
 import ../wording { layer_name }
 import ./chips { InputChip }
 import ./tables { all_rows }
 
 fn download() {
-  Files.download(File([sheet_text(state.game.name, state.layouts)], "{state.game.name} setup.txt"))
+  text = sheet_text(state.game.name, state.layouts, state.workspace.long_press_time)
+  Files.download(File([text], "{state.game.name} setup.txt"))
 }
 
 pub view SheetScreen() {
   <article class="panel paper">
     <header>
-      <hgroup><h2>"Setup sheet for {state.game.name}"</h2><p>{legend}</p></hgroup>
+      <hgroup>
+        <h2>"Setup sheet for {state.game.name}"</h2>
+        <p>{introduction(state.layouts, state.workspace.long_press_time)}</p>
+      </hgroup>
       <div class="row screen-only">
         <button on.click={download()}><Icon name={icons.download}/>"Save as text"</button>
         <button class="primary" on.click={Window.print()}>

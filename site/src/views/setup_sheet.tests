@@ -1,8 +1,12 @@
 import random
 import test_tabs { BrowserTab, css, open_tab }
-import ../fixtures { ordinary_mode, random_ordinary_mode }
+import ../fixtures {
+  move_and_attack, one_switch_player, ordinary_mode, random_ordinary_mode, three_switch_player,
+}
+import ../game { ActionId, Gesture }
 import ../player { LayerLimit }
-import ./visits { open_game }
+import ../sheet { legend }
+import ./visits { open_game, open_game_as }
 
 with test_tabs
 
@@ -102,4 +106,25 @@ test "on any number of layers and in any window, the sheet fits and keeps its wo
     table = tab.bounding_box(css(".mode table"))
     expect width < 720 or table.width <= tab.bounding_box(css(".settings")).width
   }
+}
+
+test "a long press has its own line after its switch, and the sheet gives its time" {
+  set_time_limit(120s)
+  var mode = move_and_attack()
+  (gesture, attack, time) =
+    each((Gesture.tap, "Attack", "1 second"), (Gesture.hold, "Attack (toggle)", "0.5 seconds"))
+  mode.actions[ActionId(2)].gesture = gesture
+  tab = open_game_as(one_switch_player(), mode)
+  for button in ["My inputs", time, "Setup sheet", "Save as text"] { tab.click(button) }
+
+  expect copied_from_screen(tab).contains("  Puff: {attack}\n  Puff (long press): Pause\n")
+  lead = "{legend} A long press takes {time}."
+  expect tab.texts(css(".paper hgroup p")) == [lead]
+  expect tab.downloads()[0].body == "Setup sheet for Test\n{lead}\n{copied_from_screen(tab)}".bytes
+}
+
+test "a sheet that has no long press gives no time, even if he has ticked some" {
+  tab = open_game_as(three_switch_player(), move_and_attack())
+  tab.click("Setup sheet")
+  expect tab.texts(css(".paper hgroup p")) == [legend]
 }
