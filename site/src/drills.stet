@@ -49,15 +49,28 @@ pub fn Drill.pairings(self, layout: Layout) -> List<Pairing> {
   jobs.filter_map(job => layout.pairing_of(job))
 }
 
-// Each two inputs that the drill asks him to combine.
+// Each two switches or joysticks that the drill asks him to combine.
 pub fn Drill.input_pairs(self, layout: Layout) -> List<(InputId, InputId)> {
-  inputs = @pairings(layout).map(it => it.input)
+  inputs = @pairings(layout).map(it => layout.player.switch_of(it.input))
   var pairs = List<(InputId, InputId)>()
   for at, first in inputs {
     for second in inputs[at + 1..] { pairs.push((first, second)) }
   }
 
   pairs
+}
+
+// The switches that the drill asks him to long-press, if only to reach its layer.
+pub fn Drill.long_pressed(self, layout: Layout) -> List<InputId> {
+  var jobs: List<Job> = match @goal {
+    :perform(wanted) => wanted
+    :pause => [:pause]
+    :reach_main_layer => [:next_layer]
+  }
+
+  if @pairings(layout).any(it => not it.layers.has(@first_layer)) { jobs.push(:next_layer) }
+  inputs = jobs.filter_map(job => layout.pairing_of(job)?.input)
+  inputs.filter_map(id => layout.player.inputs[id].long_press_of)
 }
 
 // It's none once the goal is met.
@@ -72,9 +85,12 @@ pub fn Drill.next_move(self, layout: Layout, rehearsal: Rehearsal) -> Move? {
   stray = rehearsal.held.first_where(input => not wanted.any(it => it.input == input))
   if stray is some(input) { return :release(input) }
 
-  // Toggles come first, since he needn't keep hold of them.
+  // Toggles come first, since he needn't keep hold of them, and last what he can't keep hold of.
   missing = wanted.filter(it => not rehearsal.active_jobs(layout).has(it.job))
-  next = try missing.sorted_by(it => not layout.is_toggle(it.job)).first()
+  next = try missing.min_by(it => {
+    (not layout.is_toggle(it.job), rehearsal.long_press_on(layout, it.input) is not none)
+  })
+
   :press(next.input)
 }
 

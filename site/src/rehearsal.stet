@@ -40,6 +40,12 @@ pub fn Rehearsal.after_release(take self, input: InputId) -> Rehearsal {
   Rehearsal { ..self, held: @held.filter(other => other != input) }
 }
 
+// A switch's long press, if that does something on this layer.
+pub fn Rehearsal.long_press_on(self, layout: Layout, switch: InputId) -> InputId? {
+  long = try layout.player.long_press_on(switch)
+  if layout.job_at(@layer, long) is none { none } else { long }
+}
+
 pub fn Rehearsal.active_jobs(self, layout: Layout) -> List<Job> {
   if @is_paused { return [] }
   @toggled_on + @held.filter_map(input => layout.job_at(@layer, input))

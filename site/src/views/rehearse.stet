@@ -5,6 +5,7 @@ import ../drills { Drill }
 import ../player { InputId }
 import ../practice
 import ../state
+import ./long_presses { change_inputs }
 import ./stage { Stage }
 
 pub view RehearseScreen() {
@@ -46,7 +47,7 @@ view DrillList() {
   </section>
 }
 
-// A rehearsal is where he finds out that a pair he ticked doesn't really work.
+// A rehearsal is where he finds out that a pair or a long press that he ticked doesn't really work.
 view TooHard(drill: Drill) {
   fn separate(a: InputId, b: InputId) {
     state.change_player(it => it.set_combinable(a, b, false))
@@ -54,13 +55,19 @@ view TooHard(drill: Drill) {
   }
 
   pairs = drill.input_pairs(state.layout)
+  long_pressed = drill.long_pressed(state.layout)
 
-  if pairs.is_empty() { return }
+  if pairs.is_empty() and long_pressed.is_empty() { return }
   <section class="panel too-hard">
     <h2>"Too hard?"</h2>
     for at, (a, b) in pairs key at {
       <button on.click={separate(a, b)}>
         "I can't do {state.player.input_name(a)} with {state.player.input_name(b)}"
+      </button>
+    }
+    for at, switch in long_pressed key at {
+      <button on.click={change_inputs(it => it.untick_long_press(switch))}>
+        "I can't long-press {state.player.input_name(switch)}"
       </button>
     }
   </section>

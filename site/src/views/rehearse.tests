@@ -1,7 +1,12 @@
 import random
-import test_tabs { BrowserTab, css, open_tab }
-import ../fixtures { ordinary_mode, random_ordinary_mode }
-import ./visits { open_game }
+import test_tabs { BrowserTab, css, open_tab, wait }
+import ../fixtures {
+  adventure, job, long, mode_of, move_and_attack, one_switch_player, ordinary_mode, puff,
+  random_ordinary_mode, sip, taps, three_switch_player, two_switch_player,
+}
+import ../game { Mode }
+import ../player { Player }
+import ./visits { open_game, open_game_as }
 
 with test_tabs
 
@@ -212,4 +217,153 @@ test "a key that's let go in another mode doesn't stick" {
   tab.key_up("1")
   tab.click("On foot")
   expect lit(tab).is_empty()
+}
+
+fn rehearsing_as(player: Player, mode: Mode) -> BrowserTab {
+  tab = open_game_as(player, mode)
+  tab.click("Rehearse")
+  tab
+}
+
+// Puff has the key 2. It's Attack, and its long press is Pause.
+fn one_switch_rehearsal() -> BrowserTab { rehearsing_as(one_switch_player(), move_and_attack()) }
+
+test "a key that's let go before the time makes the short press alone" {
+  tab = one_switch_rehearsal()
+  (time, held_for) = each(("1 second", 300ms), ("2 seconds", 1200ms))
+  for button in ["My inputs", time, "Rehearse"] { tab.click(button) }
+
+  tab.key_down("2")
+  wait(held_for)
+  expect lit(tab).is_empty()
+  tab.key_up("2")
+  expect lit(tab) == ["Attack"]
+  wait(3s)
+  expect lit(tab).is_empty()
+}
+
+test "a key that's held for the time makes the long press alone" {
+  tab = one_switch_rehearsal()
+  tab.key_down("1")
+  tab.key_down("2")
+  wait(1200ms)
+  expect lit(tab) == ["Paused"]
+  tab.key_up("2")
+  wait(3s)
+  expect lit(tab) == ["Paused"] and tab.is_visible("0 of 2 done")
+  expect coaching(tab) == "Use Puff (long press) to go on playing."
+}
+
+test "two short presses don't add up to a long one" {
+  tab = one_switch_rehearsal()
+  for _ in 0..2 {
+    tab.key_down("2")
+    wait(700ms)
+    tab.key_up("2")
+    expect lit(tab) == ["Attack"]
+  }
+}
+
+test "a key that's down when he leaves the window or the drill makes neither press" {
+  tab = one_switch_rehearsal()
+  tab.key_down("2")
+  if each(true, false) {
+    tab.hide()
+    tab.show()
+  } else {
+    tab.click("Next drill")
+  }
+
+  wait(2s)
+  tab.key_up("2")
+  expect lit(tab).is_empty()
+}
+
+test "where its long press does nothing, a key works at once, for as long as it's held" {
+  tab = rehearsing_as(three_switch_player(), move_and_attack())
+  tab.key_down("3")
+  expect lit(tab) == ["Attack"]
+  wait(3s)
+  expect lit(tab) == ["Attack"]
+  tab.key_up("3")
+  expect lit(tab).is_empty()
+}
+
+test "a long press has a pad that takes one click, and can be ruled out if it's too hard" {
+  tab = one_switch_rehearsal()
+  expect not tab.is_visible("I can't long-press Puff")
+  tab.click("Next drill")
+  expect coaching(tab) == "Use Puff (long press) to pause."
+  expect tab.texts(css(".pad kbd")) == ["1", "2", "hold 2"]
+  tab.click("Puff (long press)")
+  expect lit(tab) == ["Paused"] and tab.is_visible("1 of 2 done")
+  tab.click("I can't long-press Puff")
+  expect tab.is_visible("Puff (long press) is gone.")
+  tab.click("Pairings")
+  expect tab.attribute("Choose an input for Pause", "aria-description") == "Puff"
+  expect tab.texts(css(".unplaced li strong")) == ["Attack."]
+}
+
+test "a drill on a later layer can rule out the long press that leads there" {
+  tab = rehearsing_as(three_switch_player(), adventure())
+  tab.click("Move + Dodge")
+  expect coaching(tab) == "Use Sip (long press) to go to Layer 2."
+  expect tab.texts(css(".too-hard button")).last() == "I can't long-press Sip"
+}
+
+// Jump and Dodge are needed together, and both switches' long presses are in use.
+fn pinned_pair(is_jump_long: Bool, is_dodge_long: Bool) -> BrowserTab {
+  player = two_switch_player(true)
+  var mode = mode_of(taps(["Jump", "Dodge", "Use"]), together: [[1, 2]])
+  mode.pins[job(1)] = if is_jump_long { long(player, sip) } else { sip }
+  mode.pins[job(2)] = if is_dodge_long { long(player, puff) } else { puff }
+  rehearsing_as(player, mode)
+}
+
+test "two keys that go down at once make any combination of short and long presses" {
+  is_long = [each(true, false), each(true, false)]
+  tab = pinned_pair(is_long[0], is_long[1])
+  expect tab.is_visible("I can't do Sip with Puff")
+  for key in ["1", "2"] { tab.key_down(key) }
+  for at, key in ["1", "2"] {
+    wait(200ms)
+    if not is_long[at] { tab.key_up(key) }
+  }
+
+  if is_long.has(true) { wait(700ms) }
+  expect lit(tab) == ["Jump", "Dodge"] and tab.count(css(".passed")) == 1
+}
+
+// A long press's key stays down, and so does any other unless its long press is being timed.
+fn follow_by_keys(tab: BrowserTab) {
+  var down = Set<Text>()
+  for _ in 0..12 {
+    label = tab.texts(css(".hinted kbd")).first() else break
+    key = label.strip_prefix("hold ") else label
+    if down.swap_remove(key) { tab.key_up(key) }
+    tab.key_down(key)
+    if key != label { wait(1100ms) }
+    if tab.count(css(".timing")) > 0 { tab.key_up(key) } else { down.add(key) }
+  }
+
+  for key in down { tab.key_up(key) }
+}
+
+test "with long presses, the hints finish every drill, by pads and by keys" {
+  set_time_limit(300s)
+  tab = match each(0..4) {
+    0 => rehearsing_as(three_switch_player(), adventure())
+    1 => pinned_pair(false, false)
+    2 => pinned_pair(false, true)
+    else => pinned_pair(true, true)
+  }
+
+  (by_keys, count) = (each(true, false), tab.count(css(".drills button")))
+  for at in 0..count {
+    if at > 0 { tab.click("Next drill") }
+    if by_keys { follow_by_keys(tab) }
+    while not by_keys and tab.count(css(".hinted")) > 0 { tab.click(css(".hinted")) }
+
+    expect tab.is_visible("{at + 1} of {count} done")
+  }
 }

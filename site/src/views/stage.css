@@ -63,6 +63,9 @@ h2 { color: inherit; font-size: clamp(1.3rem, 3vw, 2rem) }
 .pad span { color: var(--tone); font-size: 0.9rem }
 .pad strong { font-size: 1.2rem }
 .pad kbd { position: absolute; top: 0.4rem; right: 0.4rem; border: 0; box-shadow: none; color: inherit }
+.pad.long { border-style: dashed }
+.long kbd { top: auto; bottom: 0.4rem }
+.pad.timing { background: color-mix(in srgb, var(--tone) 30%, var(--ink)) }
 .idle strong { color: #b4d3cf; font-weight: 400 }
 .pad.hinted { border-color: #fff; box-shadow: 0 0 0 2px #fff, 0 0 1.5rem var(--tone) }
 .pad[aria-pressed="true"] { background: var(--tone); color: var(--ink) }

@@ -21,12 +21,15 @@ pub view Stage(drill: Drill) {
     </div>
     <Coach/>
     <div class="pads">
-      for at, id in state.player.inputs.keys() key id {
-        <Pad id={id} input={state.player.inputs[id]} key_name={practice.keys.get(at)}/>
+      for id, input in state.player.inputs key id {
+        <Pad id={id} input={input} key_name={practice.key_for(id)}/>
       }
     </div>
     <small>
       "Click a pad to press it, and again to let go. Or hold its number key, from a keyboard or your own adapter."
+      if state.layout.uses_long_press() {
+        " For a long press, click its pad, or hold its switch's key for {state.workspace.long_press_time.label}."
+      }
     </small>
   </section>
 }
@@ -114,6 +117,8 @@ view Pad(id: InputId, input: Input, key_name: Text?) {
   <button
     class="pad from-{input.source.name}"
     class.idle={found is none}
+    class.long={input.is_long_press()}
+    class.timing={input.long_press_of is some(switch) and practice.session.timers.has(switch)}
     class.hinted={practice.hint == :press(id) or practice.hint == :release(id)}
     aria-label={input.name}
     aria-description={job_name}
@@ -124,6 +129,8 @@ view Pad(id: InputId, input: Input, key_name: Text?) {
     <strong>
       {job_name} if found is some(job) and state.layout.is_toggle(job) { " (toggle)" }
     </strong>
-    if key_name is some(name) { <kbd class="wide-only">{name}</kbd> }
+    if key_name is some(name) { 
+      <kbd class="wide-only">if input.is_long_press() { "hold " } {name}</kbd>
+    }
   </button>
 }
