@@ -1,0 +1,198 @@
+// The rules about long presses, on drawn games with habits, pins and adopted layouts.
+import random
+import ./adopting { with_usual }
+import ./fixtures {
+  random_long_presser, random_ordinary_mode, three_switch_player, with_long_presses,
+}
+import ./game { ActionId, Game, Mode }
+import ./layout { Layout }
+import ./pinning { with_pin }
+import ./player { InputId, Player }
+import ./reasons { pin_obstacle }
+import ./samples { sample_player }
+import ./workspace { Workspace }
+import ./workspaces { reopened }
+
+fn drawn_mode(edit rng: random.Rng, size: Int) -> Mode {
+  var mode = random_ordinary_mode(edit rng)
+  for id in mode.actions.keys() {
+    if Int(id) > size {
+      mode.remove_action(id)
+    } else {
+      mode.actions[id].may_toggle = rng.below(2) == 0
+      mode.actions[id].is_on_every_layer = rng.below(15) == 0
+    }
+  }
+
+  mode
+}
+
+fn drawn_workspace(edit rng: random.Rng) -> Workspace {
+  player = match rng.below(4) {
+    0 => with_long_presses(sample_player(), [2, 3, 4][rng.below(3)..].map(id => InputId(id)))
+    1 => three_switch_player()
+    else => random_long_presser(edit rng)
+  }
+
+  var modes = List<Mode>()
+  for _ in 0..1 + rng.below(3) {
+    modes.push(drawn_mode(edit rng, 3 + rng.below(player.inputs.size)))
+  }
+
+  Workspace { player, games: [Game { name: "Test", modes }] }
+}
+
+// What he'd have if he unticked every long press.
+fn unticked(take workspace: Workspace) -> Workspace {
+  for id in workspace.player.inputs.keys() { workspace.untick_long_press(id) }
+  workspace
+}
+
+// Gives him a habit, or moves an action in one of the modes, to any of his inputs.
+fn meddle(edit workspace: Workspace, edit rng: random.Rng) {
+  workspace.chosen_mode = rng.below(workspace.game().modes.size)
+  shown = reopened(workspace)[workspace.chosen_mode]
+  job = shown.pairings[rng.below(shown.pairings.size)].job
+  input = shown.player.inputs.key_at(1 + rng.below(shown.player.inputs.size - 1))
+  if rng.below(2) == 0 {
+    workspace.player.set_habit(shown.mode.name_of(job), input)
+  } else {
+    workspace.change_mode(mode => mode = with_pin(shown, job, input))
+  }
+}
+
+// How many pinned actions are left out, then steering ones, and then all.
+fn missing(layout: Layout) -> (Int, Int, Int) {
+  jobs = layout.unplaced()
+  steering = jobs.count(it => layout.mode.action(it)?.gesture == :steer)
+  (jobs.count(it => layout.mode.pins.has(it)), steering, jobs.size)
+}
+
+// How many of them are kept on every layer, and how often they're all needed.
+fn weight_missing(layout: Layout) -> (Int, Int) {
+  actions = layout.unplaced().filter_map(it => layout.mode.action(it))
+  (actions.count(it => it.is_on_every_layer), actions.sum(it => it.frequency.weight))
+}
+
+fn expect_no_worse(workspace: Workspace) {
+  player = workspace.player
+  has_long_habit = player.habits.any(it => player.is_long_press(it.input))
+  plain = reopened(unticked(workspace))
+  for at, layout in reopened(workspace) {
+    was = plain[at]
+
+    // A pin in place must move nothing, even if it would with none ticked.
+    if layout.mode.pinned_in_place.size > was.mode.pinned_in_place.size { return }
+    if layout.mode.pins.any((_, input) => player.is_long_press(input)) { continue }
+    expect missing(layout) <= missing(was)
+    if missing(layout) == missing(was) {
+      expect weight_missing(layout).0 <= weight_missing(was).0
+      expect (layout.layer_count, weight_missing(layout)) <= (was.layer_count, weight_missing(was))
+    }
+
+    gains = missing(layout) < missing(was)
+      or (layout.layer_count, weight_missing(layout)) < (was.layer_count, weight_missing(was))
+    if not layout.pairings.any(it => player.is_long_press(it.input)) {
+      expect layout.pairings == was.pairings and layout.layer_count == was.layer_count
+    } else {
+      expect gains or has_long_habit
+    }
+  }
+}
+
+test "no mode is worse off than with none ticked, and one that gains nothing is just as it was" {
+  set_time_limit(300s)
+  var rng = random.new(each(0..150))
+  var workspace = drawn_workspace(edit rng)
+  for _ in 0..rng.below(3) { meddle(edit workspace, edit rng) }
+
+  expect_no_worse(workspace)
+}
+
+test "nor is it if he had pinned actions in place, or adopted it, before he ticked any" {
+  set_time_limit(300s)
+  var rng = random.new(each(0..100))
+  ticked = drawn_workspace(edit rng)
+  var workspace = unticked(ticked)
+  if rng.below(3) == 0 { workspace = with_usual(workspace, reopened(workspace)[0]) }
+  for _ in 0..1 + rng.below(4) { pin_in_place(edit workspace, edit rng) }
+
+  workspace.player.inputs = ticked.player.inputs
+  expect_no_worse(workspace)
+  before = placings(workspace)
+  pin_in_place(edit workspace, edit rng)
+  expect placings(workspace) == before
+}
+
+fn placings(workspace: Workspace) -> List<(Size, List<layout.Pairing>)> {
+  reopened(workspace).map(it => (it.layer_count, it.pairings))
+}
+
+fn pin_in_place(edit workspace: Workspace, edit rng: random.Rng) {
+  shown = reopened(workspace)[workspace.chosen_mode]
+  pairing = shown.pairings[rng.below(shown.pairings.size)]
+  workspace.change_mode(mode => mode = with_pin(shown, pairing.job, pairing.input))
+}
+
+test "with long presses, a pin in place moves nothing in any mode, and nor does adopting" {
+  set_time_limit(300s)
+  var rng = random.new(each(0..40))
+  var workspace = drawn_workspace(edit rng)
+  for _ in 0..rng.below(3) { meddle(edit workspace, edit rng) }
+
+  (before, at) = (placings(workspace), workspace.chosen_mode)
+  for _ in 0..2 {
+    pin_in_place(edit workspace, edit rng)
+    expect placings(workspace) == before
+  }
+
+  workspace = with_usual(workspace, reopened(workspace)[at])
+  expect placings(workspace)[at] == before[at]
+
+  // A higher limit replaces it only for something better.
+  adopted = reopened(workspace)[at]
+  workspace.player.layer_limit = 4
+  raised = reopened(workspace)[at]
+  expect raised.pairings == adopted.pairings
+    or (missing(raised), raised.layer_count, weight_missing(raised))
+      < (missing(adopted), adopted.layer_count, weight_missing(adopted))
+}
+
+test "with long presses, a higher limit gives more layers only if they place more" {
+  set_time_limit(300s)
+  var rng = random.new(each(0..60))
+  var workspace = drawn_workspace(edit rng)
+  workspace.game().modes.truncate(1)
+  for _ in 0..rng.below(3) { meddle(edit workspace, edit rng) }
+
+  var lower = List<Layout>()
+  for limit in 1..=4 {
+    workspace.player.layer_limit = limit
+    higher = reopened(workspace)[0]
+
+    // The rule leaves out a pin in place that just one of the two limits would displace.
+    for it in lower.filter(it => it.mode.pinned_in_place == higher.mode.pinned_in_place) {
+      expect higher.layer_count <= it.layer_count or missing(higher) < missing(it)
+    }
+
+    lower.push(higher)
+  }
+}
+
+test "with long presses, a pin is offered just when it can be kept along with all the others" {
+  set_time_limit(300s)
+  var rng = random.new(each(0..40))
+  var workspace = drawn_workspace(edit rng)
+  workspace.game().modes.truncate(1)
+  var shown = reopened(workspace)[0]
+  (player, jobs) = (copy workspace.player, shown.mode.jobs() + [game.Job.pause])
+  for _ in 0..8 {
+    (chosen, input) =
+      (jobs[rng.below(jobs.size)], player.inputs.key_at(rng.below(player.inputs.size)))
+    workspace.change_mode(mode => mode = with_pin(shown, chosen, input))
+    after = reopened(workspace)[0]
+    keeps_all = after.pairing_of(chosen)?.input == input and missing(after).0 == 0
+    expect (pin_obstacle(player, shown.mode, chosen, input) is none) == keeps_all
+    if keeps_all { shown = after }
+  }
+}
