@@ -4,36 +4,102 @@ part of planner
 fn choose(player: Player, mode: Mode, elsewhere: Elsewhere) -> Layout {
   claim identical(result.player, player) and identical(result.mode, mode)
   claim wastes_no_input(result)
+  claim if is_compared(player, mode) and not is_adopted_with_a_long_press(result, player, mode) {
+    builds_on_the_plan(result, player, mode, elsewhere)
+  }
 
   if not player.has_long_press() { return plan(player, mode, elsewhere.unticked) }
   if mode.pins_a_long_press(player) { return plan(player, mode, elsewhere.shown) }
   if adopted_layout(player, mode) is some(layout) and layout.uses_long_press() { return layout }
   plain = plain_layout(player, mode, elsewhere)
   if is_final(plain) { return plain }
-  found = searched(player, mode, elsewhere.shown)
-  best = if loss_of(found) <= loss_of(plain) and earns(found, plain) { found } else { plain }
+  best = or_searched(plain, elsewhere)
   if player.layer_limit == 1 { return best }
 
   // As in `plan`, it has to beat the lower limits too.
   stricter = Player { ..player, layer_limit: player.layer_limit - 1 }
   if is_sure_to_win(best, crowded_out(stricter, mode)) { return best }
-  lower = choose(stricter, mode, elsewhere).under_limit(player.layer_limit)
-  if earns(lower, plain) and rank(lower) <= rank(best) { lower } else { best }
+  or_lower(best, choose(stricter, mode, elsewhere).under_limit(player.layer_limit), plain)
+}
+
+// With no long press pinned, a mode leaves out no more pins, or else steering, or else actions than
+// with none ticked, or else has no more layers. If it uses no long press, it's just as it is then.
+// This leaves out a pin in place that stays so only with long presses, since it must move nothing.
+pub proof fn long_presses_only_help(player: Player, mode: Mode, elsewhere: Elsewhere) {
+  require player.has_long_press() and not mode.pins_a_long_press(player)
+
+  claim if propose(player, mode, elsewhere: elsewhere) returns ticked
+      and player.without_long_presses() returns plain
+      and propose(plain, mode, elsewhere: elsewhere) returns unticked
+      and not is_adopted_with_a_long_press(ticked, player, ticked.mode.without_pins_in_place())
+      and (ticked.mode.pinned_in_place.is_empty() or not unticked.mode.pinned_in_place.is_empty()) {
+    builds_on(ticked, unticked)
+  }
+
+  if propose(player, mode, elsewhere: elsewhere) returns ticked
+      and player.without_long_presses() returns plain
+      and propose(plain, mode, elsewhere: elsewhere) returns unticked
+      and not is_adopted_with_a_long_press(ticked, player, ticked.mode.without_pins_in_place())
+      and (ticked.mode.pinned_in_place.is_empty() or not unticked.mode.pinned_in_place.is_empty()) {
+    has_the_same_stale_pins(player, mode)
+    is_one_of_two_choices(player, mode, elsewhere)
+    is_one_of_two_choices(plain, mode, elsewhere)
+    builds_on_either_way(player, mode.without_stale_pins(player), elsewhere, ticked, unticked)
+  }
+}
+
+spec fn is_adopted_with_a_long_press(layout: Layout, player: Player, mode: Mode) -> Bool {
+  layout.uses_long_press() and mode.adoption?.is_for(player, mode) == true
+}
+
+spec fn builds_on(layout: Layout, unticked: Layout) -> Bool {
+  is_no_worse(layout, unticked)
+    and (layout.uses_long_press()
+      or (layout.pairings == unticked.pairings and layout.layer_count == unticked.layer_count))
 }
 
 // The layout with none ticked, and a spare long press for whatever that leaves out.
 fn plain_layout(player: Player, mode: Mode, elsewhere: Elsewhere) -> Layout {
   claim identical(result.player, player) and identical(result.mode, mode)
   claim wastes_no_input(result)
+  claim builds_on_the_plan(result, player, mode, elsewhere)
 
-  var layout =
-    plan(player.without_long_presses(), mode, elsewhere.unticked).with_long_presses_of(player)
+  unticked = plan(player.without_long_presses(), mode, elsewhere.unticked)
+  spec planned = unticked
+  var layout = unticked.with_long_presses_of(player)
+  spec ticked = layout
   layout.use_spare_inputs()
+  proof only_long_presses_are_spare(planned, ticked, layout)
+  proof more_placed_is_no_worse(layout, planned)
   layout
+}
+
+fn or_searched(plain: Layout, elsewhere: Elsewhere) -> Layout {
+  claim identical(result.player, plain.player) and identical(result.mode, plain.mode)
+  claim identical(result, plain)
+    or (result.uses_long_press() and is_no_worse(result, plain) and wastes_no_input(result))
+
+  found = searched(plain.player, plain.mode, elsewhere.shown)
+  if loss_of(found) <= loss_of(plain) and earns(found, plain) { found } else { plain }
+}
+
+// `lower` is the choice under a lower limit.
+fn or_lower(take best: Layout, take lower: Layout, plain: Layout) -> Layout {
+  claim identical(result, old best)
+    or (identical(result, old lower) and result.uses_long_press() and is_no_worse(result, plain))
+  claim if (old lower).uses_long_press() and is_no_worse(old best, plain) {
+    is_no_worse(result, old lower)
+  }
+
+  if earns(lower, plain) and rank(lower) <= rank(best) { lower } else { best }
 }
 
 // Whether he has adopted it, or there's nothing that a long press could add.
 fn is_final(plain: Layout) -> Bool {
+  claim if result and plain.mode.adoption?.is_for(plain.player, plain.mode) != true {
+    left_out(plain) == 0 and plain.layer_count == 1
+  }
+
   if plain.mode.adoption?.is_for(plain.player, plain.mode) == true { return true }
   plain.layer_count == 1
     and plain.unplaced().is_empty()
@@ -43,6 +109,9 @@ fn is_final(plain: Layout) -> Bool {
 
 // A tie is enough if it keeps a habit of a long press, or if `plain` needs long presses too.
 fn earns(layout: Layout, plain: Layout) -> Bool {
+  claim if result { layout.uses_long_press() and is_no_worse(layout, plain) }
+  claim if not result and layout.uses_long_press() { is_no_worse(plain, layout) }
+
   if not layout.uses_long_press() { return false }
   if rank(layout) != rank(plain) { return rank(layout) < rank(plain) }
   plain.uses_long_press() or layout.pairings.any(it => long_habit(layout, it.job) == it.input)

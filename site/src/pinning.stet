@@ -4,7 +4,7 @@ import ./game { Game, Job, Mode }
 import ./layout { Layout }
 import ./planner {
   Elsewhere, Proposal, elsewhere_from, habits_in, is_proposed, proposals_for, propose, propose_all,
-  same_search_same_layout,
+  same_search_same_layout, tells_later_modes_the_same,
 }
 import ./player { InputId, Player }
 
@@ -40,6 +40,7 @@ pub proof fn pin_in_place_moves_nothing(
     after.mode.pins.get(job) == input
       and after.pairings == before.pairings
       and after.layer_count == before.layer_count
+      and identical(after.mode.without_pins_in_place(), before.mode.without_pins_in_place())
   }
 
   if propose(player, mode, elsewhere: elsewhere) returns before

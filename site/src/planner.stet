@@ -2,12 +2,16 @@
 import ./crowding { crowded_out, is_always_crowded_out }
 import ./fit { may_use }
 import ./game { Game, Job, Mode }
-import ./layout { Layout, Pairing, has_pause_if_he_can, restores_a_layout, wastes_no_input }
+import ./layout {
+  Layout, Pairing, has_pause_if_he_can, only_long_presses_are_spare, restores_a_layout,
+  restores_without_long_presses, wastes_no_input,
+}
 import ./needs { Need, habit_for, importance_of, is_main_steering, need_of }
 import ./player { Habit, InputId, LayerLimit, Player }
 import ./search { Answer, search }
 
 part long_presses
+part proofs/long_presses
 part proofs/planner
 
 // Where each action is in the game's earlier modes, and where it would be with no long press
@@ -91,8 +95,8 @@ spec fn has_pause_if_he_has_a_switch(layout: Layout) -> Bool {
 }
 
 // A higher limit gives more layers only if they place more actions, more pins or more steering.
-// This leaves out the case where just one of the two limits would displace a pin in place, and a
-// layout that he adopted under a limit above the lower one.
+// This leaves out the case where just one of the two limits, or only long presses, would displace a
+// pin in place, and a layout that he adopted under a limit above the lower one.
 pub proof fn adds_a_layer_only_for_more(
   player: Player,
   mode: Mode,
@@ -104,7 +108,10 @@ pub proof fn adds_a_layer_only_for_more(
   claim if propose(player, mode, elsewhere: elsewhere) returns higher
       and propose(Player { ..player, layer_limit }, mode, elsewhere: elsewhere) returns lower
       and higher.mode.pinned_in_place == lower.mode.pinned_in_place
-      and not is_adopted_above(player, higher.mode.without_pins_in_place(), layer_limit) {
+      and identical(higher.mode.adoption, lower.mode.adoption)
+      and higher.mode.without_pins_in_place() returns told
+      and not is_adopted_above(player, told, layer_limit)
+      and not is_adopted_above(player.without_long_presses(), told, layer_limit) {
     higher.layer_count <= lower.layer_count
       or left_out(higher) < left_out(lower)
       or pins_left_out(higher) < pins_left_out(lower)
@@ -115,8 +122,9 @@ pub proof fn adds_a_layer_only_for_more(
   ranks_as_its_plan(Player { ..player, layer_limit }, mode, elsewhere)
   if propose(player, mode, elsewhere: elsewhere) returns higher
       and higher.mode.without_pins_in_place() returns told
-      and not is_adopted_above(player, told, layer_limit) {
-    beats_each_lower_limit(player, told, elsewhere.unticked, layer_limit)
+      and not is_adopted_above(player, told, layer_limit)
+      and not is_adopted_above(player.without_long_presses(), told, layer_limit) {
+    choice_beats_each_lower_limit(player, told, elsewhere, layer_limit)
   }
 }
 

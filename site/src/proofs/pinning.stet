@@ -52,6 +52,7 @@ proof fn modes_stay(
     same_habits(after[..last], before[..last])
     if last == at {
       pin_in_place_moves_nothing(player, modes[at], elsewhere_from(before[..at]), job, input)
+      tells_later_modes_the_same(player, modes[at], pinned[at], elsewhere_from(before[..at]))
     }
   }
 }

@@ -17,14 +17,18 @@ pub proof fn same_search_same_layout(
   claim if propose(player, mode, elsewhere: elsewhere) returns before
       and propose(player, pinned, elsewhere: elsewhere) returns after
       and is_hidden_and_kept(pinned, before) {
-    after.pairings == before.pairings and after.layer_count == before.layer_count
+    identical(after.pairings, before.pairings)
+      and after.layer_count == before.layer_count
+      and identical(after.mode.without_pins_in_place(), before.mode.without_pins_in_place())
   }
 
   if propose(player, mode, elsewhere: elsewhere) returns before
       and propose(player, pinned, elsewhere: elsewhere) returns _
       and is_hidden_and_kept(pinned, before) {
-    spec ordinary = Mode { ..mode.without_stale_pins(player), pinned_in_place: [] }
-    hides_no_ordinary_pin(ordinary)
+    if with_ordinary_pins(player, mode.without_stale_pins(player), elsewhere) returns ordinary {
+      hides_no_ordinary_pin(ordinary)
+    }
+
     prove identical(pinned.without_stale_pins(player), pinned)
     prove before.mode.without_pins_in_place() returns _
     prove pinned.without_pins_in_place() returns _
@@ -60,8 +64,6 @@ proof fn ranks_as_its_plan(player: Player, mode: Mode, elsewhere: Elsewhere) {
       and ranks_the_same(proposed, choose(player, proposed.mode.without_pins_in_place(), elsewhere))
   }
 
-  spec ordinary = Mode { ..mode.without_stale_pins(player), pinned_in_place: [] }
-  hides_no_ordinary_pin(ordinary)
   if propose(player, mode, elsewhere: elsewhere) returns proposed
       and mode.without_stale_pins(player) returns wanted
       and wanted.without_pins_in_place() returns told
@@ -70,7 +72,8 @@ proof fn ranks_as_its_plan(player: Player, mode: Mode, elsewhere: Elsewhere) {
     if kept is some(pinned) {
       pins_in_place_keep_the_rank(planned, wanted)
     } else {
-      prove identical(proposed.mode, ordinary)
+      prove identical(proposed.mode, with_ordinary_pins(player, wanted, elsewhere))
+      hides_no_ordinary_pin(proposed.mode)
       prove choose(player, proposed.mode.without_pins_in_place(), elsewhere) returns _
     }
   }
@@ -177,14 +180,10 @@ pub proof fn proposes_what_was_adopted(
     prove identical(mode.without_stale_pins(player), mode)
     prove every it in shown.pairings { may_use(player, told, it.job, it.input) }
     restores_a_layout(shown, player, told)
+    prove Layout.restored(player, told, shown.layer_count, shown.pairings) returns _
     if Layout.restored(player, told, shown.layer_count, shown.pairings) returns some(restored) {
       prove wastes_no_input(restored)
-    }
-
-    if adopted_layout(player, told) returns found {
-      prove found is some(it)
-        and it.pairings == shown.pairings
-        and it.layer_count == shown.layer_count
+      chooses_what_was_restored(player, told, elsewhere, restored)
     }
 
     if choose(player, told, elsewhere) returns planned {
@@ -199,7 +198,21 @@ spec fn is_adoption_of(shown: Layout, player: Player, mode: Mode) -> Bool {
   identical(player, Player { ..shown.player, habits: player.habits })
     and identical(mode, Mode { ..shown.mode, adoption: mode.adoption })
     and mode.adoption is some(adoption)
+    and identical(adoption.player, player)
     and adoption.is_for(player, mode.without_pins_in_place())
     and adoption.layer_count == shown.layer_count
     and identical(adoption.pairings, shown.pairings)
+}
+
+// What a layout tells the later modes goes only by its pairings and the pins that aren't hidden.
+pub proof fn tells_later_modes_the_same(player: Player, a: Mode, b: Mode, elsewhere: Elsewhere) {
+  claim if proposal_for(player, a, elsewhere) returns first
+      and proposal_for(player, b, elsewhere) returns second
+      and identical(first.layout.pairings, second.layout.pairings)
+      and identical(
+        first.layout.mode.without_pins_in_place(),
+        second.layout.mode.without_pins_in_place(),
+      ) {
+    identical(first.unticked, second.unticked)
+  }
 }

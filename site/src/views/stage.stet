@@ -129,8 +129,10 @@ view Pad(id: InputId, input: Input, key_name: Text?) {
     <strong>
       {job_name} if found is some(job) and state.layout.is_toggle(job) { " (toggle)" }
     </strong>
-    if key_name is some(name) { 
-      <kbd class="wide-only">if input.is_long_press() { "hold " } {name}</kbd>
+    if key_name is some(name) {
+      <kbd class="wide-only">
+        if input.is_long_press() { "hold " } {name}
+      </kbd>
     }
   </button>
 }

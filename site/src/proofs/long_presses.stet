@@ -1,0 +1,393 @@
+part of planner
+
+// Whether `choose` compares the mode with its layout with none ticked.
+spec fn is_compared(player: Player, mode: Mode) -> Bool {
+  player.has_long_press() and not mode.pins_a_long_press(player)
+}
+
+proof fn more_placed_is_no_worse(layout: Layout, earlier: Layout) {
+  require identical(layout.mode.actions, earlier.mode.actions)
+  require identical(layout.mode.pins, earlier.mode.pins)
+  require layout.layer_count == earlier.layer_count or earlier.layer_count == 0
+  require every it in earlier.pairings { layout.pairings.has(it) }
+  claim if layout.unplaced() returns _ and earlier.unplaced() returns _ {
+    is_no_worse(layout, earlier)
+  }
+
+  if layout.unplaced() returns _ and earlier.unplaced() returns _ {
+    spec jobs = layout.mode.jobs()
+    prove pins_left_out(layout) <= pins_left_out(earlier)
+    prove steering_left_out(layout) <= steering_left_out(earlier)
+    counts_what_is_left_out(layout)
+    counts_what_is_left_out(earlier)
+    prove jobs.count(job => layout.pairing_of(job) is none)
+      <= jobs.count(job => earlier.pairing_of(job) is none)
+  }
+}
+
+proof fn counts_what_is_left_out(layout: Layout) {
+  claim if layout.unplaced() returns unplaced {
+    unplaced.size
+      == layout.mode.jobs().count(job => layout.pairing_of(job) is none)
+        + (if layout.layer_count == 0 { 1 } else { 0 })
+  }
+
+  prove (layout.pairing_of(:pause) is none) == (layout.layer_count == 0)
+}
+
+proof fn unticks_at_any_limit(player: Player, other: Player) {
+  require identical(other, Player { ..player, layer_limit: other.layer_limit })
+  claim if player.without_long_presses() returns a and other.without_long_presses() returns b {
+    identical(b, Player { ..a, layer_limit: other.layer_limit })
+  }
+
+  filter_same(
+    player.habits,
+    it => not player.is_long_press(it.input),
+    it => not other.is_long_press(it.input),
+  )
+}
+
+proof fn choice_beats_each_lower_limit(
+  player: Player,
+  mode: Mode,
+  elsewhere: Elsewhere,
+  layer_limit: LayerLimit,
+) {
+  require layer_limit < player.layer_limit and not is_adopted_above(player, mode, layer_limit)
+  require not is_adopted_above(player.without_long_presses(), mode, layer_limit)
+  claim if choose(player, mode, elsewhere) returns higher
+      and choose(Player { ..player, layer_limit }, mode, elsewhere) returns lower {
+    is_no_worse(higher, lower)
+  }
+
+  decreases player.layer_limit
+
+  spec stricter = Player { ..player, layer_limit: player.layer_limit - 1 }
+  if not is_compared(player, mode) {
+    beats_each_lower_limit(player, mode, elsewhere.unticked, layer_limit)
+    beats_each_lower_limit(player, mode, elsewhere.shown, layer_limit)
+  } else if choose(player, mode, elsewhere) returns _
+      and choose(Player { ..player, layer_limit }, mode, elsewhere) returns lower {
+    if crowded_out(stricter, mode) returns surplus {
+      is_always_crowded_out(stricter, lower)
+      prove left_out(lower) >= surplus.size
+    }
+
+    if choose(stricter, mode, elsewhere) returns next {
+      if layer_limit < stricter.layer_limit {
+        unticks_at_any_limit(player, stricter)
+        choice_beats_each_lower_limit(stricter, mode, elsewhere, layer_limit)
+      }
+
+      prove is_no_worse(next, lower)
+    }
+
+    counts_what_is_left_out(lower)
+    choice_beats_the_next_limit(player, mode, elsewhere, stricter)
+  }
+}
+
+// Either it was compared with the choice for a layer less, or it was sure to win.
+proof fn choice_beats_the_next_limit(
+  player: Player,
+  mode: Mode,
+  elsewhere: Elsewhere,
+  stricter: Player,
+) {
+  require is_compared(player, mode) and player.layer_limit > 1
+  require identical(stricter, Player { ..player, layer_limit: player.layer_limit - 1 })
+  require mode.adoption?.is_for(player, mode) != true
+  require not is_adopted_above(player.without_long_presses(), mode, stricter.layer_limit)
+  claim if choose(player, mode, elsewhere) returns higher {
+    (choose(stricter, mode, elsewhere) returns _
+        and is_no_worse(higher, choose(stricter, mode, elsewhere)))
+      or (crowded_out(stricter, mode) returns _
+        and leaves_out_less(higher, crowded_out(stricter, mode)))
+      or (left_out(higher) == 0 and higher.layer_count == 1)
+  }
+
+  if choose(player, mode, elsewhere) returns higher {
+    prove adopted_layout(player, mode) is none
+    prove plain_layout(player, mode, elsewhere) returns _
+    spec plain = plain_layout(player, mode, elsewhere)
+    if is_final(plain) {
+      prove identical(higher, plain)
+      prove left_out(higher) == 0 and higher.layer_count == 1
+    } else {
+      prove or_searched(plain, elsewhere) returns _ and crowded_out(stricter, mode) returns _
+      spec best = or_searched(plain, elsewhere)
+      if is_sure_to_win(best, crowded_out(stricter, mode)) {
+        prove identical(higher, best)
+        prove leaves_out_less(higher, crowded_out(stricter, mode))
+      } else {
+        prove choose(stricter, mode, elsewhere) returns _
+        spec next = choose(stricter, mode, elsewhere)
+        spec lower = next.under_limit(player.layer_limit)
+        prove or_lower(best, lower, plain) returns _
+        prove identical(higher, or_lower(best, lower, plain))
+        if next.uses_long_press() {
+          prove is_no_worse(higher, lower)
+        } else {
+          plain_choice_is_beaten(player, mode, elsewhere, stricter)
+        }
+
+        prove is_no_worse(higher, next)
+      }
+    }
+  }
+}
+
+// A choice that uses no long press is the plan with none ticked, which a higher limit never
+// worsens.
+proof fn plain_choice_is_beaten(
+  player: Player,
+  mode: Mode,
+  elsewhere: Elsewhere,
+  stricter: Player,
+) {
+  require is_compared(player, mode) and player.layer_limit > 1
+  require identical(stricter, Player { ..player, layer_limit: player.layer_limit - 1 })
+  require mode.adoption?.is_for(player, mode) != true
+  require not is_adopted_above(player.without_long_presses(), mode, stricter.layer_limit)
+  claim if choose(player, mode, elsewhere) returns higher
+      and choose(stricter, mode, elsewhere) returns next
+      and not next.uses_long_press() {
+    is_no_worse(higher, next)
+  }
+
+  if choose(player, mode, elsewhere) returns higher
+      and choose(stricter, mode, elsewhere) returns next
+      and not next.uses_long_press() {
+    prove builds_on_the_plan(higher, player, mode, elsewhere)
+    prove builds_on_the_plan(next, stricter, mode, elsewhere)
+    unticks_at_any_limit(player, stricter)
+    spec unticked = player.without_long_presses()
+    beats_each_lower_limit(unticked, mode, elsewhere.unticked, stricter.layer_limit)
+    spec planned = plan(stricter.without_long_presses(), mode, elsewhere.unticked)
+    prove is_no_worse(plan(unticked, mode, elsewhere.unticked), planned)
+    more_placed_is_no_worse(planned, next)
+  }
+}
+
+spec fn builds_on_the_plan(
+  layout: Layout,
+  player: Player,
+  mode: Mode,
+  elsewhere: Elsewhere,
+) -> Bool {
+  player.without_long_presses() returns _
+    and plan(player.without_long_presses(), mode, elsewhere.unticked) returns _
+    and builds_on(layout, plan(player.without_long_presses(), mode, elsewhere.unticked))
+}
+
+// A layout that uses no long press was adopted with none ticked too, and is chosen by way of that.
+proof fn chooses_what_was_restored(player: Player, mode: Mode, elsewhere: Elsewhere, kept: Layout) {
+  require is_restored(kept, player, mode)
+  require mode.adoption is some(adoption) and identical(adoption.player, player)
+  claim if choose(player, mode, elsewhere) returns chosen {
+    chosen.pairings == kept.pairings and chosen.layer_count == kept.layer_count
+  }
+
+  plans_what_was_restored(player, mode, elsewhere.unticked, kept)
+  plans_what_was_restored(player, mode, elsewhere.shown, kept)
+  if is_compared(player, mode) and choose(player, mode, elsewhere) returns chosen {
+    if adopted_layout(player, mode) returns found { prove identical(found, some(kept)) }
+    if not kept.uses_long_press() and plain_layout(player, mode, elsewhere) returns plain {
+      plain_is_what_was_restored(player, mode, elsewhere, kept)
+      prove identical(chosen, plain)
+    }
+  }
+}
+
+proof fn plain_is_what_was_restored(
+  player: Player,
+  mode: Mode,
+  elsewhere: Elsewhere,
+  kept: Layout,
+) {
+  require is_restored(kept, player, mode) and not kept.uses_long_press()
+  require mode.adoption is some(adoption) and identical(adoption.player, player)
+  claim if plain_layout(player, mode, elsewhere) returns plain { identical(plain, kept) }
+
+  if plain_layout(player, mode, elsewhere) returns _
+      and player.without_long_presses() returns unticked {
+    prove mode.adoption?.is_for(unticked, mode) == true
+    restores_without_long_presses(kept, unticked)
+    prove Layout.restored(unticked, mode, kept.layer_count, kept.pairings) returns _
+    if Layout.restored(unticked, mode, kept.layer_count, kept.pairings) returns some(restored) {
+      plans_what_was_restored(unticked, mode, elsewhere.unticked, restored)
+      if restored.with_long_presses_of(player) returns ticked { prove identical(ticked, kept) }
+    }
+  }
+}
+
+// Whether this is the mode's adoption, for this player, and it has no input to spare.
+spec fn is_restored(layout: Layout, player: Player, mode: Mode) -> Bool {
+  mode.adoption is some(adoption)
+    and adoption.is_for(player, mode)
+    and adoption.layer_count == layout.layer_count
+    and identical(adoption.pairings, layout.pairings)
+    and identical(layout.player, player)
+    and identical(layout.mode, mode)
+    and layout.layer_count > 0
+    and wastes_no_input(layout)
+}
+
+proof fn plans_what_was_restored(player: Player, mode: Mode, elsewhere: [Habit], kept: Layout) {
+  require is_restored(kept, player, mode)
+  claim if adopted_layout(player, mode) returns found { identical(found, some(kept)) }
+  claim if plan(player, mode, elsewhere) returns planned { identical(planned, kept) }
+
+  restores_a_layout(kept, player, mode)
+}
+
+proof fn has_the_same_stale_pins(player: Player, mode: Mode) {
+  require not mode.pins_a_long_press(player)
+  claim if player.without_long_presses() returns unticked
+      and mode.without_stale_pins(player) returns a
+      and mode.without_stale_pins(unticked) returns b {
+    identical(a, b) and not a.pins_a_long_press(player)
+  }
+
+  if player.without_long_presses() returns unticked {
+    prove every _, id in mode.pins { identical(unticked.inputs.get(id), player.inputs.get(id)) }
+    if mode.stale_pins(player) returns a and mode.stale_pins(unticked) returns b {
+      prove a.has(:pause) == b.has(:pause) and a.has(:next_layer) == b.has(:next_layer)
+    }
+  }
+}
+
+// The plan for a mode that's held by `with_ordinary_pins` is the one that was held.
+proof fn plans_what_was_held(kept: Layout, held: Mode, elsewhere: [Habit]) {
+  require wastes_no_input(kept)
+  require identical(held, Mode {
+    ..kept.mode,
+    pinned_in_place: [],
+    adoption: kept.adoption(kept.player, kept.mode.pins),
+  })
+
+  claim if plan(kept.player, held, elsewhere) returns planned {
+    planned.pairings == kept.pairings and planned.layer_count == kept.layer_count
+  }
+
+  if kept.layer_count == 0 {
+    if plan(kept.player, held, elsewhere) returns planned {
+      prove planned.pairing_of(:pause) is none
+      prove planned.layer_count == 0
+      prove planned.pairings.is_empty() and kept.pairings.is_empty()
+    }
+  } else if plan(kept.player, held, elsewhere) returns _ {
+    prove held.adoption?.is_for(kept.player, held) == true
+    restores_a_layout(kept, kept.player, held)
+    prove Layout.restored(kept.player, held, kept.layer_count, kept.pairings) returns _
+    if Layout.restored(kept.player, held, kept.layer_count, kept.pairings) returns some(restored) {
+      plans_what_was_restored(kept.player, held, elsewhere, restored)
+    }
+  }
+}
+
+// Long presses would have displaced a pin in place, so the search is told of them all.
+proof fn builds_on_with_ordinary_pins(player: Player, wanted: Mode, elsewhere: Elsewhere) {
+  require is_compared(player, wanted)
+  claim if with_ordinary_pins(player, wanted, elsewhere) returns ordinary
+      and choose(player, ordinary, elsewhere) returns ticked
+      and not is_adopted_with_a_long_press(ticked, player, ordinary)
+      and player.without_long_presses() returns plain
+      and wanted.without_pins_in_place() returns told
+      and plan(plain, told, elsewhere.unticked) returns planned
+      and planned.under_pins_of(wanted) returns some(kept) {
+    builds_on(ticked, kept)
+  }
+
+  if with_ordinary_pins(player, wanted, elsewhere) returns ordinary
+      and choose(player, ordinary, elsewhere) returns ticked
+      and not is_adopted_with_a_long_press(ticked, player, ordinary)
+      and player.without_long_presses() returns plain
+      and wanted.without_pins_in_place() returns told
+      and plan(plain, told, elsewhere.unticked) returns planned
+      and planned.under_pins_of(wanted) returns some(kept) {
+    prove builds_on_the_plan(ticked, player, ordinary, elsewhere)
+    wastes_none_under_more_pins(planned, wanted)
+    plans_what_was_held(kept, ordinary, elsewhere.unticked)
+    more_placed_is_no_worse(plan(plain, ordinary, elsewhere.unticked), kept)
+  }
+}
+
+proof fn wastes_none_under_more_pins(planned: Layout, mode: Mode) {
+  require identical(planned.mode, mode.without_pins_in_place()) and wastes_no_input(planned)
+  claim if planned.under_pins_of(mode) returns some(kept) { wastes_no_input(kept) }
+
+  prove every job, pin in planned.mode.pins { mode.pins.get(job) == pin }
+}
+
+// Whether a layout is what `propose` gives for a mode that has no stale pins.
+spec fn is_chosen(layout: Layout, player: Player, wanted: Mode, elsewhere: Elsewhere) -> Bool {
+  wanted.without_pins_in_place() returns _
+    and choose(player, wanted.without_pins_in_place(), elsewhere) returns _
+    and choose(player, wanted.without_pins_in_place(), elsewhere).under_pins_of(wanted) returns _
+    and match choose(player, wanted.without_pins_in_place(), elsewhere).under_pins_of(wanted) {
+      some(kept) => identical(layout, kept)
+      none => with_ordinary_pins(player, wanted, elsewhere) returns _
+        and choose(player, with_ordinary_pins(player, wanted, elsewhere), elsewhere) returns _
+        and identical(
+          layout,
+          choose(player, with_ordinary_pins(player, wanted, elsewhere), elsewhere),
+        )
+    }
+}
+
+proof fn is_one_of_two_choices(player: Player, mode: Mode, elsewhere: Elsewhere) {
+  claim if propose(player, mode, elsewhere: elsewhere) returns proposed {
+    mode.without_stale_pins(player) returns _
+      and is_chosen(proposed, player, mode.without_stale_pins(player), elsewhere)
+  }
+}
+
+proof fn builds_on_either_way(
+  player: Player,
+  wanted: Mode,
+  elsewhere: Elsewhere,
+  ticked: Layout,
+  unticked: Layout,
+) {
+  require is_compared(player, wanted) and is_chosen(ticked, player, wanted, elsewhere)
+  require player.without_long_presses() returns _
+  require is_chosen(unticked, player.without_long_presses(), wanted, elsewhere)
+  require not is_adopted_with_a_long_press(ticked, player, ticked.mode.without_pins_in_place())
+  require ticked.mode.pinned_in_place.is_empty() or not unticked.mode.pinned_in_place.is_empty()
+  claim builds_on(ticked, unticked)
+
+  spec plain = player.without_long_presses()
+  spec told = wanted.without_pins_in_place()
+  spec ordinary = Mode { ..wanted, pinned_in_place: [] }
+  spec chosen = choose(player, told, elsewhere)
+  spec planned = choose(plain, told, elsewhere)
+  prove not plain.has_long_press() and is_compared(player, told)
+  prove plan(plain, told, elsewhere.unticked) returns _
+  prove identical(planned, plan(plain, told, elsewhere.unticked))
+  hides_no_ordinary_pin(ordinary)
+  pins_in_place_keep_the_rank(chosen, wanted)
+  pins_in_place_keep_the_rank(planned, wanted)
+  if planned.under_pins_of(wanted) is none {
+    prove identical(with_ordinary_pins(plain, wanted, elsewhere), ordinary)
+    prove plan(plain, ordinary, elsewhere.unticked) returns _
+    prove identical(unticked, plan(plain, ordinary, elsewhere.unticked))
+    if chosen.under_pins_of(wanted) is none {
+      prove identical(with_ordinary_pins(player, wanted, elsewhere), ordinary)
+      prove builds_on(ticked, unticked)
+    } else {
+      prove identical(wanted, ordinary)
+      prove builds_on(chosen, planned)
+      prove builds_on(ticked, unticked)
+    }
+  } else if chosen.under_pins_of(wanted) is none {
+    hides_no_ordinary_pin(ticked.mode)
+    builds_on_with_ordinary_pins(player, wanted, elsewhere)
+    prove builds_on(ticked, unticked)
+  } else {
+    prove identical(ticked.mode, wanted)
+    prove builds_on(chosen, planned)
+    prove builds_on(ticked, unticked)
+  }
+}
