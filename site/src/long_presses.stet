@@ -42,6 +42,8 @@ pub proof fn long_presses_only_help(player: Player, mode: Mode, elsewhere: Elsew
       and not is_adopted_with_a_long_press(ticked, player, ticked.mode.without_pins_in_place())
       and (ticked.mode.pinned_in_place.is_empty() or not unticked.mode.pinned_in_place.is_empty()) {
     has_the_same_stale_pins(player, mode)
+
+    // With long presses or without, the search was told of the pins in place, or it wasn't.
     is_one_of_two_choices(player, mode, elsewhere)
     is_one_of_two_choices(plain, mode, elsewhere)
     builds_on_either_way(player, mode.without_stale_pins(player), elsewhere, ticked, unticked)

@@ -82,7 +82,9 @@ pub fn propose(player: Player, mode: Mode, elsewhere: Elsewhere = Elsewhere {}) 
   claim every job in result.mode.pinned_in_place { result.pairing_of(job) is not none }
 
   wanted = mode.without_stale_pins(player)
-  layout = choose(player, wanted.without_pins_in_place(), elsewhere).under_pins_of(wanted)
+  first = choose(player, wanted.without_pins_in_place(), elsewhere)
+  proof wastes_none_under_more_pins(first, wanted)
+  layout = first.under_pins_of(wanted)
     else choose(player, with_ordinary_pins(player, wanted, elsewhere), elsewhere)
   proof only_a_stale_pin_costs_pause(layout)
   layout

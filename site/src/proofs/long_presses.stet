@@ -18,6 +18,8 @@ proof fn more_placed_is_no_worse(layout: Layout, earlier: Layout) {
     spec jobs = layout.mode.jobs()
     prove pins_left_out(layout) <= pins_left_out(earlier)
     prove steering_left_out(layout) <= steering_left_out(earlier)
+
+    // Each leaves out some of the actions, and Pause if it has no layer.
     counts_what_is_left_out(layout)
     counts_what_is_left_out(earlier)
     prove jobs.count(job => layout.pairing_of(job) is none)
@@ -65,6 +67,7 @@ proof fn choice_beats_each_lower_limit(
 
   spec stricter = Player { ..player, layer_limit: player.layer_limit - 1 }
   if not is_compared(player, mode) {
+    // With none ticked, or one pinned, the choice is just a plan.
     beats_each_lower_limit(player, mode, elsewhere.unticked, layer_limit)
     beats_each_lower_limit(player, mode, elsewhere.shown, layer_limit)
   } else if choose(player, mode, elsewhere) returns _
@@ -109,18 +112,11 @@ proof fn choice_beats_the_next_limit(
 
   if choose(player, mode, elsewhere) returns higher {
     prove adopted_layout(player, mode) is none
-    prove plain_layout(player, mode, elsewhere) returns _
     spec plain = plain_layout(player, mode, elsewhere)
-    if is_final(plain) {
-      prove identical(higher, plain)
-      prove left_out(higher) == 0 and higher.layer_count == 1
-    } else {
+    if not is_final(plain) {
       prove or_searched(plain, elsewhere) returns _ and crowded_out(stricter, mode) returns _
       spec best = or_searched(plain, elsewhere)
-      if is_sure_to_win(best, crowded_out(stricter, mode)) {
-        prove identical(higher, best)
-        prove leaves_out_less(higher, crowded_out(stricter, mode))
-      } else {
+      if not is_sure_to_win(best, crowded_out(stricter, mode)) {
         prove choose(stricter, mode, elsewhere) returns _
         spec next = choose(stricter, mode, elsewhere)
         spec lower = next.under_limit(player.layer_limit)
@@ -166,7 +162,6 @@ proof fn plain_choice_is_beaten(
     beats_each_lower_limit(unticked, mode, elsewhere.unticked, stricter.layer_limit)
     spec planned = plan(stricter.without_long_presses(), mode, elsewhere.unticked)
     prove is_no_worse(plan(unticked, mode, elsewhere.unticked), planned)
-    more_placed_is_no_worse(planned, next)
   }
 }
 
@@ -189,10 +184,10 @@ proof fn chooses_what_was_restored(player: Player, mode: Mode, elsewhere: Elsewh
     chosen.pairings == kept.pairings and chosen.layer_count == kept.layer_count
   }
 
+  // With none ticked, or one pinned, the choice is just a plan.
   plans_what_was_restored(player, mode, elsewhere.unticked, kept)
   plans_what_was_restored(player, mode, elsewhere.shown, kept)
   if is_compared(player, mode) and choose(player, mode, elsewhere) returns chosen {
-    if adopted_layout(player, mode) returns found { prove identical(found, some(kept)) }
     if not kept.uses_long_press() and plain_layout(player, mode, elsewhere) returns plain {
       plain_is_what_was_restored(player, mode, elsewhere, kept)
       prove identical(chosen, plain)
