@@ -5,6 +5,7 @@ import ./fixtures {
 }
 import ./game { Action, ActionId, Job, Mode }
 import ./layout { Layout, Pairing }
+import ./pinning { with_pin }
 import ./planner { propose, propose_all }
 import ./player { InputId, Player }
 import ./samples { sample_games, sample_player }
@@ -116,4 +117,11 @@ test "a long press doesn't keep its main job on a layer where its switch is held
   layout = propose(player, mode)
   expect mode.jobs().map(it => pairing(layout, it).layers) == [[0], [1], [0]]
   expect not layout.is_toggle(job(2))
+}
+
+test "a pin that he made in place before he ticked any doesn't keep him from long presses" {
+  before = propose(three_switch_player(long_presses: []), adventure())
+  pinned = before.pairings[each(0..6)]
+  layout = propose(three_switch_player(), with_pin(before, pinned.job, pinned.input))
+  expect unplaced(layout).is_empty() and pairing(layout, pinned.job).input == pinned.input
 }

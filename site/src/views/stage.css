@@ -63,7 +63,7 @@ h2 { color: inherit; font-size: clamp(1.3rem, 3vw, 2rem) }
 .pad span { color: var(--tone); font-size: 0.9rem }
 .pad strong { font-size: 1.2rem }
 .pad kbd { position: absolute; top: 0.4rem; right: 0.4rem; border: 0; box-shadow: none; color: inherit }
-.pad.long { border-style: dashed }
+.pad.long { padding-bottom: 1.5rem; border-style: dashed }
 .long kbd { top: auto; bottom: 0.4rem }
 .pad.timing { background: color-mix(in srgb, var(--tone) 30%, var(--ink)) }
 .idle strong { color: #b4d3cf; font-weight: 400 }
