@@ -106,6 +106,14 @@ pub fn adventure() -> Mode {
   ])
 }
 
+pub fn adventure_menus() -> Mode {
+  mode_of([
+    Action { name: "Cursor", gesture: :steer, feels_like: "Move" },
+    Action { name: "Confirm", feels_like: "Attack" },
+    Action { name: "Back", feels_like: "Jump" },
+  ])
+}
+
 pub fn move_and_attack() -> Mode { ordinary_mode("Move, Attack", ["Move + Attack"]) }
 
 // Has 8 to 15 actions, which is about where the sample player runs out of inputs and layers.

@@ -1,9 +1,9 @@
 // Which modes use long presses, and how.
 import ./fixtures {
-  adventure, head, job, long, mode_of, move_and_attack, one_switch_player, ordinary_mode, puff, sip,
-  taps, three_switch_player, two_switch_player, with_long_presses,
+  adventure, adventure_menus, head, job, long, mode_of, move_and_attack, one_switch_player,
+  ordinary_mode, puff, sip, taps, three_switch_player, two_switch_player, with_long_presses,
 }
-import ./game { Action, ActionId, Job, Mode }
+import ./game { Action, ActionId, Game, Job, Mode }
 import ./layout { Layout, Pairing }
 import ./pinning { with_pin }
 import ./planner { propose, propose_all }
@@ -124,4 +124,46 @@ test "a pin that he made in place before he ticked any doesn't keep him from lon
   pinned = before.pairings[each(0..6)]
   layout = propose(three_switch_player(), with_pin(before, pinned.job, pinned.input))
   expect unplaced(layout).is_empty() and pairing(layout, pinned.job).input == pinned.input
+}
+
+fn pause_inputs(player: Player, modes: [Mode]) -> List<Text> {
+  layouts = propose_all(player, Game { name: "Test", modes })
+  layouts.map(it => player.input_name(pairing(it, :pause).input))
+}
+
+test "Pause follows an earlier mode onto a long press, but not a later one" {
+  player = three_switch_player()
+  expect pause_inputs(player, [adventure_menus(), adventure(), adventure_menus()])
+    == ["Head switch", "Puff (long press)", "Puff (long press)"]
+}
+
+test "a pin or a habit for Pause keeps it from following" {
+  var player = three_switch_player(), first = adventure(), second = adventure_menus()
+  first.pins[:pause] = long(player, puff)
+  match each(0..3) {
+    0 => player.set_habit("Pause", head)
+    1 => second.pins[:pause] = head
+    else => second = with_pin(propose(player, second), :pause, head)
+  }
+
+  expect pause_inputs(player, [first, second]) == ["Puff (long press)", "Head switch"]
+}
+
+test "Pause doesn't follow if that would cost an action" {
+  var player = three_switch_player(), first = adventure()
+  first.pins[:pause] = long(player, puff)
+  var second = mode_of([Action { name: "Block", gesture: :hold, may_toggle: false }])
+  second.pins[job(1)] = puff
+  layout = propose_all(player, Game { name: "Test", modes: [first, second] })[1]
+  expect unplaced(layout).is_empty() and on_long_presses(layout).is_empty()
+}
+
+test "no other action follows onto a long press, whether or not Pause is on one" {
+  player = three_switch_player()
+  var first = ordinary_mode("Move, Map", []), second = ordinary_mode("Move, Map", [])
+  first.pins[job(2)] = long(player, sip)
+  first.pins[:pause] = long(player, puff)
+  if each(true, false) { second.pins[:pause] = long(player, head) }
+  layouts = propose_all(player, Game { name: "Test", modes: [first, second] })
+  expect layouts.map(on_long_presses) == [["Map", "Pause"], ["Pause"]]
 }

@@ -7,7 +7,8 @@ import ./fixtures {
 import ./game { ActionId, Game, Mode }
 import ./layout { Layout }
 import ./pinning { with_pin }
-import ./player { InputId, Player }
+import ./planner { Elsewhere, propose }
+import ./player { Habit, InputId, Player }
 import ./reasons { pin_obstacle }
 import ./samples { sample_player }
 import ./workspace { Workspace }
@@ -74,11 +75,21 @@ fn weight_missing(layout: Layout) -> (Int, Int) {
   (actions.count(it => it.is_on_every_layer), actions.sum(it => it.frequency.weight))
 }
 
+// Whether Pause alone is on a long press, which an earlier mode has it on, and he has no habit for
+// it.
+fn just_pause_follows(layout: Layout, earlier: [Layout]) -> Bool {
+  [long] = layout.pairings.filter(it => layout.player.is_long_press(it.input)) else return false
+  long.job == :pause
+    and not layout.player.habits.any(it => it.name == "Pause")
+    and earlier.any(it => it.pairing_of(:pause)?.input == long.input)
+}
+
 fn expect_no_worse(workspace: Workspace) {
   player = workspace.player
   has_long_habit = player.habits.any(it => player.is_long_press(it.input))
   plain = reopened(unticked(workspace))
-  for at, layout in reopened(workspace) {
+  layouts = reopened(workspace)
+  for at, layout in layouts {
     was = plain[at]
 
     // A pin in place must move nothing, even if it would with none ticked.
@@ -95,7 +106,7 @@ fn expect_no_worse(workspace: Workspace) {
     if not layout.pairings.any(it => player.is_long_press(it.input)) {
       expect layout.pairings == was.pairings and layout.layer_count == was.layer_count
     } else {
-      expect gains or has_long_habit
+      expect gains or has_long_habit or just_pause_follows(layout, layouts[..at])
     }
   }
 }
@@ -194,5 +205,23 @@ test "with long presses, a pin is offered just when it can be kept along with al
     keeps_all = after.pairing_of(chosen)?.input == input and missing(after).0 == 0
     expect (pin_obstacle(player, shown.mode, chosen, input) is none) == keeps_all
     if keeps_all { shown = after }
+  }
+}
+
+test "in a mode that needs no long press, Pause follows wherever a habit would take it" {
+  set_time_limit(300s)
+  var rng = random.new(each(0..150))
+  var player = drawn_workspace(edit rng).player
+  player.forget_habit("Pause")
+  mode = drawn_mode(edit rng, 2 + rng.below(player.inputs.size))
+  longs = player.inputs.keys().filter(id => player.is_long_press(id))
+  if longs.is_empty() or propose(player, mode).uses_long_press() { return }
+
+  long = longs[rng.below(longs.size)]
+  elsewhere = Elsewhere { shown: [Habit { name: "Pause", input: long }] }
+  followed = propose(player, mode, elsewhere: elsewhere)
+  player.set_habit("Pause", long)
+  if propose(player, mode).pairing_of(:pause)?.input == long {
+    expect followed.pairing_of(:pause)?.input == long
   }
 }

@@ -12,14 +12,19 @@ fn choose(player: Player, mode: Mode, elsewhere: Elsewhere) -> Layout {
   if mode.pins_a_long_press(player) { return plan(player, mode, elsewhere.shown) }
   if adopted_layout(player, mode) is some(layout) and layout.uses_long_press() { return layout }
   plain = plain_layout(player, mode, elsewhere)
-  if is_final(plain) { return plain }
+  if is_final(plain, elsewhere) { return plain }
   best = or_searched(plain, elsewhere)
   if player.layer_limit == 1 { return best }
 
   // As in `plan`, it has to beat the lower limits too.
   stricter = Player { ..player, layer_limit: player.layer_limit - 1 }
   if is_sure_to_win(best, crowded_out(stricter, mode)) { return best }
-  or_lower(best, choose(stricter, mode, elsewhere).under_limit(player.layer_limit), plain)
+  or_lower(
+    best,
+    choose(stricter, mode, elsewhere).under_limit(player.layer_limit),
+    plain,
+    elsewhere,
+  )
 }
 
 // With no long press pinned, a mode leaves out no more pins, or else steering, or else actions than
@@ -82,22 +87,27 @@ fn or_searched(plain: Layout, elsewhere: Elsewhere) -> Layout {
     or (result.uses_long_press() and is_no_worse(result, plain) and wastes_no_input(result))
 
   found = searched(plain.player, plain.mode, elsewhere.shown)
-  if loss_of(found) <= loss_of(plain) and earns(found, plain) { found } else { plain }
+  if loss_of(found) <= loss_of(plain) and earns(found, plain, elsewhere) { return found }
+  if followed_press(plain.player, plain.mode, elsewhere.shown) is none { return plain }
+
+  // Other jobs may have taken long presses that gain nothing, so Pause tries to follow alone.
+  alone = searched(plain.player, plain.mode, elsewhere.shown, short_actions: true)
+  if loss_of(alone) <= loss_of(plain) and earns(alone, plain, elsewhere) { alone } else { plain }
 }
 
 // `lower` is the choice under a lower limit.
-fn or_lower(take best: Layout, take lower: Layout, plain: Layout) -> Layout {
+fn or_lower(take best: Layout, take lower: Layout, plain: Layout, elsewhere: Elsewhere) -> Layout {
   claim identical(result, old best)
     or (identical(result, old lower) and result.uses_long_press() and is_no_worse(result, plain))
   claim if (old lower).uses_long_press() and is_no_worse(old best, plain) {
     is_no_worse(result, old lower)
   }
 
-  if earns(lower, plain) and rank(lower) <= rank(best) { lower } else { best }
+  if earns(lower, plain, elsewhere) and rank(lower) <= rank(best) { lower } else { best }
 }
 
 // Whether he has adopted it, or there's nothing that a long press could add.
-fn is_final(plain: Layout) -> Bool {
+fn is_final(plain: Layout, elsewhere: Elsewhere) -> Bool {
   claim if result and plain.mode.adoption?.is_for(plain.player, plain.mode) != true {
     left_out(plain) == 0 and plain.layer_count == 1
   }
@@ -107,16 +117,29 @@ fn is_final(plain: Layout) -> Bool {
     and plain.unplaced().is_empty()
     and not plain.uses_long_press()
     and plain.pairings.all(it => long_habit(plain, it.job) is none)
+    and followed_press(plain.player, plain.mode, elsewhere.shown) is none
 }
 
-// A tie is enough if it keeps a habit of a long press, or if `plain` needs long presses too.
-fn earns(layout: Layout, plain: Layout) -> Bool {
+// A tie is enough if it keeps a habit of a long press, or Pause follows an earlier mode, or `plain`
+// needs long presses too.
+fn earns(layout: Layout, plain: Layout, elsewhere: Elsewhere) -> Bool {
   claim if result { layout.uses_long_press() and is_no_worse(layout, plain) }
   claim if not result and layout.uses_long_press() { is_no_worse(plain, layout) }
 
   if not layout.uses_long_press() { return false }
   if rank(layout) != rank(plain) { return rank(layout) < rank(plain) }
-  plain.uses_long_press() or layout.pairings.any(it => long_habit(layout, it.job) == it.input)
+  plain.uses_long_press()
+    or layout.pairings.any(it => long_habit(layout, it.job) == it.input)
+    or only_pause_follows(layout, elsewhere)
+}
+
+fn only_pause_follows(layout: Layout, elsewhere: Elsewhere) -> Bool {
+  followed = followed_press(layout.player, layout.mode, elsewhere.shown) else return false
+  layout.pairings.all(it => if it.job == :pause {
+    it.input == followed
+  } else {
+    not layout.player.is_long_press(it.input)
+  })
 }
 
 fn long_habit(layout: Layout, job: Job) -> InputId? {

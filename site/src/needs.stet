@@ -2,7 +2,7 @@
 // counts for most, then avoiding a toggle, then matching the game's other modes, and then effort.
 // A long press costs more than any effort, and more than a later layer would.
 import ./fit { fit_of, may_use }
-import ./game { Action, Frequency, Job, Mode }
+import ./game { Action, Frequency, Job, Mode, pause }
 import ./layering { Group }
 import ./player { Habit, InputId, Player, usual_input }
 
@@ -35,11 +35,19 @@ pub fn habit_for(player: Player, action: Action) -> InputId? {
   usual_input(player.habits, action.feels_like)
 }
 
+// The long press that Pause follows an earlier mode onto, if he has no pin or habit for it.
+pub fn followed_press(player: Player, mode: Mode, elsewhere: [Habit]) -> InputId? {
+  if mode.pins.has(:pause) or habit_for(player, pause) is not none { return none }
+  usual_input(elsewhere.filter(it => player.is_long_press(it.input)), pause.name)
+}
+
 // `elsewhere` has the pairings of the game's earlier modes.
 pub fn need_of(player: Player, mode: Mode, elsewhere: [Habit], job: Job) -> Need {
   action = mode.action(job) else panic("the job comes from this mode")
   frequency = action.frequency.weight
-  (habit, earlier) = (habit_for(player, action), usual_input(elsewhere, action.name))
+  followed = if job == :pause { followed_press(player, mode, elsewhere) } else { none }
+  habit = if followed is none { habit_for(player, action) } else { followed }
+  earlier = usual_input(elsewhere, action.name)
 
   // An action that has a habit isn't sent to a long press just because it's needed less.
   lateness = if habit is none { frequency } else { Frequency.often.weight }
@@ -53,7 +61,7 @@ pub fn need_of(player: Player, mode: Mode, elsewhere: [Habit], job: Job) -> Need
 
     if habit != id and fit_of(player, mode, job, id) == :toggle { cost += toggle_cost }
     if habit != id and input.is_long_press() { cost += long_press_cost * lateness * lateness }
-    if earlier is not none and earlier != id { cost += differs_between_modes_cost }
+    if earlier is some(was) and differs(player, was, id) { cost += differs_between_modes_cost }
     choices.push(Choice { input: id, cost })
   }
 
@@ -67,6 +75,11 @@ pub fn need_of(player: Player, mode: Mode, elsewhere: [Habit], job: Job) -> Need
     is_held: action.gesture == :hold,
     may_toggle: action.may_toggle,
   }
+}
+
+// An earlier mode may say which long press an action gets, but never draws it off a short one.
+fn differs(player: Player, earlier: InputId, input: InputId) -> Bool {
+  input != earlier and (player.is_long_press(input) or not player.is_long_press(earlier))
 }
 
 // How much is lost if a job gets no input. Each power of `step` outweighs all that's below it in

@@ -6,7 +6,7 @@ import ./layout {
   Layout, Pairing, has_pause_if_he_can, only_long_presses_are_spare, restores_a_layout,
   restores_without_long_presses, wastes_no_input,
 }
-import ./needs { Need, habit_for, importance_of, is_main_steering, need_of }
+import ./needs { Need, followed_press, habit_for, importance_of, is_main_steering, need_of }
 import ./player { Habit, InputId, LayerLimit, Player }
 import ./search { Answer, search }
 
@@ -231,14 +231,21 @@ fn loss_of(layout: Layout) -> Int {
   layout.unplaced().sum(job => importance_of(layout.mode, job))
 }
 
-// What the search makes of all the layers that he allows.
-fn searched(player: Player, mode: Mode, elsewhere: [Habit]) -> Layout {
+// What the search makes of all the layers that he allows. `short_actions` keeps every long press
+// from all but Pause.
+fn searched(player: Player, mode: Mode, elsewhere: [Habit], short_actions: Bool = false) -> Layout {
   claim identical(result.player, player) and identical(result.mode, mode)
   claim wastes_no_input(result)
 
   var jobs = [Job.pause] + mode.jobs()
   if player.layer_limit > 1 { jobs.push(:next_layer) }
-  needs = jobs.map(job => need_of(player, mode, elsewhere, job))
+  var needs = jobs.map(job => need_of(player, mode, elsewhere, job))
+  for edit need in needs {
+    if short_actions and need.job != :pause {
+      need.choices.retain(it => not player.is_long_press(it.input))
+    }
+  }
+
   answer = best_answer(player, mode, needs, player.layer_limit)
   var layout = layout_of(player, mode, answer) else Layout.bare(player, mode)
 

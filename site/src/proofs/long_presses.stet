@@ -113,15 +113,15 @@ proof fn choice_beats_the_next_limit(
   if choose(player, mode, elsewhere) returns higher {
     prove adopted_layout(player, mode) is none
     spec plain = plain_layout(player, mode, elsewhere)
-    if not is_final(plain) {
+    if not is_final(plain, elsewhere) {
       prove or_searched(plain, elsewhere) returns _ and crowded_out(stricter, mode) returns _
       spec best = or_searched(plain, elsewhere)
       if not is_sure_to_win(best, crowded_out(stricter, mode)) {
         prove choose(stricter, mode, elsewhere) returns _
         spec next = choose(stricter, mode, elsewhere)
         spec lower = next.under_limit(player.layer_limit)
-        prove or_lower(best, lower, plain) returns _
-        prove identical(higher, or_lower(best, lower, plain))
+        prove or_lower(best, lower, plain, elsewhere) returns _
+        prove identical(higher, or_lower(best, lower, plain, elsewhere))
         if next.uses_long_press() {
           prove is_no_worse(higher, lower)
         } else {

@@ -1,8 +1,9 @@
 import test_tabs { BrowserTab, css, open_tab }
-import ../fixtures { adventure, mode_of, three_switch_player }
-import ../game { Action }
+import ../fixtures { adventure, adventure_menus, mode_of, three_switch_player }
+import ../game { Action, Game, Mode }
 import ../player { Player }
-import ./visits { open_game_as }
+import ../workspace { Workspace }
+import ./visits { open_game_as, open_workspace }
 
 with test_tabs
 
@@ -164,4 +165,27 @@ test "the long press of a switch that's pinned to a hold is offered only for ano
     "Block Main layer · New to you Head switch",
     "Map Layer 2 · New to you Head switch (long press)",
   ]
+}
+
+test "Pause follows the first mode onto its long press, and can still be pinned elsewhere" {
+  set_time_limit(120s)
+  modes: List<Mode> = [adventure(), adventure_menus()]
+  tab = open_workspace(Workspace {
+    player: three_switch_player(),
+    games: [Game { name: "Quest", modes }],
+  })
+
+  first = pairings(tab)
+  expect first.has("Pause Every layer · New to you Puff (long press)")
+  tab.click("Test")
+  expect pairings(tab) == [
+    "Cursor As usual Mouth joystick",
+    "Confirm As usual Puff",
+    "Back As usual Sip",
+    "Pause New to you Puff (long press)",
+  ]
+  click_all(tab, ["Choose an input for Pause", "Pin to Head switch"])
+  expect pairings(tab).last() == "Pause New to you Head switch"
+  tab.click("Playing")
+  expect pairings(tab) == first
 }

@@ -11,7 +11,10 @@ pub fn open_game(mode: Mode, layer_limit: LayerLimit = 3) -> BrowserTab {
 }
 
 pub fn open_game_as(player: Player, mode: Mode) -> BrowserTab {
-  workspace = Workspace { player, games: [Game { name: "Test", modes: [mode] }] }
+  open_workspace(Workspace { player, games: [Game { name: "Test", modes: [mode] }] })
+}
+
+pub fn open_workspace(workspace: Workspace) -> BrowserTab {
   tab = open_tab("/")
   tab.store(:unsent, "workspace", json.encode(workspace))
   tab
