@@ -47,7 +47,8 @@ pub fn with_usual(take workspace: Workspace, shown: Layout) -> Workspace {
 
 // It starts from the layout's own copy of the mode, which says what the search was told of.
 fn held_mode(shown: Layout, player: Player) -> Mode {
-  Mode { ..shown.mode, adoption: shown.adoption(player, shown.mode.without_pins_in_place().pins) }
+  adoption = shown.adoption(player, shown.mode.without_pins_in_place().pins)
+  Mode { ..shown.mode, in_place_unticked: [], adoption }
 }
 
 // The click changes no pairing, layer or pin in the mode that he's looking at.

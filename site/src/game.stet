@@ -51,6 +51,9 @@ pub data Mode {
   pins: Map<Job, InputId> = Map(),
   // The jobs in `pins` that he pinned to the input that they already had.
   pinned_in_place: List<Job> = [],
+  // Those that were pinned in place, until long presses would have displaced one. With none ticked,
+  // they still are.
+  in_place_unticked: List<Job> = [],
   adoption: Adoption? = none,
 }
 
@@ -153,6 +156,7 @@ pub fn Mode.add_combination(edit self, actions: [ActionId]) {
 pub fn Mode.unpin(edit self, job: Job) {
   @pins.retain((other, _) => other != job)
   @pinned_in_place.retain(other => other != job)
+  @in_place_unticked.retain(other => other != job)
 }
 
 pub fn Mode.pins_a_long_press(self, player: Player) -> Bool {
@@ -165,6 +169,11 @@ pub fn Mode.without_pins_in_place(self) -> Mode {
     pins: @pins.filter((job, _) => not @pinned_in_place.has(job)),
     pinned_in_place: [],
   }
+}
+
+// The same mode, with these notes of which pins are in place.
+pub fn Mode.noting(self, in_place: [Job], in_place_unticked: [Job]) -> Mode {
+  Mode { ..self, pinned_in_place: in_place, in_place_unticked }
 }
 
 // Those of Pause and Next layer that are pinned to something other than a switch. Such a pin would
@@ -181,6 +190,7 @@ pub fn Mode.without_stale_pins(take self, player: Player) -> Mode {
     ..old self,
     pins: result.pins,
     pinned_in_place: result.pinned_in_place,
+    in_place_unticked: result.in_place_unticked,
   })
 
   claim every job: Job { result.pins.get(job) == lasting_pin(player, old self, job) }

@@ -256,6 +256,11 @@ pub fn Layout.under_pins_of(take self, pinned: Mode) -> Layout? {
   Layout { ..self, mode }
 }
 
+// The same pairings, once its pins in place are so only with none ticked.
+pub fn Layout.in_place_only_unticked(take self) -> Layout {
+  Layout { ..self, mode: @mode.noting([], @mode.pinned_in_place) }
+}
+
 // The same pairings, once he has changed his limit to one that still allows them.
 pub fn Layout.under_limit(take self, layer_limit: LayerLimit) -> Layout {
   require @layer_count <= layer_limit

@@ -176,6 +176,10 @@ test "with long presses, a higher limit gives more layers only if they place mor
   workspace.game().modes.truncate(1)
   for _ in 0..rng.below(3) { meddle(edit workspace, edit rng) }
 
+  expect_layers_only_for_more(workspace)
+}
+
+fn expect_layers_only_for_more(take workspace: Workspace) {
   var lower = List<Layout>()
   for limit in 1..=4 {
     workspace.player.layer_limit = limit
@@ -188,6 +192,39 @@ test "with long presses, a higher limit gives more layers only if they place mor
 
     lower.push(higher)
   }
+}
+
+// He may adopt the layout, then pins some actions in place, and then ticks his long presses.
+fn pinned_before_ticking(edit rng: random.Rng) -> Workspace {
+  ticked = drawn_workspace(edit rng)
+  var workspace = unticked(ticked)
+  workspace.game().modes.truncate(1)
+  if rng.below(3) == 0 { workspace = with_usual(workspace, reopened(workspace)[0]) }
+  for _ in 0..1 + rng.below(4) { pin_in_place(edit workspace, edit rng) }
+
+  workspace.player.inputs = ticked.player.inputs
+  workspace
+}
+
+test "a higher limit adds layers only to place more, even if long presses displace a pin in place" {
+  set_time_limit(300s)
+  var rng = random.new(each(0..60))
+  var workspace = pinned_before_ticking(edit rng)
+  if workspace.mode().adoption is none { expect_layers_only_for_more(workspace) }
+}
+
+test "when long presses displace a pin in place, what he adopted is neither replaced nor made up" {
+  set_time_limit(300s)
+  var rng = random.new(each(0..60))
+  var workspace = pinned_before_ticking(edit rng)
+  (entered, before) = (copy workspace.mode(), placings(workspace))
+  expect reopened(workspace)[0].mode.noting([], []) == entered.noting([], [])
+  pin_in_place(edit workspace, edit rng)
+  expect workspace.mode().adoption == entered.adoption and placings(workspace) == before
+
+  // The pins that he has saved are still no worse than with none ticked, under any limit.
+  workspace.player.layer_limit = 1 + rng.below(4)
+  expect_no_worse(workspace)
 }
 
 test "with long presses, a pin is offered just when it can be kept along with all the others" {

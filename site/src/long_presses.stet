@@ -71,7 +71,15 @@ fn plain_layout(player: Player, mode: Mode, elsewhere: Elsewhere) -> Layout {
   claim wastes_no_input(result)
   claim builds_on_the_plan(result, player, mode, elsewhere)
 
-  unticked = plan(player.without_long_presses(), mode, elsewhere.unticked)
+  with_spare_long_presses(plan(player.without_long_presses(), mode, elsewhere.unticked), player)
+}
+
+fn with_spare_long_presses(take unticked: Layout, player: Player) -> Layout {
+  proved require identical(unticked.player, player.without_long_presses())
+  proved require wastes_no_input(unticked)
+  claim identical(result.player, player) and identical(result.mode, (old unticked).mode)
+  claim wastes_no_input(result) and builds_on(result, old unticked)
+
   spec planned = unticked
   var layout = unticked.with_long_presses_of(player)
   spec ticked = layout
@@ -147,18 +155,6 @@ fn long_habit(layout: Layout, job: Job) -> InputId? {
   if layout.player.is_long_press(habit) { habit } else { none }
 }
 
-// If only long presses would displace a pin in place, the layout with none ticked stays the one to
-// beat. It's held as if he had adopted it, since a search that's told of the pins may not find it.
-fn with_ordinary_pins(player: Player, mode: Mode, elsewhere: Elsewhere) -> Mode {
-  claim identical(result, Mode { ..mode, pinned_in_place: [], adoption: result.adoption })
-
-  ordinary = Mode { ..mode, pinned_in_place: [] }
-  if not player.has_long_press() or mode.pins_a_long_press(player) { return ordinary }
-  plain = plan(player.without_long_presses(), mode.without_pins_in_place(), elsewhere.unticked)
-  kept = plain.under_pins_of(mode) else return ordinary
-  Mode { ..ordinary, adoption: kept.adoption(kept.player, mode.pins) }
-}
-
 // Where each action of a proposed layout would be with none ticked. Pins in place stay hidden, so
 // that making one moves nothing in a later mode.
 fn unticked_habits(layout: Layout, elsewhere: Elsewhere) -> List<Habit> {
@@ -168,5 +164,5 @@ fn unticked_habits(layout: Layout, elsewhere: Elsewhere) -> List<Habit> {
   }
 
   mode = Mode { ..told, pins: told.pins.filter((_, input) => not player.is_long_press(input)) }
-  habits_in(plan(player.without_long_presses(), mode, elsewhere.unticked))
+  habits_in(arrange(player.without_long_presses(), mode, elsewhere))
 }

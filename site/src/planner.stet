@@ -10,6 +10,7 @@ import ./needs { Need, followed_press, habit_for, importance_of, is_main_steerin
 import ./player { Habit, InputId, LayerLimit, Player }
 import ./search { Answer, search }
 
+part displaced
 part long_presses
 part proofs/long_presses
 part proofs/planner
@@ -82,10 +83,10 @@ pub fn propose(player: Player, mode: Mode, elsewhere: Elsewhere = Elsewhere {}) 
   claim every job in result.mode.pinned_in_place { result.pairing_of(job) is not none }
 
   wanted = mode.without_stale_pins(player)
-  first = choose(player, wanted.without_pins_in_place(), elsewhere)
+  first = arrange(player, wanted.without_pins_in_place(), elsewhere)
   proof wastes_none_under_more_pins(first, wanted)
   layout = first.under_pins_of(wanted)
-    else choose(player, with_ordinary_pins(player, wanted, elsewhere), elsewhere)
+    else arrange(player, with_ordinary_pins(player, wanted, elsewhere), elsewhere)
   proof only_a_stale_pin_costs_pause(layout)
   layout
 }
@@ -97,8 +98,8 @@ spec fn has_pause_if_he_has_a_switch(layout: Layout) -> Bool {
 }
 
 // A higher limit gives more layers only if they place more actions, more pins or more steering.
-// This leaves out the case where just one of the two limits, or only long presses, would displace a
-// pin in place, and a layout that he adopted under a limit above the lower one.
+// This leaves out the case where just one of the two limits would displace a pin in place, with
+// long presses or without, and a layout that he adopted under a limit above the lower one.
 pub proof fn adds_a_layer_only_for_more(
   player: Player,
   mode: Mode,
@@ -110,10 +111,9 @@ pub proof fn adds_a_layer_only_for_more(
   claim if propose(player, mode, elsewhere: elsewhere) returns higher
       and propose(Player { ..player, layer_limit }, mode, elsewhere: elsewhere) returns lower
       and higher.mode.pinned_in_place == lower.mode.pinned_in_place
-      and identical(higher.mode.adoption, lower.mode.adoption)
+      and higher.mode.in_place_unticked == lower.mode.in_place_unticked
       and higher.mode.without_pins_in_place() returns told
-      and not is_adopted_above(player, told, layer_limit)
-      and not is_adopted_above(player.without_long_presses(), told, layer_limit) {
+      and not has_adopted_above(player, told, layer_limit) {
     higher.layer_count <= lower.layer_count
       or left_out(higher) < left_out(lower)
       or pins_left_out(higher) < pins_left_out(lower)
@@ -124,10 +124,16 @@ pub proof fn adds_a_layer_only_for_more(
   ranks_as_its_plan(Player { ..player, layer_limit }, mode, elsewhere)
   if propose(player, mode, elsewhere: elsewhere) returns higher
       and higher.mode.without_pins_in_place() returns told
-      and not is_adopted_above(player, told, layer_limit)
-      and not is_adopted_above(player.without_long_presses(), told, layer_limit) {
+      and not has_adopted_above(player, told, layer_limit) {
     choice_beats_each_lower_limit(player, told, elsewhere, layer_limit)
   }
+}
+
+// He may have adopted it before he ticked any long press.
+spec fn has_adopted_above(player: Player, told: Mode, lower_limit: LayerLimit) -> Bool {
+  unticked = told.noting(told.in_place_unticked, []).without_pins_in_place()
+  is_adopted_above(player.without_long_presses(), unticked, lower_limit)
+    or (told.in_place_unticked.is_empty() and is_adopted_above(player, told, lower_limit))
 }
 
 spec fn is_adopted_above(player: Player, mode: Mode, lower_limit: LayerLimit) -> Bool {
@@ -155,11 +161,10 @@ spec fn is_no_worse(a: Layout, b: Layout) -> Bool {
 // he entered, with every pin that isn't stale, whether or not the search was told of it.
 spec fn is_for(layout: Layout, player: Player, mode: Mode) -> Bool {
   wanted = mode.without_stale_pins(player)
-  adoption = if player.has_long_press() { layout.mode.adoption } else { wanted.adoption }
   identical(layout.player, player) and identical(layout.mode, Mode {
     ..wanted,
     pinned_in_place: layout.mode.pinned_in_place,
-    adoption,
+    in_place_unticked: layout.mode.in_place_unticked,
   })
 }
 

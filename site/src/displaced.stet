@@ -1,0 +1,76 @@
+part of planner
+
+// The mode to plan for, once a pin in place has been displaced. If only long presses displaced it,
+// the layout with none ticked stays the one to beat, and a search that's told of the pins may not
+// find that. So they stay hidden from that one search.
+fn with_ordinary_pins(player: Player, mode: Mode, elsewhere: Elsewhere) -> Mode {
+  claim identical(result, mode.noting([], result.in_place_unticked))
+
+  ordinary = mode.noting([], [])
+  if not player.has_long_press() or mode.pins_a_long_press(player) { return ordinary }
+  plain = arrange(player.without_long_presses(), mode.without_pins_in_place(), elsewhere)
+  kept = plain.under_pins_of(mode) else return ordinary
+  mode.noting([], kept.mode.in_place_unticked + mode.pinned_in_place)
+}
+
+// Does what `choose` does, for a mode whose pins may still be in place with none ticked.
+fn arrange(player: Player, mode: Mode, elsewhere: Elsewhere) -> Layout {
+  proved require mode.pinned_in_place.is_empty()
+  claim identical(result.player, player) and wastes_no_input(result)
+  claim identical(result.mode, mode) or identical(result.mode, mode.noting([], []))
+
+  around_pins(player, mode, elsewhere) else choose(player, mode.noting([], []), elsewhere)
+}
+
+// It's none unless there are such pins, and they're all kept.
+fn around_pins(player: Player, mode: Mode, elsewhere: Elsewhere) -> Layout? {
+  proved require mode.pinned_in_place.is_empty()
+  claim if result is some(layout) {
+    identical(layout.player, player) and identical(layout.mode, mode) and wastes_no_input(layout)
+  }
+
+  if mode.in_place_unticked.is_empty() or mode.pins_a_long_press(player) { return none }
+  if not player.has_long_press() { return plan_in_place(player, mode, elsewhere) }
+  unticked = try plan_in_place(player.without_long_presses(), mode, elsewhere)
+  plain = with_spare_long_presses(unticked, player)
+  best = best_with_long_presses(player, mode, elsewhere) else return plain
+  if earns(best, plain, elsewhere) { best } else { plain }
+}
+
+// The plan for a player with none ticked, if it keeps those pins without being told of them.
+fn plan_in_place(player: Player, mode: Mode, elsewhere: Elsewhere) -> Layout? {
+  proved require mode.pinned_in_place.is_empty()
+  claim if result is some(layout) {
+    identical(layout.player, player) and identical(layout.mode, mode) and wastes_no_input(layout)
+  }
+
+  hidden = mode.noting(mode.in_place_unticked, [])
+  planned = plan(player, hidden.without_pins_in_place(), elsewhere.unticked)
+  proof wastes_none_under_more_pins(planned, hidden)
+  planned.under_pins_of(hidden).map(it => it.in_place_only_unticked())
+}
+
+// The best of the layouts that use a long press, under his limit and each lower one.
+fn best_with_long_presses(player: Player, mode: Mode, elsewhere: Elsewhere) -> Layout? {
+  proved require mode.pinned_in_place.is_empty()
+  claim if result is some(layout) {
+    identical(layout.player, player)
+      and identical(layout.mode, mode)
+      and wastes_no_input(layout)
+      and layout.uses_long_press()
+  }
+
+  unticked = player.without_long_presses()
+  plain = plan_in_place(unticked, mode, elsewhere) else plan(unticked, mode, elsewhere.unticked)
+  best = or_searched(with_spare_long_presses(plain, player), elsewhere)
+  if player.layer_limit == 1 {
+    return if best.uses_long_press() { best } else { none }
+  }
+
+  stricter = Player { ..player, layer_limit: player.layer_limit - 1 }
+  if best.uses_long_press() and is_sure_to_win(best, crowded_out(stricter, mode)) { return best }
+  lower =
+    best_with_long_presses(stricter, mode, elsewhere).map(it => it.under_limit(player.layer_limit))
+  if not best.uses_long_press() { return lower }
+  if lower is some(it) and rank(it) <= rank(best) { it } else { best }
+}
