@@ -55,6 +55,15 @@ pub data Mode {
   // they still are.
   in_place_unticked: List<Job> = [],
   adoption: Adoption? = none,
+  lock: Lock? = none,
+}
+
+// The layout that a mode keeps while its game is locked.
+pub data Lock {
+  layer_count: Size,
+  pairings: List<Pairing>,
+  // These stay toggles, even once he could hold them.
+  toggles: List<Job>,
 }
 
 // A layout that he made his usual one. It stands for as long as all that it was made for does: the
@@ -78,6 +87,11 @@ pub fn Adoption.is_for(self, player: Player, mode: Mode) -> Bool {
 }
 
 pub data Game { name: Text, modes: List<Mode> } where not modes.is_empty()
+
+// A game's modes are locked and unlocked together.
+pub fn Game.is_locked(self) -> Bool { @modes.all(mode => mode.is_locked()) }
+
+pub fn Mode.is_locked(self) -> Bool { @lock is not none }
 
 // The mode's own actions, without Pause and Next layer.
 pub fn Mode.jobs(self) -> List<Job> { @actions.keys().map(id => Job.action(id)) }

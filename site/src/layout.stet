@@ -1,6 +1,6 @@
 // The pairings for one mode. Every rule of the brief is a claim on Layout, and only this file can
 // make or change one, so no mistake in the planner or on the page can produce one that breaks them.
-import ./fit { fit_of, may_use, sets_off, suits }
+import ./fit { fit_of, may_use, must_be_held, sets_off, suits }
 import ./game { ActionId, Adoption, Combination, Job, Mode }
 import ./player { InputId, LayerLimit, Player }
 
@@ -327,14 +327,21 @@ pub fn Layout.job_at(self, layer: Int, input: InputId) -> Job? {
   @pairings.first_where(pairing => pairing.input == input and pairing.layers.has(layer))?.job
 }
 
-// A held action is a toggle if he can't hold its input, or if that would set off a long press.
+// A held action is a toggle if he can't hold its input, or if that would set off a long press, or
+// if it was locked as one.
 pub fn Layout.is_toggle(self, job: Job) -> Bool {
   pairing = @pairing_of(job) else return false
   if fit_of(@player, @mode, job, pairing.input) == :toggle { return true }
-  @mode.action(job)?.gesture == :hold and @pairings.any(other => {
+  if @mode.action(job)?.gesture != :hold { return false }
+  if @mode.lock?.toggles.has(job) == true and not must_be_held(@mode, job) { return true }
+  @pairings.any(other => {
     @player.inputs.get(other.input)?.long_press_of == pairing.input
       and share_a_layer(pairing, other)
   })
+}
+
+pub fn Layout.toggles(self) -> List<Job> {
+  @pairings.map(it => it.job).filter(job => @is_toggle(job))
 }
 
 pub fn Layout.uses_long_press(self) -> Bool { @pairings.any(it => @player.is_long_press(it.input)) }

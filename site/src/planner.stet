@@ -232,7 +232,7 @@ fn rank(layout: Layout) -> (Int, Int, Int, Int, Int) {
   (pins, steering, jobs.size, layout.layer_count, loss_of(layout))
 }
 
-fn loss_of(layout: Layout) -> Int {
+pub fn loss_of(layout: Layout) -> Int {
   layout.unplaced().sum(job => importance_of(layout.mode, job))
 }
 

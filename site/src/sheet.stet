@@ -36,6 +36,7 @@ spec fn words_for(layout: Layout, pairing: Pairing, layer: Int) -> [u8] {
       if action.gesture != :hold { return action.name }
       can_hold = layout.player.inputs.get(pairing.input)?.can_hold == true
         and not meets_its_long_press(layout, pairing)
+        and not (action.may_toggle and layout.mode.lock?.toggles.has(pairing.job) == true)
       if can_hold { "{action.name} (hold)" } else { "{action.name} (toggle)" }
     }
   }

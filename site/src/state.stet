@@ -1,9 +1,9 @@
 // The page's state. The layouts are proposed again whenever anything changes, and only one that he
-// has adopted is saved.
+// has adopted or locked is saved.
 import storage
 import extra/undo
 import ./game { Mode }
-import ./planner { propose_all }
+import ./locking { layouts_of }
 import ./player { Player }
 import ./workspace { Workspace, read_workspace }
 
@@ -33,7 +33,7 @@ pub live workspace = @saved.value
 pub live player = @workspace.player
 pub live game = @workspace.game()
 pub live mode = @workspace.mode()
-pub live layouts = propose_all(@player, @game)
+pub live layouts = layouts_of(@player, @game)
 pub live layout = @layouts[@workspace.mode_index()]
 
 pub fn open_game(index: Size) { @saved.change(it => it.open_game(index)) }

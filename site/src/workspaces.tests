@@ -4,8 +4,8 @@ import random
 import ./fixtures { random_mode, random_ordinary_mode, random_player }
 import ./game { Game, Mode }
 import ./layout { Layout }
+import ./locking { layouts_of }
 import ./pinning { with_pin }
-import ./planner { propose_all }
 import ./samples { sample_player }
 import ./workspace { Workspace, read_workspace }
 
@@ -23,7 +23,7 @@ pub fn random_workspace(edit rng: random.Rng) -> Workspace {
 // What he'd be shown after a reload, or from a backup.
 pub fn reopened(workspace: Workspace) -> List<Layout> {
   opened = read_workspace(json.encode(workspace)) else panic("it was just saved")
-  propose_all(opened.player, opened.game())
+  layouts_of(opened.player, opened.game())
 }
 
 // Makes one of the changes that may move whatever isn't pinned.

@@ -1,0 +1,68 @@
+// Keeps a locked game's layouts as they were, as far as he can still play them.
+import ./game { Game, Job, Lock, Mode }
+import ./layout { Layout, Pairing }
+import ./needs { importance_of }
+import ./planner { loss_of, propose_all }
+import ./player { InputId, Player }
+import ./workspace { Workspace }
+
+// What he's shown for each mode of a game.
+pub fn layouts_of(player: Player, game: Game) -> List<Layout> {
+  if not game.is_locked() { return propose_all(player, game) }
+  game.modes.map(mode => locked_layout(player, mode))
+}
+
+// Locks the open game as he sees it.
+pub fn lock_game(edit workspace: Workspace) {
+  for at, layout in layouts_of(workspace.player, workspace.game()) {
+    workspace.game().modes[at].lock = lock_of(layout)
+  }
+}
+
+pub fn unlock_game(edit workspace: Workspace) { workspace.game() = unlocked(workspace.game()) }
+
+fn unlocked(game: Game) -> Game {
+  Game { ..game, modes: game.modes.map(mode => Mode { ..mode, lock: none }) }
+}
+
+fn lock_of(layout: Layout) -> Lock {
+  Lock { layer_count: layout.layer_count, pairings: layout.pairings, toggles: layout.toggles() }
+}
+
+// The rules on Layout outrank a lock, so this is all that's left of it that keeps them.
+fn locked_layout(player: Player, entered: Mode) -> Layout {
+  lock = entered.lock else panic("the game is locked")
+  mode = entered.without_stale_pins(player)
+  if Layout.restored(player, mode, lock.layer_count, lock.pairings) is some(whole) { return whole }
+  if input_in(lock, :pause) is some(own) and remains(player, mode, lock, own) is some(rest) {
+    return rest
+  }
+
+  // Pause is placed whenever he has a switch, so it takes the one that costs least.
+  choices = player.inputs.keys().filter_map(input => remains(player, mode, lock, input))
+  choices.min_by(it => (loss_of(it), -it.layer_count)) else Layout.bare(player, mode)
+}
+
+// What he can still do of a lock, with Pause on this input. It's none if Pause can't use that.
+fn remains(player: Player, mode: Mode, lock: Lock, pause: InputId) -> Layout? {
+  layer_count = min(lock.layer_count, player.layer_limit)
+  layered = match input_in(lock, :next_layer) {
+    some(next) => Layout.layered(player, mode, layer_count, pause, next)
+    none => none
+  }
+
+  var layout = layered else try Layout.single(player, mode, pause)
+
+  // The layout refuses what would break a rule, so the most important actions go in first.
+  for job in mode.jobs().sorted_by(job => -importance_of(mode, job)) {
+    was = lock.pairings.first_where(it => it.job == job) else continue
+    layers = was.layers.filter(layer => layer < layout.layer_count)
+    _ = layout.add(Pairing { ..was, layers })
+  }
+
+  layout
+}
+
+fn input_in(lock: Lock, job: Job) -> InputId? {
+  lock.pairings.first_where(it => it.job == job)?.input
+}
