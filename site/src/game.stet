@@ -64,6 +64,8 @@ pub data Lock {
   pairings: List<Pairing>,
   // These stay toggles, even once he could hold them.
   toggles: List<Job>,
+  // Whether it has had to give way, since he could no longer do all of it.
+  has_changed: Bool = false,
 }
 
 // A layout that he made his usual one. It stands for as long as all that it was made for does: the

@@ -4,6 +4,8 @@ import ./layout { Layout, Pairing }
 import ./needs { importance_of }
 import ./planner { loss_of, propose_all }
 import ./player { InputId, Player }
+import ./reasons { side_effects }
+import ./wording { listed }
 import ./workspace { Workspace }
 
 // What he's shown for each mode of a game.
@@ -27,6 +29,23 @@ fn unlocked(game: Game) -> Game {
 
 fn lock_of(layout: Layout) -> Lock {
   Lock { layer_count: layout.layer_count, pairings: layout.pairings, toggles: layout.toggles() }
+}
+
+// Saves what's left of each lock. Otherwise a new input could get the id of one that he has
+// removed, and its jobs with it.
+pub fn settle_locks(edit workspace: Workspace) {
+  for edit game in workspace.games {
+    if game.is_locked() {
+      game.modes = game.modes.map(mode => settled(workspace.player, mode))
+    }
+  }
+}
+
+fn settled(player: Player, mode: Mode) -> Mode {
+  now = lock_of(locked_layout(player, mode))
+
+  // One that changed earlier differs by that mark alone, and so keeps it.
+  Mode { ..mode, lock: Lock { ..now, has_changed: mode.lock != now } }
 }
 
 // The rules on Layout outrank a lock, so this is all that's left of it that keeps them.
@@ -65,4 +84,40 @@ fn remains(player: Player, mode: Mode, lock: Lock, pause: InputId) -> Layout? {
 
 fn input_in(lock: Lock, job: Job) -> InputId? {
   lock.pairings.first_where(it => it.job == job)?.input
+}
+
+pub type Notice = unlocked(Text) | changed(Text)
+
+// Tells what became of each game that was locked `before`.
+pub fn lock_notices(before: Workspace, after: Workspace) -> List<Notice> {
+  before.games.filter(game => game.is_locked()).filter_map(was => {
+    now = try after.games.first_where(game => game.name == was.name)
+    notice_for(now, layouts_of(before.player, was), layouts_of(after.player, now))
+  })
+}
+
+fn notice_for(game: Game, before: [Layout], after: [Layout]) -> Notice? {
+  var names = List<Text>(), details = List<Text>()
+  for at, was in before {
+    now = after.get(at) else break
+    if plays_alike(was, now) { continue }
+    names.push(now.mode.name)
+    effects = side_effects(was, now)
+    if not effects.is_empty() { details.push(" {now.mode.name}: {effects.join(" ")}") }
+  }
+
+  modes = if names.is_empty() { "No mode" } else { listed(names) }
+  if not game.is_locked() {
+    return :unlocked("{game.name} is unlocked. {modes} changed.")
+  }
+
+  if names.is_empty() { return none }
+  :changed("{game.name} is still locked, but {modes} changed.{details.join("")}")
+}
+
+// Whether the adapter would be set up in the same way for both.
+pub fn plays_alike(a: Layout, b: Layout) -> Bool {
+  a.layer_count == b.layer_count
+    and a.pairings.all(it => b.pairings.has(it) and a.is_toggle(it.job) == b.is_toggle(it.job))
+    and b.pairings.all(it => a.pairings.has(it))
 }

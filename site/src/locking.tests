@@ -1,7 +1,8 @@
+import random
 import ./fixtures { with_long_presses }
-import ./player { Input }
+import ./player { Effort, Habit, Input }
 import ./sheet { setting }
-import ./workspaces { reopened }
+import ./workspaces { disturb, random_workspace, reopened }
 
 const soft_puff = InputId(2)
 const soft_sip = InputId(3)
@@ -98,4 +99,135 @@ test "a game that's locked while he has no switch gets Pause once he has one, an
   }
 
   expect on_foot(workspace) == ["Pause"]
+}
+
+test "a new input doesn't get the jobs of a removed one, whose id it takes" {
+  var workspace = locked_example()
+  workspace.remove_input(soft_puff)
+  settle_locks(edit workspace)
+  before = on_foot(workspace)
+  expect workspace.player.add_input(Input { name: "Cheek", source: :other }) == soft_puff
+  for other in [InputId(1), head] { workspace.player.set_combinable(soft_puff, other, true) }
+  expect on_foot(workspace) == before
+}
+
+test "he's told what a locked game lost, even if another game is open" {
+  var workspace = locked_example()
+  workspace.open_game(1)
+  before = copy workspace
+  workspace.player.set_combinable(head, soft_puff, false)
+  settle_locks(edit workspace)
+  expect lock_notices(before, workspace) == [
+    Notice.changed(
+      "Emberfall is still locked, but On foot changed. On foot: Lock on is now unplaced."
+    ),
+  ]
+  expect workspace.games[0].modes.map(it => it.lock?.has_changed == true) == [true, false, false]
+}
+
+// Two drawn games, in which he has pinned and moved some actions. The first is open.
+fn drawn_games(edit rng: random.Rng) -> Workspace {
+  var workspace = random_workspace(edit rng)
+  for id in workspace.player.inputs.keys() {
+    if rng.below(3) == 0 { workspace.player = with_long_presses(workspace.player, [id]) }
+  }
+
+  for _ in 0..rng.below(3) { disturb(edit workspace, reopened(workspace)[0], edit rng) }
+  workspace.games.push(Game { ..workspace.game(), name: "Other" })
+  workspace
+}
+
+fn any_input(player: Player, edit rng: random.Rng) -> InputId {
+  player.equipment().key_at(rng.below(player.equipment().size))
+}
+
+// Makes a change on My inputs that takes nothing away.
+fn add_something(edit workspace: Workspace, edit rng: random.Rng) {
+  player = copy workspace.player
+  (id, other) = (any_input(player, edit rng), any_input(player, edit rng))
+  (input, is_ticked) = (player.inputs[id], player.long_press_on(id) is not none)
+  name = workspace.mode().name_of(workspace.mode().jobs()[rng.below(7)])
+  match rng.below(8) {
+    0 => _ = workspace.player.add_input(Input { name: "New", source: :other })
+    1 => workspace.player.set_combinable(id, other, true)
+    2 => _ = workspace.change_input(id, Input { ..input, can_hold: true }, can_long_press: true)
+    3 => {
+      changed = Input { ..input, name: "Renamed", effort: Effort.all[rng.below(3)] }
+      _ = workspace.change_input(id, changed, can_long_press: is_ticked)
+    }
+    4 => workspace.player.layer_limit = 4
+    5 => workspace.player.forget_habit(name)
+    6 => workspace.change_habit(name, Habit { name: "Pause", input: id })
+    else => workspace.player.set_habit(name, id)
+  }
+}
+
+fn take_something(edit workspace: Workspace, edit rng: random.Rng) {
+  player = copy workspace.player
+  (id, other) = (any_input(player, edit rng), any_input(player, edit rng))
+  match rng.below(6) {
+    0 => if player.equipment().size > 1 { workspace.remove_input(id) }
+    1 => workspace.player.set_combinable(id, other, false)
+    2 => _ = workspace.change_input(id, Input { ..player.inputs[id], can_hold: false })
+    3 => _ = workspace.change_input(id, Input { name: "Stick", source: :joystick })
+    4 => workspace.untick_long_press(id)
+    else => workspace.player.layer_limit = 1 + rng.below(2)
+  }
+}
+
+// Each setting with its layer and its input's id, which outlasts a new name.
+fn wiring(workspace: Workspace) -> List<List<Text>> {
+  reopened(workspace).map(layout => List.filled_by(layout.layer_count, layer => {
+    layout.player.inputs.keys()
+      .filter_map(id => setting(layout, layer, id).map(words => "{Int(id)} {words}"))
+      .join(", ")
+  }))
+}
+
+test "whatever he adds, a locked game stays put, and unlocks to what it would have been" {
+  set_time_limit(300s)
+  var rng = random.new(each(0..40))
+  var never_locked = drawn_games(edit rng)
+  var workspace = copy never_locked
+  lock_game(edit workspace)
+  (set_up, locked) = (wiring(never_locked), copy workspace)
+  for _ in 0..10 {
+    var same_rng = copy rng
+    add_something(edit never_locked, edit same_rng)
+    add_something(edit workspace, edit rng)
+    settle_locks(edit workspace)
+    expect lock_notices(locked, workspace).is_empty()
+  }
+
+  expect wiring(workspace) == set_up and workspace.games[1] == never_locked.games[1]
+  before = copy workspace
+  unlock_game(edit workspace)
+  expect workspace == never_locked
+  [:unlocked(text)] = lock_notices(before, workspace) else panic("one game was unlocked")
+  expect text.contains("No mode") == (wiring(workspace) == set_up)
+}
+
+test "whatever he takes away, he's told just when a locked game changes, and only Pause moves" {
+  set_time_limit(300s)
+  var rng = random.new(each(0..60))
+  var workspace = drawn_games(edit rng)
+  lock_game(edit workspace)
+  for _ in 0..8 {
+    (before, was) = (copy workspace, reopened(workspace))
+    if rng.below(3) == 0 {
+      add_something(edit workspace, edit rng)
+    } else {
+      take_something(edit workspace, edit rng)
+    }
+
+    settle_locks(edit workspace)
+    expect lock_notices(before, workspace).is_empty() == (wiring(workspace) == wiring(before))
+    has_a_switch = workspace.player.inputs.any((_, input) => not input.is_joystick())
+    for at, layout in reopened(workspace) {
+      expect (layout.pairing_of(:pause) is not none) == has_a_switch
+      expect layout.pairings.all(
+        it => it.job == :pause or was[at].pairing_of(it.job)?.input == it.input
+      )
+    }
+  }
 }
