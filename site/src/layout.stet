@@ -17,6 +17,8 @@ pub type Layout {
   pub readonly mode: Mode,
   pub readonly layer_count: Size,
   pub readonly pairings: List<Pairing>,
+  // The unplaced actions that could have an input, if the game weren't locked.
+  pub readonly held_back: List<Job> = [],
 }
   // Actions needed together are never assigned to inputs that he can't combine.
   claim every a in @pairings {
@@ -274,6 +276,8 @@ pub fn Layout.with_long_presses_of(take self, player: Player) -> Layout {
 
   if @layer_count == 0 { Layout.bare(player, @mode) } else { Layout { ..self, player } }
 }
+
+pub fn Layout.holding_back(take self, held_back: [Job]) -> Layout { Layout { ..self, held_back } }
 
 // What's saved of it, for `restored` to bring back for this player and these pins.
 pub fn Layout.adoption(self, player: Player, pins: Map<Job, InputId>) -> Adoption {

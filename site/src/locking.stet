@@ -1,6 +1,6 @@
 // Keeps a locked game's layouts as they were, as far as he can still play them.
 import ./game { Game, Job, Lock, Mode }
-import ./layout { Layout, Pairing }
+import ./layout { Layout, Pairing, every_layer }
 import ./needs { importance_of }
 import ./planner { loss_of, propose_all }
 import ./player { InputId, Player }
@@ -10,20 +10,45 @@ import ./workspace { Workspace }
 
 // What he's shown for each mode of a game.
 pub fn layouts_of(player: Player, game: Game) -> List<Layout> {
+  layouts = set_up(player, game)
+  if not game.is_locked() or layouts.all(it => it.unplaced().is_empty()) { return layouts }
+  proposed = propose_all(player, unlocked(game))
+  List.filled_by(layouts.size, at => with_reasons(layouts[at], proposed[at]))
+}
+
+// The same, without the search that finds what a lock holds back.
+fn set_up(player: Player, game: Game) -> List<Layout> {
   if not game.is_locked() { return propose_all(player, game) }
   game.modes.map(mode => locked_layout(player, mode))
 }
 
+// A spare input counts for each action that it could take, though unlocking would give it to one.
+fn with_reasons(layout: Layout, proposed: Layout) -> Layout {
+  layout.holding_back(
+    layout.unplaced()
+      .filter(job => proposed.pairing_of(job) is not none or has_a_spare_input(layout, job))
+  )
+}
+
+fn has_a_spare_input(layout: Layout, job: Job) -> Bool {
+  var trial = layout
+  for input, _ in layout.player.inputs {
+    if trial.add(Pairing { job, input, layers: every_layer(layout.layer_count) }) { return true }
+  }
+
+  false
+}
+
 // Locks the open game as he sees it.
 pub fn lock_game(edit workspace: Workspace) {
-  for at, layout in layouts_of(workspace.player, workspace.game()) {
+  for at, layout in set_up(workspace.player, workspace.game()) {
     workspace.game().modes[at].lock = lock_of(layout)
   }
 }
 
 pub fn unlock_game(edit workspace: Workspace) { workspace.game() = unlocked(workspace.game()) }
 
-fn unlocked(game: Game) -> Game {
+pub fn unlocked(game: Game) -> Game {
   Game { ..game, modes: game.modes.map(mode => Mode { ..mode, lock: none }) }
 }
 
@@ -92,7 +117,7 @@ pub type Notice = unlocked(Text) | changed(Text)
 pub fn lock_notices(before: Workspace, after: Workspace) -> List<Notice> {
   before.games.filter(game => game.is_locked()).filter_map(was => {
     now = try after.games.first_where(game => game.name == was.name)
-    notice_for(now, layouts_of(before.player, was), layouts_of(after.player, now))
+    notice_for(now, set_up(before.player, was), set_up(after.player, now))
   })
 }
 

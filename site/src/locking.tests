@@ -1,7 +1,8 @@
 import random
 import ./fixtures { with_long_presses }
 import ./player { Effort, Habit, Input }
-import ./sheet { setting }
+import ./reasons { why_unplaced }
+import ./sheet { setting, sheet_text }
 import ./workspaces { disturb, random_workspace, reopened }
 
 const soft_puff = InputId(2)
@@ -175,9 +176,11 @@ fn take_something(edit workspace: Workspace, edit rng: random.Rng) {
   }
 }
 
+fn shown(workspace: Workspace) -> List<Layout> { set_up(workspace.player, workspace.game()) }
+
 // Each setting with its layer and its input's id, which outlasts a new name.
 fn wiring(workspace: Workspace) -> List<List<Text>> {
-  reopened(workspace).map(layout => List.filled_by(layout.layer_count, layer => {
+  shown(workspace).map(layout => List.filled_by(layout.layer_count, layer => {
     layout.player.inputs.keys()
       .filter_map(id => setting(layout, layer, id).map(words => "{Int(id)} {words}"))
       .join(", ")
@@ -190,7 +193,7 @@ test "whatever he adds, a locked game stays put, and unlocks to what it would ha
   var never_locked = drawn_games(edit rng)
   var workspace = copy never_locked
   lock_game(edit workspace)
-  (set_up, locked) = (wiring(never_locked), copy workspace)
+  (as_locked, locked) = (wiring(never_locked), copy workspace)
   for _ in 0..10 {
     var same_rng = copy rng
     add_something(edit never_locked, edit same_rng)
@@ -199,12 +202,12 @@ test "whatever he adds, a locked game stays put, and unlocks to what it would ha
     expect lock_notices(locked, workspace).is_empty()
   }
 
-  expect wiring(workspace) == set_up and workspace.games[1] == never_locked.games[1]
+  expect wiring(workspace) == as_locked and workspace.games[1] == never_locked.games[1]
   before = copy workspace
   unlock_game(edit workspace)
   expect workspace == never_locked
   [:unlocked(text)] = lock_notices(before, workspace) else panic("one game was unlocked")
-  expect text.contains("No mode") == (wiring(workspace) == set_up)
+  expect text.contains("No mode") == (wiring(workspace) == as_locked)
 }
 
 test "whatever he takes away, he's told just when a locked game changes, and only Pause moves" {
@@ -213,7 +216,7 @@ test "whatever he takes away, he's told just when a locked game changes, and onl
   var workspace = drawn_games(edit rng)
   lock_game(edit workspace)
   for _ in 0..8 {
-    (before, was) = (copy workspace, reopened(workspace))
+    (before, was) = (copy workspace, shown(workspace))
     if rng.below(3) == 0 {
       add_something(edit workspace, edit rng)
     } else {
@@ -223,11 +226,54 @@ test "whatever he takes away, he's told just when a locked game changes, and onl
     settle_locks(edit workspace)
     expect lock_notices(before, workspace).is_empty() == (wiring(workspace) == wiring(before))
     has_a_switch = workspace.player.inputs.any((_, input) => not input.is_joystick())
-    for at, layout in reopened(workspace) {
+    for at, layout in shown(workspace) {
       expect (layout.pairing_of(:pause) is not none) == has_a_switch
       expect layout.pairings.all(
         it => it.job == :pause or was[at].pairing_of(it.job)?.input == it.input
       )
     }
   }
+}
+
+fn blames_the_lock(layout: Layout) -> List<Job> {
+  layout.unplaced().filter(job => why_unplaced(layout, job).contains("locked"))
+}
+
+test "a reason names the lock if unlocking would place the action, and not before he adds anything" {
+  set_time_limit(300s)
+  var rng = random.new(each(0..30))
+  var workspace = drawn_games(edit rng)
+  workspace.player.layer_limit = 1
+  lock_game(edit workspace)
+  expect reopened(workspace).all(it => blames_the_lock(it).is_empty())
+  for _ in 0..4 { add_something(edit workspace, edit rng) }
+
+  locked = reopened(workspace)
+  unlock_game(edit workspace)
+  for at, proposed in reopened(workspace) {
+    for job in locked[at].unplaced() {
+      expect proposed.unplaced().has(job) or blames_the_lock(locked[at]).has(job)
+    }
+  }
+}
+
+test "one new switch could take either of two unplaced actions, but not one that needs a pair" {
+  var workspace = locked_example()
+  workspace.player.layer_limit = 1
+  settle_locks(edit workspace)
+  _ = workspace.player.add_input(Input { name: "Cheek", source: :other })
+  layout = reopened(workspace)[0]
+  expect layout.unplaced().map(job => layout.mode.name_of(job)) == ["Heal", "Sneak", "Map"]
+  expect blames_the_lock(layout).map(job => layout.mode.name_of(job)) == ["Heal", "Map"]
+}
+
+test "the file says that the game is locked, and which modes have had to change" {
+  var workspace = locked_example()
+  expect sheet_text("Emberfall", reopened(workspace), :one_second).lines()[1]
+    == "This game is locked, so its pairings stay as they are."
+
+  workspace.player.layer_limit = 1
+  for _ in 0..2 { settle_locks(edit workspace) }
+  expect sheet_text("Emberfall", reopened(workspace), :one_second).lines()[1]
+    == "This game is locked, but On foot had to change with your inputs. Check the adapter against the sheet."
 }

@@ -33,6 +33,7 @@ pub fn summary_of(layout: Layout) -> Summary {
 }
 
 pub fn why_unplaced(layout: Layout, job: Job) -> Text {
+  if layout.held_back.has(job) { return "The game is locked. Unlocking it may make room." }
   player = layout.player
   mode = layout.mode
   action = mode.action(job) else panic("the job comes from this layout")
@@ -152,7 +153,7 @@ pub fn long_presses_to_suggest(layout: Layout) -> List<InputId> {
   switches = player.inputs.keys().filter(id => not player.inputs[id].is_joystick())
   has_run_out = switches.any(id => layout.pairings.count(it => it.input == id) > 1)
     or layout.unplaced().any(job => open_inputs(layout, job).any(id => switches.has(id)))
-  if not has_run_out { return [] }
+  if not has_run_out or layout.mode.is_locked() { return [] }
   switches.filter(id => player.inputs[id].offers_long_press() and player.long_press_on(id) is none)
 }
 

@@ -4,7 +4,7 @@ import ./layout { Layout, Pairing }
 import ./player { InputId, LongPressTime }
 import ./reasons { familiarity, why_unplaced }
 import ./rehearsal { layer_after }
-import ./wording { layer_name }
+import ./wording { layer_name, listed }
 
 // What to set an input to on a layer, or none if it does nothing there.
 pub fn setting(layout: Layout, layer: Int, input: InputId) -> Text? {
@@ -139,14 +139,44 @@ spec fn written_introduction(layouts: [Layout], time: LongPressTime) -> [u8] {
   }
 }
 
+// What the screens and the file say of a locked game. It's none for an unlocked one.
+pub fn lock_note(layouts: [Layout]) -> Text? {
+  claim match result {
+    some(note) => "This game is locked".bytes.is_prefix_of(note.bytes)
+    none => true
+  }
+
+  claim (result is not none) == every it in layouts { it.mode.lock is not none }
+
+  if not layouts.all(it => it.mode.is_locked()) { return none }
+  changed = layouts.filter(it => it.mode.lock?.has_changed == true).map(it => it.mode.name)
+  if changed.is_empty() {
+    return "This game is locked, so its pairings stay as they are."
+  }
+
+  "This game is locked, but {listed(changed)} had to change with your inputs. Check the adapter against the sheet."
+}
+
+fn lock_line(layouts: [Layout]) -> Text {
+  claim result == written_lock(layouts)
+
+  if lock_note(layouts) is some(note) { "{note}\n" } else { "" }
+}
+
+spec fn written_lock(layouts: [Layout]) -> [u8] {
+  note = lock_note(layouts) else return ""
+  note.bytes + "\n".bytes
+}
+
 pub fn sheet_text(game_name: Str, layouts: [Layout], time: LongPressTime) -> Text {
   claim result
     == "Setup sheet for {game_name}\n".bytes
+      + written_lock(layouts)
       + written_introduction(layouts, time)
       + "\n".bytes
       + layouts.flat_map(layout => mode_text(layout).bytes)
 
-  var text = "Setup sheet for {game_name}\n{introduction(layouts, time)}\n"
+  var text = "Setup sheet for {game_name}\n{lock_line(layouts)}{introduction(layouts, time)}\n"
   for layout in layouts { text.add(mode_text(layout)) }
 
   text
