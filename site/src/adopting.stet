@@ -1,9 +1,10 @@
 // Turns a layout's pairings into the player's habits.
 import ./game { Mode }
 import ./layout { Layout, Pairing }
+import ./locking { unlocked }
 import ./names { is_same_name }
 import ./planner {
-  Elsewhere, elsewhere_from, is_proposed, proposals_for, propose, propose_all,
+  Elsewhere, elsewhere_from, is_proposed, is_worse, proposals_for, propose, propose_all,
   proposes_what_was_adopted,
 }
 import ./player { Habit, Player, usual_input }
@@ -39,16 +40,29 @@ pub fn adopted(layout: Layout) -> Player {
 
 // What he has after "Make this my usual", while `shown` is the open mode's layout.
 pub fn with_usual(take workspace: Workspace, shown: Layout) -> Workspace {
+  at = workspace.mode_index()
+  is_held = not workspace.game().is_locked() or may_outlast_its_lock(workspace, shown)
   workspace.player = adopted(shown)
-  held = held_mode(shown, workspace.player)
-  workspace.change_mode(mode => mode = copy held)
+  if is_held {
+    workspace.game().modes[at] = held_mode(shown, workspace.player)
+  }
+
   workspace
+}
+
+// Without the lock he'd never have seen a worse layout, so unlocking mustn't leave him with it.
+fn may_outlast_its_lock(workspace: Workspace, shown: Layout) -> Bool {
+  proposed = propose_all(workspace.player, unlocked(workspace.game()))
+  not is_worse(shown, proposed[workspace.mode_index()])
 }
 
 // It starts from the layout's own copy of the mode, which says what the search was told of.
 fn held_mode(shown: Layout, player: Player) -> Mode {
-  adoption = shown.adoption(player, shown.mode.without_pins_in_place().pins)
-  Mode { ..shown.mode, in_place_unticked: [], adoption }
+  // A locked layout may leave out a job that was pinned in place.
+  are_in_place = shown.mode.pinned_in_place.all(job => shown.pairing_of(job) is not none)
+  mode = if are_in_place { shown.mode } else { shown.mode.noting([], []) }
+  adoption = shown.adoption(player, mode.without_pins_in_place().pins)
+  Mode { ..mode, in_place_unticked: [], adoption }
 }
 
 // The click changes no pairing, layer or pin in the mode that he's looking at.

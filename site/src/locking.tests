@@ -1,4 +1,5 @@
 import random
+import ./adopting { with_usual }
 import ./fixtures { with_long_presses }
 import ./player { Effort, Habit, Input }
 import ./reasons { why_unplaced }
@@ -276,4 +277,28 @@ test "the file says that the game is locked, and which modes have had to change"
   for _ in 0..2 { settle_locks(edit workspace) }
   expect sheet_text("Emberfall", reopened(workspace), :one_second).lines()[1]
     == "This game is locked, but On foot had to change with your inputs. Check the adapter against the sheet."
+}
+
+test "a locked layout that he makes his usual stays put, and unlocks as if it had never been locked" {
+  set_time_limit(300s)
+  var rng = random.new(each(0..30))
+  var never_locked = drawn_games(edit rng)
+  never_locked.chosen_mode = rng.below(never_locked.game().modes.size)
+  var workspace = copy never_locked
+  lock_game(edit workspace)
+  (as_locked, at) = (wiring(workspace), workspace.mode_index())
+  workspace = with_usual(workspace, reopened(workspace)[at])
+  never_locked = with_usual(never_locked, reopened(never_locked)[at])
+  expect wiring(workspace) == as_locked and workspace.player == never_locked.player
+  unlock_game(edit workspace)
+  expect wiring(workspace) == wiring(never_locked)
+}
+
+test "making it his usual doesn't keep him from a better layout once he unlocks it" {
+  var workspace = locked_example()
+  workspace.player = with_long_presses(workspace.player, [soft_sip, head])
+  workspace = with_usual(workspace, reopened(workspace)[0])
+  expect on_foot(workspace) == as_set_up
+  unlock_game(edit workspace)
+  expect on_foot(workspace).size == 1
 }

@@ -224,6 +224,9 @@ fn better_of(take lower: Layout, take higher: Layout) -> Layout {
   if loss_of(higher) <= loss_of(lower) and rank(higher) < rank(lower) { higher } else { lower }
 }
 
+// Whether `a` places less than `b`, or as much on more layers.
+pub fn is_worse(a: Layout, b: Layout) -> Bool { rank(a) > rank(b) }
+
 // Lower is better, so a layer has to find room for more pins, or else more steering or actions.
 fn rank(layout: Layout) -> (Int, Int, Int, Int, Int) {
   jobs = layout.unplaced()

@@ -1,6 +1,7 @@
 // The state of the Rehearse screen.
 import ./drills { Move, drills_for }
 import ./layout { Layout }
+import ./locking { plays_alike }
 import ./player { InputId }
 import ./rehearsal { Refusal, Rehearsal }
 import ./state
@@ -30,8 +31,16 @@ var sessions: List<Session> = []
 
 var timer_count = 0
 
-// What he has rehearsed only counts for the layout that he rehearsed it on, whatever is pinned.
-fn Session.is_for(self, layout: Layout) -> Bool { @layout.under_pins_of(layout.mode) == layout }
+// What he has rehearsed only counts for the layout that he rehearsed it on, whatever is pinned or
+// locked.
+fn Session.is_for(self, layout: Layout) -> Bool {
+  (was, mode) = (@layout.mode, layout.mode)
+  @layout.player == layout.player
+    and was.name == mode.name
+    and was.actions == mode.actions
+    and was.combinations == mode.combinations
+    and plays_alike(@layout, layout)
+}
 
 pub live session = @sessions.first_where(it => it.is_for(state.layout))
   else Session { layout: state.layout, rehearsal: @drills.first()?.start() else Rehearsal {} }

@@ -52,6 +52,8 @@ pub fn Workspace.game(self) -> edit Game { @games[@game_index()] }
 pub fn Workspace.mode(self) -> read Mode { @game().modes[@mode_index()] }
 
 pub fn Workspace.change_mode(edit self, make_change: fn(edit Mode)) {
+  require not @game().is_locked()
+
   var mode: Mode = copy @mode()
   make_change(edit mode)
   index = @mode_index()
@@ -77,12 +79,14 @@ pub fn Workspace.remove_game(edit self) {
 }
 
 pub fn Workspace.add_mode(edit self, mode: Mode) {
+  require not @game().is_locked()
+
   @game().modes.push(mode)
   @chosen_mode = @game().modes.size - 1
 }
 
 pub fn Workspace.remove_mode(edit self) {
-  require @game().modes.size > 1
+  require @game().modes.size > 1 and not @game().is_locked()
 
   index = @mode_index()
   _ = @game().modes.remove(index)
