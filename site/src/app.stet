@@ -10,6 +10,7 @@ import ./views/actions { GameScreen }
 import ./views/backup { BackupButtons, SampleNotice, UnreadableNotice }
 import ./views/game_bar { GameBar }
 import ./views/inputs { InputsScreen }
+import ./views/locks { LockNote }
 import ./views/pairings { PairingsScreen }
 import ./views/rehearse { RehearseScreen }
 import ./views/setup_sheet { SheetScreen }
@@ -41,6 +42,7 @@ view Page() {
         <UnreadableNotice/>
         if steps.current == :pairings { <SampleNotice/> }
         if steps.current != :inputs { <GameBar/> }
+        if steps.current is :game | :pairings | :rehearse { <LockNote/> }
         match steps.current {
           :inputs => <InputsScreen/>
           :game => <GameScreen/>

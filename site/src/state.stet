@@ -32,6 +32,7 @@ pub live can_redo = @history.can_redo()
 pub live workspace = @saved.value
 pub live player = @workspace.player
 pub live game = @workspace.game()
+pub live is_locked = @game.is_locked()
 pub live mode = @workspace.mode()
 pub live layouts = layouts_of(@player, @game)
 pub live layout = @layouts[@workspace.mode_index()]

@@ -50,7 +50,7 @@ view ActionList() {
         <h2>"What this mode asks for"</h2>
         <p>"Pause is always included, so there's no need to list it."</p>
       </hgroup>
-      <AddButton label="Add an action" on.click={@is_adding = true}/>
+      <AddButton label="Add an action" disabled={state.is_locked} on.click={@is_adding = true}/>
     </header>
     <data_table.Table
       table={@table}
@@ -62,7 +62,11 @@ view ActionList() {
         match field {
           "name" => <strong>{row.name}</strong>
           "habit" => <UsualInput id={ActionId(row.id)}/>
-          "actions" => <EditButton subject={row.name} on.click={@editing = ActionId(row.id)}/>
+          "actions" => <EditButton
+            subject={row.name}
+            disabled={state.is_locked}
+            on.click={@editing = ActionId(row.id)}
+          />
           else => "{@table.cell_text(row, field)}"
         }
       }

@@ -80,7 +80,11 @@ pub view SampleNotice() {
   <div class="row sample">
     <p>
       <strong>"This is an example player. "</strong>
-      "Move an action to another input to see the rest make room, or change the inputs to match your own."
+      if state.is_locked {
+        "Change the inputs to match your own."
+      } else {
+        "Move an action to another input to see the rest make room, or change the inputs to match your own."
+      }
     </p>
     <button class="primary" on.click={steps.go_to(:inputs)}>"Set up my inputs"</button>
   </div>

@@ -18,6 +18,9 @@ small { display: block; color: var(--muted-foreground); font-size: 0.8125rem }
 .what { flex: 1 0 35% }
 .choose { flex: 0 1 auto; gap: 0.15rem; padding-inline: 0.3rem; white-space: normal }
 
+/* In a locked game it still names the input. */
+.choose:disabled { opacity: 1 }
+
 .board .inputs li {
   align-self: center;
   padding: 0.5rem;

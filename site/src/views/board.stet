@@ -120,6 +120,7 @@ view JobRow(job: Job, is_dimmed: Bool, on.choose) {
       class="ghost choose"
       aria-label="Choose an input for {action.name}"
       aria-description={input?.name}
+      disabled={state.is_locked}
       on.click={on.choose()}
     >
       if found is some(pairing) {
@@ -129,7 +130,7 @@ view JobRow(job: Job, is_dimmed: Bool, on.choose) {
       } else {
         <span class="badge warning">"Unplaced"</span>
       }
-      <Icon name={icons.chevron_down}/>
+      if not state.is_locked { <Icon name={icons.chevron_down}/> }
     </button>
     <PinButton job={job}/>
   </li>

@@ -20,12 +20,15 @@ pub view Combinations() {
     <ul class="list combinations">
       for at, combination in state.mode.combinations key at {
         title = state.mode.title_of(combination)
-        <li><div>{title}</div><EditButton subject={title} on.click={@editing = at}/></li>
+        <li>
+          <div>{title}</div>
+          <EditButton subject={title} disabled={state.is_locked} on.click={@editing = at}/>
+        </li>
       }
     </ul>
     <AddButton
       label="Add a combination"
-      disabled={state.mode.actions.size < 2}
+      disabled={state.is_locked or state.mode.actions.size < 2}
       on.click={@is_adding = true}
     />
   </section>

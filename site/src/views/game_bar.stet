@@ -44,8 +44,15 @@ view GameButtons() {
 
   <div class="row end">
     if steps.current == :game {
-      <AddButton label="New mode" class="ghost" on.click={@form = :new_mode}/>
-      <button class="ghost" on.click={@form = :edit_mode}>"Edit mode"</button>
+      <AddButton
+        label="New mode"
+        class="ghost"
+        disabled={state.is_locked}
+        on.click={@form = :new_mode}
+      />
+      <button class="ghost" disabled={state.is_locked} on.click={@form = :edit_mode}>
+        "Edit mode"
+      </button>
       <button class="ghost" on.click={@form = :edit_game}>"Edit game"</button>
     }
     <AddButton label="New game" class="ghost" on.click={@form = :new_game}/>

@@ -32,7 +32,7 @@ pub view PinButton(job: Job) {
     class="ghost icon pin"
     aria-label="Pin {state.mode.name_of(job)}"
     aria-pressed={is_pinned}
-    disabled={not is_pinned and input is none}
+    disabled={state.is_locked or (not is_pinned and input is none)}
     on.click={set_pin(job, if is_pinned { none } else { input })}
   >
     <Icon name={icons.pin}/>

@@ -51,7 +51,8 @@ view DrillList() {
 view TooHard(drill: Drill) {
   fn separate(a: InputId, b: InputId) {
     state.change_player(it => it.set_combinable(a, b, false))
-    toasts.show("Every game has been paired again, without that pair.", duration: 10s)
+    games = if state.workspace.games.any(it => it.is_locked()) { "unlocked game" } else { "game" }
+    toasts.show("Every {games} has been paired again, without that pair.", duration: 10s)
   }
 
   pairs = drill.input_pairs(state.layout)

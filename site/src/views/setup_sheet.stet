@@ -9,6 +9,7 @@ import ../sheet { introduction, notes_for, setting, sheet_text, used_inputs }
 import ../state
 import ../wording { layer_name }
 import ./chips { InputChip }
+import ./locks { LockButton, LockNote }
 import ./tables { all_rows }
 
 fn download() {
@@ -24,12 +25,14 @@ pub view SheetScreen() {
         <p>{introduction(state.layouts, state.workspace.long_press_time)}</p>
       </hgroup>
       <div class="row screen-only">
+        <LockButton/>
         <button on.click={download()}><Icon name={icons.download}/>"Save as text"</button>
         <button class="primary" on.click={Window.print()}>
           <Icon name={icons.printer}/>"Print or save as PDF"
         </button>
       </div>
     </header>
+    <LockNote/>
     for at, layout in state.layouts key at {
       <section class="mode layers-{layout.layer_count}">
         <h3>{layout.mode.name}</h3>

@@ -1,0 +1,229 @@
+import test_tabs { BrowserTab, css, open_tab, wait }
+import ../steps { Step }
+
+with test_tabs
+
+const emberfall: List<Text> = ["On foot", "On horseback", "Menus"]
+const stays = "This game is locked, so its pairings stay as they are."
+
+fn click_all(tab: BrowserTab, buttons: [Str]) {
+  for button in buttons { tab.click(button) }
+}
+
+fn with_locked(game: Str) -> BrowserTab {
+  tab = open_tab("/")
+  tab.type("Game", game)
+  click_all(tab, ["Setup sheet", "Lock this game"])
+  tab
+}
+
+// The rows of one mode on the sheet, counting from 1.
+fn rows(tab: BrowserTab, mode: Int) -> List<Text> {
+  tab.click("Setup sheet")
+  columns = tab.count(css(".mode:nth-of-type({mode}) th"))
+  tab.texts(css(".mode:nth-of-type({mode}) td")).chunks(columns).map(row => row.join(" | "))
+}
+
+fn settings(tab: BrowserTab) -> List<Text> {
+  tab.click("Setup sheet")
+  tab.texts(css(".mode td"))
+}
+
+fn banner(tab: BrowserTab) -> List<Text> { tab.texts(css(".lock-note strong")) }
+
+fn saved_sheet(tab: BrowserTab) -> Text {
+  click_all(tab, ["Setup sheet", "Save as text"])
+  tab.downloads().last()?.body.utf8_lossy() else panic("it was just saved")
+}
+
+fn expect_locked(tab: BrowserTab) {
+  for step in Step.all[1..] {
+    tab.click(step.label)
+    expect banner(tab) == [stays]
+  }
+
+  expect saved_sheet(tab).lines()[1] == stays
+}
+
+test "a lock moves nothing, shows everywhere, lasts, and leaves the other game alone" {
+  set_time_limit(120s)
+  tab = open_tab("/")
+  tab.type("Game", "Switchback Rally")
+  rally = saved_sheet(tab)
+  tab.type("Game", "Emberfall")
+  before = saved_sheet(tab)
+  expect not before.contains("locked") and banner(tab).is_empty()
+  tab.click("Lock this game")
+  expect saved_sheet(tab).replace("{stays}\n", "") == before
+  expect_locked(tab)
+  tab.reload()
+  expect_locked(tab)
+
+  tab.click("Save a backup")
+  away = open_tab("/", browser: "laptop")
+  away.add_file("mine.json", "application/json", tab.downloads().last()?.body else [])
+  away.type(css("input[type=file]"), "mine.json")
+  expect_locked(away)
+  expect saved_sheet(away) == saved_sheet(tab)
+
+  tab.type("Game", "Switchback Rally")
+  expect saved_sheet(tab) == rally and tab.is_visible("Lock this game")
+}
+
+test "a new habit moves nothing until he unlocks it, and one Undo brings the lock back" {
+  set_time_limit(120s)
+  tab = with_locked("Emberfall")
+  before = settings(tab)
+  click_all(tab, ["My inputs", "Edit the habit Jump"])
+  tab.click(css("dialog button", text: "Head switch"))
+  tab.click("Save")
+  expect settings(tab) == before
+  for mode in 1..=2 {
+    expect tab.texts(css(".mode:nth-of-type({mode}) li")).has("Jump: Soft sip, not Head switch")
+  }
+
+  tab.click("Unlock")
+  expect tab.is_visible("Emberfall is unlocked. On foot and On horseback changed.")
+  for mode in 1..=2 {
+    expect rows(tab, mode).any(it => it.starts_with("Head switch") and it.contains("Jump"))
+  }
+
+  tab.click("Undo")
+  expect settings(tab) == before and banner(tab) == [stays]
+  click_all(tab, ["Undo", "Undo"])
+  expect banner(tab).is_empty()
+}
+
+test "making another game his usual doesn't move a locked one" {
+  set_time_limit(120s)
+  tab = with_locked("Emberfall")
+  tab.click("New game")
+  tab.type("Name", "Clinic")
+  click_all(tab, ["Save", "Add an action"])
+  tab.type("Name", "Heal")
+  click_all(tab, ["Save", "Pairings"])
+  expect tab.attribute("Choose an input for Heal", "aria-description") == "Soft puff"
+  tab.click("Make this my usual")
+  tab.type("Game", "Emberfall")
+  expect rows(tab, 1)[1..3] == ["Soft puff | Attack | Sneak (hold)", "Soft sip | Jump | Heal"]
+  tab.click("Unlock")
+  expect rows(tab, 1)[1..3] == ["Soft puff | Attack | Heal", "Soft sip | Jump | Sneak (hold)"]
+}
+
+test "long presses go unused until he unlocks it" {
+  set_time_limit(120s)
+  tab = with_locked("Emberfall")
+  before = saved_sheet(tab)
+  tab.click("My inputs")
+  for name in ["Head switch", "Soft sip"] {
+    click_all(tab, ["Edit {name}", "I can long-press it", "Save"])
+  }
+
+  expect saved_sheet(tab) == before and not tab.screen().contains("long press")
+  expect rows(tab, 1).has("Head switch | Lock on (hold) | Map")
+  tab.click("Pairings")
+  expect tab.count(css(".tip")) == 0
+  click_all(tab, ["Setup sheet", "Unlock", "Pairings"])
+  expect tab.texts(css(".figures dd")) is ["10 of 10", _, "1", _]
+}
+
+test "a new switch goes unused, and the action that it could take says why" {
+  set_time_limit(120s)
+  tab = with_locked("Switchback Rally")
+  before = settings(tab)
+  tab.click("My inputs")
+  others = tab.texts(css(".input-list .input-chip"))
+  tab.click("Add an input")
+  tab.type("Name", "Cheek switch")
+  click_all(tab, ["Other switch", "Save"])
+  for other in others { tab.click("Cheek switch with {other}") }
+
+  reason = "The game is locked. Unlocking it may make room."
+  expect settings(tab) == before and saved_sheet(tab).contains("  Boost: {reason}\n")
+  tab.click("Pairings")
+  expect tab.texts(css(".unplaced li")) == ["Boost. {reason}"]
+  click_all(tab, ["Setup sheet", "Unlock", "Pairings"])
+  expect tab.count(css(".unplaced")) == 0
+}
+
+test "a new name shows at once" {
+  tab = with_locked("Emberfall")
+  click_all(tab, ["My inputs", "Edit Soft puff"])
+  tab.type("Name", "Light puff")
+  tab.click("Save")
+  expect saved_sheet(tab).contains("  Light puff: Attack\n") and banner(tab) == [stays]
+}
+
+test "a locked game can't be edited, but it can be rehearsed and made his usual" {
+  set_time_limit(120s)
+  tab = with_locked("Emberfall")
+  before = settings(tab)
+  tab.click("The game")
+  for button in [
+    "Add an action", "Edit Heal", "Add a combination", "Edit Move + Jump", "New mode", "Edit mode",
+  ] {
+    expect tab.is_disabled(button)
+  }
+
+  tab.click("Pairings")
+  expect tab.is_disabled("Choose an input for Heal") and tab.is_disabled("Pin Heal")
+  tab.click("Rehearse")
+  for mode in emberfall {
+    tab.click(mode)
+    for drill in 0..tab.count(css(".drills button")) {
+      if drill > 0 { tab.click("Next drill") }
+      while tab.count(css(".hinted")) > 0 { tab.click(css(".hinted")) }
+    }
+
+    expect tab.is_visible("That's every drill in this mode.")
+  }
+
+  click_all(tab, ["Pairings", "On foot", "Make this my usual", "My inputs"])
+  expect tab.texts(css(".habits li")).any(it => it.starts_with("Soft sip") and it.contains("Heal"))
+  expect settings(tab) == before and banner(tab) == [stays]
+}
+
+test "a finished drill stays done through locking and unlocking" {
+  tab = open_tab("/")
+  click_all(tab, ["Rehearse", "Mouth joystick", "Soft puff", "Head switch"])
+  for button in ["Lock this game", "Unlock"] {
+    click_all(tab, ["Setup sheet", button, "Rehearse"])
+    expect tab.is_visible("1 of 8 done")
+  }
+
+  expect tab.is_visible("Emberfall is unlocked. No mode changed.")
+}
+
+const lost_lock_on =
+  "Emberfall is still locked, but On foot changed. On foot: Lock on is now unplaced."
+
+test "a pair that's too hard comes out of a locked game, and every tab tells him until he's seen it" {
+  set_time_limit(120s)
+  (tab, other) = (with_locked("Emberfall"), open_tab("/"))
+  before = settings(tab)
+  click_all(tab, ["Rehearse", "I can't do Head switch with Soft puff"])
+  wait(10m)
+  expect tab.is_visible(lost_lock_on) and other.is_visible(lost_lock_on)
+
+  other.reload()
+  expect banner(other).join("").starts_with("This game is locked, but On foot had to change")
+  tab.click("Undo")
+  expect settings(tab) == before and banner(tab) == [stays]
+  expect tab.is_visible("Emberfall is still locked, but On foot changed.")
+  tab.click("Redo")
+  expect other.is_visible(lost_lock_on)
+}
+
+test "a lock in one tab closes a form in another" {
+  (first, second) = (open_tab("/"), open_tab("/"))
+  click_all(first, ["The game", "Edit Heal"])
+  click_all(second, ["Setup sheet", "Lock this game"])
+  expect not first.is_visible("Cancel") and first.is_disabled("Edit Heal")
+}
+
+test "clicking and typing at random never breaks a locked game" {
+  set_time_limit(300s)
+  tab = with_locked("Emberfall")
+  tab.click(each("My inputs", "The game"))
+  tab.run_random_steps(40)
+}
