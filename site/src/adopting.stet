@@ -1,6 +1,6 @@
 // Turns a layout's pairings into the player's habits.
 import ./game { Mode }
-import ./layout { Layout, Pairing }
+import ./layout { Layout, Pairing, has_no_layer_without_a_switch, places_nothing }
 import ./locking { unlocked }
 import ./names { is_same_name }
 import ./planner {
@@ -65,8 +65,11 @@ fn held_mode(shown: Layout, player: Player) -> Mode {
   Mode { ..mode, in_place_unticked: [], adoption }
 }
 
-// The click changes no pairing, layer or pin in the mode that he's looking at.
+// The click changes no pairing, layer or pin in the mode that he's looking at. For a locked game,
+// see `a_locked_mode_stays_put`.
 pub proof fn adopting_moves_nothing(workspace: Workspace) {
+  require not workspace.game().is_locked()
+
   spec at = workspace.mode_index()
   claim if propose_all(workspace.player, workspace.game()) returns before
       and with_usual(workspace, before[at]) returns usual
@@ -85,6 +88,7 @@ pub proof fn adopting_moves_nothing(workspace: Workspace) {
       and proposals_for(usual.player, usual.game()) returns after {
     prove is_proposed(before, at, workspace.player, workspace.game().modes[at])
     prove is_proposed(after, at, usual.player, usual.game().modes[at])
+    prove identical(usual.game().modes[at], held_mode(before[at].layout, usual.player))
     holds_the_layout(
       workspace.player,
       workspace.game().modes[at],

@@ -15,7 +15,7 @@ fn with_ordinary_pins(player: Player, mode: Mode, elsewhere: Elsewhere) -> Mode 
 
 // Does what `choose` does, for a mode whose pins may still be in place with none ticked.
 fn arrange(player: Player, mode: Mode, elsewhere: Elsewhere) -> Layout {
-  proved require mode.pinned_in_place.is_empty()
+  require mode.pinned_in_place.is_empty()
   claim identical(result.player, player) and wastes_no_input(result)
   claim identical(result.mode, mode) or identical(result.mode, mode.noting([], []))
 
@@ -60,17 +60,28 @@ fn best_with_long_presses(player: Player, mode: Mode, elsewhere: Elsewhere) -> L
       and layout.uses_long_press()
   }
 
-  unticked = player.without_long_presses()
-  plain = plan_in_place(unticked, mode, elsewhere) else plan(unticked, mode, elsewhere.unticked)
-  best = or_searched(with_spare_long_presses(plain, player), elsewhere)
-  if player.layer_limit == 1 {
-    return if best.uses_long_press() { best } else { none }
-  }
+  best = or_searched(unticked_to_beat(player, mode, elsewhere), elsewhere)
+  own: Layout? = if best.uses_long_press() { best } else { none }
+  if player.layer_limit == 1 { return own }
 
   stricter = Player { ..player, layer_limit: player.layer_limit - 1 }
-  if best.uses_long_press() and is_sure_to_win(best, crowded_out(stricter, mode)) { return best }
-  lower =
-    best_with_long_presses(stricter, mode, elsewhere).map(it => it.under_limit(player.layer_limit))
-  if not best.uses_long_press() { return lower }
-  if lower is some(it) and rank(it) <= rank(best) { it } else { best }
+  if own is not none and is_sure_to_win(best, crowded_out(stricter, mode)) { return own }
+  lower = best_with_long_presses(stricter, mode, elsewhere) else return own
+  if own is not none and is_worse(lower, best) {
+    own
+  } else {
+    lower.under_limit(player.layer_limit)
+  }
+}
+
+// A lower limit may displace the pins even with none ticked.
+fn unticked_to_beat(player: Player, mode: Mode, elsewhere: Elsewhere) -> Layout {
+  proved require mode.pinned_in_place.is_empty()
+  claim identical(result.player, player)
+    and identical(result.mode, mode)
+    and wastes_no_input(result)
+
+  unticked = player.without_long_presses()
+  plain = plan_in_place(unticked, mode, elsewhere) else plan(unticked, mode, elsewhere.unticked)
+  with_spare_long_presses(plain, player)
 }

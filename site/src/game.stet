@@ -91,7 +91,11 @@ pub fn Adoption.is_for(self, player: Player, mode: Mode) -> Bool {
 pub data Game { name: Text, modes: List<Mode> } where not modes.is_empty()
 
 // A game's modes are locked and unlocked together.
-pub fn Game.is_locked(self) -> Bool { @modes.all(mode => mode.is_locked()) }
+pub fn Game.is_locked(self) -> Bool {
+  claim result == every mode in @modes { mode.lock is not none }
+
+  @modes.all(mode => mode.is_locked())
+}
 
 pub fn Mode.is_locked(self) -> Bool { @lock is not none }
 

@@ -1,29 +1,54 @@
 // Keeps a locked game's layouts as they were, as far as he can still play them.
-import ./game { Game, Job, Lock, Mode }
-import ./layout { Layout, Pairing, every_layer }
+import ./fit { may_use, sets_off }
+import ./game { Action, Game, Job, Lock, Mode }
+import ./layout { Layout, Pairing, every_layer, has_no_layer_without_a_switch, places_nothing }
 import ./needs { importance_of }
-import ./planner { loss_of, propose_all }
+import ./planner {
+  has_pause_if_he_has_a_switch, is_for, loss_of, only_a_stale_pin_costs_pause, propose_all,
+}
 import ./player { InputId, Player }
 import ./reasons { side_effects }
 import ./wording { listed }
 import ./workspace { Workspace }
 
+part proofs/locking
+
 // What he's shown for each mode of a game.
 pub fn layouts_of(player: Player, game: Game) -> List<Layout> {
+  claim result.size == game.modes.size
+  claim every at, layout in result { is_for(layout, player, game.modes[at]) }
+  claim every layout in result { has_pause_if_he_has_a_switch(layout) }
+  claim every at, layout in result { is_set_up(layout, player, game, at) }
+
   layouts = set_up(player, game)
   if not game.is_locked() or layouts.all(it => it.unplaced().is_empty()) { return layouts }
   proposed = propose_all(player, unlocked(game))
-  List.filled_by(layouts.size, at => with_reasons(layouts[at], proposed[at]))
+  var explained = List<Layout>()
+  for at, layout in layouts { explained.push(with_reasons(layout, proposed[at])) }
+
+  explained
 }
 
 // The same, without the search that finds what a lock holds back.
 fn set_up(player: Player, game: Game) -> List<Layout> {
+  claim result.size == game.modes.size
+  claim every at, layout in result { is_for(layout, player, game.modes[at]) }
+  claim every layout in result { has_pause_if_he_has_a_switch(layout) }
+  claim if game.is_locked() {
+    every at, mode in game.modes { is_kept(result[at], player, mode) }
+  }
+
   if not game.is_locked() { return propose_all(player, game) }
-  game.modes.map(mode => locked_layout(player, mode))
+  var layouts = List<Layout>()
+  for mode in game.modes { layouts.push(locked_layout(player, mode)) }
+
+  layouts
 }
 
 // A spare input counts for each action that it could take, though unlocking would give it to one.
 fn with_reasons(layout: Layout, proposed: Layout) -> Layout {
+  claim identical(result, layout.holding_back(result.held_back))
+
   layout.holding_back(
     layout.unplaced()
       .filter(job => proposed.pairing_of(job) is not none or has_a_spare_input(layout, job))
@@ -41,18 +66,46 @@ fn has_a_spare_input(layout: Layout, job: Job) -> Bool {
 
 // Locks the open game as he sees it.
 pub fn lock_game(edit workspace: Workspace) {
-  for at, layout in set_up(workspace.player, workspace.game()) {
-    workspace.game().modes[at].lock = lock_of(layout)
-  }
+  claim workspace.game().is_locked() and differs_only_in_its_locks(workspace, old workspace)
+
+  workspace.game() = locked(workspace.player, workspace.game())
 }
 
-pub fn unlock_game(edit workspace: Workspace) { workspace.game() = unlocked(workspace.game()) }
+pub fn unlock_game(edit workspace: Workspace) {
+  claim every mode in workspace.game().modes { mode.lock is none }
+  claim differs_only_in_its_locks(workspace, old workspace)
+
+  workspace.game() = unlocked(workspace.game())
+}
+
+// Neither he nor any other game has changed, and nor has anything else in the open one.
+spec fn differs_only_in_its_locks(now: Workspace, was: Workspace) -> Bool {
+  identical(now, Workspace { ..was, games: was.games.with_item_at(was.game_index(), now.game()) })
+    and now.game().name == was.game().name
+    and now.game().modes.size == was.game().modes.size
+    and every at, mode in now.game().modes {
+      identical(mode, Mode { ..was.game().modes[at], lock: mode.lock })
+    }
+}
+
+fn locked(player: Player, game: Game) -> Game {
+  claim result.name == game.name and result.modes.size == game.modes.size
+  claim set_up(player, game) returns _ and every at, mode in result.modes {
+    has_the_lock_of(mode, game.modes[at], set_up(player, game)[at])
+  }
+
+  layouts = set_up(player, game)
+  modes = List.filled_by(layouts.size, at => Mode { ..game.modes[at], lock: lock_of(layouts[at]) })
+  Game { ..game, modes }
+}
 
 pub fn unlocked(game: Game) -> Game {
   Game { ..game, modes: game.modes.map(mode => Mode { ..mode, lock: none }) }
 }
 
 fn lock_of(layout: Layout) -> Lock {
+  claim is_lock_of(result, layout)
+
   Lock { layer_count: layout.layer_count, pairings: layout.pairings, toggles: layout.toggles() }
 }
 
@@ -67,6 +120,9 @@ pub fn settle_locks(edit workspace: Workspace) {
 }
 
 fn settled(player: Player, mode: Mode) -> Mode {
+  claim identical(result, Mode { ..mode, lock: result.lock })
+  claim result.lock is some(lock) and (lock.has_changed or mode.lock == lock)
+
   now = lock_of(locked_layout(player, mode))
 
   // One that changed earlier differs by that mark alone, and so keeps it.
@@ -75,9 +131,21 @@ fn settled(player: Player, mode: Mode) -> Mode {
 
 // The rules on Layout outrank a lock, so this is all that's left of it that keeps them.
 fn locked_layout(player: Player, entered: Mode) -> Layout {
+  claim identical(result.player, player)
+    and identical(result.mode, entered.without_stale_pins(player))
+  claim has_pause_if_he_has_a_switch(result)
+
   lock = entered.lock else panic("the game is locked")
   mode = entered.without_stale_pins(player)
-  if Layout.restored(player, mode, lock.layer_count, lock.pairings) is some(whole) { return whole }
+  layout =
+    Layout.restored(player, mode, lock.layer_count, lock.pairings) else salvaged(player, mode, lock)
+  proof only_a_stale_pin_costs_pause(layout)
+  layout
+}
+
+fn salvaged(player: Player, mode: Mode, lock: Lock) -> Layout {
+  claim identical(result.player, player) and identical(result.mode, mode)
+
   if input_in(lock, :pause) is some(own) and remains(player, mode, lock, own) is some(rest) {
     return rest
   }
@@ -89,6 +157,10 @@ fn locked_layout(player: Player, entered: Mode) -> Layout {
 
 // What he can still do of a lock, with Pause on this input. It's none if Pause can't use that.
 fn remains(player: Player, mode: Mode, lock: Lock, pause: InputId) -> Layout? {
+  claim if result is some(made) {
+    identical(made.player, player) and identical(made.mode, mode)
+  }
+
   layer_count = min(lock.layer_count, player.layer_limit)
   layered = match input_in(lock, :next_layer) {
     some(next) => Layout.layered(player, mode, layer_count, pause, next)
@@ -111,6 +183,84 @@ fn input_in(lock: Lock, job: Job) -> InputId? {
   lock.pairings.first_where(it => it.job == job)?.input
 }
 
+// Locking changes no pairing, layer or toggle in any mode.
+pub proof fn locking_moves_nothing(player: Player, game: Game, at: Int) {
+  require 0 <= at < game.modes.size
+
+  claim if layouts_of(player, game) returns before
+      and locked(player, game) returns kept
+      and layouts_of(player, kept) returns after {
+    stays_put(after[at], before[at])
+  }
+
+  if layouts_of(player, game) returns before
+      and locked(player, game) returns kept
+      and layouts_of(player, kept) returns after {
+    prove set_up(player, game) returns _
+    spec shown = set_up(player, game)[at]
+    prove stays_put(before[at], shown)
+    prove kept.is_locked()
+    if shown.layer_count > 0 {
+      locks_as_shown(player, game.modes[at], shown, kept.modes[at])
+      a_locked_mode_stays_put(shown, player, kept, at)
+    } else {
+      has_no_layer_without_a_switch(after[at])
+      places_nothing(shown)
+      places_nothing(after[at])
+    }
+  }
+}
+
+// Nor does anything that he does later, so long as it takes nothing away. `shown` is the layout
+// that was locked, and `player` may have any habits, names and efforts.
+pub proof fn a_locked_mode_stays_put(shown: Layout, player: Player, game: Game, at: Int) {
+  require game.is_locked() and 0 <= at < game.modes.size
+  require is_locked_as(game.modes[at].without_stale_pins(player), shown)
+  require shown.layer_count > 0 and has_lost_nothing(player, shown.player)
+
+  claim if layouts_of(player, game) returns after { stays_put(after[at], shown) }
+
+  if layouts_of(player, game) returns after {
+    prove is_set_up(after[at], player, game, at)
+    prove is_kept(set_up(player, game)[at], player, game.modes[at])
+    keeps_what_was_locked(shown, player, game.modes[at])
+  }
+}
+
+spec fn stays_put(now: Layout, was: Layout) -> Bool {
+  now.pairings == was.pairings
+    and now.layer_count == was.layer_count
+    and every it in was.pairings { now.is_toggle(it.job) == was.is_toggle(it.job) }
+}
+
+// A habit that's renamed changes what the actions feel like.
+spec fn is_locked_as(mode: Mode, shown: Layout) -> Bool {
+  mode.lock is some(lock)
+    and is_lock_of(lock, shown)
+    and every job: Job { mode.pins.get(job) == shown.mode.pins.get(job) }
+    and identical(mode.combinations, shown.mode.combinations)
+    and every id, was in shown.mode.actions {
+      mode.actions.get(id) is some(now) and now == Action { ..was, feels_like: now.feels_like }
+    }
+}
+
+spec fn is_lock_of(lock: Lock, shown: Layout) -> Bool {
+  lock.layer_count == shown.layer_count
+    and identical(lock.pairings, shown.pairings)
+    and every it in shown.pairings { lock.toggles.has(it.job) == shown.is_toggle(it.job) }
+}
+
+spec fn has_lost_nothing(now: Player, was: Player) -> Bool {
+  now.layer_limit >= was.layer_limit
+    and every pair in was.pairs { now.pairs.has(pair) or now.pairs.has((pair.1, pair.0)) }
+    and every id, had in was.inputs {
+      now.inputs.get(id) is some(has)
+        and (has.source == :joystick) == (had.source == :joystick)
+        and (has.can_hold or not had.can_hold)
+        and has.long_press_of == had.long_press_of
+    }
+}
+
 pub type Notice = unlocked(Text) | changed(Text)
 
 // Tells what became of each game that was locked `before`.
@@ -122,6 +272,11 @@ pub fn lock_notices(before: Workspace, after: Workspace) -> List<Notice> {
 }
 
 fn notice_for(game: Game, before: [Layout], after: [Layout]) -> Notice? {
+  // He's told nothing only if the game is still locked, and no mode has changed.
+  claim (result is none)
+    == (game.is_locked()
+      and every at, was in before { at >= after.size or plays_alike(was, after[at]) })
+
   var names = List<Text>(), details = List<Text>()
   for at, was in before {
     now = after.get(at) else break
@@ -142,6 +297,12 @@ fn notice_for(game: Game, before: [Layout], after: [Layout]) -> Notice? {
 
 // Whether the adapter would be set up in the same way for both.
 pub fn plays_alike(a: Layout, b: Layout) -> Bool {
+  claim if result {
+    a.layer_count == b.layer_count and every job: Job {
+      a.pairing_of(job) == b.pairing_of(job) and a.is_toggle(job) == b.is_toggle(job)
+    }
+  }
+
   a.layer_count == b.layer_count
     and a.pairings.all(it => b.pairings.has(it) and a.is_toggle(it.job) == b.is_toggle(it.job))
     and b.pairings.all(it => a.pairings.has(it))

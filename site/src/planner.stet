@@ -12,6 +12,7 @@ import ./search { Answer, search }
 
 part displaced
 part long_presses
+part proofs/displaced
 part proofs/long_presses
 part proofs/planner
 
@@ -91,7 +92,7 @@ pub fn propose(player: Player, mode: Mode, elsewhere: Elsewhere = Elsewhere {}) 
   layout
 }
 
-spec fn has_pause_if_he_has_a_switch(layout: Layout) -> Bool {
+pub spec fn has_pause_if_he_has_a_switch(layout: Layout) -> Bool {
   every _, input in layout.player.inputs {
     input.source == :joystick or (layout.layer_count > 0 and layout.pairing_of(:pause) is not none)
   }
@@ -120,12 +121,12 @@ pub proof fn adds_a_layer_only_for_more(
       or steering_left_out(higher) < steering_left_out(lower)
   }
 
-  ranks_as_its_plan(player, mode, elsewhere)
-  ranks_as_its_plan(Player { ..player, layer_limit }, mode, elsewhere)
+  is_arranged_from_its_own_mode(player, mode, elsewhere)
+  is_arranged_from_its_own_mode(Player { ..player, layer_limit }, mode, elsewhere)
   if propose(player, mode, elsewhere: elsewhere) returns higher
       and higher.mode.without_pins_in_place() returns told
       and not has_adopted_above(player, told, layer_limit) {
-    choice_beats_each_lower_limit(player, told, elsewhere, layer_limit)
+    arrangement_beats_each_lower_limit(player, told, elsewhere, layer_limit)
   }
 }
 
@@ -159,7 +160,7 @@ spec fn is_no_worse(a: Layout, b: Layout) -> Bool {
 
 // Layout's claims speak of its own copies of the player and the mode. This says that those are what
 // he entered, with every pin that isn't stale, whether or not the search was told of it.
-spec fn is_for(layout: Layout, player: Player, mode: Mode) -> Bool {
+pub spec fn is_for(layout: Layout, player: Player, mode: Mode) -> Bool {
   wanted = mode.without_stale_pins(player)
   identical(layout.player, player) and identical(layout.mode, Mode {
     ..wanted,
@@ -225,7 +226,11 @@ fn better_of(take lower: Layout, take higher: Layout) -> Layout {
 }
 
 // Whether `a` places less than `b`, or as much on more layers.
-pub fn is_worse(a: Layout, b: Layout) -> Bool { rank(a) > rank(b) }
+pub fn is_worse(a: Layout, b: Layout) -> Bool {
+  claim if result { is_no_worse(b, a) } else { is_no_worse(a, b) }
+
+  rank(a) > rank(b)
+}
 
 // Lower is better, so a layer has to find room for more pins, or else more steering or actions.
 fn rank(layout: Layout) -> (Int, Int, Int, Int, Int) {

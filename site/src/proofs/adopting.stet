@@ -33,17 +33,3 @@ proof fn holds_the_layout(
     }
   }
 }
-
-proof fn has_no_layer_without_a_switch(layout: Layout) {
-  require every _, input in layout.player.inputs { input.source == :joystick }
-  claim layout.layer_count == 0
-
-  if layout.layer_count > 0 {
-    prove any it in layout.pairings { it.job == :pause and it.layers.has(0) }
-  }
-}
-
-proof fn places_nothing(layout: Layout) {
-  require layout.layer_count == 0
-  claim layout.pairings.is_empty()
-}

@@ -57,3 +57,17 @@ pub proof fn restores_without_long_presses(layout: Layout, unticked: Player) {
     layout.player.inputs.get(id) is some(it) and identical(it, input) and not it.is_long_press()
   }
 }
+
+pub proof fn has_no_layer_without_a_switch(layout: Layout) {
+  require every _, input in layout.player.inputs { input.source == :joystick }
+  claim layout.layer_count == 0
+
+  if layout.layer_count > 0 {
+    prove any it in layout.pairings { it.job == :pause and it.layers.has(0) }
+  }
+}
+
+pub proof fn places_nothing(layout: Layout) {
+  require layout.layer_count == 0
+  claim layout.pairings.is_empty()
+}

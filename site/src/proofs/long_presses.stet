@@ -226,6 +226,7 @@ spec fn is_restored(layout: Layout, player: Player, mode: Mode) -> Bool {
     and identical(layout.player, player)
     and identical(layout.mode, mode)
     and layout.layer_count > 0
+    and layout.held_back.is_empty()
     and wastes_no_input(layout)
 }
 
@@ -253,64 +254,41 @@ proof fn has_the_same_stale_pins(player: Player, mode: Mode) {
   }
 }
 
-// The plan for a mode that's held by `with_ordinary_pins` is the one that was held.
-proof fn plans_what_was_held(kept: Layout, held: Mode, elsewhere: [Habit]) {
-  require wastes_no_input(kept)
-  require identical(held, Mode {
-    ..kept.mode,
-    pinned_in_place: [],
-    adoption: kept.adoption(kept.player, kept.mode.pins),
-  })
-
-  claim if plan(kept.player, held, elsewhere) returns planned {
-    planned.pairings == kept.pairings and planned.layer_count == kept.layer_count
-  }
-
-  if kept.layer_count == 0 {
-    if plan(kept.player, held, elsewhere) returns planned {
-      prove planned.pairing_of(:pause) is none
-      prove planned.layer_count == 0
-      prove planned.pairings.is_empty() and kept.pairings.is_empty()
-    }
-  } else if plan(kept.player, held, elsewhere) returns _ {
-    prove held.adoption?.is_for(kept.player, held) == true
-    restores_a_layout(kept, kept.player, held)
-    prove Layout.restored(kept.player, held, kept.layer_count, kept.pairings) returns _
-    if Layout.restored(kept.player, held, kept.layer_count, kept.pairings) returns some(restored) {
-      plans_what_was_restored(kept.player, held, elsewhere, restored)
-    }
-  }
-}
-
-// Long presses would have displaced a pin in place, so the search is told of them all.
+// Long presses would have displaced a pin in place, so their search is told of them all.
 proof fn builds_on_with_ordinary_pins(player: Player, wanted: Mode, elsewhere: Elsewhere) {
-  require is_compared(player, wanted)
+  require is_compared(player, wanted) and not wanted.pinned_in_place.is_empty()
   claim if with_ordinary_pins(player, wanted, elsewhere) returns ordinary
-      and choose(player, ordinary, elsewhere) returns ticked
+      and arrange(player, ordinary, elsewhere) returns ticked
       and not is_adopted_with_a_long_press(ticked, player, ordinary)
       and player.without_long_presses() returns plain
       and wanted.without_pins_in_place() returns told
-      and plan(plain, told, elsewhere.unticked) returns planned
+      and arrange(plain, told, elsewhere) returns planned
       and planned.under_pins_of(wanted) returns some(kept) {
     builds_on(ticked, kept)
   }
 
   if with_ordinary_pins(player, wanted, elsewhere) returns ordinary
-      and choose(player, ordinary, elsewhere) returns ticked
+      and arrange(player, ordinary, elsewhere) returns ticked
       and not is_adopted_with_a_long_press(ticked, player, ordinary)
       and player.without_long_presses() returns plain
       and wanted.without_pins_in_place() returns told
-      and plan(plain, told, elsewhere.unticked) returns planned
+      and arrange(plain, told, elsewhere) returns planned
       and planned.under_pins_of(wanted) returns some(kept) {
-    prove builds_on_the_plan(ticked, player, ordinary, elsewhere)
-    wastes_none_under_more_pins(planned, wanted)
-    plans_what_was_held(kept, ordinary, elsewhere.unticked)
-    more_placed_is_no_worse(plan(plain, ordinary, elsewhere.unticked), kept)
+    prove not plain.has_long_press()
+    prove not ordinary.in_place_unticked.is_empty() and not ordinary.pins_a_long_press(player)
+    prove around_pins(player, ordinary, elsewhere) returns _
+    prove plan_in_place(plain, ordinary, elsewhere) returns _
+    keeps_the_plan_in_place(plain, wanted, elsewhere, planned, ordinary)
+    is_the_better_of_two(player, ordinary, elsewhere)
+    if plan_in_place(plain, ordinary, elsewhere) is some(again) {
+      prove builds_on(ticked, again)
+      more_placed_is_no_worse(again, kept)
+    }
   }
 }
 
 proof fn wastes_none_under_more_pins(planned: Layout, mode: Mode) {
-  require identical(planned.mode, mode.without_pins_in_place()) and wastes_no_input(planned)
+  require is_told(planned.mode, mode) and wastes_no_input(planned)
   claim if planned.under_pins_of(mode) returns some(kept) { wastes_no_input(kept) }
 
   prove every job, pin in planned.mode.pins { mode.pins.get(job) == pin }
@@ -319,15 +297,15 @@ proof fn wastes_none_under_more_pins(planned: Layout, mode: Mode) {
 // Whether a layout is what `propose` gives for a mode that has no stale pins.
 spec fn is_chosen(layout: Layout, player: Player, wanted: Mode, elsewhere: Elsewhere) -> Bool {
   wanted.without_pins_in_place() returns _
-    and choose(player, wanted.without_pins_in_place(), elsewhere) returns _
-    and choose(player, wanted.without_pins_in_place(), elsewhere).under_pins_of(wanted) returns _
-    and match choose(player, wanted.without_pins_in_place(), elsewhere).under_pins_of(wanted) {
+    and arrange(player, wanted.without_pins_in_place(), elsewhere) returns _
+    and arrange(player, wanted.without_pins_in_place(), elsewhere).under_pins_of(wanted) returns _
+    and match arrange(player, wanted.without_pins_in_place(), elsewhere).under_pins_of(wanted) {
       some(kept) => identical(layout, kept)
       none => with_ordinary_pins(player, wanted, elsewhere) returns _
-        and choose(player, with_ordinary_pins(player, wanted, elsewhere), elsewhere) returns _
+        and arrange(player, with_ordinary_pins(player, wanted, elsewhere), elsewhere) returns _
         and identical(
           layout,
-          choose(player, with_ordinary_pins(player, wanted, elsewhere), elsewhere),
+          arrange(player, with_ordinary_pins(player, wanted, elsewhere), elsewhere),
         )
     }
 }
@@ -355,33 +333,28 @@ proof fn builds_on_either_way(
 
   spec plain = player.without_long_presses()
   spec told = wanted.without_pins_in_place()
-  spec ordinary = Mode { ..wanted, pinned_in_place: [] }
-  spec chosen = choose(player, told, elsewhere)
-  spec planned = choose(plain, told, elsewhere)
+  spec ordinary = wanted.noting([], [])
+  spec chosen = arrange(player, told, elsewhere)
+  spec planned = arrange(plain, told, elsewhere)
   prove not plain.has_long_press() and is_compared(player, told)
-  prove plan(plain, told, elsewhere.unticked) returns _
-  prove identical(planned, plan(plain, told, elsewhere.unticked))
-  hides_no_ordinary_pin(ordinary)
+  arrangement_builds_on_the_plan(player, told, elsewhere)
   pins_in_place_keep_the_rank(chosen, wanted)
   pins_in_place_keep_the_rank(planned, wanted)
+  displaces_only_a_pin_in_place(chosen, wanted)
+  displaces_only_a_pin_in_place(planned, wanted)
   if planned.under_pins_of(wanted) is none {
     prove identical(with_ordinary_pins(plain, wanted, elsewhere), ordinary)
-    prove plan(plain, ordinary, elsewhere.unticked) returns _
-    prove identical(unticked, plan(plain, ordinary, elsewhere.unticked))
-    if chosen.under_pins_of(wanted) is none {
-      prove identical(with_ordinary_pins(player, wanted, elsewhere), ordinary)
-      prove builds_on(ticked, unticked)
-    } else {
-      prove identical(wanted, ordinary)
-      prove builds_on(chosen, planned)
-      prove builds_on(ticked, unticked)
-    }
+    prove chosen.under_pins_of(wanted) is none
+    prove identical(with_ordinary_pins(player, wanted, elsewhere), ordinary)
+    hides_no_ordinary_pin(ticked.mode)
+    arrangement_builds_on_the_plan(player, ordinary, elsewhere)
+    prove builds_on(ticked, unticked)
   } else if chosen.under_pins_of(wanted) is none {
     hides_no_ordinary_pin(ticked.mode)
     builds_on_with_ordinary_pins(player, wanted, elsewhere)
     prove builds_on(ticked, unticked)
   } else {
-    prove identical(ticked.mode, wanted)
+    prove identical(ticked.mode.without_pins_in_place().pins, told.pins)
     prove builds_on(chosen, planned)
     prove builds_on(ticked, unticked)
   }

@@ -53,6 +53,8 @@ proof fn modes_stay(
     if last == at {
       pin_in_place_moves_nothing(player, modes[at], elsewhere_from(before[..at]), job, input)
       tells_later_modes_the_same(player, modes[at], pinned[at], elsewhere_from(before[..at]))
+      prove is_proposed(after, at, player, pinned[at])
+      prove after[at].layout.mode.pins.get(job) == input
     }
   }
 }

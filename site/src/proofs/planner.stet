@@ -1,10 +1,52 @@
 part of planner
 
-proof fn only_a_stale_pin_costs_pause(layout: Layout) {
+pub proof fn only_a_stale_pin_costs_pause(layout: Layout) {
   require layout.mode.stale_pins(layout.player).is_empty()
   claim has_pause_if_he_has_a_switch(layout)
 
   if layout.mode.pins.get(:pause) is some(pin) { has_pause_if_he_can(layout, pin) }
+}
+
+// A proposal's own copy of the mode says what the search was told of, so it leads to the same
+// layout.
+proof fn is_arranged_from_its_own_mode(player: Player, mode: Mode, elsewhere: Elsewhere) {
+  claim if propose(player, mode, elsewhere: elsewhere) returns proposed {
+    proposed.mode.without_pins_in_place() returns _
+      and arrange(player, proposed.mode.without_pins_in_place(), elsewhere) returns _
+      and is_under_more_pins(
+        proposed,
+        arrange(player, proposed.mode.without_pins_in_place(), elsewhere),
+      )
+  }
+
+  if propose(player, mode, elsewhere: elsewhere) returns proposed
+      and mode.without_stale_pins(player) returns wanted
+      and wanted.without_pins_in_place() returns told
+      and arrange(player, told, elsewhere) returns planned
+      and planned.under_pins_of(wanted) returns kept {
+    if kept is not none {
+      prove identical(proposed.mode.without_pins_in_place(), planned.mode)
+      arranges_the_same_again(player, told, elsewhere)
+      pins_in_place_keep_the_rank(planned, wanted)
+    } else {
+      arranges_the_same_again(player, with_ordinary_pins(player, wanted, elsewhere), elsewhere)
+      hides_no_ordinary_pin(proposed.mode)
+    }
+  }
+}
+
+spec fn is_under_more_pins(layout: Layout, planned: Layout) -> Bool {
+  identical(layout.pairings, planned.pairings)
+    and identical(layout.mode.without_pins_in_place(), planned.mode)
+    and ranks_the_same(layout, planned)
+}
+
+proof fn arranges_the_same_again(player: Player, mode: Mode, elsewhere: Elsewhere) {
+  require mode.pinned_in_place.is_empty()
+  claim if arrange(player, mode, elsewhere) returns layout {
+    arrange(player, layout.mode, elsewhere) returns _
+      and identical(arrange(player, layout.mode, elsewhere), layout)
+  }
 }
 
 // A layout stays as it is under other pins, if it keeps them and the search isn't told of them.
@@ -25,15 +67,12 @@ pub proof fn same_search_same_layout(
   if propose(player, mode, elsewhere: elsewhere) returns before
       and propose(player, pinned, elsewhere: elsewhere) returns _
       and is_hidden_and_kept(pinned, before) {
-    if with_ordinary_pins(player, mode.without_stale_pins(player), elsewhere) returns ordinary {
-      hides_no_ordinary_pin(ordinary)
-    }
-
+    is_arranged_from_its_own_mode(player, mode, elsewhere)
     prove identical(pinned.without_stale_pins(player), pinned)
     prove before.mode.without_pins_in_place() returns _
     prove pinned.without_pins_in_place() returns _
-    prove choose(player, pinned.without_pins_in_place(), elsewhere) returns _
-    spec planned = choose(player, pinned.without_pins_in_place(), elsewhere)
+    prove arrange(player, pinned.without_pins_in_place(), elsewhere) returns _
+    spec planned = arrange(player, pinned.without_pins_in_place(), elsewhere)
     prove identical(planned.pairings, before.pairings) and identical(planned.player, before.player)
     prove planned.layer_count == before.layer_count
 
@@ -56,31 +95,16 @@ proof fn hides_no_ordinary_pin(mode: Mode) {
   maps_go_by_entries()
 }
 
-// A proposal leaves out just what the plan does for the pins that the search was told of.
-proof fn ranks_as_its_plan(player: Player, mode: Mode, elsewhere: Elsewhere) {
-  claim if propose(player, mode, elsewhere: elsewhere) returns proposed {
-    proposed.mode.without_pins_in_place() returns _
-      and choose(player, proposed.mode.without_pins_in_place(), elsewhere) returns _
-      and ranks_the_same(proposed, choose(player, proposed.mode.without_pins_in_place(), elsewhere))
-  }
-
-  if propose(player, mode, elsewhere: elsewhere) returns proposed
-      and mode.without_stale_pins(player) returns wanted
-      and wanted.without_pins_in_place() returns told
-      and choose(player, told, elsewhere) returns planned
-      and planned.under_pins_of(wanted) returns kept {
-    if kept is some(pinned) {
-      pins_in_place_keep_the_rank(planned, wanted)
-    } else {
-      prove identical(proposed.mode, with_ordinary_pins(player, wanted, elsewhere))
-      hides_no_ordinary_pin(proposed.mode)
-      prove choose(player, proposed.mode.without_pins_in_place(), elsewhere) returns _
-    }
-  }
+// Whether this is what the search is told of a mode.
+spec fn is_told(told: Mode, mode: Mode) -> Bool {
+  identical(told, Mode {
+    ..mode.without_pins_in_place(),
+    in_place_unticked: told.in_place_unticked,
+  })
 }
 
 proof fn pins_in_place_keep_the_rank(planned: Layout, mode: Mode) {
-  require identical(planned.mode, mode.without_pins_in_place())
+  require is_told(planned.mode, mode)
   claim if planned.under_pins_of(mode) returns some(pinned) { ranks_the_same(pinned, planned) }
 
   if planned.under_pins_of(mode) returns some(pinned) {
@@ -145,18 +169,37 @@ proof fn beats_the_next_limit(player: Player, mode: Mode, elsewhere: [Habit], st
         and leaves_out_less(higher, crowded_out(stricter, mode)))
   }
 
-  if plan(player, mode, elsewhere) returns higher and crowded_out(stricter, mode) returns surplus {
-    // The lower limit was skipped.
-    if not surplus.is_empty()
-        and searched(player, mode, elsewhere) returns found
-        and is_sure_to_win(found, surplus) returns true {
-      prove identical(higher, found)
-      prove leaves_out_less(higher, surplus)
-    }
+  if plan(player, mode, elsewhere) returns higher {
+    prove adopted_layout(player, mode) returns _ and adopted_layout(player, mode) is none
+    prove crowded_out(stricter, mode) returns _
+    spec surplus = crowded_out(stricter, mode)
+    if surplus.is_empty() {
+      prove plan(stricter, mode, elsewhere) returns _
+      spec lower = plan(stricter, mode, elsewhere).under_limit(player.layer_limit)
+      prove lower.unplaced() returns _
+      if lower.unplaced().is_empty() {
+        prove identical(higher, lower)
+      } else {
+        prove searched(player, mode, elsewhere) returns _
+        prove better_of(lower, searched(player, mode, elsewhere)) returns _
+        prove identical(higher, better_of(lower, searched(player, mode, elsewhere)))
+      }
 
-    if plan(stricter, mode, elsewhere) returns next
-        and next.under_limit(player.layer_limit) returns lower {
-      prove is_no_worse(higher, lower) or leaves_out_less(higher, surplus)
+      prove is_no_worse(higher, lower)
+      prove is_no_worse(higher, plan(stricter, mode, elsewhere))
+    } else {
+      prove searched(player, mode, elsewhere) returns _
+      spec found = searched(player, mode, elsewhere)
+      if is_sure_to_win(found, surplus) {
+        prove identical(higher, found)
+        prove leaves_out_less(higher, surplus)
+      } else {
+        prove plan(stricter, mode, elsewhere) returns _
+        spec lower = plan(stricter, mode, elsewhere).under_limit(player.layer_limit)
+        prove better_of(lower, found) returns _
+        prove identical(higher, better_of(lower, found))
+        prove is_no_worse(higher, plan(stricter, mode, elsewhere))
+      }
     }
   }
 }
@@ -184,9 +227,12 @@ pub proof fn proposes_what_was_adopted(
     if Layout.restored(player, told, shown.layer_count, shown.pairings) returns some(restored) {
       prove wastes_no_input(restored)
       chooses_what_was_restored(player, told, elsewhere, restored)
+      prove identical(told.noting([], []), told)
     }
 
-    if choose(player, told, elsewhere) returns planned {
+    if arrange(player, told, elsewhere) returns planned {
+      prove choose(player, told, elsewhere) returns _
+      prove identical(planned, choose(player, told, elsewhere))
       prove planned.pairings == shown.pairings and planned.layer_count == shown.layer_count
       prove planned.under_pins_of(mode) is not none
     }
@@ -196,7 +242,7 @@ pub proof fn proposes_what_was_adopted(
 // Only his habits and the mode's adoption differ from the layout's own.
 spec fn is_adoption_of(shown: Layout, player: Player, mode: Mode) -> Bool {
   identical(player, Player { ..shown.player, habits: player.habits })
-    and identical(mode, Mode { ..shown.mode, adoption: mode.adoption })
+    and identical(mode, Mode { ..shown.mode, in_place_unticked: [], adoption: mode.adoption })
     and mode.adoption is some(adoption)
     and identical(adoption.player, player)
     and adoption.is_for(player, mode.without_pins_in_place())
