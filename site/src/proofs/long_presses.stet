@@ -159,10 +159,47 @@ proof fn plain_choice_is_beaten(
     prove builds_on_the_plan(next, stricter, mode, elsewhere)
     unticks_at_any_limit(player, stricter)
     spec unticked = player.without_long_presses()
-    beats_each_lower_limit(unticked, mode, elsewhere.unticked, stricter.layer_limit)
-    spec planned = plan(stricter.without_long_presses(), mode, elsewhere.unticked)
-    prove is_no_worse(plan(unticked, mode, elsewhere.unticked), planned)
+    builds_on_a_better_plan(
+      unticked,
+      stricter.without_long_presses(),
+      mode,
+      elsewhere.unticked,
+      higher,
+      next,
+    )
   }
+}
+
+proof fn builds_on_a_better_plan(
+  player: Player,
+  stricter: Player,
+  mode: Mode,
+  elsewhere: [Habit],
+  higher: Layout,
+  next: Layout,
+) {
+  require identical(stricter, Player { ..player, layer_limit: stricter.layer_limit })
+  require stricter.layer_limit < player.layer_limit
+  require not is_adopted_above(player, mode, stricter.layer_limit)
+  require plan(player, mode, elsewhere) returns _ and plan(stricter, mode, elsewhere) returns _
+  require builds_on(higher, plan(player, mode, elsewhere))
+  require builds_on(next, plan(stricter, mode, elsewhere))
+  require identical(next.mode, mode) and not next.uses_long_press()
+  claim is_no_worse(higher, next)
+
+  beats_each_lower_limit(player, mode, elsewhere, stricter.layer_limit)
+  prove plan(Player { ..player, layer_limit: stricter.layer_limit }, mode, elsewhere) returns _
+  if plan(player, mode, elsewhere) returns planned
+      and plan(
+        Player { ..player, layer_limit: stricter.layer_limit },
+        mode,
+        elsewhere,
+      ) returns lower {
+    prove is_no_worse(planned, lower)
+    prove identical(lower, plan(stricter, mode, elsewhere))
+  }
+
+  prove ranks_the_same(next, plan(stricter, mode, elsewhere))
 }
 
 spec fn builds_on_the_plan(
