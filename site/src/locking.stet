@@ -199,7 +199,6 @@ pub proof fn locking_moves_nothing(player: Player, game: Game, at: Int) {
     prove set_up(player, game) returns _
     spec shown = set_up(player, game)[at]
     prove stays_put(before[at], shown)
-    prove kept.is_locked()
     if shown.layer_count > 0 {
       locks_as_shown(player, game.modes[at], shown, kept.modes[at])
       a_locked_mode_stays_put(shown, player, kept, at)
@@ -222,7 +221,6 @@ pub proof fn a_locked_mode_stays_put(shown: Layout, player: Player, game: Game, 
 
   if layouts_of(player, game) returns after {
     prove is_set_up(after[at], player, game, at)
-    prove is_kept(set_up(player, game)[at], player, game.modes[at])
     keeps_what_was_locked(shown, player, game.modes[at])
   }
 }

@@ -141,20 +141,12 @@ proof fn long_presses_beat_the_next_limit(
   }
 
   if best_with_long_presses(player, mode, elsewhere) returns found {
-    prove unticked_to_beat(player, mode, elsewhere) returns _
     spec plain = unticked_to_beat(player, mode, elsewhere)
-    prove or_searched(plain, elsewhere) returns _
     spec best = or_searched(plain, elsewhere)
-    if best.uses_long_press() { prove crowded_out(stricter, mode) returns _ }
     if best.uses_long_press() and is_sure_to_win(best, crowded_out(stricter, mode)) {
       prove identical(found, some(best))
     } else {
       prove best_with_long_presses(stricter, mode, elsewhere) returns _
-      if best_with_long_presses(stricter, mode, elsewhere) is some(next) {
-        prove next.under_limit(player.layer_limit) returns _
-        prove ranks_the_same(next.under_limit(player.layer_limit), next)
-        prove found is some(higher) and is_no_worse(higher, next)
-      }
     }
   }
 }
@@ -282,14 +274,10 @@ proof fn is_planned_without_them(plain: Player, mode: Mode, elsewhere: Elsewhere
       hides_no_ordinary_pin(ordinary)
       prove choose(plain, ordinary, elsewhere) returns _
       prove identical(layout, choose(plain, ordinary, elsewhere))
-      prove plan(plain, ordinary, elsewhere.unticked) returns _
       prove identical(layout, plan(plain, ordinary, elsewhere.unticked))
-      prove identical(layout.mode.noting(layout.mode.in_place_unticked, []), ordinary)
       prove is_plan_of(layout, ordinary, elsewhere)
     } else {
-      prove plan_in_place(plain, mode, elsewhere) returns _
       prove identical(some(layout), plan_in_place(plain, mode, elsewhere))
-      prove identical(layout.mode, mode)
       prove is_plan_of(layout, mode.noting(mode.in_place_unticked, []), elsewhere)
     }
   }

@@ -155,7 +155,6 @@ proof fn plain_choice_is_beaten(
   if choose(player, mode, elsewhere) returns higher
       and choose(stricter, mode, elsewhere) returns next
       and not next.uses_long_press() {
-    prove builds_on_the_plan(higher, player, mode, elsewhere)
     prove builds_on_the_plan(next, stricter, mode, elsewhere)
     unticks_at_any_limit(player, stricter)
     spec unticked = player.without_long_presses()
@@ -189,17 +188,6 @@ proof fn builds_on_a_better_plan(
 
   beats_each_lower_limit(player, mode, elsewhere, stricter.layer_limit)
   prove plan(Player { ..player, layer_limit: stricter.layer_limit }, mode, elsewhere) returns _
-  if plan(player, mode, elsewhere) returns planned
-      and plan(
-        Player { ..player, layer_limit: stricter.layer_limit },
-        mode,
-        elsewhere,
-      ) returns lower {
-    prove is_no_worse(planned, lower)
-    prove identical(lower, plan(stricter, mode, elsewhere))
-  }
-
-  prove ranks_the_same(next, plan(stricter, mode, elsewhere))
 }
 
 spec fn builds_on_the_plan(
@@ -379,20 +367,15 @@ proof fn builds_on_either_way(
   pins_in_place_keep_the_rank(planned, wanted)
   displaces_only_a_pin_in_place(chosen, wanted)
   displaces_only_a_pin_in_place(planned, wanted)
+
+  // If both keep the pins in place, that's all. Otherwise both displace one, or only long presses
+  // do.
   if planned.under_pins_of(wanted) is none {
-    prove identical(with_ordinary_pins(plain, wanted, elsewhere), ordinary)
-    prove chosen.under_pins_of(wanted) is none
     prove identical(with_ordinary_pins(player, wanted, elsewhere), ordinary)
     hides_no_ordinary_pin(ticked.mode)
     arrangement_builds_on_the_plan(player, ordinary, elsewhere)
-    prove builds_on(ticked, unticked)
   } else if chosen.under_pins_of(wanted) is none {
     hides_no_ordinary_pin(ticked.mode)
     builds_on_with_ordinary_pins(player, wanted, elsewhere)
-    prove builds_on(ticked, unticked)
-  } else {
-    prove identical(ticked.mode.without_pins_in_place().pins, told.pins)
-    prove builds_on(chosen, planned)
-    prove builds_on(ticked, unticked)
   }
 }

@@ -4,6 +4,7 @@ pub proof fn only_a_stale_pin_costs_pause(layout: Layout) {
   require layout.mode.stale_pins(layout.player).is_empty()
   claim has_pause_if_he_has_a_switch(layout)
 
+  // A pin that isn't stale is on a switch, which Pause can use.
   if layout.mode.pins.get(:pause) is some(pin) { has_pause_if_he_can(layout, pin) }
 }
 
@@ -25,7 +26,6 @@ proof fn is_arranged_from_its_own_mode(player: Player, mode: Mode, elsewhere: El
       and arrange(player, told, elsewhere) returns planned
       and planned.under_pins_of(wanted) returns kept {
     if kept is not none {
-      prove identical(proposed.mode.without_pins_in_place(), planned.mode)
       arranges_the_same_again(player, told, elsewhere)
       pins_in_place_keep_the_rank(planned, wanted)
     } else {
@@ -69,12 +69,10 @@ pub proof fn same_search_same_layout(
       and is_hidden_and_kept(pinned, before) {
     is_arranged_from_its_own_mode(player, mode, elsewhere)
     prove identical(pinned.without_stale_pins(player), pinned)
-    prove before.mode.without_pins_in_place() returns _
     prove pinned.without_pins_in_place() returns _
     prove arrange(player, pinned.without_pins_in_place(), elsewhere) returns _
     spec planned = arrange(player, pinned.without_pins_in_place(), elsewhere)
     prove identical(planned.pairings, before.pairings) and identical(planned.player, before.player)
-    prove planned.layer_count == before.layer_count
 
     prove planned.under_pins_of(pinned) is not none
   }
