@@ -127,6 +127,25 @@ test "he's told what a locked game lost, even if another game is open" {
   expect workspace.games[0].modes.map(it => it.lock?.has_changed == true) == [true, false, false]
 }
 
+test "one short notice tells of a change to many actions, or to several locked games" {
+  var workspace = locked_example()
+  has_two = each(true, false)
+  if has_two {
+    workspace.open_game(1)
+    lock_game(edit workspace)
+  }
+
+  before = copy workspace
+  for id in [InputId(1), soft_puff] { workspace.remove_input(id) }
+  text = if has_two {
+    "Emberfall and Switchback Rally are still locked, but have changed. Their sheets say where."
+  } else {
+    "Emberfall is still locked, but On foot, On horseback and Menus changed."
+  }
+
+  expect lock_notices(before, workspace) == [Notice.changed(text)]
+}
+
 // Two drawn games, in which he has pinned and moved some actions. The first is open.
 fn drawn_games(edit rng: random.Rng) -> Workspace {
   var workspace = random_workspace(edit rng)
