@@ -34,3 +34,39 @@ Each starts from the example.
 - **Should a new notice replace the last one?** Each change to a locked game, and each Undo of one, adds a notice that takes its own click to dismiss. At 1366 by 768, six changes and five Undos left a pile that ran off the screen and covered "Save as text" and "Print". Old ones go on saying that an action is unplaced after Undo has placed it.
 - **Should an adopted toggle outlast unlocking?** Lock Emberfall, tick "I can hold it" on Hard puff, choose "Make this my usual", and unlock. Sprint goes from a toggle to a hold, though README.md says that the layout stands. He's told that On foot changed.
 - **Are big games quick enough?** With nine inputs, four long presses and a limit of 4, each pin froze the page for about 2.4 s in a game of four modes of 30 actions. With ten inputs and six modes of 60, a pin took 5 to 8 s, and locking or unlocking 14 s.
+
+## 2027-01-08, a second look, away from locks
+
+Tried in Chromium, on the built page: number keys wherever the focus is, double clicks on Save and Remove, Enter and Escape in forms, a tab that was frozen or reached by Back while another changed, full storage, a four-layer PDF from dark mode, windows of 320 by 568 and 683 by 384, and a mode with 27 pins. About 17,000 random clicks and entries, with Undo and Redo checked along the way, gave no panic and lost nothing. On 250 drawn games of up to 12 joysticks and switches, the sheet on the screen kept the rules for every layout, and the hints finished all 1,858 drills.
+
+Tried in tests, on 500 to 1,900 drawn games each: that an offered pin is kept, habits broken for nothing, constant actions off the main layer, room on one layer for an unplaced action, and adopting and then ticking a pair again. Only the last found anything. The first review's bugs weren't tried again, and the code hasn't changed since.
+
+### Bugs
+
+Each starts from the example.
+
+**1. Unticking a pair and ticking it again can undo "Make this my usual".** Add a game with these actions, in this order: Move (steer, constantly), Melee, Aim (hold), Grenade (rarely), Torch (rarely), Attack (constantly), Reload, Dodge, Swap weapon, Map (rarely) and Inventory (rarely). Add Move + Attack + Map, and Move + Map + Torch. Choose "Make this my usual". In My inputs, click "Mouth joystick with Soft puff" twice, as he would to mend a stray click.
+
+- Right: the layout is the one that he adopted. README.md says that it stands while his inputs, pairs, habits and limit "are as they were then". It does come back after Undo, or after a limit of 1 and then 3.
+- Seen: Aim, Grenade, Swap weapon and Inventory are on other inputs, against the habits that he has just saved, and he isn't told. "Habits kept" is 9 of 13. The same two clicks moved an adopted layout in 5 of 600 drawn games of 8 to 15 actions.
+
+**2. After he chooses a game on Rehearse, the number keys do nothing.** Open Rehearse, choose Switchback Rally from the list of games, and hold 1.
+
+- Right: Steer lights up. The screen says "hold its number key, from a keyboard or your own adapter".
+- Seen: nothing lights up for 1, 2 or 3, and the hint goes on saying "Use Mouth joystick for Steer." Nothing says why, so it looks as if the adapter has failed. The keys work again once he clicks something else, such as Driving.
+
+**3. A locked game's sheet can say that every input is taken, beside one that's free.** Choose a limit of 2, and add Dodge, Reload and Block to On foot, as the form offers them. Map is then unplaced. Lock Emberfall, and untick "Head switch with Soft puff".
+
+- Right: Map's reason says that the game is locked. Head switch now does nothing on the main layer, and Map is a tap that's in no combination. README.md says that the reason names the lock if the action "could have an input that's free".
+- Seen: the sheet has "–" for Head switch on the main layer, and under it "Map: Every input that could do it is taken. Another input, or a higher limit on layers, may make room."
+
+**4. Renaming a mode, or a higher limit that moves nothing, clears his finished drills.** On Rehearse, finish the first drill by holding 1, 4 and 2. Then rename On foot to Walking, or choose a limit of 4.
+
+- Right: "1 of 8 done". README.md says that finished drills are kept until he reloads, for the same inputs, habits, actions and pairings, and none of those has changed.
+- Seen: "0 of 8 done".
+
+### For the owner to decide
+
+- **Should a move tell him what it did to the other modes?** Move Jump to Head switch in On foot. The notice names Sneak, Heal and Map. In On horseback, Jump also leaves its usual Soft sip for Head switch, and Gallop goes from a hold on Head switch to a toggle on Hard puff, with no word of either. README.md says that he's "told which actions a move took to another input or layer", and doesn't say in which modes.
+- **Is the search good enough for an ordinary game?** The game in bug 1 gets three layers, one of them just for Inventory. With a limit of 2, Inventory is unplaced, and he's told that another input or a higher limit may make room. Yet everything fits on two layers, as the page itself shows at the end of bug 1. README.md allows such a miss.
+- **Should the number pad work in a rehearsal?** Only the top row of digits does. The screen says just "number key", and an adapter may send either.
