@@ -227,3 +227,102 @@ test "clicking and typing at random never breaks a locked game" {
   tab.click(each("My inputs", "The game"))
   tab.run_random_steps(40)
 }
+
+fn save_backup(tab: BrowserTab) {
+  tab.click("Save a backup")
+  tab.add_file("mine.json", "application/json", tab.downloads().last()?.body else [])
+}
+
+fn open_backup(tab: BrowserTab) {
+  tab.type(css("input[type=file]"), "mine.json")
+  tab.click("Replace")
+}
+
+// He locked Emberfall, saved a backup, and unlocked it again.
+fn with_backup() -> BrowserTab {
+  tab = with_locked("Emberfall")
+  save_backup(tab)
+  tab.click("Unlock")
+  tab
+}
+
+fn rename_game(tab: BrowserTab, name: Str) {
+  click_all(tab, ["The game", "Edit game"])
+  tab.type("Name", name)
+  tab.click("Save")
+}
+
+// The notices that outlast a long wait, which he then dismisses.
+fn take_notices(tab: BrowserTab) -> List<Text> {
+  wait(10m)
+  notices = tab.texts(css("[data-kind]")).map(it => it.replace(" ×", ""))
+  for notice in notices { tab.click(css("[data-kind]:last-child button")) }
+
+  notices
+}
+
+test "a backup that replaces a renamed locked game says so in every tab, and so do Undo and Redo" {
+  set_time_limit(120s)
+  tab = with_backup()
+  rename_game(tab, "Emberfall PS5")
+  click_all(tab, ["Pairings", "Choose an input for Jump", "Pin to Head switch"])
+  click_all(tab, ["Setup sheet", "Lock this game"])
+  other = open_tab("/")
+  open_backup(tab)
+  for (name, next) in [
+    ("Emberfall PS5", "Undo"), ("Emberfall", "Redo"), ("Emberfall PS5", "Undo"),
+  ] {
+    for each_tab in [tab, other] {
+      expect take_notices(each_tab) == ["{name} was locked, and has been replaced or removed."]
+    }
+
+    tab.click(next)
+  }
+}
+
+test "a new name for a locked game gives no notice, and nor does a backup that changes nothing" {
+  tab = with_locked("Emberfall")
+  save_backup(tab)
+  open_backup(tab)
+  rename_game(tab, "Emberfall PS5")
+  open_backup(tab)
+  expect take_notices(tab).is_empty() and banner(tab) == [stays]
+}
+
+test "a backup doesn't take one action for another that has replaced it" {
+  set_time_limit(120s)
+  tab = with_backup()
+  click_all(tab, ["The game", "Edit Heal", "Remove", "Add an action"])
+  tab.type("Name", "Whistle")
+  click_all(tab, ["Rarely", "Save", "Setup sheet", "Lock this game"])
+  open_backup(tab)
+  expect take_notices(tab) == [
+    "Emberfall is still locked, but On foot changed. On foot: Map moved to Head switch. Whistle is gone. Heal is on Soft sip.",
+  ]
+}
+
+test "a backup names a mode that it takes from a locked game, and Undo names it again" {
+  set_time_limit(120s)
+  tab = with_backup()
+  click_all(tab, ["The game", "New mode"])
+  tab.type("Name", "Swimming")
+  click_all(tab, ["Save", "Add an action"])
+  tab.type("Name", "Dive")
+  click_all(tab, ["Save", "Setup sheet", "Lock this game"])
+  open_backup(tab)
+  expect take_notices(tab) == ["Emberfall is still locked, but Swimming changed. Swimming is gone."]
+  tab.click("Undo")
+  expect take_notices(tab) == ["Emberfall is still locked, but Swimming changed. Swimming is new."]
+}
+
+test "a backup that unlocks a game and changes it gives a lasting notice, unlike Unlock" {
+  set_time_limit(120s)
+  tab = open_tab("/")
+  save_backup(tab)
+  click_all(tab, ["Choose an input for Map", "Pin to Hard sip", "Setup sheet", "Lock this game"])
+  click_all(tab, ["My inputs", "Edit Hard puff", "I can hold it", "Save", "Setup sheet", "Unlock"])
+  expect tab.screen().contains("Emberfall is unlocked. On foot") and take_notices(tab).is_empty()
+  tab.click("Undo")
+  open_backup(tab)
+  expect take_notices(tab) == ["Emberfall is unlocked. On foot changed."]
+}
