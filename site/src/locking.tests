@@ -1,6 +1,7 @@
 import random
 import ./adopting { with_usual }
 import ./fixtures { with_long_presses }
+import ./notices { Notice, lock_notices }
 import ./player { Effort, Habit, Input }
 import ./reasons { why_unplaced }
 import ./sheet { setting, sheet_text }

@@ -1,7 +1,8 @@
 // Locking the open game, and what the screens say of a lock.
 import icons { Icon }
 import widgets/toasts
-import ../locking { lock_game, lock_notices, unlock_game }
+import ../locking { lock_game, unlock_game }
+import ../notices { lock_notices }
 import ../sheet { lock_note }
 import ../state
 import ../steps
