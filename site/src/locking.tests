@@ -138,6 +138,8 @@ test "one short notice tells of a change to many actions, or to several locked g
 
   before = copy workspace
   for id in [InputId(1), soft_puff] { workspace.remove_input(id) }
+
+  settle_locks(edit workspace)
   text = if has_two {
     "Emberfall and Switchback Rally are still locked, but have changed. Their sheets say where."
   } else {

@@ -1,7 +1,9 @@
-// Tells him what a change did to his locked games.
-import ./game { Game }
+// Tells him what a change did to his locked games. The change may be a whole backup, in which an id
+// or a position can stand for something else. So this goes by names, as his sheets do.
+import ./game { Game, Gesture }
 import ./layout { Layout }
-import ./locking { plays_alike, set_up }
+import ./locking { set_up, unlocked }
+import ./names { has_same_items }
 import ./reasons { side_effects }
 import ./wording { listed }
 import ./workspace { Workspace }
@@ -9,49 +11,182 @@ import ./workspace { Workspace }
 // Any more could push a notice off the screen, along with its button.
 const most_details = 5
 
+// The second kind stays until he dismisses it.
 pub type Notice = unlocked(Text) | changed(Text)
+
+// What a game's modes were and are, with each input under the name that it has now.
+data Change { game: Text, before: List<Layout>, after: List<Layout> }
 
 // Tells what became of each game that was locked `before`.
 pub fn lock_notices(before: Workspace, after: Workspace) -> List<Notice> {
-  var notices = List<Notice>(), changed = List<Text>()
-  for was in before.games.filter(game => game.is_locked()) {
-    now = after.games.first_where(game => game.name == was.name) else continue
-    notice = notice_for(now, set_up(before.player, was), set_up(after.player, now)) else continue
-    if notice is :changed(_) { changed.push(now.name) }
-    notices.push(notice)
+  // He's told nothing only if each is still there and locked, and all its modes read as they did.
+  claim if result.is_empty() {
+    every was in before.games {
+      if was.is_locked() { lives_on(was, before, after) }
+    }
+  }
+
+  player = before.player.with_new_names_from(after.player)
+  var notices = List<Notice>(), changes = List<Change>(), gone = List<Text>()
+  for at, was in before.games {
+    invariant if notices.is_empty() and changes.is_empty() and gone.is_empty() {
+      every done in before.games[..at] {
+        if done.is_locked() { lives_on(done, before, after) }
+      }
+    }
+
+    if not was.is_locked() { continue }
+    now = heir_of(at, before.games, after.games) else {
+      gone.push(was.name)
+      continue
+    }
+
+    change = Change {
+      game: now.name,
+      before: set_up(player, was),
+      after: set_up(after.player, now),
+    }
+
+    has_changed = not change.modes().is_empty()
+    if not now.is_locked() {
+      is_just_unlocked = before.player == after.player and unlocked(was) == now
+      text = "{now.name} is unlocked. {change.summary()}"
+      notices.push(
+        if has_changed and not is_just_unlocked { :changed(text) } else { :unlocked(text) }
+      )
+    } else if has_changed {
+      if now.name == was.name { changes.push(change) } else { gone.push(was.name) }
+    }
   }
 
   // Each would take a click to dismiss, so several games share one.
-  if changed.size < 2 { return notices }
-  notices.retain(it => it is :unlocked(_))
-  notices.push(
-    :changed("{listed(changed)} are still locked, but have changed. Their sheets say where.")
-  )
+  if not changes.is_empty() { notices.push(:changed(changed_text(changes))) }
+  if not gone.is_empty() { notices.push(:changed(gone_text(gone))) }
   notices
 }
 
-fn notice_for(game: Game, before: [Layout], after: [Layout]) -> Notice? {
-  // He's told nothing only if the game is still locked, and no mode has changed.
-  claim (result is none)
-    == (game.is_locked()
-      and every at, was in before { at >= after.size or plays_alike(was, after[at]) })
+spec fn lives_on(was: Game, before: Workspace, after: Workspace) -> Bool {
+  player = before.player.with_new_names_from(after.player)
+  any now in after.games {
+    now.is_locked() and all_read_alike(set_up(player, was), set_up(after.player, now))
+  }
+}
 
-  var names = List<Text>(), details = List<Text>(), count = 0
-  for at, was in before {
-    now = after.get(at) else break
-    if plays_alike(was, now) { continue }
-    names.push(now.mode.name)
-    effects = side_effects(was, now)
-    count += effects.size
-    if not effects.is_empty() { details.push(" {now.mode.name}: {effects.join(" ")}") }
+spec fn all_read_alike(before: [Layout], after: [Layout]) -> Bool {
+  every was in before {
+    any now in after { reads_alike(was, now) }
+  }
+    and every now in after {
+      any was in before { reads_alike(was, now) }
+    }
+}
+
+// The game with the same name, or else a locked one that has its place under a new name.
+fn heir_of(at: Int, before: [Game], after: [Game]) -> read Game? {
+  name = before[at].name
+  if after.get(at)?.name == name { return after[at] }
+  if after.find_where(it => it.name == name) is some(found) { return after[found] }
+  other = try after.get(at)
+  if other.is_locked() and before.all(it => it.name != other.name) { other } else { none }
+}
+
+fn gone_text(games: [Text]) -> Text {
+  words = if games.size == 1 { "was locked, and has" } else { "were locked, and have" }
+  "{listed(games)} {words} been replaced or removed."
+}
+
+fn changed_text(changes: [Change]) -> Text {
+  if changes is [only] {
+    return "{only.game} is still locked, but {only.summary()}{only.details()}"
   }
 
-  modes = if names.is_empty() { "No mode" } else { listed(names) }
-  if not game.is_locked() {
-    return :unlocked("{game.name} is unlocked. {modes} changed.")
+  // A sheet doesn't name a mode that's as he locked it, such as one that Undo has brought back.
+  are_marked = changes.all(change => change.modes().all(name => {
+    change.after.any(it => it.mode.name == name and it.mode.lock?.has_changed == true)
+  }))
+
+  places = if are_marked {
+    "Their sheets say where."
+  } else {
+    changes.map(it => "{it.game}: {listed(it.modes())}.").join(" ")
   }
 
-  if names.is_empty() { return none }
-  if count > most_details { details.clear() }
-  :changed("{game.name} is still locked, but {modes} changed.{details.join("")}")
+  "{listed(changes.map(it => it.game))} are still locked, but have changed. {places}"
+}
+
+// The names of the modes that have changed, gone or come.
+fn Change.modes(self) -> List<Text> {
+  claim result.is_empty() == all_read_alike(@before, @after)
+
+  var names =
+    @before.filter(was => not @after.any(now => reads_alike(was, now))).map(it => it.mode.name)
+  for now in @after {
+    if not names.has(now.mode.name) and not @before.any(was => reads_alike(was, now)) {
+      names.push(now.mode.name)
+    }
+  }
+
+  names
+}
+
+fn Change.summary(self) -> Text {
+  names = @modes()
+  "{if names.is_empty() { "No mode" } else { listed(names) }} changed."
+}
+
+fn Change.details(self) -> Text {
+  var text = "", count = 0
+  for name in @modes() {
+    was = @before.find_where(it => it.mode.name == name)
+    now = @after.find_where(it => it.mode.name == name)
+    if was is some(from) and now is some(to) {
+      effects = side_effects(@before[from], @after[to])
+      count += effects.size
+      if not effects.is_empty() { text.add(" {name}: {effects.join(" ")}") }
+    } else {
+      count += 1
+      text.add(" {name} is {if was is none { "new" } else { "gone" }}.")
+    }
+  }
+
+  if count > most_details { "" } else { text }
+}
+
+// Whether a mode's sheet asks for the same setup in both, and lists the same actions as unplaced.
+fn reads_alike(a: Layout, b: Layout) -> Bool {
+  claim if result {
+    a.layer_count == b.layer_count and has_each_setting(a, b) and has_each_setting(b, a)
+  }
+
+  a.mode.name == b.mode.name
+    and a.layer_count == b.layer_count
+    and has_same_items(settings_of(a), settings_of(b))
+    and has_same_items(unplaced_names(a), unplaced_names(b))
+}
+
+spec fn has_each_setting(layout: Layout, other: Layout) -> Bool {
+  every theirs in other.pairings {
+    any own in layout.pairings {
+      layout.mode.name_of(own.job) == other.mode.name_of(theirs.job)
+        and layout.player.input_name(own.input) == other.player.input_name(theirs.input)
+        and own.layers == theirs.layers
+        and layout.is_toggle(own.job) == other.is_toggle(theirs.job)
+    }
+  }
+}
+
+data Setting { action: Text, gesture: Gesture?, is_toggle: Bool, input: Text, layers: List<Int> }
+
+fn settings_of(layout: Layout) -> List<Setting> {
+  layout.pairings.map(it => Setting {
+    action: layout.mode.name_of(it.job),
+    gesture: layout.mode.action(it.job)?.gesture,
+    is_toggle: layout.is_toggle(it.job),
+    input: layout.player.input_name(it.input),
+    layers: it.layers,
+  })
+}
+
+fn unplaced_names(layout: Layout) -> List<Text> {
+  layout.unplaced().map(job => layout.mode.name_of(job))
 }

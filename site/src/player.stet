@@ -27,6 +27,8 @@ pub data Input {
   effort: Effort = :easy,
   can_hold: Bool = true,
   long_press_of: InputId? = none,
+  // What he called it when he added it, if he has renamed it since.
+  first_name: Text? = none,
 } where long_press_of is none or (source != :joystick and not can_hold)
 
 pub fn Input.is_joystick(self) -> Bool { @source == :joystick }
@@ -34,6 +36,8 @@ pub fn Input.is_joystick(self) -> Bool { @source == :joystick }
 pub fn Input.is_long_press(self) -> Bool { @long_press_of is not none }
 
 pub fn Input.offers_long_press(self) -> Bool { @can_hold and not @is_joystick() }
+
+fn Input.name_when_added(self) -> Text { @first_name else @name }
 
 pub fn long_press_name(switch: Str) -> Text { "{switch} (long press)" }
 
@@ -118,14 +122,22 @@ pub fn Player.add_input(edit self, input: Input) -> InputId {
 
 // Its long press follows it, and is listed right after it. One that he no longer has is removed.
 pub fn Player.set_input(edit self, id: InputId, input: Input, can_long_press: Bool) {
-  @inputs[id] = input
+  added_as = @inputs.get(id)?.name_when_added() else input.name
+  @inputs[id] = Input { ..input, first_name: if added_as == input.name { none } else { added_as } }
   found = @long_press_on(id)
   if not (can_long_press and input.offers_long_press()) {
     if found is some(long) { @remove_input(long) }
     return
   }
 
-  press = Input { ..input, name: long_press_name(input.name), can_hold: false, long_press_of: id }
+  press = Input {
+    ..input,
+    name: long_press_name(input.name),
+    can_hold: false,
+    long_press_of: id,
+    first_name: none,
+  }
+
   long = found else @add_input(press)
   var listed = Map<InputId, Input>()
   for other, kept in @inputs {
@@ -155,6 +167,19 @@ pub fn Player.input_name(self, id: InputId) -> Text {
   claim if @inputs.get(id) is some(input) { result == input.name }
 
   @inputs.get(id)?.name else "a removed input"
+}
+
+// Gives each input the name that it has for `later`. One that merely has its id is another input.
+pub fn Player.with_new_names_from(self, later: Player) -> Player {
+  var renamed = self
+  for id, _ in @inputs {
+    switch = @switch_of(id)
+    is_same = later.switch_of(id) == switch
+      and later.inputs.get(switch)?.name_when_added() == @inputs.get(switch)?.name_when_added()
+    if is_same and later.inputs.get(id) is some(now) { renamed.inputs[id].name = now.name }
+  }
+
+  renamed
 }
 
 pub fn usual_input(habits: [Habit], name: Str) -> InputId? {

@@ -214,31 +214,53 @@ pub fn stranded_by(player: Player, mode: Mode, job: Job, input: InputId) -> List
 }
 
 // Tells what a change did to the pairings, in sentences. `except` is a job that he moved himself.
+// Actions and inputs go by their names, since in a backup an id may belong to another.
 pub fn side_effects(before: Layout, after: Layout, except: Job? = none) -> List<Text> {
   var sentences = List<Text>()
   for was in before.pairings {
     name = before.mode.name_of(was.job)
-    if after.unplaced().has(was.job) {
-      sentences.push("{name} is now unplaced.")
-    } else if was.job != except and new_place(was, after) is some(place) {
+    job = namesake(was.job, before.mode, after.mode) else continue
+    now = after.pairing_of(job) else {
+      if job != :next_layer { sentences.push("{name} is now unplaced.") }
+      continue
+    }
+
+    stays = after.player.input_name(now.input) == before.player.input_name(was.input)
+    is_on_another_layer = now.layers.min() != was.layers.min()
+    if was.job != except and place_of(now, after, not stays, is_on_another_layer) is some(place) {
       sentences.push("{name} moved to {place}.")
     }
 
     // A long press can make a toggle of an action that stays where it is.
-    stays = after.pairing_of(was.job)?.input == was.input
-    if stays and after.is_toggle(was.job) != before.is_toggle(was.job) {
-      sentences.push("{name} is now {if after.is_toggle(was.job) { "a toggle" } else { "held" }}.")
+    is_a_hold = after.mode.action(job)?.gesture == :hold
+    if stays and is_a_hold and after.is_toggle(job) != before.is_toggle(was.job) {
+      sentences.push("{name} is now {if after.is_toggle(job) { "a toggle" } else { "held" }}.")
     }
+  }
+
+  sentences + swapped_actions(before, after)
+}
+
+// Tells of each action that only one of the two has.
+fn swapped_actions(before: Layout, after: Layout) -> List<Text> {
+  gone = before.mode.jobs().filter(job => namesake(job, before.mode, after.mode) is none)
+  var sentences = gone.map(job => "{before.mode.name_of(job)} is gone.")
+  for job in after.mode.jobs().filter(job => namesake(job, after.mode, before.mode) is none) {
+    input = after.pairing_of(job).map(it => "on {after.player.input_name(it.input)}")
+    sentences.push("{after.mode.name_of(job)} is {input else "now unplaced"}.")
   }
 
   sentences
 }
 
+fn namesake(job: Job, own: Mode, other: Mode) -> Job? {
+  ([job] + other.jobs()).first_where(it => other.action(it)?.name == own.name_of(job))
+}
+
 // A job's new input, the new layer that he first finds it on, or both.
-fn new_place(was: Pairing, after: Layout) -> Text? {
-  now = try after.pairing_of(was.job)
+fn place_of(now: Pairing, after: Layout, has_new_input: Bool, has_new_layer: Bool) -> Text? {
   (input, layer) = (after.player.input_name(now.input), layer_name(try now.layers.min()))
-  match (now.input != was.input, now.layers.min() != was.layers.min()) {
+  match (has_new_input, has_new_layer) {
     (true, true) => "{input} ({layer})"
     (true, false) => input
     (false, true) => layer
