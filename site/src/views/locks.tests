@@ -326,3 +326,67 @@ test "a backup that unlocks a game and changes it gives a lasting notice, unlike
   open_backup(tab)
   expect take_notices(tab) == ["Emberfall is unlocked. On foot changed."]
 }
+
+fn click_hold(tab: BrowserTab, switch: Str) {
+  click_all(tab, ["My inputs", "Edit {switch}", "I can hold it", "Save"])
+}
+
+test "a pair that he ticks again mends a locked game, after a reload or a backup, and he's told" {
+  set_time_limit(120s)
+  tab = with_locked("Emberfall")
+  before = saved_sheet(tab)
+  click_all(tab, ["My inputs", "Mouth joystick with Soft puff"])
+  expect saved_sheet(tab).contains("Unplaced\n  Attack: ")
+  if each(true, false) {
+    save_backup(tab)
+    click_all(tab, ["Load the example", "Replace"])
+    tab.type(css("input[type=file]"), "mine.json")
+  }
+
+  tab.reload()
+  click_all(tab, ["My inputs", "Mouth joystick with Soft puff"])
+  expect take_notices(tab) == ["Emberfall is still locked, but On foot and On horseback changed."]
+  expect saved_sheet(tab) == before and banner(tab) == [stays]
+}
+
+test "a limit or a hold that he puts back mends a locked game" {
+  set_time_limit(120s)
+  tab = with_locked("Emberfall")
+  (before, is_the_limit) = (saved_sheet(tab), each(true, false))
+  for limit in ["1", "3"] {
+    tab.reload()
+    if is_the_limit { click_all(tab, ["My inputs", limit]) } else { click_hold(tab, "Head switch") }
+    expect take_notices(tab).size == 1 and (saved_sheet(tab) == before) == (limit == "3")
+  }
+}
+
+test "what he puts back mends only its own loss, and a removed input stays lost" {
+  set_time_limit(120s)
+  tab = with_locked("Emberfall")
+  click_all(tab, ["My inputs", "Head switch with Soft puff", "1", "3"])
+  expect rows(tab, 1)[1..4]
+    == ["Soft puff | Attack | Sneak (hold)", "Soft sip | Jump | Heal", "Head switch | – | Map"]
+  expect saved_sheet(tab).contains("Unplaced\n  Lock on: ")
+  expect banner(tab).join("").starts_with("This game is locked, but On foot had to change")
+
+  click_all(tab, ["My inputs", "Edit Soft sip", "Remove", "Add an input"])
+  tab.type("Name", "Soft sip")
+  click_all(tab, ["Save", "Soft sip with Mouth joystick", "Pairings"])
+  expect tab.texts(css(".unplaced li strong")) == ["Jump.", "Lock on.", "Heal."]
+}
+
+// The page wrote this when a lock kept only what was left of it. He had locked Emberfall, and then
+// unticked Head switch with Soft puff.
+const worn_lock_backup: [u8] = embed "worn_lock_backup.json"
+
+test "a lock that an earlier release wore down opens as it was left, and stays marked" {
+  set_time_limit(120s)
+  tab = open_tab("/")
+  tab.store(:unsent, "workspace", worn_lock_backup.utf8_lossy())
+  for _ in 0..2 {
+    expect rows(tab, 1)[1..4]
+      == ["Soft puff | Attack | Sneak (hold)", "Soft sip | Jump | Heal", "Head switch | – | Map"]
+    expect banner(tab).join("").starts_with("This game is locked, but On foot had to change")
+    click_all(tab, ["My inputs", "Head switch with Soft puff"])
+  }
+}
