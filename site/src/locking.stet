@@ -121,10 +121,24 @@ fn settled(player: Player, mode: Mode) -> Mode {
   claim identical(result, Mode { ..mode, lock: result.lock })
   claim result.lock is some(lock) and (lock.has_changed or mode.lock == lock)
 
+  // No pair, hold or limit can change what's saved, so none can spoil it for good.
+  claim if has_its_inputs(player, mode) { identical(result, mode) }
+
   now = lock_of(locked_layout(player, mode))
 
   // One that changed earlier differs by that mark alone, and so keeps it.
   Mode { ..mode, lock: Lock { ..now, has_changed: mode.lock != now } }
+}
+
+// Whether a mode's lock has Pause, and he still has each joystick and switch that it uses.
+spec fn has_its_inputs(player: Player, mode: Mode) -> Bool {
+  mode.lock is some(lock)
+    and any it in lock.pairings { it.job == :pause }
+    and every it in lock.pairings {
+      player.inputs.get(it.input) is some(input)
+        and mode.action(it.job) is some(action)
+        and (input.source == :joystick) == (action.gesture == :steer)
+    }
 }
 
 // The rules on Layout outrank a lock, so this is all that's left of it that keeps them.

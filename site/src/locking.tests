@@ -258,6 +258,56 @@ test "whatever he takes away, he's told just when a locked game changes, and onl
   }
 }
 
+// Turns a pair or a hold on or off, or changes the limit. No long press goes with it.
+fn click_astray(edit workspace: Workspace, edit rng: random.Rng) {
+  player = copy workspace.player
+  (id, other) = (any_input(player, edit rng), any_input(player, edit rng))
+  input = player.inputs[id]
+  match rng.below(4) {
+    0 => workspace.player.layer_limit = 1 + rng.below(4)
+    1 if not input.is_joystick() and player.long_press_on(id) is none =>
+      _ = workspace.change_input(id, Input { ..input, can_hold: not input.can_hold })
+    else => workspace.player.set_combinable(id, other, not player.can_combine(id, other))
+  }
+
+  settle_locks(edit workspace)
+}
+
+// Gives him the pairs, holds and limit that he had, one click at a time.
+fn put_back(edit workspace: Workspace, had: Player) {
+  workspace.player.layer_limit = had.layer_limit
+  for id, input in copy workspace.player.equipment() {
+    if input != had.inputs[id] { _ = workspace.change_input(id, had.inputs[id]) }
+    for other, _ in copy workspace.player.equipment() {
+      settle_locks(edit workspace)
+      if workspace.player.can_combine(id, other) != had.can_combine(id, other) {
+        workspace.player.set_combinable(id, other, had.can_combine(id, other))
+      }
+    }
+  }
+
+  settle_locks(edit workspace)
+}
+
+fn sheet_of(workspace: Workspace) -> Text { sheet_text("Test", reopened(workspace), :one_second) }
+
+test "whatever a locked game has been through, no stray clicks outlast putting them back" {
+  set_time_limit(300s)
+  var rng = random.new(each(0..60))
+  var workspace = drawn_games(edit rng)
+  lock_game(edit workspace)
+  for _ in 0..rng.below(6) {
+    take_something(edit workspace, edit rng)
+    settle_locks(edit workspace)
+  }
+
+  before = copy workspace
+  for _ in 0..1 + rng.below(6) { click_astray(edit workspace, edit rng) }
+
+  put_back(edit workspace, before.player)
+  expect sheet_of(workspace) == sheet_of(before)
+}
+
 fn blames_the_lock(layout: Layout) -> List<Job> {
   layout.unplaced().filter(job => why_unplaced(layout, job).contains("locked"))
 }
