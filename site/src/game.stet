@@ -58,13 +58,13 @@ pub data Mode {
   lock: Lock? = none,
 }
 
-// The layout that a mode keeps while its game is locked.
+// The layout that a mode keeps while its game is locked. He's shown as much of it as he can do.
 pub data Lock {
   layer_count: Size,
   pairings: List<Pairing>,
   // These stay toggles, even once he could hold them.
   toggles: List<Job>,
-  // Whether it has had to give way, since he could no longer do all of it.
+  // Whether it has changed for good, so that nothing he puts back makes it what he locked.
   has_changed: Bool = false,
 }
 

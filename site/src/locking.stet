@@ -2,11 +2,10 @@
 import ./fit { may_use, sets_off }
 import ./game { Action, Game, Job, Lock, Mode }
 import ./layout { Layout, Pairing, every_layer, has_no_layer_without_a_switch, places_nothing }
+import ./names { has_same_items }
 import ./needs { importance_of }
-import ./planner {
-  has_pause_if_he_has_a_switch, is_for, loss_of, only_a_stale_pin_costs_pause, propose_all,
-}
-import ./player { InputId, Player }
+import ./planner { has_pause_if_he_has_a_switch, is_for, only_a_stale_pin_costs_pause, propose_all }
+import ./player { Input, InputId, Player }
 import ./workspace { Workspace }
 
 part proofs/locking
@@ -107,8 +106,8 @@ fn lock_of(layout: Layout) -> Lock {
   Lock { layer_count: layout.layer_count, pairings: layout.pairings, toggles: layout.toggles() }
 }
 
-// Saves what's left of each lock. Otherwise a new input could get the id of one that he has
-// removed, and its jobs with it.
+// Takes from each lock what a lost input has cost it. Otherwise a new input could get that one's
+// id, and its jobs with it. All else stays, for when he puts back a pair, a hold or the limit.
 pub fn settle_locks(edit workspace: Workspace) {
   for edit game in workspace.games {
     if game.is_locked() {
@@ -124,10 +123,10 @@ fn settled(player: Player, mode: Mode) -> Mode {
   // No pair, hold or limit can change what's saved, so none can spoil it for good.
   claim if has_its_inputs(player, mode) { identical(result, mode) }
 
-  now = lock_of(locked_layout(player, mode))
-
-  // One that changed earlier differs by that mark alone, and so keeps it.
-  Mode { ..mode, lock: Lock { ..now, has_changed: mode.lock != now } }
+  lock = mode.lock else panic("the game is locked")
+  var left = on_his_inputs(player, mode, lock)
+  if input_in(left, :pause) is none { left = with_new_pause(left, locked_layout(player, mode)) }
+  Mode { ..mode, lock: Lock { ..left, has_changed: lock.has_changed or left != lock } }
 }
 
 // Whether a mode's lock has Pause, and he still has each joystick and switch that it uses.
@@ -141,6 +140,56 @@ spec fn has_its_inputs(player: Player, mode: Mode) -> Bool {
     }
 }
 
+// Leaves out each job whose input is gone, or has turned from a switch to a joystick or the
+// reverse.
+fn on_his_inputs(player: Player, mode: Mode, lock: Lock) -> Lock {
+  pairings = lock.pairings.filter(it => {
+    player.inputs.get(it.input)?.is_joystick() == (mode.action(it.job)?.gesture == :steer)
+  })
+
+  Lock { ..lock, pairings }
+}
+
+// Saves the input that Pause has taken, and what that cost, so that nothing he adds moves it again.
+// A job that he can't do just now hasn't been lost to Pause, and stays.
+fn with_new_pause(take lock: Lock, shown: Layout) -> Lock {
+  pause = shown.pairing_of(:pause) else return lock
+  possible = with_room_for_pause(shown.player, shown.mode, lock)
+  for job in jobs_against_pause(shown.player, shown.mode, lock, pause.input) {
+    if shown.is_toggle(job) {
+      lock.toggles.push(job)
+    } else if possible.pairing_of(job) is not none {
+      lock.pairings.retain(it => it.job != job)
+    }
+  }
+
+  lock.pairings.insert(0, pause)
+  lock
+}
+
+// Whether a mode isn't as he locked it, for good or until he puts something back.
+pub fn is_marked_as_changed(layout: Layout) -> Bool {
+  claim result
+    == (layout.mode.lock is some(lock) and (lock.has_changed or not is_all_of(layout, lock)))
+
+  lock = layout.mode.lock else return false
+  lock.has_changed
+    or layout.layer_count != lock.layer_count
+    or not has_same_items(layout.pairings, lock.pairings)
+    or not has_same_items(layout.toggles(), lock.toggles)
+}
+
+spec fn is_all_of(layout: Layout, lock: Lock) -> Bool {
+  layout.layer_count == lock.layer_count
+    and every it in lock.pairings { layout.pairings.has(it) }
+    and every it in layout.pairings {
+      lock.pairings.has(it) and layout.is_toggle(it.job) == lock.toggles.has(it.job)
+    }
+    and every job in lock.toggles {
+      any it in layout.pairings { it.job == job }
+    }
+}
+
 // The rules on Layout outrank a lock, so this is all that's left of it that keeps them.
 fn locked_layout(player: Player, entered: Mode) -> Layout {
   claim identical(result.player, player)
@@ -149,8 +198,8 @@ fn locked_layout(player: Player, entered: Mode) -> Layout {
 
   lock = entered.lock else panic("the game is locked")
   mode = entered.without_stale_pins(player)
-  layout =
-    Layout.restored(player, mode, lock.layer_count, lock.pairings) else salvaged(player, mode, lock)
+  layout = Layout.restored(player, mode, lock.layer_count, lock.pairings)
+    else salvaged(player, mode, on_his_inputs(player, mode, lock))
   proof only_a_stale_pin_costs_pause(layout)
   layout
 }
@@ -158,13 +207,45 @@ fn locked_layout(player: Player, entered: Mode) -> Layout {
 fn salvaged(player: Player, mode: Mode, lock: Lock) -> Layout {
   claim identical(result.player, player) and identical(result.mode, mode)
 
-  if input_in(lock, :pause) is some(own) and remains(player, mode, lock, own) is some(rest) {
+  own = input_in(lock, :pause)
+  if own is some(input)
+      and jobs_against_pause(player, mode, lock, input).is_empty()
+      and remains(player, mode, lock, input) is some(rest) {
     return rest
   }
 
-  // Pause is placed whenever he has a switch, so it takes the one that costs least.
+  // Pause is placed whenever he has a switch, so it takes the one that costs least. In a tie it
+  // stays where it is, or else keeps out of the way of what he may yet put back.
+  possible = with_room_for_pause(player, mode, lock)
   choices = player.inputs.keys().filter_map(input => remains(player, mode, lock, input))
-  choices.min_by(it => (loss_of(it), -it.layer_count)) else Layout.bare(player, mode)
+  choices.min_by(it => {
+    input = it.pairing_of(:pause)?.input else panic("it was made with Pause")
+    is_in_the_way = not jobs_against_pause(player, mode, lock, input).is_empty()
+    (cost_of_pause(it, possible), input != own, is_in_the_way)
+  }) else Layout.bare(player, mode)
+}
+
+// The jobs that a lock would lose with Pause on this input, or that he could then no longer hold.
+fn jobs_against_pause(player: Player, mode: Mode, lock: Lock, input: InputId) -> List<Job> {
+  against = lock.pairings.filter(it => {
+    is_held = mode.action(it.job)?.gesture == :hold and not lock.toggles.has(it.job)
+    it.job != :pause and (it.input == input or (is_held and it.input == player.switch_of(input)))
+  })
+
+  against.map(it => it.job)
+}
+
+// What he could do of a lock if he had one more switch, just for Pause.
+fn with_room_for_pause(player: Player, mode: Mode, lock: Lock) -> Layout {
+  var roomy = player
+  spare = roomy.add_input(Input { name: "Spare", source: :other })
+  remains(roomy, mode, lock, spare) else Layout.bare(player, mode)
+}
+
+// Actions count first, and then layers.
+fn cost_of_pause(layout: Layout, possible: Layout) -> (Int, Int) {
+  lost = layout.unplaced().filter(job => possible.pairing_of(job) is not none)
+  (lost.sum(job => importance_of(layout.mode, job)), possible.layer_count - layout.layer_count)
 }
 
 // What he can still do of a lock, with Pause on this input. It's none if Pause can't use that.

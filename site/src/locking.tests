@@ -93,6 +93,51 @@ test "if Pause loses its input, it takes a spare one, or else what costs least" 
   expect layout.unplaced().map(job => layout.mode.name_of(job)) == ["Sprint"]
 }
 
+// Makes a change as the page does.
+fn change(edit workspace: Workspace, make_change: fn(edit Workspace)) {
+  make_change(edit workspace)
+  settle_locks(edit workspace)
+}
+
+test "once Pause has cost an action its input, a new switch moves neither" {
+  var workspace = locked_example()
+  change(edit workspace, it => it.player.set_combinable(head, soft_puff, each(true, false)))
+  change(edit workspace, it => it.remove_input(side_sip))
+  change(edit workspace, it => it.remove_input(side_puff))
+  before = on_foot(workspace)
+  change(edit workspace, it => _ = it.player.add_input(Input { name: "Cheek", source: :other }))
+  expect on_foot(workspace) == before
+}
+
+test "Pause keeps off the input of a job that he may put back, or else gives it up when he does" {
+  var workspace = locked_example()
+  has_a_spare = each(true, false)
+  if has_a_spare {
+    _ = workspace.player.add_input(Input { name: "Cheek", source: :other })
+  }
+
+  var never_lowered = copy workspace
+  change(edit never_lowered, it => it.remove_input(side_puff))
+  change(edit workspace, it => it.player.layer_limit = 1)
+  change(edit workspace, it => it.remove_input(side_puff))
+  for _ in 0..2 {
+    expect on_foot(workspace) == ["Move, Attack, Jump, Lock on (hold), Sprint (toggle), Use, Pause"]
+    expect (shown(workspace)[0].pairing_of(:pause)?.input == side_sip) == not has_a_spare
+    change(edit workspace, it => it.player.layer_limit = 3)
+    expect wiring(workspace) == wiring(never_lowered)
+    change(edit workspace, it => it.player.layer_limit = 1)
+  }
+}
+
+test "a switch that was a joystick for a while doesn't get its jobs back" {
+  var workspace = locked_example()
+  sip = copy workspace.player.inputs[soft_sip]
+  change(edit workspace, it => _ = it.change_input(soft_sip, Input { ..sip, source: :joystick }))
+  before = on_foot(workspace)
+  change(edit workspace, it => _ = it.change_input(soft_sip, sip))
+  expect on_foot(workspace) == before and before != as_set_up
+}
+
 test "a game that's locked while he has no switch gets Pause once he has one, and nothing else" {
   var workspace = Workspace { ..Workspace.sample(), player: Player {} }
   lock_game(edit workspace)
@@ -125,7 +170,8 @@ test "he's told what a locked game lost, even if another game is open" {
       "Emberfall is still locked, but On foot changed. On foot: Lock on is now unplaced."
     ),
   ]
-  expect workspace.games[0].modes.map(it => it.lock?.has_changed == true) == [true, false, false]
+  expect set_up(workspace.player, workspace.games[0]).map(is_marked_as_changed)
+    == [true, false, false]
 }
 
 test "one short notice tells of a change to many actions, or to several locked games" {
@@ -138,8 +184,6 @@ test "one short notice tells of a change to many actions, or to several locked g
 
   before = copy workspace
   for id in [InputId(1), soft_puff] { workspace.remove_input(id) }
-
-  settle_locks(edit workspace)
   text = if has_two {
     "Emberfall and Switchback Rally are still locked, but have changed. Their sheets say where."
   } else {
@@ -238,8 +282,9 @@ test "whatever he takes away, he's told just when a locked game changes, and onl
   var rng = random.new(each(0..60))
   var workspace = drawn_games(edit rng)
   lock_game(edit workspace)
+  was = shown(workspace)
   for _ in 0..8 {
-    (before, was) = (copy workspace, shown(workspace))
+    before = copy workspace
     if rng.below(3) == 0 {
       add_something(edit workspace, edit rng)
     } else {
@@ -306,6 +351,24 @@ test "whatever a locked game has been through, no stray clicks outlast putting t
 
   put_back(edit workspace, before.player)
   expect sheet_of(workspace) == sheet_of(before)
+}
+
+test "a lock that has given way stays put when he adds a switch, or changes a habit" {
+  set_time_limit(300s)
+  var rng = random.new(each(0..60))
+  var workspace = drawn_games(edit rng)
+  lock_game(edit workspace)
+  for _ in 0..1 + rng.below(6) {
+    change(edit workspace, it => take_something(edit it, edit rng))
+  }
+
+  before = wiring(workspace)
+  has_a_switch = workspace.player.inputs.any((_, input) => not input.is_joystick())
+  change(edit workspace, it => {
+    it.player.set_habit("Pause", it.player.add_input(Input { name: "New", source: :other }))
+  })
+
+  expect (wiring(workspace) == before) == has_a_switch
 }
 
 fn blames_the_lock(layout: Layout) -> List<Job> {

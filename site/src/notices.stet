@@ -2,7 +2,7 @@
 // or a position can stand for something else. So this goes by names, as his sheets do.
 import ./game { Game, Gesture }
 import ./layout { Layout }
-import ./locking { set_up, unlocked }
+import ./locking { is_marked_as_changed, set_up, unlocked }
 import ./names { has_same_items }
 import ./reasons { side_effects }
 import ./wording { listed }
@@ -102,7 +102,7 @@ fn changed_text(changes: [Change]) -> Text {
 
   // A sheet doesn't name a mode that's as he locked it, such as one that Undo has brought back.
   are_marked = changes.all(change => change.modes().all(name => {
-    change.after.any(it => it.mode.name == name and it.mode.lock?.has_changed == true)
+    change.after.any(it => it.mode.name == name and is_marked_as_changed(it))
   }))
 
   places = if are_marked {

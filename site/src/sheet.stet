@@ -1,6 +1,7 @@
 // The words of the setup sheet, which are the same on the screen, on paper and in the file.
 import ./game { ActionId, Combination }
 import ./layout { Layout, Pairing }
+import ./locking { is_marked_as_changed }
 import ./player { InputId, LongPressTime }
 import ./reasons { familiarity, why_unplaced }
 import ./rehearsal { layer_after }
@@ -149,7 +150,7 @@ pub fn lock_note(layouts: [Layout]) -> Text? {
   claim (result is not none) == every it in layouts { it.mode.lock is not none }
 
   if not layouts.all(it => it.mode.is_locked()) { return none }
-  changed = layouts.filter(it => it.mode.lock?.has_changed == true).map(it => it.mode.name)
+  changed = layouts.filter(is_marked_as_changed).map(it => it.mode.name)
   if changed.is_empty() {
     return "This game is locked, so its pairings stay as they are."
   }

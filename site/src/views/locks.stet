@@ -1,7 +1,7 @@
 // Locking the open game, and what the screens say of a lock.
 import icons { Icon }
 import widgets/toasts
-import ../locking { lock_game, unlock_game }
+import ../locking { is_marked_as_changed, lock_game, unlock_game }
 import ../notices { lock_notices }
 import ../sheet { lock_note }
 import ../state
@@ -41,7 +41,7 @@ pub view LockButton() {
 pub view LockNote() {
   note = lock_note(state.layouts) else return
 
-  <p class="lock-note" class.changed={state.game.modes.any(it => it.lock?.has_changed == true)}>
+  <p class="lock-note" class.changed={state.layouts.any(is_marked_as_changed)}>
     <Icon name={icons.lock}/>
     <span>
       <strong>{note}</strong>
