@@ -145,3 +145,30 @@ test "an adopted layout still gives way to a move or a lower limit, and Undo tak
 
   expect places(tab) == before and not tab.is_disabled("Make this my usual")
 }
+
+test "unticking a pair and ticking it again leaves his usual layout as it was" {
+  set_time_limit(120s)
+  tab = open_game(
+    ordinary_mode(
+      "Move, Melee, Aim, Grenade, Torch, Attack, Reload, Dodge, Swap weapon, Map, Inventory",
+      ["Move + Attack + Map", "Move + Map + Torch"],
+    )
+  )
+
+  pair = "Mouth joystick with Soft puff"
+  for button in [
+    "Make this my usual",
+    "Setup sheet",
+    "Save as text",
+    "My inputs",
+    pair,
+    pair,
+    "Setup sheet",
+    "Save as text",
+  ] {
+    tab.click(button)
+  }
+
+  [before, after] = tab.downloads().map(it => it.body.utf8_lossy()) else panic("he saved two")
+  expect after == before and not after.contains("Different from usual")
+}

@@ -367,3 +367,21 @@ test "with long presses, the hints finish every drill, by pads and by keys" {
     expect tab.is_visible("{at + 1} of {count} done")
   }
 }
+
+test "unticking a pair and ticking it again leaves a finished drill done" {
+  tab = rehearsing()
+  pair = "Mouth joystick with Soft puff"
+  for button in [
+    "Mouth joystick",
+    "Head switch",
+    "Soft puff",
+    "My inputs",
+    pair,
+    pair,
+    "Rehearse",
+  ] {
+    tab.click(button)
+  }
+
+  expect tab.is_visible("1 of 8 done")
+}
