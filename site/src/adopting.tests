@@ -1,9 +1,10 @@
 import random
 import ./fixtures { head, job, lip, mode_of, puff, random_mode, random_player, small_player, taps }
-import ./game { Action, Game }
+import ./game { Action, Game, Job }
 import ./needs { habit_for }
 import ./pinning { with_pin }
 import ./planner { propose }
+import ./player { Input }
 import ./workspaces { disturb, random_workspace, reopened }
 
 test "once a layout is adopted, each of its pairings is usual, and his other habits are as they were" {
@@ -60,6 +61,49 @@ test "whatever came before, an adopted layout stays until he changes what it was
       }
       else => pin_in_place(edit workspace, shown, edit rng)
     }
+  }
+}
+
+// Takes away something that he has entered, and enters it again, the other way round if it has one.
+fn enter_again(edit workspace: Workspace, edit rng: random.Rng) {
+  (player, combinations) = (copy workspace.player, copy workspace.mode().combinations)
+  match rng.below(5) {
+    0 => if not player.pairs.is_empty() {
+      (a, b) = player.pairs[rng.below(player.pairs.size)]
+      for can_combine in [false, true] { workspace.player.set_combinable(b, a, can_combine) }
+    }
+    1 => {
+      id = player.inputs.key_at(1 + rng.below(player.inputs.size - 1))
+      _ = workspace.change_input(id, Input { ..player.inputs[id], name: "Stray", can_hold: false })
+      _ = workspace.change_input(id, player.inputs[id])
+    }
+    2 => {
+      habit = player.habits[rng.below(player.habits.size)]
+      workspace.player.forget_habit(habit.name)
+      workspace.player.set_habit(habit.name, habit.input)
+    }
+    else => if not combinations.is_empty() {
+      at = rng.below(combinations.size)
+      workspace.change_mode(
+        mode => mode.add_combination(mode.combinations.remove(at).actions.reversed())
+      )
+    }
+  }
+}
+
+test "an adopted layout stands whatever he takes away and puts back, in whatever order" {
+  set_time_limit(300s)
+  var rng = random.new(each(0..60))
+  var workspace = random_workspace(edit rng)
+  workspace = with_usual(workspace, reopened(workspace)[0])
+
+  // No search lists Pause last, so a fresh proposal can't pass for this one.
+  workspace.change_mode(mode => if edit mode.adoption is some(it) { it.pairings.reverse() })
+  approved = reopened(workspace)[0]
+  expect approved.pairings.last()?.job == Job.pause
+  for _ in 0..5 {
+    enter_again(edit workspace, edit rng)
+    expect reopened(workspace)[0].pairings == approved.pairings
   }
 }
 
