@@ -1,7 +1,7 @@
 // What a game asks for: its modes, their actions, and which of those are needed together.
 import json { Json }
 import ./layout { Pairing }
-import ./names { unused_number }
+import ./names { has_same_items, unused_number }
 import ./player { InputId, Player }
 
 pub type ActionId = distinct Int
@@ -82,10 +82,17 @@ pub data Adoption {
 // One that uses no long press is also his layout with none ticked.
 pub fn Adoption.is_for(self, player: Player, mode: Mode) -> Bool {
   is_plain = not @pairings.any(it => @player.is_long_press(it.input))
-  (@player == player or (is_plain and @player.without_long_presses() == player))
+  (@player.is_same_as(player) or (is_plain and @player.without_long_presses().is_same_as(player)))
     and @actions == mode.actions
-    and @combinations == mode.combinations
+    and are_all_in(@combinations, mode.combinations)
+    and are_all_in(mode.combinations, @combinations)
     and @pins == mode.pins
+}
+
+fn are_all_in(combinations: [Combination], others: [Combination]) -> Bool {
+  claim if identical(combinations, others) { result }
+
+  combinations.all(it => others.any(other => has_same_items(it.actions, other.actions)))
 }
 
 pub data Game { name: Text, modes: List<Mode> } where not modes.is_empty()

@@ -1,6 +1,6 @@
 // What a player has to play with: his inputs, which of them he can work at once, and his habits.
 import json { Json }
-import ./names { is_same_name, unused_number }
+import ./names { has_same_items, is_same_name, unused_number }
 
 pub type InputId = distinct Int
 pub InputId is Json
@@ -59,6 +59,20 @@ pub data Player {
   habits: List<Habit> = [],
   // The most layers that he's willing to keep track of, counting the main one.
   layer_limit: LayerLimit = 3,
+}
+
+// Unlike `==`, this doesn't care in what order he entered his pairs and habits, or which way round.
+pub fn Player.is_same_as(self, other: Player) -> Bool {
+  claim if identical(self, other) { result }
+
+  Player { ..self, pairs: other.pairs, habits: other.habits } == other
+    and has_same_items(@habits, other.habits)
+    and @has_pairs_of(other)
+    and other.has_pairs_of(self)
+}
+
+fn Player.has_pairs_of(self, other: Player) -> Bool {
+  other.pairs.all(pair => @pairs.has(pair) or @pairs.has((pair.1, pair.0)))
 }
 
 pub fn Player.is_long_press(self, id: InputId) -> Bool {

@@ -35,7 +35,7 @@ var timer_count = 0
 // locked.
 fn Session.is_for(self, layout: Layout) -> Bool {
   (was, mode) = (@layout.mode, layout.mode)
-  @layout.player == layout.player
+  @layout.player.is_same_as(layout.player)
     and was.name == mode.name
     and was.actions == mode.actions
     and was.combinations == mode.combinations
