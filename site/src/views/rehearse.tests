@@ -385,3 +385,36 @@ test "unticking a pair and ticking it again leaves a finished drill done" {
 
   expect tab.is_visible("1 of 8 done")
 }
+
+// A real list of games jumps to the one whose name starts with what's typed.
+fn rehearsing_beside(game: Str) -> BrowserTab {
+  tab = open_tab("/")
+  expect tab.bounding_box("Game").width > 0  // This moves the test to Chromium.
+  for button in ["The game", "Edit game"] { tab.click(button) }
+
+  tab.type("Name", game)
+  for button in ["Save", "Rehearse"] { tab.click(button) }
+
+  tab.type("Game", "Switchback Rally")
+  tab.focus("Game")
+  tab
+}
+
+test "the number keys work once he has chosen a game from the list, and don't choose another" {
+  set_time_limit(120s)
+  tab = rehearsing_beside("2K Hoops")
+  tab.key_down("1")
+  expect lit(tab) == ["Steer"]
+  tab.key_down("2")
+  expect lit(tab) == ["Steer", "Brake"] and tab.is_visible("Driving")
+}
+
+test "a digit in the name of a new game is typed, and presses nothing" {
+  tab = rehearsing()
+  tab.click("New game")
+  tab.focus("Name")
+  tab.key_down("1")
+  expect tab.value("Name") == "1" and tab.count(css(".lamps .lit")) == 0
+  tab.click("Cancel")
+  expect lit(tab).is_empty()
+}
