@@ -418,3 +418,24 @@ test "a digit in the name of a new game is typed, and presses nothing" {
   tab.click("Cancel")
   expect lit(tab).is_empty()
 }
+
+test "wherever the focus is on Rehearse, a number key works its input and does nothing else" {
+  set_time_limit(300s)
+  tab = rehearsing_beside(each("1 Lap", "9 Lives"))
+  for stop in 0..60 {
+    for key in ["1", "9"] {
+      tab.key_down(key)
+      tab.key_repeat(key)
+      expect tab.is_visible("Driving") and lit(tab) == if key == "1" { ["Steer"] } else { [] }
+      tab.key_up(key)
+    }
+
+    tab.press("tab")
+    if tab.is_focused("Game") {
+      expect stop > 20
+      return
+    }
+  }
+
+  panic("Tab never came round to the list of games")
+}
