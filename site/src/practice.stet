@@ -115,8 +115,13 @@ pub fn key_for(input: InputId) -> Text? {
   keys.get(try state.player.equipment().keys().find(state.player.switch_of(input)))
 }
 
+// Every field that he types in is in a dialog, which keeps its keys to itself.
 pub fn key_down(key: KeyEvent) {
-  if key.repeat or key.in_text_field or key.ctrl or key.alt or key.meta { return }
+  if not key.code.starts_with("Digit") or key.ctrl or key.alt or key.meta { return }
+
+  // Otherwise the list of games would jump to one whose name starts with this digit.
+  key.prevent_default()
+  if key.repeat { return }
   input = input_for(key) else return
   long = @session.rehearsal.long_press_on(state.layout, input) else return press(input)
   time_long_press(input, long)
