@@ -390,3 +390,28 @@ test "a lock that an earlier release wore down opens as it was left, and stays m
     click_all(tab, ["My inputs", "Head switch with Soft puff"])
   }
 }
+
+test "when Pause loses its input, it takes a free one and costs no hold" {
+  set_time_limit(120s)
+  tab = with_locked("Emberfall")
+  before = [1, 2, 3].map(mode => rows(tab, mode))
+  click_all(tab, ["My inputs", "Edit Head switch", "I can long-press it", "Save", "Add an input"])
+  tab.type("Name", "Cheek switch")
+  click_all(tab, ["Other switch", "Save", "Edit Side puff", "Remove"])
+  for at, was in before {
+    now = rows(tab, at + 1)
+    expect now.filter(it => not it.contains("Pause")) == was.filter(it => not it.contains("Pause"))
+    expect now.size == was.size
+  }
+
+  expect rows(tab, 1).has("Cheek switch | Pause | Pause")
+  expect settings(tab).has("Lock on (hold)") and settings(tab).has("Gallop (hold)")
+}
+
+test "Pause costs no hold if a lower limit has freed the input of Next layer" {
+  set_time_limit(120s)
+  tab = with_locked("Emberfall")
+  click_all(tab, ["My inputs", "1", "Edit Head switch", "I can long-press it", "Save"])
+  click_all(tab, ["Edit Side puff", "Remove"])
+  expect rows(tab, 1).has("Side sip | Pause") and rows(tab, 1).has("Head switch | Lock on (hold)")
+}
