@@ -371,6 +371,50 @@ test "a lock that has given way stays put when he adds a switch, or changes a ha
   expect (wiring(workspace) == before) == has_a_switch
 }
 
+// Each action's setting, with its layer and its input.
+fn action_settings(layout: Layout) -> List<Text> {
+  layout.pairings
+    .filter(it => it.job != :pause)
+    .sorted_by(it => layout.mode.name_of(it.job))
+    .flat_map(it => {
+      it.layers.map(layer => "{layer} {Int(it.input)} {setting(layout, layer, it.input) else ""}")
+    })
+}
+
+// A switch or a long press that does nothing, and that nothing he holds would set off.
+fn is_free(layout: Layout, id: InputId, input: Input) -> Bool {
+  not input.is_joystick() and layout.pairings.all(it => {
+    is_held = setting(layout, it.layers[0], it.input)?.ends_with("(hold)") == true
+    it.input != id and not (is_held and input.long_press_of == it.input)
+  })
+}
+
+test "whatever he has taken or added, Pause costs nothing if it loses its input while one is free" {
+  set_time_limit(300s)
+  var rng = random.new(each(0..200))
+  var workspace = drawn_games(edit rng)
+  lock_game(edit workspace)
+  for _ in 0..rng.below(4) { click_astray(edit workspace, edit rng) }
+  workspace.player.layer_limit = 1 + rng.below(2)
+  for id in workspace.player.equipment().keys() {
+    if rng.below(2) == 0 { workspace.player = with_long_presses(workspace.player, [id]) }
+  }
+
+  if rng.below(2) == 0 {
+    _ = workspace.player.add_input(Input { name: "New", source: :other })
+  }
+
+  was = shown(workspace)[0]
+  pause = was.pairing_of(:pause)?.input else panic("he has a switch")
+  change(edit workspace, it => it.remove_input(pause))
+
+  // Its long press may have had a job, which goes with it.
+  lost_more = was.pairings.any(it => it.job != :pause and not workspace.player.inputs.has(it.input))
+  if workspace.player.inputs.any((id, input) => is_free(was, id, input)) and not lost_more {
+    expect action_settings(shown(workspace)[0]) == action_settings(was)
+  }
+}
+
 fn blames_the_lock(layout: Layout) -> List<Job> {
   layout.unplaced().filter(job => why_unplaced(layout, job).contains("locked"))
 }
