@@ -242,10 +242,14 @@ fn with_room_for_pause(player: Player, mode: Mode, lock: Lock) -> Layout {
   remains(roomy, mode, lock, spare) else Layout.bare(player, mode)
 }
 
-// Actions count first, and then layers.
-fn cost_of_pause(layout: Layout, possible: Layout) -> (Int, Int) {
+// Actions count first, then layers, and then the holds that become toggles.
+fn cost_of_pause(layout: Layout, possible: Layout) -> (Int, Int, Int) {
   lost = layout.unplaced().filter(job => possible.pairing_of(job) is not none)
-  (lost.sum(job => importance_of(layout.mode, job)), possible.layer_count - layout.layer_count)
+  (
+    lost.sum(job => importance_of(layout.mode, job)),
+    possible.layer_count - layout.layer_count,
+    layout.toggles().count(job => not possible.is_toggle(job)),
+  )
 }
 
 // What he can still do of a lock, with Pause on this input. It's none if Pause can't use that.
