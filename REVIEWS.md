@@ -1,5 +1,7 @@
 # Reviews
 
+Everything below has since been fixed, or is given in README.md as a rule or a limit.
+
 ## 2027-01-08, after "Lock a game once it's set up"
 
 Tried in Chromium, on the built page: taking inputs, pairs, long presses and layers from a locked game, Undo, a reload, two tabs, older and cut-off backups, a backup opened twice, odd names, the print view, a long press by key, and games of up to six modes of 60 actions.
