@@ -155,7 +155,10 @@ fn Change.details(self) -> Text {
 // Whether a mode's sheet asks for the same setup in both, and lists the same actions as unplaced.
 fn reads_alike(a: Layout, b: Layout) -> Bool {
   claim if result {
-    a.layer_count == b.layer_count and has_each_setting(a, b) and has_each_setting(b, a)
+    a.mode.name == b.mode.name
+      and a.layer_count == b.layer_count
+      and has_each_setting(a, b)
+      and has_each_setting(b, a)
   }
 
   a.mode.name == b.mode.name
