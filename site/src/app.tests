@@ -1,6 +1,7 @@
 import random
 import test_tabs { css, open_tab }
 import ./steps { Step }
+import ./views/visits { click_all }
 
 with test_tabs
 
@@ -39,8 +40,7 @@ test "two tabs share one workspace, and neither undoes or overwrites the other's
 
 test "a removed game can still be brought back after a look round in another tab" {
   (first, second) = (open_tab("/"), open_tab("/"))
-  for button in ["The game", "Edit game", "Remove"] { first.click(button) }
-
+  click_all(first, ["The game", "Edit game", "Remove"])
   second.click("Menus")
   expect not first.is_disabled("Undo")
   first.click("Undo")

@@ -1,18 +1,14 @@
 import random
 import test_tabs { BrowserTab, css, open_tab, role, wait }
+import ./visits { carried_away, choose_backup, click_all, saved_backup }
 
 with test_tabs
-
-const file_field = "input[type=file]"
 
 test "a backup carries everything to another browser" {
   home = open_tab("/")
   home.click("Choose an input for Map")
   home.click("Pin to Hard sip")
-  home.click("Save a backup")
-  away = open_tab("/", browser: "laptop")
-  away.add_file("mine.json", "application/json", home.downloads()[0].body)
-  away.type(css(file_field), "mine.json")
+  away = carried_away(home)
   expect away.attribute("Pin Map", "aria-pressed") == "true"
   expect away.texts(css(".jobs li")) == home.texts(css(".jobs li"))
 }
@@ -25,8 +21,7 @@ test "a file that isn't a backup changes nothing" {
     `{"player":{},"games":[]}`,
     `{"player":{},"games":[{"name":"A","modes":[]}]}`,
   )
-  tab.add_file("other.json", "application/json", text.bytes)
-  tab.type(css(file_field), "other.json")
+  choose_backup(tab, text)
   expect tab.is_visible("That isn't a backup from this page, so nothing was changed.")
   expect tab.is_disabled("Undo")
 }
@@ -74,8 +69,7 @@ test "work and backups from the first release still open, with their pins" {
   if each(true, false) {
     tab.store(:unsent, "workspace", first_release_backup.utf8_lossy())
   } else {
-    tab.add_file("old.json", "application/json", first_release_backup)
-    tab.type(css(file_field), "old.json")
+    choose_backup(tab, first_release_backup)
   }
 
   expect tab.texts(css(".jobs .input-chip")) == ["Sip", "Lip"]
@@ -91,8 +85,7 @@ test "work and backups with Pause pinned to a joystick open as if it had no pin"
   if each(true, false) {
     tab.store(:unsent, "workspace", stale_pin_backup.utf8_lossy())
   } else {
-    tab.add_file("old.json", "application/json", stale_pin_backup)
-    tab.type(css(file_field), "old.json")
+    choose_backup(tab, stale_pin_backup)
   }
 
   expect tab.count(css(".inputs .from-joystick")) == 2
@@ -100,8 +93,7 @@ test "work and backups with Pause pinned to a joystick open as if it had no pin"
   expect tab.attribute("Pin Pause", "aria-pressed") == "false"
 
   // Nor does the pin come back with the switch.
-  for button in ["My inputs", "Edit Side puff", "Puff", "Save", "Pairings"] { tab.click(button) }
-
+  click_all(tab, ["My inputs", "Edit Side puff", "Puff", "Save", "Pairings"])
   tab.reload()
   expect tab.count(css(".inputs .from-joystick")) == 1
   expect tab.attribute("Pin Pause", "aria-pressed") == "false"
@@ -120,8 +112,7 @@ fn open_on(text: Str) -> BrowserTab {
 fn open_after_more_work() -> BrowserTab {
   tab = open_on("damaged")
   expect tab.has_text(css(warning), "couldn't be read, so this is the example")
-  for button in ["On horseback", "Pin Jump"] { tab.click(button) }
-
+  click_all(tab, ["On horseback", "Pin Jump"])
   tab.reload()
   tab
 }
@@ -132,25 +123,20 @@ test "unread text is kept and offered, whatever he does next" {
   expect tab.attribute("Pin Jump", "aria-pressed") == "true"
   expect tab.has_text(css(warning), "couldn't be read")
     and not tab.has_text(css(warning), "example")
-  tab.click("Save a backup")
-  tab.add_file("mine.json", "application/json", tab.downloads()[0].body)
-  for button in ["Start from nothing", "Replace"] { tab.click(button) }
-
+  backup = saved_backup(tab)
+  click_all(tab, ["Start from nothing", "Replace"])
   expect tab.has_text(css(warning), "couldn't be read")
-  tab.type(css(file_field), "mine.json")
-  for button in ["Replace", "Save the unread text"] { tab.click(button) }
-
+  choose_backup(tab, backup)
+  click_all(tab, ["Replace", "Save the unread text"])
   expect tab.downloads()[1].text() == "damaged"
 }
 
 test "unread text is discarded only once he agrees, and his newer work stays" {
   set_time_limit(120s)
   tab = open_after_more_work()
-  for button in ["Discard it", "Cancel"] { tab.click(button) }
-
+  click_all(tab, ["Discard it", "Cancel"])
   expect tab.count(css(warning)) == 1
-  for button in ["Discard it", "Discard"] { tab.click(button) }
-
+  click_all(tab, ["Discard it", "Discard"])
   expect tab.count(css(warning)) == 0
   tab.reload()
   expect tab.count(css(warning)) == 0 and tab.attribute("Pin Jump", "aria-pressed") == "true"
@@ -191,8 +177,7 @@ test "if saved work is damaged while it's on the screen, discarding the text kee
   tab.click("Pin Heal")
   tab.store(:unsent, "workspace", "damaged")
   expect not tab.has_text(css(warning), "example")
-  for button in ["Discard it", "Discard"] { tab.click(button) }
-
+  click_all(tab, ["Discard it", "Discard"])
   tab.reload()
   expect tab.count(css(warning)) == 0 and tab.attribute("Pin Heal", "aria-pressed") == "true"
 }
@@ -206,8 +191,7 @@ test "with no room for a copy, unread text isn't saved over, and discarding it l
   tab.click("Pin Heal")
   expect offered(tab) == ["damaged"] and tab.stored(:unsent, "workspace") == "damaged"
   tab.set_storage_full(false)
-  for button in ["Discard it", "Discard", "Menus"] { tab.click(button) }
-
+  click_all(tab, ["Discard it", "Discard", "Menus"])
   tab.reload()
   expect tab.count(css(warning)) == 0 and tab.attribute("Menus", "aria-pressed") == "true"
   tab.click("On foot")

@@ -1,7 +1,7 @@
 import test_tabs { BrowserTab, css, open_tab, role }
 import ../fixtures { mode_of, ordinary_mode }
 import ../game { Action }
-import ./visits { open_game }
+import ./visits { carried_away, click_all, open_game, saved_sheet }
 
 with test_tabs
 
@@ -76,11 +76,9 @@ test "making a crowded layout usual leaves the same action unplaced" {
 
 test "an action still feels like a habit that has been renamed" {
   tab = open_tab("/")
-  for button in ["My inputs", "Edit the habit Aim"] { tab.click(button) }
-
+  click_all(tab, ["My inputs", "Edit the habit Aim"])
   tab.type("Name", "Aim down sights")
-  for button in ["Save", "Pairings"] { tab.click(button) }
-
+  click_all(tab, ["Save", "Pairings"])
   expect tab.texts(css(".jobs li"))[3] == "Lock on Main layer · As usual Head switch"
 }
 
@@ -108,10 +106,7 @@ test "making a layout usual leaves it as it is, through a reload, a backup and a
   home.click("Make this my usual")
   expect places(home) == before
   home.reload()
-  home.click("Save a backup")
-  away = open_tab("/", browser: "laptop")
-  away.add_file("mine.json", "application/json", home.downloads()[0].body)
-  away.type(css("input[type=file]"), "mine.json")
+  away = carried_away(home)
   for tab in [home, away] {
     expect places(tab) == before and tab.count(css(".pin[aria-pressed=true]")) == 0
     expect tab.texts(css(".jobs small")).count(it => it.ends_with("As usual")) == 13
@@ -124,8 +119,7 @@ test "an adopted layout that places everything stays under a higher limit" {
   set_time_limit(120s)
   tab = open_three_layer_game()
   before = places(tab)
-  for button in ["Make this my usual", "My inputs", "4", "Pairings"] { tab.click(button) }
-
+  click_all(tab, ["Make this my usual", "My inputs", "4", "Pairings"])
   expect places(tab) == before
 }
 
@@ -133,16 +127,11 @@ test "an adopted layout still gives way to a move or a lower limit, and Undo tak
   set_time_limit(120s)
   tab = open_three_layer_game()
   before = places(tab)
-  for button in ["Make this my usual", "Choose an input for Torch", "Pin to Soft sip"] {
-    tab.click(button)
-  }
-
+  click_all(tab, ["Make this my usual", "Choose an input for Torch", "Pin to Soft sip"])
   expect tab.attribute("Choose an input for Torch", "aria-description") == "Soft sip"
-  for button in ["Undo", "My inputs", "2", "Pairings"] { tab.click(button) }
-
+  click_all(tab, ["Undo", "My inputs", "2", "Pairings"])
   expect tab.texts(css(".figures dd"))[2] == "2"
-  for button in ["Undo", "Undo"] { tab.click(button) }
-
+  click_all(tab, ["Undo", "Undo"])
   expect places(tab) == before and not tab.is_disabled("Make this my usual")
 }
 
@@ -156,19 +145,9 @@ test "unticking a pair and ticking it again leaves his usual layout as it was" {
   )
 
   pair = "Mouth joystick with Soft puff"
-  for button in [
-    "Make this my usual",
-    "Setup sheet",
-    "Save as text",
-    "My inputs",
-    pair,
-    pair,
-    "Setup sheet",
-    "Save as text",
-  ] {
-    tab.click(button)
-  }
-
-  [before, after] = tab.downloads().map(it => it.body.utf8_lossy()) else panic("he saved two")
+  tab.click("Make this my usual")
+  before = saved_sheet(tab)
+  click_all(tab, ["My inputs", pair, pair])
+  after = saved_sheet(tab)
   expect after == before and not after.contains("Different from usual")
 }

@@ -1,4 +1,5 @@
 import test_tabs { css, open_tab }
+import ./visits { click_all }
 
 with test_tabs
 
@@ -98,10 +99,7 @@ test "when an input becomes a joystick, its pin of Pause or Next layer comes off
   set_time_limit(120s)
   (job, input) = each(("Pause", "Side puff"), ("Next layer", "Side sip"))
   tab = open_tab("/")
-  for button in ["Pin {job}", "My inputs", "Edit {input}", "Joystick", "Save", "Pairings"] {
-    tab.click(button)
-  }
-
+  click_all(tab, ["Pin {job}", "My inputs", "Edit {input}", "Joystick", "Save", "Pairings"])
   expect tab.texts(css(".figures dd")) is ["10 of 10", _, "2", _]
   expect tab.attribute("Pin {job}", "aria-pressed") == "false"
   expect tab.is_visible("{job}'s pin came off {input}, which is now a joystick.")
@@ -114,10 +112,7 @@ test "when an input becomes a joystick, its pin of Pause or Next layer comes off
 test "an ordinary action stays pinned to an input that becomes a joystick, and says so" {
   set_time_limit(120s)
   tab = open_tab("/")
-  for button in ["Pin Use", "My inputs", "Edit Hard sip", "Joystick", "Save", "Pairings"] {
-    tab.click(button)
-  }
-
+  click_all(tab, ["Pin Use", "My inputs", "Edit Hard sip", "Joystick", "Save", "Pairings"])
   expect tab.texts(css(".unplaced li")) == ["Use. It needs a switch, but it's pinned to Hard sip."]
   expect not tab.screen().contains("came off")
 }

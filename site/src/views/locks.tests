@@ -1,14 +1,11 @@
 import test_tabs { BrowserTab, css, open_tab, wait }
 import ../steps { Step }
+import ./visits { carried_away, choose_backup, click_all, saved_backup, saved_sheet }
 
 with test_tabs
 
 const emberfall: List<Text> = ["On foot", "On horseback", "Menus"]
 const stays = "This game is locked, so its pairings stay as they are."
-
-fn click_all(tab: BrowserTab, buttons: [Str]) {
-  for button in buttons { tab.click(button) }
-}
 
 fn with_locked(game: Str) -> BrowserTab {
   tab = open_tab("/")
@@ -30,11 +27,6 @@ fn settings(tab: BrowserTab) -> List<Text> {
 }
 
 fn banner(tab: BrowserTab) -> List<Text> { tab.texts(css(".lock-note strong")) }
-
-fn saved_sheet(tab: BrowserTab) -> Text {
-  click_all(tab, ["Setup sheet", "Save as text"])
-  tab.downloads().last()?.body.utf8_lossy() else panic("it was just saved")
-}
 
 fn expect_locked(tab: BrowserTab) {
   for step in Step.all[1..] {
@@ -59,10 +51,7 @@ test "a lock moves nothing, shows everywhere, lasts, and leaves the other game a
   tab.reload()
   expect_locked(tab)
 
-  tab.click("Save a backup")
-  away = open_tab("/", browser: "laptop")
-  away.add_file("mine.json", "application/json", tab.downloads().last()?.body else [])
-  away.type(css("input[type=file]"), "mine.json")
+  away = carried_away(tab)
   expect_locked(away)
   expect saved_sheet(away) == saved_sheet(tab)
 
@@ -228,22 +217,17 @@ test "clicking and typing at random never breaks a locked game" {
   tab.run_random_steps(40)
 }
 
-fn save_backup(tab: BrowserTab) {
-  tab.click("Save a backup")
-  tab.add_file("mine.json", "application/json", tab.downloads().last()?.body else [])
-}
-
-fn open_backup(tab: BrowserTab) {
-  tab.type(css("input[type=file]"), "mine.json")
+fn open_backup(tab: BrowserTab, backup: Str) {
+  choose_backup(tab, backup)
   tab.click("Replace")
 }
 
-// He locked Emberfall, saved a backup, and unlocked it again.
-fn with_backup() -> BrowserTab {
+// He locked Emberfall, saved the backup that this returns, and unlocked it again.
+fn with_backup() -> (BrowserTab, Text) {
   tab = with_locked("Emberfall")
-  save_backup(tab)
+  backup = saved_backup(tab)
   tab.click("Unlock")
-  tab
+  (tab, backup)
 }
 
 fn rename_game(tab: BrowserTab, name: Str) {
@@ -263,12 +247,12 @@ fn take_notices(tab: BrowserTab) -> List<Text> {
 
 test "a backup that replaces a renamed locked game says so in every tab, and so do Undo and Redo" {
   set_time_limit(120s)
-  tab = with_backup()
+  (tab, backup) = with_backup()
   rename_game(tab, "Emberfall PS5")
   click_all(tab, ["Pairings", "Choose an input for Jump", "Pin to Head switch"])
   click_all(tab, ["Setup sheet", "Lock this game"])
   other = open_tab("/")
-  open_backup(tab)
+  open_backup(tab, backup)
   for (name, next) in [
     ("Emberfall PS5", "Undo"), ("Emberfall", "Redo"), ("Emberfall PS5", "Undo"),
   ] {
@@ -282,20 +266,20 @@ test "a backup that replaces a renamed locked game says so in every tab, and so 
 
 test "a new name for a locked game gives no notice, and nor does a backup that changes nothing" {
   tab = with_locked("Emberfall")
-  save_backup(tab)
-  open_backup(tab)
+  backup = saved_backup(tab)
+  open_backup(tab, backup)
   rename_game(tab, "Emberfall PS5")
-  open_backup(tab)
+  open_backup(tab, backup)
   expect take_notices(tab).is_empty() and banner(tab) == [stays]
 }
 
 test "a backup doesn't take one action for another that has replaced it" {
   set_time_limit(120s)
-  tab = with_backup()
+  (tab, backup) = with_backup()
   click_all(tab, ["The game", "Edit Heal", "Remove", "Add an action"])
   tab.type("Name", "Whistle")
   click_all(tab, ["Rarely", "Save", "Setup sheet", "Lock this game"])
-  open_backup(tab)
+  open_backup(tab, backup)
   expect take_notices(tab) == [
     "Emberfall is still locked, but On foot changed. On foot: Map moved to Head switch. Whistle is gone. Heal is on Soft sip.",
   ]
@@ -303,13 +287,13 @@ test "a backup doesn't take one action for another that has replaced it" {
 
 test "a backup names a mode that it takes from a locked game, and Undo names it again" {
   set_time_limit(120s)
-  tab = with_backup()
+  (tab, backup) = with_backup()
   click_all(tab, ["The game", "New mode"])
   tab.type("Name", "Swimming")
   click_all(tab, ["Save", "Add an action"])
   tab.type("Name", "Dive")
   click_all(tab, ["Save", "Setup sheet", "Lock this game"])
-  open_backup(tab)
+  open_backup(tab, backup)
   expect take_notices(tab) == ["Emberfall is still locked, but Swimming changed. Swimming is gone."]
   tab.click("Undo")
   expect take_notices(tab) == ["Emberfall is still locked, but Swimming changed. Swimming is new."]
@@ -318,12 +302,12 @@ test "a backup names a mode that it takes from a locked game, and Undo names it 
 test "a backup that unlocks a game and changes it gives a lasting notice, unlike Unlock" {
   set_time_limit(120s)
   tab = open_tab("/")
-  save_backup(tab)
+  backup = saved_backup(tab)
   click_all(tab, ["Choose an input for Map", "Pin to Hard sip", "Setup sheet", "Lock this game"])
   click_all(tab, ["My inputs", "Edit Hard puff", "I can hold it", "Save", "Setup sheet", "Unlock"])
   expect tab.screen().contains("Emberfall is unlocked. On foot") and take_notices(tab).is_empty()
   tab.click("Undo")
-  open_backup(tab)
+  open_backup(tab, backup)
   expect take_notices(tab) == ["Emberfall is unlocked. On foot changed."]
 }
 
@@ -338,9 +322,9 @@ test "a pair that he ticks again mends a locked game, after a reload or a backup
   click_all(tab, ["My inputs", "Mouth joystick with Soft puff"])
   expect saved_sheet(tab).contains("Unplaced\n  Attack: ")
   if each(true, false) {
-    save_backup(tab)
+    backup = saved_backup(tab)
     click_all(tab, ["Load the example", "Replace"])
-    tab.type(css("input[type=file]"), "mine.json")
+    choose_backup(tab, backup)
   }
 
   tab.reload()

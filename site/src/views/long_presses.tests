@@ -3,15 +3,11 @@ import ../fixtures { adventure, adventure_menus, mode_of, three_switch_player }
 import ../game { Action, Game, Mode }
 import ../player { Player }
 import ../workspace { Workspace }
-import ./visits { open_game_as, open_workspace }
+import ./visits { carried_away, click_all, open_game_as, open_workspace }
 
 with test_tabs
 
 const tick = "I can long-press it"
-
-fn click_all(tab: BrowserTab, buttons: [Str]) {
-  for button in buttons { tab.click(button) }
-}
 
 // Each action with its layers and its input, as Pairings shows them.
 fn pairings(tab: BrowserTab) -> List<Text> {
@@ -79,12 +75,10 @@ test "an adopted layout with long presses outlasts a reload, a backup and anothe
   expect usual.has("Pause Every layer · As usual Head switch (long press)")
   home.reload()
   expect pairings(home) == usual
-  click_all(home, ["My inputs", "2 seconds", "Save a backup"])
+  click_all(home, ["My inputs", "2 seconds"])
   expect pairings(home) == usual
 
-  away = open_tab("/", browser: "laptop")
-  away.add_file("mine.json", "application/json", home.downloads()[0].body)
-  away.type(css("input[type=file]"), "mine.json")
+  away = carried_away(home)
   expect pairings(away) == usual
   away.click("My inputs")
   expect away.attribute("2 seconds", "aria-pressed") == "true"

@@ -3,7 +3,7 @@ import ../fixtures { ordinary_mode }
 import ../game { Job }
 import ../player { InputId }
 import ../samples { sample_games }
-import ./visits { open_game }
+import ./visits { carried_away, click_all, open_game }
 
 with test_tabs
 
@@ -116,17 +116,13 @@ test "after a move, pinning all the rest changes nothing, here or from a backup"
     expect sheet(home) == before
   }
 
-  home.click("Save a backup")
-  away = open_tab("/", browser: "laptop")
-  away.add_file("mine.json", "application/json", home.downloads()[0].body)
-  away.type(css("input[type=file]"), "mine.json")
+  away = carried_away(home)
   expect sheet(away) == before and names.all(name => is_pinned(away, name))
 }
 
 test "two pins on one input get a second layer, even if that places no more in all" {
   tab = open_tab("/")
-  for button in ["On horseback", "Pin Dismount", "Choose an input for Jump"] { tab.click(button) }
-
+  click_all(tab, ["On horseback", "Pin Dismount", "Choose an input for Jump"])
   expect tab.is_visible("Now Dismount · Would leave Ride unplaced")
   tab.click("Pin to Hard sip")
   expect tab.texts(css(".unplaced li strong")) == ["Ride."]
@@ -135,8 +131,7 @@ test "two pins on one input get a second layer, even if that places no more in a
 
 test "a move says when it sends another action to a later layer" {
   tab = open_tab("/")
-  for button in ["Choose an input for Attack", "Pin to Soft sip"] { tab.click(button) }
-
+  click_all(tab, ["Choose an input for Attack", "Pin to Soft sip"])
   expect tab.texts(css(".jobs small"))[2] == "Layer 2 · As usual"
   expect tab.is_visible(
     "Jump moved to Layer 2. Sneak moved to Main layer. Heal moved to Soft puff."
@@ -145,21 +140,16 @@ test "a move says when it sends another action to a later layer" {
 
 test "a pin holds its input and not its layer, and he's told when that changes" {
   tab = open_tab("/")
-  for button in ["Pin Jump", "Choose an input for Attack", "Pin to Soft sip"] { tab.click(button) }
-
+  click_all(tab, ["Pin Jump", "Choose an input for Attack", "Pin to Soft sip"])
   expect tab.texts(css(".jobs li"))[2] == "Jump Layer 2 · As usual Soft sip"
   expect is_pinned(tab, "Jump") and tab.screen().contains("Jump moved to Layer 2.")
 }
 
 test "an input that has a pin on each layer that he allows can't take another" {
   tab = open_tab("/")
-  for button in ["Pin Jump", "Pin Heal", "Choose an input for Attack"] { tab.click(button) }
-
+  click_all(tab, ["Pin Jump", "Pin Heal", "Choose an input for Attack"])
   expect not tab.is_disabled("Pin to Soft sip")
-  for button in ["Cancel", "My inputs", "2", "Pairings", "Choose an input for Attack"] {
-    tab.click(button)
-  }
-
+  click_all(tab, ["Cancel", "My inputs", "2", "Pairings", "Choose an input for Attack"])
   expect tab.is_disabled("Pin to Soft sip") and not tab.is_disabled("Pin to Head switch")
   expect tab.attribute("Pin to Soft sip", "aria-description") == "The pins wouldn't all fit"
 }

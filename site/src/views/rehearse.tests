@@ -6,7 +6,7 @@ import ../fixtures {
 }
 import ../game { Mode }
 import ../player { Player }
-import ./visits { open_game, open_game_as }
+import ./visits { click_all, open_game, open_game_as }
 
 with test_tabs
 
@@ -23,13 +23,11 @@ fn lit(tab: BrowserTab) -> List<Text> { tab.texts(css(".lamps .lit")) }
 test "a combination is rehearsed one click at a time, and a wrong move is explained" {
   tab = rehearsing()
   expect coaching(tab) == "Use Mouth joystick for Move."
-  for pad in ["Mouth joystick", "Soft sip"] { tab.click(pad) }
-
+  click_all(tab, ["Mouth joystick", "Soft sip"])
   expect coaching(tab) == "Let go of Soft sip." and lit(tab) == ["Move", "Jump"]
   tab.click("Soft puff")
   expect coaching(tab) == "You can't combine Soft puff with Soft sip. Let go of that first."
-  for pad in ["Soft sip", "Soft puff"] { tab.click(pad) }
-
+  click_all(tab, ["Soft sip", "Soft puff"])
   expect tab.is_visible("0 of 8 done")
   tab.click("Head switch")
   expect lit(tab) == ["Move", "Lock on", "Attack"] and tab.is_visible("1 of 8 done")
@@ -73,8 +71,7 @@ test "a number key holds its input until it's let go, but only on this screen" {
 test "a pair that's too hard is unticked, and the rehearsal starts over on the new layout" {
   tab = rehearsing()
   tab.click("Move + Sprint")
-  for pad in ["Hard puff", "Mouth joystick"] { tab.click(pad) }
-
+  click_all(tab, ["Hard puff", "Mouth joystick"])
   tab.click("I can't do Mouth joystick with Hard puff")
   expect lit(tab).is_empty() and tab.count(css(".passed")) == 0
   tab.click("My inputs")
@@ -83,8 +80,7 @@ test "a pair that's too hard is unticked, and the rehearsal starts over on the n
 
 test "the portrait lights up just what he's holding" {
   tab = rehearsing()
-  for pad in ["Head switch", "Soft sip"] { tab.click(pad) }
-
+  click_all(tab, ["Head switch", "Soft sip"])
   parts = ["joystick", "sip", "puff", "head"]
   expect parts.map(part => tab.count(css(".scene .on.from-{part}"))) == [0, 1, 0, 1]
 }
@@ -100,11 +96,9 @@ test "a key that's held when he leaves the window doesn't stick" {
 
 test "a pin in place leaves a finished drill done" {
   tab = rehearsing()
-  for pad in ["Mouth joystick", "Head switch", "Soft puff"] { tab.click(pad) }
-
+  click_all(tab, ["Mouth joystick", "Head switch", "Soft puff"])
   expect tab.is_visible("1 of 8 done")
-  for button in ["Pairings", "Pin Attack", "Rehearse"] { tab.click(button) }
-
+  click_all(tab, ["Pairings", "Pin Attack", "Rehearse"])
   expect tab.is_visible("1 of 8 done")
 }
 
@@ -127,27 +121,21 @@ test "whichever pin goes on or comes off in place, the rehearsal is just as he l
   tab.click("Pairings")
   names = tab.texts(css(".jobs strong")).filter(name => not tab.is_disabled("Pin {name}"))
   for name in names + names.reversed() {
-    for button in ["Pairings", "Pin {name}", "Rehearse"] { tab.click(button) }
-
+    click_all(tab, ["Pairings", "Pin {name}", "Rehearse"])
     expect tab.texts(css("main")) == before
   }
 }
 
 test "a pin that moves an action starts the drills over" {
   tab = rehearsing()
-  for pad in ["Mouth joystick", "Head switch", "Soft puff"] { tab.click(pad) }
-
-  for button in ["Pairings", "Choose an input for Attack", "Pin to Soft sip", "Rehearse"] {
-    tab.click(button)
-  }
-
+  click_all(tab, ["Mouth joystick", "Head switch", "Soft puff"])
+  click_all(tab, ["Pairings", "Choose an input for Attack", "Pin to Soft sip", "Rehearse"])
   expect lit(tab).is_empty() and tab.count(css(".passed")) == 0
 }
 
 test "a first drill that's on Layer 2 starts there" {
   tab = open_game(ordinary_mode("Move, Attack, Jump, Aim, Use, Sprint, Crouch, Dodge, Map", []))
-  for button in ["Make this my usual", "Rehearse"] { tab.click(button) }
-
+  click_all(tab, ["Make this my usual", "Rehearse"])
   expect tab.texts(css(".stage h2")) == ["Pause from Layer 2"]
   expect tab.texts(css(".layers [aria-current=true]")) == ["Layer 2"]
 }
@@ -158,8 +146,7 @@ test "however he comes to a drill, it starts on the layer that it names, and the
   var mode = random_ordinary_mode(edit rng)
   mode.combinations.truncate(rng.below(2))
   tab = open_game(mode, layer_limit: 2 + rng.below(3))
-  for button in ["Make this my usual", "Rehearse"] { tab.click(button) }
-
+  click_all(tab, ["Make this my usual", "Rehearse"])
   titles = tab.texts(css(".drills button"))
   for at, title in titles {
     if at > 0 {
@@ -176,10 +163,8 @@ test "however he comes to a drill, it starts on the layer that it names, and the
 
 test "a finished drill stays done while he rehearses another mode" {
   tab = rehearsing()
-  for pad in ["Mouth joystick", "Head switch", "Soft puff"] { tab.click(pad) }
-
-  for button in ["Menus", "Soft puff", "On foot"] { tab.click(button) }
-
+  click_all(tab, ["Mouth joystick", "Head switch", "Soft puff"])
+  click_all(tab, ["Menus", "Soft puff", "On foot"])
   expect tab.is_visible("1 of 8 done")
 }
 
@@ -231,8 +216,7 @@ fn one_switch_rehearsal() -> BrowserTab { rehearsing_as(one_switch_player(), mov
 test "a key that's let go before the time makes the short press alone" {
   tab = one_switch_rehearsal()
   (time, held_for) = each(("1 second", 300ms), ("2 seconds", 1200ms))
-  for button in ["My inputs", time, "Rehearse"] { tab.click(button) }
-
+  click_all(tab, ["My inputs", time, "Rehearse"])
   tab.key_down("2")
   wait(held_for)
   expect lit(tab).is_empty()
@@ -371,7 +355,7 @@ test "with long presses, the hints finish every drill, by pads and by keys" {
 test "unticking a pair and ticking it again leaves a finished drill done" {
   tab = rehearsing()
   pair = "Mouth joystick with Soft puff"
-  for button in [
+  click_all(tab, [
     "Mouth joystick",
     "Head switch",
     "Soft puff",
@@ -379,10 +363,7 @@ test "unticking a pair and ticking it again leaves a finished drill done" {
     pair,
     pair,
     "Rehearse",
-  ] {
-    tab.click(button)
-  }
-
+  ])
   expect tab.is_visible("1 of 8 done")
 }
 
@@ -390,11 +371,9 @@ test "unticking a pair and ticking it again leaves a finished drill done" {
 fn rehearsing_beside(game: Str) -> BrowserTab {
   tab = open_tab("/")
   expect tab.bounding_box("Game").width > 0  // This moves the test to Chromium.
-  for button in ["The game", "Edit game"] { tab.click(button) }
-
+  click_all(tab, ["The game", "Edit game"])
   tab.type("Name", game)
-  for button in ["Save", "Rehearse"] { tab.click(button) }
-
+  click_all(tab, ["Save", "Rehearse"])
   tab.type("Game", "Switchback Rally")
   tab.focus("Game")
   tab

@@ -6,7 +6,7 @@ import ../fixtures {
 import ../game { ActionId, Gesture }
 import ../player { LayerLimit }
 import ../sheet { legend }
-import ./visits { open_game, open_game_as }
+import ./visits { click_all, open_game, open_game_as, saved_sheet }
 
 with test_tabs
 
@@ -32,9 +32,8 @@ test "the open game's sheet lists what's unplaced, on the screen and in the file
   tab.click("Setup sheet")
   tab.type("Game", "Switchback Rally")
   expect tab.texts(css(".mode h4")) == ["Unplaced", "Needed together"]
-  tab.click("Save as text")
+  expect saved_sheet(tab).contains("Unplaced\n  Boost: ")
   expect tab.downloads() is [file] and file.name == "Switchback Rally setup.txt"
-  expect tab.downloads()[0].body.contains("Unplaced\n  Boost: ")
 }
 
 // Copies out the one mode on the screen, in the form that the file has.
@@ -60,19 +59,14 @@ test "the screen says just what the file does" {
   set_time_limit(120s)
   var rng = random.new(each(0..12))
   tab = open_game(random_ordinary_mode(edit rng), layer_limit: 1 + rng.below(4))
-  tab.click("Setup sheet")
-  tab.click("Save as text")
-  expect tab.downloads()[0].body
-    == "Setup sheet for Test\n{legend}\n{copied_from_screen(tab)}".bytes
+  file = saved_sheet(tab)
+  expect file == "Setup sheet for Test\n{legend}\n{copied_from_screen(tab)}"
 }
 
 test "ticking \"Keep it on every layer\" puts a crowded game's Back on every layer of the sheet" {
   actions = "Move, Attack, Jump, Aim, Use, Sprint, Crouch, Dodge, Reload, Melee, Swap weapon, Back"
   tab = open_game(ordinary_mode(actions, []), layer_limit: 2)
-  for button in ["The game", "Edit Back", "Keep it on every layer", "Save", "Setup sheet"] {
-    tab.click(button)
-  }
-
+  click_all(tab, ["The game", "Edit Back", "Keep it on every layer", "Save", "Setup sheet"])
   expect tab.texts(css(".mode th")) == ["Input", "Main layer", "Layer 2"]
   expect tab.texts(css(".mode td")).chunks(3).list().any(row => row is [_, "Back", "Back"])
 }
@@ -115,12 +109,12 @@ test "a long press has its own line after its switch, and the sheet gives its ti
     each((Gesture.tap, "Attack", "1 second"), (Gesture.hold, "Attack (toggle)", "0.5 seconds"))
   mode.actions[ActionId(2)].gesture = gesture
   tab = open_game_as(one_switch_player(), mode)
-  for button in ["My inputs", time, "Setup sheet", "Save as text"] { tab.click(button) }
-
+  click_all(tab, ["My inputs", time])
+  file = saved_sheet(tab)
   expect copied_from_screen(tab).contains("  Puff: {attack}\n  Puff (long press): Pause\n")
   lead = "{legend} A long press takes {time}."
   expect tab.texts(css(".paper hgroup p")) == [lead]
-  expect tab.downloads()[0].body == "Setup sheet for Test\n{lead}\n{copied_from_screen(tab)}".bytes
+  expect file == "Setup sheet for Test\n{lead}\n{copied_from_screen(tab)}"
 }
 
 test "a sheet that has no long press gives no time, even if he has ticked some" {
