@@ -236,13 +236,18 @@ fn rename_game(tab: BrowserTab, name: Str) {
   tab.click("Save")
 }
 
+// Every notice that's showing, whether or not it will last. The newest is first.
+fn notices(tab: BrowserTab) -> List<Text> {
+  tab.texts(css("[data-kind]")).map(it => it.replace(" ×", ""))
+}
+
 // The notices that outlast a long wait, which he then dismisses.
 fn take_notices(tab: BrowserTab) -> List<Text> {
   wait(10m)
-  notices = tab.texts(css("[data-kind]")).map(it => it.replace(" ×", ""))
-  for notice in notices { tab.click(css("[data-kind]:last-child button")) }
+  lasting = notices(tab)
+  for _ in lasting { tab.click(css("[data-kind]:last-child button")) }
 
-  notices
+  lasting
 }
 
 test "a backup that replaces a renamed locked game says so in every tab, and so do Undo and Redo" {
@@ -398,4 +403,79 @@ test "Pause costs no hold if a lower limit has freed the input of Next layer" {
   click_all(tab, ["My inputs", "1", "Edit Head switch", "I can long-press it", "Save"])
   click_all(tab, ["Edit Side puff", "Remove"])
   expect rows(tab, 1).has("Side sip | Pause") and rows(tab, 1).has("Head switch | Lock on (hold)")
+}
+
+test "removing a locked game gives a lasting notice, and Undo adds none" {
+  tab = with_locked("Emberfall")
+  click_all(tab, ["The game", "Edit game", "Remove"])
+  wait(1m)
+  gone: List<Text> = ["Emberfall was locked, and has been replaced or removed."]
+  expect notices(tab) == gone
+  tab.click("Undo")
+  expect tab.is_visible("On horseback") and banner(tab) == [stays] and notices(tab) == gone
+}
+
+test "loading the example over a locked game gives a lasting notice only if a mode changes" {
+  tab = open_tab("/")
+  has_moved = each(true, false)
+  if has_moved {
+    click_all(tab, ["Choose an input for Jump", "Pin to Head switch"])
+  }
+
+  wait(1m)
+  click_all(tab, ["Setup sheet", "Lock this game", "Load the example", "Replace"])
+  modes = if has_moved { "On foot and On horseback" } else { "No mode" }
+  told: List<Text> = ["Emberfall is unlocked. {modes} changed."]
+  expect notices(tab) == told
+  expect take_notices(tab) == if has_moved { told } else { [] }
+}
+
+test "two locked games share a notice, which names the modes once their sheets don't" {
+  tab = with_locked("Emberfall")
+  tab.type("Game", "Switchback Rally")
+  click_all(tab, ["Lock this game", "My inputs", "Edit Soft puff", "Remove"])
+  lead = "Emberfall and Switchback Rally are still locked, but have changed."
+  expect notices(tab) == ["{lead} Their sheets say where."]
+  tab.click("Undo")
+  expect notices(tab) == [
+    "{lead} Emberfall: On foot, On horseback and Menus. Switchback Rally: Driving and Menus.",
+    "{lead} Their sheets say where.",
+  ]
+}
+
+test "a backup that gives an input its old name back gives no notice about the lock" {
+  tab = with_locked("Emberfall")
+  backup = saved_backup(tab)
+  click_all(tab, ["My inputs", "Edit Soft puff"])
+  tab.type("Name", "Light puff")
+  tab.click("Save")
+  open_backup(tab, backup)
+  expect saved_sheet(tab).contains("  Soft puff: Attack\n")
+  expect notices(tab) == ["Opened the backup."]
+}
+
+test "a new time for long presses changes just that on a locked sheet, with no notice" {
+  tab = open_tab("/")
+  tab.click("My inputs")
+  for name in ["Head switch", "Soft sip"] {
+    click_all(tab, ["Edit {name}", "I can long-press it", "Save"])
+  }
+
+  click_all(tab, ["Setup sheet", "Lock this game"])
+  (before, time) = (saved_sheet(tab), "A long press takes 1 second.")
+  expect before.contains(time) and before.contains("  Soft sip (long press): Map\n")
+  click_all(tab, ["My inputs", "2 seconds"])
+  expect notices(tab).is_empty()
+  expect saved_sheet(tab) == before.replace(time, "A long press takes 2 seconds.")
+}
+
+test "a toggle that he made his usual becomes a hold on unlocking, if he can now hold its switch" {
+  set_time_limit(120s)
+  tab = with_locked("Emberfall")
+  before = rows(tab, 1)
+  click_hold(tab, "Hard puff")
+  click_all(tab, ["Pairings", "Make this my usual", "Setup sheet", "Unlock"])
+  expect tab.is_visible("Emberfall is unlocked. On foot changed.")
+  expect rows(tab, 1).has("Hard puff | Sprint (hold) | Sprint (hold)")
+  expect rows(tab, 1) == before.map(it => it.replace("Sprint (toggle)", "Sprint (hold)"))
 }

@@ -418,3 +418,19 @@ test "wherever the focus is on Rehearse, a number key works its input and does n
 
   panic("Tab never came round to the list of games")
 }
+
+test "renaming the mode clears a finished drill, and so does a limit that moves nothing" {
+  tab = rehearsing()
+  first_drill = ["Mouth joystick", "Soft puff", "Head switch"]
+  click_all(tab, first_drill)
+  expect tab.is_visible("1 of 8 done")
+  click_all(tab, ["The game", "Edit mode"])
+  tab.type("Name", "Walking")
+  click_all(tab, ["Save", "Rehearse"])
+  expect tab.is_visible("0 of 8 done")
+
+  click_all(tab, first_drill)
+  expect tab.is_visible("1 of 8 done")
+  click_all(tab, ["My inputs", "4", "Rehearse"])
+  expect tab.is_visible("0 of 8 done")
+}
