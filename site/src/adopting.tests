@@ -1,11 +1,10 @@
 import random
+import ./drawing { disturb, game_without_long_presses, pin_in_place, reopened }
 import ./fixtures { head, job, lip, mode_of, puff, random_mode, random_player, small_player, taps }
 import ./game { Action, Game, Job }
 import ./needs { habit_for }
-import ./pinning { with_pin }
 import ./planner { propose }
 import ./player { Input }
-import ./workspaces { disturb, random_workspace, reopened }
 
 test "once a layout is adopted, each of its pairings is usual, and his other habits are as they were" {
   set_time_limit(120s)
@@ -29,15 +28,14 @@ test "once a layout is adopted, each of its pairings is usual, and his other hab
 test "whatever came before, an adopted layout stays until he changes what it was made from" {
   set_time_limit(300s)
   var rng = random.new(each(0..150))
-  var workspace = random_workspace(edit rng)
+  var workspace = game_without_long_presses(edit rng)
   at = rng.below(workspace.game().modes.size)
   workspace.chosen_mode = at
   for _ in 0..rng.below(4) {
-    earlier = reopened(workspace)[at]
     if rng.below(2) == 0 {
-      disturb(edit workspace, earlier, edit rng)
+      disturb(edit workspace, edit rng)
     } else {
-      pin_in_place(edit workspace, earlier, edit rng)
+      pin_in_place(edit workspace, edit rng)
     }
   }
 
@@ -59,7 +57,7 @@ test "whatever came before, an adopted layout stays until he changes what it was
         newer = shown.mode.pins.keys().first_where(it => not approved.mode.pins.has(it))
         if newer is some(job) { workspace.change_mode(mode => mode.unpin(job)) }
       }
-      else => pin_in_place(edit workspace, shown, edit rng)
+      else => pin_in_place(edit workspace, edit rng)
     }
   }
 }
@@ -94,7 +92,7 @@ fn enter_again(edit workspace: Workspace, edit rng: random.Rng) {
 test "an adopted layout stands whatever he takes away and puts back, in whatever order" {
   set_time_limit(300s)
   var rng = random.new(each(0..60))
-  var workspace = random_workspace(edit rng)
+  var workspace = game_without_long_presses(edit rng)
   workspace = with_usual(workspace, reopened(workspace)[0])
 
   // No search lists Pause last, so a fresh proposal can't pass for this one.
@@ -105,11 +103,6 @@ test "an adopted layout stands whatever he takes away and puts back, in whatever
     enter_again(edit workspace, edit rng)
     expect reopened(workspace)[0].pairings == approved.pairings
   }
-}
-
-fn pin_in_place(edit workspace: Workspace, shown: Layout, edit rng: random.Rng) {
-  pairing = shown.pairings[rng.below(shown.pairings.size)]
-  workspace.change_mode(mode => mode = with_pin(shown, pairing.job, pairing.input))
 }
 
 // Returns a workspace whose first mode he has made his usual one.

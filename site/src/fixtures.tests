@@ -1,6 +1,7 @@
 // Players and modes for the tests.
 import random
 import ./game { Action, ActionId, Gesture, Job, Mode }
+import ./layout { Layout }
 import ./player { Effort, Input, InputId, Player }
 
 pub const stick = InputId(1)
@@ -76,6 +77,10 @@ pub fn mode_of(actions: [Action], together: [List<Int>] = []) -> Mode {
 pub fn job(number: Int) -> Job { :action(ActionId(number)) }
 
 pub fn taps(names: [Str]) -> List<Action> { names.map(name => Action { name }) }
+
+pub fn unplaced_names(layout: Layout) -> List<Text> {
+  layout.unplaced().map(it => layout.mode.name_of(it))
+}
 
 fn ordinary_action(name: Str) -> Action {
   match name {

@@ -1,11 +1,11 @@
 import random
 import ./adopting { with_usual }
-import ./fixtures { with_long_presses }
+import ./drawing { reopened, twin_games }
+import ./fixtures { unplaced_names, with_long_presses }
 import ./notices { Notice, lock_notices }
 import ./player { Effort, Habit, Input }
 import ./reasons { why_unplaced }
 import ./sheet { setting, sheet_text }
-import ./workspaces { disturb, random_workspace, reopened }
 
 const soft_puff = InputId(2)
 const soft_sip = InputId(3)
@@ -90,7 +90,7 @@ test "if Pause loses its input, it takes a spare one, or else what costs least" 
   workspace.remove_input(InputId(9))
   layout = reopened(workspace)[0]
   expect layout.pairing_of(:pause)?.input == hard_puff and layout.layer_count == 2
-  expect layout.unplaced().map(job => layout.mode.name_of(job)) == ["Sprint"]
+  expect unplaced_names(layout) == ["Sprint"]
 }
 
 // Makes a change as the page does.
@@ -193,18 +193,6 @@ test "one short notice tells of a change to many actions, or to several locked g
   expect lock_notices(before, workspace) == [Notice.changed(text)]
 }
 
-// Two drawn games, in which he has pinned and moved some actions. The first is open.
-fn drawn_games(edit rng: random.Rng) -> Workspace {
-  var workspace = random_workspace(edit rng)
-  for id in workspace.player.inputs.keys() {
-    if rng.below(3) == 0 { workspace.player = with_long_presses(workspace.player, [id]) }
-  }
-
-  for _ in 0..rng.below(3) { disturb(edit workspace, reopened(workspace)[0], edit rng) }
-  workspace.games.push(Game { ..workspace.game(), name: "Other" })
-  workspace
-}
-
 fn any_input(player: Player, edit rng: random.Rng) -> InputId {
   player.equipment().key_at(rng.below(player.equipment().size))
 }
@@ -257,7 +245,7 @@ fn wiring(workspace: Workspace) -> List<List<Text>> {
 test "whatever he adds, a locked game stays put, and unlocks to what it would have been" {
   set_time_limit(300s)
   var rng = random.new(each(0..40))
-  var never_locked = drawn_games(edit rng)
+  var never_locked = twin_games(edit rng)
   var workspace = copy never_locked
   lock_game(edit workspace)
   (as_locked, locked) = (wiring(never_locked), copy workspace)
@@ -280,7 +268,7 @@ test "whatever he adds, a locked game stays put, and unlocks to what it would ha
 test "whatever he takes away, he's told just when a locked game changes, and only Pause moves" {
   set_time_limit(300s)
   var rng = random.new(each(0..60))
-  var workspace = drawn_games(edit rng)
+  var workspace = twin_games(edit rng)
   lock_game(edit workspace)
   was = shown(workspace)
   for _ in 0..8 {
@@ -339,7 +327,7 @@ fn sheet_of(workspace: Workspace) -> Text { sheet_text("Test", reopened(workspac
 test "whatever a locked game has been through, no stray clicks outlast putting them back" {
   set_time_limit(300s)
   var rng = random.new(each(0..60))
-  var workspace = drawn_games(edit rng)
+  var workspace = twin_games(edit rng)
   lock_game(edit workspace)
   for _ in 0..rng.below(6) {
     take_something(edit workspace, edit rng)
@@ -356,7 +344,7 @@ test "whatever a locked game has been through, no stray clicks outlast putting t
 test "a lock that has given way stays put when he adds a switch, or changes a habit" {
   set_time_limit(300s)
   var rng = random.new(each(0..60))
-  var workspace = drawn_games(edit rng)
+  var workspace = twin_games(edit rng)
   lock_game(edit workspace)
   for _ in 0..1 + rng.below(6) {
     change(edit workspace, it => take_something(edit it, edit rng))
@@ -392,7 +380,7 @@ fn is_free(layout: Layout, id: InputId, input: Input) -> Bool {
 test "whatever he has taken or added, Pause costs nothing if it loses its input while one is free" {
   set_time_limit(300s)
   var rng = random.new(each(0..200))
-  var workspace = drawn_games(edit rng)
+  var workspace = twin_games(edit rng)
   lock_game(edit workspace)
   for _ in 0..rng.below(4) { click_astray(edit workspace, edit rng) }
   workspace.player.layer_limit = 1 + rng.below(2)
@@ -422,7 +410,7 @@ fn blames_the_lock(layout: Layout) -> List<Job> {
 test "a reason names the lock if unlocking would place the action, and not before he adds anything" {
   set_time_limit(300s)
   var rng = random.new(each(0..30))
-  var workspace = drawn_games(edit rng)
+  var workspace = twin_games(edit rng)
   workspace.player.layer_limit = 1
   lock_game(edit workspace)
   expect reopened(workspace).all(it => blames_the_lock(it).is_empty())
@@ -443,7 +431,7 @@ test "one new switch could take either of two unplaced actions, but not one that
   settle_locks(edit workspace)
   _ = workspace.player.add_input(Input { name: "Cheek", source: :other })
   layout = reopened(workspace)[0]
-  expect layout.unplaced().map(job => layout.mode.name_of(job)) == ["Heal", "Sneak", "Map"]
+  expect unplaced_names(layout) == ["Heal", "Sneak", "Map"]
   expect blames_the_lock(layout).map(job => layout.mode.name_of(job)) == ["Heal", "Map"]
 }
 
@@ -461,7 +449,7 @@ test "the file says that the game is locked, and which modes have had to change"
 test "a locked layout that he makes his usual stays put, and unlocks as if it had never been locked" {
   set_time_limit(300s)
   var rng = random.new(each(0..30))
-  var never_locked = drawn_games(edit rng)
+  var never_locked = twin_games(edit rng)
   never_locked.chosen_mode = rng.below(never_locked.game().modes.size)
   var workspace = copy never_locked
   lock_game(edit workspace)

@@ -1,7 +1,8 @@
 // Which modes use long presses, and how.
 import ./fixtures {
   adventure, adventure_menus, head, job, long, mode_of, move_and_attack, one_switch_player,
-  ordinary_mode, puff, sip, taps, three_switch_player, two_switch_player, with_long_presses,
+  ordinary_mode, puff, sip, taps, three_switch_player, two_switch_player, unplaced_names,
+  with_long_presses,
 }
 import ./game { Action, ActionId, Game, Job, Mode }
 import ./layout { Layout, Pairing }
@@ -9,8 +10,6 @@ import ./pinning { with_pin }
 import ./planner { propose, propose_all }
 import ./player { InputId, Player }
 import ./samples { sample_games, sample_player }
-
-fn unplaced(layout: Layout) -> List<Text> { layout.unplaced().map(it => layout.mode.name_of(it)) }
 
 fn pairing(layout: Layout, wanted: Job) -> Pairing {
   layout.pairing_of(wanted) else panic("{layout.mode.name_of(wanted)} is unplaced")
@@ -23,9 +22,9 @@ fn on_long_presses(layout: Layout) -> List<Text> {
 
 test "three long presses make room for all of a small adventure" {
   layout = propose(three_switch_player(), adventure())
-  expect unplaced(layout).is_empty() and layout.layer_count == 2
+  expect unplaced_names(layout).is_empty() and layout.layer_count == 2
   expect not on_long_presses(layout).has("Attack")
-  expect unplaced(propose(three_switch_player(long_presses: []), adventure()))
+  expect unplaced_names(propose(three_switch_player(long_presses: []), adventure()))
     == ["Jump", "Dodge", "Map"]
 }
 
@@ -34,14 +33,18 @@ test "a hold becomes a toggle to save a layer, or else keeps away from its long 
   mode.remove_action(ActionId(7))
   (player, sprint) = (three_switch_player(), job(4))
   toggled = propose(player, mode)
-  expect unplaced(toggled).is_empty() and toggled.layer_count == 1 and toggled.is_toggle(sprint)
+  expect unplaced_names(toggled).is_empty()
+    and toggled.layer_count == 1
+    and toggled.is_toggle(sprint)
 
   mode.actions[ActionId(4)].may_toggle = false
   layout = propose(player, mode)
-  expect unplaced(layout).is_empty() and layout.layer_count == 2 and not layout.is_toggle(sprint)
+  expect unplaced_names(layout).is_empty()
+    and layout.layer_count == 2
+    and not layout.is_toggle(sprint)
   held = pairing(layout, sprint)
   expect held.layers.all(layer => layout.job_at(layer, long(player, held.input)) is none)
-  expect unplaced(propose(Player { ..player, layer_limit: 1 }, mode)).size == 1
+  expect unplaced_names(propose(Player { ..player, layer_limit: 1 }, mode)).size == 1
 }
 
 test "with one switch, Pause takes its long press, unless Attack has to be held" {
@@ -56,14 +59,14 @@ test "with one switch, Pause takes its long press, unless Attack has to be held"
 
   mode.actions[ActionId(2)].may_toggle = false
   expect pairing(propose(player, mode), :pause).input == puff
-  expect unplaced(propose(player, mode)) == ["Attack"]
+  expect unplaced_names(propose(player, mode)) == ["Attack"]
 }
 
 test "actions needed together still need two switches that he has paired" {
   mode = mode_of(taps(["Jump", "Dodge"]), together: [[1, 2]])
-  expect unplaced(propose(two_switch_player(false), mode)).size == 1
+  expect unplaced_names(propose(two_switch_player(false), mode)).size == 1
   layout = propose(two_switch_player(true), mode)
-  expect unplaced(layout).is_empty() and layout.layer_count == 1
+  expect unplaced_names(layout).is_empty() and layout.layer_count == 1
   switches = mode.jobs().map(it => layout.player.switch_of(pairing(layout, it).input))
   expect Set.of(switches) == Set.of([sip, puff])
 }
@@ -76,7 +79,7 @@ test "in the example, one long press changes nothing, and two save a layer" {
     == before.map(it => (it.pairings, it.layer_count))
 
   with_two = propose_all(with_long_presses(sample_player(), [InputId(4), InputId(3)]), game)
-  expect unplaced(with_two[0]).is_empty() and with_two[0].layer_count == 1
+  expect unplaced_names(with_two[0]).is_empty() and with_two[0].layer_count == 1
   expect with_two[1..].map(it => it.pairings) == before[1..].map(it => it.pairings)
 }
 
@@ -123,7 +126,7 @@ test "a pin that he made in place before he ticked any doesn't keep him from lon
   before = propose(three_switch_player(long_presses: []), adventure())
   pinned = before.pairings[each(0..6)]
   layout = propose(three_switch_player(), with_pin(before, pinned.job, pinned.input))
-  expect unplaced(layout).is_empty() and pairing(layout, pinned.job).input == pinned.input
+  expect unplaced_names(layout).is_empty() and pairing(layout, pinned.job).input == pinned.input
 }
 
 fn pause_inputs(player: Player, modes: [Mode]) -> List<Text> {
@@ -155,7 +158,7 @@ test "Pause doesn't follow if that would cost an action" {
   var second = mode_of([Action { name: "Block", gesture: :hold, may_toggle: false }])
   second.pins[job(1)] = puff
   layout = propose_all(player, Game { name: "Test", modes: [first, second] })[1]
-  expect unplaced(layout).is_empty() and on_long_presses(layout).is_empty()
+  expect unplaced_names(layout).is_empty() and on_long_presses(layout).is_empty()
 }
 
 test "no other action follows onto a long press, whether or not Pause is on one" {

@@ -1,47 +1,14 @@
 // The rules about long presses, on drawn games with habits, pins and adopted layouts.
 import random
 import ./adopting { with_usual }
-import ./fixtures {
-  random_long_presser, random_ordinary_mode, three_switch_player, with_long_presses,
-}
-import ./game { ActionId, Game, Mode }
+import ./drawing { disturb, game_with_long_presses, mode_of_at_most, pin_in_place, reopened }
+import ./game { Job }
 import ./layout { Layout }
 import ./pinning { with_pin }
 import ./planner { Elsewhere, propose }
-import ./player { Habit, InputId, Player }
+import ./player { Habit }
 import ./reasons { pin_obstacle }
-import ./samples { sample_player }
 import ./workspace { Workspace }
-import ./workspaces { reopened }
-
-fn drawn_mode(edit rng: random.Rng, size: Int) -> Mode {
-  var mode = random_ordinary_mode(edit rng)
-  for id in mode.actions.keys() {
-    if Int(id) > size {
-      mode.remove_action(id)
-    } else {
-      mode.actions[id].may_toggle = rng.below(2) == 0
-      mode.actions[id].is_on_every_layer = rng.below(15) == 0
-    }
-  }
-
-  mode
-}
-
-fn drawn_workspace(edit rng: random.Rng) -> Workspace {
-  player = match rng.below(4) {
-    0 => with_long_presses(sample_player(), [2, 3, 4][rng.below(3)..].map(id => InputId(id)))
-    1 => three_switch_player()
-    else => random_long_presser(edit rng)
-  }
-
-  var modes = List<Mode>()
-  for _ in 0..1 + rng.below(3) {
-    modes.push(drawn_mode(edit rng, 3 + rng.below(player.inputs.size)))
-  }
-
-  Workspace { player, games: [Game { name: "Test", modes }] }
-}
 
 // What he'd have if he unticked every long press.
 fn unticked(take workspace: Workspace) -> Workspace {
@@ -49,17 +16,29 @@ fn unticked(take workspace: Workspace) -> Workspace {
   workspace
 }
 
-// Gives him a habit, or moves an action in one of the modes, to any of his inputs.
-fn meddle(edit workspace: Workspace, edit rng: random.Rng) {
-  workspace.chosen_mode = rng.below(workspace.game().modes.size)
-  shown = reopened(workspace)[workspace.chosen_mode]
-  job = shown.pairings[rng.below(shown.pairings.size)].job
-  input = shown.player.inputs.key_at(1 + rng.below(shown.player.inputs.size - 1))
-  if rng.below(2) == 0 {
-    workspace.player.set_habit(shown.mode.name_of(job), input)
-  } else {
-    workspace.change_mode(mode => mode = with_pin(shown, job, input))
+fn first_mode_only(take workspace: Workspace) -> Workspace {
+  workspace.game().modes.truncate(1)
+  workspace
+}
+
+// He has made up to two habits or moves, in any of the modes.
+fn with_habits_and_moves(take workspace: Workspace, edit rng: random.Rng) -> Workspace {
+  for _ in 0..rng.below(3) {
+    workspace.chosen_mode = rng.below(workspace.game().modes.size)
+    disturb(edit workspace, edit rng, kinds: [:habit, :move])
   }
+
+  workspace
+}
+
+// He may adopt the first mode, then pins some of it in place, and then ticks his long presses.
+fn pinned_before_ticking(ticked: Workspace, edit rng: random.Rng) -> Workspace {
+  var workspace = unticked(ticked)
+  if rng.below(3) == 0 { workspace = with_usual(workspace, reopened(workspace)[0]) }
+  for _ in 0..1 + rng.below(4) { pin_in_place(edit workspace, edit rng) }
+
+  workspace.player.inputs = ticked.player.inputs
+  workspace
 }
 
 // How many pinned actions are left out, then steering ones, and then all.
@@ -114,21 +93,14 @@ fn expect_no_worse(workspace: Workspace) {
 test "no mode is worse off than with none ticked, and one that gains nothing is just as it was" {
   set_time_limit(300s)
   var rng = random.new(each(0..150))
-  var workspace = drawn_workspace(edit rng)
-  for _ in 0..rng.below(3) { meddle(edit workspace, edit rng) }
-
+  var workspace = with_habits_and_moves(game_with_long_presses(edit rng), edit rng)
   expect_no_worse(workspace)
 }
 
 test "nor is it if he had pinned actions in place, or adopted it, before he ticked any" {
   set_time_limit(300s)
   var rng = random.new(each(0..100))
-  ticked = drawn_workspace(edit rng)
-  var workspace = unticked(ticked)
-  if rng.below(3) == 0 { workspace = with_usual(workspace, reopened(workspace)[0]) }
-  for _ in 0..1 + rng.below(4) { pin_in_place(edit workspace, edit rng) }
-
-  workspace.player.inputs = ticked.player.inputs
+  var workspace = pinned_before_ticking(game_with_long_presses(edit rng), edit rng)
   expect_no_worse(workspace)
   before = placings(workspace)
   pin_in_place(edit workspace, edit rng)
@@ -139,18 +111,10 @@ fn placings(workspace: Workspace) -> List<(Size, List<layout.Pairing>)> {
   reopened(workspace).map(it => (it.layer_count, it.pairings))
 }
 
-fn pin_in_place(edit workspace: Workspace, edit rng: random.Rng) {
-  shown = reopened(workspace)[workspace.chosen_mode]
-  pairing = shown.pairings[rng.below(shown.pairings.size)]
-  workspace.change_mode(mode => mode = with_pin(shown, pairing.job, pairing.input))
-}
-
 test "with long presses, a pin in place moves nothing in any mode, and nor does adopting" {
   set_time_limit(300s)
   var rng = random.new(each(0..40))
-  var workspace = drawn_workspace(edit rng)
-  for _ in 0..rng.below(3) { meddle(edit workspace, edit rng) }
-
+  var workspace = with_habits_and_moves(game_with_long_presses(edit rng), edit rng)
   (before, at) = (placings(workspace), workspace.chosen_mode)
   for _ in 0..2 {
     pin_in_place(edit workspace, edit rng)
@@ -172,10 +136,7 @@ test "with long presses, a pin in place moves nothing in any mode, and nor does 
 test "with long presses, a higher limit gives more layers only if they place more" {
   set_time_limit(300s)
   var rng = random.new(each(0..60))
-  var workspace = drawn_workspace(edit rng)
-  workspace.game().modes.truncate(1)
-  for _ in 0..rng.below(3) { meddle(edit workspace, edit rng) }
-
+  var workspace = with_habits_and_moves(first_mode_only(game_with_long_presses(edit rng)), edit rng)
   expect_layers_only_for_more(workspace)
 }
 
@@ -194,29 +155,17 @@ fn expect_layers_only_for_more(take workspace: Workspace) {
   }
 }
 
-// He may adopt the layout, then pins some actions in place, and then ticks his long presses.
-fn pinned_before_ticking(edit rng: random.Rng) -> Workspace {
-  ticked = drawn_workspace(edit rng)
-  var workspace = unticked(ticked)
-  workspace.game().modes.truncate(1)
-  if rng.below(3) == 0 { workspace = with_usual(workspace, reopened(workspace)[0]) }
-  for _ in 0..1 + rng.below(4) { pin_in_place(edit workspace, edit rng) }
-
-  workspace.player.inputs = ticked.player.inputs
-  workspace
-}
-
 test "a higher limit adds layers only to place more, even if long presses displace a pin in place" {
   set_time_limit(300s)
   var rng = random.new(each(0..60))
-  var workspace = pinned_before_ticking(edit rng)
+  var workspace = pinned_before_ticking(first_mode_only(game_with_long_presses(edit rng)), edit rng)
   if workspace.mode().adoption is none { expect_layers_only_for_more(workspace) }
 }
 
 test "when long presses displace a pin in place, what he adopted is neither replaced nor made up" {
   set_time_limit(300s)
   var rng = random.new(each(0..60))
-  var workspace = pinned_before_ticking(edit rng)
+  var workspace = pinned_before_ticking(first_mode_only(game_with_long_presses(edit rng)), edit rng)
   (entered, before) = (copy workspace.mode(), placings(workspace))
   expect reopened(workspace)[0].mode.noting([], []) == entered.noting([], [])
   pin_in_place(edit workspace, edit rng)
@@ -230,10 +179,9 @@ test "when long presses displace a pin in place, what he adopted is neither repl
 test "with long presses, a pin is offered just when it can be kept along with all the others" {
   set_time_limit(300s)
   var rng = random.new(each(0..40))
-  var workspace = drawn_workspace(edit rng)
-  workspace.game().modes.truncate(1)
+  var workspace = first_mode_only(game_with_long_presses(edit rng))
   var shown = reopened(workspace)[0]
-  (player, jobs) = (copy workspace.player, shown.mode.jobs() + [game.Job.pause])
+  (player, jobs) = (copy workspace.player, shown.mode.jobs() + [Job.pause])
   for _ in 0..8 {
     (chosen, input) =
       (jobs[rng.below(jobs.size)], player.inputs.key_at(rng.below(player.inputs.size)))
@@ -248,9 +196,9 @@ test "with long presses, a pin is offered just when it can be kept along with al
 test "in a mode that needs no long press, Pause follows wherever a habit would take it" {
   set_time_limit(300s)
   var rng = random.new(each(0..150))
-  var player = drawn_workspace(edit rng).player
+  var player = game_with_long_presses(edit rng).player
   player.forget_habit("Pause")
-  mode = drawn_mode(edit rng, 2 + rng.below(player.inputs.size))
+  mode = mode_of_at_most(2 + rng.below(player.inputs.size), edit rng)
   longs = player.inputs.keys().filter(id => player.is_long_press(id))
   if longs.is_empty() or propose(player, mode).uses_long_press() { return }
 

@@ -1,11 +1,11 @@
 import random
+import ./drawing { disturb, game_without_long_presses }
 import ./fixtures { random_mode, stick }
 import ./game { Action, Gesture, Mode }
 import ./locking { lock_game, settle_locks, unlock_game }
 import ./player { Input }
 import ./sheet { lock_note, setting }
 import ./wording { layer_name }
-import ./workspaces { disturb, random_workspace }
 
 // One line of a mode's sheet, as his helper reads it. An unplaced action has no layer or input.
 data Line { action: Text, words: Text = "", layer: Text = "", input: Text = "" }
@@ -138,7 +138,7 @@ fn expect_true(text: Str, before: Workspace, after: Workspace) -> Set<Text> {
 
 // Has two locked games, and no name twice, as the forms see to.
 fn two_locked_games(edit rng: random.Rng) -> Workspace {
-  var workspace = random_workspace(edit rng)
+  var workspace = game_without_long_presses(edit rng)
   workspace.games.push(Game { name: "Other", modes: [random_mode(edit rng, 5)] })
   for at in 0..2 {
     workspace.open_game(at)
@@ -177,10 +177,7 @@ fn rework(edit workspace: Workspace, name: Str, edit rng: random.Rng) {
       (workspace.player.pairs, workspace.player.habits) = (player.pairs, player.habits)
     }
     9 => workspace.player.set_combinable(id, stick, not player.can_combine(id, stick))
-    else => {
-      shown = set_up(workspace.player, workspace.game())[workspace.mode_index()]
-      disturb(edit workspace, shown, edit rng)
-    }
+    else => disturb(edit workspace, edit rng)
   }
 
   if rng.below(8) > 0 { lock_game(edit workspace) }

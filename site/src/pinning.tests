@@ -1,14 +1,14 @@
 import random
+import ./drawing { disturb, game_without_long_presses, reopened }
 import ./fixtures { lip, mode_of, ordinary_mode, puff, sip, small_player, taps }
 import ./game { Action }
 import ./samples { sample_player }
 import ./sheet { sheet_text }
-import ./workspaces { disturb, random_workspace, reopened }
 
 test "whatever came before, a pin in place changes no mode's sheet, and nor does taking it off" {
   set_time_limit(300s)
   var rng = random.new(each(0..60))
-  var workspace = random_workspace(edit rng)
+  var workspace = game_without_long_presses(edit rng)
   var layouts = reopened(workspace)
   for _ in 0..8 {
     workspace.chosen_mode = rng.below(layouts.size)
@@ -29,7 +29,7 @@ test "whatever came before, a pin in place changes no mode's sheet, and nor does
     }
 
     if rng.below(2) == 0 {
-      disturb(edit workspace, layouts[workspace.chosen_mode], edit rng)
+      disturb(edit workspace, edit rng)
       layouts = reopened(workspace)
     }
   }

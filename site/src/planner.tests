@@ -1,7 +1,7 @@
 import random
 import ./fixtures {
   head, job, lip, mode_of, ordinary_mode, puff, random_mode, random_ordinary_mode, random_player,
-  sip, small_player, stick, taps,
+  sip, small_player, taps, unplaced_names,
 }
 import ./game { Action, ActionId, Frequency }
 import ./samples { sample_player }
@@ -148,10 +148,6 @@ test "an action that's kept on every layer outweighs busier ones, but not a pin"
   expect described(propose(player, mode)) == ["Sip Back, Lip Pause"]
   mode.pins[job(1)] = sip
   expect described(propose(player, mode)) == ["Sip Fire, Lip Pause"]
-}
-
-fn unplaced_names(layout: Layout) -> List<Text> {
-  layout.unplaced().map(it => layout.mode.name_of(it))
 }
 
 // He has ticked no pairs, so Move can't be placed along with either of the others.

@@ -3,7 +3,7 @@ import random
 import ./exhaustive { Outcome, best_outcome, outcome_for }
 import ./fit { may_use }
 import ./fixtures { random_long_presser, random_mode, random_player }
-import ./game { Action, ActionId, Frequency, Job }
+import ./game { Action, Frequency, Job }
 import ./needs { importance_of, need_of }
 import ./planner { propose, propose_all }
 import ./samples { sample_games, sample_player }
