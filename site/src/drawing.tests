@@ -7,16 +7,27 @@ import ./fixtures {
 }
 import ./game { Game, Mode }
 import ./layout { Layout }
-import ./locking { layouts_of }
+import ./locking { apply_change, layouts_of, set_up }
 import ./pinning { with_pin }
-import ./player { InputId }
+import ./player { Effort, Habit, Input, InputId, Player }
 import ./samples { sample_player }
+import ./sheet { setting }
 import ./workspace { Workspace, read_workspace }
 
 // What he'd be shown after a reload, or from a backup.
 pub fn reopened(workspace: Workspace) -> List<Layout> {
   opened = read_workspace(json.encode(workspace)) else panic("it was just saved")
   layouts_of(opened.player, opened.game())
+}
+
+// Each setting with its layer and its input's id, which outlasts a new name.
+pub fn wiring(workspace: Workspace) -> List<List<Text>> {
+  set_up(workspace.player, workspace.game())
+    .map(layout => List.filled_by(layout.layer_count, layer => {
+      layout.player.inputs.keys()
+        .filter_map(id => setting(layout, layer, id).map(words => "{Int(id)} {words}"))
+        .join(", ")
+    }))
 }
 
 // Has one or two modes, and no pins.
@@ -102,4 +113,63 @@ pub fn pin_in_place(edit workspace: Workspace, edit rng: random.Rng) {
   shown = reopened(workspace)[workspace.mode_index()]
   pairing = shown.pairings[rng.below(shown.pairings.size)]
   workspace.change_mode(mode => mode = with_pin(shown, pairing.job, pairing.input))
+}
+
+pub fn any_input(player: Player, edit rng: random.Rng) -> InputId {
+  player.equipment().key_at(rng.below(player.equipment().size))
+}
+
+// Makes a change on My inputs that takes nothing away.
+pub fn add_something(edit workspace: Workspace, edit rng: random.Rng) {
+  player = copy workspace.player
+  (id, other) = (any_input(player, edit rng), any_input(player, edit rng))
+  (input, is_ticked) = (player.inputs[id], player.long_press_on(id) is not none)
+  name = workspace.mode().name_of(workspace.mode().jobs()[rng.below(7)])
+  apply_change(edit workspace, it => match rng.below(8) {
+    0 => _ = it.player.add_input(Input { name: "New", source: :other })
+    1 => it.player.set_combinable(id, other, true)
+    2 => _ = it.change_input(id, Input { ..input, can_hold: true }, can_long_press: true)
+    3 => {
+      changed = Input { ..input, name: "Renamed", effort: Effort.all[rng.below(3)] }
+      _ = it.change_input(id, changed, can_long_press: is_ticked)
+    }
+    4 => it.player.layer_limit = 4
+    5 => it.player.forget_habit(name)
+    6 => it.change_habit(name, Habit { name: "Pause", input: id })
+    else => it.player.set_habit(name, id)
+  })
+}
+
+pub fn take_something(edit workspace: Workspace, edit rng: random.Rng) {
+  player = copy workspace.player
+  (id, other) = (any_input(player, edit rng), any_input(player, edit rng))
+  apply_change(edit workspace, it => match rng.below(6) {
+    0 => if player.equipment().size > 1 { it.remove_input(id) }
+    1 => it.player.set_combinable(id, other, false)
+    2 => _ = it.change_input(id, Input { ..player.inputs[id], can_hold: false })
+    3 => _ = it.change_input(id, Input { name: "Stick", source: :joystick })
+    4 => it.untick_long_press(id)
+    else => it.player.layer_limit = 1 + rng.below(2)
+  })
+}
+
+pub fn take_or_add_something(edit workspace: Workspace, edit rng: random.Rng) {
+  if rng.below(3) == 0 {
+    add_something(edit workspace, edit rng)
+  } else {
+    take_something(edit workspace, edit rng)
+  }
+}
+
+// Turns a pair or a hold on or off, or changes the limit. No long press goes with it.
+pub fn click_astray(edit workspace: Workspace, edit rng: random.Rng) {
+  player = copy workspace.player
+  (id, other) = (any_input(player, edit rng), any_input(player, edit rng))
+  input = player.inputs[id]
+  apply_change(edit workspace, it => match rng.below(4) {
+    0 => it.player.layer_limit = 1 + rng.below(4)
+    1 if not input.is_joystick() and player.long_press_on(id) is none =>
+      _ = it.change_input(id, Input { ..input, can_hold: not input.can_hold })
+    else => it.player.set_combinable(id, other, not player.can_combine(id, other))
+  })
 }

@@ -2,7 +2,9 @@
 import random
 import ./game { Action, ActionId, Gesture, Job, Mode }
 import ./layout { Layout }
+import ./locking { apply_change, lock_game }
 import ./player { Effort, Input, InputId, Player }
+import ./workspace { Workspace }
 
 pub const stick = InputId(1)
 pub const sip = InputId(2)
@@ -187,4 +189,11 @@ pub fn random_mode(edit rng: random.Rng, action_count: Size) -> Mode {
   }
 
   mode_of(actions, together: together)
+}
+
+// The example, with Emberfall locked.
+pub fn locked_example() -> Workspace {
+  var workspace = Workspace.sample()
+  apply_change(edit workspace, lock_game)
+  workspace
 }

@@ -106,9 +106,15 @@ fn lock_of(layout: Layout) -> Lock {
   Lock { layer_count: layout.layer_count, pairings: layout.pairings, toggles: layout.toggles() }
 }
 
+// Every change that he makes goes through here, so that no lock is left with an input that's gone.
+pub fn apply_change(edit workspace: Workspace, make_change: fn(edit Workspace)) {
+  make_change(edit workspace)
+  settle_locks(edit workspace)
+}
+
 // Takes from each lock what a lost input has cost it. Otherwise a new input could get that one's
 // id, and its jobs with it. All else stays, for when he puts back a pair, a hold or the limit.
-pub fn settle_locks(edit workspace: Workspace) {
+fn settle_locks(edit workspace: Workspace) {
   for edit game in workspace.games {
     if game.is_locked() {
       game.modes = game.modes.map(mode => settled(workspace.player, mode))

@@ -1,9 +1,11 @@
 import random
 import ./adopting { with_usual }
-import ./drawing { reopened, twin_games }
-import ./fixtures { unplaced_names, with_long_presses }
-import ./notices { Notice, lock_notices }
-import ./player { Effort, Habit, Input }
+import ./drawing {
+  add_something, any_input, click_astray, reopened, take_or_add_something, take_something,
+  twin_games, wiring,
+}
+import ./fixtures { locked_example, unplaced_names, with_long_presses }
+import ./player { Input }
 import ./reasons { why_unplaced }
 import ./sheet { setting, sheet_text }
 
@@ -14,12 +16,6 @@ const hard_puff = InputId(5)
 const side_sip = InputId(7)
 const side_puff = InputId(8)
 
-fn locked_example() -> Workspace {
-  var workspace = Workspace.sample()
-  lock_game(edit workspace)
-  workspace
-}
-
 // What the adapter is set to on each layer.
 fn settings(layout: Layout) -> List<Text> {
   List.filled_by(layout.layer_count, layer => {
@@ -28,6 +24,12 @@ fn settings(layout: Layout) -> List<Text> {
 }
 
 fn on_foot(workspace: Workspace) -> List<Text> { settings(reopened(workspace)[0]) }
+
+fn add_switch(edit workspace: Workspace, name: Str) {
+  apply_change(edit workspace, it => _ = it.player.add_input(Input { name, source: :other }))
+}
+
+fn shown(workspace: Workspace) -> List<Layout> { set_up(workspace.player, workspace.game()) }
 
 const as_set_up: List<Text> = [
   "Move, Attack, Jump, Lock on (hold), Sprint (toggle), Use, Go to Layer 2, Pause",
@@ -39,43 +41,43 @@ test "locking moves nothing, and unlocking at once leaves all as it was" {
   expect workspace.games.map(it => it.is_locked()) == [true, false]
   expect reopened(workspace).map(settings) == reopened(Workspace.sample()).map(settings)
   expect on_foot(workspace) == as_set_up
-  unlock_game(edit workspace)
+  apply_change(edit workspace, unlock_game)
   expect workspace == Workspace.sample()
 }
 
 test "a locked mode stays put through changes that move it once it's unlocked" {
   var workspace = locked_example()
-  match each(0..4) {
-    0 => workspace.player.set_habit("Jump", head)
-    1 => workspace.player = with_long_presses(workspace.player, [soft_sip, head])
-    2 => workspace.player.inputs[hard_puff].can_hold = true
-    else => _ = workspace.player.add_input(Input { name: "Cheek", source: :other })
-  }
+  apply_change(edit workspace, it => match each(0..4) {
+    0 => it.player.set_habit("Jump", head)
+    1 => it.player = with_long_presses(it.player, [soft_sip, head])
+    2 => it.player.inputs[hard_puff].can_hold = true
+    else => _ = it.player.add_input(Input { name: "Cheek", source: :other })
+  })
 
   expect on_foot(workspace) == as_set_up
-  unlock_game(edit workspace)
+  apply_change(edit workspace, unlock_game)
   expect on_foot(workspace) != as_set_up
 }
 
 test "a pair that he unticks costs a locked mode the less important action, and no more" {
   var workspace = locked_example()
-  workspace.player.set_combinable(head, soft_puff, false)
+  apply_change(edit workspace, it => it.player.set_combinable(head, soft_puff, false))
   expect on_foot(workspace)
     == ["Move, Attack, Jump, Sprint (toggle), Use, Go to Layer 2, Pause", as_set_up[1]]
 }
 
 test "a hold that he can no longer do becomes a toggle" {
   var workspace = locked_example()
-  workspace.player.inputs[head].can_hold = false
+  apply_change(edit workspace, it => it.player.inputs[head].can_hold = false)
   expect on_foot(workspace) == [as_set_up[0].replace("(hold)", "(toggle)"), as_set_up[1]]
 }
 
 test "with a lower limit, or no input for Next layer, a locked mode keeps its main layer" {
   var workspace = locked_example()
   if each(true, false) {
-    workspace.player.layer_limit = 1
+    apply_change(edit workspace, it => it.player.layer_limit = 1)
   } else {
-    workspace.remove_input(side_sip)
+    apply_change(edit workspace, it => it.remove_input(side_sip))
   }
 
   expect on_foot(workspace) == ["Move, Attack, Jump, Lock on (hold), Sprint (toggle), Use, Pause"]
@@ -83,163 +85,89 @@ test "with a lower limit, or no input for Next layer, a locked mode keeps its ma
 
 test "if Pause loses its input, it takes a spare one, or else what costs least" {
   var workspace = locked_example()
-  _ = workspace.player.add_input(Input { name: "Cheek", source: :other })
-  workspace.remove_input(side_puff)
+  add_switch(edit workspace, "Cheek")
+  apply_change(edit workspace, it => it.remove_input(side_puff))
   expect on_foot(workspace) == as_set_up
 
-  workspace.remove_input(InputId(9))
+  apply_change(edit workspace, it => it.remove_input(InputId(9)))
   layout = reopened(workspace)[0]
   expect layout.pairing_of(:pause)?.input == hard_puff and layout.layer_count == 2
   expect unplaced_names(layout) == ["Sprint"]
 }
 
-// Makes a change as the page does.
-fn change(edit workspace: Workspace, make_change: fn(edit Workspace)) {
-  make_change(edit workspace)
-  settle_locks(edit workspace)
-}
-
 test "once Pause has cost an action its input, a new switch moves neither" {
   var workspace = locked_example()
-  change(edit workspace, it => it.player.set_combinable(head, soft_puff, each(true, false)))
-  change(edit workspace, it => it.remove_input(side_sip))
-  change(edit workspace, it => it.remove_input(side_puff))
+  apply_change(edit workspace, it => it.player.set_combinable(head, soft_puff, each(true, false)))
+  apply_change(edit workspace, it => it.remove_input(side_sip))
+  apply_change(edit workspace, it => it.remove_input(side_puff))
   before = on_foot(workspace)
-  change(edit workspace, it => _ = it.player.add_input(Input { name: "Cheek", source: :other }))
+  add_switch(edit workspace, "Cheek")
   expect on_foot(workspace) == before
 }
 
 test "Pause keeps off the input of a job that he may put back, or else gives it up when he does" {
   var workspace = locked_example()
   has_a_spare = each(true, false)
-  if has_a_spare {
-    _ = workspace.player.add_input(Input { name: "Cheek", source: :other })
-  }
+  if has_a_spare { add_switch(edit workspace, "Cheek") }
 
   var never_lowered = copy workspace
-  change(edit never_lowered, it => it.remove_input(side_puff))
-  change(edit workspace, it => it.player.layer_limit = 1)
-  change(edit workspace, it => it.remove_input(side_puff))
+  apply_change(edit never_lowered, it => it.remove_input(side_puff))
+  apply_change(edit workspace, it => it.player.layer_limit = 1)
+  apply_change(edit workspace, it => it.remove_input(side_puff))
   for _ in 0..2 {
     expect on_foot(workspace) == ["Move, Attack, Jump, Lock on (hold), Sprint (toggle), Use, Pause"]
     expect (shown(workspace)[0].pairing_of(:pause)?.input == side_sip) == not has_a_spare
-    change(edit workspace, it => it.player.layer_limit = 3)
+    apply_change(edit workspace, it => it.player.layer_limit = 3)
     expect wiring(workspace) == wiring(never_lowered)
-    change(edit workspace, it => it.player.layer_limit = 1)
+    apply_change(edit workspace, it => it.player.layer_limit = 1)
   }
 }
 
 test "a switch that was a joystick for a while doesn't get its jobs back" {
   var workspace = locked_example()
   sip = copy workspace.player.inputs[soft_sip]
-  change(edit workspace, it => _ = it.change_input(soft_sip, Input { ..sip, source: :joystick }))
+  apply_change(edit workspace, it => _ =
+    it.change_input(soft_sip, Input { ..sip, source: :joystick }))
   before = on_foot(workspace)
-  change(edit workspace, it => _ = it.change_input(soft_sip, sip))
+  apply_change(edit workspace, it => _ = it.change_input(soft_sip, sip))
   expect on_foot(workspace) == before and before != as_set_up
 }
 
 test "a game that's locked while he has no switch gets Pause once he has one, and nothing else" {
   var workspace = Workspace { ..Workspace.sample(), player: Player {} }
-  lock_game(edit workspace)
+  apply_change(edit workspace, lock_game)
   expect on_foot(workspace).is_empty()
-  for name in ["Sip", "Puff"] {
-    _ = workspace.player.add_input(Input { name, source: :other })
-  }
+  for name in ["Sip", "Puff"] { add_switch(edit workspace, name) }
 
   expect on_foot(workspace) == ["Pause"]
 }
 
+// Saved work that was edited by hand may have a lock that was never settled.
+test "settling a lock that has lost an input changes nothing that he's shown" {
+  set_time_limit(300s)
+  var rng = random.new(each(0..60))
+  var workspace = twin_games(edit rng)
+  apply_change(edit workspace, lock_game)
+  for _ in 0..3 {
+    var unsettled = copy workspace
+    id = any_input(workspace.player, edit rng)
+    unsettled.remove_input(id)
+    apply_change(edit workspace, it => it.remove_input(id))
+    expect wiring(workspace) == wiring(unsettled)
+  }
+}
+
 test "a new input doesn't get the jobs of a removed one, whose id it takes" {
   var workspace = locked_example()
-  workspace.remove_input(soft_puff)
-  settle_locks(edit workspace)
+  apply_change(edit workspace, it => it.remove_input(soft_puff))
   before = on_foot(workspace)
-  expect workspace.player.add_input(Input { name: "Cheek", source: :other }) == soft_puff
-  for other in [InputId(1), head] { workspace.player.set_combinable(soft_puff, other, true) }
+  add_switch(edit workspace, "Cheek")
+  expect workspace.player.input_name(soft_puff) == "Cheek"
+  for other in [InputId(1), head] {
+    apply_change(edit workspace, it => it.player.set_combinable(soft_puff, other, true))
+  }
+
   expect on_foot(workspace) == before
-}
-
-test "he's told what a locked game lost, even if another game is open" {
-  var workspace = locked_example()
-  workspace.open_game(1)
-  before = copy workspace
-  workspace.player.set_combinable(head, soft_puff, false)
-  settle_locks(edit workspace)
-  expect lock_notices(before, workspace) == [
-    Notice.changed(
-      "Emberfall is still locked, but On foot changed. On foot: Lock on is now unplaced."
-    ),
-  ]
-  expect set_up(workspace.player, workspace.games[0]).map(is_marked_as_changed)
-    == [true, false, false]
-}
-
-test "one short notice tells of a change to many actions, or to several locked games" {
-  var workspace = locked_example()
-  has_two = each(true, false)
-  if has_two {
-    workspace.open_game(1)
-    lock_game(edit workspace)
-  }
-
-  before = copy workspace
-  for id in [InputId(1), soft_puff] { workspace.remove_input(id) }
-  text = if has_two {
-    "Emberfall and Switchback Rally are still locked, but have changed. Their sheets say where."
-  } else {
-    "Emberfall is still locked, but On foot, On horseback and Menus changed."
-  }
-
-  expect lock_notices(before, workspace) == [Notice.changed(text)]
-}
-
-fn any_input(player: Player, edit rng: random.Rng) -> InputId {
-  player.equipment().key_at(rng.below(player.equipment().size))
-}
-
-// Makes a change on My inputs that takes nothing away.
-fn add_something(edit workspace: Workspace, edit rng: random.Rng) {
-  player = copy workspace.player
-  (id, other) = (any_input(player, edit rng), any_input(player, edit rng))
-  (input, is_ticked) = (player.inputs[id], player.long_press_on(id) is not none)
-  name = workspace.mode().name_of(workspace.mode().jobs()[rng.below(7)])
-  match rng.below(8) {
-    0 => _ = workspace.player.add_input(Input { name: "New", source: :other })
-    1 => workspace.player.set_combinable(id, other, true)
-    2 => _ = workspace.change_input(id, Input { ..input, can_hold: true }, can_long_press: true)
-    3 => {
-      changed = Input { ..input, name: "Renamed", effort: Effort.all[rng.below(3)] }
-      _ = workspace.change_input(id, changed, can_long_press: is_ticked)
-    }
-    4 => workspace.player.layer_limit = 4
-    5 => workspace.player.forget_habit(name)
-    6 => workspace.change_habit(name, Habit { name: "Pause", input: id })
-    else => workspace.player.set_habit(name, id)
-  }
-}
-
-fn take_something(edit workspace: Workspace, edit rng: random.Rng) {
-  player = copy workspace.player
-  (id, other) = (any_input(player, edit rng), any_input(player, edit rng))
-  match rng.below(6) {
-    0 => if player.equipment().size > 1 { workspace.remove_input(id) }
-    1 => workspace.player.set_combinable(id, other, false)
-    2 => _ = workspace.change_input(id, Input { ..player.inputs[id], can_hold: false })
-    3 => _ = workspace.change_input(id, Input { name: "Stick", source: :joystick })
-    4 => workspace.untick_long_press(id)
-    else => workspace.player.layer_limit = 1 + rng.below(2)
-  }
-}
-
-fn shown(workspace: Workspace) -> List<Layout> { set_up(workspace.player, workspace.game()) }
-
-// Each setting with its layer and its input's id, which outlasts a new name.
-fn wiring(workspace: Workspace) -> List<List<Text>> {
-  shown(workspace).map(layout => List.filled_by(layout.layer_count, layer => {
-    layout.player.inputs.keys()
-      .filter_map(id => setting(layout, layer, id).map(words => "{Int(id)} {words}"))
-      .join(", ")
-  }))
 }
 
 test "whatever he adds, a locked game stays put, and unlocks to what it would have been" {
@@ -247,40 +175,27 @@ test "whatever he adds, a locked game stays put, and unlocks to what it would ha
   var rng = random.new(each(0..40))
   var never_locked = twin_games(edit rng)
   var workspace = copy never_locked
-  lock_game(edit workspace)
-  (as_locked, locked) = (wiring(never_locked), copy workspace)
+  apply_change(edit workspace, lock_game)
+  as_locked = wiring(never_locked)
   for _ in 0..10 {
     var same_rng = copy rng
     add_something(edit never_locked, edit same_rng)
     add_something(edit workspace, edit rng)
-    settle_locks(edit workspace)
-    expect lock_notices(locked, workspace).is_empty()
   }
 
   expect wiring(workspace) == as_locked and workspace.games[1] == never_locked.games[1]
-  before = copy workspace
-  unlock_game(edit workspace)
+  apply_change(edit workspace, unlock_game)
   expect workspace == never_locked
-  [:unlocked(text)] = lock_notices(before, workspace) else panic("one game was unlocked")
-  expect text.contains("No mode") == (wiring(workspace) == as_locked)
 }
 
-test "whatever he takes away, he's told just when a locked game changes, and only Pause moves" {
+test "whatever he takes away, a locked game keeps Pause, and only Pause moves" {
   set_time_limit(300s)
   var rng = random.new(each(0..60))
   var workspace = twin_games(edit rng)
-  lock_game(edit workspace)
+  apply_change(edit workspace, lock_game)
   was = shown(workspace)
   for _ in 0..8 {
-    before = copy workspace
-    if rng.below(3) == 0 {
-      add_something(edit workspace, edit rng)
-    } else {
-      take_something(edit workspace, edit rng)
-    }
-
-    settle_locks(edit workspace)
-    expect lock_notices(before, workspace).is_empty() == (wiring(workspace) == wiring(before))
+    take_or_add_something(edit workspace, edit rng)
     has_a_switch = workspace.player.inputs.any((_, input) => not input.is_joystick())
     for at, layout in shown(workspace) {
       expect (layout.pairing_of(:pause) is not none) == has_a_switch
@@ -291,35 +206,21 @@ test "whatever he takes away, he's told just when a locked game changes, and onl
   }
 }
 
-// Turns a pair or a hold on or off, or changes the limit. No long press goes with it.
-fn click_astray(edit workspace: Workspace, edit rng: random.Rng) {
-  player = copy workspace.player
-  (id, other) = (any_input(player, edit rng), any_input(player, edit rng))
-  input = player.inputs[id]
-  match rng.below(4) {
-    0 => workspace.player.layer_limit = 1 + rng.below(4)
-    1 if not input.is_joystick() and player.long_press_on(id) is none =>
-      _ = workspace.change_input(id, Input { ..input, can_hold: not input.can_hold })
-    else => workspace.player.set_combinable(id, other, not player.can_combine(id, other))
-  }
-
-  settle_locks(edit workspace)
-}
-
 // Gives him the pairs, holds and limit that he had, one click at a time.
 fn put_back(edit workspace: Workspace, had: Player) {
-  workspace.player.layer_limit = had.layer_limit
+  apply_change(edit workspace, it => it.player.layer_limit = had.layer_limit)
   for id, input in copy workspace.player.equipment() {
-    if input != had.inputs[id] { _ = workspace.change_input(id, had.inputs[id]) }
+    if input != had.inputs[id] {
+      apply_change(edit workspace, it => _ = it.change_input(id, had.inputs[id]))
+    }
+
     for other, _ in copy workspace.player.equipment() {
-      settle_locks(edit workspace)
-      if workspace.player.can_combine(id, other) != had.can_combine(id, other) {
-        workspace.player.set_combinable(id, other, had.can_combine(id, other))
+      was_a_pair = had.can_combine(id, other)
+      if workspace.player.can_combine(id, other) != was_a_pair {
+        apply_change(edit workspace, it => it.player.set_combinable(id, other, was_a_pair))
       }
     }
   }
-
-  settle_locks(edit workspace)
 }
 
 fn sheet_of(workspace: Workspace) -> Text { sheet_text("Test", reopened(workspace), :one_second) }
@@ -328,11 +229,8 @@ test "whatever a locked game has been through, no stray clicks outlast putting t
   set_time_limit(300s)
   var rng = random.new(each(0..60))
   var workspace = twin_games(edit rng)
-  lock_game(edit workspace)
-  for _ in 0..rng.below(6) {
-    take_something(edit workspace, edit rng)
-    settle_locks(edit workspace)
-  }
+  apply_change(edit workspace, lock_game)
+  for _ in 0..rng.below(6) { take_something(edit workspace, edit rng) }
 
   before = copy workspace
   for _ in 0..1 + rng.below(6) { click_astray(edit workspace, edit rng) }
@@ -345,14 +243,12 @@ test "a lock that has given way stays put when he adds a switch, or changes a ha
   set_time_limit(300s)
   var rng = random.new(each(0..60))
   var workspace = twin_games(edit rng)
-  lock_game(edit workspace)
-  for _ in 0..1 + rng.below(6) {
-    change(edit workspace, it => take_something(edit it, edit rng))
-  }
+  apply_change(edit workspace, lock_game)
+  for _ in 0..1 + rng.below(6) { take_something(edit workspace, edit rng) }
 
   before = wiring(workspace)
   has_a_switch = workspace.player.inputs.any((_, input) => not input.is_joystick())
-  change(edit workspace, it => {
+  apply_change(edit workspace, it => {
     it.player.set_habit("Pause", it.player.add_input(Input { name: "New", source: :other }))
   })
 
@@ -381,20 +277,20 @@ test "whatever he has taken or added, Pause costs nothing if it loses its input 
   set_time_limit(300s)
   var rng = random.new(each(0..200))
   var workspace = twin_games(edit rng)
-  lock_game(edit workspace)
+  apply_change(edit workspace, lock_game)
   for _ in 0..rng.below(4) { click_astray(edit workspace, edit rng) }
-  workspace.player.layer_limit = 1 + rng.below(2)
+  apply_change(edit workspace, it => it.player.layer_limit = 1 + rng.below(2))
   for id in workspace.player.equipment().keys() {
-    if rng.below(2) == 0 { workspace.player = with_long_presses(workspace.player, [id]) }
+    if rng.below(2) == 0 {
+      apply_change(edit workspace, it => it.player = with_long_presses(it.player, [id]))
+    }
   }
 
-  if rng.below(2) == 0 {
-    _ = workspace.player.add_input(Input { name: "New", source: :other })
-  }
+  if rng.below(2) == 0 { add_switch(edit workspace, "New") }
 
   was = shown(workspace)[0]
   pause = was.pairing_of(:pause)?.input else panic("he has a switch")
-  change(edit workspace, it => it.remove_input(pause))
+  apply_change(edit workspace, it => it.remove_input(pause))
 
   // Its long press may have had a job, which goes with it.
   lost_more = was.pairings.any(it => it.job != :pause and not workspace.player.inputs.has(it.input))
@@ -411,13 +307,13 @@ test "a reason names the lock if unlocking would place the action, and not befor
   set_time_limit(300s)
   var rng = random.new(each(0..30))
   var workspace = twin_games(edit rng)
-  workspace.player.layer_limit = 1
-  lock_game(edit workspace)
+  apply_change(edit workspace, it => it.player.layer_limit = 1)
+  apply_change(edit workspace, lock_game)
   expect reopened(workspace).all(it => blames_the_lock(it).is_empty())
   for _ in 0..4 { add_something(edit workspace, edit rng) }
 
   locked = reopened(workspace)
-  unlock_game(edit workspace)
+  apply_change(edit workspace, unlock_game)
   for at, proposed in reopened(workspace) {
     for job in locked[at].unplaced() {
       expect proposed.unplaced().has(job) or blames_the_lock(locked[at]).has(job)
@@ -427,9 +323,8 @@ test "a reason names the lock if unlocking would place the action, and not befor
 
 test "one new switch could take either of two unplaced actions, but not one that needs a pair" {
   var workspace = locked_example()
-  workspace.player.layer_limit = 1
-  settle_locks(edit workspace)
-  _ = workspace.player.add_input(Input { name: "Cheek", source: :other })
+  apply_change(edit workspace, it => it.player.layer_limit = 1)
+  add_switch(edit workspace, "Cheek")
   layout = reopened(workspace)[0]
   expect unplaced_names(layout) == ["Heal", "Sneak", "Map"]
   expect blames_the_lock(layout).map(job => layout.mode.name_of(job)) == ["Heal", "Map"]
@@ -440,8 +335,10 @@ test "the file says that the game is locked, and which modes have had to change"
   expect sheet_text("Emberfall", reopened(workspace), :one_second).lines()[1]
     == "This game is locked, so its pairings stay as they are."
 
-  workspace.player.layer_limit = 1
-  for _ in 0..2 { settle_locks(edit workspace) }
+  for _ in 0..2 {
+    apply_change(edit workspace, it => it.player.layer_limit = 1)
+  }
+
   expect sheet_text("Emberfall", reopened(workspace), :one_second).lines()[1]
     == "This game is locked, but On foot had to change with your inputs. Check the adapter against the sheet."
 }
@@ -452,20 +349,20 @@ test "a locked layout that he makes his usual stays put, and unlocks as if it ha
   var never_locked = twin_games(edit rng)
   never_locked.chosen_mode = rng.below(never_locked.game().modes.size)
   var workspace = copy never_locked
-  lock_game(edit workspace)
+  apply_change(edit workspace, lock_game)
   (as_locked, at) = (wiring(workspace), workspace.mode_index())
-  workspace = with_usual(workspace, reopened(workspace)[at])
-  never_locked = with_usual(never_locked, reopened(never_locked)[at])
+  apply_change(edit workspace, it => it = with_usual(it, reopened(it)[at]))
+  apply_change(edit never_locked, it => it = with_usual(it, reopened(it)[at]))
   expect wiring(workspace) == as_locked and workspace.player == never_locked.player
-  unlock_game(edit workspace)
+  apply_change(edit workspace, unlock_game)
   expect wiring(workspace) == wiring(never_locked)
 }
 
 test "making it his usual doesn't keep him from a better layout once he unlocks it" {
   var workspace = locked_example()
-  workspace.player = with_long_presses(workspace.player, [soft_sip, head])
-  workspace = with_usual(workspace, reopened(workspace)[0])
+  apply_change(edit workspace, it => it.player = with_long_presses(it.player, [soft_sip, head]))
+  apply_change(edit workspace, it => it = with_usual(it, reopened(it)[0]))
   expect on_foot(workspace) == as_set_up
-  unlock_game(edit workspace)
+  apply_change(edit workspace, unlock_game)
   expect on_foot(workspace).size == 1
 }

@@ -1,11 +1,78 @@
 import random
-import ./drawing { disturb, game_without_long_presses }
-import ./fixtures { random_mode, stick }
+import ./drawing {
+  add_something, disturb, game_without_long_presses, take_or_add_something, twin_games, wiring,
+}
+import ./fixtures { locked_example, random_mode, stick }
 import ./game { Action, Gesture, Mode }
-import ./locking { lock_game, settle_locks, unlock_game }
-import ./player { Input }
+import ./locking { apply_change, lock_game, unlock_game }
+import ./player { Input, InputId }
 import ./sheet { lock_note, setting }
 import ./wording { layer_name }
+
+const soft_puff = InputId(2)
+const head_switch = InputId(4)
+
+test "he's told what a locked game lost, even if another game is open" {
+  var workspace = locked_example()
+  workspace.open_game(1)
+  before = copy workspace
+  apply_change(edit workspace, it => it.player.set_combinable(head_switch, soft_puff, false))
+  expect lock_notices(before, workspace) == [
+    Notice.changed(
+      "Emberfall is still locked, but On foot changed. On foot: Lock on is now unplaced."
+    ),
+  ]
+  expect set_up(workspace.player, workspace.games[0]).map(is_marked_as_changed)
+    == [true, false, false]
+}
+
+test "one short notice tells of a change to many actions, or to several locked games" {
+  var workspace = locked_example()
+  has_two = each(true, false)
+  if has_two {
+    workspace.open_game(1)
+    apply_change(edit workspace, lock_game)
+  }
+
+  before = copy workspace
+  for id in [stick, soft_puff] { apply_change(edit workspace, it => it.remove_input(id)) }
+  text = if has_two {
+    "Emberfall and Switchback Rally are still locked, but have changed. Their sheets say where."
+  } else {
+    "Emberfall is still locked, but On foot, On horseback and Menus changed."
+  }
+
+  expect lock_notices(before, workspace) == [Notice.changed(text)]
+}
+
+test "whatever he adds, he gets no notice, and unlocking tells him whether any mode changed" {
+  set_time_limit(300s)
+  var rng = random.new(each(0..40))
+  var workspace = twin_games(edit rng)
+  apply_change(edit workspace, lock_game)
+  locked = copy workspace
+  for _ in 0..10 {
+    add_something(edit workspace, edit rng)
+    expect lock_notices(locked, workspace).is_empty()
+  }
+
+  before = copy workspace
+  apply_change(edit workspace, unlock_game)
+  [:unlocked(text)] = lock_notices(before, workspace) else panic("one game was unlocked")
+  expect text.contains("No mode") == (wiring(workspace) == wiring(locked))
+}
+
+test "whatever he takes away, he's told just when a locked game changes" {
+  set_time_limit(300s)
+  var rng = random.new(each(0..60))
+  var workspace = twin_games(edit rng)
+  apply_change(edit workspace, lock_game)
+  for _ in 0..8 {
+    before = copy workspace
+    take_or_add_something(edit workspace, edit rng)
+    expect lock_notices(before, workspace).is_empty() == (wiring(workspace) == wiring(before))
+  }
+}
 
 // One line of a mode's sheet, as his helper reads it. An unplaced action has no layer or input.
 data Line { action: Text, words: Text = "", layer: Text = "", input: Text = "" }
@@ -171,8 +238,7 @@ fn rework(edit workspace: Workspace, name: Str, edit rng: random.Rng) {
     6 => workspace.change_mode(mode => mode.actions[action].gesture = Gesture.all[rng.below(2)])
     7 => _ = workspace.change_input(id, Input { ..input, name: "{input.name}*" })
     8 => {
-      workspace.remove_input(id)
-      settle_locks(edit workspace)
+      apply_change(edit workspace, it => it.remove_input(id))
       _ = workspace.player.add_input(Input { name, source: input.source })
       (workspace.player.pairs, workspace.player.habits) = (player.pairs, player.habits)
     }
@@ -181,7 +247,6 @@ fn rework(edit workspace: Workspace, name: Str, edit rng: random.Rng) {
   }
 
   if rng.below(8) > 0 { lock_game(edit workspace) }
-  settle_locks(edit workspace)
 }
 
 test "whatever takes the place of his work, he's told of each locked sheet that differs, and truly" {
@@ -191,9 +256,9 @@ test "whatever takes the place of his work, he's told of each locked sheet that 
   var after = copy before
   for step in 0..1 + rng.below(4) {
     if rng.below(2) == 0 {
-      rework(edit before, "New {step}", edit rng)
+      apply_change(edit before, it => rework(edit it, "New {step}", edit rng))
     } else {
-      rework(edit after, "New {step}", edit rng)
+      apply_change(edit after, it => rework(edit it, "New {step}", edit rng))
     }
   }
 

@@ -3,7 +3,7 @@
 import storage
 import extra/undo
 import ./game { Mode }
-import ./locking { layouts_of, settle_locks }
+import ./locking { apply_change, layouts_of }
 import ./player { Player }
 import ./workspace { Workspace, read_workspace }
 
@@ -44,11 +44,7 @@ pub fn open_mode(index: Size) { @saved.change(it => it.chosen_mode = index) }
 // Makes a change as one step of Undo, and saves it.
 pub fn change(make_change: fn(edit Workspace)) {
   @last_step = @workspace
-  @history.change(edit @last_step, it => {
-    make_change(edit it)
-    settle_locks(edit it)
-  })
-
+  @history.change(edit @last_step, it => apply_change(edit it, make_change))
   @saved.set(@last_step)
 }
 
