@@ -72,8 +72,9 @@ fn enter_again(edit workspace: Workspace, edit rng: random.Rng) {
     }
     1 => {
       id = player.inputs.key_at(1 + rng.below(player.inputs.size - 1))
-      _ = workspace.change_input(id, Input { ..player.inputs[id], name: "Stray", can_hold: false })
-      _ = workspace.change_input(id, player.inputs[id])
+      stray = Input { ..player.inputs[id], name: "Stray", can_hold: false }
+      _ = workspace.change_input(id, stray, can_long_press: false)
+      _ = workspace.change_input(id, player.inputs[id], can_long_press: false)
     }
     2 => {
       habit = player.habits[rng.below(player.habits.size)]

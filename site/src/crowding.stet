@@ -18,13 +18,9 @@ fn pressed_jobs(mode: Mode) -> List<Job> {
   mode.jobs().filter(job => mode.action(job)?.gesture != :steer)
 }
 
-fn switches_of(player: Player) -> List<InputId> {
-  player.inputs.keys().filter(id => not player.inputs[id].is_joystick())
-}
-
 // Pause has a switch to itself, and if there are several layers, so does Next layer.
 fn room_for(player: Player) -> Int {
-  switches = switches_of(player).size
+  switches = player.switches().size
   max(0, max(switches - 1, (switches - 2) * player.layer_limit))
 }
 

@@ -143,11 +143,12 @@ pub fn add_something(edit workspace: Workspace, edit rng: random.Rng) {
 pub fn take_something(edit workspace: Workspace, edit rng: random.Rng) {
   player = copy workspace.player
   (id, other) = (any_input(player, edit rng), any_input(player, edit rng))
+  taps_only = Input { ..player.inputs[id], can_hold: false }
   apply_change(edit workspace, it => match rng.below(6) {
     0 => if player.equipment().size > 1 { it.remove_input(id) }
     1 => it.player.set_combinable(id, other, false)
-    2 => _ = it.change_input(id, Input { ..player.inputs[id], can_hold: false })
-    3 => _ = it.change_input(id, Input { name: "Stick", source: :joystick })
+    2 => _ = it.change_input(id, taps_only, can_long_press: false)
+    3 => _ = it.change_input(id, Input { name: "Stick", source: :joystick }, can_long_press: false)
     4 => it.untick_long_press(id)
     else => it.player.layer_limit = 1 + rng.below(2)
   })
@@ -168,8 +169,13 @@ pub fn click_astray(edit workspace: Workspace, edit rng: random.Rng) {
   input = player.inputs[id]
   apply_change(edit workspace, it => match rng.below(4) {
     0 => it.player.layer_limit = 1 + rng.below(4)
-    1 if not input.is_joystick() and player.long_press_on(id) is none =>
-      _ = it.change_input(id, Input { ..input, can_hold: not input.can_hold })
+    1 if not input.is_joystick() and player.long_press_on(id) is none => {
+      _ = it.change_input(
+        id,
+        Input { ..input, can_hold: not input.can_hold },
+        can_long_press: false,
+      )
+    }
     else => it.player.set_combinable(id, other, not player.can_combine(id, other))
   })
 }

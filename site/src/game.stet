@@ -1,7 +1,8 @@
 // What a game asks for: its modes, their actions, and which of those are needed together.
 import json { Json }
 import ./layout { Pairing }
-import ./names { has_same_items, unused_number }
+import ./lists { has_same_items }
+import ./names { unused_number }
 import ./player { InputId, Player }
 
 pub type ActionId = distinct Int

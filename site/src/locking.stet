@@ -2,7 +2,7 @@
 import ./fit { may_use, sets_off }
 import ./game { Action, Game, Job, Lock, Mode }
 import ./layout { Layout, Pairing, every_layer, has_no_layer_without_a_switch, places_nothing }
-import ./names { has_same_items }
+import ./lists { has_same_items }
 import ./needs { importance_of }
 import ./planner { has_pause_if_he_has_a_switch, is_for, only_a_stale_pin_costs_pause, propose_all }
 import ./player { Input, InputId, Player }

@@ -29,6 +29,11 @@ fn add_switch(edit workspace: Workspace, name: Str) {
   apply_change(edit workspace, it => _ = it.player.add_input(Input { name, source: :other }))
 }
 
+// It's left with no long press.
+fn replace_input(edit workspace: Workspace, id: InputId, input: Input) {
+  apply_change(edit workspace, it => _ = it.change_input(id, input, can_long_press: false))
+}
+
 fn shown(workspace: Workspace) -> List<Layout> { set_up(workspace.player, workspace.game()) }
 
 const as_set_up: List<Text> = [
@@ -126,10 +131,9 @@ test "Pause keeps off the input of a job that he may put back, or else gives it 
 test "a switch that was a joystick for a while doesn't get its jobs back" {
   var workspace = locked_example()
   sip = copy workspace.player.inputs[soft_sip]
-  apply_change(edit workspace, it => _ =
-    it.change_input(soft_sip, Input { ..sip, source: :joystick }))
+  replace_input(edit workspace, soft_sip, Input { ..sip, source: :joystick })
   before = on_foot(workspace)
-  apply_change(edit workspace, it => _ = it.change_input(soft_sip, sip))
+  replace_input(edit workspace, soft_sip, sip)
   expect on_foot(workspace) == before and before != as_set_up
 }
 
@@ -210,10 +214,7 @@ test "whatever he takes away, a locked game keeps Pause, and only Pause moves" {
 fn put_back(edit workspace: Workspace, had: Player) {
   apply_change(edit workspace, it => it.player.layer_limit = had.layer_limit)
   for id, input in copy workspace.player.equipment() {
-    if input != had.inputs[id] {
-      apply_change(edit workspace, it => _ = it.change_input(id, had.inputs[id]))
-    }
-
+    if input != had.inputs[id] { replace_input(edit workspace, id, had.inputs[id]) }
     for other, _ in copy workspace.player.equipment() {
       was_a_pair = had.can_combine(id, other)
       if workspace.player.can_combine(id, other) != was_a_pair {

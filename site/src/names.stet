@@ -19,11 +19,6 @@ pub fn free_names(names: [Text], taken: [Text]) -> List<Text> {
   free
 }
 
-// Whether two lists have the same things in them, in any order.
-pub fn has_same_items<T: Equal>(a: [T], b: [T]) -> Bool {
-  a.all(it => b.has(it)) and b.all(it => a.has(it))
-}
-
 // Returns the first number from 1 up that isn't taken.
 pub fn unused_number(taken: [Int]) -> Int {
   claim not taken.has(result)

@@ -2,8 +2,8 @@
 // or a position can stand for something else. So this goes by names, as his sheets do.
 import ./game { Game, Gesture }
 import ./layout { Layout }
+import ./lists { has_same_items }
 import ./locking { is_marked_as_changed, set_up, unlocked }
-import ./names { has_same_items }
 import ./reasons { side_effects }
 import ./wording { listed }
 import ./workspace { Workspace }

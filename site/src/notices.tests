@@ -236,7 +236,10 @@ fn rework(edit workspace: Workspace, name: Str, edit rng: random.Rng) {
       _ = mode.add_action(Action { name })
     })
     6 => workspace.change_mode(mode => mode.actions[action].gesture = Gesture.all[rng.below(2)])
-    7 => _ = workspace.change_input(id, Input { ..input, name: "{input.name}*" })
+    7 => {
+      starred = Input { ..input, name: "{input.name}*" }
+      _ = workspace.change_input(id, starred, can_long_press: false)
+    }
     8 => {
       apply_change(edit workspace, it => it.remove_input(id))
       _ = workspace.player.add_input(Input { name, source: input.source })

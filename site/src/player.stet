@@ -1,6 +1,7 @@
 // What a player has to play with: his inputs, which of them he can work at once, and his habits.
 import json { Json }
-import ./names { has_same_items, is_same_name, unused_number }
+import ./lists { has_same_items }
+import ./names { is_same_name, unused_number }
 
 pub type InputId = distinct Int
 pub InputId is Json
@@ -91,6 +92,11 @@ pub fn Player.switch_of(self, id: InputId) -> InputId { @inputs.get(id)?.long_pr
 // His joysticks and switches, without their long presses.
 pub fn Player.equipment(self) -> Map<InputId, Input> {
   @inputs.filter((_, input) => not input.is_long_press())
+}
+
+// All that he can press, counting each long press as a switch of its own.
+pub fn Player.switches(self) -> List<InputId> {
+  @inputs.keys().filter(id => not @inputs[id].is_joystick())
 }
 
 pub fn Player.without_long_presses(self) -> Player {

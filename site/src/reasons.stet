@@ -150,7 +150,7 @@ fn what_it_needs(action: Action, offered: Input?) -> Str {
 // has jobs on different layers, or if an action is left out that one of his switches could do.
 pub fn long_presses_to_suggest(layout: Layout) -> List<InputId> {
   player = layout.player
-  switches = player.inputs.keys().filter(id => not player.inputs[id].is_joystick())
+  switches = player.switches()
   has_run_out = switches.any(id => layout.pairings.count(it => it.input == id) > 1)
     or layout.unplaced().any(job => open_inputs(layout, job).any(id => switches.has(id)))
   if not has_run_out or layout.mode.is_locked() { return [] }

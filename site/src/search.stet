@@ -38,9 +38,8 @@ data Search {
   // For each need, the positions of those that are needed together with it.
   partners: List<List<Int>>,
   combinable: Map<InputId, List<InputId>>,
-  // For each long press its switch, and for each such switch its long press.
-  switches: Map<InputId, InputId>,
-  long_presses: Map<InputId, InputId>,
+  switch_by_long_press: Map<InputId, InputId>,
+  long_press_by_switch: Map<InputId, InputId>,
   layer_limit: Int,
 }
 
@@ -55,8 +54,8 @@ pub fn search(player: Player, mode: Mode, needs: [Need], layer_limit: Int) -> An
       need => positions.filter(at => mode.needs_together(need.job, needs[at].job))
     ),
     combinable: Map.of(ids, id => (id, ids.filter(other => player.can_combine(id, other)))),
-    switches: Map.of(long_ids, id => (id, player.switch_of(id))),
-    long_presses: Map.of(long_ids, id => (player.switch_of(id), id)),
+    switch_by_long_press: Map.of(long_ids, id => (id, player.switch_of(id))),
+    long_press_by_switch: Map.of(long_ids, id => (player.switch_of(id), id)),
     layer_limit,
   }
 
@@ -85,7 +84,8 @@ fn Search.next_drafts(self, drafts: [Draft]) -> List<Draft> {
     if @extended(drafts[extension.draft], extension) is some(draft) { kept.push(draft) }
   }
 
-  // Later ties go by the inputs alone, so pinning an action where it is won't shuffle the others.
+  // This order breaks ties, in the next ranking and in the final choice, in favor of the inputs
+  // with lower ids. No rule needs it, but any other order would move layouts that he has today.
   kept.sorted_by(draft => draft.inputs.map(input => input.map(id => Int(id)) else Int.max_value()))
 }
 
@@ -128,10 +128,10 @@ fn Search.extended(self, draft: Draft, extension: Extension) -> Draft? {
 
 fn Search.overlaps(self, inputs: [InputId?]) -> List<Overlap> {
   var found = List<Overlap>()
-  if @switches.is_empty() { return found }
+  if @switch_by_long_press.is_empty() { return found }
   for held, input in inputs {
     if not @needs[held].is_held { continue }
-    long_press = @long_presses.get(input else continue) else continue
+    long_press = @long_press_by_switch.get(input else continue) else continue
     for long, other in inputs {
       if other == long_press { found.push(Overlap { held, long }) }
     }
@@ -174,13 +174,13 @@ fn Search.allows(self, inputs: [InputId?], at: Int, input: InputId) -> Bool {
     }
   }
 
-  @switches.is_empty() or not @sets_off_a_long_press(inputs, at, input)
+  @switch_by_long_press.is_empty() or not @sets_off_a_long_press(inputs, at, input)
 }
 
 // Whether a job that can't be a toggle would be held where no layer can part it from a long press.
 fn Search.sets_off_a_long_press(self, inputs: [InputId?], at: Int, input: InputId) -> Bool {
-  twin = @switches.get(input) else (@long_presses.get(input) else return false)
-  is_long = @switches.has(input)
+  twin = @switch_by_long_press.get(input) else (@long_press_by_switch.get(input) else return false)
+  is_long = @switch_by_long_press.has(input)
   for other, taken in inputs {
     if taken != twin or @may_share(at, other) { continue }
     on_switch = @needs[if is_long { other } else { at }]

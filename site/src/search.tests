@@ -61,7 +61,9 @@ test "with layers, the layout takes all that the search placed, within his limit
   }
 }
 
-test "pinning a sample's action where it is changes nothing else" {
+// These aren't pins in place, so the search is told of them. He has such a pin in work from the
+// first release, or after moving an action away and back. In other games, it may move the rest.
+test "in the example, an ordinary pin on the input that an action has anyway moves nothing" {
   player = sample_player()
   for game in sample_games() {
     for at, layout in propose_all(player, game) {

@@ -97,7 +97,7 @@ pub fn Workspace.change_input(
   edit self,
   id: InputId,
   input: Input,
-  can_long_press: Bool = false,
+  can_long_press: Bool,
 ) -> List<Job> {
   had = @player.long_press_on(id)
   @player.set_input(id, input, can_long_press)

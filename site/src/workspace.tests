@@ -52,8 +52,10 @@ test "in every game, a new joystick loses just its pins of Pause and Next layer"
     }
   }
 
-  expect workspace.change_input(changed, Input { name: "Chin", source: :other }).is_empty()
-  expect Set.of(workspace.change_input(changed, Input { name: "Chin", source: :joystick })) == lost
+  switch = Input { name: "Chin", source: :other }
+  joystick = Input { ..switch, source: :joystick }
+  expect workspace.change_input(changed, switch, can_long_press: false).is_empty()
+  expect Set.of(workspace.change_input(changed, joystick, can_long_press: false)) == lost
   expect workspace.games == expected.games
 }
 
@@ -74,7 +76,8 @@ test "in every game, a long press that's taken away loses its pins, and nothing 
   match each(0..3) {
     0 => workspace.untick_long_press(sip)
     1 => workspace.remove_input(sip)
-    else => _ = workspace.change_input(sip, Input { name: "Sip", source: :sip })
+    else =>
+      _ = workspace.change_input(sip, Input { name: "Sip", source: :sip }, can_long_press: false)
   }
 
   expect workspace.games == expected

@@ -20,7 +20,7 @@ spec fn input_of(layout: Layout, job: Job) -> InputId {
 
 // How many switches are left on each layer, beside those of Pause and Next layer.
 spec fn free_switches(layout: Layout) -> Int {
-  switches_of(layout.player).size - min(layout.layer_count, 2)
+  layout.player.switches().size - min(layout.layer_count, 2)
 }
 
 // The jobs on a layer each take a different switch, so there can't be more of them than switches.
@@ -40,9 +40,9 @@ proof fn take_a_switch_each(layout: Layout, jobs: [Job], layer: Int) {
     works_on(layout, job, layer) and layout.mode.action(job)?.gesture != :steer
   }
 
-  claim jobs.size <= switches_of(layout.player).size
+  claim jobs.size <= layout.player.switches().size
 
-  pigeonhole(jobs, job => input_of(layout, job), switches_of(layout.player))
+  pigeonhole(jobs, job => input_of(layout, job), layout.player.switches())
 }
 
 proof fn fit_on_the_layers(layout: Layout, jobs: [Job], end: Int) {
