@@ -1,4 +1,5 @@
 // Turns a layout's pairings into the player's habits.
+import ./figures { familiarity }
 import ./game { Mode }
 import ./layout { Layout, Pairing, has_no_layer_without_a_switch, places_nothing }
 import ./locking { unlocked }
@@ -8,7 +9,6 @@ import ./planner {
   proposes_what_was_adopted,
 }
 import ./player { Habit, Player, usual_input }
-import ./reasons { familiarity }
 import ./workspace { Workspace }
 
 part proofs/adopting

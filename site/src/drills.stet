@@ -1,8 +1,8 @@
 // The things worth rehearsing in a layout, and the next move toward each.
+import ./figures { familiarity }
 import ./game { Job }
 import ./layout { Layout, Pairing, main_layer }
 import ./player { InputId }
-import ./reasons { familiarity }
 import ./rehearsal { Rehearsal }
 import ./wording { layer_name }
 

@@ -4,10 +4,10 @@ import ./adopting { with_usual }
 import ./drawing { disturb, game_with_long_presses, mode_of_at_most, pin_in_place, reopened }
 import ./game { Job }
 import ./layout { Layout }
+import ./pin_choices { pin_obstacle }
 import ./pinning { with_pin }
 import ./planner { Elsewhere, propose }
 import ./player { Habit }
-import ./reasons { pin_obstacle }
 import ./workspace { Workspace }
 
 // What he'd have if he unticked every long press.

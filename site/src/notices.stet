@@ -4,7 +4,7 @@ import ./game { Game, Gesture }
 import ./layout { Layout }
 import ./lists { has_same_items }
 import ./locking { is_marked_as_changed, set_up, unlocked }
-import ./reasons { side_effects }
+import ./side_effects { side_effects }
 import ./wording { listed }
 import ./workspace { Workspace }
 

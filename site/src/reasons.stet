@@ -1,36 +1,10 @@
-// Explains a layout in the player's terms.
-import ./fit { fit_of, is_too_late, may_use, must_be_held, sets_off }
-import ./game { Action, Job, Mode }
-import ./layout { Layout, Pairing }
-import ./needs { habit_for }
-import ./planner { propose }
-import ./player { Input, InputId, LayerLimit, Player }
-import ./wording { layer_name, listed }
-
-pub type Familiarity = usual | moved_from(InputId) | no_habit
-
-pub fn familiarity(layout: Layout, pairing: Pairing) -> Familiarity {
-  action = layout.mode.action(pairing.job) else return :no_habit
-  habit = habit_for(layout.player, action) else return :no_habit
-  if habit == pairing.input { :usual } else { :moved_from(habit) }
-}
-
-// `placed` and `required` count Pause with the mode's actions.
-pub data Summary { placed: Int, required: Int, habits_kept: Int, habits: Int, toggles: Int }
-
-pub fn summary_of(layout: Layout) -> Summary {
-  unplaced = layout.unplaced()
-  required = layout.mode.actions.size + 1
-  actions =
-    (layout.pairings.map(it => it.job) + unplaced).filter_map(job => layout.mode.action(job))
-  Summary {
-    placed: required - unplaced.size,
-    required,
-    habits_kept: layout.pairings.count(it => familiarity(layout, it) == :usual),
-    habits: actions.count(action => habit_for(layout.player, action) is not none),
-    toggles: layout.pairings.count(it => layout.is_toggle(it.job)),
-  }
-}
+// Says why an action is unplaced, and what might make room for it.
+import ./fit { may_use, must_be_held }
+import ./game { Job }
+import ./layout { Layout }
+import ./pin_choices { pin_clash }
+import ./player { InputId, LayerLimit }
+import ./wording { hold_clash, listed, what_it_needs }
 
 pub fn why_unplaced(layout: Layout, job: Job) -> Text {
   if layout.held_back.has(job) { return "The game is locked. Unlocking it may make room." }
@@ -105,16 +79,6 @@ fn hold_in_the_way(layout: Layout, job: Job, input: InputId) -> Text? {
     .first()
 }
 
-// Says what can't be held, if one of two jobs would set off the other's long press.
-fn hold_clash(player: Player, mode: Mode, a: (Job, InputId), b: (Job, InputId)) -> Text? {
-  for ((held, switch), (other, long)) in [(a, b), (b, a)] {
-    if not sets_off(player, mode, held, switch, long) { continue }
-    return "{player.input_name(switch)} for {mode.name_of(held)} would set off {mode.name_of(other)} on its long press"
-  }
-
-  none
-}
-
 fn no_room(layout: Layout) -> Text {
   player = layout.player
   taken = "Every input that could do it is taken"
@@ -136,16 +100,6 @@ fn stuck_next_layer(layout: Layout) -> InputId? {
   if clash is none { none } else { pin }
 }
 
-fn what_it_needs(action: Action, offered: Input?) -> Str {
-  match action.gesture {
-    :steer => "a joystick"
-    :hold if not action.may_toggle => "a switch that you can hold"
-    _ if offered is some(input) and is_too_late(action, input) =>
-      "a short press, since it's needed constantly"
-    else => "a switch"
-  }
-}
-
 // The switches whose long presses he might tick, if his inputs have run out. They have if a switch
 // has jobs on different layers, or if an action is left out that one of his switches could do.
 pub fn long_presses_to_suggest(layout: Layout) -> List<InputId> {
@@ -155,115 +109,4 @@ pub fn long_presses_to_suggest(layout: Layout) -> List<InputId> {
     or layout.unplaced().any(job => open_inputs(layout, job).any(id => switches.has(id)))
   if not has_run_out or layout.mode.is_locked() { return [] }
   switches.filter(id => player.inputs[id].offers_long_press() and player.long_press_on(id) is none)
-}
-
-// Says why a job can't be pinned to an input, or gives none if it can. Only other pins can be in
-// the way, since everything else can move.
-pub fn pin_obstacle(player: Player, mode: Mode, job: Job, input: InputId) -> Text? {
-  if pin_clash(player, mode, job, input) is some(clash) { return clash }
-  if overfills(player, mode, job, input) { "The pins wouldn't all fit" } else { none }
-}
-
-// The same, for an input that doesn't suit the job, or one other pin that rules it out.
-fn pin_clash(player: Player, mode: Mode, job: Job, input: InputId) -> Text? {
-  action = try mode.action(job)
-  if fit_of(player, mode, job, input) == :unfit {
-    return "Needs {what_it_needs(action, player.inputs.get(input))}"
-  }
-
-  for other_job, pinned in mode.pins {
-    if other_job == job { continue }
-    other = mode.action(other_job) else continue
-    is_partner = mode.needs_together(job, other_job)
-    can_share = player.layer_limit > 1
-      and not (is_partner or action.is_on_every_layer or other.is_on_every_layer)
-    if pinned == input and not can_share { return "{other.name} is pinned here" }
-    if not can_share and hold_clash(player, mode, (job, input), (other_job, pinned)) is some(hold) {
-      return "Holding {hold}"
-    }
-
-    if is_partner and not player.can_combine(input, pinned) {
-      return "Doesn't combine with {player.input_name(pinned)}, where {other.name} is pinned"
-    }
-  }
-
-  none
-}
-
-// Pins that get along in pairs may still need more layers than he allows, or leave no switch for
-// Pause or Next layer.
-fn overfills(player: Player, mode: Mode, job: Job, input: InputId) -> Bool {
-  var with_it = copy mode, without_it = copy mode
-  with_it.pins[job] = input
-  without_it.unpin(job)
-  lost = lost_pin_count(player, with_it)
-  lost > 0 and lost > lost_pin_count(player, without_it)
-}
-
-// This is asked for every input, so it saves time by planning the pinned actions alone.
-fn lost_pin_count(player: Player, mode: Mode) -> Int {
-  actions = mode.actions.filter((id, _) => mode.pins.has(:action(id)))
-  propose(player, Mode { ..mode.noting([], []), actions }).unplaced().size
-}
-
-// The actions needed with this job that no input could do if the job were on `input`.
-pub fn stranded_by(player: Player, mode: Mode, job: Job, input: InputId) -> List<Job> {
-  combinable = player.inputs.keys().filter(other => player.can_combine(input, other))
-  partners = mode.jobs().filter(other => mode.needs_together(job, other))
-  partners.filter(partner => not combinable.any(other => may_use(player, mode, partner, other)))
-}
-
-// Tells what a change did to the pairings, in sentences. `except` is a job that he moved himself.
-// Actions and inputs go by their names, since in a backup an id may belong to another.
-pub fn side_effects(before: Layout, after: Layout, except: Job? = none) -> List<Text> {
-  var sentences = List<Text>()
-  for was in before.pairings {
-    name = before.mode.name_of(was.job)
-    job = namesake(was.job, before.mode, after.mode) else continue
-    now = after.pairing_of(job) else {
-      if job != :next_layer { sentences.push("{name} is now unplaced.") }
-      continue
-    }
-
-    stays = after.player.input_name(now.input) == before.player.input_name(was.input)
-    is_on_another_layer = now.layers.min() != was.layers.min()
-    if was.job != except and place_of(now, after, not stays, is_on_another_layer) is some(place) {
-      sentences.push("{name} moved to {place}.")
-    }
-
-    // A long press can make a toggle of an action that stays where it is.
-    is_a_hold = after.mode.action(job)?.gesture == :hold
-    if stays and is_a_hold and after.is_toggle(job) != before.is_toggle(was.job) {
-      sentences.push("{name} is now {if after.is_toggle(job) { "a toggle" } else { "held" }}.")
-    }
-  }
-
-  sentences + swapped_actions(before, after)
-}
-
-// Tells of each action that only one of the two has.
-fn swapped_actions(before: Layout, after: Layout) -> List<Text> {
-  gone = before.mode.jobs().filter(job => namesake(job, before.mode, after.mode) is none)
-  var sentences = gone.map(job => "{before.mode.name_of(job)} is gone.")
-  for job in after.mode.jobs().filter(job => namesake(job, after.mode, before.mode) is none) {
-    input = after.pairing_of(job).map(it => "on {after.player.input_name(it.input)}")
-    sentences.push("{after.mode.name_of(job)} is {input else "now unplaced"}.")
-  }
-
-  sentences
-}
-
-fn namesake(job: Job, own: Mode, other: Mode) -> Job? {
-  ([job] + other.jobs()).first_where(it => other.action(it)?.name == own.name_of(job))
-}
-
-// A job's new input, the new layer that he first finds it on, or both.
-fn place_of(now: Pairing, after: Layout, has_new_input: Bool, has_new_layer: Bool) -> Text? {
-  (input, layer) = (after.player.input_name(now.input), layer_name(try now.layers.min()))
-  match (has_new_input, has_new_layer) {
-    (true, true) => "{input} ({layer})"
-    (true, false) => input
-    (false, true) => layer
-    (false, false) => none
-  }
 }

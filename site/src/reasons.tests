@@ -1,11 +1,12 @@
 import random
+import ./figures { Summary, summary_of }
 import ./fixtures {
-  adventure, head, job, lip, long, mode_of, move_and_attack, one_switch_player, ordinary_mode, puff,
-  random_ordinary_mode, sip, small_player, stick, taps, three_switch_player, two_switch_player,
+  adventure, head, job, lip, long, mode_of, move_and_attack, one_switch_player, puff, sip,
+  small_player, stick, taps, three_switch_player, two_switch_player,
 }
-import ./pinning { with_pin }
+import ./game { Action, Mode }
 import ./planner { propose }
-import ./samples { sample_player }
+import ./player { Player }
 
 fn reasons(player: Player, mode: Mode) -> List<Text> {
   layout = propose(player, mode)
@@ -74,71 +75,6 @@ test "a crowded mode blames the limit only if it can go up, and Next layer only 
   }
 }
 
-test "only an unsuitable input or another pin stands in a pin's way" {
-  player = small_player()
-  var mode = mode_of(taps(["Aim", "Fire", "Map"]), together: [[1, 2]])
-  mode.pins[job(1)] = sip
-  mode.pins[:pause] = lip
-  expect pin_obstacle(player, mode, job(2), stick) == "Needs a switch"
-  expect pin_obstacle(player, mode, job(2), sip) == "Aim is pinned here"
-  expect pin_obstacle(player, mode, job(2), puff) == "Doesn't combine with Sip, where Aim is pinned"
-  expect pin_obstacle(player, mode, job(2), head) is none
-  expect pin_obstacle(player, mode, job(3), sip) is none
-  expect pin_obstacle(player, mode, job(3), lip) == "Pause is pinned here"
-}
-
-test "a pin is offered just when it can be kept along with all the others" {
-  set_time_limit(300s)
-  var rng = random.new(each(0..100))
-  player = Player { ..sample_player(), layer_limit: 1 + rng.below(3) }
-  var shown = propose(player, random_ordinary_mode(edit rng))
-  jobs = shown.mode.jobs() + [Job.pause]
-  for _ in 0..12 {
-    (chosen, input) = (jobs[rng.below(jobs.size)], InputId(1 + rng.below(8)))
-    after = propose(player, with_pin(shown, chosen, input))
-    keeps_all = after.pairing_of(chosen)?.input == input
-      and not after.unplaced().any(it => after.mode.pins.has(it))
-    expect (pin_obstacle(player, shown.mode, chosen, input) is none) == keeps_all
-    if keeps_all { shown = after }
-  }
-}
-
-test "a pin's side effects are told" {
-  var mode = mode_of(taps(["Aim", "Fire"]), together: [[1, 2]])
-  before = propose(small_player(), mode)
-  mode.pins[job(1)] = head
-  expect side_effects(before, propose(small_player(), mode), except: job(1))
-    == ["Fire moved to Sip."]
-  mode.pins[job(1)] = puff
-  expect side_effects(before, propose(small_player(), mode), except: job(1))
-    == ["Pause moved to Sip.", "Fire is now unplaced."]
-}
-
-// How he performs a job: so many presses of Next layer, and then an input.
-fn way_to(layout: Layout, wanted: Job) -> (Int, InputId)? {
-  for layer in 0..layout.layer_count {
-    for input, _ in layout.player.inputs {
-      if layout.job_at(layer, input) == wanted { return (layer, input) }
-    }
-  }
-
-  none
-}
-
-test "the side effects name just the other actions that he can't perform as he did" {
-  set_time_limit(120s)
-  var rng = random.new(each(0..60))
-  mode = random_ordinary_mode(edit rng)
-  before = propose(sample_player(), mode)
-  moved = job(2 + rng.below(mode.actions.size - 1))
-  after = propose(sample_player(), with_pin(before, moved, InputId(2 + rng.below(7))))
-  sentences = side_effects(before, after, except: moved)
-  for other in mode.jobs().filter(it => it != moved) {
-    is_told = sentences.any(it => it.starts_with("{mode.name_of(other)} "))
-    expect is_told == (way_to(before, other) is some(way) and way_to(after, other) != way)
-  }
-}
-
 const block = Action { name: "Block", gesture: :hold, may_toggle: false }
 
 test "what a hold keeps from a long press says so, and so does the hold" {
@@ -162,16 +98,6 @@ test "an action that's needed constantly says why its pin on a long press can't 
   expect reasons(one_switch_player(), mode) == [
     "It needs a short press, since it's needed constantly, but it's pinned to Puff (long press).",
   ]
-}
-
-test "a pin that makes a toggle of a hold says so" {
-  player = three_switch_player()
-  var mode = ordinary_mode("Sprint", [])
-  mode.pins[job(1)] = head
-  before = propose(player, mode)
-  after = propose(player, with_pin(before, :pause, long(player, head)))
-  expect side_effects(before, after, except: Job.pause) == ["Sprint is now a toggle."]
-  expect side_effects(after, before, except: Job.pause) == ["Sprint is now held."]
 }
 
 test "an unticked long press is suggested only when the switches have run out" {

@@ -1,9 +1,10 @@
 // The words of the setup sheet, which are the same on the screen, on paper and in the file.
+import ./figures { familiarity }
 import ./game { ActionId, Combination }
 import ./layout { Layout, Pairing }
 import ./locking { is_marked_as_changed }
 import ./player { InputId, LongPressTime }
-import ./reasons { familiarity, why_unplaced }
+import ./reasons { why_unplaced }
 import ./rehearsal { layer_after }
 import ./wording { layer_name, listed }
 

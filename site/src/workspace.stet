@@ -1,10 +1,9 @@
 // Everything that the page remembers.
 import json { Json }
 import ./game { Game, Job, Mode }
-import ./names { free_names, is_same_name }
+import ./names { is_same_name }
 import ./player { Habit, Input, InputId, LongPressTime, Player }
 import ./samples { sample_games, sample_player }
-import ./wording { listed }
 
 // Which game and mode are open is kept here too, so that Undo shows the place that it changes.
 pub data Workspace {
@@ -136,26 +135,6 @@ fn Workspace.unpin_from(edit self, id: InputId) {
       for job, _ in mode.pins.filter((_, input) => input == id) { mode.unpin(job) }
     }
   }
-}
-
-// Tells what came off each long press that he had `before`, and has no longer.
-pub fn lost_long_presses(before: Workspace, after: Workspace) -> List<Text> {
-  lost =
-    before.player.inputs.filter((id, it) => it.is_long_press() and not after.player.inputs.has(id))
-  modes = before.games.flat_map(game => game.modes)
-  lost.map((id, input) => {
-    pins = modes.flat_map(mode => {
-      mode.pins.filter((_, pin) => pin == id).map((job, _) => mode.name_of(job))
-    })
-
-    habits = before.player.habits.filter(it => it.input == id).map(it => it.name)
-    "{input.name} is gone.{came_off("pin", free_names(pins, []))}{came_off("habit", habits)}"
-  })
-}
-
-fn came_off(noun: Str, names: [Text]) -> Text {
-  if names.is_empty() { return "" }
-  " The {noun}{if names.size > 1 { "s" } else { "" }} for {listed(names)} came off."
 }
 
 // Actions that feel like the habit know it by its name, so they learn the new one, in every game.

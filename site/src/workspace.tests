@@ -2,6 +2,7 @@ import random
 import ./fixtures { long, with_long_presses }
 import ./game { Action }
 import ./needs { habit_for }
+import ./side_effects { lost_long_presses }
 
 fn actions_of(workspace: Workspace) -> List<Action> {
   workspace.games.flat_map(game => game.modes.flat_map(mode => mode.actions.values()))

@@ -1,9 +1,9 @@
 // The player's inputs beside the mode's actions, with a wire for each pairing.
 import icons { Icon }
+import ../figures { familiarity }
 import ../game { Job }
 import ../layout { Pairing, main_layer }
 import ../player { Input }
-import ../reasons { familiarity }
 import ../state
 import ../wording { layer_name, layers_text }
 import ./chips { InputChip, SourceIcon }

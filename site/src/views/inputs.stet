@@ -6,15 +6,25 @@ import widgets/toasts
 import ../game { Job }
 import ../names { name_problem }
 import ../player { Effort, Input, InputId, LayerLimit, Source, long_press_name }
+import ../side_effects { lost_long_presses, lost_pin }
 import ../state
+import ../workspace { Workspace }
 import ./chips { InputChip, SourceIcon }
 import ./combinable { Combinable }
 import ./editing { AddButton, EditButton, EditDialog, NameField, OneOf, Tick }
 import ./habits { Habits }
-import ./long_presses { LongPressTimes, change_inputs }
+import ./long_presses { LongPressTimes }
 import ./tables { all_rows }
 
 const layer_limits: List<LayerLimit> = [1, 2, 3, 4]
+
+// Every edit of an input goes through here. It's one step of Undo, and he's told of any long press
+// that it takes away.
+pub fn change_inputs(make_change: fn(edit Workspace)) {
+  before = copy state.workspace
+  state.change(make_change)
+  for notice in lost_long_presses(before, state.workspace) { toasts.show(notice, duration: 10s) }
+}
 
 pub view InputsScreen() {
   <div class="with-aside">
@@ -136,8 +146,7 @@ view InputDialog(id: InputId?, on.close) {
     })
 
     for job in unpinned {
-      name = state.mode.name_of(job)
-      toasts.show("{name}'s pin came off {input.name}, which is now a joystick.", duration: 10s)
+      toasts.show(lost_pin(state.mode.name_of(job), input), duration: 10s)
     }
   }
 

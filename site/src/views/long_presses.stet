@@ -1,18 +1,9 @@
 // What the screens say of long presses.
-import widgets/toasts
 import ../player { LongPressTime }
 import ../reasons { long_presses_to_suggest }
 import ../state
 import ../wording { listed }
-import ../workspace { Workspace, lost_long_presses }
 import ./editing { OneOf }
-
-// Makes a change as one step of Undo, and tells him of any long press that it takes away.
-pub fn change_inputs(make_change: fn(edit Workspace)) {
-  before = copy state.workspace
-  state.change(make_change)
-  for notice in lost_long_presses(before, state.workspace) { toasts.show(notice, duration: 10s) }
-}
 
 pub view LongPressTimes() {
   <section class="panel">

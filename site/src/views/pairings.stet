@@ -1,7 +1,8 @@
 // The screen that shows the proposal for the open mode.
 import icons { Icon }
+import ../figures { summary_of }
 import ../game { Combination }
-import ../reasons { summary_of, why_unplaced }
+import ../reasons { why_unplaced }
 import ../state
 import ../wording { layer_name }
 import ./board { Board }

@@ -5,9 +5,10 @@ import widgets/toasts
 import ../fit { fit_of }
 import ../game { Job }
 import ../needs { habit_for }
+import ../pin_choices { pin_obstacle, stranded_by }
 import ../pinning { with_pin }
 import ../player { InputId }
-import ../reasons { pin_obstacle, side_effects, stranded_by }
+import ../side_effects { side_effects }
 import ../state
 import ../wording { listed }
 import ./chips { InputChip }

@@ -5,7 +5,7 @@ import ../drills { Drill }
 import ../player { InputId }
 import ../practice
 import ../state
-import ./long_presses { change_inputs }
+import ./inputs { change_inputs }
 import ./stage { Stage }
 
 pub view RehearseScreen() {
