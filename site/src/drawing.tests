@@ -6,8 +6,9 @@ import ./fixtures {
   with_long_presses,
 }
 import ./game { Game, Mode }
+import ./game_layouts { layouts_of, layouts_without_reasons }
 import ./layout { Layout }
-import ./locking { apply_change, layouts_of, set_up }
+import ./locking { apply_change }
 import ./pinning { with_pin }
 import ./player { Effort, Habit, Input, InputId, Player }
 import ./samples { sample_player }
@@ -22,7 +23,7 @@ pub fn reopened(workspace: Workspace) -> List<Layout> {
 
 // Each setting with its layer and its input's id, which outlasts a new name.
 pub fn wiring(workspace: Workspace) -> List<List<Text>> {
-  set_up(workspace.player, workspace.game())
+  layouts_without_reasons(workspace.player, workspace.game())
     .map(layout => List.filled_by(layout.layer_count, layer => {
       layout.player.inputs.keys()
         .filter_map(id => setting(layout, layer, id).map(words => "{Int(id)} {words}"))

@@ -1,65 +1,14 @@
 // Keeps a locked game's layouts as they were, as far as he can still play them.
 import ./fit { may_use, sets_off }
 import ./game { Action, Game, Job, Lock, Mode }
-import ./layout { Layout, Pairing, every_layer, has_no_layer_without_a_switch, places_nothing }
-import ./lists { has_same_items }
+import ./game_layouts { adds_only_reasons, layouts_of, layouts_without_reasons }
+import ./layout { Layout, Pairing, has_no_layer_without_a_switch, places_nothing }
 import ./needs { importance_of }
-import ./planner { has_pause_if_he_has_a_switch, is_for, only_a_stale_pin_costs_pause, propose_all }
+import ./planner { has_pause_if_he_has_a_switch, is_for, only_a_stale_pin_costs_pause }
 import ./player { Input, InputId, Player }
 import ./workspace { Workspace }
 
 part proofs/locking
-
-// What he's shown for each mode of a game.
-pub fn layouts_of(player: Player, game: Game) -> List<Layout> {
-  claim result.size == game.modes.size
-  claim every at, layout in result { is_for(layout, player, game.modes[at]) }
-  claim every layout in result { has_pause_if_he_has_a_switch(layout) }
-  claim every at, layout in result { is_set_up(layout, player, game, at) }
-
-  layouts = set_up(player, game)
-  if not game.is_locked() or layouts.all(it => it.unplaced().is_empty()) { return layouts }
-  proposed = propose_all(player, unlocked(game))
-  var explained = List<Layout>()
-  for at, layout in layouts { explained.push(with_reasons(layout, proposed[at])) }
-
-  explained
-}
-
-// The same, without the search that finds what a lock holds back.
-pub fn set_up(player: Player, game: Game) -> List<Layout> {
-  claim result.size == game.modes.size
-  claim every at, layout in result { is_for(layout, player, game.modes[at]) }
-  claim every layout in result { has_pause_if_he_has_a_switch(layout) }
-  claim if game.is_locked() {
-    every at, mode in game.modes { is_kept(result[at], player, mode) }
-  }
-
-  if not game.is_locked() { return propose_all(player, game) }
-  var layouts = List<Layout>()
-  for mode in game.modes { layouts.push(locked_layout(player, mode)) }
-
-  layouts
-}
-
-// A spare input counts for each action that it could take, though unlocking would give it to one.
-fn with_reasons(layout: Layout, proposed: Layout) -> Layout {
-  claim identical(result, layout.holding_back(result.held_back))
-
-  layout.holding_back(
-    layout.unplaced()
-      .filter(job => proposed.pairing_of(job) is not none or has_a_spare_input(layout, job))
-  )
-}
-
-fn has_a_spare_input(layout: Layout, job: Job) -> Bool {
-  var trial = layout
-  for input, _ in layout.player.inputs {
-    if trial.add(Pairing { job, input, layers: every_layer(layout.layer_count) }) { return true }
-  }
-
-  false
-}
 
 // Locks the open game as he sees it.
 pub fn lock_game(edit workspace: Workspace) {
@@ -87,11 +36,11 @@ spec fn differs_only_in_its_locks(now: Workspace, was: Workspace) -> Bool {
 
 fn locked(player: Player, game: Game) -> Game {
   claim result.name == game.name and result.modes.size == game.modes.size
-  claim set_up(player, game) returns _ and every at, mode in result.modes {
-    has_the_lock_of(mode, game.modes[at], set_up(player, game)[at])
+  claim layouts_without_reasons(player, game) returns _ and every at, mode in result.modes {
+    has_the_lock_of(mode, game.modes[at], layouts_without_reasons(player, game)[at])
   }
 
-  layouts = set_up(player, game)
+  layouts = layouts_without_reasons(player, game)
   modes = List.filled_by(layouts.size, at => Mode { ..game.modes[at], lock: lock_of(layouts[at]) })
   Game { ..game, modes }
 }
@@ -173,31 +122,8 @@ fn with_new_pause(take lock: Lock, shown: Layout) -> Lock {
   lock
 }
 
-// Whether a mode isn't as he locked it, for good or until he puts something back.
-pub fn is_marked_as_changed(layout: Layout) -> Bool {
-  claim result
-    == (layout.mode.lock is some(lock) and (lock.has_changed or not is_all_of(layout, lock)))
-
-  lock = layout.mode.lock else return false
-  lock.has_changed
-    or layout.layer_count != lock.layer_count
-    or not has_same_items(layout.pairings, lock.pairings)
-    or not has_same_items(layout.toggles(), lock.toggles)
-}
-
-spec fn is_all_of(layout: Layout, lock: Lock) -> Bool {
-  layout.layer_count == lock.layer_count
-    and every it in lock.pairings { layout.pairings.has(it) }
-    and every it in layout.pairings {
-      lock.pairings.has(it) and layout.is_toggle(it.job) == lock.toggles.has(it.job)
-    }
-    and every job in lock.toggles {
-      any it in layout.pairings { it.job == job }
-    }
-}
-
 // The rules on Layout outrank a lock, so this is all that's left of it that keeps them.
-fn locked_layout(player: Player, entered: Mode) -> Layout {
+pub fn locked_layout(player: Player, entered: Mode) -> Layout {
   claim identical(result.player, player)
     and identical(result.mode, entered.without_stale_pins(player))
   claim has_pause_if_he_has_a_switch(result)
@@ -299,8 +225,8 @@ pub proof fn locking_moves_nothing(player: Player, game: Game, at: Int) {
   if layouts_of(player, game) returns before
       and locked(player, game) returns kept
       and layouts_of(player, kept) returns after {
-    prove set_up(player, game) returns _
-    spec shown = set_up(player, game)[at]
+    prove layouts_without_reasons(player, game) returns _
+    spec shown = layouts_without_reasons(player, game)[at]
     prove stays_put(before[at], shown)
     if shown.layer_count > 0 {
       locks_as_shown(player, game.modes[at], shown, kept.modes[at])
@@ -323,7 +249,7 @@ pub proof fn a_locked_mode_stays_put(shown: Layout, player: Player, game: Game, 
   claim if layouts_of(player, game) returns after { stays_put(after[at], shown) }
 
   if layouts_of(player, game) returns after {
-    prove is_set_up(after[at], player, game, at)
+    prove adds_only_reasons(after[at], player, game, at)
     keeps_what_was_locked(shown, player, game.modes[at])
   }
 }
@@ -360,17 +286,4 @@ spec fn has_lost_nothing(now: Player, was: Player) -> Bool {
         and (has.can_hold or not had.can_hold)
         and has.long_press_of == had.long_press_of
     }
-}
-
-// Whether the adapter would be set up in the same way for both.
-pub fn plays_alike(a: Layout, b: Layout) -> Bool {
-  claim if result {
-    a.layer_count == b.layer_count and every job: Job {
-      a.pairing_of(job) == b.pairing_of(job) and a.is_toggle(job) == b.is_toggle(job)
-    }
-  }
-
-  a.layer_count == b.layer_count
-    and a.pairings.all(it => b.pairings.has(it) and a.is_toggle(it.job) == b.is_toggle(it.job))
-    and b.pairings.all(it => a.pairings.has(it))
 }

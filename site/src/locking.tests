@@ -5,6 +5,7 @@ import ./drawing {
   twin_games, wiring,
 }
 import ./fixtures { locked_example, unplaced_names, with_long_presses }
+import ./game { Job }
 import ./player { Input }
 import ./reasons { why_unplaced }
 import ./sheet { setting, sheet_text }
@@ -34,7 +35,9 @@ fn replace_input(edit workspace: Workspace, id: InputId, input: Input) {
   apply_change(edit workspace, it => _ = it.change_input(id, input, can_long_press: false))
 }
 
-fn shown(workspace: Workspace) -> List<Layout> { set_up(workspace.player, workspace.game()) }
+fn shown(workspace: Workspace) -> List<Layout> {
+  layouts_without_reasons(workspace.player, workspace.game())
+}
 
 const as_set_up: List<Text> = [
   "Move, Attack, Jump, Lock on (hold), Sprint (toggle), Use, Go to Layer 2, Pause",

@@ -1,9 +1,10 @@
 // Tells him what a change did to his locked games. The change may be a whole backup, in which an id
 // or a position can stand for something else. So this goes by names, as his sheets do.
-import ./game { Game, Gesture }
+import ./comparing { is_marked_as_changed, reads_alike }
+import ./game { Game }
+import ./game_layouts { layouts_without_reasons }
 import ./layout { Layout }
-import ./lists { has_same_items }
-import ./locking { is_marked_as_changed, set_up, unlocked }
+import ./locking { unlocked }
 import ./side_effects { side_effects }
 import ./wording { listed }
 import ./workspace { Workspace }
@@ -43,8 +44,8 @@ pub fn lock_notices(before: Workspace, after: Workspace) -> List<Notice> {
 
     change = Change {
       game: now.name,
-      before: set_up(player, was),
-      after: set_up(after.player, now),
+      before: layouts_without_reasons(player, was),
+      after: layouts_without_reasons(after.player, now),
     }
 
     has_changed = not change.modes().is_empty()
@@ -68,7 +69,11 @@ pub fn lock_notices(before: Workspace, after: Workspace) -> List<Notice> {
 spec fn lives_on(was: Game, before: Workspace, after: Workspace) -> Bool {
   player = before.player.with_new_names_from(after.player)
   any now in after.games {
-    now.is_locked() and all_read_alike(set_up(player, was), set_up(after.player, now))
+    now.is_locked()
+      and all_read_alike(
+        layouts_without_reasons(player, was),
+        layouts_without_reasons(after.player, now),
+      )
   }
 }
 
@@ -150,46 +155,4 @@ fn Change.details(self) -> Text {
   }
 
   if count > most_details { "" } else { text }
-}
-
-// Whether a mode's sheet asks for the same setup in both, and lists the same actions as unplaced.
-fn reads_alike(a: Layout, b: Layout) -> Bool {
-  claim if result {
-    a.mode.name == b.mode.name
-      and a.layer_count == b.layer_count
-      and has_each_setting(a, b)
-      and has_each_setting(b, a)
-  }
-
-  a.mode.name == b.mode.name
-    and a.layer_count == b.layer_count
-    and has_same_items(settings_of(a), settings_of(b))
-    and has_same_items(unplaced_names(a), unplaced_names(b))
-}
-
-spec fn has_each_setting(layout: Layout, other: Layout) -> Bool {
-  every theirs in other.pairings {
-    any own in layout.pairings {
-      layout.mode.name_of(own.job) == other.mode.name_of(theirs.job)
-        and layout.player.input_name(own.input) == other.player.input_name(theirs.input)
-        and own.layers == theirs.layers
-        and layout.is_toggle(own.job) == other.is_toggle(theirs.job)
-    }
-  }
-}
-
-data Setting { action: Text, gesture: Gesture?, is_toggle: Bool, input: Text, layers: List<Int> }
-
-fn settings_of(layout: Layout) -> List<Setting> {
-  layout.pairings.map(it => Setting {
-    action: layout.mode.name_of(it.job),
-    gesture: layout.mode.action(it.job)?.gesture,
-    is_toggle: layout.is_toggle(it.job),
-    input: layout.player.input_name(it.input),
-    layers: it.layers,
-  })
-}
-
-fn unplaced_names(layout: Layout) -> List<Text> {
-  layout.unplaced().map(job => layout.mode.name_of(job))
 }

@@ -1,4 +1,5 @@
 import random
+import ./comparing { is_marked_as_changed }
 import ./drawing {
   add_something, disturb, game_without_long_presses, take_or_add_something, twin_games, wiring,
 }
@@ -22,7 +23,7 @@ test "he's told what a locked game lost, even if another game is open" {
       "Emberfall is still locked, but On foot changed. On foot: Lock on is now unplaced."
     ),
   ]
-  expect set_up(workspace.player, workspace.games[0]).map(is_marked_as_changed)
+  expect layouts_without_reasons(workspace.player, workspace.games[0]).map(is_marked_as_changed)
     == [true, false, false]
 }
 
@@ -94,7 +95,7 @@ fn lines_of(layout: Layout) -> List<Line> {
 data Sheet { modes: Map<Text, Set<Line>> }
 
 fn sheet_of(workspace: Workspace, game: Game) -> Sheet {
-  layouts = set_up(workspace.player, game)
+  layouts = layouts_without_reasons(workspace.player, game)
   Sheet { modes: Map.of(layouts, it => (it.mode.name, Set.of(lines_of(it)))) }
 }
 
@@ -174,7 +175,8 @@ fn expect_true(text: Str, before: Workspace, after: Workspace) -> Set<Text> {
 
   if text.cut_text(" are still locked, but have changed. ") is (games, some(rest)) {
     for name in names_in(games) {
-      layouts = set_up(after.player, game_named(after, name) else panic("{name} is gone"))
+      layouts =
+        layouts_without_reasons(after.player, game_named(after, name) else panic("{name} is gone"))
       note = lock_note(layouts) else panic("{name} isn't locked")
       place = rest.cut_text("{name}: ").1 else note
       expect sheet_named(before, name) != sheet_named(after, name)

@@ -1,7 +1,7 @@
 // The state of the Rehearse screen.
+import ./comparing { plays_alike }
 import ./drills { Move, drills_for }
 import ./layout { Layout }
-import ./locking { plays_alike }
 import ./player { InputId }
 import ./rehearsal { Refusal, Rehearsal }
 import ./state

@@ -1,8 +1,8 @@
 // The words of the setup sheet, which are the same on the screen, on paper and in the file.
+import ./comparing { is_marked_as_changed }
 import ./figures { familiarity }
 import ./game { ActionId, Combination }
 import ./layout { Layout, Pairing }
-import ./locking { is_marked_as_changed }
 import ./player { InputId, LongPressTime }
 import ./reasons { why_unplaced }
 import ./rehearsal { layer_after }

@@ -3,7 +3,8 @@
 import storage
 import extra/undo
 import ./game { Mode }
-import ./locking { apply_change, layouts_of }
+import ./game_layouts { layouts_of }
+import ./locking { apply_change }
 import ./player { Player }
 import ./workspace { Workspace, read_workspace }
 

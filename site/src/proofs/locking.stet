@@ -1,16 +1,5 @@
 part of locking
 
-spec fn is_set_up(layout: Layout, player: Player, game: Game, at: Int) -> Bool {
-  require 0 <= at < game.modes.size
-
-  set_up(player, game) returns _
-    and identical(layout, set_up(player, game)[at].holding_back(layout.held_back))
-}
-
-spec fn is_kept(layout: Layout, player: Player, mode: Mode) -> Bool {
-  locked_layout(player, mode) returns _ and identical(layout, locked_layout(player, mode))
-}
-
 spec fn has_the_lock_of(mode: Mode, was: Mode, shown: Layout) -> Bool {
   identical(mode, Mode { ..was, lock: mode.lock })
     and mode.lock is some(lock)

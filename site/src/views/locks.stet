@@ -1,7 +1,8 @@
 // Locking the open game, and what the screens say of a lock.
 import icons { Icon }
 import widgets/toasts
-import ../locking { is_marked_as_changed, lock_game, unlock_game }
+import ../comparing { is_marked_as_changed }
+import ../locking { lock_game, unlock_game }
 import ../notices { lock_notices }
 import ../sheet { lock_note }
 import ../state
