@@ -18,6 +18,10 @@ pub type Notice = unlocked(Text) | changed(Text)
 // What a game's modes were and are, with each input under the name that it has now.
 data Change { game: Text, before: List<Layout>, after: List<Layout> }
 
+// What became of a locked game, if there's anything to tell. An unlocked one is `altered` if a mode
+// has changed, and more has happened than a click on Unlock.
+type Fate = gone(game: Text) | still_locked(Change) | unlocked(Change) | altered(Change)
+
 // Tells what became of each game that was locked `before`.
 pub fn lock_notices(before: Workspace, after: Workspace) -> List<Notice> {
   // He's told nothing only if each is still there and locked, and all its modes read as they did.
@@ -27,54 +31,38 @@ pub fn lock_notices(before: Workspace, after: Workspace) -> List<Notice> {
     }
   }
 
-  player = before.player.with_new_names_from(after.player)
-  var notices = List<Notice>(), changes = List<Change>(), gone = List<Text>()
+  var fates = List<Fate>()
   for at, was in before.games {
-    invariant if notices.is_empty() and changes.is_empty() and gone.is_empty() {
+    invariant if fates.is_empty() {
       every done in before.games[..at] {
         if done.is_locked() { lives_on(done, before, after) }
       }
     }
 
     if not was.is_locked() { continue }
-    now = heir_of(at, before.games, after.games) else {
-      gone.push(was.name)
-      continue
+    fate = match heir_of(at, before.games, after.games) {
+      some(now) => fate_of(was, now, before, after)
+      none => some(Fate.gone(was.name))
     }
 
-    change = Change {
-      game: now.name,
-      before: layouts_without_reasons(player, was),
-      after: layouts_without_reasons(after.player, now),
-    }
-
-    has_changed = not change.modes().is_empty()
-    if not now.is_locked() {
-      is_just_unlocked = before.player == after.player and unlocked(was) == now
-      text = "{now.name} is unlocked. {change.summary()}"
-      notices.push(
-        if has_changed and not is_just_unlocked { :changed(text) } else { :unlocked(text) }
-      )
-    } else if has_changed {
-      if now.name == was.name { changes.push(change) } else { gone.push(was.name) }
-    }
+    if fate is some(news) { fates.push(news) }
   }
 
-  // Each would take a click to dismiss, so several games share one.
-  if not changes.is_empty() { notices.push(:changed(changed_text(changes))) }
-  if not gone.is_empty() { notices.push(:changed(gone_text(gone))) }
-  notices
+  notices_of(fates)
 }
 
 spec fn lives_on(was: Game, before: Workspace, after: Workspace) -> Bool {
+  any now in after.games { is_as_it_was(was, now, before, after) }
+}
+
+// Whether a game is still locked, and none of its modes has changed.
+spec fn is_as_it_was(was: Game, now: Game, before: Workspace, after: Workspace) -> Bool {
   player = before.player.with_new_names_from(after.player)
-  any now in after.games {
-    now.is_locked()
-      and all_read_alike(
-        layouts_without_reasons(player, was),
-        layouts_without_reasons(after.player, now),
-      )
-  }
+  now.is_locked()
+    and all_read_alike(
+      layouts_without_reasons(player, was),
+      layouts_without_reasons(after.player, now),
+    )
 }
 
 spec fn all_read_alike(before: [Layout], after: [Layout]) -> Bool {
@@ -94,6 +82,47 @@ fn heir_of(at: Int, before: [Game], after: [Game]) -> read Game? {
   other = try after.get(at)
   if other.is_locked() and before.all(it => it.name != other.name) { other } else { none }
 }
+
+// `was` is a locked game of `before`, and `now` is its heir in `after`.
+fn fate_of(was: Game, now: Game, before: Workspace, after: Workspace) -> Fate? {
+  change = Change {
+    game: now.name,
+    before: layouts_without_reasons(before.player.with_new_names_from(after.player), was),
+    after: layouts_without_reasons(after.player, now),
+  }
+
+  has_changed = not change.modes().is_empty()
+  if not now.is_locked() {
+    is_just_unlocked = before.player == after.player and unlocked(was) == now
+    return if has_changed and not is_just_unlocked { :altered(change) } else { :unlocked(change) }
+  }
+
+  if not has_changed { return none }
+
+  // With both a new name and new layouts, nothing says that it's the same game.
+  if now.name == was.name { :still_locked(change) } else { :gone(was.name) }
+}
+
+fn notices_of(take fates: List<Fate>) -> List<Notice> {
+  claim result.is_empty() == (old fates).is_empty()
+
+  var notices = List<Notice>(), changes = List<Change>(), gone = List<Text>()
+  for fate in take fates {
+    match take fate {
+      :gone(game) => gone.push(game)
+      :still_locked(change) => changes.push(change)
+      :unlocked(change) => notices.push(:unlocked(unlocked_text(change)))
+      :altered(change) => notices.push(:changed(unlocked_text(change)))
+    }
+  }
+
+  // Each would take a click to dismiss, so several games share one.
+  if not changes.is_empty() { notices.push(:changed(changed_text(changes))) }
+  if not gone.is_empty() { notices.push(:changed(gone_text(gone))) }
+  notices
+}
+
+fn unlocked_text(change: Change) -> Text { "{change.game} is unlocked. {change.summary()}" }
 
 fn gone_text(games: [Text]) -> Text {
   words = if games.size == 1 { "was locked, and has" } else { "were locked, and have" }
