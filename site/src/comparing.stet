@@ -45,13 +45,18 @@ spec fn is_all_of(layout: Layout, lock: Lock) -> Bool {
 // Whether a mode's sheet asks for the same setup in both, and lists the same actions as unplaced.
 // This goes by names, so it's the one for notices: after a backup, an id may mean something else.
 pub fn reads_alike(a: Layout, b: Layout) -> Bool {
-  claim if result {
-    a.mode.name == b.mode.name
+  claim result
+    == (a.mode.name == b.mode.name
       and a.layer_count == b.layer_count
       and has_each_setting(a, b)
       and has_each_setting(b, a)
-  }
+      and leaves_each_unplaced(a, b)
+      and leaves_each_unplaced(b, a))
 
+  prove has_same_items(settings_of(a), settings_of(b))
+    == (has_each_setting(a, b) and has_each_setting(b, a))
+  prove has_same_items(unplaced_names(a), unplaced_names(b))
+    == (leaves_each_unplaced(a, b) and leaves_each_unplaced(b, a))
   a.mode.name == b.mode.name
     and a.layer_count == b.layer_count
     and has_same_items(settings_of(a), settings_of(b))
@@ -63,9 +68,16 @@ spec fn has_each_setting(layout: Layout, other: Layout) -> Bool {
     any own in layout.pairings {
       layout.mode.name_of(own.job) == other.mode.name_of(theirs.job)
         and layout.player.input_name(own.input) == other.player.input_name(theirs.input)
+        and layout.mode.action(own.job)?.gesture == other.mode.action(theirs.job)?.gesture
         and own.layers == theirs.layers
         and layout.is_toggle(own.job) == other.is_toggle(theirs.job)
     }
+  }
+}
+
+spec fn leaves_each_unplaced(layout: Layout, other: Layout) -> Bool {
+  every theirs in other.unplaced() {
+    any own in layout.unplaced() { layout.mode.name_of(own) == other.mode.name_of(theirs) }
   }
 }
 

@@ -31,12 +31,21 @@ pub fn lock_notices(before: Workspace, after: Workspace) -> List<Notice> {
     }
   }
 
+  // And he's never told anything if each of them has stayed so.
+  claim if every at, was in before.games { not was.is_locked() or has_stayed(at, before, after) } {
+    result.is_empty()
+  }
+
   var fates = List<Fate>()
   for at, was in before.games {
     invariant if fates.is_empty() {
       every done in before.games[..at] {
         if done.is_locked() { lives_on(done, before, after) }
       }
+    }
+
+    invariant fates.is_empty() or any done in 0..at {
+      before.games[done].is_locked() and not has_stayed(done, before, after)
     }
 
     if not was.is_locked() { continue }
@@ -53,6 +62,23 @@ pub fn lock_notices(before: Workspace, after: Workspace) -> List<Notice> {
 
 spec fn lives_on(was: Game, before: Workspace, after: Workspace) -> Bool {
   any now in after.games { is_as_it_was(was, now, before, after) }
+}
+
+// Whether the game at a position is as it was, under its own name, or in its own place under a new
+// one. This doesn't ask `heir_of`, so that a slip there can't hide.
+spec fn has_stayed(at: Int, before: Workspace, after: Workspace) -> Bool {
+  require 0 <= at < before.games.size
+
+  was = before.games[at]
+  if any now in after.games { now.name == was.name } {
+    every now in after.games {
+      now.name != was.name or is_as_it_was(was, now, before, after)
+    }
+  } else {
+    after.games.get(at) is some(now)
+      and is_as_it_was(was, now, before, after)
+      and every other in before.games { other.name != now.name }
+  }
 }
 
 // Whether a game is still locked, and none of its modes has changed.
@@ -85,6 +111,8 @@ fn heir_of(at: Int, before: [Game], after: [Game]) -> read Game? {
 
 // `was` is a locked game of `before`, and `now` is its heir in `after`.
 fn fate_of(was: Game, now: Game, before: Workspace, after: Workspace) -> Fate? {
+  claim (result is none) == is_as_it_was(was, now, before, after)
+
   change = Change {
     game: now.name,
     before: layouts_without_reasons(before.player.with_new_names_from(after.player), was),
