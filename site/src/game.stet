@@ -82,8 +82,8 @@ pub data Adoption {
 
 // One that uses no long press is also his layout with none ticked.
 pub fn Adoption.is_for(self, player: Player, mode: Mode) -> Bool {
-  is_plain = not @pairings.any(it => @player.is_long_press(it.input))
-  (@player.is_same_as(player) or (is_plain and @player.without_long_presses().is_same_as(player)))
+  uses_none = not @pairings.any(it => @player.is_long_press(it.input))
+  (@player.is_same_as(player) or (uses_none and @player.without_long_presses().is_same_as(player)))
     and @actions == mode.actions
     and are_all_in(@combinations, mode.combinations)
     and are_all_in(mode.combinations, @combinations)

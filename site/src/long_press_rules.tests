@@ -66,10 +66,10 @@ fn just_pause_follows(layout: Layout, earlier: [Layout]) -> Bool {
 fn expect_no_worse(workspace: Workspace) {
   player = workspace.player
   has_long_habit = player.habits.any(it => player.is_long_press(it.input))
-  plain = reopened(unticked(workspace))
+  with_none_ticked = reopened(unticked(workspace))
   layouts = reopened(workspace)
   for at, layout in layouts {
-    was = plain[at]
+    was = with_none_ticked[at]
 
     // A pin in place must move nothing, even if it would with none ticked.
     if layout.mode.pinned_in_place.size > was.mode.pinned_in_place.size { return }

@@ -2,7 +2,7 @@ part of planner
 
 // Both layouts are for the same pins, so with none ticked both limits keep those in place, or
 // neither does.
-proof fn arrangement_beats_each_lower_limit(
+proof fn minding_beats_each_lower_limit(
   player: Player,
   mode: Mode,
   elsewhere: Elsewhere,
@@ -10,32 +10,27 @@ proof fn arrangement_beats_each_lower_limit(
 ) {
   require layer_limit < player.layer_limit and not has_adopted_above(player, mode, layer_limit)
   require mode.pinned_in_place.is_empty()
-  claim if arrange(player, mode, elsewhere) returns higher
-      and arrange(Player { ..player, layer_limit }, mode, elsewhere) returns lower
+  claim if mind_displaced_pins(player, mode, elsewhere) returns higher
+      and mind_displaced_pins(Player { ..player, layer_limit }, mode, elsewhere) returns lower
       and identical(higher.mode, mode)
       and identical(lower.mode, mode) {
     is_no_worse(higher, lower)
   }
 
   spec strict = Player { ..player, layer_limit }
-  if arrange(player, mode, elsewhere) returns higher
-      and arrange(strict, mode, elsewhere) returns lower
+  if mind_displaced_pins(player, mode, elsewhere) returns higher
+      and mind_displaced_pins(strict, mode, elsewhere) returns lower
       and identical(higher.mode, mode)
       and identical(lower.mode, mode) {
     if mode.in_place_unticked.is_empty() {
       hides_no_ordinary_pin(mode)
       prove identical(mode.noting([], []), mode)
-      choice_beats_each_lower_limit(player, mode, elsewhere, layer_limit)
+      weighing_beats_each_lower_limit(player, mode, elsewhere, layer_limit)
     } else if not player.has_long_press() {
-      plan_in_place_beats_each_lower_limit(player, mode, elsewhere, layer_limit)
+      unticked_beats_each_lower_limit(player, mode, elsewhere, layer_limit)
     } else {
       unticks_at_any_limit(player, strict)
-      plan_in_place_beats_each_lower_limit(
-        player.without_long_presses(),
-        mode,
-        elsewhere,
-        layer_limit,
-      )
+      unticked_beats_each_lower_limit(player.without_long_presses(), mode, elsewhere, layer_limit)
       long_presses_beat_each_lower_limit(player, mode, elsewhere, layer_limit)
       is_the_better_of_two(player, mode, elsewhere)
       is_the_better_of_two(strict, mode, elsewhere)
@@ -43,7 +38,7 @@ proof fn arrangement_beats_each_lower_limit(
   }
 }
 
-proof fn plan_in_place_beats_each_lower_limit(
+proof fn unticked_beats_each_lower_limit(
   player: Player,
   mode: Mode,
   elsewhere: Elsewhere,
@@ -55,33 +50,38 @@ proof fn plan_in_place_beats_each_lower_limit(
     mode.noting(mode.in_place_unticked, []).without_pins_in_place(),
     layer_limit,
   )
-  claim if plan_in_place(player, mode, elsewhere) returns some(higher)
-      and plan_in_place(Player { ..player, layer_limit }, mode, elsewhere) returns some(lower) {
+  claim if unticked_around_pins(player, mode, elsewhere) returns some(higher)
+      and unticked_around_pins(Player { ..player, layer_limit }, mode, elsewhere) returns some(
+        lower
+      ) {
     is_no_worse(higher, lower)
   }
 
-  if plan_in_place(player, mode, elsewhere) returns some(_)
-      and plan_in_place(Player { ..player, layer_limit }, mode, elsewhere) returns some(_) {
+  if unticked_around_pins(player, mode, elsewhere) returns some(_)
+      and unticked_around_pins(Player { ..player, layer_limit }, mode, elsewhere) returns some(_) {
     spec told = mode.noting(mode.in_place_unticked, []).without_pins_in_place()
-    beats_each_lower_limit(player, told, elsewhere.unticked, layer_limit)
-    ranks_as_its_hidden_plan(player, mode, elsewhere)
-    ranks_as_its_hidden_plan(Player { ..player, layer_limit }, mode, elsewhere)
+    saving_beats_each_lower_limit(player, told, elsewhere.unticked, layer_limit)
+    ranks_as_if_unpinned(player, mode, elsewhere)
+    ranks_as_if_unpinned(Player { ..player, layer_limit }, mode, elsewhere)
   }
 }
 
-proof fn ranks_as_its_hidden_plan(player: Player, mode: Mode, elsewhere: Elsewhere) {
+proof fn ranks_as_if_unpinned(player: Player, mode: Mode, elsewhere: Elsewhere) {
   require mode.pinned_in_place.is_empty()
 
   spec hidden = mode.noting(mode.in_place_unticked, [])
-  claim if plan_in_place(player, mode, elsewhere) returns some(kept) {
+  claim if unticked_around_pins(player, mode, elsewhere) returns some(kept) {
     hidden.without_pins_in_place() returns _
-      and plan(player, hidden.without_pins_in_place(), elsewhere.unticked) returns _
-      and ranks_the_same(kept, plan(player, hidden.without_pins_in_place(), elsewhere.unticked))
+      and save_layers(player, hidden.without_pins_in_place(), elsewhere.unticked) returns _
+      and ranks_the_same(
+        kept,
+        save_layers(player, hidden.without_pins_in_place(), elsewhere.unticked),
+      )
   }
 
-  if plan_in_place(player, mode, elsewhere) returns some(_) {
+  if unticked_around_pins(player, mode, elsewhere) returns some(_) {
     pins_in_place_keep_the_rank(
-      plan(player, hidden.without_pins_in_place(), elsewhere.unticked),
+      save_layers(player, hidden.without_pins_in_place(), elsewhere.unticked),
       hidden,
     )
   }
@@ -141,8 +141,8 @@ proof fn long_presses_beat_the_next_limit(
   }
 
   if best_with_long_presses(player, mode, elsewhere) returns found {
-    spec plain = unticked_to_beat(player, mode, elsewhere)
-    spec best = or_searched(plain, elsewhere)
+    spec baseline = baseline_around_pins(player, mode, elsewhere)
+    spec best = baseline_or_better(baseline, elsewhere)
     if best.uses_long_press() and is_sure_to_win(best, crowded_out(stricter, mode)) {
       prove identical(found, some(best))
     } else {
@@ -151,43 +151,45 @@ proof fn long_presses_beat_the_next_limit(
   }
 }
 
-// It's as good as the plan with none ticked and as the best with long presses, and no better than
-// both.
+// It's as good as the unticked layout and as the best with long presses, and no better than both.
 proof fn is_the_better_of_two(player: Player, mode: Mode, elsewhere: Elsewhere) {
   require player.has_long_press() and mode.pinned_in_place.is_empty()
-  claim if around_pins(player, mode, elsewhere) returns some(layout) {
+  claim if around_displaced_pins(player, mode, elsewhere) returns some(layout) {
     player.without_long_presses() returns _
-      and plan_in_place(player.without_long_presses(), mode, elsewhere) returns _
+      and unticked_around_pins(player.without_long_presses(), mode, elsewhere) returns _
       and best_with_long_presses(player, mode, elsewhere) returns _
-      and plan_in_place(player.without_long_presses(), mode, elsewhere) is some(plain)
-      and builds_on(layout, plain)
+      and unticked_around_pins(player.without_long_presses(), mode, elsewhere) is some(unticked)
+      and builds_on(layout, unticked)
       and match best_with_long_presses(player, mode, elsewhere) {
         some(best) =>
-          is_no_worse(layout, best) and (is_no_worse(best, layout) or is_no_worse(plain, layout))
-        none => is_no_worse(plain, layout)
+          is_no_worse(layout, best) and (is_no_worse(best, layout) or is_no_worse(unticked, layout))
+        none => is_no_worse(unticked, layout)
       }
   }
 }
 
-proof fn arrangement_builds_on_the_plan(player: Player, mode: Mode, elsewhere: Elsewhere) {
+proof fn minding_builds_on_unticked(player: Player, mode: Mode, elsewhere: Elsewhere) {
   require is_compared(player, mode) and mode.pinned_in_place.is_empty()
-  claim if arrange(player, mode, elsewhere) returns ticked
-      and player.without_long_presses() returns plain
-      and arrange(plain, mode, elsewhere) returns unticked
+  claim if mind_displaced_pins(player, mode, elsewhere) returns ticked
+      and player.without_long_presses() returns unticked_player
+      and mind_displaced_pins(unticked_player, mode, elsewhere) returns unticked
       and not is_adopted_with_a_long_press(ticked, player, mode) {
     builds_on(ticked, unticked)
   }
 
-  if arrange(player, mode, elsewhere) returns ticked
-      and player.without_long_presses() returns plain
-      and arrange(plain, mode, elsewhere) returns unticked
+  if mind_displaced_pins(player, mode, elsewhere) returns ticked
+      and player.without_long_presses() returns unticked_player
+      and mind_displaced_pins(unticked_player, mode, elsewhere) returns unticked
       and not is_adopted_with_a_long_press(ticked, player, mode) {
-    prove not plain.has_long_press() and not mode.pins_a_long_press(plain)
+    prove not unticked_player.has_long_press() and not mode.pins_a_long_press(unticked_player)
     is_the_better_of_two(player, mode, elsewhere)
-    if around_pins(player, mode, elsewhere) is none {
-      prove around_pins(plain, mode, elsewhere) is none
-      prove builds_on_the_plan(ticked, player, mode.noting([], []), elsewhere)
-      prove identical(unticked, plan(plain, mode.noting([], []), elsewhere.unticked))
+    if around_displaced_pins(player, mode, elsewhere) is none {
+      prove around_displaced_pins(unticked_player, mode, elsewhere) is none
+      prove builds_on_unticked(ticked, player, mode.noting([], []), elsewhere)
+      prove identical(
+        unticked,
+        save_layers(unticked_player, mode.noting([], []), elsewhere.unticked),
+      )
     }
   }
 }
@@ -224,74 +226,77 @@ proof fn filters_in_two_steps(
   }
 }
 
-// With none ticked, the mode from `with_ordinary_pins` has the layout that it had before.
-proof fn keeps_the_plan_in_place(
-  plain: Player,
+// With none ticked, the mode from `with_pins_displaced` has the layout that it had before.
+proof fn keeps_the_unticked_layout(
+  unticked_player: Player,
   wanted: Mode,
   elsewhere: Elsewhere,
   planned: Layout,
   ordinary: Mode,
 ) {
-  require not plain.has_long_press() and wanted.without_pins_in_place() returns _
-  require arrange(plain, wanted.without_pins_in_place(), elsewhere) returns _
-  require identical(planned, arrange(plain, wanted.without_pins_in_place(), elsewhere))
+  require not unticked_player.has_long_press() and wanted.without_pins_in_place() returns _
+  require mind_displaced_pins(unticked_player, wanted.without_pins_in_place(), elsewhere) returns _
+  require identical(
+    planned,
+    mind_displaced_pins(unticked_player, wanted.without_pins_in_place(), elsewhere),
+  )
   require planned.under_pins_of(wanted) returns _ and planned.under_pins_of(wanted) is not none
   require identical(ordinary, wanted.noting([], ordinary.in_place_unticked))
   require ordinary.in_place_unticked == planned.mode.in_place_unticked + wanted.pinned_in_place
-  claim if plan_in_place(plain, ordinary, elsewhere) returns found {
+  claim if unticked_around_pins(unticked_player, ordinary, elsewhere) returns found {
     found is some(again)
       and identical(again.pairings, planned.pairings)
       and again.layer_count == planned.layer_count
   }
 
-  if plan_in_place(plain, ordinary, elsewhere) returns _ {
+  if unticked_around_pins(unticked_player, ordinary, elsewhere) returns _ {
     spec earlier = planned.mode.in_place_unticked
     spec hidden = ordinary.noting(ordinary.in_place_unticked, [])
     prove hidden.without_pins_in_place() returns _
-    is_planned_without_them(plain, wanted.without_pins_in_place(), elsewhere)
+    is_made_without_them(unticked_player, wanted.without_pins_in_place(), elsewhere)
     hides_in_two_steps(wanted, earlier, ordinary.in_place_unticked)
     spec unpinned = hidden.without_pins_in_place()
     prove identical(unpinned, planned.mode.noting(earlier, []).without_pins_in_place())
-    spec found = plan(plain, unpinned, elsewhere.unticked)
+    spec found = save_layers(unticked_player, unpinned, elsewhere.unticked)
     prove identical(found.pairings, planned.pairings) and found.layer_count == planned.layer_count
     prove every job in hidden.pinned_in_place { found.pairing_of(job) is not none }
-    prove every it in found.pairings { may_use(plain, hidden, it.job, it.input) }
+    prove every it in found.pairings { may_use(unticked_player, hidden, it.job, it.input) }
     prove found.under_pins_of(hidden) is not none
   }
 }
 
-// With none ticked, a layout is the plan for its mode without the pins that it notes as in place.
-proof fn is_planned_without_them(plain: Player, mode: Mode, elsewhere: Elsewhere) {
-  require not plain.has_long_press() and mode.pinned_in_place.is_empty()
-  claim if arrange(plain, mode, elsewhere) returns layout {
-    is_plan_of(layout, layout.mode.noting(layout.mode.in_place_unticked, []), elsewhere)
+// With none ticked, a layout is made for its mode without the pins that are still in place.
+proof fn is_made_without_them(unticked_player: Player, mode: Mode, elsewhere: Elsewhere) {
+  require not unticked_player.has_long_press() and mode.pinned_in_place.is_empty()
+  claim if mind_displaced_pins(unticked_player, mode, elsewhere) returns layout {
+    is_made_from(layout, layout.mode.noting(layout.mode.in_place_unticked, []), elsewhere)
   }
 
-  if arrange(plain, mode, elsewhere) returns layout {
-    prove around_pins(plain, mode, elsewhere) returns _
-    if around_pins(plain, mode, elsewhere) is none {
+  if mind_displaced_pins(unticked_player, mode, elsewhere) returns layout {
+    prove around_displaced_pins(unticked_player, mode, elsewhere) returns _
+    if around_displaced_pins(unticked_player, mode, elsewhere) is none {
       spec ordinary = mode.noting([], [])
       hides_no_ordinary_pin(ordinary)
-      prove choose(plain, ordinary, elsewhere) returns _
-      prove identical(layout, choose(plain, ordinary, elsewhere))
-      prove identical(layout, plan(plain, ordinary, elsewhere.unticked))
-      prove is_plan_of(layout, ordinary, elsewhere)
+      prove weigh_long_presses(unticked_player, ordinary, elsewhere) returns _
+      prove identical(layout, weigh_long_presses(unticked_player, ordinary, elsewhere))
+      prove identical(layout, save_layers(unticked_player, ordinary, elsewhere.unticked))
+      prove is_made_from(layout, ordinary, elsewhere)
     } else {
-      prove identical(some(layout), plan_in_place(plain, mode, elsewhere))
-      prove is_plan_of(layout, mode.noting(mode.in_place_unticked, []), elsewhere)
+      prove identical(some(layout), unticked_around_pins(unticked_player, mode, elsewhere))
+      prove is_made_from(layout, mode.noting(mode.in_place_unticked, []), elsewhere)
     }
   }
 }
 
-spec fn is_plan_of(layout: Layout, hidden: Mode, elsewhere: Elsewhere) -> Bool {
+spec fn is_made_from(layout: Layout, hidden: Mode, elsewhere: Elsewhere) -> Bool {
   hidden.without_pins_in_place() returns _
-    and plan(layout.player, hidden.without_pins_in_place(), elsewhere.unticked) returns _
+    and save_layers(layout.player, hidden.without_pins_in_place(), elsewhere.unticked) returns _
     and identical(
       layout.pairings,
-      plan(layout.player, hidden.without_pins_in_place(), elsewhere.unticked).pairings,
+      save_layers(layout.player, hidden.without_pins_in_place(), elsewhere.unticked).pairings,
     )
     and layout.layer_count
-      == plan(layout.player, hidden.without_pins_in_place(), elsewhere.unticked).layer_count
+      == save_layers(layout.player, hidden.without_pins_in_place(), elsewhere.unticked).layer_count
     and every job in hidden.pinned_in_place { layout.pairing_of(job) is not none }
 }
 

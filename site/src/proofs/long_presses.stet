@@ -1,6 +1,6 @@
 part of planner
 
-// Whether `choose` compares the mode with its layout with none ticked.
+// Whether `weigh_long_presses` compares the mode with its layout with none ticked.
 spec fn is_compared(player: Player, mode: Mode) -> Bool {
   player.has_long_press() and not mode.pins_a_long_press(player)
 }
@@ -50,7 +50,7 @@ proof fn unticks_at_any_limit(player: Player, other: Player) {
   )
 }
 
-proof fn choice_beats_each_lower_limit(
+proof fn weighing_beats_each_lower_limit(
   player: Player,
   mode: Mode,
   elsewhere: Elsewhere,
@@ -58,8 +58,8 @@ proof fn choice_beats_each_lower_limit(
 ) {
   require layer_limit < player.layer_limit and not is_adopted_above(player, mode, layer_limit)
   require not is_adopted_above(player.without_long_presses(), mode, layer_limit)
-  claim if choose(player, mode, elsewhere) returns higher
-      and choose(Player { ..player, layer_limit }, mode, elsewhere) returns lower {
+  claim if weigh_long_presses(player, mode, elsewhere) returns higher
+      and weigh_long_presses(Player { ..player, layer_limit }, mode, elsewhere) returns lower {
     is_no_worse(higher, lower)
   }
 
@@ -67,32 +67,32 @@ proof fn choice_beats_each_lower_limit(
 
   spec stricter = Player { ..player, layer_limit: player.layer_limit - 1 }
   if not is_compared(player, mode) {
-    // With none ticked, or one pinned, the choice is just a plan.
-    beats_each_lower_limit(player, mode, elsewhere.unticked, layer_limit)
-    beats_each_lower_limit(player, mode, elsewhere.shown, layer_limit)
-  } else if choose(player, mode, elsewhere) returns _
-      and choose(Player { ..player, layer_limit }, mode, elsewhere) returns lower {
+    // With none ticked, or one pinned, there's nothing to weigh.
+    saving_beats_each_lower_limit(player, mode, elsewhere.unticked, layer_limit)
+    saving_beats_each_lower_limit(player, mode, elsewhere.shown, layer_limit)
+  } else if weigh_long_presses(player, mode, elsewhere) returns _
+      and weigh_long_presses(Player { ..player, layer_limit }, mode, elsewhere) returns lower {
     if crowded_out(stricter, mode) returns surplus {
       is_always_crowded_out(stricter, lower)
       prove left_out(lower) >= surplus.size
     }
 
-    if choose(stricter, mode, elsewhere) returns next {
+    if weigh_long_presses(stricter, mode, elsewhere) returns next {
       if layer_limit < stricter.layer_limit {
         unticks_at_any_limit(player, stricter)
-        choice_beats_each_lower_limit(stricter, mode, elsewhere, layer_limit)
+        weighing_beats_each_lower_limit(stricter, mode, elsewhere, layer_limit)
       }
 
       prove is_no_worse(next, lower)
     }
 
     counts_what_is_left_out(lower)
-    choice_beats_the_next_limit(player, mode, elsewhere, stricter)
+    weighing_beats_the_next_limit(player, mode, elsewhere, stricter)
   }
 }
 
-// Either it was compared with the choice for a layer less, or it was sure to win.
-proof fn choice_beats_the_next_limit(
+// Either it was compared with the layout for a layer less, or it was sure to win.
+proof fn weighing_beats_the_next_limit(
   player: Player,
   mode: Mode,
   elsewhere: Elsewhere,
@@ -102,30 +102,31 @@ proof fn choice_beats_the_next_limit(
   require identical(stricter, Player { ..player, layer_limit: player.layer_limit - 1 })
   require mode.adoption?.is_for(player, mode) != true
   require not is_adopted_above(player.without_long_presses(), mode, stricter.layer_limit)
-  claim if choose(player, mode, elsewhere) returns higher {
-    (choose(stricter, mode, elsewhere) returns _
-        and is_no_worse(higher, choose(stricter, mode, elsewhere)))
+  claim if weigh_long_presses(player, mode, elsewhere) returns higher {
+    (weigh_long_presses(stricter, mode, elsewhere) returns _
+        and is_no_worse(higher, weigh_long_presses(stricter, mode, elsewhere)))
       or (crowded_out(stricter, mode) returns _
         and leaves_out_less(higher, crowded_out(stricter, mode)))
       or (left_out(higher) == 0 and higher.layer_count == 1)
   }
 
-  if choose(player, mode, elsewhere) returns higher {
+  if weigh_long_presses(player, mode, elsewhere) returns higher {
     prove adopted_layout(player, mode) is none
-    spec plain = plain_layout(player, mode, elsewhere)
-    if not is_final(plain, elsewhere) {
-      prove or_searched(plain, elsewhere) returns _ and crowded_out(stricter, mode) returns _
-      spec best = or_searched(plain, elsewhere)
+    spec baseline = baseline_for(player, mode, elsewhere)
+    if not is_final(baseline, elsewhere) {
+      prove baseline_or_better(baseline, elsewhere) returns _
+        and crowded_out(stricter, mode) returns _
+      spec best = baseline_or_better(baseline, elsewhere)
       if not is_sure_to_win(best, crowded_out(stricter, mode)) {
-        prove choose(stricter, mode, elsewhere) returns _
-        spec next = choose(stricter, mode, elsewhere)
+        prove weigh_long_presses(stricter, mode, elsewhere) returns _
+        spec next = weigh_long_presses(stricter, mode, elsewhere)
         spec lower = next.under_limit(player.layer_limit)
-        prove or_lower(best, lower, plain, elsewhere) returns _
-        prove identical(higher, or_lower(best, lower, plain, elsewhere))
+        prove or_lower(best, lower, baseline, elsewhere) returns _
+        prove identical(higher, or_lower(best, lower, baseline, elsewhere))
         if next.uses_long_press() {
           prove is_no_worse(higher, lower)
         } else {
-          plain_choice_is_beaten(player, mode, elsewhere, stricter)
+          unticked_layout_is_beaten(player, mode, elsewhere, stricter)
         }
 
         prove is_no_worse(higher, next)
@@ -134,9 +135,8 @@ proof fn choice_beats_the_next_limit(
   }
 }
 
-// A choice that uses no long press is the plan with none ticked, which a higher limit never
-// worsens.
-proof fn plain_choice_is_beaten(
+// A layout that uses no long press is the unticked one, which a higher limit never worsens.
+proof fn unticked_layout_is_beaten(
   player: Player,
   mode: Mode,
   elsewhere: Elsewhere,
@@ -146,19 +146,19 @@ proof fn plain_choice_is_beaten(
   require identical(stricter, Player { ..player, layer_limit: player.layer_limit - 1 })
   require mode.adoption?.is_for(player, mode) != true
   require not is_adopted_above(player.without_long_presses(), mode, stricter.layer_limit)
-  claim if choose(player, mode, elsewhere) returns higher
-      and choose(stricter, mode, elsewhere) returns next
+  claim if weigh_long_presses(player, mode, elsewhere) returns higher
+      and weigh_long_presses(stricter, mode, elsewhere) returns next
       and not next.uses_long_press() {
     is_no_worse(higher, next)
   }
 
-  if choose(player, mode, elsewhere) returns higher
-      and choose(stricter, mode, elsewhere) returns next
+  if weigh_long_presses(player, mode, elsewhere) returns higher
+      and weigh_long_presses(stricter, mode, elsewhere) returns next
       and not next.uses_long_press() {
-    prove builds_on_the_plan(next, stricter, mode, elsewhere)
+    prove builds_on_unticked(next, stricter, mode, elsewhere)
     unticks_at_any_limit(player, stricter)
     spec unticked = player.without_long_presses()
-    builds_on_a_better_plan(
+    builds_on_a_better_layout(
       unticked,
       stricter.without_long_presses(),
       mode,
@@ -169,7 +169,7 @@ proof fn plain_choice_is_beaten(
   }
 }
 
-proof fn builds_on_a_better_plan(
+proof fn builds_on_a_better_layout(
   player: Player,
   stricter: Player,
   mode: Mode,
@@ -180,47 +180,57 @@ proof fn builds_on_a_better_plan(
   require identical(stricter, Player { ..player, layer_limit: stricter.layer_limit })
   require stricter.layer_limit < player.layer_limit
   require not is_adopted_above(player, mode, stricter.layer_limit)
-  require plan(player, mode, elsewhere) returns _ and plan(stricter, mode, elsewhere) returns _
-  require builds_on(higher, plan(player, mode, elsewhere))
-  require builds_on(next, plan(stricter, mode, elsewhere))
+  require save_layers(player, mode, elsewhere) returns _
+    and save_layers(stricter, mode, elsewhere) returns _
+  require builds_on(higher, save_layers(player, mode, elsewhere))
+  require builds_on(next, save_layers(stricter, mode, elsewhere))
   require identical(next.mode, mode) and not next.uses_long_press()
   claim is_no_worse(higher, next)
 
-  beats_each_lower_limit(player, mode, elsewhere, stricter.layer_limit)
-  prove plan(Player { ..player, layer_limit: stricter.layer_limit }, mode, elsewhere) returns _
+  saving_beats_each_lower_limit(player, mode, elsewhere, stricter.layer_limit)
+  prove save_layers(
+    Player { ..player, layer_limit: stricter.layer_limit },
+    mode,
+    elsewhere,
+  ) returns _
 }
 
-spec fn builds_on_the_plan(
+spec fn builds_on_unticked(
   layout: Layout,
   player: Player,
   mode: Mode,
   elsewhere: Elsewhere,
 ) -> Bool {
   player.without_long_presses() returns _
-    and plan(player.without_long_presses(), mode, elsewhere.unticked) returns _
-    and builds_on(layout, plan(player.without_long_presses(), mode, elsewhere.unticked))
+    and save_layers(player.without_long_presses(), mode, elsewhere.unticked) returns _
+    and builds_on(layout, save_layers(player.without_long_presses(), mode, elsewhere.unticked))
 }
 
 // A layout that uses no long press was adopted with none ticked too, and is chosen by way of that.
-proof fn chooses_what_was_restored(player: Player, mode: Mode, elsewhere: Elsewhere, kept: Layout) {
+proof fn weighing_keeps_what_was_restored(
+  player: Player,
+  mode: Mode,
+  elsewhere: Elsewhere,
+  kept: Layout,
+) {
   require is_restored(kept, player, mode)
   require mode.adoption is some(adoption) and identical(adoption.player, player)
-  claim if choose(player, mode, elsewhere) returns chosen {
+  claim if weigh_long_presses(player, mode, elsewhere) returns chosen {
     chosen.pairings == kept.pairings and chosen.layer_count == kept.layer_count
   }
 
-  // With none ticked, or one pinned, the choice is just a plan.
-  plans_what_was_restored(player, mode, elsewhere.unticked, kept)
-  plans_what_was_restored(player, mode, elsewhere.shown, kept)
-  if is_compared(player, mode) and choose(player, mode, elsewhere) returns chosen {
-    if not kept.uses_long_press() and plain_layout(player, mode, elsewhere) returns plain {
-      plain_is_what_was_restored(player, mode, elsewhere, kept)
-      prove identical(chosen, plain)
+  // With none ticked, or one pinned, there's nothing to weigh.
+  saving_keeps_what_was_restored(player, mode, elsewhere.unticked, kept)
+  saving_keeps_what_was_restored(player, mode, elsewhere.shown, kept)
+  if is_compared(player, mode) and weigh_long_presses(player, mode, elsewhere) returns chosen {
+    if not kept.uses_long_press() and baseline_for(player, mode, elsewhere) returns baseline {
+      baseline_is_what_was_restored(player, mode, elsewhere, kept)
+      prove identical(chosen, baseline)
     }
   }
 }
 
-proof fn plain_is_what_was_restored(
+proof fn baseline_is_what_was_restored(
   player: Player,
   mode: Mode,
   elsewhere: Elsewhere,
@@ -228,15 +238,15 @@ proof fn plain_is_what_was_restored(
 ) {
   require is_restored(kept, player, mode) and not kept.uses_long_press()
   require mode.adoption is some(adoption) and identical(adoption.player, player)
-  claim if plain_layout(player, mode, elsewhere) returns plain { identical(plain, kept) }
+  claim if baseline_for(player, mode, elsewhere) returns baseline { identical(baseline, kept) }
 
-  if plain_layout(player, mode, elsewhere) returns _
+  if baseline_for(player, mode, elsewhere) returns _
       and player.without_long_presses() returns unticked {
     prove mode.adoption?.is_for(unticked, mode) == true
     restores_without_long_presses(kept, unticked)
     prove Layout.restored(unticked, mode, kept.layer_count, kept.pairings) returns _
     if Layout.restored(unticked, mode, kept.layer_count, kept.pairings) returns some(restored) {
-      plans_what_was_restored(unticked, mode, elsewhere.unticked, restored)
+      saving_keeps_what_was_restored(unticked, mode, elsewhere.unticked, restored)
       if restored.with_long_presses_of(player) returns ticked { prove identical(ticked, kept) }
     }
   }
@@ -255,10 +265,15 @@ spec fn is_restored(layout: Layout, player: Player, mode: Mode) -> Bool {
     and wastes_no_input(layout)
 }
 
-proof fn plans_what_was_restored(player: Player, mode: Mode, elsewhere: [Habit], kept: Layout) {
+proof fn saving_keeps_what_was_restored(
+  player: Player,
+  mode: Mode,
+  elsewhere: [Habit],
+  kept: Layout,
+) {
   require is_restored(kept, player, mode)
   claim if adopted_layout(player, mode) returns found { identical(found, some(kept)) }
-  claim if plan(player, mode, elsewhere) returns planned { identical(planned, kept) }
+  claim if save_layers(player, mode, elsewhere) returns planned { identical(planned, kept) }
 
   restores_a_layout(kept, player, mode)
 }
@@ -280,32 +295,32 @@ proof fn has_the_same_stale_pins(player: Player, mode: Mode) {
 }
 
 // Long presses would have displaced a pin in place, so their search is told of them all.
-proof fn builds_on_with_ordinary_pins(player: Player, wanted: Mode, elsewhere: Elsewhere) {
+proof fn builds_on_with_pins_displaced(player: Player, wanted: Mode, elsewhere: Elsewhere) {
   require is_compared(player, wanted) and not wanted.pinned_in_place.is_empty()
-  claim if with_ordinary_pins(player, wanted, elsewhere) returns ordinary
-      and arrange(player, ordinary, elsewhere) returns ticked
+  claim if with_pins_displaced(player, wanted, elsewhere) returns ordinary
+      and mind_displaced_pins(player, ordinary, elsewhere) returns ticked
       and not is_adopted_with_a_long_press(ticked, player, ordinary)
-      and player.without_long_presses() returns plain
+      and player.without_long_presses() returns unticked_player
       and wanted.without_pins_in_place() returns told
-      and arrange(plain, told, elsewhere) returns planned
+      and mind_displaced_pins(unticked_player, told, elsewhere) returns planned
       and planned.under_pins_of(wanted) returns some(kept) {
     builds_on(ticked, kept)
   }
 
-  if with_ordinary_pins(player, wanted, elsewhere) returns ordinary
-      and arrange(player, ordinary, elsewhere) returns ticked
+  if with_pins_displaced(player, wanted, elsewhere) returns ordinary
+      and mind_displaced_pins(player, ordinary, elsewhere) returns ticked
       and not is_adopted_with_a_long_press(ticked, player, ordinary)
-      and player.without_long_presses() returns plain
+      and player.without_long_presses() returns unticked_player
       and wanted.without_pins_in_place() returns told
-      and arrange(plain, told, elsewhere) returns planned
+      and mind_displaced_pins(unticked_player, told, elsewhere) returns planned
       and planned.under_pins_of(wanted) returns some(kept) {
-    prove not plain.has_long_press()
+    prove not unticked_player.has_long_press()
     prove not ordinary.in_place_unticked.is_empty() and not ordinary.pins_a_long_press(player)
-    prove around_pins(player, ordinary, elsewhere) returns _
-    prove plan_in_place(plain, ordinary, elsewhere) returns _
-    keeps_the_plan_in_place(plain, wanted, elsewhere, planned, ordinary)
+    prove around_displaced_pins(player, ordinary, elsewhere) returns _
+    prove unticked_around_pins(unticked_player, ordinary, elsewhere) returns _
+    keeps_the_unticked_layout(unticked_player, wanted, elsewhere, planned, ordinary)
     is_the_better_of_two(player, ordinary, elsewhere)
-    if plan_in_place(plain, ordinary, elsewhere) is some(again) {
+    if unticked_around_pins(unticked_player, ordinary, elsewhere) is some(again) {
       prove builds_on(ticked, again)
       more_placed_is_no_worse(again, kept)
     }
@@ -322,17 +337,27 @@ proof fn wastes_none_under_more_pins(planned: Layout, mode: Mode) {
 // Whether a layout is what `propose` gives for a mode that has no stale pins.
 spec fn is_chosen(layout: Layout, player: Player, wanted: Mode, elsewhere: Elsewhere) -> Bool {
   wanted.without_pins_in_place() returns _
-    and arrange(player, wanted.without_pins_in_place(), elsewhere) returns _
-    and arrange(player, wanted.without_pins_in_place(), elsewhere).under_pins_of(wanted) returns _
-    and match arrange(player, wanted.without_pins_in_place(), elsewhere).under_pins_of(wanted) {
-      some(kept) => identical(layout, kept)
-      none => with_ordinary_pins(player, wanted, elsewhere) returns _
-        and arrange(player, with_ordinary_pins(player, wanted, elsewhere), elsewhere) returns _
-        and identical(
-          layout,
-          arrange(player, with_ordinary_pins(player, wanted, elsewhere), elsewhere),
-        )
-    }
+    and mind_displaced_pins(player, wanted.without_pins_in_place(), elsewhere) returns _
+    and mind_displaced_pins(player, wanted.without_pins_in_place(), elsewhere)
+      .under_pins_of(wanted) returns _
+    and match mind_displaced_pins(player, wanted.without_pins_in_place(), elsewhere)
+        .under_pins_of(wanted) {
+          some(kept) => identical(layout, kept)
+          none => with_pins_displaced(player, wanted, elsewhere) returns _
+            and mind_displaced_pins(
+              player,
+              with_pins_displaced(player, wanted, elsewhere),
+              elsewhere,
+            ) returns _
+            and identical(
+              layout,
+              mind_displaced_pins(
+                player,
+                with_pins_displaced(player, wanted, elsewhere),
+                elsewhere,
+              ),
+            )
+        }
 }
 
 proof fn is_one_of_two_choices(player: Player, mode: Mode, elsewhere: Elsewhere) {
@@ -356,13 +381,13 @@ proof fn builds_on_either_way(
   require ticked.mode.pinned_in_place.is_empty() or not unticked.mode.pinned_in_place.is_empty()
   claim builds_on(ticked, unticked)
 
-  spec plain = player.without_long_presses()
+  spec unticked_player = player.without_long_presses()
   spec told = wanted.without_pins_in_place()
   spec ordinary = wanted.noting([], [])
-  spec chosen = arrange(player, told, elsewhere)
-  spec planned = arrange(plain, told, elsewhere)
-  prove not plain.has_long_press() and is_compared(player, told)
-  arrangement_builds_on_the_plan(player, told, elsewhere)
+  spec chosen = mind_displaced_pins(player, told, elsewhere)
+  spec planned = mind_displaced_pins(unticked_player, told, elsewhere)
+  prove not unticked_player.has_long_press() and is_compared(player, told)
+  minding_builds_on_unticked(player, told, elsewhere)
   pins_in_place_keep_the_rank(chosen, wanted)
   pins_in_place_keep_the_rank(planned, wanted)
   displaces_only_a_pin_in_place(chosen, wanted)
@@ -371,11 +396,11 @@ proof fn builds_on_either_way(
   // If both keep the pins in place, that's all. Otherwise both displace one, or only long presses
   // do.
   if planned.under_pins_of(wanted) is none {
-    prove identical(with_ordinary_pins(player, wanted, elsewhere), ordinary)
+    prove identical(with_pins_displaced(player, wanted, elsewhere), ordinary)
     hides_no_ordinary_pin(ticked.mode)
-    arrangement_builds_on_the_plan(player, ordinary, elsewhere)
+    minding_builds_on_unticked(player, ordinary, elsewhere)
   } else if chosen.under_pins_of(wanted) is none {
     hides_no_ordinary_pin(ticked.mode)
-    builds_on_with_ordinary_pins(player, wanted, elsewhere)
+    builds_on_with_pins_displaced(player, wanted, elsewhere)
   }
 }

@@ -10,26 +10,30 @@ pub proof fn only_a_stale_pin_costs_pause(layout: Layout) {
 
 // A proposal's own copy of the mode says what the search was told of, so it leads to the same
 // layout.
-proof fn is_arranged_from_its_own_mode(player: Player, mode: Mode, elsewhere: Elsewhere) {
+proof fn follows_from_its_own_mode(player: Player, mode: Mode, elsewhere: Elsewhere) {
   claim if propose(player, mode, elsewhere: elsewhere) returns proposed {
     proposed.mode.without_pins_in_place() returns _
-      and arrange(player, proposed.mode.without_pins_in_place(), elsewhere) returns _
+      and mind_displaced_pins(player, proposed.mode.without_pins_in_place(), elsewhere) returns _
       and is_under_more_pins(
         proposed,
-        arrange(player, proposed.mode.without_pins_in_place(), elsewhere),
+        mind_displaced_pins(player, proposed.mode.without_pins_in_place(), elsewhere),
       )
   }
 
   if propose(player, mode, elsewhere: elsewhere) returns proposed
       and mode.without_stale_pins(player) returns wanted
       and wanted.without_pins_in_place() returns told
-      and arrange(player, told, elsewhere) returns planned
+      and mind_displaced_pins(player, told, elsewhere) returns planned
       and planned.under_pins_of(wanted) returns kept {
     if kept is not none {
-      arranges_the_same_again(player, told, elsewhere)
+      minding_gives_the_same_again(player, told, elsewhere)
       pins_in_place_keep_the_rank(planned, wanted)
     } else {
-      arranges_the_same_again(player, with_ordinary_pins(player, wanted, elsewhere), elsewhere)
+      minding_gives_the_same_again(
+        player,
+        with_pins_displaced(player, wanted, elsewhere),
+        elsewhere,
+      )
       hides_no_ordinary_pin(proposed.mode)
     }
   }
@@ -41,11 +45,11 @@ spec fn is_under_more_pins(layout: Layout, planned: Layout) -> Bool {
     and ranks_the_same(layout, planned)
 }
 
-proof fn arranges_the_same_again(player: Player, mode: Mode, elsewhere: Elsewhere) {
+proof fn minding_gives_the_same_again(player: Player, mode: Mode, elsewhere: Elsewhere) {
   require mode.pinned_in_place.is_empty()
-  claim if arrange(player, mode, elsewhere) returns layout {
-    arrange(player, layout.mode, elsewhere) returns _
-      and identical(arrange(player, layout.mode, elsewhere), layout)
+  claim if mind_displaced_pins(player, mode, elsewhere) returns layout {
+    mind_displaced_pins(player, layout.mode, elsewhere) returns _
+      and identical(mind_displaced_pins(player, layout.mode, elsewhere), layout)
   }
 }
 
@@ -67,11 +71,11 @@ pub proof fn same_search_same_layout(
   if propose(player, mode, elsewhere: elsewhere) returns before
       and propose(player, pinned, elsewhere: elsewhere) returns _
       and is_hidden_and_kept(pinned, before) {
-    is_arranged_from_its_own_mode(player, mode, elsewhere)
+    follows_from_its_own_mode(player, mode, elsewhere)
     prove identical(pinned.without_stale_pins(player), pinned)
     prove pinned.without_pins_in_place() returns _
-    prove arrange(player, pinned.without_pins_in_place(), elsewhere) returns _
-    spec planned = arrange(player, pinned.without_pins_in_place(), elsewhere)
+    prove mind_displaced_pins(player, pinned.without_pins_in_place(), elsewhere) returns _
+    spec planned = mind_displaced_pins(player, pinned.without_pins_in_place(), elsewhere)
     prove identical(planned.pairings, before.pairings) and identical(planned.player, before.player)
 
     prove planned.under_pins_of(pinned) is not none
@@ -122,81 +126,86 @@ spec fn ranks_the_same(a: Layout, b: Layout) -> Bool {
     and a.layer_count == b.layer_count
 }
 
-proof fn beats_each_lower_limit(
+proof fn saving_beats_each_lower_limit(
   player: Player,
   mode: Mode,
   elsewhere: [Habit],
   layer_limit: LayerLimit,
 ) {
   require layer_limit < player.layer_limit and not is_adopted_above(player, mode, layer_limit)
-  claim if plan(player, mode, elsewhere) returns higher
-      and plan(Player { ..player, layer_limit }, mode, elsewhere) returns lower {
+  claim if save_layers(player, mode, elsewhere) returns higher
+      and save_layers(Player { ..player, layer_limit }, mode, elsewhere) returns lower {
     is_no_worse(higher, lower)
   }
 
   decreases player.layer_limit
 
   spec stricter = Player { ..player, layer_limit: player.layer_limit - 1 }
-  if plan(player, mode, elsewhere) returns _
-      and plan(Player { ..player, layer_limit }, mode, elsewhere) returns lower {
+  if save_layers(player, mode, elsewhere) returns _
+      and save_layers(Player { ..player, layer_limit }, mode, elsewhere) returns lower {
     if crowded_out(stricter, mode) returns surplus {
       is_always_crowded_out(stricter, lower)
       prove left_out(lower) >= surplus.size
     }
 
-    if plan(stricter, mode, elsewhere) returns next {
+    if save_layers(stricter, mode, elsewhere) returns next {
       if layer_limit < stricter.layer_limit {
-        beats_each_lower_limit(stricter, mode, elsewhere, layer_limit)
+        saving_beats_each_lower_limit(stricter, mode, elsewhere, layer_limit)
       }
 
       prove is_no_worse(next, lower)
     }
 
-    beats_the_next_limit(player, mode, elsewhere, stricter)
+    saving_beats_the_next_limit(player, mode, elsewhere, stricter)
   }
 }
 
-// Either the plan was compared with the one for a layer less, or it was sure to win.
-proof fn beats_the_next_limit(player: Player, mode: Mode, elsewhere: [Habit], stricter: Player) {
+// Either it was compared with the layout for a layer less, or it was sure to win.
+proof fn saving_beats_the_next_limit(
+  player: Player,
+  mode: Mode,
+  elsewhere: [Habit],
+  stricter: Player,
+) {
   require player.layer_limit > 1 and mode.adoption?.is_for(player, mode) != true
   require identical(stricter, Player { ..player, layer_limit: player.layer_limit - 1 })
-  claim if plan(player, mode, elsewhere) returns higher {
-    (plan(stricter, mode, elsewhere) returns _
-        and is_no_worse(higher, plan(stricter, mode, elsewhere)))
+  claim if save_layers(player, mode, elsewhere) returns higher {
+    (save_layers(stricter, mode, elsewhere) returns _
+        and is_no_worse(higher, save_layers(stricter, mode, elsewhere)))
       or (crowded_out(stricter, mode) returns _
         and leaves_out_less(higher, crowded_out(stricter, mode)))
   }
 
-  if plan(player, mode, elsewhere) returns higher {
+  if save_layers(player, mode, elsewhere) returns higher {
     prove adopted_layout(player, mode) returns _ and adopted_layout(player, mode) is none
     prove crowded_out(stricter, mode) returns _
     spec surplus = crowded_out(stricter, mode)
     if surplus.is_empty() {
-      prove plan(stricter, mode, elsewhere) returns _
-      spec lower = plan(stricter, mode, elsewhere).under_limit(player.layer_limit)
+      prove save_layers(stricter, mode, elsewhere) returns _
+      spec lower = save_layers(stricter, mode, elsewhere).under_limit(player.layer_limit)
       prove lower.unplaced() returns _
       if lower.unplaced().is_empty() {
         prove identical(higher, lower)
       } else {
-        prove searched(player, mode, elsewhere) returns _
-        prove better_of(lower, searched(player, mode, elsewhere)) returns _
-        prove identical(higher, better_of(lower, searched(player, mode, elsewhere)))
+        prove assign_inputs(player, mode, elsewhere) returns _
+        prove better_of(lower, assign_inputs(player, mode, elsewhere)) returns _
+        prove identical(higher, better_of(lower, assign_inputs(player, mode, elsewhere)))
       }
 
       prove is_no_worse(higher, lower)
-      prove is_no_worse(higher, plan(stricter, mode, elsewhere))
+      prove is_no_worse(higher, save_layers(stricter, mode, elsewhere))
     } else {
-      prove searched(player, mode, elsewhere) returns _
-      spec found = searched(player, mode, elsewhere)
+      prove assign_inputs(player, mode, elsewhere) returns _
+      spec found = assign_inputs(player, mode, elsewhere)
       if is_sure_to_win(found, surplus) {
         prove identical(higher, found)
         prove leaves_out_less(higher, surplus)
       } else {
-        prove plan(stricter, mode, elsewhere) returns _
-        spec lower = plan(stricter, mode, elsewhere).under_limit(player.layer_limit)
+        prove save_layers(stricter, mode, elsewhere) returns _
+        spec lower = save_layers(stricter, mode, elsewhere).under_limit(player.layer_limit)
         prove better_of(lower, found) returns _
         prove identical(higher, better_of(lower, found))
-        prove is_no_worse(higher, plan(stricter, mode, elsewhere))
+        prove is_no_worse(higher, save_layers(stricter, mode, elsewhere))
       }
     }
   }
@@ -224,13 +233,13 @@ pub proof fn proposes_what_was_adopted(
     prove Layout.restored(player, told, shown.layer_count, shown.pairings) returns _
     if Layout.restored(player, told, shown.layer_count, shown.pairings) returns some(restored) {
       prove wastes_no_input(restored)
-      chooses_what_was_restored(player, told, elsewhere, restored)
+      weighing_keeps_what_was_restored(player, told, elsewhere, restored)
       prove identical(told.noting([], []), told)
     }
 
-    if arrange(player, told, elsewhere) returns planned {
-      prove choose(player, told, elsewhere) returns _
-      prove identical(planned, choose(player, told, elsewhere))
+    if mind_displaced_pins(player, told, elsewhere) returns planned {
+      prove weigh_long_presses(player, told, elsewhere) returns _
+      prove identical(planned, weigh_long_presses(player, told, elsewhere))
       prove planned.pairings == shown.pairings and planned.layer_count == shown.layer_count
       prove planned.under_pins_of(mode) is not none
     }

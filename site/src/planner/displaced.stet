@@ -1,51 +1,55 @@
+// Step 2 matters only once long presses have displaced a pin in place.
 part of planner
 
 // The mode to plan for, once a pin in place has been displaced. If only long presses displaced it,
 // the layout with none ticked stays the one to beat, and a search that's told of the pins may not
 // find that. So they stay hidden from that one search.
-fn with_ordinary_pins(player: Player, mode: Mode, elsewhere: Elsewhere) -> Mode {
+fn with_pins_displaced(player: Player, mode: Mode, elsewhere: Elsewhere) -> Mode {
   claim identical(result, mode.noting([], result.in_place_unticked))
 
   ordinary = mode.noting([], [])
   if not player.has_long_press() or mode.pins_a_long_press(player) { return ordinary }
-  plain = arrange(player.without_long_presses(), mode.without_pins_in_place(), elsewhere)
-  kept = plain.under_pins_of(mode) else return ordinary
+  unticked =
+    mind_displaced_pins(player.without_long_presses(), mode.without_pins_in_place(), elsewhere)
+  kept = unticked.under_pins_of(mode) else return ordinary
   mode.noting([], kept.mode.in_place_unticked + mode.pinned_in_place)
 }
 
-// Does what `choose` does, for a mode whose pins may still be in place with none ticked.
-fn arrange(player: Player, mode: Mode, elsewhere: Elsewhere) -> Layout {
+// Does what `weigh_long_presses` does, for a mode whose pins may still be in place with none
+// ticked.
+fn mind_displaced_pins(player: Player, mode: Mode, elsewhere: Elsewhere) -> Layout {
   require mode.pinned_in_place.is_empty()
   claim identical(result.player, player) and wastes_no_input(result)
   claim identical(result.mode, mode) or identical(result.mode, mode.noting([], []))
 
-  around_pins(player, mode, elsewhere) else choose(player, mode.noting([], []), elsewhere)
+  around_displaced_pins(player, mode, elsewhere)
+    else weigh_long_presses(player, mode.noting([], []), elsewhere)
 }
 
 // It's none unless there are such pins, and they're all kept.
-fn around_pins(player: Player, mode: Mode, elsewhere: Elsewhere) -> Layout? {
+fn around_displaced_pins(player: Player, mode: Mode, elsewhere: Elsewhere) -> Layout? {
   proved require mode.pinned_in_place.is_empty()
   claim if result is some(layout) {
     identical(layout.player, player) and identical(layout.mode, mode) and wastes_no_input(layout)
   }
 
   if mode.in_place_unticked.is_empty() or mode.pins_a_long_press(player) { return none }
-  if not player.has_long_press() { return plan_in_place(player, mode, elsewhere) }
-  unticked = try plan_in_place(player.without_long_presses(), mode, elsewhere)
-  plain = with_spare_long_presses(unticked, player)
-  best = best_with_long_presses(player, mode, elsewhere) else return plain
-  if earns(best, plain, elsewhere) { best } else { plain }
+  if not player.has_long_press() { return unticked_around_pins(player, mode, elsewhere) }
+  unticked = try unticked_around_pins(player.without_long_presses(), mode, elsewhere)
+  baseline = with_spare_long_presses(unticked, player)
+  best = best_with_long_presses(player, mode, elsewhere) else return baseline
+  if earns(best, baseline, elsewhere) { best } else { baseline }
 }
 
-// The plan for a player with none ticked, if it keeps those pins without being told of them.
-fn plan_in_place(player: Player, mode: Mode, elsewhere: Elsewhere) -> Layout? {
+// The layout for a player with none ticked, if it keeps those pins without being told of them.
+fn unticked_around_pins(player: Player, mode: Mode, elsewhere: Elsewhere) -> Layout? {
   proved require mode.pinned_in_place.is_empty()
   claim if result is some(layout) {
     identical(layout.player, player) and identical(layout.mode, mode) and wastes_no_input(layout)
   }
 
   hidden = mode.noting(mode.in_place_unticked, [])
-  planned = plan(player, hidden.without_pins_in_place(), elsewhere.unticked)
+  planned = save_layers(player, hidden.without_pins_in_place(), elsewhere.unticked)
   proof wastes_none_under_more_pins(planned, hidden)
   planned.under_pins_of(hidden).map(it => it.in_place_only_unticked())
 }
@@ -60,7 +64,7 @@ fn best_with_long_presses(player: Player, mode: Mode, elsewhere: Elsewhere) -> L
       and layout.uses_long_press()
   }
 
-  best = or_searched(unticked_to_beat(player, mode, elsewhere), elsewhere)
+  best = baseline_or_better(baseline_around_pins(player, mode, elsewhere), elsewhere)
   own: Layout? = if best.uses_long_press() { best } else { none }
   if player.layer_limit == 1 { return own }
 
@@ -75,13 +79,14 @@ fn best_with_long_presses(player: Player, mode: Mode, elsewhere: Elsewhere) -> L
 }
 
 // A lower limit may displace the pins even with none ticked.
-fn unticked_to_beat(player: Player, mode: Mode, elsewhere: Elsewhere) -> Layout {
+fn baseline_around_pins(player: Player, mode: Mode, elsewhere: Elsewhere) -> Layout {
   proved require mode.pinned_in_place.is_empty()
   claim identical(result.player, player)
     and identical(result.mode, mode)
     and wastes_no_input(result)
 
-  unticked = player.without_long_presses()
-  plain = plan_in_place(unticked, mode, elsewhere) else plan(unticked, mode, elsewhere.unticked)
-  with_spare_long_presses(plain, player)
+  unticked_player = player.without_long_presses()
+  unticked = unticked_around_pins(unticked_player, mode, elsewhere)
+    else save_layers(unticked_player, mode, elsewhere.unticked)
+  with_spare_long_presses(unticked, player)
 }

@@ -1,28 +1,32 @@
+// Step 3 uses long presses only if they beat the layout that he'd get with none ticked.
+//
+// `unticked` is a player who has no long press, or a layout that's made for him. The `baseline` is
+// that layout with his long presses back, and a spare one for whatever it leaves out. So unlike an
+// unticked layout, a baseline may use long presses.
 part of planner
 
-// Long presses have to earn their place, against the layout that he'd get with none ticked.
-fn choose(player: Player, mode: Mode, elsewhere: Elsewhere) -> Layout {
+fn weigh_long_presses(player: Player, mode: Mode, elsewhere: Elsewhere) -> Layout {
   claim identical(result.player, player) and identical(result.mode, mode)
   claim wastes_no_input(result)
   claim if is_compared(player, mode) and not is_adopted_with_a_long_press(result, player, mode) {
-    builds_on_the_plan(result, player, mode, elsewhere)
+    builds_on_unticked(result, player, mode, elsewhere)
   }
 
-  if not player.has_long_press() { return plan(player, mode, elsewhere.unticked) }
-  if mode.pins_a_long_press(player) { return plan(player, mode, elsewhere.shown) }
+  if not player.has_long_press() { return save_layers(player, mode, elsewhere.unticked) }
+  if mode.pins_a_long_press(player) { return save_layers(player, mode, elsewhere.shown) }
   if adopted_layout(player, mode) is some(layout) and layout.uses_long_press() { return layout }
-  plain = plain_layout(player, mode, elsewhere)
-  if is_final(plain, elsewhere) { return plain }
-  best = or_searched(plain, elsewhere)
+  baseline = baseline_for(player, mode, elsewhere)
+  if is_final(baseline, elsewhere) { return baseline }
+  best = baseline_or_better(baseline, elsewhere)
   if player.layer_limit == 1 { return best }
 
-  // As in `plan`, it has to beat the lower limits too.
+  // As in `save_layers`, it has to beat the lower limits too.
   stricter = Player { ..player, layer_limit: player.layer_limit - 1 }
   if is_sure_to_win(best, crowded_out(stricter, mode)) { return best }
   or_lower(
     best,
-    choose(stricter, mode, elsewhere).under_limit(player.layer_limit),
-    plain,
+    weigh_long_presses(stricter, mode, elsewhere).under_limit(player.layer_limit),
+    baseline,
     elsewhere,
   )
 }
@@ -34,23 +38,23 @@ pub proof fn long_presses_only_help(player: Player, mode: Mode, elsewhere: Elsew
   require player.has_long_press() and not mode.pins_a_long_press(player)
 
   claim if propose(player, mode, elsewhere: elsewhere) returns ticked
-      and player.without_long_presses() returns plain
-      and propose(plain, mode, elsewhere: elsewhere) returns unticked
+      and player.without_long_presses() returns unticked_player
+      and propose(unticked_player, mode, elsewhere: elsewhere) returns unticked
       and not is_adopted_with_a_long_press(ticked, player, ticked.mode.without_pins_in_place())
       and (ticked.mode.pinned_in_place.is_empty() or not unticked.mode.pinned_in_place.is_empty()) {
     builds_on(ticked, unticked)
   }
 
   if propose(player, mode, elsewhere: elsewhere) returns ticked
-      and player.without_long_presses() returns plain
-      and propose(plain, mode, elsewhere: elsewhere) returns unticked
+      and player.without_long_presses() returns unticked_player
+      and propose(unticked_player, mode, elsewhere: elsewhere) returns unticked
       and not is_adopted_with_a_long_press(ticked, player, ticked.mode.without_pins_in_place())
       and (ticked.mode.pinned_in_place.is_empty() or not unticked.mode.pinned_in_place.is_empty()) {
     has_the_same_stale_pins(player, mode)
 
     // With long presses or without, the search was told of the pins in place, or it wasn't.
     is_one_of_two_choices(player, mode, elsewhere)
-    is_one_of_two_choices(plain, mode, elsewhere)
+    is_one_of_two_choices(unticked_player, mode, elsewhere)
     builds_on_either_way(player, mode.without_stale_pins(player), elsewhere, ticked, unticked)
   }
 }
@@ -65,13 +69,15 @@ spec fn builds_on(layout: Layout, unticked: Layout) -> Bool {
       or (layout.pairings == unticked.pairings and layout.layer_count == unticked.layer_count))
 }
 
-// The layout with none ticked, and a spare long press for whatever that leaves out.
-fn plain_layout(player: Player, mode: Mode, elsewhere: Elsewhere) -> Layout {
+fn baseline_for(player: Player, mode: Mode, elsewhere: Elsewhere) -> Layout {
   claim identical(result.player, player) and identical(result.mode, mode)
   claim wastes_no_input(result)
-  claim builds_on_the_plan(result, player, mode, elsewhere)
+  claim builds_on_unticked(result, player, mode, elsewhere)
 
-  with_spare_long_presses(plan(player.without_long_presses(), mode, elsewhere.unticked), player)
+  with_spare_long_presses(
+    save_layers(player.without_long_presses(), mode, elsewhere.unticked),
+    player,
+  )
 }
 
 fn with_spare_long_presses(take unticked: Layout, player: Player) -> Layout {
@@ -89,54 +95,63 @@ fn with_spare_long_presses(take unticked: Layout, player: Player) -> Layout {
   layout
 }
 
-fn or_searched(plain: Layout, elsewhere: Elsewhere) -> Layout {
-  claim identical(result.player, plain.player) and identical(result.mode, plain.mode)
-  claim identical(result, plain)
-    or (result.uses_long_press() and is_no_worse(result, plain) and wastes_no_input(result))
+fn baseline_or_better(baseline: Layout, elsewhere: Elsewhere) -> Layout {
+  claim identical(result.player, baseline.player) and identical(result.mode, baseline.mode)
+  claim identical(result, baseline)
+    or (result.uses_long_press() and is_no_worse(result, baseline) and wastes_no_input(result))
 
-  found = searched(plain.player, plain.mode, elsewhere.shown)
-  if loss_of(found) <= loss_of(plain) and earns(found, plain, elsewhere) { return found }
-  if followed_press(plain.player, plain.mode, elsewhere.shown) is none { return plain }
+  found = assign_inputs(baseline.player, baseline.mode, elsewhere.shown)
+  if loss_of(found) <= loss_of(baseline) and earns(found, baseline, elsewhere) { return found }
+  if followed_press(baseline.player, baseline.mode, elsewhere.shown) is none { return baseline }
 
   // Other jobs may have taken long presses that gain nothing, so Pause tries to follow alone.
-  alone = searched(plain.player, plain.mode, elsewhere.shown, short_actions: true)
-  if loss_of(alone) <= loss_of(plain) and earns(alone, plain, elsewhere) { alone } else { plain }
+  alone = assign_inputs(baseline.player, baseline.mode, elsewhere.shown, short_actions: true)
+  if loss_of(alone) <= loss_of(baseline) and earns(alone, baseline, elsewhere) {
+    alone
+  } else {
+    baseline
+  }
 }
 
-// `lower` is the choice under a lower limit.
-fn or_lower(take best: Layout, take lower: Layout, plain: Layout, elsewhere: Elsewhere) -> Layout {
+// `lower` is what this step gives under a lower limit.
+fn or_lower(
+  take best: Layout,
+  take lower: Layout,
+  baseline: Layout,
+  elsewhere: Elsewhere,
+) -> Layout {
   claim identical(result, old best)
-    or (identical(result, old lower) and result.uses_long_press() and is_no_worse(result, plain))
-  claim if (old lower).uses_long_press() and is_no_worse(old best, plain) {
+    or (identical(result, old lower) and result.uses_long_press() and is_no_worse(result, baseline))
+  claim if (old lower).uses_long_press() and is_no_worse(old best, baseline) {
     is_no_worse(result, old lower)
   }
 
-  if earns(lower, plain, elsewhere) and rank(lower) <= rank(best) { lower } else { best }
+  if earns(lower, baseline, elsewhere) and rank(lower) <= rank(best) { lower } else { best }
 }
 
 // Whether he has adopted it, or there's nothing that a long press could add.
-fn is_final(plain: Layout, elsewhere: Elsewhere) -> Bool {
-  claim if result and plain.mode.adoption?.is_for(plain.player, plain.mode) != true {
-    left_out(plain) == 0 and plain.layer_count == 1
+fn is_final(baseline: Layout, elsewhere: Elsewhere) -> Bool {
+  claim if result and baseline.mode.adoption?.is_for(baseline.player, baseline.mode) != true {
+    left_out(baseline) == 0 and baseline.layer_count == 1
   }
 
-  if plain.mode.adoption?.is_for(plain.player, plain.mode) == true { return true }
-  plain.layer_count == 1
-    and plain.unplaced().is_empty()
-    and not plain.uses_long_press()
-    and plain.pairings.all(it => long_habit(plain, it.job) is none)
-    and followed_press(plain.player, plain.mode, elsewhere.shown) is none
+  if baseline.mode.adoption?.is_for(baseline.player, baseline.mode) == true { return true }
+  baseline.layer_count == 1
+    and baseline.unplaced().is_empty()
+    and not baseline.uses_long_press()
+    and baseline.pairings.all(it => long_habit(baseline, it.job) is none)
+    and followed_press(baseline.player, baseline.mode, elsewhere.shown) is none
 }
 
-// A tie is enough if it keeps a habit of a long press, or Pause follows an earlier mode, or `plain`
-// needs long presses too.
-fn earns(layout: Layout, plain: Layout, elsewhere: Elsewhere) -> Bool {
-  claim if result { layout.uses_long_press() and is_no_worse(layout, plain) }
-  claim if not result and layout.uses_long_press() { is_no_worse(plain, layout) }
+// A tie is enough if it keeps a habit of a long press, or Pause follows an earlier mode, or
+// `baseline` needs long presses too.
+fn earns(layout: Layout, baseline: Layout, elsewhere: Elsewhere) -> Bool {
+  claim if result { layout.uses_long_press() and is_no_worse(layout, baseline) }
+  claim if not result and layout.uses_long_press() { is_no_worse(baseline, layout) }
 
   if not layout.uses_long_press() { return false }
-  if rank(layout) != rank(plain) { return rank(layout) < rank(plain) }
-  plain.uses_long_press()
+  if rank(layout) != rank(baseline) { return rank(layout) < rank(baseline) }
+  baseline.uses_long_press()
     or layout.pairings.any(it => long_habit(layout, it.job) == it.input)
     or only_pause_follows(layout, elsewhere)
 }
@@ -164,5 +179,5 @@ fn unticked_habits(layout: Layout, elsewhere: Elsewhere) -> List<Habit> {
   }
 
   mode = Mode { ..told, pins: told.pins.filter((_, input) => not player.is_long_press(input)) }
-  habits_in(arrange(player.without_long_presses(), mode, elsewhere))
+  habits_in(mind_displaced_pins(player.without_long_presses(), mode, elsewhere))
 }
