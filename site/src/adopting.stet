@@ -5,7 +5,7 @@ import ./layout { Layout, Pairing, has_no_layer_without_a_switch, places_nothing
 import ./locking { unlocked }
 import ./names { is_same_name }
 import ./planner {
-  Elsewhere, elsewhere_from, is_proposed, is_worse, proposals_for, propose, propose_all,
+  EarlierModes, earlier_modes, is_proposed, is_worse, proposals_for, propose, propose_all,
   proposes_what_was_adopted,
 }
 import ./player { Habit, Player, usual_input }
@@ -92,9 +92,9 @@ pub proof fn adopting_moves_nothing(workspace: Workspace) {
     holds_the_layout(
       workspace.player,
       workspace.game().modes[at],
-      elsewhere_from(before[..at]),
+      earlier_modes(before[..at]),
       usual.player,
-      elsewhere_from(after[..at]),
+      earlier_modes(after[..at]),
     )
   }
 }

@@ -4,10 +4,10 @@ import ./adopting { with_usual }
 import ./drawing { disturb, game_with_long_presses, mode_of_at_most, pin_in_place, reopened }
 import ./game { Job }
 import ./layout { Layout }
+import ./needs { NamedPairing }
 import ./pin_choices { pin_obstacle }
 import ./pinning { with_pin }
-import ./planner { Elsewhere, propose }
-import ./player { Habit }
+import ./planner { EarlierModes, propose }
 import ./workspace { Workspace }
 
 // What he'd have if he unticked every long press.
@@ -203,8 +203,8 @@ test "in a mode that needs no long press, Pause follows wherever a habit would t
   if longs.is_empty() or propose(player, mode).uses_long_press() { return }
 
   long = longs[rng.below(longs.size)]
-  elsewhere = Elsewhere { shown: [Habit { name: "Pause", input: long }] }
-  followed = propose(player, mode, elsewhere: elsewhere)
+  earlier = EarlierModes { shown: [NamedPairing { name: "Pause", input: long }] }
+  followed = propose(player, mode, earlier: earlier)
   player.set_habit("Pause", long)
   if propose(player, mode).pairing_of(:pause)?.input == long {
     expect followed.pairing_of(:pause)?.input == long

@@ -4,7 +4,8 @@
 import ./fit { fit_of, may_use }
 import ./game { Action, Frequency, Job, Mode, pause }
 import ./layering { Group }
-import ./player { Habit, InputId, Player, usual_input }
+import ./names { is_same_name }
+import ./player { InputId, Player, usual_input }
 
 const broken_habit_cost = 300
 const broken_habit_cost_by_use = 40
@@ -35,19 +36,26 @@ pub fn habit_for(player: Player, action: Action) -> InputId? {
   usual_input(player.habits, action.feels_like)
 }
 
-// The long press that Pause follows an earlier mode onto, if he has no pin or habit for it.
-pub fn followed_press(player: Player, mode: Mode, elsewhere: [Habit]) -> InputId? {
-  if mode.pins.has(:pause) or habit_for(player, pause) is not none { return none }
-  usual_input(elsewhere.filter(it => player.is_long_press(it.input)), pause.name)
+// Where an action is in one of the game's earlier modes. Modes share only their actions' names.
+pub data NamedPairing { name: Text, input: InputId }
+
+fn input_named(pairings: [NamedPairing], name: Str) -> InputId? {
+  pairings.first_where(it => is_same_name(it.name, name))?.input
 }
 
-// `elsewhere` has the pairings of the game's earlier modes.
-pub fn need_of(player: Player, mode: Mode, elsewhere: [Habit], job: Job) -> Need {
+// The long press that Pause follows an earlier mode onto, if he has no pin or habit for it.
+pub fn followed_press(player: Player, mode: Mode, earlier: [NamedPairing]) -> InputId? {
+  if mode.pins.has(:pause) or habit_for(player, pause) is not none { return none }
+  input_named(earlier.filter(it => player.is_long_press(it.input)), pause.name)
+}
+
+// `earlier` has the pairings of the game's earlier modes.
+pub fn need_of(player: Player, mode: Mode, earlier: [NamedPairing], job: Job) -> Need {
   action = mode.action(job) else panic("the job comes from this mode")
   frequency = action.frequency.weight
-  followed = if job == :pause { followed_press(player, mode, elsewhere) } else { none }
+  followed = if job == :pause { followed_press(player, mode, earlier) } else { none }
   habit = if followed is none { habit_for(player, action) } else { followed }
-  earlier = usual_input(elsewhere, action.name)
+  earlier_input = input_named(earlier, action.name)
 
   // An action that has a habit isn't sent to a long press just because it's needed less.
   lateness = if habit is none { frequency } else { Frequency.often.weight }
@@ -61,7 +69,10 @@ pub fn need_of(player: Player, mode: Mode, elsewhere: [Habit], job: Job) -> Need
 
     if habit != id and fit_of(player, mode, job, id) == :toggle { cost += toggle_cost }
     if habit != id and input.is_long_press() { cost += long_press_cost * lateness * lateness }
-    if earlier is some(was) and differs(player, was, id) { cost += differs_between_modes_cost }
+    if earlier_input is some(was) and differs(player, was, id) {
+      cost += differs_between_modes_cost
+    }
+
     choices.push(Choice { input: id, cost })
   }
 

@@ -3,8 +3,8 @@ import ./fit { may_use }
 import ./game { Game, Job, Mode }
 import ./layout { Layout }
 import ./planner {
-  Elsewhere, Proposal, elsewhere_from, habits_in, is_proposed, proposals_for, propose, propose_all,
-  same_search_same_layout, tells_later_modes_the_same,
+  EarlierModes, Proposal, earlier_modes, is_proposed, named_pairings, proposals_for, propose,
+  propose_all, same_search_same_layout, tells_later_modes_the_same,
 }
 import ./player { InputId, Player }
 
@@ -29,29 +29,29 @@ pub fn with_pin(shown: Layout, job: Job, input: InputId) -> Mode {
 pub proof fn pin_in_place_moves_nothing(
   player: Player,
   mode: Mode,
-  elsewhere: Elsewhere,
+  earlier: EarlierModes,
   job: Job,
   input: InputId,
 ) {
-  claim if propose(player, mode, elsewhere: elsewhere) returns before
+  claim if propose(player, mode, earlier: earlier) returns before
       and before.pairing_of(job)?.input == input
       and with_pin(before, job, input) returns pinned
-      and propose(player, pinned, elsewhere: elsewhere) returns after {
+      and propose(player, pinned, earlier: earlier) returns after {
     after.mode.pins.get(job) == input
       and after.pairings == before.pairings
       and after.layer_count == before.layer_count
       and identical(after.mode.without_pins_in_place(), before.mode.without_pins_in_place())
   }
 
-  if propose(player, mode, elsewhere: elsewhere) returns before
+  if propose(player, mode, earlier: earlier) returns before
       and before.pairing_of(job)?.input == input
       and with_pin(before, job, input) returns pinned
-      and propose(player, pinned, elsewhere: elsewhere) returns _ {
+      and propose(player, pinned, earlier: earlier) returns _ {
     hides_the_new_pin(before, job, input)
     prove every it in before.pairings { may_use(before.player, pinned, it.job, it.input) }
     prove pinned.stale_pins(player).is_empty()
     prove identical(pinned.without_stale_pins(player), pinned)
-    same_search_same_layout(player, mode, elsewhere, pinned)
+    same_search_same_layout(player, mode, earlier, pinned)
   }
 }
 

@@ -15,8 +15,10 @@ import ./layout {
   Layout, Pairing, has_pause_if_he_can, only_long_presses_are_spare, restores_a_layout,
   restores_without_long_presses, wastes_no_input,
 }
-import ./needs { Need, followed_press, habit_for, importance_of, is_main_steering, need_of }
-import ./player { Habit, InputId, LayerLimit, Player }
+import ./needs {
+  NamedPairing, Need, followed_press, habit_for, importance_of, is_main_steering, need_of,
+}
+import ./player { InputId, LayerLimit, Player }
 import ./search { Answer, search }
 
 part planner/displaced
@@ -30,9 +32,9 @@ part proofs/planner
 
 // Where each action is in the game's earlier modes, and where it would be with no long press
 // ticked. A mode that uses none follows the second, so that it's laid out just as it would be then.
-pub data Elsewhere { shown: List<Habit> = [], unticked: List<Habit> = [] }
+pub data EarlierModes { shown: List<NamedPairing> = [], unticked: List<NamedPairing> = [] }
 
-pub data Proposal { layout: Layout, unticked: List<Habit> }
+pub data Proposal { layout: Layout, unticked: List<NamedPairing> }
 
 pub fn propose_all(player: Player, game: Game) -> List<Layout> {
   claim result.size == game.modes.size
@@ -53,42 +55,42 @@ pub fn proposals_for(player: Player, game: Game) -> List<Proposal> {
 
   var proposals = List<Proposal>()
   for mode in game.modes {
-    proposals.push(proposal_for(player, mode, elsewhere_from(proposals)))
+    proposals.push(proposal_for(player, mode, earlier_modes(proposals)))
   }
 
   proposals
 }
 
-pub fn proposal_for(player: Player, mode: Mode, elsewhere: Elsewhere) -> Proposal {
-  layout = propose(player, mode, elsewhere: elsewhere)
-  unticked = unticked_habits(layout, elsewhere)
+pub fn proposal_for(player: Player, mode: Mode, earlier: EarlierModes) -> Proposal {
+  layout = propose(player, mode, earlier: earlier)
+  unticked = unticked_pairings(layout, earlier)
   Proposal { layout, unticked }
 }
 
-pub fn elsewhere_from(proposals: [Proposal]) -> Elsewhere {
-  Elsewhere {
-    shown: proposals.flat_map(it => habits_in(it.layout)),
+pub fn earlier_modes(proposals: [Proposal]) -> EarlierModes {
+  EarlierModes {
+    shown: proposals.flat_map(it => named_pairings(it.layout)),
     unticked: proposals.flat_map(it => it.unticked),
   }
 }
 
 // Where each action is in a layout, by name.
-pub fn habits_in(layout: Layout) -> List<Habit> {
-  layout.pairings.map(it => Habit { name: layout.mode.name_of(it.job), input: it.input })
+pub fn named_pairings(layout: Layout) -> List<NamedPairing> {
+  layout.pairings.map(it => NamedPairing { name: layout.mode.name_of(it.job), input: it.input })
 }
 
 // Whether the proposal at a position is the one for a mode after those before it.
 pub spec fn is_proposed(proposals: [Proposal], at: Int, player: Player, mode: Mode) -> Bool {
   require 0 <= at < proposals.size
 
-  elsewhere_from(proposals[..at]) returns _
-    and proposal_for(player, mode, elsewhere_from(proposals[..at])) returns _
-    and identical(proposals[at], proposal_for(player, mode, elsewhere_from(proposals[..at])))
+  earlier_modes(proposals[..at]) returns _
+    and proposal_for(player, mode, earlier_modes(proposals[..at])) returns _
+    and identical(proposals[at], proposal_for(player, mode, earlier_modes(proposals[..at])))
 }
 
 // Any pin that the search is told of can change its whole answer. So it isn't told of those that
 // were made in place, for as long as it keeps them anyway. Once it doesn't, they're ordinary pins.
-pub fn propose(player: Player, mode: Mode, elsewhere: Elsewhere = Elsewhere {}) -> Layout {
+pub fn propose(player: Player, mode: Mode, earlier: EarlierModes = EarlierModes {}) -> Layout {
   claim is_for(result, player, mode)
   claim wastes_no_input(result)
   claim has_pause_if_he_has_a_switch(result)
@@ -96,10 +98,10 @@ pub fn propose(player: Player, mode: Mode, elsewhere: Elsewhere = Elsewhere {}) 
   claim every job in result.mode.pinned_in_place { result.pairing_of(job) is not none }
 
   wanted = mode.without_stale_pins(player)
-  first = mind_displaced_pins(player, wanted.without_pins_in_place(), elsewhere)
+  first = mind_displaced_pins(player, wanted.without_pins_in_place(), earlier)
   proof wastes_none_under_more_pins(first, wanted)
   layout = first.under_pins_of(wanted)
-    else mind_displaced_pins(player, with_pins_displaced(player, wanted, elsewhere), elsewhere)
+    else mind_displaced_pins(player, with_pins_displaced(player, wanted, earlier), earlier)
   proof only_a_stale_pin_costs_pause(layout)
   layout
 }
@@ -116,13 +118,13 @@ pub spec fn has_pause_if_he_has_a_switch(layout: Layout) -> Bool {
 pub proof fn adds_a_layer_only_for_more(
   player: Player,
   mode: Mode,
-  elsewhere: Elsewhere,
+  earlier: EarlierModes,
   layer_limit: LayerLimit,
 ) {
   require layer_limit < player.layer_limit
 
-  claim if propose(player, mode, elsewhere: elsewhere) returns higher
-      and propose(Player { ..player, layer_limit }, mode, elsewhere: elsewhere) returns lower
+  claim if propose(player, mode, earlier: earlier) returns higher
+      and propose(Player { ..player, layer_limit }, mode, earlier: earlier) returns lower
       and higher.mode.pinned_in_place == lower.mode.pinned_in_place
       and higher.mode.in_place_unticked == lower.mode.in_place_unticked
       and higher.mode.without_pins_in_place() returns told
@@ -133,12 +135,12 @@ pub proof fn adds_a_layer_only_for_more(
       or steering_left_out(higher) < steering_left_out(lower)
   }
 
-  follows_from_its_own_mode(player, mode, elsewhere)
-  follows_from_its_own_mode(Player { ..player, layer_limit }, mode, elsewhere)
-  if propose(player, mode, elsewhere: elsewhere) returns higher
+  follows_from_its_own_mode(player, mode, earlier)
+  follows_from_its_own_mode(Player { ..player, layer_limit }, mode, earlier)
+  if propose(player, mode, earlier: earlier) returns higher
       and higher.mode.without_pins_in_place() returns told
       and not has_adopted_above(player, told, layer_limit) {
-    minding_beats_each_lower_limit(player, told, elsewhere, layer_limit)
+    minding_beats_each_lower_limit(player, told, earlier, layer_limit)
   }
 }
 

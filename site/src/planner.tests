@@ -99,17 +99,19 @@ test "a higher limit gives more layers only if they place more actions, or more 
   }
 
   // A third of the modes have pins, and a third follow an earlier mode.
-  var earlier = List<Habit>()
+  var pairings = List<NamedPairing>()
   kind = rng.below(3)
   for chosen in mode.jobs()[1..4] {
     input = player.inputs.key_at(1 + rng.below(player.inputs.size - 1))
     if kind == 0 { mode.pins[chosen] = input }
-    if kind == 1 { earlier.push(Habit { name: mode.name_of(chosen), input }) }
+    if kind == 1 {
+      pairings.push(NamedPairing { name: mode.name_of(chosen), input })
+    }
   }
 
-  elsewhere = Elsewhere { shown: earlier, unticked: earlier }
+  earlier = EarlierModes { shown: pairings, unticked: pairings }
   layouts = [1, 2, 3, 4].map(
-    limit => propose(Player { ..player, layer_limit: limit }, mode, elsewhere: elsewhere)
+    limit => propose(Player { ..player, layer_limit: limit }, mode, earlier: earlier)
   )
   for at, lower in layouts {
     for higher in layouts[at + 1..] {

@@ -4,58 +4,58 @@ part of planner
 // The mode to plan for, once a pin in place has been displaced. If only long presses displaced it,
 // the layout with none ticked stays the one to beat, and a search that's told of the pins may not
 // find that. So they stay hidden from that one search.
-fn with_pins_displaced(player: Player, mode: Mode, elsewhere: Elsewhere) -> Mode {
+fn with_pins_displaced(player: Player, mode: Mode, earlier: EarlierModes) -> Mode {
   claim identical(result, mode.noting([], result.in_place_unticked))
 
   ordinary = mode.noting([], [])
   if not player.has_long_press() or mode.pins_a_long_press(player) { return ordinary }
   unticked =
-    mind_displaced_pins(player.without_long_presses(), mode.without_pins_in_place(), elsewhere)
+    mind_displaced_pins(player.without_long_presses(), mode.without_pins_in_place(), earlier)
   kept = unticked.under_pins_of(mode) else return ordinary
   mode.noting([], kept.mode.in_place_unticked + mode.pinned_in_place)
 }
 
 // Does what `weigh_long_presses` does, for a mode whose pins may still be in place with none
 // ticked.
-fn mind_displaced_pins(player: Player, mode: Mode, elsewhere: Elsewhere) -> Layout {
+fn mind_displaced_pins(player: Player, mode: Mode, earlier: EarlierModes) -> Layout {
   require mode.pinned_in_place.is_empty()
   claim identical(result.player, player) and wastes_no_input(result)
   claim identical(result.mode, mode) or identical(result.mode, mode.noting([], []))
 
-  around_displaced_pins(player, mode, elsewhere)
-    else weigh_long_presses(player, mode.noting([], []), elsewhere)
+  around_displaced_pins(player, mode, earlier)
+    else weigh_long_presses(player, mode.noting([], []), earlier)
 }
 
 // It's none unless there are such pins, and they're all kept.
-fn around_displaced_pins(player: Player, mode: Mode, elsewhere: Elsewhere) -> Layout? {
+fn around_displaced_pins(player: Player, mode: Mode, earlier: EarlierModes) -> Layout? {
   proved require mode.pinned_in_place.is_empty()
   claim if result is some(layout) {
     identical(layout.player, player) and identical(layout.mode, mode) and wastes_no_input(layout)
   }
 
   if mode.in_place_unticked.is_empty() or mode.pins_a_long_press(player) { return none }
-  if not player.has_long_press() { return unticked_around_pins(player, mode, elsewhere) }
-  unticked = try unticked_around_pins(player.without_long_presses(), mode, elsewhere)
+  if not player.has_long_press() { return unticked_around_pins(player, mode, earlier) }
+  unticked = try unticked_around_pins(player.without_long_presses(), mode, earlier)
   baseline = with_spare_long_presses(unticked, player)
-  best = best_with_long_presses(player, mode, elsewhere) else return baseline
-  if earns(best, baseline, elsewhere) { best } else { baseline }
+  best = best_with_long_presses(player, mode, earlier) else return baseline
+  if earns(best, baseline, earlier) { best } else { baseline }
 }
 
 // The layout for a player with none ticked, if it keeps those pins without being told of them.
-fn unticked_around_pins(player: Player, mode: Mode, elsewhere: Elsewhere) -> Layout? {
+fn unticked_around_pins(player: Player, mode: Mode, earlier: EarlierModes) -> Layout? {
   proved require mode.pinned_in_place.is_empty()
   claim if result is some(layout) {
     identical(layout.player, player) and identical(layout.mode, mode) and wastes_no_input(layout)
   }
 
   hidden = mode.noting(mode.in_place_unticked, [])
-  planned = save_layers(player, hidden.without_pins_in_place(), elsewhere.unticked)
+  planned = save_layers(player, hidden.without_pins_in_place(), earlier.unticked)
   proof wastes_none_under_more_pins(planned, hidden)
   planned.under_pins_of(hidden).map(it => it.in_place_only_unticked())
 }
 
 // The best of the layouts that use a long press, under his limit and each lower one.
-fn best_with_long_presses(player: Player, mode: Mode, elsewhere: Elsewhere) -> Layout? {
+fn best_with_long_presses(player: Player, mode: Mode, earlier: EarlierModes) -> Layout? {
   proved require mode.pinned_in_place.is_empty()
   claim if result is some(layout) {
     identical(layout.player, player)
@@ -64,13 +64,13 @@ fn best_with_long_presses(player: Player, mode: Mode, elsewhere: Elsewhere) -> L
       and layout.uses_long_press()
   }
 
-  best = baseline_or_better(baseline_around_pins(player, mode, elsewhere), elsewhere)
+  best = baseline_or_better(baseline_around_pins(player, mode, earlier), earlier)
   own: Layout? = if best.uses_long_press() { best } else { none }
   if player.layer_limit == 1 { return own }
 
   stricter = Player { ..player, layer_limit: player.layer_limit - 1 }
   if own is not none and is_sure_to_win(best, crowded_out(stricter, mode)) { return own }
-  lower = best_with_long_presses(stricter, mode, elsewhere) else return own
+  lower = best_with_long_presses(stricter, mode, earlier) else return own
   if own is not none and is_worse(lower, best) {
     own
   } else {
@@ -79,14 +79,14 @@ fn best_with_long_presses(player: Player, mode: Mode, elsewhere: Elsewhere) -> L
 }
 
 // A lower limit may displace the pins even with none ticked.
-fn baseline_around_pins(player: Player, mode: Mode, elsewhere: Elsewhere) -> Layout {
+fn baseline_around_pins(player: Player, mode: Mode, earlier: EarlierModes) -> Layout {
   proved require mode.pinned_in_place.is_empty()
   claim identical(result.player, player)
     and identical(result.mode, mode)
     and wastes_no_input(result)
 
   unticked_player = player.without_long_presses()
-  unticked = unticked_around_pins(unticked_player, mode, elsewhere)
-    else save_layers(unticked_player, mode, elsewhere.unticked)
+  unticked = unticked_around_pins(unticked_player, mode, earlier)
+    else save_layers(unticked_player, mode, earlier.unticked)
   with_spare_long_presses(unticked, player)
 }

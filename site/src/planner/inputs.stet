@@ -6,7 +6,7 @@ part of planner
 fn assign_inputs(
   player: Player,
   mode: Mode,
-  elsewhere: [Habit],
+  earlier: [NamedPairing],
   short_actions: Bool = false,
 ) -> Layout {
   claim identical(result.player, player) and identical(result.mode, mode)
@@ -14,7 +14,7 @@ fn assign_inputs(
 
   var jobs = [Job.pause] + mode.jobs()
   if player.layer_limit > 1 { jobs.push(:next_layer) }
-  var needs = jobs.map(job => need_of(player, mode, elsewhere, job))
+  var needs = jobs.map(job => need_of(player, mode, earlier, job))
   for edit need in needs {
     if short_actions and need.job != :pause {
       need.choices.retain(it => not player.is_long_press(it.input))

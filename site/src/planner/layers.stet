@@ -2,24 +2,24 @@
 part of planner
 
 // A search will spend a layer to save a little effort, so its answer has to beat the lower limits'.
-fn save_layers(player: Player, mode: Mode, elsewhere: [Habit]) -> Layout {
+fn save_layers(player: Player, mode: Mode, earlier: [NamedPairing]) -> Layout {
   claim identical(result.player, player) and identical(result.mode, mode)
   claim wastes_no_input(result)
 
   if adopted_layout(player, mode) is some(layout) { return layout }
-  if player.layer_limit == 1 { return assign_inputs(player, mode, elsewhere) }
+  if player.layer_limit == 1 { return assign_inputs(player, mode, earlier) }
   stricter = Player { ..player, layer_limit: player.layer_limit - 1 }
 
   // Searches are slow, so the likelier winner goes first, and the other is skipped if it can't win.
   surplus = crowded_out(stricter, mode)
   if surplus.is_empty() {
-    lower = save_layers(stricter, mode, elsewhere).under_limit(player.layer_limit)
+    lower = save_layers(stricter, mode, earlier).under_limit(player.layer_limit)
     if lower.unplaced().is_empty() { return lower }
-    better_of(lower, assign_inputs(player, mode, elsewhere))
+    better_of(lower, assign_inputs(player, mode, earlier))
   } else {
-    higher = assign_inputs(player, mode, elsewhere)
+    higher = assign_inputs(player, mode, earlier)
     if is_sure_to_win(higher, surplus) { return higher }
-    better_of(save_layers(stricter, mode, elsewhere).under_limit(player.layer_limit), higher)
+    better_of(save_layers(stricter, mode, earlier).under_limit(player.layer_limit), higher)
   }
 }
 

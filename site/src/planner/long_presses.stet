@@ -5,19 +5,19 @@
 // unticked layout, a baseline may use long presses.
 part of planner
 
-fn weigh_long_presses(player: Player, mode: Mode, elsewhere: Elsewhere) -> Layout {
+fn weigh_long_presses(player: Player, mode: Mode, earlier: EarlierModes) -> Layout {
   claim identical(result.player, player) and identical(result.mode, mode)
   claim wastes_no_input(result)
   claim if is_compared(player, mode) and not is_adopted_with_a_long_press(result, player, mode) {
-    builds_on_unticked(result, player, mode, elsewhere)
+    builds_on_unticked(result, player, mode, earlier)
   }
 
-  if not player.has_long_press() { return save_layers(player, mode, elsewhere.unticked) }
-  if mode.pins_a_long_press(player) { return save_layers(player, mode, elsewhere.shown) }
+  if not player.has_long_press() { return save_layers(player, mode, earlier.unticked) }
+  if mode.pins_a_long_press(player) { return save_layers(player, mode, earlier.shown) }
   if adopted_layout(player, mode) is some(layout) and layout.uses_long_press() { return layout }
-  baseline = baseline_for(player, mode, elsewhere)
-  if is_final(baseline, elsewhere) { return baseline }
-  best = baseline_or_better(baseline, elsewhere)
+  baseline = baseline_for(player, mode, earlier)
+  if is_final(baseline, earlier) { return baseline }
+  best = baseline_or_better(baseline, earlier)
   if player.layer_limit == 1 { return best }
 
   // As in `save_layers`, it has to beat the lower limits too.
@@ -25,37 +25,37 @@ fn weigh_long_presses(player: Player, mode: Mode, elsewhere: Elsewhere) -> Layou
   if is_sure_to_win(best, crowded_out(stricter, mode)) { return best }
   or_lower(
     best,
-    weigh_long_presses(stricter, mode, elsewhere).under_limit(player.layer_limit),
+    weigh_long_presses(stricter, mode, earlier).under_limit(player.layer_limit),
     baseline,
-    elsewhere,
+    earlier,
   )
 }
 
 // With no long press pinned, a mode leaves out no more pins, or else steering, or else actions than
 // with none ticked, or else has no more layers. If it uses no long press, it's just as it is then.
 // This leaves out a pin in place that stays so only with long presses, since it must move nothing.
-pub proof fn long_presses_only_help(player: Player, mode: Mode, elsewhere: Elsewhere) {
+pub proof fn long_presses_only_help(player: Player, mode: Mode, earlier: EarlierModes) {
   require player.has_long_press() and not mode.pins_a_long_press(player)
 
-  claim if propose(player, mode, elsewhere: elsewhere) returns ticked
+  claim if propose(player, mode, earlier: earlier) returns ticked
       and player.without_long_presses() returns unticked_player
-      and propose(unticked_player, mode, elsewhere: elsewhere) returns unticked
+      and propose(unticked_player, mode, earlier: earlier) returns unticked
       and not is_adopted_with_a_long_press(ticked, player, ticked.mode.without_pins_in_place())
       and (ticked.mode.pinned_in_place.is_empty() or not unticked.mode.pinned_in_place.is_empty()) {
     builds_on(ticked, unticked)
   }
 
-  if propose(player, mode, elsewhere: elsewhere) returns ticked
+  if propose(player, mode, earlier: earlier) returns ticked
       and player.without_long_presses() returns unticked_player
-      and propose(unticked_player, mode, elsewhere: elsewhere) returns unticked
+      and propose(unticked_player, mode, earlier: earlier) returns unticked
       and not is_adopted_with_a_long_press(ticked, player, ticked.mode.without_pins_in_place())
       and (ticked.mode.pinned_in_place.is_empty() or not unticked.mode.pinned_in_place.is_empty()) {
     has_the_same_stale_pins(player, mode)
 
     // With long presses or without, the search was told of the pins in place, or it wasn't.
-    is_one_of_two_choices(player, mode, elsewhere)
-    is_one_of_two_choices(unticked_player, mode, elsewhere)
-    builds_on_either_way(player, mode.without_stale_pins(player), elsewhere, ticked, unticked)
+    is_one_of_two_choices(player, mode, earlier)
+    is_one_of_two_choices(unticked_player, mode, earlier)
+    builds_on_either_way(player, mode.without_stale_pins(player), earlier, ticked, unticked)
   }
 }
 
@@ -69,13 +69,13 @@ spec fn builds_on(layout: Layout, unticked: Layout) -> Bool {
       or (layout.pairings == unticked.pairings and layout.layer_count == unticked.layer_count))
 }
 
-fn baseline_for(player: Player, mode: Mode, elsewhere: Elsewhere) -> Layout {
+fn baseline_for(player: Player, mode: Mode, earlier: EarlierModes) -> Layout {
   claim identical(result.player, player) and identical(result.mode, mode)
   claim wastes_no_input(result)
-  claim builds_on_unticked(result, player, mode, elsewhere)
+  claim builds_on_unticked(result, player, mode, earlier)
 
   with_spare_long_presses(
-    save_layers(player.without_long_presses(), mode, elsewhere.unticked),
+    save_layers(player.without_long_presses(), mode, earlier.unticked),
     player,
   )
 }
@@ -95,18 +95,18 @@ fn with_spare_long_presses(take unticked: Layout, player: Player) -> Layout {
   layout
 }
 
-fn baseline_or_better(baseline: Layout, elsewhere: Elsewhere) -> Layout {
+fn baseline_or_better(baseline: Layout, earlier: EarlierModes) -> Layout {
   claim identical(result.player, baseline.player) and identical(result.mode, baseline.mode)
   claim identical(result, baseline)
     or (result.uses_long_press() and is_no_worse(result, baseline) and wastes_no_input(result))
 
-  found = assign_inputs(baseline.player, baseline.mode, elsewhere.shown)
-  if loss_of(found) <= loss_of(baseline) and earns(found, baseline, elsewhere) { return found }
-  if followed_press(baseline.player, baseline.mode, elsewhere.shown) is none { return baseline }
+  found = assign_inputs(baseline.player, baseline.mode, earlier.shown)
+  if loss_of(found) <= loss_of(baseline) and earns(found, baseline, earlier) { return found }
+  if followed_press(baseline.player, baseline.mode, earlier.shown) is none { return baseline }
 
   // Other jobs may have taken long presses that gain nothing, so Pause tries to follow alone.
-  alone = assign_inputs(baseline.player, baseline.mode, elsewhere.shown, short_actions: true)
-  if loss_of(alone) <= loss_of(baseline) and earns(alone, baseline, elsewhere) {
+  alone = assign_inputs(baseline.player, baseline.mode, earlier.shown, short_actions: true)
+  if loss_of(alone) <= loss_of(baseline) and earns(alone, baseline, earlier) {
     alone
   } else {
     baseline
@@ -118,7 +118,7 @@ fn or_lower(
   take best: Layout,
   take lower: Layout,
   baseline: Layout,
-  elsewhere: Elsewhere,
+  earlier: EarlierModes,
 ) -> Layout {
   claim identical(result, old best)
     or (identical(result, old lower) and result.uses_long_press() and is_no_worse(result, baseline))
@@ -126,11 +126,11 @@ fn or_lower(
     is_no_worse(result, old lower)
   }
 
-  if earns(lower, baseline, elsewhere) and rank(lower) <= rank(best) { lower } else { best }
+  if earns(lower, baseline, earlier) and rank(lower) <= rank(best) { lower } else { best }
 }
 
 // Whether he has adopted it, or there's nothing that a long press could add.
-fn is_final(baseline: Layout, elsewhere: Elsewhere) -> Bool {
+fn is_final(baseline: Layout, earlier: EarlierModes) -> Bool {
   claim if result and baseline.mode.adoption?.is_for(baseline.player, baseline.mode) != true {
     left_out(baseline) == 0 and baseline.layer_count == 1
   }
@@ -140,12 +140,12 @@ fn is_final(baseline: Layout, elsewhere: Elsewhere) -> Bool {
     and baseline.unplaced().is_empty()
     and not baseline.uses_long_press()
     and baseline.pairings.all(it => long_habit(baseline, it.job) is none)
-    and followed_press(baseline.player, baseline.mode, elsewhere.shown) is none
+    and followed_press(baseline.player, baseline.mode, earlier.shown) is none
 }
 
 // A tie is enough if it keeps a habit of a long press, or Pause follows an earlier mode, or
 // `baseline` needs long presses too.
-fn earns(layout: Layout, baseline: Layout, elsewhere: Elsewhere) -> Bool {
+fn earns(layout: Layout, baseline: Layout, earlier: EarlierModes) -> Bool {
   claim if result { layout.uses_long_press() and is_no_worse(layout, baseline) }
   claim if not result and layout.uses_long_press() { is_no_worse(baseline, layout) }
 
@@ -153,11 +153,11 @@ fn earns(layout: Layout, baseline: Layout, elsewhere: Elsewhere) -> Bool {
   if rank(layout) != rank(baseline) { return rank(layout) < rank(baseline) }
   baseline.uses_long_press()
     or layout.pairings.any(it => long_habit(layout, it.job) == it.input)
-    or only_pause_follows(layout, elsewhere)
+    or only_pause_follows(layout, earlier)
 }
 
-fn only_pause_follows(layout: Layout, elsewhere: Elsewhere) -> Bool {
-  followed = followed_press(layout.player, layout.mode, elsewhere.shown) else return false
+fn only_pause_follows(layout: Layout, earlier: EarlierModes) -> Bool {
+  followed = followed_press(layout.player, layout.mode, earlier.shown) else return false
   layout.pairings.all(it => if it.job == :pause {
     it.input == followed
   } else {
@@ -172,12 +172,12 @@ fn long_habit(layout: Layout, job: Job) -> InputId? {
 
 // Where each action of a proposed layout would be with none ticked. Pins in place stay hidden, so
 // that making one moves nothing in a later mode.
-fn unticked_habits(layout: Layout, elsewhere: Elsewhere) -> List<Habit> {
+fn unticked_pairings(layout: Layout, earlier: EarlierModes) -> List<NamedPairing> {
   (player, told) = (layout.player, layout.mode.without_pins_in_place())
   if not layout.uses_long_press() and not told.pins_a_long_press(player) {
-    return habits_in(layout)
+    return named_pairings(layout)
   }
 
   mode = Mode { ..told, pins: told.pins.filter((_, input) => not player.is_long_press(input)) }
-  habits_in(mind_displaced_pins(player.without_long_presses(), mode, elsewhere))
+  named_pairings(mind_displaced_pins(player.without_long_presses(), mode, earlier))
 }

@@ -5,35 +5,35 @@ part of planner
 proof fn minding_beats_each_lower_limit(
   player: Player,
   mode: Mode,
-  elsewhere: Elsewhere,
+  earlier: EarlierModes,
   layer_limit: LayerLimit,
 ) {
   require layer_limit < player.layer_limit and not has_adopted_above(player, mode, layer_limit)
   require mode.pinned_in_place.is_empty()
-  claim if mind_displaced_pins(player, mode, elsewhere) returns higher
-      and mind_displaced_pins(Player { ..player, layer_limit }, mode, elsewhere) returns lower
+  claim if mind_displaced_pins(player, mode, earlier) returns higher
+      and mind_displaced_pins(Player { ..player, layer_limit }, mode, earlier) returns lower
       and identical(higher.mode, mode)
       and identical(lower.mode, mode) {
     is_no_worse(higher, lower)
   }
 
   spec strict = Player { ..player, layer_limit }
-  if mind_displaced_pins(player, mode, elsewhere) returns higher
-      and mind_displaced_pins(strict, mode, elsewhere) returns lower
+  if mind_displaced_pins(player, mode, earlier) returns higher
+      and mind_displaced_pins(strict, mode, earlier) returns lower
       and identical(higher.mode, mode)
       and identical(lower.mode, mode) {
     if mode.in_place_unticked.is_empty() {
       hides_no_ordinary_pin(mode)
       prove identical(mode.noting([], []), mode)
-      weighing_beats_each_lower_limit(player, mode, elsewhere, layer_limit)
+      weighing_beats_each_lower_limit(player, mode, earlier, layer_limit)
     } else if not player.has_long_press() {
-      unticked_beats_each_lower_limit(player, mode, elsewhere, layer_limit)
+      unticked_beats_each_lower_limit(player, mode, earlier, layer_limit)
     } else {
       unticks_at_any_limit(player, strict)
-      unticked_beats_each_lower_limit(player.without_long_presses(), mode, elsewhere, layer_limit)
-      long_presses_beat_each_lower_limit(player, mode, elsewhere, layer_limit)
-      is_the_better_of_two(player, mode, elsewhere)
-      is_the_better_of_two(strict, mode, elsewhere)
+      unticked_beats_each_lower_limit(player.without_long_presses(), mode, earlier, layer_limit)
+      long_presses_beat_each_lower_limit(player, mode, earlier, layer_limit)
+      is_the_better_of_two(player, mode, earlier)
+      is_the_better_of_two(strict, mode, earlier)
     }
   }
 }
@@ -41,7 +41,7 @@ proof fn minding_beats_each_lower_limit(
 proof fn unticked_beats_each_lower_limit(
   player: Player,
   mode: Mode,
-  elsewhere: Elsewhere,
+  earlier: EarlierModes,
   layer_limit: LayerLimit,
 ) {
   require layer_limit < player.layer_limit and mode.pinned_in_place.is_empty()
@@ -50,38 +50,38 @@ proof fn unticked_beats_each_lower_limit(
     mode.noting(mode.in_place_unticked, []).without_pins_in_place(),
     layer_limit,
   )
-  claim if unticked_around_pins(player, mode, elsewhere) returns some(higher)
-      and unticked_around_pins(Player { ..player, layer_limit }, mode, elsewhere) returns some(
+  claim if unticked_around_pins(player, mode, earlier) returns some(higher)
+      and unticked_around_pins(Player { ..player, layer_limit }, mode, earlier) returns some(
         lower
       ) {
     is_no_worse(higher, lower)
   }
 
-  if unticked_around_pins(player, mode, elsewhere) returns some(_)
-      and unticked_around_pins(Player { ..player, layer_limit }, mode, elsewhere) returns some(_) {
+  if unticked_around_pins(player, mode, earlier) returns some(_)
+      and unticked_around_pins(Player { ..player, layer_limit }, mode, earlier) returns some(_) {
     spec told = mode.noting(mode.in_place_unticked, []).without_pins_in_place()
-    saving_beats_each_lower_limit(player, told, elsewhere.unticked, layer_limit)
-    ranks_as_if_unpinned(player, mode, elsewhere)
-    ranks_as_if_unpinned(Player { ..player, layer_limit }, mode, elsewhere)
+    saving_beats_each_lower_limit(player, told, earlier.unticked, layer_limit)
+    ranks_as_if_unpinned(player, mode, earlier)
+    ranks_as_if_unpinned(Player { ..player, layer_limit }, mode, earlier)
   }
 }
 
-proof fn ranks_as_if_unpinned(player: Player, mode: Mode, elsewhere: Elsewhere) {
+proof fn ranks_as_if_unpinned(player: Player, mode: Mode, earlier: EarlierModes) {
   require mode.pinned_in_place.is_empty()
 
   spec hidden = mode.noting(mode.in_place_unticked, [])
-  claim if unticked_around_pins(player, mode, elsewhere) returns some(kept) {
+  claim if unticked_around_pins(player, mode, earlier) returns some(kept) {
     hidden.without_pins_in_place() returns _
-      and save_layers(player, hidden.without_pins_in_place(), elsewhere.unticked) returns _
+      and save_layers(player, hidden.without_pins_in_place(), earlier.unticked) returns _
       and ranks_the_same(
         kept,
-        save_layers(player, hidden.without_pins_in_place(), elsewhere.unticked),
+        save_layers(player, hidden.without_pins_in_place(), earlier.unticked),
       )
   }
 
-  if unticked_around_pins(player, mode, elsewhere) returns some(_) {
+  if unticked_around_pins(player, mode, earlier) returns some(_) {
     pins_in_place_keep_the_rank(
-      save_layers(player, hidden.without_pins_in_place(), elsewhere.unticked),
+      save_layers(player, hidden.without_pins_in_place(), earlier.unticked),
       hidden,
     )
   }
@@ -90,12 +90,12 @@ proof fn ranks_as_if_unpinned(player: Player, mode: Mode, elsewhere: Elsewhere) 
 proof fn long_presses_beat_each_lower_limit(
   player: Player,
   mode: Mode,
-  elsewhere: Elsewhere,
+  earlier: EarlierModes,
   layer_limit: LayerLimit,
 ) {
   require layer_limit < player.layer_limit and mode.pinned_in_place.is_empty()
-  claim if best_with_long_presses(player, mode, elsewhere) returns found
-      and best_with_long_presses(Player { ..player, layer_limit }, mode, elsewhere) returns some(
+  claim if best_with_long_presses(player, mode, earlier) returns found
+      and best_with_long_presses(Player { ..player, layer_limit }, mode, earlier) returns some(
         lower
       ) {
     found is some(higher) and is_no_worse(higher, lower)
@@ -104,8 +104,8 @@ proof fn long_presses_beat_each_lower_limit(
   decreases player.layer_limit
 
   spec stricter = Player { ..player, layer_limit: player.layer_limit - 1 }
-  if best_with_long_presses(player, mode, elsewhere) returns _
-      and best_with_long_presses(Player { ..player, layer_limit }, mode, elsewhere) returns some(
+  if best_with_long_presses(player, mode, earlier) returns _
+      and best_with_long_presses(Player { ..player, layer_limit }, mode, earlier) returns some(
         lower
       ) {
     if crowded_out(stricter, mode) returns surplus {
@@ -114,10 +114,10 @@ proof fn long_presses_beat_each_lower_limit(
     }
 
     if layer_limit < stricter.layer_limit {
-      long_presses_beat_each_lower_limit(stricter, mode, elsewhere, layer_limit)
+      long_presses_beat_each_lower_limit(stricter, mode, earlier, layer_limit)
     }
 
-    long_presses_beat_the_next_limit(player, mode, elsewhere, stricter)
+    long_presses_beat_the_next_limit(player, mode, earlier, stricter)
   }
 }
 
@@ -125,14 +125,14 @@ proof fn long_presses_beat_each_lower_limit(
 proof fn long_presses_beat_the_next_limit(
   player: Player,
   mode: Mode,
-  elsewhere: Elsewhere,
+  earlier: EarlierModes,
   stricter: Player,
 ) {
   require player.layer_limit > 1 and mode.pinned_in_place.is_empty()
   require identical(stricter, Player { ..player, layer_limit: player.layer_limit - 1 })
-  claim if best_with_long_presses(player, mode, elsewhere) returns found {
-    (best_with_long_presses(stricter, mode, elsewhere) returns _
-        and if best_with_long_presses(stricter, mode, elsewhere) is some(next) {
+  claim if best_with_long_presses(player, mode, earlier) returns found {
+    (best_with_long_presses(stricter, mode, earlier) returns _
+        and if best_with_long_presses(stricter, mode, earlier) is some(next) {
           found is some(higher) and is_no_worse(higher, next)
         })
       or (crowded_out(stricter, mode) returns _
@@ -140,27 +140,27 @@ proof fn long_presses_beat_the_next_limit(
         and leaves_out_less(higher, crowded_out(stricter, mode)))
   }
 
-  if best_with_long_presses(player, mode, elsewhere) returns found {
-    spec baseline = baseline_around_pins(player, mode, elsewhere)
-    spec best = baseline_or_better(baseline, elsewhere)
+  if best_with_long_presses(player, mode, earlier) returns found {
+    spec baseline = baseline_around_pins(player, mode, earlier)
+    spec best = baseline_or_better(baseline, earlier)
     if best.uses_long_press() and is_sure_to_win(best, crowded_out(stricter, mode)) {
       prove identical(found, some(best))
     } else {
-      prove best_with_long_presses(stricter, mode, elsewhere) returns _
+      prove best_with_long_presses(stricter, mode, earlier) returns _
     }
   }
 }
 
 // It's as good as the unticked layout and as the best with long presses, and no better than both.
-proof fn is_the_better_of_two(player: Player, mode: Mode, elsewhere: Elsewhere) {
+proof fn is_the_better_of_two(player: Player, mode: Mode, earlier: EarlierModes) {
   require player.has_long_press() and mode.pinned_in_place.is_empty()
-  claim if around_displaced_pins(player, mode, elsewhere) returns some(layout) {
+  claim if around_displaced_pins(player, mode, earlier) returns some(layout) {
     player.without_long_presses() returns _
-      and unticked_around_pins(player.without_long_presses(), mode, elsewhere) returns _
-      and best_with_long_presses(player, mode, elsewhere) returns _
-      and unticked_around_pins(player.without_long_presses(), mode, elsewhere) is some(unticked)
+      and unticked_around_pins(player.without_long_presses(), mode, earlier) returns _
+      and best_with_long_presses(player, mode, earlier) returns _
+      and unticked_around_pins(player.without_long_presses(), mode, earlier) is some(unticked)
       and builds_on(layout, unticked)
-      and match best_with_long_presses(player, mode, elsewhere) {
+      and match best_with_long_presses(player, mode, earlier) {
         some(best) =>
           is_no_worse(layout, best) and (is_no_worse(best, layout) or is_no_worse(unticked, layout))
         none => is_no_worse(unticked, layout)
@@ -168,28 +168,25 @@ proof fn is_the_better_of_two(player: Player, mode: Mode, elsewhere: Elsewhere) 
   }
 }
 
-proof fn minding_builds_on_unticked(player: Player, mode: Mode, elsewhere: Elsewhere) {
+proof fn minding_builds_on_unticked(player: Player, mode: Mode, earlier: EarlierModes) {
   require is_compared(player, mode) and mode.pinned_in_place.is_empty()
-  claim if mind_displaced_pins(player, mode, elsewhere) returns ticked
+  claim if mind_displaced_pins(player, mode, earlier) returns ticked
       and player.without_long_presses() returns unticked_player
-      and mind_displaced_pins(unticked_player, mode, elsewhere) returns unticked
+      and mind_displaced_pins(unticked_player, mode, earlier) returns unticked
       and not is_adopted_with_a_long_press(ticked, player, mode) {
     builds_on(ticked, unticked)
   }
 
-  if mind_displaced_pins(player, mode, elsewhere) returns ticked
+  if mind_displaced_pins(player, mode, earlier) returns ticked
       and player.without_long_presses() returns unticked_player
-      and mind_displaced_pins(unticked_player, mode, elsewhere) returns unticked
+      and mind_displaced_pins(unticked_player, mode, earlier) returns unticked
       and not is_adopted_with_a_long_press(ticked, player, mode) {
     prove not unticked_player.has_long_press() and not mode.pins_a_long_press(unticked_player)
-    is_the_better_of_two(player, mode, elsewhere)
-    if around_displaced_pins(player, mode, elsewhere) is none {
-      prove around_displaced_pins(unticked_player, mode, elsewhere) is none
-      prove builds_on_unticked(ticked, player, mode.noting([], []), elsewhere)
-      prove identical(
-        unticked,
-        save_layers(unticked_player, mode.noting([], []), elsewhere.unticked),
-      )
+    is_the_better_of_two(player, mode, earlier)
+    if around_displaced_pins(player, mode, earlier) is none {
+      prove around_displaced_pins(unticked_player, mode, earlier) is none
+      prove builds_on_unticked(ticked, player, mode.noting([], []), earlier)
+      prove identical(unticked, save_layers(unticked_player, mode.noting([], []), earlier.unticked))
     }
   }
 }
@@ -230,34 +227,34 @@ proof fn filters_in_two_steps(
 proof fn keeps_the_unticked_layout(
   unticked_player: Player,
   wanted: Mode,
-  elsewhere: Elsewhere,
+  earlier: EarlierModes,
   planned: Layout,
   ordinary: Mode,
 ) {
   require not unticked_player.has_long_press() and wanted.without_pins_in_place() returns _
-  require mind_displaced_pins(unticked_player, wanted.without_pins_in_place(), elsewhere) returns _
+  require mind_displaced_pins(unticked_player, wanted.without_pins_in_place(), earlier) returns _
   require identical(
     planned,
-    mind_displaced_pins(unticked_player, wanted.without_pins_in_place(), elsewhere),
+    mind_displaced_pins(unticked_player, wanted.without_pins_in_place(), earlier),
   )
   require planned.under_pins_of(wanted) returns _ and planned.under_pins_of(wanted) is not none
   require identical(ordinary, wanted.noting([], ordinary.in_place_unticked))
   require ordinary.in_place_unticked == planned.mode.in_place_unticked + wanted.pinned_in_place
-  claim if unticked_around_pins(unticked_player, ordinary, elsewhere) returns found {
+  claim if unticked_around_pins(unticked_player, ordinary, earlier) returns found {
     found is some(again)
       and identical(again.pairings, planned.pairings)
       and again.layer_count == planned.layer_count
   }
 
-  if unticked_around_pins(unticked_player, ordinary, elsewhere) returns _ {
-    spec earlier = planned.mode.in_place_unticked
+  if unticked_around_pins(unticked_player, ordinary, earlier) returns _ {
+    spec displaced = planned.mode.in_place_unticked
     spec hidden = ordinary.noting(ordinary.in_place_unticked, [])
     prove hidden.without_pins_in_place() returns _
-    is_made_without_them(unticked_player, wanted.without_pins_in_place(), elsewhere)
-    hides_in_two_steps(wanted, earlier, ordinary.in_place_unticked)
+    is_made_without_them(unticked_player, wanted.without_pins_in_place(), earlier)
+    hides_in_two_steps(wanted, displaced, ordinary.in_place_unticked)
     spec unpinned = hidden.without_pins_in_place()
-    prove identical(unpinned, planned.mode.noting(earlier, []).without_pins_in_place())
-    spec found = save_layers(unticked_player, unpinned, elsewhere.unticked)
+    prove identical(unpinned, planned.mode.noting(displaced, []).without_pins_in_place())
+    spec found = save_layers(unticked_player, unpinned, earlier.unticked)
     prove identical(found.pairings, planned.pairings) and found.layer_count == planned.layer_count
     prove every job in hidden.pinned_in_place { found.pairing_of(job) is not none }
     prove every it in found.pairings { may_use(unticked_player, hidden, it.job, it.input) }
@@ -266,37 +263,37 @@ proof fn keeps_the_unticked_layout(
 }
 
 // With none ticked, a layout is made for its mode without the pins that are still in place.
-proof fn is_made_without_them(unticked_player: Player, mode: Mode, elsewhere: Elsewhere) {
+proof fn is_made_without_them(unticked_player: Player, mode: Mode, earlier: EarlierModes) {
   require not unticked_player.has_long_press() and mode.pinned_in_place.is_empty()
-  claim if mind_displaced_pins(unticked_player, mode, elsewhere) returns layout {
-    is_made_from(layout, layout.mode.noting(layout.mode.in_place_unticked, []), elsewhere)
+  claim if mind_displaced_pins(unticked_player, mode, earlier) returns layout {
+    is_made_from(layout, layout.mode.noting(layout.mode.in_place_unticked, []), earlier)
   }
 
-  if mind_displaced_pins(unticked_player, mode, elsewhere) returns layout {
-    prove around_displaced_pins(unticked_player, mode, elsewhere) returns _
-    if around_displaced_pins(unticked_player, mode, elsewhere) is none {
+  if mind_displaced_pins(unticked_player, mode, earlier) returns layout {
+    prove around_displaced_pins(unticked_player, mode, earlier) returns _
+    if around_displaced_pins(unticked_player, mode, earlier) is none {
       spec ordinary = mode.noting([], [])
       hides_no_ordinary_pin(ordinary)
-      prove weigh_long_presses(unticked_player, ordinary, elsewhere) returns _
-      prove identical(layout, weigh_long_presses(unticked_player, ordinary, elsewhere))
-      prove identical(layout, save_layers(unticked_player, ordinary, elsewhere.unticked))
-      prove is_made_from(layout, ordinary, elsewhere)
+      prove weigh_long_presses(unticked_player, ordinary, earlier) returns _
+      prove identical(layout, weigh_long_presses(unticked_player, ordinary, earlier))
+      prove identical(layout, save_layers(unticked_player, ordinary, earlier.unticked))
+      prove is_made_from(layout, ordinary, earlier)
     } else {
-      prove identical(some(layout), unticked_around_pins(unticked_player, mode, elsewhere))
-      prove is_made_from(layout, mode.noting(mode.in_place_unticked, []), elsewhere)
+      prove identical(some(layout), unticked_around_pins(unticked_player, mode, earlier))
+      prove is_made_from(layout, mode.noting(mode.in_place_unticked, []), earlier)
     }
   }
 }
 
-spec fn is_made_from(layout: Layout, hidden: Mode, elsewhere: Elsewhere) -> Bool {
+spec fn is_made_from(layout: Layout, hidden: Mode, earlier: EarlierModes) -> Bool {
   hidden.without_pins_in_place() returns _
-    and save_layers(layout.player, hidden.without_pins_in_place(), elsewhere.unticked) returns _
+    and save_layers(layout.player, hidden.without_pins_in_place(), earlier.unticked) returns _
     and identical(
       layout.pairings,
-      save_layers(layout.player, hidden.without_pins_in_place(), elsewhere.unticked).pairings,
+      save_layers(layout.player, hidden.without_pins_in_place(), earlier.unticked).pairings,
     )
     and layout.layer_count
-      == save_layers(layout.player, hidden.without_pins_in_place(), elsewhere.unticked).layer_count
+      == save_layers(layout.player, hidden.without_pins_in_place(), earlier.unticked).layer_count
     and every job in hidden.pinned_in_place { layout.pairing_of(job) is not none }
 }
 

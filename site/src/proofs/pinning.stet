@@ -22,8 +22,7 @@ proof fn hides_the_new_pin(shown: Layout, job: Job, input: InputId) {
   }
 }
 
-// The first `count` modes stay as they were, so the next one is told of the same pairings
-// elsewhere.
+// The first `count` modes stay as they were, so the next one is told the same of them.
 proof fn modes_stay(
   player: Player,
   modes: [Mode],
@@ -49,10 +48,10 @@ proof fn modes_stay(
     spec last = count - 1
     modes_stay(player, modes, pinned, before, after, at, job, input, last)
     prove is_proposed(before, last, player, modes[last])
-    same_habits(after[..last], before[..last])
+    same_earlier_modes(after[..last], before[..last])
     if last == at {
-      pin_in_place_moves_nothing(player, modes[at], elsewhere_from(before[..at]), job, input)
-      tells_later_modes_the_same(player, modes[at], pinned[at], elsewhere_from(before[..at]))
+      pin_in_place_moves_nothing(player, modes[at], earlier_modes(before[..at]), job, input)
+      tells_later_modes_the_same(player, modes[at], pinned[at], earlier_modes(before[..at]))
       prove is_proposed(after, at, player, pinned[at])
       prove after[at].layout.mode.pins.get(job) == input
     }
@@ -63,14 +62,14 @@ spec fn tells_the_same(a: Proposal, b: Proposal) -> Bool {
   plays_the_same(a.layout, b.layout) and identical(a.unticked, b.unticked)
 }
 
-proof fn same_habits(a: [Proposal], b: [Proposal]) {
+proof fn same_earlier_modes(a: [Proposal], b: [Proposal]) {
   require a.size == b.size and every index, it in a { tells_the_same(it, b[index]) }
-  claim if elsewhere_from(a) returns first and elsewhere_from(b) returns second {
+  claim if earlier_modes(a) returns first and earlier_modes(b) returns second {
     identical(first, second)
   }
 
-  if elsewhere_from(a) returns _ and elsewhere_from(b) returns _ {
-    flat_map_same(a, it => habits_in(it.layout), b, it => habits_in(it.layout))
+  if earlier_modes(a) returns _ and earlier_modes(b) returns _ {
+    flat_map_same(a, it => named_pairings(it.layout), b, it => named_pairings(it.layout))
     flat_map_same(a, it => it.unticked, b, it => it.unticked)
   }
 }

@@ -10,30 +10,26 @@ pub proof fn only_a_stale_pin_costs_pause(layout: Layout) {
 
 // A proposal's own copy of the mode says what the search was told of, so it leads to the same
 // layout.
-proof fn follows_from_its_own_mode(player: Player, mode: Mode, elsewhere: Elsewhere) {
-  claim if propose(player, mode, elsewhere: elsewhere) returns proposed {
+proof fn follows_from_its_own_mode(player: Player, mode: Mode, earlier: EarlierModes) {
+  claim if propose(player, mode, earlier: earlier) returns proposed {
     proposed.mode.without_pins_in_place() returns _
-      and mind_displaced_pins(player, proposed.mode.without_pins_in_place(), elsewhere) returns _
+      and mind_displaced_pins(player, proposed.mode.without_pins_in_place(), earlier) returns _
       and is_under_more_pins(
         proposed,
-        mind_displaced_pins(player, proposed.mode.without_pins_in_place(), elsewhere),
+        mind_displaced_pins(player, proposed.mode.without_pins_in_place(), earlier),
       )
   }
 
-  if propose(player, mode, elsewhere: elsewhere) returns proposed
+  if propose(player, mode, earlier: earlier) returns proposed
       and mode.without_stale_pins(player) returns wanted
       and wanted.without_pins_in_place() returns told
-      and mind_displaced_pins(player, told, elsewhere) returns planned
+      and mind_displaced_pins(player, told, earlier) returns planned
       and planned.under_pins_of(wanted) returns kept {
     if kept is not none {
-      minding_gives_the_same_again(player, told, elsewhere)
+      minding_gives_the_same_again(player, told, earlier)
       pins_in_place_keep_the_rank(planned, wanted)
     } else {
-      minding_gives_the_same_again(
-        player,
-        with_pins_displaced(player, wanted, elsewhere),
-        elsewhere,
-      )
+      minding_gives_the_same_again(player, with_pins_displaced(player, wanted, earlier), earlier)
       hides_no_ordinary_pin(proposed.mode)
     }
   }
@@ -45,11 +41,11 @@ spec fn is_under_more_pins(layout: Layout, planned: Layout) -> Bool {
     and ranks_the_same(layout, planned)
 }
 
-proof fn minding_gives_the_same_again(player: Player, mode: Mode, elsewhere: Elsewhere) {
+proof fn minding_gives_the_same_again(player: Player, mode: Mode, earlier: EarlierModes) {
   require mode.pinned_in_place.is_empty()
-  claim if mind_displaced_pins(player, mode, elsewhere) returns layout {
-    mind_displaced_pins(player, layout.mode, elsewhere) returns _
-      and identical(mind_displaced_pins(player, layout.mode, elsewhere), layout)
+  claim if mind_displaced_pins(player, mode, earlier) returns layout {
+    mind_displaced_pins(player, layout.mode, earlier) returns _
+      and identical(mind_displaced_pins(player, layout.mode, earlier), layout)
   }
 }
 
@@ -57,25 +53,25 @@ proof fn minding_gives_the_same_again(player: Player, mode: Mode, elsewhere: Els
 pub proof fn same_search_same_layout(
   player: Player,
   mode: Mode,
-  elsewhere: Elsewhere,
+  earlier: EarlierModes,
   pinned: Mode,
 ) {
-  claim if propose(player, mode, elsewhere: elsewhere) returns before
-      and propose(player, pinned, elsewhere: elsewhere) returns after
+  claim if propose(player, mode, earlier: earlier) returns before
+      and propose(player, pinned, earlier: earlier) returns after
       and is_hidden_and_kept(pinned, before) {
     identical(after.pairings, before.pairings)
       and after.layer_count == before.layer_count
       and identical(after.mode.without_pins_in_place(), before.mode.without_pins_in_place())
   }
 
-  if propose(player, mode, elsewhere: elsewhere) returns before
-      and propose(player, pinned, elsewhere: elsewhere) returns _
+  if propose(player, mode, earlier: earlier) returns before
+      and propose(player, pinned, earlier: earlier) returns _
       and is_hidden_and_kept(pinned, before) {
-    follows_from_its_own_mode(player, mode, elsewhere)
+    follows_from_its_own_mode(player, mode, earlier)
     prove identical(pinned.without_stale_pins(player), pinned)
     prove pinned.without_pins_in_place() returns _
-    prove mind_displaced_pins(player, pinned.without_pins_in_place(), elsewhere) returns _
-    spec planned = mind_displaced_pins(player, pinned.without_pins_in_place(), elsewhere)
+    prove mind_displaced_pins(player, pinned.without_pins_in_place(), earlier) returns _
+    spec planned = mind_displaced_pins(player, pinned.without_pins_in_place(), earlier)
     prove identical(planned.pairings, before.pairings) and identical(planned.player, before.player)
 
     prove planned.under_pins_of(pinned) is not none
@@ -129,34 +125,34 @@ spec fn ranks_the_same(a: Layout, b: Layout) -> Bool {
 proof fn saving_beats_each_lower_limit(
   player: Player,
   mode: Mode,
-  elsewhere: [Habit],
+  earlier: [NamedPairing],
   layer_limit: LayerLimit,
 ) {
   require layer_limit < player.layer_limit and not is_adopted_above(player, mode, layer_limit)
-  claim if save_layers(player, mode, elsewhere) returns higher
-      and save_layers(Player { ..player, layer_limit }, mode, elsewhere) returns lower {
+  claim if save_layers(player, mode, earlier) returns higher
+      and save_layers(Player { ..player, layer_limit }, mode, earlier) returns lower {
     is_no_worse(higher, lower)
   }
 
   decreases player.layer_limit
 
   spec stricter = Player { ..player, layer_limit: player.layer_limit - 1 }
-  if save_layers(player, mode, elsewhere) returns _
-      and save_layers(Player { ..player, layer_limit }, mode, elsewhere) returns lower {
+  if save_layers(player, mode, earlier) returns _
+      and save_layers(Player { ..player, layer_limit }, mode, earlier) returns lower {
     if crowded_out(stricter, mode) returns surplus {
       is_always_crowded_out(stricter, lower)
       prove left_out(lower) >= surplus.size
     }
 
-    if save_layers(stricter, mode, elsewhere) returns next {
+    if save_layers(stricter, mode, earlier) returns next {
       if layer_limit < stricter.layer_limit {
-        saving_beats_each_lower_limit(stricter, mode, elsewhere, layer_limit)
+        saving_beats_each_lower_limit(stricter, mode, earlier, layer_limit)
       }
 
       prove is_no_worse(next, lower)
     }
 
-    saving_beats_the_next_limit(player, mode, elsewhere, stricter)
+    saving_beats_the_next_limit(player, mode, earlier, stricter)
   }
 }
 
@@ -164,48 +160,48 @@ proof fn saving_beats_each_lower_limit(
 proof fn saving_beats_the_next_limit(
   player: Player,
   mode: Mode,
-  elsewhere: [Habit],
+  earlier: [NamedPairing],
   stricter: Player,
 ) {
   require player.layer_limit > 1 and mode.adoption?.is_for(player, mode) != true
   require identical(stricter, Player { ..player, layer_limit: player.layer_limit - 1 })
-  claim if save_layers(player, mode, elsewhere) returns higher {
-    (save_layers(stricter, mode, elsewhere) returns _
-        and is_no_worse(higher, save_layers(stricter, mode, elsewhere)))
+  claim if save_layers(player, mode, earlier) returns higher {
+    (save_layers(stricter, mode, earlier) returns _
+        and is_no_worse(higher, save_layers(stricter, mode, earlier)))
       or (crowded_out(stricter, mode) returns _
         and leaves_out_less(higher, crowded_out(stricter, mode)))
   }
 
-  if save_layers(player, mode, elsewhere) returns higher {
+  if save_layers(player, mode, earlier) returns higher {
     prove adopted_layout(player, mode) returns _ and adopted_layout(player, mode) is none
     prove crowded_out(stricter, mode) returns _
     spec surplus = crowded_out(stricter, mode)
     if surplus.is_empty() {
-      prove save_layers(stricter, mode, elsewhere) returns _
-      spec lower = save_layers(stricter, mode, elsewhere).under_limit(player.layer_limit)
+      prove save_layers(stricter, mode, earlier) returns _
+      spec lower = save_layers(stricter, mode, earlier).under_limit(player.layer_limit)
       prove lower.unplaced() returns _
       if lower.unplaced().is_empty() {
         prove identical(higher, lower)
       } else {
-        prove assign_inputs(player, mode, elsewhere) returns _
-        prove better_of(lower, assign_inputs(player, mode, elsewhere)) returns _
-        prove identical(higher, better_of(lower, assign_inputs(player, mode, elsewhere)))
+        prove assign_inputs(player, mode, earlier) returns _
+        prove better_of(lower, assign_inputs(player, mode, earlier)) returns _
+        prove identical(higher, better_of(lower, assign_inputs(player, mode, earlier)))
       }
 
       prove is_no_worse(higher, lower)
-      prove is_no_worse(higher, save_layers(stricter, mode, elsewhere))
+      prove is_no_worse(higher, save_layers(stricter, mode, earlier))
     } else {
-      prove assign_inputs(player, mode, elsewhere) returns _
-      spec found = assign_inputs(player, mode, elsewhere)
+      prove assign_inputs(player, mode, earlier) returns _
+      spec found = assign_inputs(player, mode, earlier)
       if is_sure_to_win(found, surplus) {
         prove identical(higher, found)
         prove leaves_out_less(higher, surplus)
       } else {
-        prove save_layers(stricter, mode, elsewhere) returns _
-        spec lower = save_layers(stricter, mode, elsewhere).under_limit(player.layer_limit)
+        prove save_layers(stricter, mode, earlier) returns _
+        spec lower = save_layers(stricter, mode, earlier).under_limit(player.layer_limit)
         prove better_of(lower, found) returns _
         prove identical(higher, better_of(lower, found))
-        prove is_no_worse(higher, save_layers(stricter, mode, elsewhere))
+        prove is_no_worse(higher, save_layers(stricter, mode, earlier))
       }
     }
   }
@@ -215,17 +211,17 @@ proof fn saving_beats_the_next_limit(
 pub proof fn proposes_what_was_adopted(
   player: Player,
   mode: Mode,
-  elsewhere: Elsewhere,
+  earlier: EarlierModes,
   shown: Layout,
 ) {
   require is_adoption_of(shown, player, mode) and wastes_no_input(shown) and shown.layer_count > 0
   require mode.stale_pins(player).is_empty()
   require every job in mode.pinned_in_place { shown.pairing_of(job) is not none }
-  claim if propose(player, mode, elsewhere: elsewhere) returns after {
+  claim if propose(player, mode, earlier: earlier) returns after {
     after.pairings == shown.pairings and after.layer_count == shown.layer_count
   }
 
-  if propose(player, mode, elsewhere: elsewhere) returns _
+  if propose(player, mode, earlier: earlier) returns _
       and mode.without_pins_in_place() returns told {
     prove identical(mode.without_stale_pins(player), mode)
     prove every it in shown.pairings { may_use(player, told, it.job, it.input) }
@@ -233,13 +229,13 @@ pub proof fn proposes_what_was_adopted(
     prove Layout.restored(player, told, shown.layer_count, shown.pairings) returns _
     if Layout.restored(player, told, shown.layer_count, shown.pairings) returns some(restored) {
       prove wastes_no_input(restored)
-      weighing_keeps_what_was_restored(player, told, elsewhere, restored)
+      weighing_keeps_what_was_restored(player, told, earlier, restored)
       prove identical(told.noting([], []), told)
     }
 
-    if mind_displaced_pins(player, told, elsewhere) returns planned {
-      prove weigh_long_presses(player, told, elsewhere) returns _
-      prove identical(planned, weigh_long_presses(player, told, elsewhere))
+    if mind_displaced_pins(player, told, earlier) returns planned {
+      prove weigh_long_presses(player, told, earlier) returns _
+      prove identical(planned, weigh_long_presses(player, told, earlier))
       prove planned.pairings == shown.pairings and planned.layer_count == shown.layer_count
       prove planned.under_pins_of(mode) is not none
     }
@@ -258,9 +254,9 @@ spec fn is_adoption_of(shown: Layout, player: Player, mode: Mode) -> Bool {
 }
 
 // What a layout tells the later modes goes only by its pairings and the pins that aren't hidden.
-pub proof fn tells_later_modes_the_same(player: Player, a: Mode, b: Mode, elsewhere: Elsewhere) {
-  claim if proposal_for(player, a, elsewhere) returns first
-      and proposal_for(player, b, elsewhere) returns second
+pub proof fn tells_later_modes_the_same(player: Player, a: Mode, b: Mode, earlier: EarlierModes) {
+  claim if proposal_for(player, a, earlier) returns first
+      and proposal_for(player, b, earlier) returns second
       and identical(first.layout.pairings, second.layout.pairings)
       and identical(
         first.layout.mode.without_pins_in_place(),
