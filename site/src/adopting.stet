@@ -60,9 +60,9 @@ fn may_outlast_its_lock(workspace: Workspace, shown: Layout) -> Bool {
 fn held_mode(shown: Layout, player: Player) -> Mode {
   // A locked layout may leave out a job that was pinned in place.
   are_in_place = shown.mode.pinned_in_place.all(job => shown.pairing_of(job) is not none)
-  mode = if are_in_place { shown.mode } else { shown.mode.noting([], []) }
+  mode = if are_in_place { shown.mode } else { shown.mode.with_all_pins_ordinary() }
   adoption = shown.adoption(player, mode.without_pins_in_place().pins)
-  Mode { ..mode, in_place_unticked: [], adoption }
+  Mode { ..mode.with_displaced_pins_ordinary(), adoption }
 }
 
 // The click changes no pairing, layer or pin in the mode that he's looking at. For a locked game,

@@ -5,6 +5,8 @@ import ./lists { has_same_items }
 import ./names { unused_number }
 import ./player { InputId, Player }
 
+part pin_standing
+
 pub type ActionId = distinct Int
 pub ActionId is Json
 
@@ -49,11 +51,9 @@ pub data Mode {
   name: Text,
   actions: Map<ActionId, Action> = Map(),
   combinations: List<Combination> = [],
+  // pin_standing.stet says what these three mean, and has all the code that changes a standing.
   pins: Map<Job, InputId> = Map(),
-  // The jobs in `pins` that he pinned to the input that they already had.
   pinned_in_place: List<Job> = [],
-  // Those that were pinned in place, until long presses would have displaced one. With none ticked,
-  // they still are.
   in_place_unticked: List<Job> = [],
   adoption: Adoption? = none,
   lock: Lock? = none,
@@ -179,60 +179,4 @@ pub fn Mode.add_combination(edit self, actions: [ActionId]) {
 
   if actions.size < 2 or @find_combination(actions) is not none { return }
   @combinations.push(Combination { actions })
-}
-
-pub fn Mode.unpin(edit self, job: Job) {
-  @pins.retain((other, _) => other != job)
-  @pinned_in_place.retain(other => other != job)
-  @in_place_unticked.retain(other => other != job)
-}
-
-pub fn Mode.pins_a_long_press(self, player: Player) -> Bool {
-  @pins.any((_, input) => player.is_long_press(input))
-}
-
-pub fn Mode.without_pins_in_place(self) -> Mode {
-  Mode {
-    ..self,
-    pins: @pins.filter((job, _) => not @pinned_in_place.has(job)),
-    pinned_in_place: [],
-  }
-}
-
-// The same mode, with these notes of which pins are in place.
-pub fn Mode.noting(self, in_place: [Job], in_place_unticked: [Job]) -> Mode {
-  Mode { ..self, pinned_in_place: in_place, in_place_unticked }
-}
-
-// Those of Pause and Next layer that are pinned to something other than a switch. Such a pin would
-// cost him the whole mode, or its layers.
-pub fn Mode.stale_pins(self, player: Player) -> List<Job> {
-  [Job.pause, Job.next_layer].filter(job => {
-    @pins.get(job) is some(id) and player.inputs.get(id)?.is_joystick() != false
-  })
-}
-
-pub fn Mode.without_stale_pins(take self, player: Player) -> Mode {
-  // Nothing else changes, and every other pin stays.
-  claim identical(result, Mode {
-    ..old self,
-    pins: result.pins,
-    pinned_in_place: result.pinned_in_place,
-    in_place_unticked: result.in_place_unticked,
-  })
-
-  claim every job: Job { result.pins.get(job) == lasting_pin(player, old self, job) }
-  claim result.stale_pins(player).is_empty()
-
-  stale = @stale_pins(player)
-  if stale.has(:pause) { @unpin(:pause) }
-  if stale.has(:next_layer) { @unpin(:next_layer) }
-  self
-}
-
-spec fn lasting_pin(player: Player, mode: Mode, job: Job) -> InputId? {
-  id = try mode.pins.get(job)
-  if job is :action(_) { return id }
-  input = try player.inputs.get(id)
-  if input.source == :joystick { none } else { id }
 }

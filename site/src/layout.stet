@@ -251,7 +251,7 @@ spec fn is_ruled_out(layout: Layout, job: Job, input: InputId) -> Bool {
 // The same pairings under the pins of `pinned`. It's none if they'd move a pinned job, or leave out
 // one that was pinned in place, or a Pause that could now be placed.
 pub fn Layout.under_pins_of(take self, pinned: Mode) -> Layout? {
-  mode = Mode { ..@mode, pins: pinned.pins, pinned_in_place: pinned.pinned_in_place }
+  mode = @mode.with_pins_in_place_of(pinned)
   if not @pairings.all(it => may_use(@player, mode, it.job, it.input)) { return none }
   if mode.pinned_in_place.any(job => @pairing_of(job) is none) { return none }
   if @layer_count == 0 and Layout.bare(@player, mode).layer_count > 0 { return none }
@@ -260,7 +260,7 @@ pub fn Layout.under_pins_of(take self, pinned: Mode) -> Layout? {
 
 // The same pairings, once its pins in place are so only with none ticked.
 pub fn Layout.in_place_only_unticked(take self) -> Layout {
-  Layout { ..self, mode: @mode.noting([], @mode.pinned_in_place) }
+  Layout { ..self, mode: @mode.with_in_place_unticked(@mode.pinned_in_place) }
 }
 
 // The same pairings, once he has changed his limit to one that still allows them.

@@ -167,7 +167,7 @@ test "when long presses displace a pin in place, what he adopted is neither repl
   var rng = random.new(each(0..60))
   var workspace = pinned_before_ticking(first_mode_only(game_with_long_presses(edit rng)), edit rng)
   (entered, before) = (copy workspace.mode(), placings(workspace))
-  expect reopened(workspace)[0].mode.noting([], []) == entered.noting([], [])
+  expect reopened(workspace)[0].mode.with_all_pins_ordinary() == entered.with_all_pins_ordinary()
   pin_in_place(edit workspace, edit rng)
   expect workspace.mode().adoption == entered.adoption and placings(workspace) == before
 

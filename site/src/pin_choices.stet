@@ -51,7 +51,7 @@ fn overfills(player: Player, mode: Mode, job: Job, input: InputId) -> Bool {
 // This is asked for every input, so it saves time by planning the pinned actions alone.
 fn lost_pin_count(player: Player, mode: Mode) -> Int {
   actions = mode.actions.filter((id, _) => mode.pins.has(:action(id)))
-  propose(player, Mode { ..mode.noting([], []), actions }).unplaced().size
+  propose(player, Mode { ..mode.with_all_pins_ordinary(), actions }).unplaced().size
 }
 
 // The actions needed with this job that no input could do if the job were on `input`.

@@ -15,13 +15,8 @@ part proofs/pinning
 pub fn with_pin(shown: Layout, job: Job, input: InputId) -> Mode {
   var mode = shown.mode
   if mode.pins.get(job) == input { return mode }
-  if shown.pairing_of(job)?.input == input {
-    mode.pinned_in_place.push(job)
-  } else {
-    mode.unpin(job)
-  }
-
-  mode.pins[job] = input
+  is_in_place = shown.pairing_of(job)?.input == input
+  if is_in_place { mode.pin_in_place(job, input) } else { mode.pin(job, input) }
   mode
 }
 

@@ -7,7 +7,7 @@
 //   4. save_layers          Gives the layout that he adopted, or else adds layers only for a gain.
 //   5. assign_inputs        Runs the search, and has Layout check its answer.
 //
-// Steps 2 to 5 each have a file in planner/.
+// Steps 2 to 5 each have a file in planner/, and pin_standing.stet explains the kinds of pin.
 import ./crowding { crowded_out, is_always_crowded_out }
 import ./fit { may_use }
 import ./game { Game, Job, Mode }
@@ -146,7 +146,7 @@ pub proof fn adds_a_layer_only_for_more(
 
 // He may have adopted it before he ticked any long press.
 spec fn has_adopted_above(player: Player, told: Mode, lower_limit: LayerLimit) -> Bool {
-  unticked = told.noting(told.in_place_unticked, []).without_pins_in_place()
+  unticked = told.as_with_none_ticked().without_pins_in_place()
   is_adopted_above(player.without_long_presses(), unticked, lower_limit)
     or (told.in_place_unticked.is_empty() and is_adopted_above(player, told, lower_limit))
 }

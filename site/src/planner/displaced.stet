@@ -5,14 +5,14 @@ part of planner
 // the layout with none ticked stays the one to beat, and a search that's told of the pins may not
 // find that. So they stay hidden from that one search.
 fn with_pins_displaced(player: Player, mode: Mode, earlier: EarlierModes) -> Mode {
-  claim identical(result, mode.noting([], result.in_place_unticked))
+  claim identical(result, mode.with_in_place_unticked(result.in_place_unticked))
 
-  ordinary = mode.noting([], [])
+  ordinary = mode.with_all_pins_ordinary()
   if not player.has_long_press() or mode.pins_a_long_press(player) { return ordinary }
   unticked =
     mind_displaced_pins(player.without_long_presses(), mode.without_pins_in_place(), earlier)
   kept = unticked.under_pins_of(mode) else return ordinary
-  mode.noting([], kept.mode.in_place_unticked + mode.pinned_in_place)
+  mode.with_in_place_unticked(kept.mode.in_place_unticked + mode.pinned_in_place)
 }
 
 // Does what `weigh_long_presses` does, for a mode whose pins may still be in place with none
@@ -20,10 +20,10 @@ fn with_pins_displaced(player: Player, mode: Mode, earlier: EarlierModes) -> Mod
 fn mind_displaced_pins(player: Player, mode: Mode, earlier: EarlierModes) -> Layout {
   require mode.pinned_in_place.is_empty()
   claim identical(result.player, player) and wastes_no_input(result)
-  claim identical(result.mode, mode) or identical(result.mode, mode.noting([], []))
+  claim identical(result.mode, mode) or identical(result.mode, mode.with_all_pins_ordinary())
 
   around_displaced_pins(player, mode, earlier)
-    else weigh_long_presses(player, mode.noting([], []), earlier)
+    else weigh_long_presses(player, mode.with_all_pins_ordinary(), earlier)
 }
 
 // It's none unless there are such pins, and they're all kept.
@@ -48,7 +48,7 @@ fn unticked_around_pins(player: Player, mode: Mode, earlier: EarlierModes) -> La
     identical(layout.player, player) and identical(layout.mode, mode) and wastes_no_input(layout)
   }
 
-  hidden = mode.noting(mode.in_place_unticked, [])
+  hidden = mode.as_with_none_ticked()
   planned = save_layers(player, hidden.without_pins_in_place(), earlier.unticked)
   proof wastes_none_under_more_pins(planned, hidden)
   planned.under_pins_of(hidden).map(it => it.in_place_only_unticked())

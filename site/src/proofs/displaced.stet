@@ -24,7 +24,7 @@ proof fn minding_beats_each_lower_limit(
       and identical(lower.mode, mode) {
     if mode.in_place_unticked.is_empty() {
       hides_no_ordinary_pin(mode)
-      prove identical(mode.noting([], []), mode)
+      prove identical(mode.with_all_pins_ordinary(), mode)
       weighing_beats_each_lower_limit(player, mode, earlier, layer_limit)
     } else if not player.has_long_press() {
       unticked_beats_each_lower_limit(player, mode, earlier, layer_limit)
@@ -47,7 +47,7 @@ proof fn unticked_beats_each_lower_limit(
   require layer_limit < player.layer_limit and mode.pinned_in_place.is_empty()
   require not is_adopted_above(
     player,
-    mode.noting(mode.in_place_unticked, []).without_pins_in_place(),
+    mode.as_with_none_ticked().without_pins_in_place(),
     layer_limit,
   )
   claim if unticked_around_pins(player, mode, earlier) returns some(higher)
@@ -59,7 +59,7 @@ proof fn unticked_beats_each_lower_limit(
 
   if unticked_around_pins(player, mode, earlier) returns some(_)
       and unticked_around_pins(Player { ..player, layer_limit }, mode, earlier) returns some(_) {
-    spec told = mode.noting(mode.in_place_unticked, []).without_pins_in_place()
+    spec told = mode.as_with_none_ticked().without_pins_in_place()
     saving_beats_each_lower_limit(player, told, earlier.unticked, layer_limit)
     ranks_as_if_unpinned(player, mode, earlier)
     ranks_as_if_unpinned(Player { ..player, layer_limit }, mode, earlier)
@@ -69,7 +69,7 @@ proof fn unticked_beats_each_lower_limit(
 proof fn ranks_as_if_unpinned(player: Player, mode: Mode, earlier: EarlierModes) {
   require mode.pinned_in_place.is_empty()
 
-  spec hidden = mode.noting(mode.in_place_unticked, [])
+  spec hidden = mode.as_with_none_ticked()
   claim if unticked_around_pins(player, mode, earlier) returns some(kept) {
     hidden.without_pins_in_place() returns _
       and save_layers(player, hidden.without_pins_in_place(), earlier.unticked) returns _
@@ -185,8 +185,11 @@ proof fn minding_builds_on_unticked(player: Player, mode: Mode, earlier: Earlier
     is_the_better_of_two(player, mode, earlier)
     if around_displaced_pins(player, mode, earlier) is none {
       prove around_displaced_pins(unticked_player, mode, earlier) is none
-      prove builds_on_unticked(ticked, player, mode.noting([], []), earlier)
-      prove identical(unticked, save_layers(unticked_player, mode.noting([], []), earlier.unticked))
+      prove builds_on_unticked(ticked, player, mode.with_all_pins_ordinary(), earlier)
+      prove identical(
+        unticked,
+        save_layers(unticked_player, mode.with_all_pins_ordinary(), earlier.unticked),
+      )
     }
   }
 }
@@ -197,8 +200,12 @@ proof fn hides_in_two_steps(mode: Mode, earlier: [Job], both: [Job]) {
   }
 
   claim if mode.without_pins_in_place() returns told
-      and told.noting(earlier, []).without_pins_in_place() returns twice
-      and mode.noting(both, []).without_pins_in_place() returns once {
+      and told.with_in_place_unticked(earlier)
+        .as_with_none_ticked()
+        .without_pins_in_place() returns twice
+      and mode.with_in_place_unticked(both)
+        .as_with_none_ticked()
+        .without_pins_in_place() returns once {
     identical(once, twice)
   }
 
@@ -238,7 +245,7 @@ proof fn keeps_the_unticked_layout(
     mind_displaced_pins(unticked_player, wanted.without_pins_in_place(), earlier),
   )
   require planned.under_pins_of(wanted) returns _ and planned.under_pins_of(wanted) is not none
-  require identical(ordinary, wanted.noting([], ordinary.in_place_unticked))
+  require identical(ordinary, wanted.with_in_place_unticked(ordinary.in_place_unticked))
   require ordinary.in_place_unticked == planned.mode.in_place_unticked + wanted.pinned_in_place
   claim if unticked_around_pins(unticked_player, ordinary, earlier) returns found {
     found is some(again)
@@ -248,12 +255,12 @@ proof fn keeps_the_unticked_layout(
 
   if unticked_around_pins(unticked_player, ordinary, earlier) returns _ {
     spec displaced = planned.mode.in_place_unticked
-    spec hidden = ordinary.noting(ordinary.in_place_unticked, [])
+    spec hidden = ordinary.as_with_none_ticked()
     prove hidden.without_pins_in_place() returns _
     is_made_without_them(unticked_player, wanted.without_pins_in_place(), earlier)
     hides_in_two_steps(wanted, displaced, ordinary.in_place_unticked)
     spec unpinned = hidden.without_pins_in_place()
-    prove identical(unpinned, planned.mode.noting(displaced, []).without_pins_in_place())
+    prove identical(unpinned, planned.mode.as_with_none_ticked().without_pins_in_place())
     spec found = save_layers(unticked_player, unpinned, earlier.unticked)
     prove identical(found.pairings, planned.pairings) and found.layer_count == planned.layer_count
     prove every job in hidden.pinned_in_place { found.pairing_of(job) is not none }
@@ -266,13 +273,13 @@ proof fn keeps_the_unticked_layout(
 proof fn is_made_without_them(unticked_player: Player, mode: Mode, earlier: EarlierModes) {
   require not unticked_player.has_long_press() and mode.pinned_in_place.is_empty()
   claim if mind_displaced_pins(unticked_player, mode, earlier) returns layout {
-    is_made_from(layout, layout.mode.noting(layout.mode.in_place_unticked, []), earlier)
+    is_made_from(layout, layout.mode.as_with_none_ticked(), earlier)
   }
 
   if mind_displaced_pins(unticked_player, mode, earlier) returns layout {
     prove around_displaced_pins(unticked_player, mode, earlier) returns _
     if around_displaced_pins(unticked_player, mode, earlier) is none {
-      spec ordinary = mode.noting([], [])
+      spec ordinary = mode.with_all_pins_ordinary()
       hides_no_ordinary_pin(ordinary)
       prove weigh_long_presses(unticked_player, ordinary, earlier) returns _
       prove identical(layout, weigh_long_presses(unticked_player, ordinary, earlier))
@@ -280,7 +287,7 @@ proof fn is_made_without_them(unticked_player: Player, mode: Mode, earlier: Earl
       prove is_made_from(layout, ordinary, earlier)
     } else {
       prove identical(some(layout), unticked_around_pins(unticked_player, mode, earlier))
-      prove is_made_from(layout, mode.noting(mode.in_place_unticked, []), earlier)
+      prove is_made_from(layout, mode.as_with_none_ticked(), earlier)
     }
   }
 }

@@ -375,7 +375,7 @@ proof fn builds_on_either_way(
 
   spec unticked_player = player.without_long_presses()
   spec told = wanted.without_pins_in_place()
-  spec ordinary = wanted.noting([], [])
+  spec ordinary = wanted.with_all_pins_ordinary()
   spec chosen = mind_displaced_pins(player, told, earlier)
   spec planned = mind_displaced_pins(unticked_player, told, earlier)
   prove not unticked_player.has_long_press() and is_compared(player, told)

@@ -230,7 +230,7 @@ pub proof fn proposes_what_was_adopted(
     if Layout.restored(player, told, shown.layer_count, shown.pairings) returns some(restored) {
       prove wastes_no_input(restored)
       weighing_keeps_what_was_restored(player, told, earlier, restored)
-      prove identical(told.noting([], []), told)
+      prove identical(told.with_all_pins_ordinary(), told)
     }
 
     if mind_displaced_pins(player, told, earlier) returns planned {
