@@ -49,7 +49,14 @@ pub fn followed_press(player: Player, mode: Mode, earlier: [NamedPairing]) -> In
   input_named(earlier.filter(it => player.is_long_press(it.input)), pause.name)
 }
 
-// `earlier` has the pairings of the game's earlier modes.
+// Has one for Pause, for each action, and for Next layer if he allows layers. `earlier` has the
+// pairings of the game's earlier modes.
+pub fn needs_of(player: Player, mode: Mode, earlier: [NamedPairing]) -> List<Need> {
+  var jobs = [Job.pause] + mode.jobs()
+  if player.layer_limit > 1 { jobs.push(:next_layer) }
+  jobs.map(job => need_of(player, mode, earlier, job))
+}
+
 pub fn need_of(player: Player, mode: Mode, earlier: [NamedPairing], job: Job) -> Need {
   action = mode.action(job) else panic("the job comes from this mode")
   frequency = action.frequency.weight

@@ -16,7 +16,7 @@ import ./layout {
   restores_without_long_presses, wastes_no_input,
 }
 import ./needs {
-  NamedPairing, Need, followed_press, habit_for, importance_of, is_main_steering, need_of,
+  NamedPairing, Need, followed_press, habit_for, importance_of, is_main_steering, needs_of,
 }
 import ./player { InputId, LayerLimit, Player }
 import ./search { Answer, search }

@@ -1,25 +1,10 @@
 // Step 5 gives the jobs their inputs, by a search that may use all the layers that he allows.
 part of planner
 
-// What the search makes of all the layers that he allows. `short_actions` keeps every long press
-// from all but Pause.
-fn assign_inputs(
-  player: Player,
-  mode: Mode,
-  earlier: [NamedPairing],
-  short_actions: Bool = false,
-) -> Layout {
+// What the search makes of these needs, which are those of `needs_of`, or have fewer choices.
+fn assign_inputs(player: Player, mode: Mode, needs: [Need]) -> Layout {
   claim identical(result.player, player) and identical(result.mode, mode)
   claim wastes_no_input(result)
-
-  var jobs = [Job.pause] + mode.jobs()
-  if player.layer_limit > 1 { jobs.push(:next_layer) }
-  var needs = jobs.map(job => need_of(player, mode, earlier, job))
-  for edit need in needs {
-    if short_actions and need.job != :pause {
-      need.choices.retain(it => not player.is_long_press(it.input))
-    }
-  }
 
   answer = best_answer(player, mode, needs, player.layer_limit)
   var layout = layout_of(player, mode, answer) else Layout.bare(player, mode)

@@ -7,7 +7,10 @@ fn save_layers(player: Player, mode: Mode, earlier: [NamedPairing]) -> Layout {
   claim wastes_no_input(result)
 
   if adopted_layout(player, mode) is some(layout) { return layout }
-  if player.layer_limit == 1 { return assign_inputs(player, mode, earlier) }
+  if player.layer_limit == 1 {
+    return assign_inputs(player, mode, needs_of(player, mode, earlier))
+  }
+
   stricter = Player { ..player, layer_limit: player.layer_limit - 1 }
 
   // Searches are slow, so the likelier winner goes first, and the other is skipped if it can't win.
@@ -15,9 +18,9 @@ fn save_layers(player: Player, mode: Mode, earlier: [NamedPairing]) -> Layout {
   if surplus.is_empty() {
     lower = save_layers(stricter, mode, earlier).under_limit(player.layer_limit)
     if lower.unplaced().is_empty() { return lower }
-    better_of(lower, assign_inputs(player, mode, earlier))
+    better_of(lower, assign_inputs(player, mode, needs_of(player, mode, earlier)))
   } else {
-    higher = assign_inputs(player, mode, earlier)
+    higher = assign_inputs(player, mode, needs_of(player, mode, earlier))
     if is_sure_to_win(higher, surplus) { return higher }
     better_of(save_layers(stricter, mode, earlier).under_limit(player.layer_limit), higher)
   }
@@ -42,8 +45,11 @@ fn adopted_layout(player: Player, mode: Mode) -> Layout? {
 fn is_sure_to_win(layout: Layout, surplus: [Int]) -> Bool {
   claim if result { leaves_out_less(layout, surplus) }
 
-  (pins, steering, actions, _, loss) = rank(layout)
-  pins == 0 and steering == 0 and actions < surplus.size and loss <= surplus.sum()
+  own = rank(layout)
+  own.pins_left_out == 0
+    and own.steering_left_out == 0
+    and own.left_out < surplus.size
+    and own.loss <= surplus.sum()
 }
 
 spec fn leaves_out_less(layout: Layout, surplus: [Int]) -> Bool {

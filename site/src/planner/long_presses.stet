@@ -95,22 +95,32 @@ fn with_spare_long_presses(take unticked: Layout, player: Player) -> Layout {
   layout
 }
 
+// Searches with his long presses, and keeps the baseline unless they earn their place.
 fn baseline_or_better(baseline: Layout, earlier: EarlierModes) -> Layout {
   claim identical(result.player, baseline.player) and identical(result.mode, baseline.mode)
   claim identical(result, baseline)
     or (result.uses_long_press() and is_no_worse(result, baseline) and wastes_no_input(result))
 
-  found = assign_inputs(baseline.player, baseline.mode, earlier.shown)
+  (player, mode) = (baseline.player, baseline.mode)
+  needs = needs_of(player, mode, earlier.shown)
+  found = assign_inputs(player, mode, needs)
   if loss_of(found) <= loss_of(baseline) and earns(found, baseline, earlier) { return found }
-  if followed_press(baseline.player, baseline.mode, earlier.shown) is none { return baseline }
+  if followed_press(player, mode, earlier.shown) is none { return baseline }
 
   // Other jobs may have taken long presses that gain nothing, so Pause tries to follow alone.
-  alone = assign_inputs(baseline.player, baseline.mode, earlier.shown, short_actions: true)
-  if loss_of(alone) <= loss_of(baseline) and earns(alone, baseline, earlier) {
-    alone
-  } else {
-    baseline
+  alone = assign_inputs(player, mode, with_long_presses_only_for_pause(needs, player))
+  if loss_of(alone) <= loss_of(baseline) and earns(alone, baseline, earlier) { return alone }
+  baseline
+}
+
+fn with_long_presses_only_for_pause(take needs: List<Need>, player: Player) -> List<Need> {
+  for edit need in needs {
+    if need.job != :pause {
+      need.choices.retain(it => not player.is_long_press(it.input))
+    }
   }
+
+  needs
 }
 
 // `lower` is what this step gives under a lower limit.
@@ -143,8 +153,8 @@ fn is_final(baseline: Layout, earlier: EarlierModes) -> Bool {
     and followed_press(baseline.player, baseline.mode, earlier.shown) is none
 }
 
-// A tie is enough if it keeps a habit of a long press, or Pause follows an earlier mode, or
-// `baseline` needs long presses too.
+// Whether a layout's long presses earn their place. A tie is enough if it keeps a habit of one, or
+// Pause follows an earlier mode, or the baseline needs long presses too.
 fn earns(layout: Layout, baseline: Layout, earlier: EarlierModes) -> Bool {
   claim if result { layout.uses_long_press() and is_no_worse(layout, baseline) }
   claim if not result and layout.uses_long_press() { is_no_worse(baseline, layout) }

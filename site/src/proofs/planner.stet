@@ -183,16 +183,22 @@ proof fn saving_beats_the_next_limit(
       if lower.unplaced().is_empty() {
         prove identical(higher, lower)
       } else {
-        prove assign_inputs(player, mode, earlier) returns _
-        prove better_of(lower, assign_inputs(player, mode, earlier)) returns _
-        prove identical(higher, better_of(lower, assign_inputs(player, mode, earlier)))
+        prove assign_inputs(player, mode, needs_of(player, mode, earlier)) returns _
+        prove better_of(
+          lower,
+          assign_inputs(player, mode, needs_of(player, mode, earlier)),
+        ) returns _
+        prove identical(
+          higher,
+          better_of(lower, assign_inputs(player, mode, needs_of(player, mode, earlier))),
+        )
       }
 
       prove is_no_worse(higher, lower)
       prove is_no_worse(higher, save_layers(stricter, mode, earlier))
     } else {
-      prove assign_inputs(player, mode, earlier) returns _
-      spec found = assign_inputs(player, mode, earlier)
+      prove assign_inputs(player, mode, needs_of(player, mode, earlier)) returns _
+      spec found = assign_inputs(player, mode, needs_of(player, mode, earlier))
       if is_sure_to_win(found, surplus) {
         prove identical(higher, found)
         prove leaves_out_less(higher, surplus)
