@@ -41,12 +41,17 @@ pub proof fn pin_in_place_moves_nothing(
   if propose(player, mode, earlier: earlier) returns before
       and before.pairing_of(job)?.input == input
       and with_pin(before, job, input) returns pinned
-      and propose(player, pinned, earlier: earlier) returns _ {
+      and propose(player, pinned, earlier: earlier) returns after {
     hides_the_new_pin(before, job, input)
     prove every it in before.pairings { may_use(before.player, pinned, it.job, it.input) }
     prove pinned.stale_pins(player).is_empty()
     prove identical(pinned.without_stale_pins(player), pinned)
+    prove pinned.pins.get(job) == input
+    prove before.layer_count > 0
+    prove every other in pinned.pinned_in_place { before.pairing_of(other) is not none }
     same_search_same_layout(player, mode, earlier, pinned)
+    prove after.mode.pins.get(job) == input
+    prove identical(after.pairings, before.pairings)
   }
 }
 

@@ -25,6 +25,7 @@ part planner/displaced
 part planner/inputs
 part planner/layers
 part planner/long_presses
+part planner/lower_limits
 part planner/rank
 part proofs/displaced
 part proofs/long_presses

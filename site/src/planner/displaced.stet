@@ -15,8 +15,7 @@ fn with_pins_displaced(player: Player, mode: Mode, earlier: EarlierModes) -> Mod
   mode.with_in_place_unticked(kept.mode.in_place_unticked + mode.pinned_in_place)
 }
 
-// Does what `weigh_long_presses` does, for a mode whose pins may still be in place with none
-// ticked.
+// If the mode has no pins in place unticked, or can't keep them so, this is just step 3.
 fn mind_displaced_pins(player: Player, mode: Mode, earlier: EarlierModes) -> Layout {
   require mode.pinned_in_place.is_empty()
   claim identical(result.player, player) and wastes_no_input(result)
@@ -26,7 +25,7 @@ fn mind_displaced_pins(player: Player, mode: Mode, earlier: EarlierModes) -> Lay
     else weigh_long_presses(player, mode.with_all_pins_ordinary(), earlier)
 }
 
-// It's none unless there are such pins, and they're all kept.
+// It's none unless there are such pins, and the unticked layout keeps them without being told.
 fn around_displaced_pins(player: Player, mode: Mode, earlier: EarlierModes) -> Layout? {
   proved require mode.pinned_in_place.is_empty()
   claim if result is some(layout) {
@@ -66,19 +65,16 @@ fn best_with_long_presses(player: Player, mode: Mode, earlier: EarlierModes) -> 
 
   best = baseline_or_better(baseline_around_pins(player, mode, earlier), earlier)
   own: Layout? = if best.uses_long_press() { best } else { none }
-  if player.layer_limit == 1 { return own }
-
-  stricter = Player { ..player, layer_limit: player.layer_limit - 1 }
-  if own is not none and is_sure_to_win(best, crowded_out(stricter, mode)) { return own }
-  lower = best_with_long_presses(stricter, mode, earlier) else return own
-  if own is not none and is_worse(lower, best) {
-    own
-  } else {
-    lower.under_limit(player.layer_limit)
-  }
+  lower = lower_rival(
+    player,
+    mode,
+    own,
+    stricter => best_with_long_presses(stricter, mode, earlier),
+  ) else return own
+  if own is not none and is_worse(lower, best) { own } else { lower }
 }
 
-// A lower limit may displace the pins even with none ticked.
+// A lower limit may displace the pins even with none ticked, and the search is then told of them.
 fn baseline_around_pins(player: Player, mode: Mode, earlier: EarlierModes) -> Layout {
   proved require mode.pinned_in_place.is_empty()
   claim identical(result.player, player)

@@ -18,17 +18,9 @@ fn weigh_long_presses(player: Player, mode: Mode, earlier: EarlierModes) -> Layo
   baseline = baseline_for(player, mode, earlier)
   if is_final(baseline, earlier) { return baseline }
   best = baseline_or_better(baseline, earlier)
-  if player.layer_limit == 1 { return best }
-
-  // As in `save_layers`, it has to beat the lower limits too.
-  stricter = Player { ..player, layer_limit: player.layer_limit - 1 }
-  if is_sure_to_win(best, crowded_out(stricter, mode)) { return best }
-  or_lower(
-    best,
-    weigh_long_presses(stricter, mode, earlier).under_limit(player.layer_limit),
-    baseline,
-    earlier,
-  )
+  lower = lower_rival(player, mode, best, stricter => weigh_long_presses(stricter, mode, earlier))
+    else return best
+  or_lower(best, lower, baseline, earlier)
 }
 
 // With no long press pinned, a mode leaves out no more pins, or else steering, or else actions than

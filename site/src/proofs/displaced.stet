@@ -147,6 +147,16 @@ proof fn long_presses_beat_the_next_limit(
       prove identical(found, some(best))
     } else {
       prove best_with_long_presses(stricter, mode, earlier) returns _
+      prove with_a_layer_less(player) returns _
+        and identical(with_a_layer_less(player), some(stricter))
+      if best_with_long_presses(stricter, mode, earlier) is some(next) {
+        prove next.under_limit(player.layer_limit) returns _
+        spec lower = next.under_limit(player.layer_limit)
+        prove found is not none
+        prove identical(found, some(best)) or identical(found, some(lower))
+        prove ranks_the_same(lower, next)
+        prove found is some(higher) and is_no_worse(higher, lower)
+      }
     }
   }
 }
@@ -265,6 +275,8 @@ proof fn keeps_the_unticked_layout(
     prove identical(found.pairings, planned.pairings) and found.layer_count == planned.layer_count
     prove every job in hidden.pinned_in_place { found.pairing_of(job) is not none }
     prove every it in found.pairings { may_use(unticked_player, hidden, it.job, it.input) }
+    prove found.under_pins_of(hidden) returns _
+    prove identical(found.mode.with_pins_in_place_of(hidden), hidden)
     prove found.under_pins_of(hidden) is not none
   }
 }

@@ -174,41 +174,19 @@ proof fn saving_beats_the_next_limit(
 
   if save_layers(player, mode, earlier) returns higher {
     prove adopted_layout(player, mode) returns _ and adopted_layout(player, mode) is none
+    prove with_a_layer_less(player) returns _
+      and identical(with_a_layer_less(player), some(stricter))
     prove crowded_out(stricter, mode) returns _
     spec surplus = crowded_out(stricter, mode)
-    if surplus.is_empty() {
+    spec needs = needs_of(player, mode, earlier)
+    if surplus.is_empty() or not is_sure_to_win(assign_inputs(player, mode, needs), surplus) {
       prove save_layers(stricter, mode, earlier) returns _
       spec lower = save_layers(stricter, mode, earlier).under_limit(player.layer_limit)
-      prove lower.unplaced() returns _
-      if lower.unplaced().is_empty() {
-        prove identical(higher, lower)
-      } else {
-        prove assign_inputs(player, mode, needs_of(player, mode, earlier)) returns _
-        prove better_of(
-          lower,
-          assign_inputs(player, mode, needs_of(player, mode, earlier)),
-        ) returns _
-        prove identical(
-          higher,
-          better_of(lower, assign_inputs(player, mode, needs_of(player, mode, earlier))),
-        )
-      }
-
       prove is_no_worse(higher, lower)
       prove is_no_worse(higher, save_layers(stricter, mode, earlier))
     } else {
-      prove assign_inputs(player, mode, needs_of(player, mode, earlier)) returns _
-      spec found = assign_inputs(player, mode, needs_of(player, mode, earlier))
-      if is_sure_to_win(found, surplus) {
-        prove identical(higher, found)
-        prove leaves_out_less(higher, surplus)
-      } else {
-        prove save_layers(stricter, mode, earlier) returns _
-        spec lower = save_layers(stricter, mode, earlier).under_limit(player.layer_limit)
-        prove better_of(lower, found) returns _
-        prove identical(higher, better_of(lower, found))
-        prove is_no_worse(higher, save_layers(stricter, mode, earlier))
-      }
+      prove identical(higher, assign_inputs(player, mode, needs))
+      prove leaves_out_less(higher, surplus)
     }
   }
 }
