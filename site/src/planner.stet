@@ -55,7 +55,10 @@ pub fn proposals_for(player: Player, game: Game) -> List<Proposal> {
   claim every it in result { has_pause_if_he_has_a_switch(it.layout) }
 
   var proposals = List<Proposal>()
-  for mode in game.modes {
+  for done, mode in game.modes {
+    invariant proposals.size == done
+    invariant every at in 0..done { is_proposed(proposals, at, player, game.modes[at]) }
+
     proposals.push(proposal_for(player, mode, earlier_modes(proposals)))
   }
 

@@ -144,13 +144,11 @@ proof fn long_presses_beat_the_next_limit(
     spec baseline = baseline_around_pins(player, mode, earlier)
     spec best = baseline_or_better(baseline, earlier)
     if best.uses_long_press() and is_sure_to_win(best, crowded_out(stricter, mode)) {
+      // The lower limit wasn't tried.
       prove identical(found, some(best))
     } else {
       prove best_with_long_presses(stricter, mode, earlier) returns _
-      prove with_a_layer_less(player) returns _
-        and identical(with_a_layer_less(player), some(stricter))
       if best_with_long_presses(stricter, mode, earlier) is some(next) {
-        prove next.under_limit(player.layer_limit) returns _
         spec lower = next.under_limit(player.layer_limit)
         prove found is not none
         prove identical(found, some(best)) or identical(found, some(lower))
@@ -195,7 +193,6 @@ proof fn minding_builds_on_unticked(player: Player, mode: Mode, earlier: Earlier
     is_the_better_of_two(player, mode, earlier)
     if around_displaced_pins(player, mode, earlier) is none {
       prove around_displaced_pins(unticked_player, mode, earlier) is none
-      prove builds_on_unticked(ticked, player, mode.with_all_pins_ordinary(), earlier)
       prove identical(
         unticked,
         save_layers(unticked_player, mode.with_all_pins_ordinary(), earlier.unticked),
@@ -298,7 +295,7 @@ proof fn is_made_without_them(unticked_player: Player, mode: Mode, earlier: Earl
       prove identical(layout, save_layers(unticked_player, ordinary, earlier.unticked))
       prove is_made_from(layout, ordinary, earlier)
     } else {
-      prove identical(some(layout), unticked_around_pins(unticked_player, mode, earlier))
+      // The pins were kept, so they were hidden from the search.
       prove is_made_from(layout, mode.as_with_none_ticked(), earlier)
     }
   }

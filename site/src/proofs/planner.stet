@@ -26,6 +26,7 @@ proof fn follows_from_its_own_mode(player: Player, mode: Mode, earlier: EarlierM
       and mind_displaced_pins(player, told, earlier) returns planned
       and planned.under_pins_of(wanted) returns kept {
     if kept is not none {
+      // The search wasn't told of the pins in place.
       minding_gives_the_same_again(player, told, earlier)
       pins_in_place_keep_the_rank(planned, wanted)
     } else {
@@ -174,18 +175,14 @@ proof fn saving_beats_the_next_limit(
 
   if save_layers(player, mode, earlier) returns higher {
     prove adopted_layout(player, mode) returns _ and adopted_layout(player, mode) is none
-    prove with_a_layer_less(player) returns _
-      and identical(with_a_layer_less(player), some(stricter))
-    prove crowded_out(stricter, mode) returns _
     spec surplus = crowded_out(stricter, mode)
     spec needs = needs_of(player, mode, earlier)
     if surplus.is_empty() or not is_sure_to_win(assign_inputs(player, mode, needs), surplus) {
       prove save_layers(stricter, mode, earlier) returns _
       spec lower = save_layers(stricter, mode, earlier).under_limit(player.layer_limit)
       prove is_no_worse(higher, lower)
-      prove is_no_worse(higher, save_layers(stricter, mode, earlier))
     } else {
-      prove identical(higher, assign_inputs(player, mode, needs))
+      // The lower limit wasn't tried.
       prove leaves_out_less(higher, surplus)
     }
   }
