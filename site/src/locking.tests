@@ -131,6 +131,16 @@ test "Pause keeps off the input of a job that he may put back, or else gives it 
   }
 }
 
+test "once Pause has had to give up such an input, it takes a switch that he adds later" {
+  var workspace = locked_example()
+  apply_change(edit workspace, it => it.player.layer_limit = 1)
+  apply_change(edit workspace, it => it.remove_input(side_puff))
+  apply_change(edit workspace, it => it.player.layer_limit = 3)
+  expect on_foot(workspace) != as_set_up
+  add_switch(edit workspace, "Cheek")
+  expect on_foot(workspace) == as_set_up
+}
+
 test "a switch that was a joystick for a while doesn't get its jobs back" {
   var workspace = locked_example()
   sip = copy workspace.player.inputs[soft_sip]

@@ -140,6 +140,14 @@ test "Pause follows an earlier mode onto a long press, but not a later one" {
     == ["Head switch", "Puff (long press)", "Puff (long press)"]
 }
 
+test "Pause follows the first mode that has it on a long press" {
+  player = three_switch_player()
+  var modes = List.filled(3, adventure_menus())
+  for at, switch in [head, puff] { modes[at].pins[:pause] = long(player, switch) }
+
+  expect pause_inputs(player, modes)[2] == "Head switch (long press)"
+}
+
 test "a pin or a habit for Pause keeps it from following" {
   var player = three_switch_player(), first = adventure(), second = adventure_menus()
   first.pins[:pause] = long(player, puff)

@@ -46,3 +46,7 @@ test "Pause works whatever is held, and stops the actions until it's pressed aga
   expect after([lip]).refusal(example(), sip) == :is_paused
   expect after([puff, sip, lip, lip]).active_jobs(example()) == [job(2)]
 }
+
+test "a toggle stays on through a change of layer, whatever its input does there" {
+  expect after([puff, head]).active_jobs(example()) == [job(2)]
+}

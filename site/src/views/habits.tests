@@ -115,6 +115,16 @@ test "making a layout usual leaves it as it is, through a reload, a backup and a
   }
 }
 
+test "a copy of a mode starts with the layout that he made his usual" {
+  set_time_limit(120s)
+  tab = open_three_layer_game()
+  before = places(tab)
+  click_all(tab, ["Make this my usual", "The game", "New mode", "Start from Playing"])
+  tab.type("Name", "Swimming")
+  click_all(tab, ["Save", "Pairings"])
+  expect tab.attribute("Swimming", "aria-pressed") == "true" and places(tab) == before
+}
+
 test "an adopted layout that places everything stays under a higher limit" {
   set_time_limit(120s)
   tab = open_three_layer_game()
