@@ -18,9 +18,13 @@ pub type Notice = unlocked(Text) | changed(Text)
 // What a game's modes were and are, with each input under the name that it has now.
 data Change { game: Text, before: List<Layout>, after: List<Layout> }
 
-// What became of a locked game, if there's anything to tell. An unlocked one is `altered` if a mode
-// has changed, and more has happened than a click on Unlock.
-type Fate = gone(game: Text) | still_locked(Change) | unlocked(Change) | altered(Change)
+// What became of a locked game, if there's anything to tell.
+type Fate =
+  | gone(game: Text)
+  | still_locked(Change)
+  | unlocked(Change)
+  // A mode has changed, and by more than a click on Unlock.
+  | unlocked_and_altered(Change)
 
 // Tells what became of each game that was locked `before`.
 pub fn lock_notices(before: Workspace, after: Workspace) -> List<Notice> {
@@ -122,7 +126,8 @@ fn fate_of(was: Game, now: Game, before: Workspace, after: Workspace) -> Fate? {
   has_changed = not change.modes().is_empty()
   if not now.is_locked() {
     is_just_unlocked = before.player == after.player and unlocked(was) == now
-    return if has_changed and not is_just_unlocked { :altered(change) } else { :unlocked(change) }
+    is_altered = has_changed and not is_just_unlocked
+    return if is_altered { :unlocked_and_altered(change) } else { :unlocked(change) }
   }
 
   if not has_changed { return none }
@@ -140,7 +145,7 @@ fn notices_of(take fates: List<Fate>) -> List<Notice> {
       :gone(game) => gone.push(game)
       :still_locked(change) => changes.push(change)
       :unlocked(change) => notices.push(:unlocked(unlocked_text(change)))
-      :altered(change) => notices.push(:changed(unlocked_text(change)))
+      :unlocked_and_altered(change) => notices.push(:changed(unlocked_text(change)))
     }
   }
 

@@ -92,8 +92,8 @@ pub spec fn is_proposed(proposals: [Proposal], at: Int, player: Player, mode: Mo
     and identical(proposals[at], proposal_for(player, mode, earlier_modes(proposals[..at])))
 }
 
-// Any pin that the search is told of can change its whole answer. So it isn't told of those that
-// were made in place, for as long as it keeps them anyway. Once it doesn't, they're ordinary pins.
+// Step 1 tries the mode without its pins in place, and keeps that layout if it keeps them anyway.
+// Otherwise they're displaced, and it tries again with the search told of them.
 pub fn propose(player: Player, mode: Mode, earlier: EarlierModes = EarlierModes {}) -> Layout {
   claim is_for(result, player, mode)
   claim wastes_no_input(result)
